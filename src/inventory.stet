@@ -1,0 +1,130 @@
+// The archive as it was: a tree of entries, read from CSV.
+import csv
+import ./checksum { Checksum }
+import ./dates { Stamp }
+
+pub type EntryId = index of Inventory.entries
+
+// What the inventory says about a file.
+pub data Listed { size: Int, modified: Stamp? = none, checksum: Checksum? = none }
+
+// `file` is none for a folder. Only the archive's top folder, whose path is empty, has no parent.
+pub data Entry { path: Text, parent: EntryId?, file: Listed? }
+
+pub fn Entry.name(self) -> Str { last_name(@path) }
+
+pub fn last_name(path: Str) -> Str {
+  (before, after) = path.cut_last('/')
+  after else before
+}
+
+// A folder comes before everything in it.
+pub type Inventory {
+  pub readonly entries: List<Entry>,
+  pub readonly children: SideTable<EntryId, List<EntryId>>,
+  by_path: Map<Text, EntryId>,
+}
+
+pub table Fault | message: Str {
+  no_columns    | "the first row must name the columns, including path and size"
+  bad_path      | "the path must name a file, and can't contain .."
+  bad_size      | "the size must be a whole number of bytes"
+  bad_date      | "the date must look like 2019-03-04 or 2019-03-04 10:30:15"
+  bad_checksum  | "the checksum must be CRC-32, MD5, SHA-1 or SHA-256 in hex, or cksum:NUMBER"
+  repeated_path | "the path is already in the inventory"
+  inside_file   | "the path leads through a file"
+}
+
+pub data Invalid { line: Int, message: Text }
+
+const column_names: List<Text> = ["path", "size", "modified", "checksum"]
+
+// Returns the inventory, and the names of the columns that it didn't use.
+pub fn parse(text: Str) -> (Inventory, List<Text>) {
+  read_rows(text) catch csv.ParseError(e) {
+    fail Invalid { line: e.line, message: "{e.kind.message()}" }
+  }
+}
+
+fn read_rows(text: Str) -> (Inventory, List<Text>) {
+  var reader = csv.named_reader(text, csv.guess_separator(text))
+  reader.rename_columns(heading => {
+    name = heading.trim().lower_ascii()
+    if name == "date" { "modified" } else { name }
+  })
+
+  if not reader.names.has("path") or not reader.names.has("size") {
+    fail Invalid { line: 1, message: Fault.no_columns.message }
+  }
+
+  var inventory = Inventory()
+  while reader.next() {
+    inventory.add_row(reader) catch fault {
+      fail Invalid { line: reader.line, message: fault.message }
+    }
+  }
+
+  (inventory, reader.names.filter(name => not column_names.has(name)))
+}
+
+fn Inventory.new() -> Inventory {
+  var inventory = Inventory { entries: [], children: SideTable.new(), by_path: Map() }
+  _ = inventory.push(Entry { path: "", parent: none, file: none })
+  inventory
+}
+
+pub fn Inventory.find(self, path: Str) -> EntryId? { @by_path.get(path) }
+
+pub fn Inventory.path_in(self, folder: EntryId, name: Str) -> Text {
+  if folder.parent is none { name } else { "{folder.path}/{name}" }
+}
+
+fn cell(row: csv.Reader, column: Str) -> Str? {
+  from row
+
+  text = (try row.get(column)).trim()
+  if text.is_empty() { none } else { text }
+}
+
+fn read_file(row: csv.Reader) -> Listed {
+  var file = Listed { size: cell(row, "size")?.parse_digits(10) else fail Fault.bad_size }
+  if cell(row, "modified") is some(text) {
+    file.modified = dates.parse(text) else fail Fault.bad_date
+  }
+
+  if cell(row, "checksum") is some(text) {
+    file.checksum = checksum.parse(text) else fail Fault.bad_checksum
+  }
+
+  file
+}
+
+// A path that ends in a slash is a folder's, and the rest of its row isn't read.
+fn Inventory.add_row(edit self, row: csv.Reader) {
+  written = row.get("path") else panic("the header has a path")
+  var names = written.split('/').list()
+  if written.is_empty() or names.has("..") or names.last() == "." { fail Fault.bad_path }
+  file_name = names.pop() else panic("a split has at least one part")
+
+  var folder = EntryId(0)
+  for name in names {
+    if name is "" | "." { continue }
+    path = @path_in(folder, name)
+    folder = @find(path) else @push(Entry { path, parent: folder, file: none })
+    if folder.file is not none { fail Fault.inside_file }
+  }
+
+  if file_name.is_empty() { return }
+  path = @path_in(folder, file_name)
+  if @by_path.has(path) { fail Fault.repeated_path }
+  _ = @push(Entry { path, parent: folder, file: read_file(row) })
+}
+
+fn Inventory.push(edit self, take entry: Entry) -> EntryId {
+  id = EntryId(@entries.size)
+  if entry.parent is some(parent) { @children[parent].push(id) }
+  @by_path[entry.path] = id
+  @children.push([])
+  @entries.push(entry)
+  id
+}
