@@ -1,0 +1,83 @@
+// What came back from the disk: a forest of files and folders, some of which kept their names.
+import glob
+import ./checksum { Checksum }
+import ./dates { FileDate }
+import ./inventory
+
+pub type ItemId = index of Recovery.items
+
+// `checksums` has only those that were needed and could be computed.
+pub data Found { size: Int, modified: FileDate, checksums: List<Checksum> = [] }
+
+// `file` is none for a folder. An item at the top of the recovery has no parent.
+pub data Item { path: Text, parent: ItemId?, has_kept_name: Bool, file: Found? }
+
+// The item's name, unless the recovery made it up.
+pub fn Item.kept_name(self) -> Str? {
+  if @has_kept_name { inventory.last_name(@path) } else { none }
+}
+
+// A folder comes before everything in it.
+pub type Recovery {
+  pub readonly items: List<Item>,
+  pub readonly children: SideTable<ItemId, List<ItemId>>,
+}
+
+// What the archivist knows about the names that the recovery gave.
+pub data Naming { nameless_patterns: List<Text> = [], keeps_inner_names: Bool = false }
+
+// Every folder on a path in `listing` has to be listed too.
+pub fn Recovery.new(take listing: List<(Text, Found?)>, naming: Naming) -> Recovery {
+  listing.sort_by(((path, _)) => path[..])
+  var recovery = Recovery { items: [], children: SideTable.filled(listing, []) }
+  var folders = Map<Text, ItemId>(), in_numbered_tree = Set<ItemId>()
+  for (path, file) in take listing {
+    id = ItemId(recovery.items.size)
+    var parent: ItemId? = none, is_inner = false
+    if path.cut_last('/') is (above, some(_)) {
+      folder = folders.get(above) else panic("a folder sorts before what's in it")
+      recovery.children[folder].push(id)
+      parent = folder
+      is_inner = in_numbered_tree.has(folder)
+    }
+
+    has_kept_name = naming.is_kept(inventory.last_name(path), is_inner)
+    if file is none {
+      folders[path] = id
+      if is_inner or not has_kept_name { in_numbered_tree.add(id) }
+    }
+
+    recovery.items.push(Item { path, parent, has_kept_name, file })
+  }
+
+  recovery
+}
+
+pub fn Recovery.set_checksums(edit self, id: ItemId, take checksums: List<Checksum>) {
+  edit file = @items[id].file else panic("only a file has checksums")
+  file.checksums = checksums
+}
+
+fn Naming.is_kept(self, name: Str, is_inner: Bool) -> Bool {
+  if @nameless_patterns.any(pattern => glob.matches_wildcard(pattern, name)) { return false }
+  (is_inner and @keeps_inner_names) or not is_recovery_number(name)
+}
+
+const number_prefixes: List<Text> = [
+  "", "#", "d", "dir", "f", "file", "folder", "inode", "orphanfile", "rec", "recovered",
+]
+
+const separators = ascii_set("_- ")
+
+// Taking a real name for a number only loses a clue, while the opposite mistake rules out the
+// true entry. So 0900.wav counts as a number.
+fn is_recovery_number(name: Str) -> Bool {
+  (stem, extension) = name.cut_last('.')
+  if extension is some(text) and not text.bytes.all(c => c.is_letter() or c.is_digit()) {
+    return false
+  }
+
+  digits_start = stem.bytes.find_where(c => c.is_digit()) else return false
+  stem.bytes[digits_start..].all(c => c.is_digit())
+    and number_prefixes.has(stem.first_bytes(digits_start).trim_chars(separators).lower_ascii())
+}
