@@ -1,0 +1,70 @@
+// Builds inventories and recoveries from a short notation, as in "news/a.wav 10 d3 c1, empty/".
+// That's a file of 10 bytes, modified on day 3, whose checksum is 1, and an empty folder.
+import time
+import zone
+import ./checksum
+import ./dates { FileDate }
+import ./inventory { Inventory }
+import ./recovery { Found, Naming, Recovery }
+
+data Row {
+  path: Text,
+  size: Int? = none,
+  day: Int? = none,
+  sum: Int? = none,
+  is_unread: Bool = false,
+}
+
+fn rows(notation: Str) -> List<Row> {
+  notation.split(',').filter_map(part => {
+    words = part.words().list()
+    var row = Row { path: try words.first() }
+    for word in words[1..] {
+      if word == "unread" {
+        row.is_unread = true
+      } else if word.strip_prefix("d") is some(day) {
+        row.day = day.to_int()
+      } else if word.strip_prefix("c") is some(sum) {
+        row.sum = sum.to_int()
+      } else {
+        row.size = word.to_int()
+      }
+    }
+
+    row
+  })
+}
+
+pub fn inventory_of(notation: Str) -> Inventory {
+  var text = "path,size,modified,checksum\n"
+  for row in rows(notation) {
+    size = row.size.map(bytes => "{bytes}") else ""
+    date = row.day.map(day => "{time.Date.from_day_number(day)}") else ""
+    sum = row.sum.map(number => "cksum:{number}") else ""
+    text.add("{row.path},{size},{date},{sum}\n")
+  }
+
+  inventory.parse(text).0
+}
+
+// Unless it says otherwise, a file has the day of the recovery, 9999, and the checksum 0. One
+// that's "unread" has no checksum.
+pub fn recovery_of(notation: Str) -> Recovery {
+  var listing = Map<Text, Found?>()
+  for row in rows(notation) {
+    for at, byte in row.path.bytes {
+      if byte == '/' { listing[row.path.first_bytes(at)] = none }
+    }
+
+    size = row.size else continue
+    day = time.Date.from_day_number(row.day else 9999)
+    var found = Found { size, modified: FileDate(day.start_of_day(), zone.Zone.new_utc()) }
+    if not row.is_unread {
+      found.checksums.push(checksum.parse("cksum:{row.sum else 0}") else panic("that's a checksum"))
+    }
+
+    listing[row.path] = found
+  }
+
+  Recovery(listing.map((path, file) => (path, file)), Naming {})
+}

@@ -1,0 +1,63 @@
+// The firm matches. Whatever the deduction proposes, only this module can record one.
+import ./inventory { Entry, EntryId }
+import ./recovery { Item, ItemId }
+
+pub type Matches {
+  pub readonly items: [Item],
+  pub readonly entries: [Entry],
+  pub readonly by_item: Map<ItemId, EntryId> = Map(),
+  pub readonly by_entry: Map<EntryId, ItemId> = Map(),
+}
+  claim every item, entry in @by_item { @by_entry.get(entry) == item }
+  claim every entry, item in @by_entry { @by_item.get(item) == entry }
+  claim every item, entry in @by_item {
+    Int(item) < @items.size
+      and Int(entry) < @entries.size
+      and is_verified(@items[Int(item)], @entries[Int(entry)])
+  }
+
+pub fn Matches.new(items: [Item], entries: [Entry]) -> Matches { Matches { items, entries } }
+
+// Returns whether the match was recorded.
+pub fn Matches.add(edit self, item: ItemId, entry: EntryId) -> Bool {
+  require Int(item) < @items.size, Int(entry) < @entries.size
+  claim result
+    == (not (old @by_item).has(item)
+      and not (old @by_entry).has(entry)
+      and is_verified(@items[Int(item)], @entries[Int(entry)]))
+  claim every other: ItemId {
+    @by_item.get(other) == if result and other == item { entry } else { (old @by_item).get(other) }
+  }
+
+  if @by_item.has(item) or @by_entry.has(entry) { return false }
+  if not is_verified(@items[Int(item)], @entries[Int(entry)]) { return false }
+  @by_item[item] = entry
+  @by_entry[entry] = item
+  true
+}
+
+// Whether both are folders, or both are files of one size and any recorded checksum was seen.
+pub fn is_verified(item: Item, entry: Entry) -> Bool {
+  listed = entry.file else return item.file is none
+  found = item.file else return false
+  if listed.checksum is some(sum) and not found.checksums.has(sum) { return false }
+  found.size == listed.size
+}
+
+pub proof fn no_entry_is_given_twice(matches: Matches, a: ItemId, b: ItemId, entry: EntryId) {
+  require matches.by_item.get(a) == entry, matches.by_item.get(b) == entry
+  claim a == b
+}
+
+pub proof fn a_match_has_its_entrys_size_and_checksum(
+  matches: Matches,
+  item: ItemId,
+  entry: EntryId,
+) {
+  require matches.by_item.get(item) == entry
+  claim if matches.entries[Int(entry)].file is some(listed) {
+    matches.items[Int(item)].file is some(found)
+      and found.size == listed.size
+      and (if listed.checksum is some(sum) { found.checksums.has(sum) })
+  }
+}
