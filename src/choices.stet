@@ -1,0 +1,152 @@
+// Sets of candidate entries.
+//
+// An archive can hold 100,000 one-hour recordings of exactly one size, and a list of them for each
+// recovered file wouldn't fit in memory. So a set is made of a few pools, which are shared and
+// never change, and an operation on a pool is only worked out once.
+import ./inventory { EntryId, Inventory }
+
+pub type PoolId = index of Pools.pools
+
+// The pools in `parts` aren't empty, and don't overlap.
+pub type Choices { pub readonly parts: List<PoolId> = [], pub readonly size: Int = 0 }
+
+pub fn Choices.new() -> Choices { Choices {} }
+
+type Operation =
+  | parents(PoolId)
+  | common(PoolId, PoolId)
+  | without(PoolId, PoolId)
+  | within(PoolId, folders: PoolId)
+
+pub type Pools {
+  inventory: read Inventory,
+  pools: List<List<EntryId>> = [],  // Each is in ascending order.
+  results: Map<Operation, PoolId> = Map(),
+}
+
+pub fn Pools.new(inventory: Inventory) -> Pools { Pools { inventory } }
+
+pub fn Pools.add(edit self, take members: List<EntryId>) -> PoolId {
+  require members.is_sorted()
+
+  @pools.push(members)
+  PoolId(@pools.size - 1)
+}
+
+pub fn Pools.members(self, pool: PoolId) -> [EntryId] { @pools[pool] }
+
+// The pools mustn't overlap.
+pub fn Pools.union(self, parts: [PoolId]) -> Choices {
+  Choices {
+    parts: parts.filter(pool => not @pools[pool].is_empty()),
+    size: parts.sum(pool => @pools[pool].size),
+  }
+}
+
+pub fn Pools.only(self, choices: Choices) -> EntryId? {
+  if choices.size == 1 { @pools[choices.parts[0]][0] } else { none }
+}
+
+pub fn Pools.first_entries(self, choices: Choices, limit: Size) -> List<EntryId> {
+  var entries = choices.parts.flat_map(pool => @pools[pool].first_items(limit).list())
+  entries.truncate(limit)
+  entries
+}
+
+pub fn Pools.entries(self, choices: Choices) -> List<EntryId> {
+  @first_entries(choices, choices.size)
+}
+
+pub fn Pools.common(edit self, a: Choices, b: Choices) -> Choices {
+  parts = a.parts.flat_map(left => b.parts.map(right => @apply(:common(left, right))))
+  @union(parts)
+}
+
+// Returns the choices that are directly in one of `folders`.
+pub fn Pools.within(edit self, choices: Choices, folders: Choices) -> Choices {
+  parts = choices.parts.flat_map(pool => folders.parts.map(above => @apply(:within(pool, above))))
+  @union(parts)
+}
+
+// Returns the folders that directly hold one of the choices.
+pub fn Pools.parents(edit self, choices: Choices) -> Choices {
+  var parts = choices.parts.map(pool => @apply(:parents(pool)))
+
+  // Overlaps come out of the smaller pools, so that the large ones stay shared.
+  parts.sort_by(pool => -@pools[pool].size)
+  for at in 0..parts.size {
+    for earlier in 0..at { parts[at] = @apply(:without(parts[at], parts[earlier])) }
+  }
+
+  @union(parts)
+}
+
+// Remembers what one test has kept of each pool, and the first entry that it dropped.
+pub type Sieve { results: Map<PoolId, (PoolId, EntryId?)> = Map() }
+
+pub fn Sieve.new() -> Sieve { Sieve {} }
+
+// Returns the choices that pass `keep`, and one that doesn't. A sieve is only good for one `keep`.
+pub fn Pools.sift(
+  edit self,
+  choices: Choices,
+  edit sieve: Sieve,
+  keep: fn(EntryId) -> Bool,
+) -> (Choices, EntryId?) {
+  var parts = List<PoolId>(), first_dropped: EntryId? = none
+  for pool in choices.parts {
+    (kept, dropped) = sieve.results.get_or_insert_by(pool, () => {
+      first = @pools[pool].first_where(entry => not keep(entry)) else return (pool, none)
+      (@add(@pools[pool].filter(keep)), some(first))
+    })
+
+    parts.push(kept)
+    first_dropped = first_dropped else dropped
+  }
+
+  (@union(parts), first_dropped)
+}
+
+fn Pools.has(self, pool: PoolId, entry: EntryId) -> Bool {
+  @pools[pool].get(@pools[pool].partition_point(member => member < entry)) == entry
+}
+
+fn Pools.apply(edit self, operation: Operation) -> PoolId {
+  if @results.get(operation) is some(known) { return known }
+  answer = match operation {
+    :parents(pool) => {
+      var parents = @pools[pool].filter_map(entry => @inventory.entries[entry].parent)
+      parents.sort()
+      parents.dedup()
+      @add(parents)
+    }
+    :common(a, b) => {
+      (small, large) = if @pools[a].size <= @pools[b].size { (a, b) } else { (b, a) }
+      @subset(small, @pools[small].filter(entry => @has(large, entry)))
+    }
+    :without(a, b) => @subset(a, @pools[a].filter(entry => not @has(b, entry)))
+    :within(pool, folders) => @subset(pool, @members_within(pool, folders))
+  }
+
+  @results[operation] = answer
+  answer
+}
+
+fn Pools.subset(edit self, pool: PoolId, take members: List<EntryId>) -> PoolId {
+  if members.size == @pools[pool].size { pool } else { @add(members) }
+}
+
+// Works from the pool or from the folders' contents, whichever is smaller.
+fn Pools.members_within(self, pool: PoolId, folders: PoolId) -> List<EntryId> {
+  size = @pools[pool].size
+  if @pools[folders].size < size
+      and @pools[folders].sum(folder => @inventory.children[folder].size) < size {
+    return @pools[folders]
+      .flat_map(folder => @inventory.children[folder].filter(entry => @has(pool, entry)))
+      .sorted()
+  }
+
+  @pools[pool].filter(
+    entry => @inventory.entries[entry].parent is some(parent) and @has(folders, parent)
+  )
+}
