@@ -22,8 +22,8 @@ pub fn fit(item: Item, entry: Entry) -> Fit {
   listed = entry.file else return found_fit
 
   found_fit.size = agreement(found.size == listed.size)
-  if listed.modified is some(stamp) {
-    found_fit.date = agreement(found.modified.stamps().has(stamp))
+  if listed.modified is some(stamp) and found.modified is some(date) {
+    found_fit.date = agreement(date.stamps().has(stamp))
   }
 
   if listed.checksum is some(sum) and found.checksums.any(own => own.algorithm == sum.algorithm) {

@@ -6,8 +6,9 @@ import ./inventory
 
 pub type ItemId = index of Recovery.items
 
-// `checksums` has only those that were needed and could be computed.
-pub data Found { size: Int, modified: FileDate, checksums: List<Checksum> = [] }
+// `modified` is none if the recovery reset it. `checksums` has only those that were needed and
+// could be computed.
+pub data Found { size: Int, modified: FileDate?, checksums: List<Checksum> = [] }
 
 // `file` is none for a folder. An item at the top of the recovery has no parent.
 pub data Item { path: Text, parent: ItemId?, has_kept_name: Bool, file: Found? }
@@ -56,6 +57,12 @@ pub fn Recovery.new(take listing: List<(Text, Found?)>, naming: Naming) -> Recov
 pub fn Recovery.set_checksums(edit self, id: ItemId, take checksums: List<Checksum>) {
   edit file = @items[id].file else panic("only a file has checksums")
   file.checksums = checksums
+}
+
+pub fn Recovery.forget_dates(edit self, is_reset: fn(Found) -> Bool) {
+  for edit item in @items {
+    if edit item.file is some(file) and is_reset(file) { file.modified = none }
+  }
 }
 
 fn Naming.is_kept(self, name: Str, is_inner: Bool) -> Bool {
