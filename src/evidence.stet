@@ -1,4 +1,6 @@
 // The record of how an item's candidates were narrowed.
+import ./inventory { EntryId }
+import ./recovery { ItemId }
 
 pub type Reason =
   | size
@@ -6,6 +8,8 @@ pub type Reason =
   | date
   | checksum_conflict
   | same_contents  // The checksum brought back an entry whose name or date differs.
+  | taken(example: EntryId)
+  | better_than(rival: ItemId)
 
 // `left` is the number of candidates after the step.
 pub data Step { reason: Reason, left: Int }
