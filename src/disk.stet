@@ -1,7 +1,10 @@
 // Reads the recovered files. It works through one read-only handle on their top folder, follows no
 // link, and opens nothing but folders and regular files.
 import cores
+import file_trees
 import io
+import system
+import unix { Metadata }
 import zone
 import ./checksum { Algorithm, Checksum, Summer }
 import ./dates { FileDate }
@@ -13,26 +16,24 @@ pub data Skipped { path: Text, reason: Text, is_failure: Bool }
 
 pub data Scan { recovery: Recovery, skipped: List<Skipped> }
 
-data Job { item: ItemId, path: Text, stat: io.Stat, algorithms: List<Algorithm> }
+data Job { item: ItemId, path: Text, stat: Metadata, algorithms: List<Algorithm> }
 type Reading = summed(List<Checksum>) | failed(io.Error)
 
 pub fn scan(top: io.Folder, inventory: Inventory, naming: Naming, archive_zone: zone.Zone) -> Scan {
   claim never uses files except [files.read]
 
-  var skipped = List<Skipped>(), listing = List<(Text, Found?)>(), stats = Map<Text, io.Stat>()
+  var skipped = List<Skipped>(), listing = List<(Text, Found?)>(), stats = Map<Text, Metadata>()
   needed = algorithms_by_size(inventory)
-  entries = top.walk(enter: _ => true, on_failure: (path, e) => skipped.push(failure(path, e)))
-  for entry in take entries {
-    stat = entry.stat
+  for (path, stat) in take list_tree(top, edit skipped) {
     match stat.kind {
-      :folder => listing.push((entry.name, none))
+      :folder => listing.push((path, none))
       :file => {
-        if needed.has(stat.size) { stats[entry.name] = stat }
+        if needed.has(stat.size) { stats[path] = stat }
         modified = FileDate(stat.modified.moment(), archive_zone)
-        listing.push((entry.name, Found { size: stat.size, modified }))
+        listing.push((path, Found { size: stat.size, modified }))
       }
       else => skipped.push(Skipped {
-        path: entry.name,
+        path,
         reason: "not a regular file ({stat.kind.name})",
         is_failure: false,
       })
@@ -60,6 +61,31 @@ pub fn scan(top: io.Folder, inventory: Inventory, naming: Naming, archive_zone: 
   Scan { recovery, skipped }
 }
 
+// Looks each entry up by itself, so that one damaged inode doesn't hide the rest of its folder.
+fn list_tree(top: io.Folder, edit skipped: List<Skipped>) -> List<(Text, Metadata)> {
+  var found = List<(Text, Metadata)>()
+  file_trees.walk_in(top, entry => {
+    path = system.decode_file_name(entry.relative_path)
+    if entry.event is :failed(reason) {
+      skipped.push(failure(path, file_trees.error_at(entry, reason)))
+    }
+
+    if entry.event is :found(_) {
+      stat = (file_trees.metadata_of(entry)
+          else fail file_trees.error_at(entry, :missing)) catch e {
+        skipped.push(failure(path, e))
+        return :skip
+      }
+
+      found.push((path, stat))
+    }
+
+    :enter
+  })
+
+  found
+}
+
 // A file is only worth reading if an entry of its size has a checksum.
 fn algorithms_by_size(inventory: Inventory) -> Map<Int, List<Algorithm>> {
   var needed = Map<Int, List<Algorithm>>()
@@ -78,7 +104,8 @@ fn sum_file(top: io.Folder, job: Job) -> List<Checksum> {
   file.read_with(piece => for edit summer in summers { summer.add(piece) })
 
   // The checksums have to be of the same contents as the size and the date.
-  if file.stat() != job.stat { fail file.error(:changed) }
+  now = file.stat()
+  if now.size != job.stat.size or now.modified != job.stat.modified { fail file.error(:changed) }
   summers.map(summer => summer.checksum())
 }
 

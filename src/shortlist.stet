@@ -84,7 +84,7 @@ fn Catalog.find(
   var parts = List<PoolId>()
   for sum in sums {
     for date in dates {
-      edit shelf = @shelves.get(Heading { name, date, sum }) else continue
+      edit shelf = @shelves.get(Heading { name, date, sum: copy sum }) else continue
       pool = shelf.pool else pools.add(replace(edit shelf.members, []))
       shelf.pool = pool
       parts.push(pool)

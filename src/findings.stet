@@ -1,0 +1,125 @@
+// Puts a finished deduction into the archivist's words. A folder's path ends in a slash.
+import ./clues { Agreement }
+import ./deduction { Deduction }
+import ./evidence { Step }
+import ./inventory { EntryId }
+import ./recovery { ItemId }
+
+// An inventory entry, with the names of the clues on which an item agrees and differs with it.
+pub data Comparison { entry: Text, agrees: List<Text>, differs: List<Text> }
+
+pub data Identified { recovered: Text, original: Comparison, evidence: List<Text> }
+
+// `candidates` has the first few of `candidate_count`.
+pub data Doubtful {
+  recovered: Text,
+  candidate_count: Int,
+  candidates: List<Comparison>,
+  evidence: List<Text>,
+}
+
+pub data Unmatched { recovered: Text, evidence: List<Text> }
+
+pub data Lost { entry: Text, size: Int }
+
+// Every recovered item is in just one of the first three lists.
+pub data Findings {
+  identified: List<Identified> = [],
+  doubtful: List<Doubtful> = [],
+  unmatched: List<Unmatched> = [],
+  lost: List<Lost> = [],
+}
+
+pub fn Findings.new(deduction: Deduction, max_candidates: Size) -> Findings {
+  var findings = Findings { lost: lost_entries(deduction) }
+  for id: ItemId, _ in deduction.recovery.items {
+    recovered = item_path(deduction, id)
+    list = deduction.lists[id]
+    evidence = list.steps.map(step => describe(deduction, id, step))
+    if deduction.matches.by_item.get(id) is some(entry) {
+      findings.identified.push(Identified {
+        recovered,
+        original: compare(deduction, id, entry),
+        evidence,
+      })
+    } else if list.choices.size > 0 {
+      candidates = deduction.pools.first_entries(list.choices, max_candidates)
+        .map(entry => compare(deduction, id, entry))
+      findings.doubtful.push(Doubtful {
+        recovered,
+        candidate_count: list.choices.size,
+        candidates,
+        evidence,
+      })
+    } else {
+      findings.unmatched.push(Unmatched { recovered, evidence })
+    }
+  }
+
+  findings
+}
+
+// An entry seems lost if it's nobody's match and nobody's candidate.
+fn lost_entries(deduction: Deduction) -> List<Lost> {
+  var wanted = Set<EntryId>(), lost = List<Lost>()
+  for pool in Set.of(deduction.lists.items.flat_map(list => list.choices.parts)) {
+    wanted.extend(deduction.pools.members(pool))
+  }
+
+  for id: EntryId, entry in deduction.inventory.entries {
+    if entry.file is some(file) and not wanted.has(id) {
+      lost.push(Lost { entry: entry.path, size: file.size })
+    }
+  }
+
+  lost
+}
+
+fn item_path(deduction: Deduction, id: ItemId) -> Text {
+  item = deduction.recovery.items[id]
+  if item.file is none { "{item.path}/" } else { item.path }
+}
+
+fn entry_path(deduction: Deduction, id: EntryId) -> Text {
+  entry = deduction.inventory.entries[id]
+  if entry.parent is none {
+    "./"
+  } else if entry.file is none {
+    "{entry.path}/"
+  } else {
+    entry.path
+  }
+}
+
+fn compare(deduction: Deduction, id: ItemId, entry: EntryId) -> Comparison {
+  fit = clues.fit(deduction.recovery.items[id], deduction.inventory.entries[entry])
+  Comparison {
+    entry: entry_path(deduction, entry),
+    agrees: clue_names(fit, :agrees),
+    differs: clue_names(fit, :differs),
+  }
+}
+
+fn clue_names(fit: clues.Fit, wanted: Agreement) -> List<Text> {
+  named = [("size", fit.size), ("name", fit.name), ("date", fit.date), ("checksum", fit.checksum)]
+  named.filter_map(((name, agreement)) => if agreement == wanted { Text(name) } else { none })
+}
+
+fn describe(deduction: Deduction, id: ItemId, step: Step) -> Text {
+  left = if step.left == 0 { "none" } else { step.left.with_commas() }
+  match step.reason {
+    :size => {
+      file = deduction.recovery.items[id].file else panic("only a file has a size")
+      "its size, {file.size.with_noun("byte", "bytes")}, fits {step.left.with_noun("entry", "entries")}"
+    }
+    :name => "its name leaves {left}"
+    :date => "its date leaves {left}"
+    :checksum_conflict => "ruling out conflicting checksums leaves {left}"
+    :same_contents => "its checksum outweighs a changed name or date, which makes {left}"
+    :taken(entry) => {
+      holder = deduction.matches.by_entry.get(entry) else panic("a taken entry has a match")
+      "other matches, such as {item_path(deduction, holder)} = {entry_path(deduction, entry)}, leave {left}"
+    }
+    :better_than(rival) => "it fits better than {item_path(deduction, rival)}"
+  }
+}

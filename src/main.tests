@@ -1,0 +1,99 @@
+// These tests run the real main on a simulated machine.
+import server/scenarios { CommandResult, main_host, run_command, write_file }
+
+const listed = """
+  path,size,checksum
+  news/mon.wav,9,cbf43926
+  news/tue.wav,9,
+  jazz/a.wav,2,
+  jazz/b.wav,2,
+  jazz/c.wav,3,
+  """
+
+fn with_archive(scene: fn()) {
+  files: [(Str, [u8]); 5] = [
+    ("list.csv", listed),
+    ("heap/1", "123456789"),
+    ("heap/2", "987654321"),
+    ("heap/3", "ab"),
+    ("heap/4", "x"),
+  ]
+  scenarios.run(main, autostart: false, files: files, scene)
+}
+
+test "the report has each kind of finding, with its evidence" with scenarios {
+  expected = """
+    Recovered files: 2 identified, 1 doubtful, 1 unmatched
+    Inventory files: 2 found, 1 seemingly lost
+    Dates: taken as lost, so no date was used
+
+    IDENTIFIED
+    1 = news/mon.wav  (same size, checksum)
+        - its size, 9 bytes, fits 2 entries
+        - other matches, such as 2 = news/tue.wav, leave 1
+    2 = news/tue.wav  (same size)
+        - its size, 9 bytes, fits 2 entries
+        - ruling out conflicting checksums leaves 1
+
+    DOUBTFUL
+    3 may be
+        ? jazz/a.wav  (same size)
+        ? jazz/b.wav  (same size)
+        - its size, 2 bytes, fits 2 entries
+
+    UNMATCHED
+    4
+        - its size, 1 byte, fits 0 entries
+
+    SEEMS LOST
+    jazz/c.wav  (3 bytes)
+
+    """
+  with_archive(() => {
+    expect run_command("list.csv heap") == CommandResult { stdout: expected }
+  })
+}
+
+test "a long list of candidates is cut short" with scenarios {
+  with_archive(() => {
+    expect run_command("list.csv heap --candidates 1").stdout
+      .contains("(same size)\n    ? and 1 more\n")
+    expect run_command("list.csv heap --candidates 0").exit_code == 2
+  })
+}
+
+test "a name can't forge a line or control the terminal" with scenarios {
+  with_archive(() => {
+    write_file("heap/é\nSEEMS LOST\u{1b}", "x")
+    expect run_command("list.csv heap").stdout.contains("\né\\x0aSEEMS LOST\\x1b\n")
+  })
+}
+
+test "a file that can't be looked up is reported, and the rest are surveyed" with scenarios {
+  with_archive(() => {
+    main_host().edit_disk(fake => fake.denied = ["heap/1"])
+    surveyed = run_command("list.csv heap")
+    expect surveyed.exit_code == 1 and surveyed.stdout.contains("This survey is incomplete")
+    expect surveyed.stdout.ends_with("NOT READ\n1: access is denied\n")
+    expect surveyed.stdout.contains("2 = news/tue.wav")
+  })
+}
+
+test "bad input stops the survey with 2" with scenarios {
+  with_archive(() => {
+    expect run_command("list.csv nowhere")
+      == CommandResult { exit_code: 2, stderr: "survey: \"nowhere\": no such file or folder\n" }
+    write_file("list.csv", "path,size\na,1\na,2\n")
+    expect run_command("list.csv heap") == CommandResult {
+      exit_code: 2,
+      stderr: "survey: inventory line 3: the path is already in the inventory\n",
+    }
+  })
+}
+
+test "an unknown column gets a warning" with scenarios {
+  with_archive(() => {
+    write_file("list.csv", "path,size,chksum\n")
+    expect run_command("list.csv heap").stderr == "survey: ignoring the inventory's column chksum\n"
+  })
+}

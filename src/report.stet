@@ -1,0 +1,94 @@
+// The survey as text, for the archivist to read.
+import codec
+import system
+import ./dating { Dating }
+import ./disk { Skipped }
+import ./findings { Comparison, Findings }
+
+pub data Report { dates: Dating, findings: Findings, skipped: List<Skipped> }
+
+pub fn Report.is_incomplete(self) -> Bool { @skipped.any(skipped => skipped.is_failure) }
+
+pub fn Report.as_text(self) -> Text {
+  var page = Page {}
+  page.add_summary(self)
+  page.add_section("IDENTIFIED", @findings.identified, (edit section, found) => {
+    section.add_line("{found.recovered} = {describe(found.original)}")
+    section.add_evidence(found.evidence)
+  })
+
+  page.add_section("DOUBTFUL", @findings.doubtful, (edit section, found) => {
+    section.add_line("{found.recovered} may be")
+    for candidate in found.candidates { section.add_line("    ? {describe(candidate)}") }
+    unlisted = found.candidate_count - found.candidates.size
+    if unlisted > 0 { section.add_line("    ? and {unlisted.with_commas()} more") }
+    section.add_evidence(found.evidence)
+  })
+
+  page.add_section("UNMATCHED", @findings.unmatched, (edit section, found) => {
+    section.add_line(found.recovered)
+    section.add_evidence(found.evidence)
+  })
+
+  page.add_section("SEEMS LOST", @findings.lost, (edit section, lost) => {
+    section.add_line("{lost.entry}  ({lost.size.with_noun("byte", "bytes")})")
+  })
+
+  page.add_section("NOT READ", @skipped, (edit section, skipped) => {
+    section.add_line("{skipped.path}: {skipped.reason}")
+  })
+
+  page.text
+}
+
+fn describe(comparison: Comparison) -> Text {
+  var notes = List<Text>()
+  if not comparison.agrees.is_empty() { notes.push("same {comparison.agrees.join(", ")}") }
+  if not comparison.differs.is_empty() { notes.push("different {comparison.differs.join(", ")}") }
+  if notes.is_empty() { comparison.entry } else { "{comparison.entry}  ({notes.join("; ")})" }
+}
+
+type Page { text: Text = "" }
+
+fn Page.add_summary(edit self, report: Report) {
+  findings = report.findings
+  identified = findings.identified.count(found => is_file(found.recovered)).with_commas()
+  doubtful = findings.doubtful.count(found => is_file(found.recovered)).with_commas()
+  unmatched = findings.unmatched.count(found => is_file(found.recovered)).with_commas()
+  @add_line("Recovered files: {identified} identified, {doubtful} doubtful, {unmatched} unmatched")
+  @add_line(
+    "Inventory files: {identified} found, {findings.lost.size.with_commas()} seemingly lost"
+  )
+  @add_line("Dates: taken as {report.dates.name}, so {report.dates.description}")
+  if report.is_incomplete() {
+    @add_line("This survey is incomplete. See NOT READ, at the end.")
+  }
+}
+
+fn is_file(path: Str) -> Bool { not path.ends_with("/") }
+
+fn Page.add_section<T>(edit self, title: Str, rows: [T], add_row: fn(edit Page, T)) {
+  if not rows.is_empty() { @text.add("\n{title}\n") }
+  for row in rows { add_row(edit self, row) }
+}
+
+fn Page.add_evidence(edit self, evidence: [Text]) {
+  for step in evidence { @add_line("    - {step}") }
+}
+
+// A name from a broken disk can hold anything, so bytes that aren't printable text appear as \xNN.
+fn Page.add_line(edit self, line: Str) {
+  bytes = system.raw_name_bytes(line)
+  var at = 0
+  while at < bytes.size {
+    if bytes.decode_char(at) is some((char, size)) and not char.is_unsafe_to_print() {
+      @text.push_char(char)
+      at += size
+    } else {
+      @text.add("\\x{codec.hex([bytes[at]])}")
+      at += 1
+    }
+  }
+
+  @text.push('\n')
+}
