@@ -2,6 +2,8 @@
 //
 // It works in rounds, and decides all of a round's matches before it acts on any. So the result
 // doesn't depend on the order of the files or of the inventory.
+part structure
+
 import ./choices { Choices, Pools, Sieve }
 import ./clues { Support }
 import ./evidence { Reason, Step }
@@ -28,7 +30,11 @@ pub fn deduce(inventory: Inventory, recovery: Recovery) -> Deduction {
 }
 
 fn Deduction.run(edit self) {
-  while @match_certain() { @strike_taken() }
+  loop {
+    @narrow_by_structure()
+    if not @match_certain() { return }
+    @strike_taken()
+  }
 }
 
 // The items that have candidates, but no match yet.

@@ -49,3 +49,39 @@ test "a rival with fewer clues loses" { expect outcome("a 5", "1 5, a 5") == "1?
 test "one match leads to the next" {
   expect outcome("a 5, b 5 d1, c 5 d1 c3", "1 5 d1, 2 5 d1 c3, a 5") == "1=b 2=c a=a"
 }
+
+test "a certain file identifies its folder, and so its siblings" {
+  expect outcome("x/a 1, x/b 5, y/b 5", "1/2 1, 1/3 5") == "1=x 1/2=x/a 1/3=x/b"
+}
+
+test "a match reaches cousins through the folders above" {
+  expect outcome("x/p/a 1, x/q/b 5, y/q/b 5", "1/2/3 1, 1/4/5 5")
+    == "1=x 1/2=x/p 1/2/3=x/p/a 1/4=x/q 1/4/5=x/q/b"
+}
+
+test "doubtful files can identify a folder together" {
+  expect outcome("x/a 1, x/b 2, y/a 1, z/b 2", "1/a 1, 1/b 2") == "1=x 1/a=x/a 1/b=x/b"
+}
+
+test "an identified folder settles its twin, and that settles a loose file" {
+  expect outcome("x/a 1, x/b 5, x/c 6, y/b 5, y/c 6, z/b 5", "1/2 1, 3/4 5, 3/5 6, 6 5, 1/7 5")
+    == "1=x 1/2=x/a 1/7=x/b 3=y 3/4=y/b 3/5=y/c 6=z/b"
+}
+
+test "twin folders stay candidates, and so do twins in an identified folder" {
+  expect outcome("x/a 5, y/a 5", "1/a 5, 2/a 5") == "1?x|y 1/a?x/a|y/a 2?x|y 2/a?x/a|y/a"
+  expect outcome("x/a 5, x/b 5", "1/2 5") == "1=x 1/2?x/a|x/b"
+}
+
+test "a file that's newer than the inventory doesn't disturb its folder" {
+  expect outcome("x/a 1, x/b 5, y/b 5", "1/a 1, 1/b 5, 1/new 5") == "1=x 1/a=x/a 1/b=x/b 1/new?"
+}
+
+test "a folder whose name isn't in the inventory is just a container" {
+  expect outcome("x/a 1, x/b 5, y/b 5", "found/1 1, found/2 5")
+    == "found? found/1=x/a found/2?x/b|y/b"
+}
+
+test "a nameless folder isn't identified with nothing to go by" {
+  expect outcome("x/a 1, x/y/b 5", "1/2 1, 1/3/") == "1=x 1/2=x/a 1/3?"
+}

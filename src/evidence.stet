@@ -8,6 +8,9 @@ pub type Reason =
   | date
   | checksum_conflict
   | same_contents  // The checksum brought back an entry whose name or date differs.
+  | holds(child: ItemId)
+  | inside(folder: ItemId)
+  | nothing_inside_fits
   | taken(example: EntryId)
   | better_than(rival: ItemId)
 

@@ -116,6 +116,9 @@ fn describe(deduction: Deduction, id: ItemId, step: Step) -> Text {
     :date => "its date leaves {left}"
     :checksum_conflict => "ruling out conflicting checksums leaves {left}"
     :same_contents => "its checksum outweighs a changed name or date, which makes {left}"
+    :holds(child) => "holding {item_path(deduction, child)} leaves {left}"
+    :inside(folder) => "being in {item_path(deduction, folder)} leaves {left}"
+    :nothing_inside_fits => "nothing in it shows which folder it was"
     :taken(entry) => {
       holder = deduction.matches.by_entry.get(entry) else panic("a taken entry has a match")
       "other matches, such as {item_path(deduction, holder)} = {entry_path(deduction, entry)}, leave {left}"
