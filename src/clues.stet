@@ -40,6 +40,8 @@ pub fn Fit.support(self, folder: Bool = false) -> Support {
   Support { name: @name is :agrees, date: @date is :agrees, checksum: @checksum is :agrees, folder }
 }
 
+pub fn Support.is_size_alone(self) -> Bool { not (@name or @date or @checksum or @folder) }
+
 // Clues have no scores, so a fit is only better if it has all of the other's clues, and another.
 pub fn Support.outweighs(self, other: Support) -> Bool {
   self != other

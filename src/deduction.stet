@@ -2,11 +2,15 @@
 //
 // It works in rounds, and decides all of a round's matches before it acts on any. So the result
 // doesn't depend on the order of the files or of the inventory.
+//
+// The inventory is old, so evidence can conflict: files were moved, added or copied since. A pass
+// that meets a conflict notes what to distrust and is thrown away, with all that followed from it.
+// Distrust only grows, so some pass meets no conflict, and that one is the answer.
 part structure
 
 import ./choices { Choices, Pools, Sieve }
 import ./clues { Support }
-import ./evidence { Reason, Step }
+import ./evidence { Doubt, Reason }
 import ./inventory { EntryId, Inventory }
 import ./matches { Matches, is_verified }
 import ./recovery { ItemId, Recovery }
@@ -18,15 +22,38 @@ pub type Deduction {
   pub readonly pools: Pools,
   pub readonly lists: SideTable<ItemId, Shortlist>,
   pub readonly matches: Matches,
+  witness_counts: Map<ItemId, Int> = Map(),  // for each folder, as of this round
+  distrust: Distrust,
+}
+
+data Distrust {
+  detached: Set<ItemId> = Set(),  // These neither narrow their folders nor are narrowed by them.
 }
 
 pub fn deduce(inventory: Inventory, recovery: Recovery) -> Deduction {
-  var pools = Pools(inventory)
+  var pools = Pools(inventory), distrust = Distrust {}
   lists = shortlist.shortlists(inventory, recovery, edit pools)
-  matches = Matches(recovery.items, inventory.entries)
-  var deduction = Deduction { inventory, recovery, pools, lists, matches }
-  deduction.run()
-  deduction
+  loop {
+    matches = Matches(recovery.items, inventory.entries)
+    var pass = Deduction {
+      inventory,
+      recovery,
+      pools,
+      lists: copy lists,
+      matches,
+      distrust: copy distrust,
+    }
+
+    pass.run()
+    if pass.distrust == distrust { pass.detach_from_rival_folders() }
+    if pass.distrust == distrust {
+      pass.note_doubts()
+      return pass
+    }
+
+    pools = take pass.pools
+    distrust = take pass.distrust
+  }
 }
 
 fn Deduction.run(edit self) {
@@ -53,27 +80,31 @@ fn Deduction.narrow(edit self, id: ItemId, take choices: Choices, reason: Reason
 
   // One step stands for all the entries that other items took in a row.
   if reason is :taken(_) and list.steps.last()?.reason is some(:taken(_)) { _ = list.steps.pop() }
-  list.steps.push(Step { reason, left: choices.size })
   list.choices = choices
+  list.note(reason)
 }
 
 fn Deduction.support(self, id: ItemId, entry: EntryId) -> Support {
-  clues.fit(@recovery.items[id], @inventory.entries[entry]).support()
+  clues.fit(@recovery.items[id], @inventory.entries[entry]).support(folder: @footing(id) is :backed)
 }
 
-// Matches each item that's down to one candidate, unless it has a rival for it that fits as well.
-// Returns whether there were any.
-fn Deduction.match_certain(edit self) -> Bool {
+// For each entry, the open items that have no other candidate.
+fn Deduction.claims(self) -> Map<EntryId, List<ItemId>> {
   var claims = Map<EntryId, List<ItemId>>()
   for id in @open_items() {
     if @pools.only(@lists[id].choices) is some(entry) { claims.get_or_insert(entry, []).push(id) }
   }
 
-  winners = claims.filter_map((entry, rivals) => (try @winner(entry, rivals), entry, rivals))
+  claims
+}
+
+// Returns whether it found any new matches.
+fn Deduction.match_certain(edit self) -> Bool {
+  winners = @claims().filter_map((entry, rivals) => (try @winner(entry, rivals), entry, rivals))
   for (winner, entry, rivals) in winners {
     if not @matches.add(winner, entry) { panic("a winner is verified, and its entry is free") }
     if rivals.first_where(rival => rival != winner) is some(rival) {
-      @lists[winner].steps.push(Step { reason: :better_than(rival), left: 1 })
+      @lists[winner].note(:better_than(rival))
     }
   }
 
@@ -81,8 +112,37 @@ fn Deduction.match_certain(edit self) -> Bool {
 }
 
 fn Deduction.winner(self, entry: EntryId, rivals: [ItemId]) -> ItemId? {
-  best = rivals[try clues.clear_winner(rivals.map(id => @support(id, entry)))]
-  if is_verified(@recovery.items[best], @inventory.entries[entry]) { best } else { none }
+  best = if @inventory.entries[entry].file is none {
+    try @fullest_folder(rivals)
+  } else {
+    rivals[try clues.clear_winner(rivals.map(id => @support(id, entry)))]
+  }
+
+  if @doubt(best, entry) is none { best } else { none }
+}
+
+// What would keep the item from its last candidate, even with no other claim on it.
+fn Deduction.doubt(self, id: ItemId, entry: EntryId) -> Doubt? {
+  item = @recovery.items[id]
+  if not is_verified(item, @inventory.entries[entry]) { return :unverified }
+  if item.file is none { return none }
+  if @footing(id) is :contradicted and @support(id, entry).is_size_alone() { return :out_of_place }
+  none
+}
+
+fn Deduction.note_doubts(edit self) {
+  for id in @distrust.detached {
+    folder = @recovery.items[id].parent else panic("only what's in a folder is detached")
+    @lists[id].note(:detached(folder))
+  }
+
+  for entry, rivals in @claims() {
+    for id in rivals {
+      doubt = @doubt(id, entry)
+        else Doubt.rival(rivals.first_where(rival => rival != id) else panic("a sole claim wins"))
+      @lists[id].note(:in_doubt(doubt))
+    }
+  }
 }
 
 fn Deduction.strike_taken(edit self) {

@@ -85,3 +85,32 @@ test "a folder whose name isn't in the inventory is just a container" {
 test "a nameless folder isn't identified with nothing to go by" {
   expect outcome("x/a 1, x/y/b 5", "1/2 1, 1/3/") == "1=x 1/2=x/a 1/3?"
 }
+
+test "a file that was moved is outvoted, and then needs more than its size" {
+  listed = "x/a 1, x/b 2, x/c 5, y/c 5, y/moved 7"
+  rest = "1=x 1/2=x/a 1/3=x/b 1/4=x/c"
+  expect outcome(listed, "1/2 1, 1/3 2, 1/4 5, 1/moved 7") == "{rest} 1/moved=y/moved"
+  expect outcome(listed, "1/2 1, 1/3 2, 1/4 5, 1/5 7") == "{rest} 1/5?y/moved"
+}
+
+test "a folder that's split evenly decides nothing for its other files" {
+  expect outcome("x/a 1, x/c 5, y/b 2, y/c 5", "1/a 1, 1/b 2, 1/c 5")
+    == "1?x|y 1/a=x/a 1/b=y/b 1/c?x/c|y/c"
+}
+
+test "a conflict that appears late undoes what the folder had decided" {
+  listed = "x/a 1, x/b 2, x/c 3, x/p 7, y/a 1, y/b 2, y/c 3, y/q 8, z/c 3"
+  expect outcome(listed, "1/a 1, 1/b 2, 1/c 3, 2/p 7, 3/q 8")
+    == "1? 1/a?x/a|y/a 1/b?x/b|y/b 1/c?x/c|y/c|z/c 2=x 2/p=x/p 3=y 3/q=y/q"
+}
+
+test "two folders with the same claim settle nothing, unless one is far fuller" {
+  listed = "x/a 1, x/b 2, x/c 3, x/d 5, y/d 5"
+  expect outcome(listed, "1/a 1, 1/d 5, 2/c 3") == "1? 1/a=x/a 1/d?x/d|y/d 2? 2/c=x/c"
+  expect outcome(listed, "1/a 1, 1/b 2, 1/d 5, 2/c 3") == "1=x 1/a=x/a 1/b=x/b 1/d=x/d 2? 2/c=x/c"
+}
+
+test "a file among its old neighbors beats a loose one, but a folder can't vouch for its only file" {
+  expect outcome("x/a 1, x/b 5", "1/2 1, 1/3 5, 4 5") == "1=x 1/2=x/a 1/3=x/b 4?"
+  expect outcome("x/a 1, x/b 5", "1/3 5, 4 5").ends_with(" 1/3?x/b 4?x/b")
+}

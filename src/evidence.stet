@@ -13,6 +13,11 @@ pub type Reason =
   | nothing_inside_fits
   | taken(example: EntryId)
   | better_than(rival: ItemId)
+  | detached(folder: ItemId)
+  | in_doubt(Doubt)
+
+// Why an item's only candidate isn't a firm match.
+pub type Doubt = unverified | out_of_place | rival(ItemId)
 
 // `left` is the number of candidates after the step.
 pub data Step { reason: Reason, left: Int }

@@ -124,5 +124,10 @@ fn describe(deduction: Deduction, id: ItemId, step: Step) -> Text {
       "other matches, such as {item_path(deduction, holder)} = {entry_path(deduction, entry)}, leave {left}"
     }
     :better_than(rival) => "it fits better than {item_path(deduction, rival)}"
+    :detached(folder) =>
+      "its place in {item_path(deduction, folder)} conflicts with other evidence, and wasn't used"
+    :in_doubt(:unverified) => "not firm: it couldn't be read to check the checksum"
+    :in_doubt(:out_of_place) => "not firm: only its size speaks for it"
+    :in_doubt(:rival(rival)) => "not firm: {item_path(deduction, rival)} fits that entry too"
   }
 }

@@ -2,12 +2,21 @@
 import ./checksum { Checksum }
 import ./choices { Choices, PoolId, Pools }
 import ./dates { Stamp }
-import ./evidence { Step }
+import ./evidence { Reason, Step }
 import ./inventory { EntryId, Inventory, Listed }
 import ./recovery { Found, ItemId, Recovery }
 
-// The entries in any one pool of `choices` all fit the item in the same way.
-pub data Shortlist { choices: Choices = Choices(), steps: List<Step> = [] }
+// `choices` starts as `own`, and the deduction narrows it. The entries in any one of their pools
+// all fit the item in the same way.
+pub data Shortlist {
+  own: Choices = Choices(),
+  choices: Choices = Choices(),
+  steps: List<Step> = [],
+}
+
+pub fn Shortlist.note(edit self, reason: Reason) {
+  @steps.push(Step { reason, left: @choices.size })
+}
 
 pub fn shortlists(
   inventory: Inventory,
@@ -97,6 +106,7 @@ fn Catalog.find(
 fn Catalog.folder_shortlist(edit self, name: Str?, edit pools: Pools) -> Shortlist {
   choices = @find(name, [:any_date], [:unsummed], edit pools)
   Shortlist {
+    own: choices,
     choices,
     steps: if name is none { [] } else { [Step { reason: :name, left: choices.size }] },
   }
@@ -134,7 +144,7 @@ fn Catalog.file_shortlist(edit self, name: Str?, file: Found, edit pools: Pools)
     }
   }
 
-  Shortlist { choices, steps }
+  Shortlist { own: choices, choices, steps }
 }
 
 // For a file whose checksum is on no entry that fits both its name and its date.

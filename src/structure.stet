@@ -5,7 +5,8 @@ part of deduction
 // carries what's known about any item to its siblings, cousins and so on.
 fn Deduction.narrow_by_structure(edit self) {
   for id: ItemId, item in reverse @recovery.items {
-    if item.file is none { @narrow_folder(id) }
+    // A folder whose name isn't in the inventory, such as lost+found, is only a container.
+    if item.file is none and @lists[id].own.size > 0 { @narrow_folder(id) }
   }
 
   for id: ItemId, item in @recovery.items {
@@ -17,7 +18,9 @@ fn Deduction.narrow_by_structure(edit self) {
 data Witness { child: ItemId, folders: Choices }
 
 // A file that fits no entry may just be newer than the inventory, so it says nothing.
-fn Deduction.is_witness(self, child: ItemId) -> Bool { @lists[child].choices.size > 0 }
+fn Deduction.is_witness(self, child: ItemId) -> Bool {
+  @lists[child].choices.size > 0 and not @distrust.detached.has(child)
+}
 
 fn Deduction.witnesses(edit self, folder: ItemId) -> List<Witness> {
   var witnesses = List<Witness>()
@@ -33,7 +36,13 @@ fn Deduction.witnesses(edit self, folder: ItemId) -> List<Witness> {
 }
 
 fn Deduction.narrow_folder(edit self, folder: ItemId) {
-  witnesses = @witnesses(folder)
+  var witnesses = @witnesses(folder)
+  if not @do_agree(folder, witnesses) {
+    @distrust.detached.extend(@odd_ones_out(folder, witnesses))
+    witnesses = @witnesses(folder)
+  }
+
+  @witness_counts[folder] = witnesses.size
   if witnesses.is_empty() and not @recovery.items[folder].has_kept_name {
     @narrow(folder, Choices(), :nothing_inside_fits)
   }
@@ -45,7 +54,76 @@ fn Deduction.narrow_folder(edit self, folder: ItemId) {
 }
 
 fn Deduction.narrow_child(edit self, child: ItemId, folder: ItemId) {
-  if @lists[folder].choices.size == 0 { return }
+  if @lists[folder].choices.size == 0 or @distrust.detached.has(child) { return }
   inside = @pools.within(@lists[child].choices, @lists[folder].choices)
   @narrow(child, inside, :inside(folder))
+}
+
+fn Deduction.do_agree(edit self, folder: ItemId, witnesses: [Witness]) -> Bool {
+  var common = @lists[folder].choices
+  for witness in witnesses { common = @pools.common(common, witness.folders) }
+  witnesses.is_empty() or common.size > 0
+}
+
+// Returns the witnesses to leave out, so that the rest agree. A candidate stays plausible unless it
+// would need twice as many exceptions as the best one, and a witness has to fit all of those. So a
+// close vote decides nothing.
+fn Deduction.odd_ones_out(edit self, folder: ItemId, witnesses: [Witness]) -> List<ItemId> {
+  var factions = Map<Choices, List<ItemId>>(), votes = Map<EntryId, Int>()
+  for witness in witnesses {
+    factions.get_or_insert(@pools.common(@lists[folder].choices, witness.folders), [])
+      .push(witness.child)
+  }
+
+  for favored, members in factions {
+    for candidate in @pools.entries(favored) { votes.get_or_insert(candidate, 0) += members.size }
+  }
+
+  exceptions = witnesses.size - (votes.values().max() else 0)
+  if 2 * exceptions >= witnesses.size { return witnesses.map(witness => witness.child) }
+
+  votes.retain((_, count) => witnesses.size - count < 2 * exceptions)
+  factions.retain(
+    (favored, _) => @pools.entries(favored).count(candidate => votes.has(candidate)) < votes.size
+  )
+  factions.values().flatten()
+}
+
+fn Deduction.witness_count(self, folder: ItemId) -> Int {
+  @witness_counts.get(folder) else panic("a folder with candidates has been narrowed")
+}
+
+// Of folders that have the same last candidate, one wins if it has over twice any other's
+// witnesses.
+fn Deduction.fullest_folder(self, rivals: [ItemId]) -> ItemId? {
+  best = try rivals.max_by(folder => @witness_count(folder))
+  is_clear = rivals.all(rival => rival == best or @witness_count(best) > 2 * @witness_count(rival))
+  if is_clear { best } else { none }
+}
+
+// If two folders are left with the same candidate, the contents of one of them are misleading.
+fn Deduction.detach_from_rival_folders(edit self) {
+  for _, rivals in @claims() {
+    for rival in rivals {
+      @distrust.detached.extend(@recovery.children[rival].filter(child => @is_witness(child)))
+    }
+  }
+}
+
+// Whether the folders around an item speak for its candidates, against them, or not at all.
+type Footing = backed | contradicted | loose
+
+fn Deduction.footing(self, id: ItemId) -> Footing {
+  var child = id
+  while @recovery.items[child].parent is some(folder) {
+    if @distrust.detached.has(child) { return :contradicted }
+    if @lists[folder].choices.size == 0 { break }
+
+    // A folder that's known only through this child can't vouch for it.
+    other_witnesses = @witness_count(folder) - if @is_witness(child) { 1 } else { 0 }
+    if other_witnesses > 0 or @recovery.items[folder].has_kept_name { return :backed }
+    child = folder
+  }
+
+  :loose
 }
