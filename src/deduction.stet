@@ -6,9 +6,10 @@
 // The inventory is old, so evidence can conflict: files were moved, added or copied since. A pass
 // that meets a conflict notes what to distrust and is thrown away, with all that followed from it.
 // Distrust only grows, so some pass meets no conflict, and that one is the answer.
-part structure
+part structure, surplus
 
-import ./choices { Choices, Pools, Sieve }
+import graph
+import ./choices { Choices, PoolId, Pools, Sieve }
 import ./clues { Support }
 import ./evidence { Doubt, Reason }
 import ./inventory { EntryId, Inventory }
@@ -28,6 +29,9 @@ pub type Deduction {
 
 data Distrust {
   detached: Set<ItemId> = Set(),  // These neither narrow their folders nor are narrowed by them.
+  // These may not be in the inventory, so they don't narrow their folders.
+  muted: Set<ItemId> = Set(),
+  disputed: Set<EntryId> = Set(),  // Nothing is matched to these, since a surplus file fits too.
 }
 
 pub fn deduce(inventory: Inventory, recovery: Recovery) -> Deduction {
@@ -46,6 +50,7 @@ pub fn deduce(inventory: Inventory, recovery: Recovery) -> Deduction {
 
     pass.run()
     if pass.distrust == distrust { pass.detach_from_rival_folders() }
+    if pass.distrust == distrust { pass.distrust_surplus() }
     if pass.distrust == distrust {
       pass.note_doubts()
       return pass
@@ -126,6 +131,7 @@ fn Deduction.doubt(self, id: ItemId, entry: EntryId) -> Doubt? {
   item = @recovery.items[id]
   if not is_verified(item, @inventory.entries[entry]) { return :unverified }
   if item.file is none { return none }
+  if @distrust.disputed.has(entry) { return :surplus }
   if @footing(id) is :contradicted and @support(id, entry).is_size_alone() { return :out_of_place }
   none
 }

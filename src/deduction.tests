@@ -114,3 +114,22 @@ test "a file among its old neighbors beats a loose one, but a folder can't vouch
   expect outcome("x/a 1, x/b 5", "1/2 1, 1/3 5, 4 5") == "1=x 1/2=x/a 1/3=x/b 4?"
   expect outcome("x/a 1, x/b 5", "1/3 5, 4 5").ends_with(" 1/3?x/b 4?x/b")
 }
+
+test "a contested file doesn't identify its folder" {
+  expect outcome("x/a 1, x/b 5", "1/3 5, 4 5") == "1? 1/3?x/b 4?x/b"
+}
+
+test "a duplicate inside a folder leaves its other files identified" {
+  expect outcome("x/a 1, x/b 5, x/c 6, y/b 5, y/c 6", "1/2 1, 1/3 5, 1/4 5, 1/5 6")
+    == "1=x 1/2=x/a 1/3?x/b 1/4?x/b 1/5=x/c"
+}
+
+test "getting down to one candidate first doesn't beat an equal fit" {
+  // 1 can only be a. So can one of 2 and 3, since they can't both be b.
+  expect outcome("a 5, b 5 d1", "1 5 d2, 2 5 d1, 3 5 d1") == "1?a 2?a|b 3?a|b"
+}
+
+test "a stray file of a common size doesn't unsettle better matches" {
+  expect outcome("x/a 1, x/b 5, y/c 2, y/d 5", "1/2 1, 1/3 5, 4/5 2, 4/6 5, 7 5")
+    == "1=x 1/2=x/a 1/3=x/b 4=y 4/5=y/c 4/6=y/d 7?"
+}

@@ -17,7 +17,7 @@ pub type Reason =
   | in_doubt(Doubt)
 
 // Why an item's only candidate isn't a firm match.
-pub type Doubt = unverified | out_of_place | rival(ItemId)
+pub type Doubt = unverified | out_of_place | surplus | rival(ItemId)
 
 // `left` is the number of candidates after the step.
 pub data Step { reason: Reason, left: Int }

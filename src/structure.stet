@@ -19,7 +19,9 @@ data Witness { child: ItemId, folders: Choices }
 
 // A file that fits no entry may just be newer than the inventory, so it says nothing.
 fn Deduction.is_witness(self, child: ItemId) -> Bool {
-  @lists[child].choices.size > 0 and not @distrust.detached.has(child)
+  @lists[child].choices.size > 0
+    and not @distrust.detached.has(child)
+    and not @distrust.muted.has(child)
 }
 
 fn Deduction.witnesses(edit self, folder: ItemId) -> List<Witness> {
@@ -53,10 +55,21 @@ fn Deduction.narrow_folder(edit self, folder: ItemId) {
   }
 }
 
+// Returns those of `choices` that the item's folder allows.
+fn Deduction.within_folder(edit self, id: ItemId, choices: Choices) -> Choices {
+  folder = @recovery.items[id].parent else return choices
+  if @lists[folder].choices.size == 0 or @distrust.detached.has(id) { return choices }
+  @pools.within(choices, @lists[folder].choices)
+}
+
 fn Deduction.narrow_child(edit self, child: ItemId, folder: ItemId) {
-  if @lists[folder].choices.size == 0 or @distrust.detached.has(child) { return }
-  inside = @pools.within(@lists[child].choices, @lists[folder].choices)
-  @narrow(child, inside, :inside(folder))
+  inside = @within_folder(child, @lists[child].choices)
+  if inside.size == 0 and @matches.by_item.has(child) {
+    // A muted child was matched before its folder turned out to be another.
+    @distrust.detached.add(child)
+  } else {
+    @narrow(child, inside, :inside(folder))
+  }
 }
 
 fn Deduction.do_agree(edit self, folder: ItemId, witnesses: [Witness]) -> Bool {
