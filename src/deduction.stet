@@ -64,8 +64,7 @@ pub fn deduce(inventory: Inventory, recovery: Recovery) -> Deduction {
 fn Deduction.run(edit self) {
   loop {
     @narrow_by_structure()
-    if not @match_certain() { return }
-    @strike_taken()
+    if @match_certain() { @strike_taken() } else if not @prefer_checksums() { return }
   }
 }
 
@@ -132,8 +131,15 @@ fn Deduction.doubt(self, id: ItemId, entry: EntryId) -> Doubt? {
   if not is_verified(item, @inventory.entries[entry]) { return :unverified }
   if item.file is none { return none }
   if @distrust.disputed.has(entry) { return :surplus }
-  if @footing(id) is :contradicted and @support(id, entry).is_size_alone() { return :out_of_place }
-  none
+
+  support = @support(id, entry)
+  if support.is_size_alone() and @footing(id) is :contradicted { return :out_of_place }
+
+  // A damaged or second copy of one recording mustn't get the name of another by elimination.
+  lookalike = try @lists[id].lookalike
+  resemblance = clues.fit(item, @inventory.entries[lookalike]).support()
+  is_copy = resemblance.checksum and not support.checksum and not support.folder
+  if is_copy or resemblance.outweighs(support) { :resembles(lookalike) } else { none }
 }
 
 fn Deduction.note_doubts(edit self) {
@@ -161,4 +167,41 @@ fn Deduction.strike_taken(edit self) {
     ) else continue
     @narrow(id, free, :taken(taken))
   }
+}
+
+// An entry with no checksum may be a copy of one that has a file's checksum, so it stays a
+// candidate for as long as the structure could still choose it. This then drops it, unless there
+// are more such files than entries with their checksum. Returns whether it dropped any.
+fn Deduction.prefer_checksums(edit self) -> Bool {
+  var demand = Map<PoolId, Int>(), proposals = List<(ItemId, Choices, Choices)>()
+  for id in @open_items() {
+    fits = @fits(id, @lists[id].choices)
+    confirmed = fits.filter(((_, support)) => support.checksum)
+    for (pool, _) in confirmed { demand.increment(pool) }
+    kept =
+      fits.filter(((_, support)) => not confirmed.any(((_, better)) => better.outweighs(support)))
+    if kept.size < fits.size {
+      proposals.push(
+        (id, @pools.union(confirmed.map(fit => fit.0)), @pools.union(kept.map(fit => fit.0)))
+      )
+    }
+  }
+
+  var wanted_by = Map<EntryId, Int>()
+  for pool, files in demand {
+    for entry in @pools.members(pool) { wanted_by.get_or_insert(entry, 0) += files }
+  }
+
+  proposals.retain(((_, confirmed, _)) => {
+    @pools.entries(confirmed)
+      .all(entry => wanted_by.get(entry) is some(files) and files <= confirmed.size)
+  })
+
+  for (id, _, kept) in proposals { @narrow(id, copy kept, :checksum_preferred) }
+  not proposals.is_empty()
+}
+
+// How well the item fits each pool of `choices`.
+fn Deduction.fits(self, id: ItemId, choices: Choices) -> List<(PoolId, Support)> {
+  choices.parts.map(pool => (pool, @support(id, @pools.members(pool)[0])))
 }

@@ -133,3 +133,21 @@ test "a stray file of a common size doesn't unsettle better matches" {
   expect outcome("x/a 1, x/b 5, y/c 2, y/d 5", "1/2 1, 1/3 5, 4/5 2, 4/6 5, 7 5")
     == "1=x 1/2=x/a 1/3=x/b 4=y 4/5=y/c 4/6=y/d 7?"
 }
+
+test "an entry with the file's checksum is preferred to one with none" {
+  expect outcome("a 5 c1, b 5", "1 5 c1") == "1=a"
+  expect outcome("a 5 c1, b 5 c1, c 5", "1 5 c1") == "1?a|b"
+  expect outcome("x/a 5 c1, x/b 6, y/a 5, y/b 6", "1/2 5 c1, 1/3 6") == "1=x 1/2=x/a 1/3=x/b"
+}
+
+test "a jingle that was in two folders goes by its folder, whichever has the checksum" {
+  expect outcome("x/jingle 5 c1, y/jingle 5, y/b 6", "1/2 5 c1, 1/3 6")
+    == "1=y 1/2=y/jingle 1/3=y/b"
+  expect outcome("x/jingle 5 c1, y/jingle 5", "1 5 c1, 2 5 c1")
+    == "1?x/jingle|y/jingle 2?x/jingle|y/jingle"
+}
+
+test "a second copy or a damaged one doesn't take a lost recording's name" {
+  expect outcome("a 5 c1, b 5", "1 5 c1, a 5 c1") == "1?b a=a"
+  expect outcome("a 5 d1 c1, b 5", "1 5 d1 c2") == "1?b"
+}

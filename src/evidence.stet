@@ -8,6 +8,7 @@ pub type Reason =
   | date
   | checksum_conflict
   | same_contents  // The checksum brought back an entry whose name or date differs.
+  | checksum_preferred
   | holds(child: ItemId)
   | inside(folder: ItemId)
   | nothing_inside_fits
@@ -17,7 +18,7 @@ pub type Reason =
   | in_doubt(Doubt)
 
 // Why an item's only candidate isn't a firm match.
-pub type Doubt = unverified | out_of_place | surplus | rival(ItemId)
+pub type Doubt = unverified | out_of_place | surplus | resembles(EntryId) | rival(ItemId)
 
 // `left` is the number of candidates after the step.
 pub data Step { reason: Reason, left: Int }

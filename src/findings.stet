@@ -116,6 +116,7 @@ fn describe(deduction: Deduction, id: ItemId, step: Step) -> Text {
     :date => "its date leaves {left}"
     :checksum_conflict => "ruling out conflicting checksums leaves {left}"
     :same_contents => "its checksum outweighs a changed name or date, which makes {left}"
+    :checksum_preferred => "preferring entries that have its checksum leaves {left}"
     :holds(child) => "holding {item_path(deduction, child)} leaves {left}"
     :inside(folder) => "being in {item_path(deduction, folder)} leaves {left}"
     :nothing_inside_fits => "nothing in it shows which folder it was"
@@ -129,6 +130,8 @@ fn describe(deduction: Deduction, id: ItemId, step: Step) -> Text {
     :in_doubt(:unverified) => "not firm: it couldn't be read to check the checksum"
     :in_doubt(:out_of_place) => "not firm: only its size speaks for it"
     :in_doubt(:surplus) => "not firm: a file that would be left over fits that entry too"
+    :in_doubt(:resembles(entry)) =>
+      "not firm: it may be a damaged or second copy of {entry_path(deduction, entry)}"
     :in_doubt(:rival(rival)) => "not firm: {item_path(deduction, rival)} fits that entry too"
   }
 }

@@ -12,6 +12,7 @@ pub data Shortlist {
   own: Choices = Choices(),
   choices: Choices = Choices(),
   steps: List<Step> = [],
+  lookalike: EntryId? = none,  // an entry of the same size with its checksum, or else with its date
 }
 
 pub fn Shortlist.note(edit self, reason: Reason) {
@@ -144,7 +145,9 @@ fn Catalog.file_shortlist(edit self, name: Str?, file: Found, edit pools: Pools)
     }
   }
 
-  Shortlist { own: choices, choices, steps }
+  var alike = @find(none, [:any_date], same_sums, edit pools)
+  if alike.size == 0 { alike = @find(name, same_dates, any_sum, edit pools) }
+  Shortlist { own: choices, choices, steps, lookalike: pools.first_entries(alike, 1).first() }
 }
 
 // For a file whose checksum is on no entry that fits both its name and its date.

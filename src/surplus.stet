@@ -56,7 +56,7 @@ fn Deduction.dispute_matches(edit self, surplus: [ItemId]) {
   var challenges = Set<(PoolId, Support)>()
   for id in surplus {
     reach = @within_folder(id, @lists[id].own)
-    fits = reach.parts.map(pool => (pool, @support(id, @pools.members(pool)[0])))
+    fits = @fits(id, reach)
 
     // A file that's known by its checksum is a copy of that entry, and no rival for any other.
     is_copy = fits.any(((_, support)) => support.checksum)
