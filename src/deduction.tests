@@ -151,3 +151,145 @@ test "a second copy or a damaged one doesn't take a lost recording's name" {
   expect outcome("a 5 c1, b 5", "1 5 c1, a 5 c1") == "1?b a=a"
   expect outcome("a 5 d1 c1, b 5", "1 5 d1 c2") == "1?b"
 }
+
+// Generated archives. They have few sizes, dates, names and folders, so that much is ambiguous.
+type Few = Int where 0 <= it <= 2
+type Fate = in_folder | named_in_folder | loose | lost
+
+data Recording {
+  show: Few,
+  season: Few,
+  name: Few,
+  size: Few,
+  day: Few,
+  has_checksum: Bool,
+  fate: Fate,
+}
+
+// A season that's cut off from its show's folder comes back at the top.
+data Accident { resets_dates: Bool, cuts_off: [Bool; 3], keeps_folder_name: [Bool; 3] }
+
+// `truth` has the original path of each recovered file.
+data World { listed: List<Text> = [], recovered: List<Text> = [], truth: Map<Text, Text> = Map() }
+
+fn World.new(recordings: [Recording], accident: Accident) -> World {
+  var world = World {}, paths = Set<Text>()
+  for number, recording in recordings {
+    Recording { show, season, name, size, day, has_checksum, fate } = recording
+    path = "show{show}/season{season}/take{name}"
+    if paths.has(path) { continue }
+    paths.add(path)
+    date = if day > 0 { "d{day}" } else { "" }
+    sum = "c{number + 1}"
+    world.listed.push("{path} {size} {date} {if has_checksum { sum[..] } else { "" }}")
+
+    above = if accident.cuts_off[season] { "" } else { "1{show}/" }
+    is_named = accident.keeps_folder_name[show] and not accident.cuts_off[season]
+    folder = if is_named { "{above}season{season}" } else { "{above}2{show}{season}" }
+    recovered = match fate {
+      :in_folder => "{folder}/#{number}"
+      :named_in_folder => "{folder}/take{name}"
+      :loose => "#{number}"
+      :lost => continue
+    }
+
+    world.recovered.push(
+      "{recovered} {size} {if accident.resets_dates { "" } else { date[..] }} {sum}"
+    )
+    world.truth[recovered] = path
+  }
+
+  world
+}
+
+test "an intact item always keeps its true entry, so no firm match is wrong" (
+  recordings: [Recording; 12],
+  accident: Accident,
+) {
+  world = World(recordings, accident)
+  inventory = inventory_of(world.listed.join(","))
+  var recovery = recovery_of(world.recovered.join(","))
+  _ = dating.forget_reset_dates(edit recovery, inventory, none)
+  deduction = deduce(inventory, recovery)
+  for id: ItemId, item in recovery.items {
+    var entry = try inventory.find(world.truth.get(item.path) else continue), at = id
+    loop {
+      expect deduction.pools.entries(deduction.lists[at].choices).has(entry)
+      expect (deduction.matches.by_item.get(at) else entry) == entry
+      at = recovery.items[at].parent else break
+      entry = try inventory.entries[entry].parent
+    }
+  }
+
+  expect deduction.distrust.detached.is_empty() and deduction.distrust.disputed.is_empty()
+}
+
+// A file that need have nothing to do with the inventory.
+data Stray { folder: Few, subfolder: Few, name: Few, size: Few, day: Few, sum: Few }
+
+// `renumber` changes the recovery's numbers, and with them the order of the items.
+fn stray_notation(strays: [Stray], renumber: fn(Int) -> Int) -> Text {
+  var rows = List<Text>()
+  for at, stray in strays {
+    var path = if stray.folder > 0 { "#{renumber(stray.folder)}/" } else { "" }
+    if stray.subfolder == 1 { path.add("season1/") }
+    if stray.subfolder == 2 { path.add("#{renumber(3)}/") }
+    path.add(if stray.name == 2 { "take{stray.size}" } else { "#{renumber(at + 4)}" })
+    rows.push(
+      "{path} {stray.size} d{stray.day} {if stray.sum == 2 and at == 0 { "unread" } else { "c{stray.sum}" }}"
+    )
+  }
+
+  rows.join(",")
+}
+
+test "whatever came back, a firm match is unique, verified and forced by its evidence" (
+  recordings: [Recording; 10],
+  strays: [Stray; 8],
+  accident: Accident,
+) {
+  inventory = inventory_of(World(recordings, accident).listed.join(","))
+  var recovery = recovery_of(stray_notation(strays, number => number))
+  recovery.forget_dates(_ => accident.resets_dates)
+  deduction = deduce(inventory, recovery)
+  for id: ItemId, item in recovery.items {
+    list = deduction.lists[id]
+    candidates = deduction.pools.entries(list.choices)
+    expect list.steps.last()?.left == candidates.size
+    if deduction.matches.by_item.get(id) is some(entry) { expect candidates == [entry] }
+    for entry in candidates {
+      expect (deduction.matches.by_entry.get(entry) else id) == id
+      expect clues.fit(item, inventory.entries[entry]).checksum is not :differs
+    }
+  }
+}
+
+test "neither the numbering nor the inventory's order changes a verdict" (
+  recordings: [Recording; 10],
+  strays: [Stray; 8],
+  accident: Accident,
+) {
+  listed = World(recordings, accident).listed
+  forward = outcome(listed.join(","), stray_notation(strays, number => 100 + number))
+  var backward =
+    outcome(listed.reversed().join(","), stray_notation(strays, number => 999 - number))
+  for number in 0..20 {
+    backward = backward.replace("#{999 - number}", "#{100 + number}")
+  }
+
+  expect forward.words().list().sorted() == backward.words().list().sorted()
+}
+
+test "of two files that nothing tells apart, neither is identified" (
+  recordings: [Recording; 12],
+  accident: Accident,
+) {
+  world = World(recordings, accident)
+  original = world.recovered.first_where(row => row.contains("#")) else return
+  twin = original.replace("#", "#77")
+  words = outcome(world.listed.join(","), "{world.recovered.join(",")},{twin}")
+    .words()
+    .map(word => Text(word))
+  verdict = try words.first_where(word => word.contains("#77"))
+  expect not verdict.contains("=") and words.has(verdict.replace("#77", "#"))
+}
