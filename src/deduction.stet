@@ -138,8 +138,13 @@ fn Deduction.doubt(self, id: ItemId, entry: EntryId) -> Doubt? {
   // A damaged or second copy of one recording mustn't get the name of another by elimination.
   lookalike = try @lists[id].lookalike
   resemblance = clues.fit(item, @inventory.entries[lookalike]).support()
-  is_copy = resemblance.checksum and not support.checksum and not support.folder
-  if is_copy or resemblance.outweighs(support) { :resembles(lookalike) } else { none }
+  may_be_copy = if resemblance.checksum {
+    not support.checksum and not support.folder
+  } else {
+    resemblance.outweighs(support)
+  }
+
+  if may_be_copy { :resembles(lookalike) } else { none }
 }
 
 fn Deduction.note_doubts(edit self) {

@@ -152,6 +152,11 @@ test "a second copy or a damaged one doesn't take a lost recording's name" {
   expect outcome("a 5 d1 c1, b 5", "1 5 d1 c2") == "1?b"
 }
 
+test "the order of two identical recordings in the inventory doesn't matter" {
+  listed = each("a 5 d1 c1, b 5 c1", "b 5 c1, a 5 d1 c1")
+  expect outcome(listed, "1 5 d1 c1, a 5 d1 c1") == "1=b a=a"
+}
+
 // Generated archives. They have few sizes, dates, names and folders, so that much is ambiguous.
 type Few = Int where 0 <= it <= 2
 type Fate = in_folder | named_in_folder | loose | lost
