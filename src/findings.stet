@@ -3,6 +3,7 @@ import ./clues { Agreement }
 import ./deduction { Deduction }
 import ./evidence { Step }
 import ./inventory { EntryId }
+import ./near_misses { LostIndex }
 import ./recovery { ItemId }
 
 // An inventory entry, with the names of the clues on which an item agrees and differs with it.
@@ -18,57 +19,93 @@ pub data Doubtful {
   evidence: List<Text>,
 }
 
-pub data Unmatched { recovered: Text, evidence: List<Text> }
+// `near_misses` has the first few of the `near_miss_count` lost entries that it most resembles.
+pub data Unmatched {
+  recovered: Text,
+  near_miss_count: Int,
+  near_misses: List<Comparison>,
+  evidence: List<Text>,
+}
 
-pub data Lost { entry: Text, size: Int }
+// Entries that are the candidates of only `doubtful_files` files, which are too few for them all.
+pub data PartlyLost { entries: List<Text>, doubtful_files: Int }
 
-// Every recovered item is in just one of the first three lists.
+// `resembled_by` is an unmatched file that has no other near miss.
+pub data Lost { entry: Text, size: Int, resembled_by: Text? = none }
+
+// Every recovered item is in just one of the first three lists. Every file of the inventory is
+// either identified, or in just one of the last three.
 pub data Findings {
   identified: List<Identified> = [],
   doubtful: List<Doubtful> = [],
   unmatched: List<Unmatched> = [],
+  among_doubtful: List<Text> = [],
+  partly_lost: List<PartlyLost> = [],
   lost: List<Lost> = [],
 }
 
 pub fn Findings.new(deduction: Deduction, max_candidates: Size) -> Findings {
-  var findings = Findings { lost: lost_entries(deduction) }
-  for id: ItemId, _ in deduction.recovery.items {
+  var findings = Findings {}, lost = lost_entries(deduction)
+  lost_index = LostIndex(deduction.inventory, lost.keys())
+  for id: ItemId, item in deduction.recovery.items {
     recovered = item_path(deduction, id)
     list = deduction.lists[id]
     evidence = list.steps.map(step => describe(deduction, id, step))
     if deduction.matches.by_item.get(id) is some(entry) {
-      findings.identified.push(Identified {
-        recovered,
-        original: compare(deduction, id, entry),
-        evidence,
-      })
+      original = compare(deduction, id, entry)
+      findings.identified.push(Identified { recovered, original, evidence })
     } else if list.choices.size > 0 {
-      candidates = deduction.pools.first_entries(list.choices, max_candidates)
-        .map(entry => compare(deduction, id, entry))
-      findings.doubtful.push(Doubtful {
+      listed = deduction.pools.first_entries(list.choices, max_candidates)
+      candidates = listed.map(entry => compare(deduction, id, entry))
+      candidate_count = list.choices.size
+      findings.doubtful.push(Doubtful { recovered, candidate_count, candidates, evidence })
+    } else {
+      folder = if item.parent is some(parent) {
+        deduction.matches.by_item.get(parent)
+      } else {
+        none
+      }
+
+      near = if item.file is some(file) {
+        lost_index.closest(folder, item.kept_name(), file)
+      } else {
+        []
+      }
+
+      if near is [only] and edit lost.get(only) is some(entry) { entry.resembled_by = recovered }
+      near_misses = near.first_items(max_candidates).map(entry => compare(deduction, id, entry))
+      findings.unmatched.push(Unmatched {
         recovered,
-        candidate_count: list.choices.size,
-        candidates,
+        near_miss_count: near.size,
+        near_misses,
         evidence,
       })
-    } else {
-      findings.unmatched.push(Unmatched { recovered, evidence })
     }
   }
 
+  for tangle in deduction.tangles() {
+    entries = tangle.entries.map(entry => entry_path(deduction, entry))
+    if entries.size > tangle.files.size {
+      findings.partly_lost.push(PartlyLost { entries, doubtful_files: tangle.files.size })
+    } else {
+      findings.among_doubtful.append(entries)
+    }
+  }
+
+  findings.lost = lost.values()
   findings
 }
 
 // An entry seems lost if it's nobody's match and nobody's candidate.
-fn lost_entries(deduction: Deduction) -> List<Lost> {
-  var wanted = Set<EntryId>(), lost = List<Lost>()
+fn lost_entries(deduction: Deduction) -> Map<EntryId, Lost> {
+  var wanted = Set<EntryId>(), lost = Map<EntryId, Lost>()
   for pool in Set.of(deduction.lists.items.flat_map(list => list.choices.parts)) {
     wanted.extend(deduction.pools.members(pool))
   }
 
   for id: EntryId, entry in deduction.inventory.entries {
     if entry.file is some(file) and not wanted.has(id) {
-      lost.push(Lost { entry: entry.path, size: file.size })
+      lost[id] = Lost { entry: entry.path, size: file.size }
     }
   }
 

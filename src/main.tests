@@ -24,7 +24,7 @@ fn with_archive(scene: fn()) {
 test "the report has each kind of finding, with its evidence" with scenarios {
   expected = """
     Recovered files: 2 identified, 1 doubtful, 1 unmatched
-    Inventory files: 2 found, 1 seemingly lost
+    Inventory files: 2 found, 2 in doubt, 1 seemingly lost
     Dates: taken as lost, so no date was used
 
     IDENTIFIED
@@ -45,12 +45,26 @@ test "the report has each kind of finding, with its evidence" with scenarios {
     4
         - its size, 1 byte, fits 0 entries
 
+    PARTLY LOST
+    At least 1 of these 2:
+        jazz/a.wav
+        jazz/b.wav
+
     SEEMS LOST
     jazz/c.wav  (3 bytes)
 
     """
   with_archive(() => {
     expect run_command("list.csv heap") == CommandResult { stdout: expected }
+  })
+}
+
+test "a damaged file and the entry that it resembles point to each other" with scenarios {
+  with_archive(() => {
+    write_file("heap/c.wav", "x")
+    printed = run_command("list.csv heap").stdout
+    expect printed.contains("    ~ jazz/c.wav  (same name; different size)\n")
+    expect printed.ends_with("jazz/c.wav  (3 bytes; but see c.wav under UNMATCHED)\n")
   })
 }
 

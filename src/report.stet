@@ -19,19 +19,26 @@ pub fn Report.as_text(self) -> Text {
 
   page.add_section("DOUBTFUL", @findings.doubtful, (edit section, found) => {
     section.add_line("{found.recovered} may be")
-    for candidate in found.candidates { section.add_line("    ? {describe(candidate)}") }
-    unlisted = found.candidate_count - found.candidates.size
-    if unlisted > 0 { section.add_line("    ? and {unlisted.with_commas()} more") }
+    section.add_entries("?", found.candidates, found.candidate_count)
     section.add_evidence(found.evidence)
   })
 
   page.add_section("UNMATCHED", @findings.unmatched, (edit section, found) => {
     section.add_line(found.recovered)
     section.add_evidence(found.evidence)
+    section.add_entries("~", found.near_misses, found.near_miss_count)
+  })
+
+  page.add_section("PROBABLY AMONG THE DOUBTFUL FILES", @findings.among_doubtful, Page.add_line)
+  page.add_section("PARTLY LOST", @findings.partly_lost, (edit section, group) => {
+    shortfall = (group.entries.size - group.doubtful_files).with_commas()
+    section.add_line("At least {shortfall} of these {group.entries.size.with_commas()}:")
+    for entry in group.entries { section.add_line("    {entry}") }
   })
 
   page.add_section("SEEMS LOST", @findings.lost, (edit section, lost) => {
-    section.add_line("{lost.entry}  ({lost.size.with_noun("byte", "bytes")})")
+    lead = lost.resembled_by.map(file => "; but see {file} under UNMATCHED") else ""
+    section.add_line("{lost.entry}  ({lost.size.with_noun("byte", "bytes")}{lead})")
   })
 
   page.add_section("NOT READ", @skipped, (edit section, skipped) => {
@@ -55,9 +62,11 @@ fn Page.add_summary(edit self, report: Report) {
   identified = findings.identified.count(found => is_file(found.recovered)).with_commas()
   doubtful = findings.doubtful.count(found => is_file(found.recovered)).with_commas()
   unmatched = findings.unmatched.count(found => is_file(found.recovered)).with_commas()
+  in_doubt = findings.among_doubtful.size + findings.partly_lost.sum(group => group.entries.size)
+  lost = findings.lost.size.with_commas()
   @add_line("Recovered files: {identified} identified, {doubtful} doubtful, {unmatched} unmatched")
   @add_line(
-    "Inventory files: {identified} found, {findings.lost.size.with_commas()} seemingly lost"
+    "Inventory files: {identified} found, {in_doubt.with_commas()} in doubt, {lost} seemingly lost"
   )
   @add_line("Dates: taken as {report.dates.name}, so {report.dates.description}")
   if report.is_incomplete() {
@@ -70,6 +79,13 @@ fn is_file(path: Str) -> Bool { not path.ends_with("/") }
 fn Page.add_section<T>(edit self, title: Str, rows: [T], add_row: fn(edit Page, T)) {
   if not rows.is_empty() { @text.add("\n{title}\n") }
   for row in rows { add_row(edit self, row) }
+}
+
+fn Page.add_entries(edit self, mark: Str, listed: [Comparison], total: Int) {
+  for comparison in listed { @add_line("    {mark} {describe(comparison)}") }
+  if total > listed.size {
+    @add_line("    {mark} and {(total - listed.size).with_commas()} more")
+  }
 }
 
 fn Page.add_evidence(edit self, evidence: [Text]) {

@@ -1,0 +1,65 @@
+import ./deduction
+import ./helpers { inventory_of, recovery_of }
+
+fn findings_of(listed: Str, recovered: Str) -> Findings {
+  Findings(deduction.deduce(inventory_of(listed), recovery_of(recovered)), 5)
+}
+
+test "the evidence can be followed from a match to the one that forced it" {
+  [folder, first, second] = findings_of("x/a 1, x/b 5, y/b 5", "1/2 1, 1/3 5").identified
+    else panic("expected three matches")
+  expect folder.original.entry == "x/" and folder.evidence == ["holding 1/2 leaves 1"]
+  expect first.evidence == ["its size, 1 byte, fits 1 entry"]
+  expect second.evidence == ["its size, 5 bytes, fits 2 entries", "being in 1/ leaves 1"]
+}
+
+test "a file with one candidate says why it isn't firm" {
+  (listed, recovered, why) = each(
+    ("a 5", "1 5, 2 5", "2 fits that entry too"),
+    ("a 5 c1", "1 5 unread", "it couldn't be read to check the checksum"),
+    ("x/a 1, y/b 2", "1/2 1, 1/3 2", "only its size speaks for it"),
+    ("a 5 d1 c1, b 5", "1 5 d1 c2", "it may be a damaged or second copy of a"),
+    ("a 5, b 5 d1", "1 5 d2, 2 5 d1, 3 5 d1", "a file that would be left over fits that entry too"),
+  )
+  expect findings_of(listed, recovered).doubtful[0].evidence.last() == "not firm: {why}"
+}
+
+test "a near miss is the lost entry that's most like the file" {
+  listed = "x/a 1, x/b 5 d1 c1, y/b 5 d2 c2"
+  (recovered, entry, difference) =
+    each(("1/a 1, 1/b 4 d1 c1", "x/b", "size"), ("1 5 d2 c7", "y/b", "checksum"))
+  [near] = findings_of(listed, recovered).unmatched[0].near_misses else panic("expected just one")
+  expect near.entry == entry and near.differs == [difference]
+}
+
+type Few = Int where 0 <= it <= 2
+data Sketch { folder: Few, size: Few, day: Few, sum: Few }
+
+fn Sketch.notation(self, number: Int) -> Text {
+  var text = "{@folder}/{number} {@size}"
+  if @day > 0 { text.add(" d{@day}") }
+  if @sum > 0 { text.add(" c{@sum}") }
+  text
+}
+
+test "every file on either side is accounted for, once" (
+  listed: List<Sketch>,
+  recovered: List<Sketch>,
+) {
+  entries = List.filled_by(listed.size, at => listed[at].notation(at))
+  files = List.filled_by(recovered.size, at => recovered[at].notation(at))
+  findings = findings_of(entries.join(","), files.join(","))
+  reported_files = findings.identified.map(found => found.recovered)
+    + findings.doubtful.map(found => found.recovered)
+    + findings.unmatched.map(found => found.recovered)
+  reported_entries = findings.identified.map(found => found.original.entry)
+    + findings.among_doubtful
+    + findings.partly_lost.flat_map(group => group.entries)
+    + findings.lost.map(lost => lost.entry)
+  for (reported, rows) in [(reported_files, files), (reported_entries, entries)] {
+    expect reported.filter(path => not path.ends_with("/")).sorted()
+      == rows.map(row => Text(row.cut(' ').0)).sorted()
+  }
+
+  expect findings.identified.all(found => not found.evidence.is_empty())
+}
