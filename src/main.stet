@@ -21,6 +21,7 @@ data Options {
   inner_names: Bool,  // names inside a numbered folder are real, even if they're numbers
   nameless: List<Text>,  // more names that the recovery made up, such as 'carved_*'
   candidates: CandidateLimit = 5,  // list at most N candidates for each file
+  json: Bool,  // print the report as JSON
 }
 
 Options is cli.Cli {
@@ -64,9 +65,8 @@ fn main() -> u8 {
     }
   }
 
-  io.write_stdout(report.as_text()) catch e {
-    return io.report(3, "survey: the report was cut short: {e}")
-  }
+  printed = if options.json { report.as_json() } else { report.as_text() }
+  io.write_stdout(printed) catch e { return io.report(3, "survey: the report was cut short: {e}") }
 
   if report.is_incomplete() {
     io.report(1, "survey: some files or folders couldn't be read")

@@ -1,4 +1,5 @@
 // These tests run the real main on a simulated machine.
+import json
 import server/scenarios { CommandResult, main_host, run_command, write_file }
 
 const listed = """
@@ -65,6 +66,17 @@ test "a damaged file and the entry that it resembles point to each other" with s
     printed = run_command("list.csv heap").stdout
     expect printed.contains("    ~ jazz/c.wav  (same name; different size)\n")
     expect printed.ends_with("jazz/c.wav  (3 bytes; but see c.wav under UNMATCHED)\n")
+  })
+}
+
+test "the report can be JSON" with scenarios {
+  with_archive(() => {
+    printed = json.parse(run_command("list.csv heap --json --dates mixed").stdout)
+    expect printed.at("dates").text() == "mixed"
+    first = printed.at("findings").at("identified").item(0)
+    expect first.at("recovered").text() == "1"
+      and first.at("original").at("entry").text() == "news/mon.wav"
+    expect printed.at("findings").at("lost").item(0).at("size").int() == 3
   })
 }
 

@@ -1,5 +1,6 @@
-// The survey as text, for the archivist to read.
+// The survey as text for the archivist, or as JSON for a script.
 import codec
+import json { Json }
 import system
 import ./dating { Dating }
 import ./disk { Skipped }
@@ -7,7 +8,11 @@ import ./findings { Comparison, Findings }
 
 pub data Report { dates: Dating, findings: Findings, skipped: List<Skipped> }
 
+Report is Json
+
 pub fn Report.is_incomplete(self) -> Bool { @skipped.any(skipped => skipped.is_failure) }
+
+pub fn Report.as_json(self) -> Text { json.encode(self) + "\n" }
 
 pub fn Report.as_text(self) -> Text {
   var page = Page {}
