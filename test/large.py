@@ -1,0 +1,77 @@
+#!/usr/bin/env python3
+"""Surveys large made-up archives, whose files are sparse, and compares each report with the truth.
+
+The optional argument is the number of days of broadcasts, at 24 recordings a day.
+"""
+import json
+import os
+import random
+import subprocess
+import sys
+import time
+import zlib
+
+DAYS = int(sys.argv[1]) if len(sys.argv) > 1 else 500
+START = 1_000_000_000
+
+
+def wreck(heap, sizes, keeps_dates, is_messy):
+    """Writes an inventory and a recovery. Returns each file's true path, or None if it has none."""
+    rng = random.Random(1)
+    numbers = iter(rng.sample(range(10**7), DAYS * 60))
+    rows, truth, months = ["path,size,modified,checksum"], {}, {}
+
+    def recover(path, original, head, size, modified):
+        os.makedirs(os.path.dirname(f"{heap}/{path}"), exist_ok=True)
+        with open(f"{heap}/{path}", "wb") as file:
+            file.write(head)
+            file.truncate(size)
+        if keeps_dates:
+            os.utime(f"{heap}/{path}", (modified, modified))
+        truth[path] = original
+
+    for day in range(DAYS):
+        month = months.setdefault(day // 30, f"#{next(numbers)}")
+        number = f"#{next(numbers)}"
+        folder = rng.choice([f"{month}/day{day % 30}/", f"{month}/{number}/", f"{number}/", ""])
+        keeps_names = folder and rng.random() < 0.5
+        for hour in range(24):
+            original = f"month{day // 30}/day{day % 30}/hour{hour}.wav"
+            size, modified = rng.choice(sizes), START + 3600 * (24 * day + hour)
+            head = original.encode() if rng.random() < 0.1 else b""
+            checksum = "%08x" % zlib.crc32(head.ljust(size, b"\0")) if head else ""
+            date = time.strftime("%FT%TZ", time.gmtime(modified))
+            rows.append(f"{original},{size},{date},{checksum}")
+            if rng.random() < 0.9:
+                name = f"hour{hour}.wav" if keeps_names else f"#{next(numbers)}"
+                recover(folder + name, original, head, size, modified)
+            if is_messy and rng.random() < 0.01:
+                recover(f"#{next(numbers)}", original, head, size, modified)
+        if is_messy and rng.random() < 0.2:
+            recover(f"{folder}#{next(numbers)}", None, b"", rng.choice(sizes), 2 * START)
+
+    with open(f"{heap}.csv", "w") as file:
+        file.write("\n".join(rows))
+    return truth
+
+
+def check(heap, sizes, keeps_dates, is_messy, least_share):
+    truth = wreck(heap, sizes, keeps_dates, is_messy)
+    began = time.monotonic()
+    report = subprocess.check_output([os.environ["PROGRAM"], f"{heap}.csv", heap, "--json"])
+    seconds = time.monotonic() - began
+    findings = json.loads(report)["findings"]
+
+    named = {found["recovered"]: found["original"]["entry"] for found in findings["identified"]}
+    assert len(set(named.values())) == len(named), "an entry was given twice"
+    named = {path: entry for path, entry in named.items() if path in truth}
+    print(f"{heap}: {len(named)} of {len(truth)} files identified in {seconds:.1f} s")
+    wrong = [path for path, entry in named.items() if entry != truth[path]]
+    assert not wrong, f"{len(wrong)} wrong names, such as {wrong[0]}"
+    assert not {lost["entry"] for lost in findings["lost"]} & set(truth.values()), "a false loss"
+    assert len(named) >= least_share * len(truth), "too few files were identified"
+
+
+check("varied", range(100, 3000), keeps_dates=False, is_messy=False, least_share=0.7)
+check("one-size", [100], keeps_dates=False, is_messy=False, least_share=0.35)
+check("copies-and-newcomers", [100], keeps_dates=True, is_messy=True, least_share=0.95)
