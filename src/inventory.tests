@@ -17,6 +17,8 @@ test "columns are found by name, as a spreadsheet writes them" {
   expect unused == ["title"]
 }
 
+expect parse("path\tsize\n\"a, b\"\t1\n").0.find("a, b") is not none
+
 table bad_row(fault: Fault) -> Str? {
   :no_columns    => none
   :bad_path      => "../b,1,,"
