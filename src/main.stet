@@ -11,21 +11,26 @@ import ./inventory { Inventory }
 import ./recovery { Naming }
 import ./report { Report }
 
-type CandidateLimit = Size where it >= 1, "must be at least 1"
+type CandidateLimit = Size where it >= 1
 
 // Matches the files from a disk recovery to an old inventory, and changes nothing.
 data Options {
   inventory: cli.File,  // a CSV file with the columns path, size, modified and checksum
   folder: cli.File,  // the recovered files and folders
-  dates: Dating?,  // whether the recovery kept all, some or none of the dates (default: guess)
+  dates: Dating?,  // what became of the dates, which is otherwise guessed
   inner_names: Bool,  // names inside a numbered folder are real, even if they're numbers
   nameless: List<Text>,  // more names that the recovery made up, such as 'carved_*'
+  container: List<Text>,  // folders that the recovery filled at random, such as 'dir*'
   candidates: CandidateLimit = 5,  // list at most N candidates for each file
   json: Bool,  // print the report as JSON
 }
 
 Options is cli.Cli {
-  inventory as "INVENTORY", folder as "FOLDER", dates as "--dates", nameless as "--nameless PATTERN"
+  inventory as "INVENTORY",
+  folder as "FOLDER",
+  dates as "--dates",
+  nameless as "--nameless PATTERN",
+  container as "--container PATTERN"
 }
 
 data BadInventory { message: Text }
@@ -46,7 +51,12 @@ fn survey(options: Options) -> Report {
   archive_zone = zone.local(system.time_zone())
   listed = read_inventory(options.inventory)
   top = io.Folder.open_to_read(options.folder.path())
-  naming = Naming { nameless_patterns: options.nameless, keeps_inner_names: options.inner_names }
+  naming = Naming {
+    nameless_patterns: options.nameless,
+    container_patterns: options.container,
+    keeps_inner_names: options.inner_names,
+  }
+
   var scan = disk.scan(top, listed, naming, archive_zone)
   dates = dating.forget_reset_dates(edit scan.recovery, listed, options.dates)
   findings = Findings(deduction.deduce(listed, scan.recovery), options.candidates)

@@ -80,6 +80,18 @@ test "the report can be JSON" with scenarios {
   })
 }
 
+test "the archivist can say which names and folders the recovery made" with scenarios {
+  with_archive(() => {
+    write_file("list.csv", "path,size\nx/0900,1\nx/1000,1\ny/a,2\nz/b,3\n")
+    write_file("odd/7/1000", "a")
+    write_file("odd/dir1/carved_a", "ab")
+    write_file("odd/dir1/8", "abc")
+    expect run_command("list.csv odd").stdout.starts_with("Recovered files: 1 identified")
+    expect run_command("list.csv odd --inner-names --nameless 'carved_*' --container 'dir*'").stdout
+      .starts_with("Recovered files: 3 identified")
+  })
+}
+
 test "a long list of candidates is cut short" with scenarios {
   with_archive(() => {
     expect run_command("list.csv heap --candidates 1").stdout

@@ -10,7 +10,8 @@ pub type ItemId = index of Recovery.items
 // could be computed.
 pub data Found { size: Int, modified: FileDate?, checksums: List<Checksum> = [] }
 
-// `file` is none for a folder. An item at the top of the recovery has no parent.
+// `file` is none for a folder. An item has no parent if it's at the top of the recovery, or in a
+// folder that the archivist calls a container.
 pub data Item { path: Text, parent: ItemId?, has_kept_name: Bool, file: Found? }
 
 // The item's name, unless the recovery made it up.
@@ -24,8 +25,12 @@ pub type Recovery {
   pub readonly children: SideTable<ItemId, List<ItemId>>,
 }
 
-// What the archivist knows about the names that the recovery gave.
-pub data Naming { nameless_patterns: List<Text> = [], keeps_inner_names: Bool = false }
+// What the archivist knows about the names and folders that the recovery made.
+pub data Naming {
+  nameless_patterns: List<Text> = [],
+  container_patterns: List<Text> = [],
+  keeps_inner_names: Bool = false,
+}
 
 // Every folder on a path in `listing` has to be listed too.
 pub fn Recovery.new(take listing: List<(Text, Found?)>, naming: Naming) -> Recovery {
@@ -35,7 +40,8 @@ pub fn Recovery.new(take listing: List<(Text, Found?)>, naming: Naming) -> Recov
   for (path, file) in take listing {
     id = ItemId(recovery.items.size)
     var parent: ItemId? = none, is_inner = false
-    if path.cut_last('/') is (above, some(_)) {
+    if path.cut_last('/') is (above, some(_))
+        and not naming.is_container(inventory.last_name(above)) {
       folder = folders.get(above) else panic("a folder sorts before what's in it")
       recovery.children[folder].push(id)
       parent = folder
@@ -63,6 +69,10 @@ pub fn Recovery.forget_dates(edit self, is_reset: fn(Found) -> Bool) {
   for edit item in @items {
     if edit item.file is some(file) and is_reset(file) { file.modified = none }
   }
+}
+
+fn Naming.is_container(self, name: Str) -> Bool {
+  @container_patterns.any(pattern => glob.matches_wildcard(pattern, name))
 }
 
 fn Naming.is_kept(self, name: Str, is_inner: Bool) -> Bool {

@@ -35,3 +35,11 @@ test "a listing in any order becomes a tree" {
   expect recovery.items.map(item => item.parent) == [none, none, ItemId(0)]
   expect recovery.children[ItemId(0)] == [ItemId(2)]
 }
+
+test "what's in a container is loose" {
+  recovery = Recovery([("dir1", none), ("dir1/2", none), ("dir1/2/3", none)], Naming {
+    container_patterns: ["dir*"],
+  })
+
+  expect recovery.items.map(item => item.parent) == [none, none, ItemId(1)]
+}
