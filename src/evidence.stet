@@ -12,6 +12,7 @@ pub type Reason =
   | holds(child: ItemId)
   | inside(folder: ItemId)
   | nothing_inside_fits
+  | contents_conflict
   | taken(example: EntryId)
   | better_than(rival: ItemId)
   | detached(folder: ItemId)

@@ -156,6 +156,8 @@ fn describe(deduction: Deduction, id: ItemId, step: Step) -> Text {
     :checksum_preferred => "preferring entries that have its checksum leaves {left}"
     :holds(child) => "holding {item_path(deduction, child)} leaves {left}"
     :inside(folder) => "being in {item_path(deduction, folder)} leaves {left}"
+    :contents_conflict =>
+      "its contents point to different folders, or to one that another folder claims"
     :nothing_inside_fits => "nothing in it shows which folder it was"
     :taken(entry) => {
       holder = deduction.matches.by_entry.get(entry) else panic("a taken entry has a match")

@@ -24,6 +24,11 @@ test "a file with one candidate says why it isn't firm" {
   expect findings_of(listed, recovered).doubtful[0].evidence.last() == "not firm: {why}"
 }
 
+test "a folder whose contents conflict says so" {
+  expect findings_of("x/a 1, y/b 2", "1/a 1, 1/b 2").unmatched[0].evidence
+    == ["its contents point to different folders, or to one that another folder claims"]
+}
+
 test "a near miss is the lost entry that's most like the file" {
   listed = "x/a 1, x/b 5 d1 c1, y/b 5 d2 c2"
   (recovered, entry, difference) =

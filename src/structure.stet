@@ -46,7 +46,8 @@ fn Deduction.narrow_folder(edit self, folder: ItemId) {
 
   @witness_counts[folder] = witnesses.size
   if witnesses.is_empty() and not @recovery.items[folder].has_kept_name {
-    @narrow(folder, Choices(), :nothing_inside_fits)
+    has_conflict = @recovery.children[folder].any(child => @distrust.detached.has(child))
+    @narrow(folder, Choices(), if has_conflict { :contents_conflict } else { :nothing_inside_fits })
   }
 
   for witness in witnesses {
