@@ -139,7 +139,7 @@ fn Deduction.doubt(self, id: ItemId, entry: EntryId) -> Doubt? {
   lookalike = try @lists[id].lookalike
   resemblance = clues.fit(item, @inventory.entries[lookalike]).support()
   may_be_copy = if resemblance.checksum {
-    not support.checksum and not support.folder
+    not support.checksum and not (support.folder and (support.name or support.date))
   } else {
     resemblance.outweighs(support)
   }

@@ -141,10 +141,14 @@ test "an entry with the file's checksum is preferred to one with none" {
 }
 
 test "a jingle that was in two folders goes by its folder, whichever has the checksum" {
-  expect outcome("x/jingle 5 c1, y/jingle 5, y/b 6", "1/2 5 c1, 1/3 6")
-    == "1=y 1/2=y/jingle 1/3=y/b"
+  expect outcome("x/jingle 5 c1, y/jingle 5, y/b 6", "1/jingle 5 c1, 1/3 6")
+    == "1=y 1/3=y/b 1/jingle=y/jingle"
   expect outcome("x/jingle 5 c1, y/jingle 5", "1 5 c1, 2 5 c1")
     == "1?x/jingle|y/jingle 2?x/jingle|y/jingle"
+}
+
+test "a folder alone doesn't name a file that has another entry's checksum" {
+  expect outcome("x/moved 5 c1, y/lost 5, y/b 6", "1/2 5 c1, 1/3 6") == "1=y 1/2?y/lost 1/3=y/b"
 }
 
 test "a second copy or a damaged one doesn't take a lost recording's name" {

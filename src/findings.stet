@@ -30,7 +30,7 @@ pub data Unmatched {
 // Entries that are the candidates of only `doubtful_files` files, which are too few for them all.
 pub data PartlyLost { entries: List<Text>, doubtful_files: Int }
 
-// `resembled_by` is an unmatched file that has no other near miss.
+// `resembled_by` is a file that may be this one after all.
 pub data Lost { entry: Text, size: Int, resembled_by: Text? = none }
 
 // Every recovered item is in just one of the first three lists. Every file of the inventory is
@@ -58,6 +58,11 @@ pub fn Findings.new(deduction: Deduction, max_candidates: Size) -> Findings {
       listed = deduction.pools.first_entries(list.choices, max_candidates)
       candidates = listed.map(entry => compare(deduction, id, entry))
       candidate_count = list.choices.size
+      if list.steps.last()?.reason is some(:in_doubt(:resembles(other)))
+          and edit lost.get(other) is some(entry) {
+        entry.resembled_by = recovered
+      }
+
       findings.doubtful.push(Doubtful { recovered, candidate_count, candidates, evidence })
     } else {
       folder = if item.parent is some(parent) {

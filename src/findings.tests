@@ -29,6 +29,11 @@ test "a folder whose contents conflict says so" {
     == ["its contents point to different folders, or to one that another folder claims"]
 }
 
+test "a lost entry points to a doubtful file that has its checksum" {
+  expect findings_of("x/moved 5 c1, y/lost 5, y/b 6", "1/2 5 c1, 1/3 6").lost
+    == [Lost { entry: "x/moved", size: 5, resembled_by: "1/2" }]
+}
+
 test "a near miss is the lost entry that's most like the file" {
   listed = "x/a 1, x/b 5 d1 c1, y/b 5 d2 c2"
   (recovered, entry, difference) =

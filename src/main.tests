@@ -65,7 +65,7 @@ test "a damaged file and the entry that it resembles point to each other" with s
     write_file("heap/c.wav", "x")
     printed = run_command("list.csv heap").stdout
     expect printed.contains("    ~ jazz/c.wav  (same name; different size)\n")
-    expect printed.ends_with("jazz/c.wav  (3 bytes; but see c.wav under UNMATCHED)\n")
+    expect printed.ends_with("jazz/c.wav  (3 bytes; but see c.wav above)\n")
   })
 }
 

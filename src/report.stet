@@ -42,7 +42,7 @@ pub fn Report.as_text(self) -> Text {
   })
 
   page.add_section("SEEMS LOST", @findings.lost, (edit section, lost) => {
-    lead = lost.resembled_by.map(file => "; but see {file} under UNMATCHED") else ""
+    lead = lost.resembled_by.map(file => "; but see {file} above") else ""
     section.add_line("{lost.entry}  ({lost.size.with_noun("byte", "bytes")}{lead})")
   })
 
