@@ -1,8 +1,11 @@
 # Notes
 
 ## Open questions
-- The spec gives no format for the inventory. It's read as CSV, with the columns path, size,
-  modified and checksum.
+- A file whose checksum rules out entry A is firmly matched to B, if B is the only other entry that
+  fits. It could instead be A, damaged. The spec says that a conflict rules A out, so the match is
+  only held back if the file has A's date and not B's. Should it always be?
+- Is a size that no other entry has enough for a firm match? It's taken to be.
+- The spec gives no format for the inventory. README.md describes the one that was chosen.
 - The spec calls the program a survey, so it only reports. It doesn't rename or copy anything.
 
 ## Rules that must always hold
@@ -10,6 +13,32 @@
 2. A file is never matched to an entry whose checksum it contradicts, however well the rest fits.
 3. When two recordings fit equally, both stay candidates. Neither order nor numbering breaks a tie.
 4. Every firm match shows the evidence that forced it.
-5. A recording that came back intact isn't given a wrong name, and isn't called lost.
-6. Every recovered file and every inventory entry is accounted for in the report.
+5. If the inventory is up to date, a recording that came back intact isn't given another
+   recording's name, and isn't called lost.
+6. Every recovered file and every file in the inventory is accounted for in the report.
 7. The survey never changes the recovered files.
+
+## Other rules
+- A kept name or date that differs rules an entry out, unless the file has that entry's checksum.
+- Names are compared byte for byte. The extension of a made-up name is ignored.
+- A date is compared as exactly as it's written, and a time with seconds may be off by two.
+- Dates are guessed to be kept if any file's fits an entry of its size, unless the files known by
+  checksum mostly have other entries' dates, as they do in the wrong time zone.
+- One fit is better than another only if it has all of the other's clues (name, date, checksum,
+  neighbors that fit), and one more.
+- An entry that has a file's checksum is preferred to one with no checksum, once structure has had
+  its say. For the file to be the other one, it needs neighbors that fit, and its name or date.
+- A folder whose kept name isn't in the inventory, such as lost+found or one that was renamed, says
+  nothing about its contents. A file that fits no entry says nothing about its folder.
+- If a folder's contents point to different places, the odd ones out are judged by themselves, or
+  all are if there's no majority. Such a file needs more than its size to be firm.
+- Of two folders with the same last candidate, one wins if over twice as many of its items fit.
+  Otherwise the contents of both are judged by themselves.
+- If there are more files than entries for them, a match stands only if it fits better than the
+  files that are left over.
+- A file that can't be read is never firmly matched to an entry that has a checksum.
+- Links, pipes and devices are listed and never opened. Each hard link counts as a file. Disks
+  mounted inside the folder are surveyed too.
+- A bad row or a repeated path stops the survey. An unknown column gets a warning.
+- A byte of a name that isn't printable text appears as \xNN. In JSON, a byte that isn't UTF-8 is
+  the character U+10FE00 plus that byte.
