@@ -1,7 +1,8 @@
 // The checksums that an inventory may record, and how to compute them.
 import codec
 import crc
-import hashes
+import sha256 { Sha256 }
+import ./old_hashes { OldHash }
 
 pub table Algorithm | digest_size: Int {
   crc32             | 4
@@ -34,15 +35,19 @@ pub fn parse(text: Str) -> Checksum? {
 const posix_crc = crc.HighCrc.of(0x04c1_1db7, 32)
 
 // A checksum that's being computed, a piece of the file at a time.
-pub type Summer = crc32(u32) | cksum(register: u32, size: Int) | hash(Algorithm, hashes.Hasher)
+pub type Summer =
+  | crc32(u32)
+  | cksum(register: u32, size: Int)
+  | old_hash(Algorithm, OldHash)
+  | sha256(Sha256)
 
 pub fn Summer.new(algorithm: Algorithm) -> Summer {
   match algorithm {
     :crc32 => :crc32(0)
     :cksum => :cksum(0, 0)
-    :md5 => :hash(algorithm, hashes.Hasher.new(:md5))
-    :sha1 => :hash(algorithm, hashes.Hasher.new(:sha1))
-    :sha256 => :hash(algorithm, hashes.Hasher.new(:sha256))
+    :md5 => :old_hash(algorithm, old_hashes.md5())
+    :sha1 => :old_hash(algorithm, old_hashes.sha1())
+    :sha256 => :sha256(Sha256())
   }
 }
 
@@ -53,7 +58,8 @@ pub fn Summer.add(edit self, piece: [u8]) {
       register = posix_crc.update_raw(register, piece)
       size += piece.size
     }
-    :hash(_, hasher) => hasher.add(piece)
+    :old_hash(_, hash) => hash.add(piece)
+    :sha256(hash) => hash.add(piece)
   }
 }
 
@@ -70,6 +76,7 @@ pub fn Summer.checksum(self) -> Checksum {
 
       Checksum { algorithm: :cksum, digest: (~sum).be_bytes().list() }
     }
-    :hash(algorithm, hasher) => Checksum { algorithm, digest: hasher.digest().list() }
+    :old_hash(algorithm, hash) => Checksum { algorithm, digest: hash.digest() }
+    :sha256(hash) => Checksum { algorithm: :sha256, digest: hash.digest().list() }
   }
 }
