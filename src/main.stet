@@ -11,7 +11,7 @@ import ./inventory { Inventory }
 import ./recovery { Naming }
 import ./report { Report }
 
-type CandidateLimit = Size where it >= 1
+type CandidateLimit = u32 where it >= 1
 
 // Matches the files from a disk recovery to an old inventory, and changes nothing.
 data Options {
