@@ -135,3 +135,67 @@ test "an unknown column gets a warning" with scenarios {
     expect run_command("list.csv heap").stderr == "survey: ignoring the inventory's column chksum\n"
   })
 }
+
+test "the archive's top folder shows its evidence, though it's the only folder" with scenarios {
+  expected = """
+    Recovered files: 1 identified, 0 doubtful, 0 unmatched
+    Inventory files: 1 found, 0 in doubt, 0 seemingly lost
+    Dates: taken as lost, so no date was used
+
+    IDENTIFIED
+    101/ = ./
+        - holding 101/102 leaves 1
+    101/102 = a.wav  (same size)
+        - its size, 3 bytes, fits 1 entry
+
+    """
+  expected_json = concat([
+    `{"dates":"lost","findings":{"identified":[`,
+    `{"recovered":"101/","original":{"entry":"./","agrees":[],"differs":[]},`,
+    `"evidence":["holding 101/102 leaves 1"]},`,
+    `{"recovered":"101/102","original":{"entry":"a.wav","agrees":["size"],"differs":[]},`,
+    `"evidence":["its size, 3 bytes, fits 1 entry"]}],`,
+    `"doubtful":[],"unmatched":[],"among_doubtful":[],"partly_lost":[],"lost":[]},"skipped":[]}`,
+    "\n",
+  ])
+  scenarios.run(main, autostart: false, () => {
+    write_file("list.csv", "path,size\na.wav,3\n")
+    write_file("heap/101/102", "abc")
+    expect run_command("list.csv heap") == CommandResult { stdout: expected }
+    expect run_command("list.csv heap --json").stdout.bytes == expected_json
+
+    write_file("heap/101/100", "newer")
+    expect run_command("list.csv heap").stdout
+      == expected.replace("0 unmatched", "1 unmatched")
+        + "\nUNMATCHED\n101/100\n    - its size, 5 bytes, fits 0 entries\n"
+  })
+}
+
+test "the top folder's evidence can be a doubtful file" with scenarios {
+  expected = """
+    Recovered files: 0 identified, 1 doubtful, 0 unmatched
+    Inventory files: 0 found, 2 in doubt, 0 seemingly lost
+    Dates: taken as lost, so no date was used
+
+    IDENTIFIED
+    101/ = ./
+        - holding 101/102 leaves 1
+
+    DOUBTFUL
+    101/102 may be
+        ? a.wav  (same size)
+        ? b.wav  (same size)
+        - its size, 3 bytes, fits 2 entries
+
+    PARTLY LOST
+    At least 1 of these 2:
+        a.wav
+        b.wav
+
+    """
+  scenarios.run(main, autostart: false, () => {
+    write_file("list.csv", "path,size\na.wav,3\nb.wav,3\n")
+    write_file("heap/101/102", "abc")
+    expect run_command("list.csv heap") == CommandResult { stdout: expected }
+  })
+}
