@@ -73,3 +73,25 @@ test "every file on either side is accounted for, once" (
 
   expect findings.identified.all(found => not found.evidence.is_empty())
 }
+
+type Place = top | in_folder | in_subfolder | in_named_folder | absent
+
+fn Place.notation(self, name: Str, size: Int) -> Text {
+  match self {
+    :top => "{name} {size}"
+    :in_folder => "1/{name} {size}"
+    :in_subfolder => "1/2/{name} {size}"
+    :in_named_folder => "x/{name} {size}"
+    :absent => ""
+  }
+}
+
+test "in trees of every shape, a firm match shows the step that left one candidate" {
+  listed = [each(Place.all).notation("a", 1), each(Place.all).notation("b", each(1, 2))]
+  recovered = [each(Place.all).notation("7", 1), each(Place.all).notation("8", 2)]
+  for found in findings_of(listed.join(","), recovered.join(",")).identified {
+    expect found.evidence.any(
+      step => ["fits 1 entry", "leaves 1", "leave 1"].any(ending => step.ends_with(ending))
+    )
+  }
+}
