@@ -80,7 +80,10 @@ pub fn Deduction.open_items(self) -> List<ItemId> {
 
 fn Deduction.narrow(edit self, id: ItemId, take choices: Choices, reason: Reason) {
   edit list = @lists[id]
-  if choices.size == list.choices.size { return }
+
+  // If the inventory has just one folder, no step narrows the list, but a match needs its evidence.
+  is_first_evidence = choices.size == 1 and list.steps.is_empty()
+  if choices.size == list.choices.size and not is_first_evidence { return }
 
   // One step stands for all the entries that other items took in a row.
   if reason is :taken(_) and list.steps.last()?.reason is some(:taken(_)) { _ = list.steps.pop() }
