@@ -1,5 +1,6 @@
 // These tests run the real main on a simulated machine.
 import json
+import time
 import server/scenarios { CommandResult, main_host, run_command, write_file }
 
 const listed = """
@@ -197,5 +198,36 @@ test "the top folder's evidence can be a doubtful file" with scenarios {
     write_file("list.csv", "path,size\na.wav,3\nb.wav,3\n")
     write_file("heap/101/102", "abc")
     expect run_command("list.csv heap") == CommandResult { stdout: expected }
+  })
+}
+
+fn write_dated(path: Str, contents: Str, modified: Str) {
+  moment = time.parse(modified) else panic("that's a time")
+  main_host().edit_disk(fake => fake.time = moment.micros() * 1000)
+  write_file(path, contents)
+}
+
+test "dates that are an hour out aren't used" with scenarios {
+  shifted = """
+    path,size,modified
+    nine.wav,4,2019-03-04 09:00
+    ten.wav,4,2019-03-04 10:00
+    talk.wav,6,2019-03-04 12:30
+    """
+  scenarios.run(main, autostart: false, () => {
+    write_file("list.csv", shifted)
+    write_dated("heap/1", "nine", "2019-03-04T10:00:00Z")
+    write_dated("heap/2", "ten.", "2019-03-04T11:00:00Z")
+    write_dated("heap/3", "a talk", "2019-03-04T13:30:00Z")
+    undated = run_command("list.csv heap --dates lost").stdout
+    expect undated.contains("\n3 = talk.wav  (same size)\n")
+    for file in ["1", "2"] {
+      expect undated.contains("\n{file} may be\n    ? nine.wav  (same size)\n    ? ten.wav  ")
+    }
+
+    expect run_command("list.csv heap --dates kept").stdout.contains("\n1 = ten.wav  ")
+    expect run_command("list.csv heap").stdout
+      == undated.replace("Dates: taken as lost, so", "Dates: they seem shifted, so")
+    expect run_command("list.csv heap --json") == run_command("list.csv heap --json --dates lost")
   })
 }
