@@ -211,26 +211,46 @@ fn World.new(recordings: [Recording], accident: Accident) -> World {
   world
 }
 
-test "an intact item always keeps its true entry, so no firm match is wrong" (
-  recordings: [Recording; 12],
-  accident: Accident,
-) {
-  world = World(recordings, accident)
-  inventory = inventory_of(world.listed.join(","))
-  var recovery = recovery_of(world.recovered.join(","))
+fn World.expect_true_entries(self) {
+  inventory = inventory_of(@listed.join(","))
+  var recovery = recovery_of(@recovered.join(","))
   _ = dating.forget_reset_dates(edit recovery, inventory, none)
   deduction = deduce(inventory, recovery)
   for id: ItemId, item in recovery.items {
-    var entry = try inventory.find(world.truth.get(item.path) else continue), at = id
+    original = @truth.get(item.path) else continue
+    var entry = inventory.find(original) else panic("the inventory is up to date"), at = id
     loop {
       expect deduction.pools.entries(deduction.lists[at].choices).has(entry)
       expect (deduction.matches.by_item.get(at) else entry) == entry
       at = recovery.items[at].parent else break
-      entry = try inventory.entries[entry].parent
+      entry = inventory.entries[entry].parent else panic("the recovery added no folder")
     }
   }
 
   expect deduction.distrust.detached.is_empty() and deduction.distrust.disputed.is_empty()
+}
+
+test "an intact item always keeps its true entry, so no firm match is wrong" (
+  recordings: [Recording; 12],
+  accident: Accident,
+) {
+  World(recordings, accident).expect_true_entries()
+}
+
+type HalfHours = Int where -48 <= it <= 48
+
+test "a shift of up to a day costs no recording its true entry, if one has a size of its own" (
+  sizes: [Few; 30],
+  shift: HalfHours,
+) {
+  var world = World {}
+  for hour, size in sizes.map(few => Int(few)) + [9] {
+    world.listed.push("hour{hour} {size} d5 t{60 * hour}")
+    world.recovered.push("#{hour} {size} d5 t{60 * hour + 30 * shift}")
+    world.truth["#{hour}"] = "hour{hour}"
+  }
+
+  world.expect_true_entries()
 }
 
 // A file that need have nothing to do with the inventory.

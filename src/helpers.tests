@@ -1,5 +1,6 @@
 // Builds inventories and recoveries from a short notation, as in "news/a.wav 10 d3 c1, empty/".
 // That's a file of 10 bytes, modified on day 3, whose checksum is 1, and an empty folder.
+// "d3 t90" is 90 minutes into day 3.
 import time
 import zone
 import ./checksum
@@ -11,6 +12,7 @@ data Row {
   path: Text,
   size: Int? = none,
   day: Int? = none,
+  minutes: Int? = none,
   sum: Int? = none,
   is_unread: Bool = false,
 }
@@ -24,6 +26,8 @@ fn rows(notation: Str) -> List<Row> {
         row.is_unread = true
       } else if word.strip_prefix("d") is some(day) {
         row.day = day.to_int()
+      } else if word.strip_prefix("t") is some(minutes) {
+        row.minutes = minutes.to_int()
       } else if word.strip_prefix("c") is some(sum) {
         row.sum = sum.to_int()
       } else {
@@ -35,11 +39,16 @@ fn rows(notation: Str) -> List<Row> {
   })
 }
 
+fn Row.modified(self) -> Moment {
+  time.Date.from_day_number(@day else 9999).start_of_day() + 1m * (@minutes else 0)
+}
+
 pub fn inventory_of(notation: Str) -> Inventory {
   var text = "path,size,modified,checksum\n"
   for row in rows(notation) {
     size = row.size.map(bytes => "{bytes}") else ""
-    date = row.day.map(day => "{time.Date.from_day_number(day)}") else ""
+    var date = row.day.map(day => "{time.Date.from_day_number(day)}") else ""
+    if row.minutes is not none { date = "{row.modified()}" }
     sum = row.sum.map(number => "cksum:{number}") else ""
     text.add("{row.path},{size},{date},{sum}\n")
   }
@@ -57,8 +66,7 @@ pub fn recovery_of(notation: Str) -> Recovery {
     }
 
     size = row.size else continue
-    day = time.Date.from_day_number(row.day else 9999)
-    var found = Found { size, modified: FileDate(day.start_of_day(), zone.Zone.new_utc()) }
+    var found = Found { size, modified: FileDate(row.modified(), zone.Zone.new_utc()) }
     if not row.is_unread {
       found.checksums.push(checksum.parse("cksum:{row.sum else 0}") else panic("that's a checksum"))
     }
