@@ -22,8 +22,11 @@
 - A kept name or date that differs rules an entry out, unless the file has that entry's checksum.
 - Names are compared byte for byte. The extension of a made-up name is ignored.
 - A date is compared as exactly as it's written, and a time with seconds may be off by two.
-- Dates are guessed to be kept if any file's fits an entry of its size, unless the files known by
-  checksum mostly have other entries' dates, as they do in the wrong time zone.
+- Without `--dates`, no date is used if no file's fits an entry of its size, if the files known by
+  checksum mostly have other entries' dates, or if the dates seem shifted.
+- To find a shift, take each file whose size just one entry has, where that entry gives a time of
+  day. The dates seem shifted if more of these differ from that time, by 24 hours or less, than
+  agree with it. JSON's `dates` is then `lost`.
 - One fit is better than another only if it has all of the other's clues (name, date, checksum,
   neighbors that fit), and one more.
 - An entry that has a file's checksum is preferred to one with no checksum, once structure has had

@@ -78,6 +78,12 @@ A match by elimination supposes that the file is somewhere in the inventory. A n
 recording that fits a lost entry in every known way gets that entry's name. So listen to a match
 that says only `(same size)` before you rely on it.
 
+Dates that are all a little out, as in the wrong time zone, give each hourly recording its
+neighbor's name. The survey uses no date if it sees such a shift. It can see one by checksums, or,
+up to 24 hours, by files whose size just one entry has, if that entry gives a time of day. Other
+shifts can go unnoticed, such as a longer one, one of only some files, or one in an archive whose
+sizes all repeat. If you suspect one, use `--dates lost`.
+
 **Proved,** of the record that holds all firm matches:
 - No inventory entry is given to two recovered files.
 - A matched file has its entry's size, and its entry's checksum if it has one. Computing the

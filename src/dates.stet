@@ -53,3 +53,14 @@ pub fn FileDate.stamps(self) -> List<Stamp> {
 
   stamps
 }
+
+// Returns none if the stamp has no time of day. A stamp without seconds is compared by the minute.
+pub fn FileDate.seconds_from(self, stamp: Stamp) -> Int? {
+  match stamp {
+    :day(_) => none
+    :local_minute(minute) => 60 * (@local.floor_div(60) - minute).abs()
+    :local_second(second) => (@local - second).abs()
+    :utc_minute(minute) => 60 * (@utc.floor_div(60) - minute).abs()
+    :utc_second(second) => (@utc - second).abs()
+  }
+}

@@ -1,9 +1,12 @@
 import time
 
-fn agrees_in_berlin(written: Str, modified: Str) -> Bool {
+fn in_berlin(modified: Str) -> FileDate {
   berlin = zone.parse_posix("CET-1CEST,M3.5.0,M10.5.0/3") else panic("that's a zone")
-  stamp = parse(written) else panic("that's a date")
-  FileDate(time.parse(modified) else panic("that's a time"), berlin).stamps().has(stamp)
+  FileDate(time.parse(modified) else panic("that's a time"), berlin)
+}
+
+fn agrees_in_berlin(written: Str, modified: Str) -> Bool {
+  in_berlin(modified).stamps().has(parse(written) else panic("that's a date"))
 }
 
 test "a day is the archive's own day" {
@@ -32,6 +35,17 @@ test "an offset overrides the zone" {
 
 test "a time that happened twice agrees with both occasions" {
   expect agrees_in_berlin("2019-10-27 02:30", each("2019-10-27T00:30:00Z", "2019-10-27T01:30:00Z"))
+}
+
+test "a distance is measured on the stamp's clock, as exactly as it's written" {
+  (written, seconds) = each(
+    ("2019-03-04", none),
+    ("2019-03-04 11:30", some(3600)),
+    ("2019-03-04 11:30:00", some(3585)),
+    ("2019-03-04 08:30Z", some(3600)),
+    ("2019-03-04 08:30:00Z", some(3615)),
+  )
+  expect in_berlin("2019-03-04T09:30:15Z").seconds_from(try parse(written)) == seconds
 }
 
 test "other spellings are refused" {

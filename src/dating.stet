@@ -10,32 +10,45 @@ pub table Dating | description: Str {
   lost           | "no date was used"
 }
 
-// Removes the dates that are no evidence, and returns the setting that it went by.
+// What the survey made of the dates.
+pub type Verdict = taken_as(Dating) | shifted
+
+pub fn Verdict.name(self) -> Str {
+  match self {
+    :taken_as(dating) => dating.name
+    :shifted => Dating.lost.name
+  }
+}
+
+// Removes the dates that are no evidence.
 pub fn forget_reset_dates(
   edit recovery: Recovery,
   inventory: Inventory,
   chosen: Dating?,
-) -> Dating {
+) -> Verdict {
   listed = ListedDates(inventory)
-  dating = chosen else listed.guess(recovery)
-  match dating {
-    :kept => {}
-    :mixed => recovery.forget_dates(file => not listed.has_date_of(file))
-    :lost => recovery.forget_dates(_ => true)
+  verdict = if chosen is some(dating) { Verdict.taken_as(dating) } else { listed.guess(recovery) }
+  match verdict {
+    :taken_as(:kept) => {}
+    :taken_as(:mixed) => recovery.forget_dates(file => not listed.has_date_of(file))
+    :taken_as(:lost) | :shifted => recovery.forget_dates(_ => true)
   }
 
-  dating
+  verdict
 }
 
 type ListedDates {
   with_size: Set<(Int, Stamp)> = Set(),
   by_checksum: Map<Checksum, Set<Stamp>> = Map(),
+  by_unique_size: Map<Int, Stamp?> = Map(),  // none if several entries have that size
 }
 
 fn ListedDates.new(inventory: Inventory) -> ListedDates {
   var listed = ListedDates {}
   for entry in inventory.entries {
     file = entry.file else continue
+    is_shared = listed.by_unique_size.has(file.size)
+    listed.by_unique_size[file.size] = if is_shared { none } else { file.modified }
     stamp = file.modified else continue
     listed.with_size.add((file.size, stamp))
     if file.checksum is some(sum) { listed.by_checksum.get_or_insert(sum, Set()).add(stamp) }
@@ -49,8 +62,10 @@ fn ListedDates.has_date_of(self, file: Found) -> Bool {
 }
 
 // A reset date fits no entry. But in the wrong time zone, each hourly recording has the date of its
-// neighbor, which only the files that are known by checksum can reveal.
-fn ListedDates.guess(self, recovery: Recovery) -> Dating {
+// neighbor, which only the files that are known by their size or their checksum can reveal.
+fn ListedDates.guess(self, recovery: Recovery) -> Verdict {
+  if @seem_shifted(recovery) { return :shifted }
+
   var has_any_fit = false, right = 0, wrong = 0
   for item in recovery.items {
     file = item.file else continue
@@ -63,5 +78,25 @@ fn ListedDates.guess(self, recovery: Recovery) -> Dating {
     }
   }
 
-  if has_any_fit and right >= wrong { :kept } else { :lost }
+  :taken_as(if has_any_fit and right >= wrong { :kept } else { :lost })
+}
+
+// A date that's further out than this was reset, or is another recording's.
+const max_shift_seconds = 24 * 60 * 60
+
+fn ListedDates.seem_shifted(self, recovery: Recovery) -> Bool {
+  var agreeing = 0, shifted = 0
+  for item in recovery.items {
+    file = item.file else continue
+    date = file.modified else continue
+    some(some(stamp)) = @by_unique_size.get(file.size) else continue
+    seconds = date.seconds_from(stamp) else continue
+    if date.stamps().has(stamp) {
+      agreeing += 1
+    } else if seconds <= max_shift_seconds {
+      shifted += 1
+    }
+  }
+
+  shifted > agreeing
 }

@@ -1,24 +1,48 @@
 import ./helpers { inventory_of, recovery_of }
 
-// Returns the setting, and which files still have a date.
-fn dated(files: Str, chosen: Dating? = none) -> (Dating, List<Bool>) {
+// Returns the verdict, and which files still have a date.
+fn dated(files: Str, chosen: Dating? = none) -> (Verdict, List<Bool>) {
   var recovery = recovery_of(files)
-  dating = forget_reset_dates(edit recovery, inventory_of("a 5 d1 c1, b 5 d2, c 6 d3"), chosen)
-  (dating, recovery.items.map(item => item.file?.modified is not none))
+  verdict = forget_reset_dates(edit recovery, inventory_of("a 5 d1 c1, b 5 d2, c 6 d3"), chosen)
+  (verdict, recovery.items.map(item => item.file?.modified is not none))
 }
 
 test "dates are taken as kept if one fits an entry of its size" {
-  expect dated("1 5 d2, 2 6") == (:kept, [true, true])
-  expect dated("1 5 d3, 2 6") == (:lost, [false, false])
+  expect dated("1 5 d2, 2 6") == (:taken_as(:kept), [true, true])
+  expect dated("1 5 d3, 2 6") == (:taken_as(:lost), [false, false])
 }
 
 test "dates that the checksums show to be shifted aren't used" {
-  expect dated("1 5 d2 c1, 2 6 d3") == (:lost, [false, false])
-  expect dated("1 5 d1 c1, 2 6 d3") == (:kept, [true, true])
+  expect dated("1 5 d2 c1, 2 6 d3") == (:taken_as(:lost), [false, false])
+  expect dated("1 5 d1 c1, 2 6 d3") == (:taken_as(:kept), [true, true])
 }
 
 test "the archivist's choice overrides the guess" {
-  expect dated("1 5 d2, 2 6", :mixed) == (:mixed, [true, false])
-  expect dated("1 5 d2, 2 6", :lost) == (:lost, [false, false])
-  expect dated("1 5, 2 6", :kept) == (:kept, [true, true])
+  expect dated("1 5 d2, 2 6", :mixed) == (:taken_as(:mixed), [true, false])
+  expect dated("1 5 d2, 2 6", :lost) == (:taken_as(:lost), [false, false])
+  expect dated("1 5, 2 6", :kept) == (:taken_as(:kept), [true, true])
+}
+
+fn verdict_on(listed: Str, files: Str, chosen: Dating? = none) -> Verdict {
+  var recovery = recovery_of(files)
+  forget_reset_dates(edit recovery, inventory_of(listed), chosen)
+}
+
+test "dates seem shifted if more files of a unique size are a little out than agree" {
+  listed = "a 1 d5 t0, b 2 d5 t0, c 3 d5 t0"
+  expect verdict_on(listed, "1 1 d5 t0, 2 2 d5 t60, 3 3 d5 t-1") == :shifted
+  expect verdict_on(listed, "1 1 d5 t0, 2 2 d5 t60") is not :shifted
+  expect verdict_on(listed, "1 1 d5 t0, 2 2 d5 t60, 3 3") is not :shifted
+  expect verdict_on(listed, "2 2 d5 t60", :kept) == :taken_as(:kept)
+}
+
+test "a shift is of 24 hours or less" {
+  expect verdict_on("a 1 d5 t0", "1 1 d5 t{each(-1440, 1440)}") == :shifted
+  expect verdict_on("a 1 d5 t0", "1 1 d5 t{each(-1441, 1441)}") == :taken_as(:lost)
+}
+
+test "only an entry with a size of its own and a time of day has a say in a shift" {
+  listed = each("a 1 d5", "a 1 d5 t0, b 1", "b 1, a 1 d5 t0", "a 1 d5 t0, b 1 d5 t0, c 1 d5 t0")
+  expect verdict_on(listed, "1 1 d5 t-60") == :taken_as(:lost)
+  expect verdict_on("{listed}, z 2 d5 t0", "1 1 d5 t0, 2 2 d5 t60") == :shifted
 }

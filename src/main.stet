@@ -75,10 +75,11 @@ fn main() -> u8 {
     }
   }
 
+  is_incomplete = report.is_incomplete()
   printed = if options.json { report.as_json() } else { report.as_text() }
   io.write_stdout(printed) catch e { return io.report(3, "survey: the report was cut short: {e}") }
 
-  if report.is_incomplete() {
+  if is_incomplete {
     io.report(1, "survey: some files or folders couldn't be read")
   } else {
     0

@@ -2,17 +2,19 @@
 import codec
 import json { Json }
 import system
-import ./dating { Dating }
+import ./dating { Verdict }
 import ./disk { Skipped }
 import ./findings { Comparison, Findings }
 
-pub data Report { dates: Dating, findings: Findings, skipped: List<Skipped> }
+pub data Report { dates: Verdict, findings: Findings, skipped: List<Skipped> }
 
-Report is Json
+data JsonReport is Json { dates: Str, findings: Findings, skipped: List<Skipped> }
 
 pub fn Report.is_incomplete(self) -> Bool { @skipped.any(skipped => skipped.is_failure) }
 
-pub fn Report.as_json(self) -> Text { json.encode(self) + "\n" }
+pub fn Report.as_json(take self) -> Text {
+  json.encode(JsonReport { dates: @dates.name(), findings: @findings, skipped: @skipped }) + "\n"
+}
 
 pub fn Report.as_text(self) -> Text {
   var page = Page {}
@@ -60,6 +62,13 @@ fn describe(comparison: Comparison) -> Text {
   if notes.is_empty() { comparison.entry } else { "{comparison.entry}  ({notes.join("; ")})" }
 }
 
+fn describe_dates(verdict: Verdict) -> Text {
+  match verdict {
+    :taken_as(dating) => "taken as {dating.name}, so {dating.description}"
+    :shifted => "they seem shifted, so no date was used"
+  }
+}
+
 type Page { text: Text = "" }
 
 fn Page.add_summary(edit self, report: Report) {
@@ -73,7 +82,7 @@ fn Page.add_summary(edit self, report: Report) {
   @add_line(
     "Inventory files: {identified} found, {in_doubt.with_commas()} in doubt, {lost} seemingly lost"
   )
-  @add_line("Dates: taken as {report.dates.name}, so {report.dates.description}")
+  @add_line("Dates: {describe_dates(report.dates)}")
   if report.is_incomplete() {
     @add_line("This survey is incomplete. See NOT READ, at the end.")
   }
