@@ -231,3 +231,78 @@ test "dates that are an hour out aren't used" with scenarios {
     expect run_command("list.csv heap --json") == run_command("list.csv heap --json --dates lost")
   })
 }
+
+test "a recording whose date was reset is doubtful, and isn't called lost" with scenarios {
+  expected = """
+    Recovered files: 1 identified, 1 doubtful, 0 unmatched
+    Inventory files: 1 found, 1 in doubt, 0 seemingly lost
+    Dates: unsure, with 1 file whose date fits no entry of its size. --dates mixed (they were reset) or --dates kept (they're newer) would settle them
+
+    IDENTIFIED
+    1 = a.wav  (same size, date)
+        - its size, 3 bytes, fits 1 entry
+
+    DOUBTFUL
+    2 may be
+        ? b.wav  (same size; different date)
+        - its size, 4 bytes, fits 1 entry
+        - not firm: its date differs, so it may be a newer recording
+
+    PROBABLY AMONG THE DOUBTFUL FILES
+    b.wav
+
+    """
+  scenarios.run(main, autostart: false, () => {
+    write_file("list.csv", "path,size,modified\na.wav,3,2019-03-04\nb.wav,4,2019-03-05\n")
+    write_dated("heap/1", "aaa", "2019-03-04T12:00:00Z")
+    write_dated("heap/2", "bbbb", "2027-01-07T12:00:00Z")
+    expect run_command("list.csv heap") == CommandResult { stdout: expected }
+    expect run_command("list.csv heap --json").stdout.starts_with(`{"dates":"unsure","findings":`)
+    expect run_command("list.csv heap --dates mixed").stdout.contains("\n2 = b.wav  (same size)\n")
+    expect run_command("list.csv heap --dates {each("unsure", "shifted")}").exit_code == 2
+
+    write_dated("heap/3", "ccc", "2027-01-07T12:00:00Z")
+    printed = run_command("list.csv heap").stdout
+    expect printed.contains("\nDates: unsure, with 2 files whose dates fit no entry of their size.")
+    expect printed.contains("\n1 = a.wav  ") and printed.contains("\nUNMATCHED\n3\n")
+  })
+}
+
+test "dates that are all taken as lost, or as kept, leave no doubt" with scenarios {
+  as_lost = """
+    Recovered files: 2 identified, 0 doubtful, 0 unmatched
+    Inventory files: 2 found, 0 in doubt, 0 seemingly lost
+    Dates: taken as lost, so no date was used
+
+    IDENTIFIED
+    1 = a.wav  (same size)
+        - its size, 3 bytes, fits 1 entry
+    2 = b.wav  (same size)
+        - its size, 4 bytes, fits 1 entry
+
+    """
+  as_kept = """
+    Recovered files: 0 identified, 0 doubtful, 1 unmatched
+    Inventory files: 0 found, 0 in doubt, 1 seemingly lost
+    Dates: taken as kept, so a date that differs rules an entry out
+
+    UNMATCHED
+    2
+        - its size, 4 bytes, fits 1 entry
+        - its date leaves none
+        ~ b.wav  (same size; different date)
+
+    SEEMS LOST
+    b.wav  (4 bytes; but see 2 above)
+
+    """
+  scenarios.run(main, autostart: false, () => {
+    write_file("list.csv", "path,size,modified\nb.wav,4,2019-03-05\n")
+    write_file("heap/2", "bbbb")
+    expect run_command("list.csv heap --dates kept") == CommandResult { stdout: as_kept }
+
+    write_file("list.csv", "path,size,modified\na.wav,3,2019-03-04 09:00\nb.wav,4,2019-03-05 09:00")
+    write_file("heap/1", "aaa")
+    expect run_command("list.csv heap") == CommandResult { stdout: as_lost }
+  })
+}
