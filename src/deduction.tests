@@ -172,6 +172,7 @@ data Recording {
   size: Few,
   day: Few,
   has_checksum: Bool,
+  loses_date: Bool,
   fate: Fate,
 }
 
@@ -184,7 +185,7 @@ data World { listed: List<Text> = [], recovered: List<Text> = [], truth: Map<Tex
 fn World.new(recordings: [Recording], accident: Accident) -> World {
   var world = World {}, paths = Set<Text>()
   for number, recording in recordings {
-    Recording { show, season, name, size, day, has_checksum, fate } = recording
+    Recording { show, season, name, size, day, has_checksum, loses_date, fate } = recording
     path = "show{show}/season{season}/take{name}"
     if paths.has(path) { continue }
     paths.add(path)
@@ -202,9 +203,8 @@ fn World.new(recordings: [Recording], accident: Accident) -> World {
       :lost => continue
     }
 
-    world.recovered.push(
-      "{recovered} {size} {if accident.resets_dates { "" } else { date[..] }} {sum}"
-    )
+    is_reset = accident.resets_dates or loses_date
+    world.recovered.push("{recovered} {size} {if is_reset { "" } else { date[..] }} {sum}")
     world.truth[recovered] = path
   }
 

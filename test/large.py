@@ -15,9 +15,9 @@ DAYS = int(sys.argv[1]) if len(sys.argv) > 1 else 500
 START = 1_000_000_000
 
 
-def wreck(heap, sizes, keeps_dates, is_messy):
+def wreck(heap, sizes, dates_kept, is_messy):
     """Writes an inventory and a recovery. Returns each file's true path, or None if it has none."""
-    rng = random.Random(1)
+    rng, clock = random.Random(1), random.Random(2)
     numbers = iter(rng.sample(range(10**7), DAYS * 60))
     rows, truth, months = ["path,size,modified,checksum"], {}, {}
 
@@ -26,7 +26,7 @@ def wreck(heap, sizes, keeps_dates, is_messy):
         with open(f"{heap}/{path}", "wb") as file:
             file.write(head)
             file.truncate(size)
-        if keeps_dates:
+        if clock.random() < dates_kept:
             os.utime(f"{heap}/{path}", (modified, modified))
         truth[path] = original
 
@@ -55,8 +55,9 @@ def wreck(heap, sizes, keeps_dates, is_messy):
     return truth
 
 
-def check(heap, sizes, keeps_dates, is_messy, least_share):
-    truth = wreck(heap, sizes, keeps_dates, is_messy)
+def check(heap, sizes, dates_kept, is_messy, least_share):
+    """`dates_kept` is the share of the files whose dates survive."""
+    truth = wreck(heap, sizes, dates_kept, is_messy)
     began = time.monotonic()
     report = subprocess.check_output([os.environ["PROGRAM"], f"{heap}.csv", heap, "--json"])
     seconds = time.monotonic() - began
@@ -72,6 +73,8 @@ def check(heap, sizes, keeps_dates, is_messy, least_share):
     assert len(named) >= least_share * len(truth), "too few files were identified"
 
 
-check("varied", range(100, 3000), keeps_dates=False, is_messy=False, least_share=0.7)
-check("one-size", [100], keeps_dates=False, is_messy=False, least_share=0.35)
-check("copies-and-newcomers", [100], keeps_dates=True, is_messy=True, least_share=0.95)
+check("varied", range(100, 3000), dates_kept=0, is_messy=False, least_share=0.7)
+check("one-size", [100], dates_kept=0, is_messy=False, least_share=0.35)
+check("copies-and-newcomers", [100], dates_kept=1, is_messy=True, least_share=0.95)
+check("varied-half-reset", range(100, 3000), dates_kept=0.5, is_messy=False, least_share=0.5)
+check("one-size-half-reset", [100], dates_kept=0.5, is_messy=True, least_share=0.5)
