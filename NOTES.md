@@ -17,6 +17,8 @@
    recording's name, and isn't called lost.
 6. Every recovered file and every file in the inventory is accounted for in the report.
 7. The survey never changes the recovered files.
+8. Unless the archivist chose `--dates mixed` or `lost`, or the survey used no date, no file gets
+   the name of an entry whose date differs without having its checksum.
 
 ## Other rules
 - A kept name or date that differs rules an entry out, unless the file has that entry's checksum.

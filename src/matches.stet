@@ -37,11 +37,15 @@ pub fn Matches.add(edit self, item: ItemId, entry: EntryId) -> Bool {
 }
 
 // Whether both are folders, or both are files of one size and any recorded checksum was seen.
+// Without a checksum, their dates mustn't differ.
 pub fn is_verified(item: Item, entry: Entry) -> Bool {
   listed = entry.file else return item.file is none
   found = item.file else return false
-  if listed.checksum is some(sum) and not found.checksums.has(sum) { return false }
-  found.size == listed.size
+  if found.size != listed.size { return false }
+  if listed.checksum is some(sum) { return found.checksums.has(sum) }
+  stamp = listed.modified else return true
+  date = found.modified else return true
+  date.stamps().has(stamp)
 }
 
 pub proof fn no_entry_is_given_twice(matches: Matches, a: ItemId, b: ItemId, entry: EntryId) {
@@ -59,5 +63,19 @@ pub proof fn a_match_has_its_entrys_size_and_checksum(
     matches.items[Int(item)].file is some(found)
       and found.size == listed.size
       and (if listed.checksum is some(sum) { found.checksums.has(sum) })
+  }
+}
+
+pub proof fn a_match_with_another_date_has_its_entrys_checksum(
+  matches: Matches,
+  item: ItemId,
+  entry: EntryId,
+) {
+  require matches.by_item.get(item) == entry
+  claim if matches.entries[Int(entry)].file is some(listed)
+      and matches.items[Int(item)].file is some(found)
+      and listed.modified is some(stamp)
+      and found.modified is some(date) {
+    date.stamps().has(stamp) or (listed.checksum is some(sum) and found.checksums.has(sum))
   }
 }

@@ -15,3 +15,9 @@ test "a match needs the entry's kind, size and checksum" {
   expect recovery.items.map(item => is_verified(item, inventory.entries[1]))
     == [true, false, false, false, false]
 }
+
+test "a match whose date differs needs the entry's checksum" {
+  inventory = inventory_of("a 5 d1, b 5 d2, c 5 d2 c1, d 5")
+  file = recovery_of("1 5 d1 c1").items[0]
+  expect inventory.entries[1..].map(entry => is_verified(file, entry)) == [true, false, true, true]
+}
