@@ -22,6 +22,7 @@
 
 ## Other rules
 - A kept name or date that differs rules an entry out, unless the file has that entry's checksum.
+  An odd date doesn't.
 - Names are compared byte for byte. The extension of a made-up name is ignored.
 - A date is compared as exactly as it's written, and a time with seconds may be off by two.
 - Without `--dates`, no date is used if no file's fits an entry of its size, if the files known by
@@ -29,6 +30,10 @@
 - To find a shift, take each file whose size just one entry has, where that entry gives a time of
   day. The dates seem shifted if more of these differ from that time, by 24 hours or less, than
   agree with it. JSON's `dates` is then `lost`.
+- Otherwise, without `--dates`, a file's date is *odd* if the file has the size of a dated entry and
+  the date of none. If there are any, the Dates line counts them, and JSON's `dates` is `unsure`.
+- A file with an odd date says nothing about its folder while it has a candidate whose date differs
+  and whose checksum it doesn't have. Its folder still narrows it, even to no candidates.
 - One fit is better than another only if it has all of the other's clues (name, date, checksum,
   neighbors that fit), and one more.
 - An entry that has a file's checksum is preferred to one with no checksum, once structure has had

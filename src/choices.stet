@@ -14,6 +14,7 @@ pub fn Choices.new() -> Choices { Choices {} }
 
 type Operation =
   | parents(PoolId)
+  | dated(PoolId)
   | common(PoolId, PoolId)
   | without(PoolId, PoolId)
   | within(PoolId, folders: PoolId)
@@ -81,6 +82,16 @@ pub fn Pools.parents(edit self, choices: Choices) -> Choices {
   @union(parts)
 }
 
+// Returns the same choices, with no pool that has both dated and undated entries.
+pub fn Pools.separate_undated(edit self, choices: Choices) -> Choices {
+  parts = choices.parts.flat_map(pool => {
+    dated = @apply(:dated(pool))
+    [dated, @apply(:without(pool, dated))].list()
+  })
+
+  @union(parts)
+}
+
 // Remembers what one test has kept of each pool, and the first entry that it dropped.
 pub type Sieve { results: Map<PoolId, (PoolId, EntryId?)> = Map() }
 
@@ -120,6 +131,10 @@ fn Pools.apply(edit self, operation: Operation) -> PoolId {
       parents.dedup()
       @add(parents)
     }
+    :dated(pool) => @subset(
+      pool,
+      @pools[pool].filter(entry => @inventory.entries[entry].file?.modified is not none),
+    )
     :common(a, b) => {
       (small, large) = if @pools[a].size <= @pools[b].size { (a, b) } else { (b, a) }
       @subset(small, @pools[small].filter(entry => @has(large, entry)))

@@ -33,6 +33,9 @@ pub fn fit(item: Item, entry: Entry) -> Fit {
   found_fit
 }
 
+// Whether the file may be a newer recording, which just happens to have the entry's size.
+pub fn Fit.may_be_newer(self) -> Bool { @date is :differs and @checksum is not :agrees }
+
 // What speaks for a match, beyond its size. `folder` means that its neighbors fit there too.
 pub data Support { name: Bool, date: Bool, checksum: Bool, folder: Bool }
 

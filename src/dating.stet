@@ -11,25 +11,23 @@ pub table Dating | description: Str {
 }
 
 // What the survey made of the dates.
-pub type Verdict = taken_as(Dating) | shifted
+pub type Verdict = taken_as(Dating) | shifted | unsure(odd_files: Int)
 
 pub fn Verdict.name(self) -> Str {
   match self {
     :taken_as(dating) => dating.name
     :shifted => Dating.lost.name
+    :unsure(_) => "unsure"
   }
 }
 
-// Removes the dates that are no evidence.
-pub fn forget_reset_dates(
-  edit recovery: Recovery,
-  inventory: Inventory,
-  chosen: Dating?,
-) -> Verdict {
+// Removes the dates that are no evidence, and marks those that may be none.
+pub fn judge_dates(edit recovery: Recovery, inventory: Inventory, chosen: Dating?) -> Verdict {
   listed = ListedDates(inventory)
   verdict = if chosen is some(dating) { Verdict.taken_as(dating) } else { listed.guess(recovery) }
   match verdict {
     :taken_as(:kept) => {}
+    :unsure(_) => recovery.mark_odd_dates(file => listed.is_odd(file))
     :taken_as(:mixed) => recovery.forget_dates(file => not listed.has_date_of(file))
     :taken_as(:lost) | :shifted => recovery.forget_dates(_ => true)
   }
@@ -39,6 +37,7 @@ pub fn forget_reset_dates(
 
 type ListedDates {
   with_size: Set<(Int, Stamp)> = Set(),
+  dated_sizes: Set<Int> = Set(),
   by_checksum: Map<Checksum, Set<Stamp>> = Map(),
   by_unique_size: Map<Int, Stamp?> = Map(),  // none if several entries have that size
 }
@@ -51,6 +50,7 @@ fn ListedDates.new(inventory: Inventory) -> ListedDates {
     listed.by_unique_size[file.size] = if is_shared { none } else { file.modified }
     stamp = file.modified else continue
     listed.with_size.add((file.size, stamp))
+    listed.dated_sizes.add(file.size)
     if file.checksum is some(sum) { listed.by_checksum.get_or_insert(sum, Set()).add(stamp) }
   }
 
@@ -59,6 +59,10 @@ fn ListedDates.new(inventory: Inventory) -> ListedDates {
 
 fn ListedDates.has_date_of(self, file: Found) -> Bool {
   file.modified is some(date) and date.stamps().any(stamp => @with_size.has((file.size, stamp)))
+}
+
+fn ListedDates.is_odd(self, file: Found) -> Bool {
+  @dated_sizes.has(file.size) and not @has_date_of(file)
 }
 
 // A reset date fits no entry. But in the wrong time zone, each hourly recording has the date of its
@@ -78,7 +82,9 @@ fn ListedDates.guess(self, recovery: Recovery) -> Verdict {
     }
   }
 
-  :taken_as(if has_any_fit and right >= wrong { :kept } else { :lost })
+  if not has_any_fit or wrong > right { return :taken_as(:lost) }
+  odd_files = recovery.items.count(item => item.file is some(file) and @is_odd(file))
+  if odd_files > 0 { :unsure(odd_files) } else { :taken_as(:kept) }
 }
 
 // A date that's further out than this was reset, or is another recording's.

@@ -3,13 +3,19 @@ import ./helpers { inventory_of, recovery_of }
 // Returns the verdict, and which files still have a date.
 fn dated(files: Str, chosen: Dating? = none) -> (Verdict, List<Bool>) {
   var recovery = recovery_of(files)
-  verdict = forget_reset_dates(edit recovery, inventory_of("a 5 d1 c1, b 5 d2, c 6 d3"), chosen)
+  verdict = judge_dates(edit recovery, inventory_of("a 5 d1 c1, b 5 d2, c 6 d3"), chosen)
   (verdict, recovery.items.map(item => item.file?.modified is not none))
 }
 
 test "dates are taken as kept if one fits an entry of its size" {
-  expect dated("1 5 d2, 2 6") == (:taken_as(:kept), [true, true])
+  expect dated("1 5 d2, 2 7") == (:taken_as(:kept), [true, true])
   expect dated("1 5 d3, 2 6") == (:taken_as(:lost), [false, false])
+}
+
+test "the guess is unsure if a file has the size of a dated entry, and the date of none" {
+  expect dated("1 5 d2, 2 6") == (:unsure(1), [true, true])
+  expect verdict_on("a 5 d1 c1, b 5, c 6", "1 5 d1, 2 5 c1, 3 5 d2, 4 6, 5 7") == :unsure(2)
+  expect verdict_on("a 5 d1, c 6", "1 5 d1, 4 6") == :taken_as(:kept)
 }
 
 test "dates that the checksums show to be shifted aren't used" {
@@ -25,7 +31,7 @@ test "the archivist's choice overrides the guess" {
 
 fn verdict_on(listed: Str, files: Str, chosen: Dating? = none) -> Verdict {
   var recovery = recovery_of(files)
-  forget_reset_dates(edit recovery, inventory_of(listed), chosen)
+  judge_dates(edit recovery, inventory_of(listed), chosen)
 }
 
 test "dates seem shifted if more files of a unique size are a little out than agree" {

@@ -10,7 +10,7 @@ part structure, surplus
 
 import graph
 import ./choices { Choices, PoolId, Pools, Sieve }
-import ./clues { Support }
+import ./clues { Fit, Support }
 import ./evidence { Doubt, Reason }
 import ./inventory { EntryId, Inventory }
 import ./matches { Matches, is_verified }
@@ -63,6 +63,7 @@ pub fn deduce(inventory: Inventory, recovery: Recovery) -> Deduction {
 
 fn Deduction.run(edit self) {
   loop {
+    @reopen_folders()
     @narrow_by_structure()
     if @match_certain() { @strike_taken() } else if not @prefer_checksums() { return }
   }
@@ -91,8 +92,18 @@ fn Deduction.narrow(edit self, id: ItemId, take choices: Choices, reason: Reason
   list.note(reason)
 }
 
+fn Deduction.fit(self, id: ItemId, entry: EntryId) -> Fit {
+  clues.fit(@recovery.items[id], @inventory.entries[entry])
+}
+
 fn Deduction.support(self, id: ItemId, entry: EntryId) -> Support {
-  clues.fit(@recovery.items[id], @inventory.entries[entry]).support(folder: @footing(id) is :backed)
+  @fit(id, entry).support(folder: @footing(id) is :backed)
+}
+
+// Whether the item has a candidate that it can only be if the recovery reset its date.
+fn Deduction.may_be_newer(self, id: ItemId) -> Bool {
+  @recovery.items[id].has_odd_date()
+    and @lists[id].choices.parts.any(pool => @fit(id, @pools.members(pool)[0]).may_be_newer())
 }
 
 // For each entry, the open items that have no other candidate.
@@ -131,7 +142,10 @@ fn Deduction.winner(self, entry: EntryId, rivals: [ItemId]) -> ItemId? {
 // What would keep the item from its last candidate, even with no other claim on it.
 fn Deduction.doubt(self, id: ItemId, entry: EntryId) -> Doubt? {
   item = @recovery.items[id]
-  if not is_verified(item, @inventory.entries[entry]) { return :unverified }
+  if not is_verified(item, @inventory.entries[entry]) {
+    return if @fit(id, entry).may_be_newer() { :different_date } else { :unverified }
+  }
+
   if item.file is none { return none }
   if @distrust.disputed.has(entry) { return :surplus }
 
@@ -140,7 +154,7 @@ fn Deduction.doubt(self, id: ItemId, entry: EntryId) -> Doubt? {
 
   // A damaged or second copy of one recording mustn't get the name of another by elimination.
   lookalike = try @lists[id].lookalike
-  resemblance = clues.fit(item, @inventory.entries[lookalike]).support()
+  resemblance = @fit(id, lookalike).support()
   may_be_copy = if resemblance.checksum {
     not support.checksum and not (support.folder and (support.name or support.date))
   } else {

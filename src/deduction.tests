@@ -1,11 +1,11 @@
-import ./dating
+import ./dating { Dating }
 import ./helpers { inventory_of, recovery_of }
 
 // Writes "1=a" for a firm match, "1?a|b" for candidates, and "1?" for an item that has none.
-fn outcome(listed: Str, recovered: Str) -> Text {
+fn outcome(listed: Str, recovered: Str, dates: Dating? = none) -> Text {
   inventory = inventory_of(listed)
   var recovery = recovery_of(recovered)
-  _ = dating.forget_reset_dates(edit recovery, inventory, none)
+  _ = dating.judge_dates(edit recovery, inventory, dates)
   deduction = deduce(inventory, recovery)
   var words = List<Text>()
   for id: ItemId, item in recovery.items {
@@ -126,7 +126,7 @@ test "a duplicate inside a folder leaves its other files identified" {
 
 test "getting down to one candidate first doesn't beat an equal fit" {
   // 1 can only be a. So can one of 2 and 3, since they can't both be b.
-  expect outcome("a 5, b 5 d1", "1 5 d2, 2 5 d1, 3 5 d1") == "1?a 2?a|b 3?a|b"
+  expect outcome("a 5, b 5 d1", "1 5 d2, 2 5 d1, 3 5 d1", :kept) == "1?a 2?a|b 3?a|b"
 }
 
 test "a stray file of a common size doesn't unsettle better matches" {
@@ -159,6 +159,41 @@ test "a second copy or a damaged one doesn't take a lost recording's name" {
 test "the order of two identical recordings in the inventory doesn't matter" {
   listed = each("a 5 d1 c1, b 5 c1", "b 5 c1, a 5 d1 c1")
   expect outcome(listed, "1 5 d1 c1, a 5 d1 c1") == "1=b a=a"
+}
+
+// A file with no day has that of the recovery, which is odd once another file's date fits.
+fn with_odd_dates(listed: Str, recovered: Str) -> Text {
+  outcome("{listed}, kept 99 d1", "{recovered}, kept 99 d1").trim_suffix(" kept=kept")
+}
+
+test "an odd date rules no entry out, and the other clues narrow as usual" {
+  expect with_odd_dates("a 5 d1, b 5 d2, c 5, d 6 d1", "1 5") == "1?a|b|c"
+  expect with_odd_dates("a 5 d1 c1, b 5 d2", "1 5 c2") == "1?b"
+  expect with_odd_dates("a 5 d1, b 5 d2", "1 5, 2 5 d1") == "1?b 2=a"
+  expect with_odd_dates("x/a 1, x/b 5 d1, y/b 5 d2", "1/2 1, 1/3 5") == "1=x 1/2=x/a 1/3?x/b"
+}
+
+test "a file with an odd date is only firm with the entry's checksum, or if the entry has no date" {
+  expect with_odd_dates("a 5 d1, b 5 d2", "a 5") == "a?a"
+  expect with_odd_dates("a 5 d1 c1, b 5 d2", "1 5 c1") == "1=a"
+  expect with_odd_dates("a 5, b 5 d2", "a 5") == "a=a"
+}
+
+test "a date that fits some entry of its size still rules the others out" {
+  expect with_odd_dates("a 5 d1, b 5 d2", "1 5 d1, 2 5 d1, 3 7") == "1?a 2?a 3?"
+}
+
+test "a file that may be newer says nothing about its folder" {
+  expect with_odd_dates("x/a 5 d1", "1/2 5") == "1? 1/2?x/a"
+  expect with_odd_dates("x/a 5 d1, x/b 5", "1/2 5") == "1? 1/2?x/a|x/b"
+  expect with_odd_dates("x/a 1, y/b 5 d1", "1/2 1, 1/3 5") == "1=x 1/2=x/a 1/3?"
+}
+
+test "a file with an odd date speaks for its folder once it has no such candidate left" {
+  // Here it's the checksum, another match and the folder itself that drop them.
+  expect with_odd_dates("x/p/a 5 d1 c1, y/b 5 d2", "1/2/3 5 c1") == "1=x 1/2=x/p 1/2/3=x/p/a"
+  expect with_odd_dates("x/a 5, y/b 5 d2", "1/2 5, 3/b 5 d2") == "1=x 1/2=x/a 3=y 3/b=y/b"
+  expect with_odd_dates("x/a 1, x/b 5, y/a 1, z/b 5 d1", "1/2 1, 1/3 5") == "1=x 1/2=x/a 1/3=x/b"
 }
 
 // Generated archives. They have few sizes, dates, names and folders, so that much is ambiguous.
@@ -214,16 +249,24 @@ fn World.new(recordings: [Recording], accident: Accident) -> World {
 fn World.expect_true_entries(self) {
   inventory = inventory_of(@listed.join(","))
   var recovery = recovery_of(@recovered.join(","))
-  _ = dating.forget_reset_dates(edit recovery, inventory, none)
+  _ = dating.judge_dates(edit recovery, inventory, none)
   deduction = deduce(inventory, recovery)
   for id: ItemId, item in recovery.items {
     original = @truth.get(item.path) else continue
     var entry = inventory.find(original) else panic("the inventory is up to date"), at = id
+    is_silent = deduction.pools.entries(deduction.lists[id].choices).any(candidate => {
+      fit = clues.fit(item, inventory.entries[candidate])
+      fit.date is :differs and fit.checksum is not :agrees
+    })
+
     loop {
       expect deduction.pools.entries(deduction.lists[at].choices).has(entry)
       expect (deduction.matches.by_item.get(at) else entry) == entry
       at = recovery.items[at].parent else break
       entry = inventory.entries[entry].parent else panic("the recovery added no folder")
+
+      // A file that may be newer says nothing about its folder, which may then have no candidates.
+      if is_silent and deduction.lists[at].choices.size == 0 { break }
     }
   }
 

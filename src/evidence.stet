@@ -19,7 +19,13 @@ pub type Reason =
   | in_doubt(Doubt)
 
 // Why an item's only candidate isn't a firm match.
-pub type Doubt = unverified | out_of_place | surplus | resembles(EntryId) | rival(ItemId)
+pub type Doubt =
+  | unverified
+  | different_date
+  | out_of_place
+  | surplus
+  | resembles(EntryId)
+  | rival(ItemId)
 
 // `left` is the number of candidates after the step.
 pub data Step { reason: Reason, left: Int }

@@ -58,7 +58,7 @@ fn survey(options: Options) -> Report {
   }
 
   var scan = disk.scan(top, listed, naming, archive_zone)
-  dates = dating.forget_reset_dates(edit scan.recovery, listed, options.dates)
+  dates = dating.judge_dates(edit scan.recovery, listed, options.dates)
   findings = Findings(deduction.deduce(listed, scan.recovery), options.candidates)
   Report { dates, findings, skipped: scan.skipped }
 }

@@ -6,9 +6,12 @@ import ./inventory
 
 pub type ItemId = index of Recovery.items
 
-// `modified` is none if the recovery reset it. `checksums` has only those that were needed and
-// could be computed.
-pub data Found { size: Int, modified: FileDate?, checksums: List<Checksum> = [] }
+pub data Found {
+  size: Int,
+  modified: FileDate?,             // none if the recovery reset it
+  has_odd_date: Bool = false,      // It was either reset, or is that of a newer recording.
+  checksums: List<Checksum> = [],  // only those that were needed and could be computed
+}
 
 // `file` is none for a folder. An item has no parent if it's at the top of the recovery, or in a
 // folder that the archivist calls a container.
@@ -18,6 +21,8 @@ pub data Item { path: Text, parent: ItemId?, has_kept_name: Bool, file: Found? }
 pub fn Item.kept_name(self) -> Str? {
   if @has_kept_name { inventory.last_name(@path) } else { none }
 }
+
+pub fn Item.has_odd_date(self) -> Bool { @file is some(file) and file.has_odd_date }
 
 // A folder comes before everything in it.
 pub type Recovery {
@@ -68,6 +73,12 @@ pub fn Recovery.set_checksums(edit self, id: ItemId, take checksums: List<Checks
 pub fn Recovery.forget_dates(edit self, is_reset: fn(Found) -> Bool) {
   for edit item in @items {
     if edit item.file is some(file) and is_reset(file) { file.modified = none }
+  }
+}
+
+pub fn Recovery.mark_odd_dates(edit self, is_odd: fn(Found) -> Bool) {
+  for edit item in @items {
+    if edit item.file is some(file) { file.has_odd_date = is_odd(file) }
   }
 }
 

@@ -66,6 +66,14 @@ fn describe_dates(verdict: Verdict) -> Text {
   match verdict {
     :taken_as(dating) => "taken as {dating.name}, so {dating.description}"
     :shifted => "they seem shifted, so no date was used"
+    :unsure(odd_files) => {
+      counted = odd_files.with_noun(
+        "file whose date fits no entry of its size",
+        "files whose dates fit no entry of their size",
+      )
+      "unsure, with {counted}. "
+        + "--dates mixed (they were reset) or --dates kept (they're newer) would settle them"
+    }
   }
 }
 

@@ -119,7 +119,8 @@ fn Catalog.file_shortlist(edit self, name: Str?, file: Found, edit pools: Pools)
   same_dates = (file.modified?.stamps() else [])
     .filter(stamp => @stamps.has(stamp))
     .map(stamp => DateKey.on(stamp))
-  dates: List<DateKey> = if file.modified is none { [:any_date] } else { same_dates + [:undated] }
+  fits_any_date = file.modified is none or file.has_odd_date
+  dates: List<DateKey> = if fits_any_date { [:any_date] } else { same_dates + [:undated] }
   same_sums = file.checksums.map(sum => SumKey.equal(sum))
 
   // A file that couldn't be read might have any checksum.
@@ -144,6 +145,9 @@ fn Catalog.file_shortlist(edit self, name: Str?, file: Found, edit pools: Pools)
       steps.push(Step { reason: :same_contents, left: choices.size })
     }
   }
+
+  // An odd date differs from that of every dated entry, so those fit in another way.
+  if file.has_odd_date { choices = pools.separate_undated(choices) }
 
   var alike = @find(none, [:any_date], same_sums, edit pools)
   if alike.size == 0 { alike = @find(name, same_dates, any_sum, edit pools) }

@@ -15,13 +15,18 @@ fn Sketch.notation(self) -> Text {
 test "the catalog finds what a comparison with every entry finds" (
   file: Sketch,
   listed: List<Sketch>,
+  has_odd_date: Bool,
 ) {
   inventory =
     inventory_of(List.filled_by(listed.size, at => "x{at}/{listed[at].notation()}").join(","))
   var recovery = recovery_of(file.notation())
-  recovery.forget_dates(_ => file.day == 0)
+  is_odd = has_odd_date and file.day == 0
+  recovery.mark_odd_dates(_ => is_odd)
+  recovery.forget_dates(_ => file.day == 0 and not is_odd)
   fits = inventory.entries.map(entry => clues.fit(recovery.items[0], entry))
-  differences = fits.map(fit => [fit.name, fit.date].count(clue => clue is :differs))
+  differences = fits.map(
+    fit => [fit.name is :differs, fit.date is :differs and not is_odd].count(differs => differs)
+  )
   possible = List
     .filled_by(fits.size, at => at)
     .filter(at => fits[at].size is :agrees and fits[at].checksum is not :differs)
@@ -37,6 +42,7 @@ test "the catalog finds what a comparison with every entry finds" (
   for pool in list.choices.parts {
     members = pools.members(pool)
     expect members.all(id => fits[Int(id)].support() == fits[Int(members[0])].support())
+    expect members.all(id => fits[Int(id)].may_be_newer() == fits[Int(members[0])].may_be_newer())
   }
 }
 

@@ -4,24 +4,50 @@ part of deduction
 // Children narrow their folders, from the bottom up, and then folders narrow their children. That
 // carries what's known about any item to its siblings, cousins and so on.
 fn Deduction.narrow_by_structure(edit self) {
-  for id: ItemId, item in reverse @recovery.items {
-    // A folder whose name isn't in the inventory, such as lost+found, is only a container.
-    if item.file is none and @lists[id].own.size > 0 { @narrow_folder(id) }
+  loop {
+    for id: ItemId, item in reverse @recovery.items {
+      // A folder whose name isn't in the inventory, such as lost+found, is only a container.
+      if item.file is none and @lists[id].own.size > 0 { @narrow_folder(id) }
+    }
+
+    var has_new_witness = false
+    for id: ItemId, item in @recovery.items {
+      folder = item.parent else continue
+      was_witness = @is_witness(id)
+      @narrow_child(id, folder)
+      if not was_witness and @is_witness(id) { has_new_witness = true }
+    }
+
+    if not has_new_witness { return }
+  }
+}
+
+// A file with an odd date can become a witness after its folder was given up for lack of one.
+fn Deduction.reopen_folders(edit self) {
+  var has_reopened = false
+  for id: ItemId, _ in reverse @recovery.items {
+    if @lists[id].steps.last()?.reason is some(:nothing_inside_fits)
+        and @recovery.children[id].any(child => @is_witness(child)) {
+      edit list = @lists[id]
+      list.choices = list.own
+      list.steps.clear()
+      has_reopened = true
+    }
   }
 
-  for id: ItemId, item in @recovery.items {
-    if item.parent is some(folder) { @narrow_child(id, folder) }
-  }
+  if has_reopened { @strike_taken() }
 }
 
 // A child that has candidates, and the inventory's folders that hold them.
 data Witness { child: ItemId, folders: Choices }
 
-// A file that fits no entry may just be newer than the inventory, so it says nothing.
+// A file that fits no entry, or that fits one but for its date, may just be newer than the
+// inventory. So it says nothing.
 fn Deduction.is_witness(self, child: ItemId) -> Bool {
   @lists[child].choices.size > 0
     and not @distrust.detached.has(child)
     and not @distrust.muted.has(child)
+    and not @may_be_newer(child)
 }
 
 fn Deduction.witnesses(edit self, folder: ItemId) -> List<Witness> {
