@@ -51,6 +51,7 @@ pub fn deduce(inventory: Inventory, recovery: Recovery) -> Deduction {
     pass.run()
     if pass.distrust == distrust { pass.detach_from_rival_folders() }
     if pass.distrust == distrust { pass.distrust_surplus() }
+    if pass.distrust == distrust { pass.dispute_odd_matches() }
     if pass.distrust == distrust {
       pass.note_doubts()
       return pass
@@ -116,9 +117,17 @@ fn Deduction.claims(self) -> Map<EntryId, List<ItemId>> {
   claims
 }
 
+// A file with an odd date gives way to one whose date fits the entry.
+fn Deduction.contenders(self, entry: EntryId, rivals: [ItemId]) -> List<ItemId> {
+  others = rivals.filter(id => not @recovery.items[id].has_odd_date())
+  gives_way = others.size < rivals.size and others.any(id => @fit(id, entry).date is :agrees)
+  if gives_way { others } else { rivals.list() }
+}
+
 // Returns whether it found any new matches.
 fn Deduction.match_certain(edit self) -> Bool {
-  winners = @claims().filter_map((entry, rivals) => (try @winner(entry, rivals), entry, rivals))
+  winners = @claims()
+    .filter_map((entry, rivals) => (try @winner(entry, @contenders(entry, rivals)), entry, rivals))
   for (winner, entry, rivals) in winners {
     if not @matches.add(winner, entry) { panic("a winner is verified, and its entry is free") }
     if rivals.first_where(rival => rival != winner) is some(rival) {
@@ -171,9 +180,11 @@ fn Deduction.note_doubts(edit self) {
   }
 
   for entry, rivals in @claims() {
+    contenders = @contenders(entry, rivals)
     for id in rivals {
-      doubt = @doubt(id, entry)
-        else Doubt.rival(rivals.first_where(rival => rival != id) else panic("a sole claim wins"))
+      doubt = @doubt(id, entry) else Doubt.rival(
+        contenders.first_where(rival => rival != id) else panic("a sole claim wins")
+      )
       @lists[id].note(:in_doubt(doubt))
     }
   }

@@ -196,6 +196,27 @@ test "a file with an odd date speaks for its folder once it has no such candidat
   expect with_odd_dates("x/a 1, x/b 5, y/a 1, z/b 5 d1", "1/2 1, 1/3 5") == "1=x 1/2=x/a 1/3=x/b"
 }
 
+test "a file with an odd date gives way to one whose date fits, whatever its other clues" {
+  expect outcome("a 5 d1", "1 5 d1, a 5") == "1=a a?"
+  expect outcome("a 5 d1 c1", "1 5 d1 c1, a 5 c1") == "1=a a?"
+  expect outcome("x/a 1, x/b 5 d1", "1/2 1, 1/3 5, 4 5 d1") == "1=x 1/2=x/a 1/3? 4=x/b"
+}
+
+test "a file with an odd date doesn't unsettle a match by being one too many" {
+  expect outcome("x/a 1, x/t 5 d1, y/t 5 d1, z/t 5 d1", "1/2 1, 1/3 5 d1, 4 5, p/t 5 d1, q/t 5 d1")
+    .starts_with("1=x 1/2=x/a 1/3=x/t ")
+}
+
+test "a file with an odd date doesn't hide that there are too many others" {
+  expect outcome("a 5 d1, b 5 d1 c1, y 5 d2, z 5 d2", "1 5 d1, 2 5 d1 unread, 3 5 d1 unread, 4 5")
+    .starts_with("1?a ")
+}
+
+test "a checksum doesn't let an odd date take an entry that a fitting date is left wanting" {
+  expect outcome("a 5 d1 c1, b 5", "1 5 d1 c1, a 5 c1") == "1?a|b a?a"
+  expect outcome("a 5 d1 c1, b 5 d1 c1", "1 5 d1 c1, a 5 c1") == "1=b a=a"
+}
+
 // Generated archives. They have few sizes, dates, names and folders, so that much is ambiguous.
 type Few = Int where 0 <= it <= 2
 type Fate = in_folder | named_in_folder | loose | lost
@@ -364,4 +385,35 @@ test "of two files that nothing tells apart, neither is identified" (
     .map(word => Text(word))
   verdict = try words.first_where(word => word.contains("#77"))
   expect not verdict.contains("=") and words.has(verdict.replace("#77", "#"))
+}
+
+test "a newer recording changes no match of a file whose date fits" (
+  recordings: [Recording; 10],
+  strays: [Stray; 8],
+  accident: Accident,
+  name: Few,
+  size: Few,
+) {
+  dated = recordings.map(recording => Recording { ..recording, day: max(recording.day, 1) })
+  listed = World(dated, accident).listed.join(",")
+  recovered = stray_notation(strays, number => number)
+  (folder, neighbor) = recovered.cut(' ').0.cut_last('/')
+  path = "{if neighbor is none { "" } else { "{folder}/" }}{["#77", "take0", "take1"][name]}"
+  if recovered.split(',').any(row => row.cut(' ').0 == path) { return }
+
+  before = matches_by_date(listed, recovered)
+  expect matches_by_date(listed, "{recovered},{path} {size} c77") == before
+}
+
+fn matches_by_date(listed: Str, recovered: Str) -> List<(Text, Text)> {
+  inventory = inventory_of(listed)
+  var recovery = recovery_of(recovered)
+  _ = dating.judge_dates(edit recovery, inventory, none)
+  deduction = deduce(inventory, recovery)
+  deduction.matches.by_item
+    .filter_map((id, entry) => {
+      if deduction.fit(id, entry).date is not :agrees { return none }
+      (recovery.items[id].path, inventory.entries[entry].path)
+    })
+    .sorted()
 }

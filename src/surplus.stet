@@ -5,8 +5,13 @@ part of deduction
 // Doubtful files that are linked by the candidates they share, and all of those candidates.
 pub data Tangle { files: List<ItemId> = [], entries: List<EntryId> = [] }
 
-pub fn Deduction.tangles(self) -> List<Tangle> {
-  files = @open_items().filter(id => @recovery.items[id].file is not none)
+pub fn Deduction.tangles(self) -> List<Tangle> { @tangles_of(@open_files()) }
+
+fn Deduction.open_files(self) -> List<ItemId> {
+  @open_items().filter(id => @recovery.items[id].file is not none)
+}
+
+fn Deduction.tangles_of(self, files: [ItemId]) -> List<Tangle> {
   var linked = graph.UnionFind(), seen = Set<PoolId>(), entries = Set<EntryId>()
   for id in files {
     for pool in @lists[id].choices.parts {
@@ -35,10 +40,22 @@ fn Deduction.first_candidate(self, id: ItemId) -> EntryId {
   @pools.members(@lists[id].choices.parts[0])[0]
 }
 
-fn Deduction.distrust_surplus(edit self) {
-  var surplus = @tangles()
+// Returns those of `files` that share too few candidates to have one each.
+fn Deduction.crowded(self, files: [ItemId]) -> List<ItemId> {
+  @tangles_of(files)
     .filter(tangle => tangle.files.size > tangle.entries.size)
     .flat_map(tangle => tangle.files)
+}
+
+fn Deduction.distrust_surplus(edit self) {
+  // A file that may be newer mustn't crowd the others, or link them to entries of other dates.
+  files = @open_files()
+  others = files.filter(id => not @may_be_newer(id))
+  var surplus = @crowded(others)
+  if others.size < files.size {
+    surplus.append(@crowded(files).filter(id => @may_be_newer(id)))
+  }
+
   var suspects = List<ItemId>()
   for id: ItemId, item in @recovery.items {
     list = @lists[id]
@@ -51,22 +68,50 @@ fn Deduction.distrust_surplus(edit self) {
   @distrust.muted.extend(suspects)
 }
 
-// Reopens each match that doesn't outweigh a surplus file's fit to the same entry.
+data Challenge { pool: PoolId, support: Support, has_odd_date: Bool }
+
+// Reopens each match that doesn't outweigh a surplus file's fit to the same entry. An odd date is
+// no challenge to one that fits.
 fn Deduction.dispute_matches(edit self, surplus: [ItemId]) {
-  var challenges = Set<(PoolId, Support)>()
+  var challenges = Set<Challenge>()
   for id in surplus {
     reach = @within_folder(id, @lists[id].own)
     fits = @fits(id, reach)
 
     // A file that's known by its checksum is a copy of that entry, and no rival for any other.
     is_copy = fits.any(((_, support)) => support.checksum)
-    challenges.extend(fits.filter(((_, support)) => support.checksum == is_copy))
+    has_odd_date = @recovery.items[id].has_odd_date()
+    for (pool, support) in fits {
+      if support.checksum == is_copy { challenges.add(Challenge { pool, support, has_odd_date }) }
+    }
   }
 
-  for (pool, challenge) in challenges {
+  for challenge in challenges {
+    for entry in @pools.members(challenge.pool) {
+      holder = @matches.by_entry.get(entry) else continue
+      held = @support(holder, entry)
+      stands = held.outweighs(challenge.support) or (held.date and challenge.has_odd_date)
+      if not stands { @distrust.disputed.add(entry) }
+    }
+  }
+}
+
+// Reopens each match of a file with an odd date, if a doubtful file has that entry's date.
+fn Deduction.dispute_odd_matches(edit self) {
+  if not @recovery.items.any(item => item.has_odd_date()) { return }
+  var wanted = Set<PoolId>()
+  for id in @open_files() {
+    if @recovery.items[id].has_odd_date() { continue }
+    reach = @within_folder(id, @lists[id].own)
+    for (pool, support) in @fits(id, reach) {
+      if support.date { wanted.add(pool) }
+    }
+  }
+
+  for pool in wanted {
     for entry in @pools.members(pool) {
       holder = @matches.by_entry.get(entry) else continue
-      if not @support(holder, entry).outweighs(challenge) { @distrust.disputed.add(entry) }
+      if @recovery.items[holder].has_odd_date() { @distrust.disputed.add(entry) }
     }
   }
 }
