@@ -33,7 +33,8 @@
 - Otherwise, without `--dates`, a file's date is *odd* if the file has the size of a dated entry and
   the date of none. If there are any, the Dates line counts them, and JSON's `dates` is `unsure`.
 - A file with an odd date says nothing about its folder while it has a candidate whose date differs
-  and whose checksum it doesn't have. Its folder still narrows it, even to no candidates.
+  and whose checksum it doesn't have. Its folder still narrows it, even to no candidates. But if it
+  has an entry's checksum and nothing in that folder fits, it's judged by itself.
 - A file with an odd date gives way to one whose date fits the entry, whatever its other clues. Even
   with the entry's checksum, it isn't firm while a doubtful file fits that entry, date and all.
 - One fit is better than another only if it has all of the other's clues (name, date, checksum,

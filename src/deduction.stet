@@ -160,8 +160,11 @@ fn Deduction.doubt(self, id: ItemId, entry: EntryId) -> Doubt? {
 
   support = @support(id, entry)
   if support.is_size_alone() and @footing(id) is :contradicted { return :out_of_place }
+  :resembles(try @possible_original(id, support))
+}
 
-  // A damaged or second copy of one recording mustn't get the name of another by elimination.
+// A damaged or second copy of one recording mustn't get the name of another by elimination.
+fn Deduction.possible_original(self, id: ItemId, support: Support) -> EntryId? {
   lookalike = try @lists[id].lookalike
   resemblance = @fit(id, lookalike).support()
   may_be_copy = if resemblance.checksum {
@@ -170,7 +173,7 @@ fn Deduction.doubt(self, id: ItemId, entry: EntryId) -> Doubt? {
     resemblance.outweighs(support)
   }
 
-  if may_be_copy { :resembles(lookalike) } else { none }
+  if may_be_copy { lookalike } else { none }
 }
 
 fn Deduction.note_doubts(edit self) {
@@ -186,6 +189,9 @@ fn Deduction.note_doubts(edit self) {
         contenders.first_where(rival => rival != id) else panic("a sole claim wins")
       )
       @lists[id].note(:in_doubt(doubt))
+      if doubt is :different_date and @possible_original(id, @support(id, entry)) is some(other) {
+        @lists[id].note(:in_doubt(:resembles(other)))
+      }
     }
   }
 }

@@ -217,6 +217,11 @@ test "a checksum doesn't let an odd date take an entry that a fitting date is le
   expect outcome("a 5 d1 c1, b 5 d1 c1", "1 5 d1 c1, a 5 c1") == "1=b a=a"
 }
 
+test "a moved file with an odd date is still known by its checksum" {
+  expect with_odd_dates("x/a 1, y/moved 5 d1 c1, z/b 5 d2", "1/2 1, 1/3 5 c1")
+    == "1=x 1/2=x/a 1/3=y/moved"
+}
+
 // Generated archives. They have few sizes, dates, names and folders, so that much is ambiguous.
 type Few = Int where 0 <= it <= 2
 type Fate = in_folder | named_in_folder | loose | lost

@@ -1,3 +1,4 @@
+import ./dating
 import ./deduction
 import ./helpers { inventory_of, recovery_of }
 
@@ -32,6 +33,18 @@ test "a folder whose contents conflict says so" {
 test "a lost entry points to a doubtful file that has its checksum" {
   expect findings_of("x/moved 5 c1, y/lost 5, y/b 6", "1/2 5 c1, 1/3 6").lost
     == [Lost { entry: "x/moved", size: 5, resembled_by: "1/2" }]
+}
+
+test "a lost entry points to a doubtful file that has its checksum and an odd date" {
+  inventory = inventory_of("x/moved 5 d1 c1, y/lost 5 d2, y/b 6 d3")
+  var recovery = recovery_of("1/2 5 c1, 1/3 6 d3")
+  expect dating.judge_dates(edit recovery, inventory, none) == :unsure(1)
+  findings = Findings(deduction.deduce(inventory, recovery), 5)
+  expect findings.lost == [Lost { entry: "x/moved", size: 5, resembled_by: "1/2" }]
+  expect findings.doubtful[0].evidence.last_items(2) == [
+    "not firm: its date differs, so it may be a newer recording",
+    "not firm: it may be a damaged or second copy of x/moved",
+  ]
 }
 
 test "a near miss is the lost entry that's most like the file" {

@@ -91,12 +91,18 @@ fn Deduction.within_folder(edit self, id: ItemId, choices: Choices) -> Choices {
 
 fn Deduction.narrow_child(edit self, child: ItemId, folder: ItemId) {
   inside = @within_folder(child, @lists[child].choices)
-  if inside.size == 0 and @matches.by_item.has(child) {
-    // A muted child was matched before its folder turned out to be another.
+  if inside.size == 0 and @is_known_unheard(child) {
     @distrust.detached.add(child)
   } else {
     @narrow(child, inside, :inside(folder))
   }
+}
+
+// Whether the child is known to be in the inventory, though it had no say in its folder. A muted
+// child may be matched before its folder is, and a file with an odd date may have a checksum.
+fn Deduction.is_known_unheard(self, child: ItemId) -> Bool {
+  @matches.by_item.has(child)
+    or (@may_be_newer(child) and @fits(child, @lists[child].choices).any(fit => fit.1.checksum))
 }
 
 fn Deduction.do_agree(edit self, folder: ItemId, witnesses: [Witness]) -> Bool {
