@@ -23,6 +23,15 @@ pub fn Verdict.name(self) -> Str {
 
 // Removes the dates that are no evidence, and marks those that may be none.
 pub fn judge_dates(edit recovery: Recovery, inventory: Inventory, chosen: Dating?) -> Verdict {
+  // A date can only be overlooked if the archivist or the report says so.
+  claim if result is :taken_as(:kept) | :unsure(_) {
+    recovery.items.size == (old recovery).items.size and every at, item in recovery.items {
+      item.file?.modified == (old recovery).items[at].file?.modified
+    }
+  }
+
+  claim if result is :taken_as(:mixed) { chosen == :mixed }
+
   listed = ListedDates(inventory)
   verdict = if chosen is some(dating) { Verdict.taken_as(dating) } else { listed.guess(recovery) }
   match verdict {

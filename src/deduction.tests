@@ -349,6 +349,7 @@ test "whatever came back, a firm match is unique, verified and forced by its evi
   inventory = inventory_of(World(recordings, accident).listed.join(","))
   var recovery = recovery_of(stray_notation(strays, number => number))
   recovery.forget_dates(_ => accident.resets_dates)
+  _ = dating.judge_dates(edit recovery, inventory, each(some(Dating.kept), none))
   deduction = deduce(inventory, recovery)
   for id: ItemId, item in recovery.items {
     list = deduction.lists[id]

@@ -1,9 +1,12 @@
-import ./dating
+import ./dating { Dating }
 import ./deduction
 import ./helpers { inventory_of, recovery_of }
 
-fn findings_of(listed: Str, recovered: Str) -> Findings {
-  Findings(deduction.deduce(inventory_of(listed), recovery_of(recovered)), 5)
+fn findings_of(listed: Str, recovered: Str, dates: Dating? = :kept) -> Findings {
+  inventory = inventory_of(listed)
+  var recovery = recovery_of(recovered)
+  _ = dating.judge_dates(edit recovery, inventory, dates)
+  Findings(deduction.deduce(inventory, recovery), 5)
 }
 
 test "the evidence can be followed from a match to the one that forced it" {
@@ -36,10 +39,8 @@ test "a lost entry points to a doubtful file that has its checksum" {
 }
 
 test "a lost entry points to a doubtful file that has its checksum and an odd date" {
-  inventory = inventory_of("x/moved 5 d1 c1, y/lost 5 d2, y/b 6 d3")
-  var recovery = recovery_of("1/2 5 c1, 1/3 6 d3")
-  expect dating.judge_dates(edit recovery, inventory, none) == :unsure(1)
-  findings = Findings(deduction.deduce(inventory, recovery), 5)
+  listed = "x/moved 5 d1 c1, y/lost 5 d2, y/b 6 d3"
+  findings = findings_of(listed, "1/2 5 c1, 1/3 6 d3", dates: none)
   expect findings.lost == [Lost { entry: "x/moved", size: 5, resembled_by: "1/2" }]
   expect findings.doubtful[0].evidence.last_items(2) == [
     "not firm: its date differs, so it may be a newer recording",
@@ -71,7 +72,7 @@ test "every file on either side is accounted for, once" (
 ) {
   entries = List.filled_by(listed.size, at => listed[at].notation(at))
   files = List.filled_by(recovered.size, at => recovered[at].notation(at))
-  findings = findings_of(entries.join(","), files.join(","))
+  findings = findings_of(entries.join(","), files.join(","), each(some(Dating.kept), none))
   reported_files = findings.identified.map(found => found.recovered)
     + findings.doubtful.map(found => found.recovered)
     + findings.unmatched.map(found => found.recovered)
