@@ -1,26 +1,31 @@
 # Notes
 
 ## Open questions
-- A file whose checksum rules out entry A is firmly matched to B, if B is the only other entry that
-  fits. It could instead be A, damaged. The spec says that a conflict rules A out, so the match is
-  only held back if the file has A's date and not B's. Should it always be?
-- Is a size that no other entry has enough for a firm match? It's taken to be.
-- The spec gives no format for the inventory. README.md describes the one that was chosen.
-- The spec calls the program a survey, so it only reports. It doesn't rename or copy anything.
+Rule 5 can't be kept in these cases, since the survey sees just what it would in an ordinary one.
+- A date that was reset to that of another entry of the file's size looks kept, and the file can get
+  that entry's name. That takes an inventory with entries from the day of the recovery. Is
+  `--dates lost` enough for that?
+- Two recordings have the same contents, only the lost one's entry has a checksum, and the other's
+  date was reset. The file then gets the lost one's name. If nothing else speaks for its folder,
+  that's misnamed too, and so the entries of its neighbors with odd dates can seem lost. Should a
+  checksum be preferred at all for a file with an odd date? It is now.
 
 ## Rules that must always hold
 1. No inventory entry is given to two recovered files.
 2. A file is never matched to an entry whose checksum it contradicts, however well the rest fits.
 3. When two recordings fit equally, both stay candidates. Neither order nor numbering breaks a tie.
-4. Every firm match shows the evidence that forced it.
+4. Every firm match, of a file or a folder, shows the evidence that forced it.
 5. If the inventory is up to date, a recording that came back intact isn't given another
-   recording's name, and isn't called lost.
+   recording's name, and isn't called lost. That holds if the recovery reset some of the dates, too.
 6. Every recovered file and every file in the inventory is accounted for in the report.
 7. The survey never changes the recovered files.
 8. Unless the archivist chose `--dates mixed` or `lost`, or the survey used no date, no file gets
    the name of an entry whose date differs without having its checksum.
 
 ## Other rules
+- A size that no other entry has is enough for a firm match.
+- A file whose checksum rules out entry A can be firmly matched to B, unless it has A's date and not
+  B's.
 - A kept name or date that differs rules an entry out, unless the file has that entry's checksum.
   An odd date doesn't.
 - Names are compared byte for byte. The extension of a made-up name is ignored.

@@ -51,7 +51,7 @@ After a summary, that prints:
 
 | Option | Use it |
 |-|-|
-| `--dates kept`, `mixed` or `lost` | to say that the recovery kept all, some or none of the dates. Otherwise the survey guesses `kept` or `lost`, and says which |
+| `--dates kept`, `mixed` or `lost` | to say that the recovery kept all, some or none of the dates. Otherwise the survey guesses, and its Dates line says what it found |
 | `--inner-names` | if names such as 0900.wav inside a numbered folder are real, as they are after e2fsck |
 | `--nameless 'carved_*'` | for made-up names other than the likes of 123, #123, f123.wav and FILE0123.CHK |
 | `--container 'dir*'` | for numbered folders that the recovery filled with unrelated files |
@@ -60,6 +60,22 @@ After a summary, that prints:
 
 It exits with 0 after a full survey, with 1 if some of the folder couldn't be read (the report says
 what), with 2 for bad input, and with 3 if the report couldn't be written.
+
+## Dates
+
+Without `--dates`, the report's Dates line says one of these.
+
+| It says | JSON's `dates` | When |
+|-|-|-|
+| they seem shifted | `lost` | Files of a size that just one entry has are mostly out by 24 hours or less. No date is used |
+| taken as lost | `lost` | No file has the date of an entry of its size, or the checksums contradict the dates. No date is used |
+| unsure | `unsure` | Some files have the size of a dated entry, but the date of none. It counts them |
+| taken as kept | `kept` | Otherwise |
+
+A reset date can't be told from that of a recording made after the inventory. So when the survey is
+unsure, each of those files keeps its candidates, but needs the checksum of a dated entry to be
+firmly matched to it. Settle them with `--dates mixed` if their dates were reset, or with
+`--dates kept` if they're newer.
 
 ## The inventory
 
@@ -82,21 +98,28 @@ Dates that are all a little out, as in the wrong time zone, give each hourly rec
 neighbor's name. The survey uses no date if it sees such a shift. It can see one by checksums, or,
 up to 24 hours, by files whose size just one entry has, if that entry gives a time of day. Other
 shifts can go unnoticed, such as a longer one, one of only some files, or one in an archive whose
-sizes all repeat. If you suspect one, use `--dates lost`.
+sizes all repeat. If you suspect one, use `--dates lost`. Do so too if the inventory has entries
+from the day of the recovery, since a date that was reset to one of theirs looks kept.
 
 **Proved,** of the record that holds all firm matches:
 - No inventory entry is given to two recovered files.
-- A matched file has its entry's size, and its entry's checksum if it has one. Computing the
-  checksums and printing the record are only tested.
+- A matched file has its entry's size, and its entry's checksum if it has one.
+- If the dates are `kept` or `unsure`, a matched file whose date differs from its entry's has that
+  entry's checksum.
+
+Computing the checksums, reading and comparing the dates, and printing the record are only tested.
 
 It's also proved that the rule which chooses between files with the same last candidate picks none
 that has an equal. The compiler checks that the program makes no call that changes a file.
 
 **Only tested:** that equal fits stay candidates through the whole deduction, whatever the order or
 the numbering; that no candidate has a conflicting checksum; that each match shows its evidence;
-that every file and entry is in the report; and that when the inventory is up to date, an intact
-file always keeps its true entry. The last is tried on generated archives whose truth is known.
+that every file and entry is in the report; that a newer file takes no dated entry from one whose
+date fits; and that when the inventory is up to date, an intact file keeps its true entry, whichever
+dates were reset. The last is tried on generated archives whose truth is known, and whose recordings
+all differ. NOTES.md has the exceptions.
 
-A million files with dates took 20 s and 1.3 GB, apart from reading large files for their checksums.
+A million files with dates took 20 s and 1.4 GB, apart from reading large files for their checksums.
+With half of their dates reset, they took 25 s and 1.8 GB.
 Files of one size with no dates cost far more: 100,000 took up to 15 s and 1.5 GB, and that grows
 faster than their number. So does a long chain of matches that each depend on the last.
