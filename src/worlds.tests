@@ -1,0 +1,203 @@
+// Made-up archives of any shape, and what a recovery made of them. They have few sizes, days and
+// names, so that much is ambiguous. A world is plain numbers and paths, so that a test can judge a
+// report without asking the program whether two things fit.
+import json { Json }
+import random { Rng }
+import ./dating { Dating }
+import ./deduction
+import ./findings { Findings }
+import ./helpers { inventory_of, recovery_of }
+import ./report { Report }
+
+// `sum` stands for a file's contents. It's none if no checksum was recorded, or could be read.
+pub data Facts { size: Int, day: Int?, sum: Int? }
+
+// Paths are written as in the report, so a folder's ends in a slash. It has no facts.
+pub type Tree = Map<Text, Facts?>
+
+// `truth` has the original path of each recovered item, unless there has been a mishap.
+pub data World {
+  listed: Tree = Map(),
+  recovered: Tree = Map(),
+  truth: Map<Text, Text> = Map(),
+  dates: Dating? = none,
+}
+
+pub const top = "./"
+const recovery_day = 9999
+const worlds_per_seed = 20
+
+pub fn folder_of(path: Str) -> Text {
+  if path.trim_suffix("/").cut_last('/') is (above, some(_)) { "{above}/" } else { top }
+}
+
+pub fn name_of(path: Str) -> Text { path.trim_prefix(folder_of(path)) }
+
+pub fn path_in(folder: Str, name: Str) -> Text {
+  if folder == top { name } else { "{folder}{name}" }
+}
+
+pub fn is_within(path: Str, outer: Str) -> Bool {
+  path == outer or (outer.ends_with("/") and path.starts_with(outer))
+}
+
+pub fn pick<T: Copy>(edit rng: Rng, among: [T]) -> T {
+  rng.choice(among) else panic("there's something to pick")
+}
+
+fn folders_of(tree: Tree) -> List<Text> {
+  tree.keys().filter(path => path.ends_with("/")) + [Text(top)]
+}
+
+// The inventory is up to date, all of its recordings differ, and none was damaged or moved. The
+// smallest worlds come first, so that a failure is easy to read.
+pub fn intact(seed: u64) -> List<World> {
+  var rng = random.new(seed)
+  List.filled_by(worlds_per_seed, at => draw(edit rng, 2 + at * 3 / 4))
+}
+
+// Files were also copied, damaged, moved, renamed and added.
+pub fn messy(seed: u64) -> List<World> {
+  var rng = random.new(~seed), worlds = intact(seed)
+  for edit world in worlds {
+    world.truth.clear()
+    world.dates = pick(edit rng, [none, none, some(Dating.kept), some(:mixed), some(:lost)])
+    for number in 0..rng.between(1, 4) { world.add_mishap(edit rng, "#9{number}") }
+  }
+
+  worlds
+}
+
+fn draw(edit rng: Rng, size: Int) -> World {
+  var world = World {}, archive: Tree = Map()
+  folder_share = pick(edit rng, [0.0, 0.2, 0.3, 0.5])
+  sizes = rng.between(1, 5)
+  for sum in 1..=size {
+    folder = pick(edit rng, folders_of(archive))
+    if rng.chance(folder_share) {
+      archive[path_in(folder, pick(edit rng, ["x/", "y/", "z/"]))] = none
+    } else {
+      facts = Facts { size: rng.between(1, sizes), day: rng.between(1, 3), sum }
+      archive[path_in(folder, pick(edit rng, ["a", "b", "c", "d", "e"]))] = facts
+    }
+  }
+
+  (dated_share, summed_share) = (draw_share(edit rng), draw_share(edit rng))
+  for path, file in archive {
+    world.listed[path] = file.map(facts => Facts {
+      size: facts.size,
+      day: if rng.chance(dated_share) { facts.day } else { none },
+      sum: if rng.chance(summed_share) { facts.sum } else { none },
+    })
+  }
+
+  world.recover(edit rng, archive)
+  world
+}
+
+fn draw_share(edit rng: Rng) -> F64 { pick(edit rng, [0.0, 0.3, 0.7, 1.0]) }
+
+// What's cut off from its folder comes back at the top, under a number.
+fn World.recover(edit self, edit rng: Rng, archive: Tree) {
+  (reset_share, named_share) = (draw_share(edit rng), draw_share(edit rng))
+  var places = Map<Text, Text>(), numbers = List.filled_by(archive.size + 1, at => 100 + at)
+  rng.shuffle(edit numbers)
+  for at, original in [Text(top)] + archive.keys() {
+    if rng.chance(if original == top { 0.6 } else { 0.15 }) { continue }
+    var file = archive.get(original) else none
+    var path = if file is none { "#{numbers[at]}/" } else { "#{numbers[at]}" }
+    if places.get(folder_of(original)) is some(folder) and rng.chance(0.8) {
+      path = folder + if rng.chance(named_share) { name_of(original) } else { path }
+    }
+
+    if edit file is some(facts) and rng.chance(reset_share) { facts.day = recovery_day }
+    places[original] = path
+    @recovered[path] = file
+    @truth[path] = original
+  }
+
+  true_dating = if reset_share == 0.0 { Dating.kept } else { :mixed }
+  @dates = pick(edit rng, [none, none, some(true_dating), some(:lost)])
+}
+
+type Mishap =
+  | copied
+  | moved
+  | renamed
+  | damaged
+  | redated
+  | unreadable
+  | added
+  | listed_twice
+  | boxed
+
+// `number` is a name that nothing has yet.
+fn World.add_mishap(edit self, edit rng: Rng, number: Str) {
+  files = @recovered.filter_map((path, file) => (Text(path), try file))
+  (path, facts) = rng.choice(files) else return
+  name = pick(edit rng, [number, number, "a", "b"])
+  elsewhere = path_in(pick(edit rng, folders_of(@recovered)), name)
+  mishap = pick(edit rng, Mishap.all)
+  if mishap is :moved | :renamed | :boxed { _ = @recovered.swap_remove(path) }
+  match mishap {
+    :copied | :moved => @recovered[elsewhere] = facts
+    :renamed => @recovered[path_in(folder_of(path), name)] = facts
+    :damaged => @recovered[path] = Facts { ..facts, sum: 0 }
+    :redated => @recovered[path] = Facts { ..facts, day: rng.between(1, 4) }
+    :unreadable => @recovered[path] = Facts { ..facts, sum: none }
+    :added => @recovered[elsewhere] = Facts { size: rng.between(1, 4), day: recovery_day, sum: 0 }
+    :listed_twice => @listed[path_in(pick(edit rng, folders_of(@listed)), "again")] = facts
+    :boxed => {
+      box = path_in(folder_of(elsewhere), pick(edit rng, ["{number}/", Text("x/"), Text("found/")]))
+      @recovered[box] = none
+      @recovered[box + name_of(path)] = facts
+    }
+  }
+}
+
+// Writes the tree as helpers.tests reads it.
+pub fn notation(tree: Tree, is_recovered: Bool = false) -> Text {
+  rows = tree.map((path, file) => {
+    facts = file else return Text(path)
+    day = facts.day.map(number => " d{number}") else ""
+    sum = facts.sum.map(number => " c{number}") else if is_recovered { " unread" } else { "" }
+    "{path} {facts.size}{day}{sum}"
+  })
+
+  rows.join(", ")
+}
+
+pub fn World.report(self) -> Report {
+  inventory = inventory_of(notation(@listed))
+  var recovery = recovery_of(notation(@recovered, is_recovered: true))
+  dates = dating.judge_dates(edit recovery, inventory, @dates)
+  Report { dates, findings: Findings(deduction.deduce(inventory, recovery), 999), skipped: [] }
+}
+
+// The report as a script would read it, with every candidate listed.
+pub data Printed is Json { dates: Text, findings: Findings }
+
+pub fn World.survey(self) -> Printed { json.decode<Printed>(@report().as_json()) }
+
+// Each recovered item's match, or its candidates.
+pub fn Printed.entries(self) -> Map<Text, Set<Text>> {
+  var entries = Map<Text, Set<Text>>()
+  for found in @findings.identified { entries[found.recovered] = Set.of([found.original.entry]) }
+  for found in @findings.doubtful {
+    entries[found.recovered] = Set.of(found.candidates.map(candidate => candidate.entry))
+  }
+
+  for found in @findings.unmatched { entries[found.recovered] = Set() }
+  entries
+}
+
+// Like `expect`, but a failure shows the world, in a form that a plain test can take.
+pub fn World.confirm(self, holds: Bool, rule: Str) {
+  var broken = ""
+  if not holds {
+    recovered = notation(@recovered, is_recovered: true)
+    broken = "{rule}, in '{notation(@listed)}', '{recovered}', dates {@dates?.name else "guessed"}"
+  }
+
+  expect broken == ""
+}
