@@ -1,5 +1,6 @@
 // These tests judge the printed report, on made-up archives of any shape.
-import ./worlds
+import random
+import ./worlds { Printed, Tree, World, folder_of, is_within, path_in, pick }
 
 test "an intact item is given no other name, and its entry isn't called lost" (seed: u64) {
   for world in worlds.intact(seed) {
@@ -52,4 +53,82 @@ test "every item and every file of the inventory is reported just once" (seed: u
 
 fn files_among(paths: [Text]) -> List<Text> {
   paths.filter(path => not path.ends_with("/")).sorted()
+}
+
+// Returns a line for each verdict on an item or an entry, in no particular order.
+fn verdicts(printed: Printed) -> Set<Text> {
+  findings = printed.findings
+  var lines = Set.of(["dates {printed.dates}"])
+  lines.extend(findings.identified.map(found => "{found.recovered} = {found.original.entry}"))
+  for found in findings.doubtful {
+    lines.extend(found.candidates.map(candidate => "{found.recovered} may be {candidate.entry}"))
+  }
+
+  lines.extend(findings.unmatched.map(found => "{found.recovered} is unmatched"))
+  lines.extend(findings.among_doubtful.map(entry => "{entry} is among the doubtful"))
+  lines.extend(findings.lost.map(lost => "{lost.entry} is lost"))
+  lines
+}
+
+// Puts two copies of a file or a folder in its place, named #71 and #72.
+fn with_twins(tree: Tree, original: Str) -> Tree {
+  var doubled: Tree = Map()
+  for path, file in tree {
+    if not is_within(path, original) {
+      doubled[path] = file
+      continue
+    }
+
+    below = path.trim_prefix(original.trim_suffix("/"))
+    for twin in ["#71", "#72"] { doubled[path_in(folder_of(original), twin) + below] = file }
+  }
+
+  doubled
+}
+
+fn World.confirm_tie(self) {
+  lines = verdicts(@survey())
+  for line in lines {
+    if not line.contains("#7") { continue }
+    @confirm(not line.contains(" = "), "no twin is identified, as in {line}")
+    @confirm(lines.has(line.replace("#71", "#72")), "what's said of #71 is said of #72: {line}")
+    @confirm(lines.has(line.replace("#72", "#71")), "what's said of #72 is said of #71: {line}")
+  }
+}
+
+test "twin files or folders in the inventory stay candidates together" (seed: u64) {
+  var rng = random.new(seed)
+  for world in worlds.intact(seed) + worlds.messy(seed) {
+    listed = with_twins(world.listed, pick(edit rng, world.listed.keys()))
+    World { ..world, listed }.confirm_tie()
+  }
+}
+
+test "twin files or folders in the recovery keep the same candidates" (seed: u64) {
+  var rng = random.new(seed)
+  for world in worlds.intact(seed) + worlds.messy(seed) {
+    original = rng.choice(world.recovered.keys()) else continue
+    World { ..world, recovered: with_twins(world.recovered, original) }.confirm_tie()
+  }
+}
+
+test "no verdict depends on the numbering, or on the inventory's order" (seed: u64) {
+  var rng = random.new(seed)
+  for world in worlds.messy(seed) {
+    var rows = world.listed.map((path, file) => (Text(path), file))
+    rng.shuffle(edit rows)
+    shuffled = World {
+      listed: Map.of_pairs(rows),
+      recovered: Map.of_pairs(world.recovered.map((path, file) => (renumbered(path), file))),
+      dates: world.dates,
+    }
+
+    expected = Set.of(verdicts(world.survey()).map(line => renumbered(line)))
+    world.confirm(verdicts(shuffled.survey()) == expected, "the order changes nothing")
+  }
+}
+
+// Only the recovery's names have digits, so this reverses their order.
+fn renumbered(text: Str) -> Text {
+  text.bytes.map(byte => if byte.is_digit() { '9' - byte + '0' } else { byte }).utf8_lossy()
 }
