@@ -217,8 +217,10 @@ fn Deduction.prefer_checksums(edit self) -> Bool {
     fits = @fits(id, @lists[id].choices)
     confirmed = fits.filter(((_, support)) => support.checksum)
     for (pool, _) in confirmed { demand.increment(pool) }
-    kept =
-      fits.filter(((_, support)) => not confirmed.any(((_, better)) => better.outweighs(support)))
+    kept = fits.filter(((_, support)) => {
+      support.checksum or not confirmed.any(((_, better)) => better.outweighs(support))
+    })
+
     if kept.size < fits.size {
       proposals.push(
         (id, @pools.union(confirmed.map(fit => fit.0)), @pools.union(kept.map(fit => fit.0)))

@@ -140,6 +140,11 @@ test "an entry with the file's checksum is preferred to one with none" {
   expect outcome("x/a 5 c1, x/b 6, y/a 5, y/b 6", "1/2 5 c1, 1/3 6") == "1=x 1/2=x/a 1/3=x/b"
 }
 
+test "a checksum doesn't choose between two entries that both have it" {
+  expect outcome("a 5 c1, b 5 d1 c1", "1 5 d1 c1") == "1?a|b"
+  expect outcome("a 5 c1, b 5 d1 c1, c 5", "1 5 d1 c1") == "1?a|b"
+}
+
 test "a jingle that was in two folders goes by its folder, whichever has the checksum" {
   expect outcome("x/jingle 5 c1, y/jingle 5, y/b 6", "1/jingle 5 c1, 1/3 6")
     == "1=y 1/3=y/b 1/jingle=y/jingle"
