@@ -29,7 +29,7 @@ pub type Deduction {
 
 data Distrust {
   detached: Set<ItemId> = Set(),  // These neither narrow their folders nor are narrowed by them.
-  // These may not be in the inventory, so they don't narrow their folders.
+  // These may not be in the inventory, so they don't narrow their folders until they're matched.
   muted: Set<ItemId> = Set(),
   disputed: Set<EntryId> = Set(),  // Nothing is matched to these, since a surplus file fits too.
 }

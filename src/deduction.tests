@@ -119,6 +119,12 @@ test "a contested file doesn't identify its folder" {
   expect outcome("x/a 1, x/b 5", "1/3 5, 4 5") == "1? 1/3?x/b 4?x/b"
 }
 
+test "a file that was once suspect narrows its folder and its siblings when it's matched" {
+  // At first 1/2 makes the folder y, where the two files are one too many.
+  expect outcome("x/a 5 c1, y/b 5", "1/2 5 c2, 1/3 5 c1") == "1=x 1/2? 1/3=x/a"
+  expect outcome("a 1", "1/2/3 1") == "1? 1/2= 1/2/3=a"
+}
+
 test "a duplicate inside a folder leaves its other files identified" {
   expect outcome("x/a 1, x/b 5, x/c 6, y/b 5, y/c 6", "1/2 1, 1/3 5, 1/4 5, 1/5 6")
     == "1=x 1/2=x/a 1/3?x/b 1/4?x/b 1/5=x/c"

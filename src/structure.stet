@@ -22,7 +22,8 @@ fn Deduction.narrow_by_structure(edit self) {
   }
 }
 
-// A file with an odd date can become a witness after its folder was given up for lack of one.
+// A muted item, or a file with an odd date, can become a witness after its folder was given up for
+// lack of one.
 fn Deduction.reopen_folders(edit self) {
   var has_reopened = false
   for id: ItemId, _ in reverse @recovery.items {
@@ -46,7 +47,7 @@ data Witness { child: ItemId, folders: Choices }
 fn Deduction.is_witness(self, child: ItemId) -> Bool {
   @lists[child].choices.size > 0
     and not @distrust.detached.has(child)
-    and not @distrust.muted.has(child)
+    and (@matches.by_item.has(child) or not @distrust.muted.has(child))
     and not @may_be_newer(child)
 }
 
