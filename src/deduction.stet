@@ -24,10 +24,10 @@ pub type Deduction {
   pub readonly lists: SideTable<ItemId, Shortlist>,
   pub readonly matches: Matches,
   witness_counts: Map<ItemId, Int> = Map(),  // for each folder, as of this round
-  distrust: Distrust,
+  pub readonly distrust: Distrust,
 }
 
-data Distrust {
+pub data Distrust {
   detached: Set<ItemId> = Set(),  // These neither narrow their folders nor are narrowed by them.
   // These may not be in the inventory, so they don't narrow their folders until they're matched.
   muted: Set<ItemId> = Set(),

@@ -3,8 +3,8 @@
 // report without asking the program whether two things fit.
 import json { Json }
 import random { Rng }
-import ./dating { Dating }
-import ./deduction
+import ./dating { Dating, Verdict }
+import ./deduction { Deduction }
 import ./findings { Findings }
 import ./helpers { inventory_of, recovery_of }
 import ./report { Report }
@@ -55,6 +55,8 @@ pub fn intact(seed: u64) -> List<World> {
   var rng = random.new(seed)
   List.filled_by(worlds_per_seed, at => draw(edit rng, 2 + at * 3 / 4))
 }
+
+pub fn World.is_intact(self) -> Bool { @truth.size == @recovered.size }
 
 // Files were also copied, damaged, moved, renamed and added.
 pub fn messy(seed: u64) -> List<World> {
@@ -167,11 +169,29 @@ pub fn notation(tree: Tree, is_recovered: Bool = false) -> Text {
   rows.join(", ")
 }
 
-pub fn World.report(self) -> Report {
+fn World.deduce<T: Owned>(self, use: fn(Verdict, Deduction) -> T) -> T {
   inventory = inventory_of(notation(@listed))
   var recovery = recovery_of(notation(@recovered, is_recovered: true))
   dates = dating.judge_dates(edit recovery, inventory, @dates)
-  Report { dates, findings: Findings(deduction.deduce(inventory, recovery), 999), skipped: [] }
+  use(dates, deduction.deduce(inventory, recovery))
+}
+
+pub fn World.report(self) -> Report {
+  @deduce((dates, deduced) => Report { dates, findings: Findings(deduced, 999), skipped: [] })
+}
+
+// What the report leaves out: the order in which the items were matched, and the items that were
+// left with one candidate or none, and no match, in some pass.
+pub data History { matched: List<Text>, suspects: List<Text> }
+
+pub fn World.history(self) -> History {
+  @deduce((_, deduced) => {
+    paths = deduced.recovery.items.map(item => item.path + if item.file is none { "/" } else { "" })
+    History {
+      matched: deduced.matches.by_item.map((id, _) => paths[Int(id)]),
+      suspects: deduced.distrust.muted.map(id => paths[Int(id)]),
+    }
+  })
 }
 
 // The report as a script would read it, with every candidate listed.
