@@ -113,7 +113,7 @@ fn place_note(item: Str) -> Text {
 
 pub fn Audit.is_out_of_place(self, item: Str) -> Bool { @trail(item).steps.has(place_note(item)) }
 
-pub fn outweighs(better: [Text], worse: [Text]) -> Bool {
+fn outweighs(better: [Text], worse: [Text]) -> Bool {
   better.size > worse.size and worse.all(clue => better.has(clue))
 }
 
@@ -165,7 +165,7 @@ fn Audit.follow_own_clues(edit self, item: Str) {
   trail.stages = [trail.left]
 }
 
-fn Audit.changes(self, item: Str, entry: Str) -> Int {
+pub fn Audit.changes(self, item: Str, entry: Str) -> Int {
   ["name", "date"].count(clue => @rules_out(item, entry, clue))
 }
 
@@ -281,16 +281,24 @@ fn Audit.has_neighbors(self, item: Str) -> Bool {
     or @has_neighbors(folder)
 }
 
-fn Audit.fits_better(self, item: Str, rival: Str, entry: Str) -> Bool {
+pub fn Audit.fits_better(self, item: Str, rival: Str, entry: Str) -> Bool {
   if is_folder(item) {
     return @children(item).count(child => @speaks(child))
       > 2 * @children(rival).count(child => @speaks(child))
   }
 
   if @agrees(item, entry, "date") and @has_odd_date(rival) { return true }
+  if @agrees(rival, entry, "date") and @has_odd_date(item) { return false }
+
+  // A rival that has lost may have gained its neighbors since, even through the winner.
+  rival_clues = if @is_identified(item) { @clues(rival, entry) } else { @support(rival, entry) }
+  outweighs(@support(item, entry), rival_clues)
+}
+
+fn Audit.support(self, item: Str, entry: Str) -> List<Text> {
   var clues = @clues(item, entry)
   if @has_neighbors(item) { clues.push("neighbors") }
-  outweighs(clues, @clues(rival, entry))
+  clues
 }
 
 // Returns what could be said of the item without narrowing its candidates.

@@ -1,0 +1,88 @@
+// The survey goes on until nothing more follows, so no rule can narrow its report any further.
+import ./audit { Audit, is_folder }
+import ./worlds { World, folder_of, name_of, top }
+
+fn for_each_item(seed: u64, check: fn(World, Audit, Str)) {
+  for world in worlds.intact(seed) + worlds.messy(seed) {
+    audit = Audit(world)
+    for item, _ in world.recovered { check(world, audit, item) }
+  }
+}
+
+test "no candidate is left that another match or the item's own clues rule out" (seed: u64) {
+  for_each_item(seed, (world, audit, item) => {
+    for entry in audit.entries_of(item) {
+      is_taken = audit.printed.findings.identified.any(
+        found => found.original.entry == entry and found.recovered != item
+      )
+      is_possible = audit.changes(item, entry) == 0 or audit.agrees(item, entry, "checksum")
+      world.confirm(is_possible and not is_taken, "{item} can still be {entry}")
+    }
+  })
+}
+
+test "no folder can narrow its contents any further, nor they it" (seed: u64) {
+  for_each_item(seed, (world, audit, folder) => {
+    candidates = audit.entries_of(folder)
+    if not is_folder(folder) or candidates.is_empty() { return }
+    for child in audit.children(folder) {
+      if audit.is_out_of_place(child) { continue }
+      places = Set.of(audit.entries_of(child).map(entry => folder_of(entry)))
+      is_inside = candidates.has_all(places) and not audit.entries_of(child).has(top)
+      world.confirm(is_inside, "{folder} has narrowed {child}")
+      world.confirm(
+        not audit.speaks(child) or places == candidates,
+        "{child} has narrowed {folder}",
+      )
+    }
+
+    has_grounds = audit.children(folder).any(child => audit.speaks(child))
+    world.confirm(has_grounds or not name_of(folder).has('#'), "something speaks for {folder}")
+  })
+}
+
+test "an item with one candidate says why it isn't firm, and doesn't beat all its rivals" (
+  seed: u64,
+) {
+  for_each_item(seed, (world, audit, item) => {
+    doubtful = audit.printed.findings.doubtful
+    found = doubtful.first_where(each_found => each_found.recovered == item) else return
+    [candidate] = found.candidates else return
+    why = found.evidence.first_where(step => step.starts_with("not firm: ")) else ""
+    world.confirm(not why.is_empty(), "{item} says why it isn't firm")
+
+    rivals = world.recovered.keys()
+      .filter(other => other != item and audit.entries_of(other) == audit.entries_of(item))
+    if rivals.any(rival => why == "not firm: {rival} fits that entry too") {
+      is_held_back = rivals.any(rival => not audit.fits_better(item, rival, candidate.entry))
+      world.confirm(is_held_back, "{item} has a rival that it doesn't beat")
+    }
+  })
+}
+
+test "entries with a file's checksum are preferred, unless too many files have it" (seed: u64) {
+  for_each_item(seed, (world, audit, item) => {
+    candidates = audit.entries_of(item)
+    if audit.preferred(item, candidates) == candidates { return }
+    confirmed = candidates.keys().filter(entry => audit.agrees(item, entry, "checksum"))
+    is_crowded = confirmed.any(entry => {
+      confirmed.size < world.recovered.count((other, _) => {
+        audit.entries_of(other).has(entry) and audit.agrees(other, entry, "checksum")
+      })
+    })
+
+    world.confirm(is_crowded, "{item} has used its checksum")
+  })
+}
+
+test "an intact file only loses its say in its folder by a date that misleads" (seed: u64) {
+  for world in worlds.intact(seed) {
+    audit = Audit(world)
+    for file, original in world.truth {
+      if is_folder(file) or audit.speaks(file) { continue }
+      has_anothers_date = not audit.agrees(file, original, "date")
+        and world.listed.any((entry, _) => audit.agrees(file, entry, "date"))
+      world.confirm(audit.has_odd_date(file) or has_anothers_date, "{file} has its say")
+    }
+  }
+}
