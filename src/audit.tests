@@ -24,12 +24,8 @@ pub type Audit {
 
 pub fn Audit.new(world: World) -> Audit {
   printed = world.survey()
-  findings = printed.findings
   var audit = Audit { world, history: world.history(), printed, entries: printed.entries() }
-  evidence = findings.identified.map(found => (found.recovered, found.evidence))
-    + findings.doubtful.map(found => (found.recovered, found.evidence))
-    + findings.unmatched.map(found => (found.recovered, found.evidence))
-  for (item, steps) in evidence {
+  for (item, steps) in printed.evidence() {
     left = (world.listed.keys() + [Text(top)]).filter(entry => is_folder(entry) == is_folder(item))
     audit.trails[item] = Trail { steps, left: Set.of(left) }
     audit.follow_own_clues(item)
@@ -57,7 +53,6 @@ pub fn Audit.children(self, folder: Str) -> List<Text> {
   @world.recovered.keys().filter(item => folder_of(item) == folder)
 }
 
-fn Audit.found(self, item: Str) -> Facts? { try @world.recovered.get(item) }
 fn Audit.listed(self, entry: Str) -> Facts? { try @world.listed.get(entry) }
 
 // The days of the entries that have the file's size.
@@ -66,14 +61,14 @@ fn Audit.listed_days(self, file: Facts) -> List<Int> {
 }
 
 fn Audit.usable_day(self, item: Str) -> Int? {
-  file = try @found(item)
+  file = try @world.found(item)
   is_ignored = @printed.dates == "lost"
     or (@printed.dates == "mixed" and not @listed_days(file).has(try file.day))
   if is_ignored { none } else { file.day }
 }
 
 pub fn Audit.has_odd_date(self, item: Str) -> Bool {
-  file = @found(item) else return false
+  file = @world.found(item) else return false
   days = @listed_days(file)
   @printed.dates == "unsure" and not days.is_empty() and days.all(day => day != file.day)
 }
@@ -84,10 +79,10 @@ fn same(a: Int?, b: Int?) -> Bool? { (try a) == (try b) }
 pub fn Audit.clues(self, item: Str, entry: Str, agree: Bool = true) -> List<Text> {
   same_name: Bool? = if name_of(item).has('#') { none } else { name_of(item) == name_of(entry) }
   [
-    ("size", same(@found(item)?.size, @listed(entry)?.size)),
+    ("size", same(@world.found(item)?.size, @listed(entry)?.size)),
     ("name", same_name),
     ("date", same(@usable_day(item), @listed(entry)?.day)),
-    ("checksum", same(@found(item)?.sum, @listed(entry)?.sum)),
+    ("checksum", same(@world.found(item)?.sum, @listed(entry)?.sum)),
   ].filter_map(((clue, is_same)) => if is_same == agree { Text(clue) } else { none })
 }
 
@@ -138,7 +133,7 @@ fn Audit.follow(edit self, item: Str, words: Str, left: Entries) -> Bool {
 
 fn Audit.follow_own_clues(edit self, item: Str) {
   sized = @keeping(item, entry => @agrees(item, entry, "size"))
-  if @found(item) is some(file) {
+  if @world.found(item) is some(file) {
     fitting = sized.size.with_noun("entry", "entries")
     _ = @follow(item, "its size, {file.size.with_noun("byte", "bytes")}, fits {fitting}", sized)
   }
@@ -324,7 +319,7 @@ fn Audit.true_notes(self, item: Str) -> List<Text> {
     doubts.push("its date differs, so it may be a newer recording")
   }
 
-  if @found(item)?.sum is none and @listed(entry)?.sum is not none {
+  if @world.found(item)?.sum is none and @listed(entry)?.sum is not none {
     doubts.push("it couldn't be read to check the checksum")
   }
 

@@ -1,7 +1,9 @@
 // These tests run the real main on a simulated machine.
+import crc
 import json
 import time
 import server/scenarios { CommandResult, main_host, run_command, write_file }
+import ./worlds { World }
 
 const listed = """
   path,size,checksum
@@ -304,5 +306,49 @@ test "dates that are all taken as lost, or as kept, leave no doubt" with scenari
     write_file("list.csv", "path,size,modified\na.wav,3,2019-03-04 09:00\nb.wav,4,2019-03-05 09:00")
     write_file("heap/1", "aaa")
     expect run_command("list.csv heap") == CommandResult { stdout: as_lost }
+  })
+}
+
+fn contents(size: Int, sum: Int) -> Text { "{Char(u8(sum))}".repeat(size) }
+
+fn write_world(world: World) {
+  var rows = "path,size,modified,checksum\n"
+  for path, file in world.listed {
+    facts = file else {
+      rows.add("{path},,,\n")
+      continue
+    }
+
+    date = facts.day.map(day => "{time.Date.from_day_number(day)}") else ""
+    sum = facts.sum.map(number => crc.crc32(0, contents(facts.size, number)).hex(8)) else ""
+    rows.add("{path},{facts.size},{date},{sum}\n")
+  }
+
+  write_file("list.csv", rows)
+  main_host().edit_disk(fake => fake.folders["heap"] = true)
+  for path, file in world.recovered {
+    facts = file else {
+      main_host().edit_disk(fake => fake.folders["heap/{path.trim_suffix("/")}"] = true)
+      continue
+    }
+
+    (some(day), some(sum)) = (facts.day, facts.sum) else panic("the file can be read")
+    noon = "{time.Date.from_day_number(day)}T12:00:00Z"
+    write_dated("heap/{path}", contents(facts.size, sum), noon)
+  }
+}
+
+// The other tests of made-up archives skip the disk, to try many more of them.
+test "a made-up archive on the disk gets the report that the other tests judge" (seed: u64)
+    with scenarios {
+  world = worlds.messy(seed)
+      .last_where(drawn => drawn.recovered.all((_, file) => file is none or file?.sum is not none))
+    else return
+  command =
+    "list.csv heap --candidates 999" + (world.dates.map(dates => " --dates {dates.name}") else "")
+  scenarios.run(main, autostart: false, () => {
+    write_world(world)
+    expect run_command(command) == CommandResult { stdout: world.report().as_text() }
+    expect run_command("{command} --json") == CommandResult { stdout: world.report().as_json() }
   })
 }

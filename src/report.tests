@@ -132,3 +132,41 @@ test "no verdict depends on the numbering, or on the inventory's order" (seed: u
 fn renumbered(text: Str) -> Text {
   text.bytes.map(byte => if byte.is_digit() { '9' - byte + '0' } else { byte }).utf8_lossy()
 }
+
+// Returns the verdicts in a report's text, and each step of its evidence.
+fn read_back(text: Str) -> (Set<Text>, List<Text>) {
+  var lines = Set<Text>(), steps = List<Text>()
+  for section in text.split_text("\n\n") {
+    rows = section.lines().map(row => row.cut_text("  (").0)
+    var item = ""
+    for row in rows[1..] {
+      if row.strip_prefix("    - ") is some(step) { steps.push("{item}: {step}") }
+      if row.strip_prefix("    ? ") is some(entry) { lines.add("{item} may be {entry}") }
+      if row.strip_prefix("Dates: ") is some(dates) {
+        lines.add("dates {dates.trim_prefix("taken as ").cut(',').0}")
+      }
+
+      if row.starts_with(" ") { continue }
+      item = row.cut(' ').0
+      match rows[0] {
+        "IDENTIFIED" => lines.add(row)
+        "UNMATCHED" => lines.add("{item} is unmatched")
+        "PROBABLY AMONG THE DOUBTFUL FILES" => lines.add("{item} is among the doubtful")
+        "SEEMS LOST" => lines.add("{item} is lost")
+        else => {}
+      }
+    }
+  }
+
+  (lines, steps)
+}
+
+test "the text gives the same verdicts and evidence as the JSON" (seed: u64) {
+  for world in worlds.messy(seed) {
+    printed = world.survey()
+    (lines, steps) = read_back(world.report().as_text())
+    world.confirm(lines == verdicts(printed), "the verdicts are the same")
+    evidence = printed.evidence().flat_map(((item, own)) => own.map(step => "{item}: {step}"))
+    world.confirm(steps == evidence, "the evidence is the same")
+  }
+}

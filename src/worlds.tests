@@ -144,10 +144,13 @@ fn World.add_mishap(edit self, edit rng: Rng, number: Str) {
   match mishap {
     :copied | :moved => @recovered[elsewhere] = facts
     :renamed => @recovered[path_in(folder_of(path), name)] = facts
-    :damaged => @recovered[path] = Facts { ..facts, sum: 0 }
+    :damaged => @recovered[path] = Facts { ..facts, sum: 50 + facts.size }
     :redated => @recovered[path] = Facts { ..facts, day: rng.between(1, 4) }
     :unreadable => @recovered[path] = Facts { ..facts, sum: none }
-    :added => @recovered[elsewhere] = Facts { size: rng.between(1, 4), day: recovery_day, sum: 0 }
+    :added => {
+      size = rng.between(1, 4)
+      @recovered[elsewhere] = Facts { size, day: recovery_day, sum: 50 + size }
+    }
     :listed_twice => @listed[path_in(pick(edit rng, folders_of(@listed)), "again")] = facts
     :boxed => {
       box = path_in(folder_of(elsewhere), pick(edit rng, ["{number}/", Text("x/"), Text("found/")]))
@@ -169,9 +172,17 @@ pub fn notation(tree: Tree, is_recovered: Bool = false) -> Text {
   rows.join(", ")
 }
 
+// What the survey learns of a file. It only reads one if an entry of its size has a checksum.
+pub fn World.found(self, item: Str) -> Facts? {
+  file = try try @recovered.get(item)
+  is_read = @listed.any((_, entry) => entry?.size == file.size and entry?.sum is not none)
+  Facts { ..file, sum: if is_read { file.sum } else { none } }
+}
+
 fn World.deduce<T: Owned>(self, use: fn(Verdict, Deduction) -> T) -> T {
   inventory = inventory_of(notation(@listed))
-  var recovery = recovery_of(notation(@recovered, is_recovered: true))
+  found = Map.of_pairs(@recovered.map((item, _) => (Text(item), @found(item))))
+  var recovery = recovery_of(notation(found, is_recovered: true))
   dates = dating.judge_dates(edit recovery, inventory, @dates)
   use(dates, deduction.deduce(inventory, recovery))
 }
@@ -209,6 +220,12 @@ pub fn Printed.entries(self) -> Map<Text, Set<Text>> {
 
   for found in @findings.unmatched { entries[found.recovered] = Set() }
   entries
+}
+
+pub fn Printed.evidence(self) -> List<(Text, List<Text>)> {
+  @findings.identified.map(found => (found.recovered, found.evidence))
+    + @findings.doubtful.map(found => (found.recovered, found.evidence))
+    + @findings.unmatched.map(found => (found.recovered, found.evidence))
 }
 
 // Like `expect`, but a failure shows the world, in a form that a plain test can take.
