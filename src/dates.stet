@@ -39,8 +39,21 @@ pub fn FileDate.new(modified: Moment, archive_zone: zone.Zone) -> FileDate {
   FileDate { utc, local: utc + archive_zone.offset_at(modified).seconds }
 }
 
+// A date is compared as exactly as it's written, and a time with seconds may be off by two.
+pub spec fn FileDate.agrees_with(self, stamp: Stamp) -> Bool {
+  match stamp {
+    :day(day) => 0 <= @local - 86_400 * day < 86_400
+    :local_minute(minute) => 0 <= @local - 60 * minute < 60
+    :utc_minute(minute) => 0 <= @utc - 60 * minute < 60
+    :local_second(second) => -2 <= @local - second <= 2
+    :utc_second(second) => -2 <= @utc - second <= 2
+  }
+}
+
 // Returns every inventory date that agrees with this time, so that entries can be looked up.
 pub fn FileDate.stamps(self) -> List<Stamp> {
+  claim every stamp: Stamp { result.has(stamp) == @agrees_with(stamp) }
+
   var stamps: List<Stamp> = [
     :day(@local.floor_div(24 * 60 * 60)),
     :local_minute(@local.floor_div(60)),

@@ -32,6 +32,15 @@ pub fn judge_dates(edit recovery: Recovery, inventory: Inventory, chosen: Dating
 
   claim if result is :taken_as(:mixed) { chosen == :mixed }
 
+  // The rest of what was read stays as it is.
+  claim recovery.items.size == (old recovery).items.size and every at, item in recovery.items {
+    scanned = (old recovery).items[at]
+    item.path == scanned.path
+      and item.has_kept_name == scanned.has_kept_name
+      and item.file?.size == scanned.file?.size
+      and item.file?.checksums == scanned.file?.checksums
+  }
+
   listed = ListedDates(inventory)
   verdict = if chosen is some(dating) { Verdict.taken_as(dating) } else { listed.guess(recovery) }
   match verdict {

@@ -26,6 +26,11 @@ pub type Deduction {
   witness_counts: Map<ItemId, Int> = Map(),  // for each folder, as of this round
   pub readonly distrust: Distrust,
 }
+  // The record of matches judges the very items and entries that are reported.
+  claim @matches.items == @recovery.items and @matches.entries == @inventory.entries
+  claim every method {
+    @recovery.items == old @recovery.items and @inventory.entries == old @inventory.entries
+  }
 
 pub data Distrust {
   detached: Set<ItemId> = Set(),  // These neither narrow their folders nor are narrowed by them.
@@ -35,6 +40,8 @@ pub data Distrust {
 }
 
 pub fn deduce(inventory: Inventory, recovery: Recovery) -> Deduction {
+  claim result.recovery.items == recovery.items and result.inventory.entries == inventory.entries
+
   var pools = Pools(inventory), distrust = Distrust {}
   lists = shortlist.shortlists(inventory, recovery, edit pools)
   loop {

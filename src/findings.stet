@@ -4,6 +4,7 @@ import ./deduction { Deduction }
 import ./evidence { Step }
 import ./inventory { EntryId }
 import ./near_misses { LostIndex }
+import ./promises { entry_label, item_label }
 import ./recovery { ItemId }
 
 // An inventory entry, with the names of the clues on which an item agrees and differs with it.
@@ -44,10 +45,33 @@ pub data Findings {
   lost: List<Lost> = [],
 }
 
+// The positions of the items that have a match, among the first `count`.
+pub spec fn matched(deduction: Deduction, count: Int) -> [Int] {
+  range_list(0, count).filter(at => any id, _ in deduction.matches.by_item { Int(id) == at })
+}
+
+pub spec fn Identified.shows_match(self, deduction: Deduction, id: ItemId) -> Bool {
+  deduction.matches.by_item.get(id) is some(entry)
+    and @recovered.bytes == item_label(deduction.recovery.items[id])
+    and @original.entry.bytes == entry_label(deduction.inventory.entries[entry])
+}
+
 pub fn Findings.new(deduction: Deduction, max_candidates: Size) -> Findings {
+  // The identified list is the record of matches: it has each of them once, and nothing else.
+  spec ids = matched(deduction, deduction.recovery.items.size)
+  claim result.identified.size == ids.size
+  claim every at, found in result.identified { found.shows_match(deduction, ItemId(ids[at])) }
+
   var findings = Findings {}, lost = lost_entries(deduction)
   lost_index = LostIndex(deduction.inventory, lost.keys())
   for id: ItemId, item in deduction.recovery.items {
+    spec done = matched(deduction, Int(id))
+
+    invariant findings.identified.size == done.size
+    invariant every at, found in findings.identified {
+      found.shows_match(deduction, ItemId(done[at]))
+    }
+
     recovered = item_path(deduction, id)
     list = deduction.lists[id]
     evidence = list.steps.map(step => describe(deduction, id, step))
@@ -118,11 +142,15 @@ fn lost_entries(deduction: Deduction) -> Map<EntryId, Lost> {
 }
 
 fn item_path(deduction: Deduction, id: ItemId) -> Text {
+  claim result.bytes == item_label(deduction.recovery.items[id])
+
   item = deduction.recovery.items[id]
   if item.file is none { "{item.path}/" } else { item.path }
 }
 
 fn entry_path(deduction: Deduction, id: EntryId) -> Text {
+  claim result.bytes == entry_label(deduction.inventory.entries[id])
+
   entry = deduction.inventory.entries[id]
   if entry.parent is none {
     "./"

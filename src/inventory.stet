@@ -24,6 +24,13 @@ pub type Inventory {
   pub readonly children: SideTable<EntryId, List<EntryId>>,
   by_path: Map<Text, EntryId>,
 }
+  // No two entries have the same path, even if a folder's is written with a slash after it.
+  claim every at, entry in @entries { @by_path.get(entry.path) is some(id) and Int(id) == at }
+  claim every entry in @entries { entry.is_well_named() }
+
+pub spec fn Entry.is_well_named(self) -> Bool {
+  @path.is_empty() == (@parent is none) and @path != "." and @path.bytes.last() != '/'
+}
 
 pub table Fault | message: Str {
   no_columns    | "the first row must name the columns, including path and size"
@@ -121,6 +128,8 @@ fn Inventory.add_row(edit self, row: csv.Reader) {
 }
 
 fn Inventory.push(edit self, take entry: Entry) -> EntryId {
+  proved require entry.is_well_named() and not @by_path.has(entry.path)
+
   id = EntryId(@entries.size)
   if entry.parent is some(parent) { @children[parent].push(id) }
   @by_path[entry.path] = id

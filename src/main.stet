@@ -4,9 +4,7 @@ import io
 import system
 import zone
 import ./dating { Dating }
-import ./deduction
 import ./disk
-import ./findings { Findings }
 import ./inventory { Inventory }
 import ./recovery { Naming }
 import ./report { Report }
@@ -47,6 +45,20 @@ fn read_inventory(file: cli.File) -> Inventory {
   listed
 }
 
+// The report is made from what was read, and no other is printed.
+claim before Report.new(listed, scanned, _, _) {
+  (last read_inventory returned parsed and identical(parsed, listed))
+    and (last disk.scan returned scan and identical(scan, scanned))
+}
+
+claim before Report.as_text(shown) { last Report.new returned made and identical(made, shown) }
+claim before Report.as_json(shown) { last Report.new returned made and identical(made, shown) }
+
+claim before io.write_stdout(output) {
+  (last Report.as_text returned text and output == text.bytes)
+    or (last Report.as_json returned json and output == json.bytes)
+}
+
 fn survey(options: Options) -> Report {
   archive_zone = zone.local(system.time_zone())
   listed = read_inventory(options.inventory)
@@ -57,10 +69,7 @@ fn survey(options: Options) -> Report {
     keeps_inner_names: options.inner_names,
   }
 
-  var scan = disk.scan(top, listed, naming, archive_zone)
-  dates = dating.judge_dates(edit scan.recovery, listed, options.dates)
-  findings = Findings(deduction.deduce(listed, scan.recovery), options.candidates)
-  Report { dates, findings, skipped: scan.skipped }
+  Report(listed, disk.scan(top, listed, naming, archive_zone), options.dates, options.candidates)
 }
 
 fn main() -> u8 {

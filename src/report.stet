@@ -2,13 +2,49 @@
 import codec
 import json { Json }
 import system
-import ./dating { Verdict }
-import ./disk { Skipped }
+import ./dating { Dating, Verdict }
+import ./deduction
+import ./disk { Scan, Skipped }
 import ./findings { Comparison, Findings }
+import ./inventory { Inventory }
+import ./promises { entry_label, has_checksum_of, has_other_date, is_confirmed, item_label }
 
 pub data Report { dates: Verdict, findings: Findings, skipped: List<Skipped> }
 
 data JsonReport is Json { dates: Str, findings: Findings, skipped: List<Skipped> }
+
+pub fn Report.new(
+  inventory: Inventory,
+  take scan: Scan,
+  chosen: Dating?,
+  max_candidates: Size,
+) -> Report {
+  // No entry is named twice.
+  claim every later, found in result.findings.identified {
+    every earlier in 0..later {
+      result.findings.identified[earlier].original.entry != found.original.entry
+    }
+  }
+
+  // An identified file was read with its entry's size, and with its checksum if it has one. Unless
+  // the report says that dates were set aside, only a checksum excuses a date that differs.
+  claim every found in result.findings.identified {
+    any item in (old scan).recovery.items {
+      any entry in inventory.entries {
+        found.recovered.bytes == item_label(item)
+          and found.original.entry.bytes == entry_label(entry)
+          and is_confirmed(item, entry)
+          and if result.dates is :taken_as(:kept) | :unsure(_) and has_other_date(item, entry) {
+            has_checksum_of(item, entry)
+          }
+      }
+    }
+  }
+
+  dates = dating.judge_dates(edit scan.recovery, inventory, chosen)
+  findings = Findings(deduction.deduce(inventory, scan.recovery), max_candidates)
+  Report { dates, findings, skipped: scan.skipped }
+}
 
 pub fn Report.is_incomplete(self) -> Bool { @skipped.any(skipped => skipped.is_failure) }
 

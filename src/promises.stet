@@ -1,0 +1,29 @@
+// The terms in which the survey's claims are stated. They share no comparison with the code.
+import ./inventory { Entry }
+import ./recovery { Item }
+
+// How the report writes an item's path.
+pub spec fn item_label(item: Item) -> [u8] {
+  if item.file is none { item.path.bytes + ['/'] } else { item.path.bytes }
+}
+
+pub spec fn entry_label(entry: Entry) -> [u8] {
+  if entry.parent is none { return ['.', '/'] }
+  if entry.file is none { entry.path.bytes + ['/'] } else { entry.path.bytes }
+}
+
+pub spec fn has_checksum_of(item: Item, entry: Entry) -> Bool {
+  item.file is some(found) and entry.file?.checksum is some(sum) and found.checksums.has(sum)
+}
+
+// Both are folders, or the file has the entry's size, and its checksum if it has one.
+pub spec fn is_confirmed(item: Item, entry: Entry) -> Bool {
+  item.file?.size == entry.file?.size
+    and (entry.file?.checksum is none or has_checksum_of(item, entry))
+}
+
+pub spec fn has_other_date(item: Item, entry: Entry) -> Bool {
+  item.file?.modified is some(date)
+    and entry.file?.modified is some(stamp)
+    and not date.agrees_with(stamp)
+}
