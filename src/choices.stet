@@ -24,11 +24,44 @@ pub type Pools {
   pools: List<List<EntryId>> = [],  // Each is in ascending order.
   results: Map<Operation, PoolId> = Map(),
 }
+  claim every operation, answer in @results { is_answer(@pools, operation, answer) }
+  claim every method { @extends(old self) }
+
+pub spec fn Pools.extends(self, earlier: Pools) -> Bool { earlier.pools.is_prefix_of(@pools) }
+
+pub spec fn Pools.knows(self, pool: PoolId) -> Bool { Int(pool) < @pools.size }
+
+pub spec fn Pools.holds(self, pool: PoolId, entry: EntryId) -> Bool {
+  @knows(pool) and @pools[Int(pool)].has(entry)
+}
+
+// Whether each of `parts` lies within one of `wholes`.
+pub spec fn Pools.covers(self, wholes: [PoolId], parts: [PoolId]) -> Bool {
+  every part in parts {
+    any whole in wholes { is_subset(@pools, part, whole) }
+  }
+}
+
+spec fn is_subset(pools: [List<EntryId>], part: PoolId, whole: PoolId) -> Bool {
+  Int(part) < pools.size
+    and Int(whole) < pools.size
+    and every entry in pools[Int(part)] { pools[Int(whole)].has(entry) }
+}
+
+spec fn is_answer(pools: [List<EntryId>], operation: Operation, answer: PoolId) -> Bool {
+  match operation {
+    :parents(_) => true
+    :dated(pool) | :common(pool, _) | :without(pool, _) | :within(pool, _) =>
+      is_subset(pools, answer, pool)
+  }
+}
 
 pub fn Pools.new(inventory: Inventory) -> Pools { Pools { inventory } }
 
 pub fn Pools.add(edit self, take members: List<EntryId>) -> PoolId {
   require members.is_sorted()
+  claim @knows(result)
+    and every entry: EntryId { @holds(result, entry) == (old members).has(entry) }
 
   @pools.push(members)
   PoolId(@pools.size - 1)
@@ -38,6 +71,8 @@ pub fn Pools.members(self, pool: PoolId) -> [EntryId] { @pools[pool] }
 
 // The pools mustn't overlap.
 pub fn Pools.union(self, parts: [PoolId]) -> Choices {
+  claim every pool in result.parts { parts.has(pool) }
+
   Choices {
     parts: parts.filter(pool => not @pools[pool].is_empty()),
     size: parts.sum(pool => @pools[pool].size),
@@ -49,6 +84,10 @@ pub fn Pools.only(self, choices: Choices) -> EntryId? {
 }
 
 pub fn Pools.first_entries(self, choices: Choices, limit: Size) -> List<EntryId> {
+  claim every entry in result {
+    any pool in choices.parts { @holds(pool, entry) }
+  }
+
   var entries = choices.parts.flat_map(pool => @pools[pool].first_items(limit).list())
   entries.truncate(limit)
   entries
@@ -59,12 +98,16 @@ pub fn Pools.entries(self, choices: Choices) -> List<EntryId> {
 }
 
 pub fn Pools.common(edit self, a: Choices, b: Choices) -> Choices {
+  claim @covers(a.parts, result.parts)
+
   parts = a.parts.flat_map(left => b.parts.map(right => @apply(:common(left, right))))
   @union(parts)
 }
 
 // Returns the choices that are directly in one of `folders`.
 pub fn Pools.within(edit self, choices: Choices, folders: Choices) -> Choices {
+  claim @covers(choices.parts, result.parts)
+
   parts = choices.parts.flat_map(pool => folders.parts.map(above => @apply(:within(pool, above))))
   @union(parts)
 }
@@ -84,6 +127,8 @@ pub fn Pools.parents(edit self, choices: Choices) -> Choices {
 
 // Returns the same choices, with no pool that has both dated and undated entries.
 pub fn Pools.separate_undated(edit self, choices: Choices) -> Choices {
+  claim @covers(choices.parts, result.parts)
+
   parts = choices.parts.flat_map(pool => {
     dated = @apply(:dated(pool))
     [dated, @apply(:without(pool, dated))].list()
@@ -97,6 +142,10 @@ pub type Sieve { results: Map<PoolId, (PoolId, EntryId?)> = Map() }
 
 pub fn Sieve.new() -> Sieve { Sieve {} }
 
+pub spec fn Sieve.is_for(self, pools: Pools) -> Bool {
+  every pool, known in @results { is_subset(pools.pools, known.0, pool) }
+}
+
 // Returns the choices that pass `keep`, and one that doesn't. A sieve is only good for one `keep`.
 pub fn Pools.sift(
   edit self,
@@ -104,6 +153,9 @@ pub fn Pools.sift(
   edit sieve: Sieve,
   keep: fn(EntryId) -> Bool,
 ) -> (Choices, EntryId?) {
+  proved require sieve.is_for(self)
+  claim sieve.is_for(self) and @covers(choices.parts, result.0.parts)
+
   var parts = List<PoolId>(), first_dropped: EntryId? = none
   for pool in choices.parts {
     (kept, dropped) = sieve.results.get_or_insert_by(pool, () => {
@@ -123,6 +175,8 @@ fn Pools.has(self, pool: PoolId, entry: EntryId) -> Bool {
 }
 
 fn Pools.apply(edit self, operation: Operation) -> PoolId {
+  claim is_answer(@pools, operation, result)
+
   if @results.get(operation) is some(known) { return known }
   answer = match operation {
     :parents(pool) => {
@@ -153,6 +207,8 @@ fn Pools.subset(edit self, pool: PoolId, take members: List<EntryId>) -> PoolId 
 
 // Works from the pool or from the folders' contents, whichever is smaller.
 fn Pools.members_within(self, pool: PoolId, folders: PoolId) -> List<EntryId> {
+  claim every entry in result { @holds(pool, entry) }
+
   size = @pools[pool].size
   if @pools[folders].size < size
       and @pools[folders].sum(folder => @inventory.children[folder].size) < size {

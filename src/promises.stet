@@ -27,3 +27,9 @@ pub spec fn has_other_date(item: Item, entry: Entry) -> Bool {
     and entry.file?.modified is some(stamp)
     and not date.agrees_with(stamp)
 }
+
+// Neither the size nor the checksum conflicts. A file that wasn't read may have any checksum.
+pub spec fn may_be(item: Item, entry: Entry) -> Bool {
+  is_confirmed(item, entry)
+    or (item.file is some(found) and found.size == entry.file?.size and found.checksums.is_empty())
+}
