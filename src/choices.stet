@@ -20,14 +20,16 @@ type Operation =
   | within(PoolId, folders: PoolId)
 
 pub type Pools {
-  inventory: read Inventory,
+  pub readonly inventory: read Inventory,
   pools: List<List<EntryId>> = [],  // Each is in ascending order.
   results: Map<Operation, PoolId> = Map(),
 }
   claim every operation, answer in @results { is_answer(@pools, operation, answer) }
   claim every method { @extends(old self) }
 
-pub spec fn Pools.extends(self, earlier: Pools) -> Bool { earlier.pools.is_prefix_of(@pools) }
+pub spec fn Pools.extends(self, earlier: Pools) -> Bool {
+  identical(@inventory, earlier.inventory) and earlier.pools.is_prefix_of(@pools)
+}
 
 pub spec fn Pools.knows(self, pool: PoolId) -> Bool { Int(pool) < @pools.size }
 

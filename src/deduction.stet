@@ -15,7 +15,7 @@ import ./evidence { Doubt, Reason }
 import ./inventory { EntryId, Inventory }
 import ./matches { Matches, is_verified }
 import ./recovery { ItemId, Recovery }
-import ./shortlist { Shortlist }
+import ./shortlist { Shortlist, are_sound, suits }
 
 pub type Deduction {
   pub readonly inventory: read Inventory,
@@ -28,9 +28,18 @@ pub type Deduction {
 }
   // The record of matches judges the very items and entries that are reported.
   claim @matches.items == @recovery.items and @matches.entries == @inventory.entries
+  // No item has a candidate whose size or checksum conflicts with its own.
+  claim identical(@pools.inventory, @inventory) and are_sound(@lists.items, @recovery.items, @pools)
   claim every method {
-    @recovery.items == old @recovery.items and @inventory.entries == old @inventory.entries
+    @recovery.items == old @recovery.items
+      and @inventory.entries == old @inventory.entries
+      and @pools.extends(old @pools)
   }
+
+pub spec fn Deduction.has_candidate(self, id: ItemId, entry: EntryId) -> Bool {
+  @lists.items.get(Int(id)) is some(list)
+    and any pool in list.choices.parts { @pools.holds(pool, entry) }
+}
 
 pub data Distrust {
   detached: Set<ItemId> = Set(),  // These neither narrow their folders nor are narrowed by them.
@@ -87,7 +96,13 @@ pub fn Deduction.open_items(self) -> List<ItemId> {
   open
 }
 
+spec fn Deduction.may_offer(self, id: ItemId, choices: Choices) -> Bool {
+  if @recovery.items.get(Int(id)) is some(item) { suits(@pools, choices.parts, item) }
+}
+
 fn Deduction.narrow(edit self, id: ItemId, take choices: Choices, reason: Reason) {
+  proved require @may_offer(id, choices)
+
   edit list = @lists[id]
 
   // If the inventory has just one folder, no step narrows the list, but a match needs its evidence.
@@ -221,6 +236,8 @@ fn Deduction.strike_taken(edit self) {
 fn Deduction.prefer_checksums(edit self) -> Bool {
   var demand = Map<PoolId, Int>(), proposals = List<(ItemId, Choices, Choices)>()
   for id in @open_items() {
+    invariant every proposal in proposals { @may_offer(proposal.0, proposal.2) }
+
     fits = @fits(id, @lists[id].choices)
     confirmed = fits.filter(((_, support)) => support.checksum)
     for (pool, _) in confirmed { demand.increment(pool) }
@@ -245,11 +262,18 @@ fn Deduction.prefer_checksums(edit self) -> Bool {
       .all(entry => wanted_by.get(entry) is some(files) and files <= confirmed.size)
   })
 
-  for (id, _, kept) in proposals { @narrow(id, copy kept, :checksum_preferred) }
+  for (id, _, kept) in proposals {
+    invariant every proposal in proposals { @may_offer(proposal.0, proposal.2) }
+
+    @narrow(id, copy kept, :checksum_preferred)
+  }
+
   not proposals.is_empty()
 }
 
 // How well the item fits each pool of `choices`.
 fn Deduction.fits(self, id: ItemId, choices: Choices) -> List<(PoolId, Support)> {
+  claim every fit in result { choices.parts.has(fit.0) }
+
   choices.parts.map(pool => (pool, @support(id, @pools.members(pool)[0])))
 }

@@ -56,11 +56,28 @@ pub spec fn Identified.shows_match(self, deduction: Deduction, id: ItemId) -> Bo
     and @original.entry.bytes == entry_label(deduction.inventory.entries[entry])
 }
 
+pub spec fn Doubtful.shows_candidates(self, deduction: Deduction, id: ItemId) -> Bool {
+  deduction.recovery.items.get(Int(id)) is some(item)
+    and @recovered.bytes == item_label(item)
+    and every candidate in @candidates {
+      any entry: EntryId {
+        deduction.has_candidate(id, entry)
+          and deduction.inventory.entries.get(Int(entry)) is some(listed)
+          and candidate.entry.bytes == entry_label(listed)
+      }
+    }
+}
+
 pub fn Findings.new(deduction: Deduction, max_candidates: Size) -> Findings {
   // The identified list is the record of matches: it has each of them once, and nothing else.
   spec ids = matched(deduction, deduction.recovery.items.size)
   claim result.identified.size == ids.size
   claim every at, found in result.identified { found.shows_match(deduction, ItemId(ids[at])) }
+
+  // Each candidate that's shown is one that the deduction kept.
+  claim every found in result.doubtful {
+    any id: ItemId { found.shows_candidates(deduction, id) }
+  }
 
   var findings = Findings {}, lost = lost_entries(deduction)
   lost_index = LostIndex(deduction.inventory, lost.keys())
@@ -70,6 +87,10 @@ pub fn Findings.new(deduction: Deduction, max_candidates: Size) -> Findings {
     invariant findings.identified.size == done.size
     invariant every at, found in findings.identified {
       found.shows_match(deduction, ItemId(done[at]))
+    }
+
+    invariant every found in findings.doubtful {
+      any other: ItemId { found.shows_candidates(deduction, other) }
     }
 
     recovered = item_path(deduction, id)

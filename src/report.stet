@@ -7,7 +7,7 @@ import ./deduction
 import ./disk { Scan, Skipped }
 import ./findings { Comparison, Findings }
 import ./inventory { Inventory }
-import ./promises { entry_label, has_checksum_of, has_other_date, is_confirmed, item_label }
+import ./promises { entry_label, has_checksum_of, has_other_date, is_confirmed, item_label, may_be }
 
 pub data Report { dates: Verdict, findings: Findings, skipped: List<Skipped> }
 
@@ -37,6 +37,17 @@ pub fn Report.new(
           and if result.dates is :taken_as(:kept) | :unsure(_) and has_other_date(item, entry) {
             has_checksum_of(item, entry)
           }
+      }
+    }
+  }
+
+  // No candidate has another size than was read, or a conflicting checksum.
+  claim every found in result.findings.doubtful {
+    any item in (old scan).recovery.items {
+      found.recovered.bytes == item_label(item) and every candidate in found.candidates {
+        any entry in inventory.entries {
+          candidate.entry.bytes == entry_label(entry) and may_be(item, entry)
+        }
       }
     }
   }

@@ -4,7 +4,8 @@ import ./choices { Choices, PoolId, Pools }
 import ./dates { Stamp }
 import ./evidence { Reason, Step }
 import ./inventory { EntryId, Inventory, Listed }
-import ./recovery { Found, ItemId, Recovery }
+import ./promises { may_be }
+import ./recovery { Found, Item, ItemId, Recovery }
 
 // `choices` starts as `own`, and the deduction narrows it. The entries in any one of their pools
 // all fit the item in the same way.
@@ -19,29 +20,66 @@ pub fn Shortlist.note(edit self, reason: Reason) {
   @steps.push(Step { reason, left: @choices.size })
 }
 
+// Whether no entry in these pools conflicts with the item's size or checksum.
+pub spec fn suits(pools: Pools, parts: [PoolId], item: Item) -> Bool {
+  every pool in parts {
+    pools.knows(pool) and every id: EntryId {
+      if pools.holds(pool, id) {
+        pools.inventory.entries.get(Int(id)) is some(entry) and may_be(item, entry)
+      }
+    }
+  }
+}
+
+pub spec fn are_sound(lists: [Shortlist], items: [Item], pools: Pools) -> Bool {
+  lists.size == items.size and every at, list in lists {
+    suits(pools, list.own.parts, items[at]) and suits(pools, list.choices.parts, items[at])
+  }
+}
+
 pub fn shortlists(
   inventory: Inventory,
   recovery: Recovery,
   edit pools: Pools,
 ) -> SideTable<ItemId, Shortlist> {
+  proved require identical(pools.inventory, inventory)
+  claim pools.extends(old pools) and are_sound(result.items, recovery.items, pools)
+
   var lists = SideTable<ItemId, Shortlist>.filled(recovery.items, Shortlist {})
 
   // Folders are the group without a size.
   var groups = Map<Int?, (List<ItemId>, List<EntryId>)>()
   for id: ItemId, item in recovery.items {
+    invariant every size, group in groups {
+      group.1.is_empty() and every member in group.0 {
+        recovery.items.get(Int(member)) is some(other) and other.file?.size == size
+      }
+    }
+
     groups.get_or_insert(item.file?.size, ([], [])).0.push(id)
   }
 
   for id: EntryId, entry in inventory.entries {
+    invariant every size, group in groups {
+      (every member in group.0 {
+        recovery.items.get(Int(member)) is some(other) and other.file?.size == size
+      }) and every member in group.1 { has_size(inventory, member, size) }
+    }
+
     if edit groups.get(entry.file?.size) is some(group) { group.1.push(id) }
   }
 
-  for _, (items, entries) in groups {
-    var catalog = Catalog(inventory, entries)
+  for size, (items, entries) in groups {
+    invariant pools.extends(old pools) and are_sound(lists.items, recovery.items, pools)
+
+    var catalog = Catalog(inventory, size, entries)
     for id in items {
+      invariant pools.extends(old pools) and are_sound(lists.items, recovery.items, pools)
+      invariant catalog.size == size and catalog.is_right(pools)
+
       item = recovery.items[id]
       lists[id] = match item.file {
-        some(file) => catalog.file_shortlist(item.kept_name(), file, edit pools)
+        some(file) => catalog.file_shortlist(item, file, edit pools)
         none => catalog.folder_shortlist(item.kept_name(), edit pools)
       }
     }
@@ -59,15 +97,67 @@ data Heading { name: Text?, date: DateKey, sum: SumKey }
 data Shelf { members: List<EntryId> = [], pool: PoolId? = none }
 
 // The entries of one size, each filed under every heading that it could be looked up by.
-type Catalog { shelves: Map<Heading, Shelf> = Map(), stamps: Set<Stamp> = Set() }
+type Catalog { size: Int?, shelves: Map<Heading, Shelf> = Map(), stamps: Set<Stamp> = Set() }
+  claim every method { @size == old @size }
 
-fn Catalog.new(inventory: Inventory, entries: [EntryId]) -> Catalog {
-  var catalog = Catalog {}
-  for id in entries { catalog.file(id, inventory.entries[id].name(), id.file) }
+spec fn has_size(inventory: Inventory, id: EntryId, size: Int?) -> Bool {
+  inventory.entries.get(Int(id)) is some(entry) and entry.file?.size == size
+}
+
+spec fn belongs(inventory: Inventory, id: EntryId, size: Int?, key: SumKey) -> Bool {
+  has_size(inventory, id, size) and match key {
+    :unsummed => inventory.entries[id].file?.checksum is none
+    :summed => true
+    :equal(sum) => inventory.entries[id].file?.checksum == sum
+  }
+}
+
+spec fn all_belong(pools: Pools, pool: PoolId, size: Int?, key: SumKey) -> Bool {
+  pools.knows(pool) and every id: EntryId {
+    if pools.holds(pool, id) { belongs(pools.inventory, id, size, key) }
+  }
+}
+
+spec fn are_filed_under(pools: Pools, parts: [PoolId], size: Int?, keys: [SumKey]) -> Bool {
+  every pool in parts {
+    any key in keys { all_belong(pools, pool, size, key) }
+  }
+}
+
+// Whether each shelf has only entries of the catalog's size, and of its heading's checksum.
+spec fn Catalog.is_right(self, pools: Pools) -> Bool {
+  every heading, shelf in @shelves {
+    (every id in shelf.members { belongs(pools.inventory, id, @size, heading.sum) })
+      and if shelf.pool is some(pool) { all_belong(pools, pool, @size, heading.sum) }
+  }
+}
+
+spec fn Catalog.is_fresh(self, inventory: Inventory) -> Bool {
+  every heading, shelf in @shelves {
+    shelf.pool is none and every id in shelf.members { belongs(inventory, id, @size, heading.sum) }
+  }
+}
+
+fn Catalog.new(inventory: Inventory, size: Int?, entries: [EntryId]) -> Catalog {
+  proved require every id in entries { has_size(inventory, id, size) }
+  claim result.size == size and result.is_fresh(inventory)
+
+  var catalog = Catalog { size }
+  for id in entries {
+    invariant catalog.size == size and catalog.is_fresh(inventory)
+
+    catalog.file(id, inventory)
+  }
+
   catalog
 }
 
-fn Catalog.file(edit self, id: EntryId, own_name: Str, listed: Listed?) {
+fn Catalog.file(edit self, id: EntryId, inventory: Inventory) {
+  proved require @is_fresh(inventory) and has_size(inventory, id, @size)
+  claim @is_fresh(inventory)
+
+  own_name = inventory.entries[id].name()
+  listed = id.file
   var own_date = DateKey.undated, sums: List<SumKey> = [:unsummed]
   if listed?.modified is some(stamp) {
     own_date = :on(stamp)
@@ -76,8 +166,14 @@ fn Catalog.file(edit self, id: EntryId, own_name: Str, listed: Listed?) {
 
   if listed?.checksum is some(sum) { sums = [:summed, :equal(sum)] }
   for name in [none, some(own_name)] {
+    invariant @is_fresh(inventory)
+
     for date in [DateKey.any_date, own_date] {
+      invariant @is_fresh(inventory)
+
       for sum in sums {
+        invariant @is_fresh(inventory)
+
         @shelves.get_or_insert(Heading { name, date, sum }, Shelf {}).members.push(id)
       }
     }
@@ -91,6 +187,10 @@ fn Catalog.find(
   sums: [SumKey],
   edit pools: Pools,
 ) -> Choices {
+  proved require @is_right(pools)
+  claim pools.extends(old pools) and @is_right(pools)
+  claim are_filed_under(pools, result.parts, @size, sums)
+
   var parts = List<PoolId>()
   for sum in sums {
     for date in dates {
@@ -105,6 +205,8 @@ fn Catalog.find(
 }
 
 fn Catalog.folder_shortlist(edit self, name: Str?, edit pools: Pools) -> Shortlist {
+  proved require @is_right(pools)
+
   choices = @find(name, [:any_date], [:unsummed], edit pools)
   Shortlist {
     own: choices,
@@ -115,7 +217,12 @@ fn Catalog.folder_shortlist(edit self, name: Str?, edit pools: Pools) -> Shortli
 
 const any_sum: List<SumKey> = [:summed, :unsummed]
 
-fn Catalog.file_shortlist(edit self, name: Str?, file: Found, edit pools: Pools) -> Shortlist {
+fn Catalog.file_shortlist(edit self, item: Item, file: Found, edit pools: Pools) -> Shortlist {
+  proved require @is_right(pools) and item.file == file and @size == file.size
+  claim pools.extends(old pools) and @is_right(pools) and result.own == result.choices
+  claim suits(pools, result.choices.parts, item)
+
+  name = item.kept_name()
   same_dates = (file.modified?.stamps() else [])
     .filter(stamp => @stamps.has(stamp))
     .map(stamp => DateKey.on(stamp))
@@ -130,6 +237,7 @@ fn Catalog.file_shortlist(edit self, name: Str?, file: Found, edit pools: Pools)
   by_name = @find(name, [:any_date], any_sum, edit pools)
   by_date = @find(name, dates, any_sum, edit pools)
   var choices = @find(name, dates, sums, edit pools)
+  prove suits(pools, choices.parts, item)
 
   var steps: List<Step> = [Step { reason: :size, left: by_size.size }]
   if by_name.size < by_size.size { steps.push(Step { reason: :name, left: by_name.size }) }
@@ -140,14 +248,18 @@ fn Catalog.file_shortlist(edit self, name: Str?, file: Found, edit pools: Pools)
 
   if @find(name, dates, same_sums, edit pools).size == 0 {
     altered = @find_renamed_or_touched(name, dates, same_sums, edit pools)
+    prove suits(pools, altered.parts, item) and suits(pools, choices.parts, item)
     choices = pools.union(altered.parts + choices.parts)
     if altered.size > 0 {
       steps.push(Step { reason: :same_contents, left: choices.size })
     }
   }
 
+  prove suits(pools, choices.parts, item)
+
   // An odd date differs from that of every dated entry, so those fit in another way.
   if file.has_odd_date { choices = pools.separate_undated(choices) }
+  prove suits(pools, choices.parts, item)
 
   var alike = @find(none, [:any_date], same_sums, edit pools)
   if alike.size == 0 { alike = @find(name, same_dates, any_sum, edit pools) }
@@ -162,6 +274,10 @@ fn Catalog.find_renamed_or_touched(
   sums: [SumKey],
   edit pools: Pools,
 ) -> Choices {
+  proved require @is_right(pools)
+  claim pools.extends(old pools) and @is_right(pools)
+  claim are_filed_under(pools, result.parts, @size, sums)
+
   touched = @find(name, [:any_date], sums, edit pools)
   renamed = @find(none, dates, sums, edit pools)
   either = pools.union(touched.parts + renamed.parts)
