@@ -3,7 +3,11 @@
 // An archive can hold 100,000 one-hour recordings of exactly one size, and a list of them for each
 // recovered file wouldn't fit in memory. So a set is made of a few pools, which are shared and
 // never change, and an operation on a pool is only worked out once.
+part proofs/choices
+
 import ./inventory { EntryId, Inventory }
+import ./promises { are_twins }
+import ./recovery { Item }
 
 pub type PoolId = index of Pools.pools
 
@@ -21,47 +25,23 @@ type Operation =
 
 pub type Pools {
   pub readonly inventory: read Inventory,
-  pools: List<List<EntryId>> = [],  // Each is in ascending order.
+  pub readonly items: ProofOnly<List<Item>>,  // Their names decide which entries are twins.
+  pools: List<List<EntryId>> = [],            // Each is in ascending order.
   results: Map<Operation, PoolId> = Map(),
 }
+  claim every members in @pools {
+    is_ascending(members) and is_fair(members, @inventory, @items)
+  }
   claim every operation, answer in @results { is_answer(@pools, operation, answer) }
   claim every method { @extends(old self) }
 
-pub spec fn Pools.extends(self, earlier: Pools) -> Bool {
-  identical(@inventory, earlier.inventory) and earlier.pools.is_prefix_of(@pools)
+pub fn Pools.new(inventory: Inventory, items: [Item]) -> Pools {
+  Pools { inventory, items: proof_only(items) }
 }
-
-pub spec fn Pools.knows(self, pool: PoolId) -> Bool { Int(pool) < @pools.size }
-
-pub spec fn Pools.holds(self, pool: PoolId, entry: EntryId) -> Bool {
-  @knows(pool) and @pools[Int(pool)].has(entry)
-}
-
-// Whether each of `parts` lies within one of `wholes`.
-pub spec fn Pools.covers(self, wholes: [PoolId], parts: [PoolId]) -> Bool {
-  every part in parts {
-    any whole in wholes { is_subset(@pools, part, whole) }
-  }
-}
-
-spec fn is_subset(pools: [List<EntryId>], part: PoolId, whole: PoolId) -> Bool {
-  Int(part) < pools.size
-    and Int(whole) < pools.size
-    and every entry in pools[Int(part)] { pools[Int(whole)].has(entry) }
-}
-
-spec fn is_answer(pools: [List<EntryId>], operation: Operation, answer: PoolId) -> Bool {
-  match operation {
-    :parents(_) => true
-    :dated(pool) | :common(pool, _) | :without(pool, _) | :within(pool, _) =>
-      is_subset(pools, answer, pool)
-  }
-}
-
-pub fn Pools.new(inventory: Inventory) -> Pools { Pools { inventory } }
 
 pub fn Pools.add(edit self, take members: List<EntryId>) -> PoolId {
   require members.is_sorted()
+  proved require is_fair(members, @inventory, @items)
   claim @knows(result)
     and every entry: EntryId { @holds(result, entry) == (old members).has(entry) }
 
@@ -82,13 +62,23 @@ pub fn Pools.union(self, parts: [PoolId]) -> Choices {
 }
 
 pub fn Pools.only(self, choices: Choices) -> EntryId? {
-  if choices.size == 1 { @pools[choices.parts[0]][0] } else { none }
+  claim if result is some(entry) { not @has_twin(entry) }
+
+  if choices.parts is [pool] and @pools[pool] is [entry] { entry } else { none }
 }
 
 pub fn Pools.first_entries(self, choices: Choices, limit: Size) -> List<EntryId> {
   claim every entry in result {
     any pool in choices.parts { @holds(pool, entry) }
   }
+
+  claim result.size == limit or every pool in choices.parts {
+    every entry: EntryId {
+      if @holds(pool, entry) { result.has(entry) }
+    }
+  }
+
+  claim result.size == limit or is_fair(result, @inventory, @items)
 
   var entries = choices.parts.flat_map(pool => @pools[pool].first_items(limit).list())
   entries.truncate(limit)
@@ -144,10 +134,6 @@ pub type Sieve { results: Map<PoolId, (PoolId, EntryId?)> = Map() }
 
 pub fn Sieve.new() -> Sieve { Sieve {} }
 
-pub spec fn Sieve.is_for(self, pools: Pools) -> Bool {
-  every pool, known in @results { is_subset(pools.pools, known.0, pool) }
-}
-
 // Returns the choices that pass `keep`, and one that doesn't. A sieve is only good for one `keep`.
 pub fn Pools.sift(
   edit self,
@@ -156,6 +142,12 @@ pub fn Pools.sift(
   keep: fn(EntryId) -> Bool,
 ) -> (Choices, EntryId?) {
   proved require sieve.is_for(self)
+  proved require every a: EntryId {
+    every b: EntryId {
+      if are_tied(a, b, @inventory, @items) { keep(a) == keep(b) }
+    }
+  }
+
   claim sieve.is_for(self) and @covers(choices.parts, result.0.parts)
 
   var parts = List<PoolId>(), first_dropped: EntryId? = none
@@ -173,6 +165,8 @@ pub fn Pools.sift(
 }
 
 fn Pools.has(self, pool: PoolId, entry: EntryId) -> Bool {
+  claim result == @holds(pool, entry)
+
   @pools[pool].get(@pools[pool].partition_point(member => member < entry)) == entry
 }
 
@@ -204,12 +198,19 @@ fn Pools.apply(edit self, operation: Operation) -> PoolId {
 }
 
 fn Pools.subset(edit self, pool: PoolId, take members: List<EntryId>) -> PoolId {
+  proved require is_fair(members, @inventory, @items)
+
   if members.size == @pools[pool].size { pool } else { @add(members) }
 }
 
 // Works from the pool or from the folders' contents, whichever is smaller.
 fn Pools.members_within(self, pool: PoolId, folders: PoolId) -> List<EntryId> {
   claim every entry in result { @holds(pool, entry) }
+  claim every id: EntryId {
+    if @holds(pool, id) and @inventory.entries.get(Int(id)) is some(entry) {
+      result.has(id) == (entry.parent is some(parent) and @holds(folders, parent))
+    }
+  }
 
   size = @pools[pool].size
   if @pools[folders].size < size

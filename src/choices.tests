@@ -11,7 +11,7 @@ fn choices_of(edit pools: Pools, parts: [Part]) -> Choices {
 
 test "each operation agrees with plain lists" (left: [Part; 10], right: [Part; 10]) {
   inventory = inventory_of("x/a 1, y/a 1, x/b 1, x/z/a 1, y/b 1, c 1")
-  var pools = Pools(inventory), sieve = Sieve()
+  var pools = Pools(inventory, []), sieve = Sieve()
   a = choices_of(edit pools, left)
   b = choices_of(edit pools, right)
   in_a = pools.entries(a).sorted()

@@ -30,6 +30,9 @@ pub type Deduction {
   claim @matches.items == @recovery.items and @matches.entries == @inventory.entries
   // No item has a candidate whose size or checksum conflicts with its own.
   claim identical(@pools.inventory, @inventory) and are_sound(@lists.items, @recovery.items, @pools)
+  // Neither of two entries that nothing tells apart is matched.
+  claim @pools.items == @recovery.items
+    and every entry, _ in @matches.by_entry { not @pools.has_twin(entry) }
   claim every method {
     @recovery.items == old @recovery.items
       and @inventory.entries == old @inventory.entries
@@ -51,7 +54,7 @@ pub data Distrust {
 pub fn deduce(inventory: Inventory, recovery: Recovery) -> Deduction {
   claim result.recovery.items == recovery.items and result.inventory.entries == inventory.entries
 
-  var pools = Pools(inventory), distrust = Distrust {}
+  var pools = Pools(inventory, recovery.items), distrust = Distrust {}
   lists = shortlist.shortlists(inventory, recovery, edit pools)
   loop {
     matches = Matches(recovery.items, inventory.entries)
@@ -131,6 +134,8 @@ fn Deduction.may_be_newer(self, id: ItemId) -> Bool {
 
 // For each entry, the open items that have no other candidate.
 fn Deduction.claims(self) -> Map<EntryId, List<ItemId>> {
+  claim every entry, _ in result { not @pools.has_twin(entry) }
+
   var claims = Map<EntryId, List<ItemId>>()
   for id in @open_items() {
     if @pools.only(@lists[id].choices) is some(entry) { claims.get_or_insert(entry, []).push(id) }

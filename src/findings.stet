@@ -4,7 +4,7 @@ import ./deduction { Deduction }
 import ./evidence { Step }
 import ./inventory { EntryId }
 import ./near_misses { LostIndex }
-import ./promises { entry_label, item_label }
+import ./promises { entry_label, item_label, keeps_twins_together, labels_differ, lists }
 import ./recovery { ItemId }
 
 // An inventory entry, with the names of the clues on which an item agrees and differs with it.
@@ -59,13 +59,23 @@ pub spec fn Identified.shows_match(self, deduction: Deduction, id: ItemId) -> Bo
 pub spec fn Doubtful.shows_candidates(self, deduction: Deduction, id: ItemId) -> Bool {
   deduction.recovery.items.get(Int(id)) is some(item)
     and @recovered.bytes == item_label(item)
-    and every candidate in @candidates {
-      any entry: EntryId {
-        deduction.has_candidate(id, entry)
-          and deduction.inventory.entries.get(Int(entry)) is some(listed)
-          and candidate.entry.bytes == entry_label(listed)
-      }
+    and are_candidates(@candidates, deduction, id)
+}
+
+spec fn are_candidates(shown: [Comparison], deduction: Deduction, id: ItemId) -> Bool {
+  every candidate in shown {
+    any entry: EntryId {
+      deduction.has_candidate(id, entry)
+        and deduction.inventory.entries.get(Int(entry)) is some(listed)
+        and candidate.entry.bytes == entry_label(listed)
     }
+  }
+}
+
+pub spec fn are_fair(shown: [Comparison], deduction: Deduction, limit: Size) -> Bool {
+  labels = shown.map(candidate => candidate.entry)
+  shown.size == limit
+    or keeps_twins_together(labels, deduction.inventory.entries, deduction.recovery.items)
 }
 
 pub fn Findings.new(deduction: Deduction, max_candidates: Size) -> Findings {
@@ -78,6 +88,8 @@ pub fn Findings.new(deduction: Deduction, max_candidates: Size) -> Findings {
   claim every found in result.doubtful {
     any id: ItemId { found.shows_candidates(deduction, id) }
   }
+
+  claim every found in result.doubtful { are_fair(found.candidates, deduction, max_candidates) }
 
   var findings = Findings {}, lost = lost_entries(deduction)
   lost_index = LostIndex(deduction.inventory, lost.keys())
@@ -93,6 +105,10 @@ pub fn Findings.new(deduction: Deduction, max_candidates: Size) -> Findings {
       any other: ItemId { found.shows_candidates(deduction, other) }
     }
 
+    invariant every found in findings.doubtful {
+      are_fair(found.candidates, deduction, max_candidates)
+    }
+
     recovered = item_path(deduction, id)
     list = deduction.lists[id]
     evidence = list.steps.map(step => describe(deduction, id, step))
@@ -100,8 +116,7 @@ pub fn Findings.new(deduction: Deduction, max_candidates: Size) -> Findings {
       original = compare(deduction, id, entry)
       findings.identified.push(Identified { recovered, original, evidence })
     } else if list.choices.size > 0 {
-      listed = deduction.pools.first_entries(list.choices, max_candidates)
-      candidates = listed.map(entry => compare(deduction, id, entry))
+      candidates = first_candidates(deduction, id, max_candidates)
       candidate_count = list.choices.size
       if list.steps.last()?.reason is some(:in_doubt(:resembles(other)))
           and edit lost.get(other) is some(entry) {
@@ -146,6 +161,33 @@ pub fn Findings.new(deduction: Deduction, max_candidates: Size) -> Findings {
   findings
 }
 
+fn first_candidates(deduction: Deduction, id: ItemId, limit: Size) -> List<Comparison> {
+  claim are_candidates(result, deduction, id) and are_fair(result, deduction, limit)
+
+  listed = deduction.pools.first_entries(deduction.lists[id].choices, limit)
+  candidates = listed.map(entry => compare(deduction, id, entry))
+  spec labels = candidates.map(candidate => candidate.entry)
+  prove every at, entry in listed {
+    labels[at].bytes == entry_label(deduction.inventory.entries[entry])
+  }
+
+  prove every a in 0..deduction.inventory.entries.size {
+    every b in 0..deduction.inventory.entries.size {
+      a == b
+        or entry_label(deduction.inventory.entries[a])
+          != entry_label(deduction.inventory.entries[b])
+    }
+  } by {
+    labels_differ(deduction.inventory)
+  }
+
+  prove every at, entry in deduction.inventory.entries {
+    lists(labels, entry) == listed.has(EntryId(at))
+  }
+
+  candidates
+}
+
 // An entry seems lost if it's nobody's match and nobody's candidate.
 fn lost_entries(deduction: Deduction) -> Map<EntryId, Lost> {
   var wanted = Set<EntryId>(), lost = Map<EntryId, Lost>()
@@ -183,6 +225,8 @@ fn entry_path(deduction: Deduction, id: EntryId) -> Text {
 }
 
 fn compare(deduction: Deduction, id: ItemId, entry: EntryId) -> Comparison {
+  claim result.entry.bytes == entry_label(deduction.inventory.entries[entry])
+
   fit = clues.fit(deduction.recovery.items[id], deduction.inventory.entries[entry])
   Comparison {
     entry: entry_path(deduction, entry),

@@ -27,6 +27,19 @@ pub type Inventory {
   // No two entries have the same path, even if a folder's is written with a slash after it.
   claim every at, entry in @entries { @by_path.get(entry.path) is some(id) and Int(id) == at }
   claim every entry in @entries { entry.is_well_named() }
+  // Only a folder holds anything, and `children` lists just what it holds.
+  claim every entry in @entries {
+    if entry.parent is some(parent) {
+      Int(parent) < @entries.size and @entries[parent].file is none
+    }
+  }
+  claim @children.items.size == @entries.size and every at, held in @children.items {
+    every id: EntryId {
+      held.has(id)
+        == (Int(id) < @entries.size and @entries[id].parent is some(parent) and Int(parent) == at)
+    }
+  }
+  claim @entries.is_empty() or @entries[0].file is none
 
 pub spec fn Entry.is_well_named(self) -> Bool {
   @path.is_empty() == (@parent is none) and @path != "." and @path.bytes.last() != '/'
@@ -115,6 +128,8 @@ fn Inventory.add_row(edit self, row: csv.Reader) {
 
   var folder = EntryId(0)
   for name in names {
+    invariant if @entries.get(Int(folder)) is some(reached) { reached.file is none }
+
     if name is "" | "." { continue }
     path = @path_in(folder, name)
     folder = @find(path) else @push(Entry { path, parent: folder, file: none })
@@ -129,6 +144,11 @@ fn Inventory.add_row(edit self, row: csv.Reader) {
 
 fn Inventory.push(edit self, take entry: Entry) -> EntryId {
   proved require entry.is_well_named() and not @by_path.has(entry.path)
+  proved require if entry.parent is some(parent) {
+    Int(parent) < @entries.size and @entries[parent].file is none
+  } else {
+    entry.file is none
+  }
 
   id = EntryId(@entries.size)
   if entry.parent is some(parent) { @children[parent].push(id) }

@@ -1,5 +1,5 @@
 // The terms in which the survey's claims are stated. They share no comparison with the code.
-import ./inventory { Entry }
+import ./inventory { Entry, Inventory }
 import ./recovery { Item }
 
 // How the report writes an item's path.
@@ -10,6 +10,14 @@ pub spec fn item_label(item: Item) -> [u8] {
 pub spec fn entry_label(entry: Entry) -> [u8] {
   if entry.parent is none { return ['.', '/'] }
   if entry.file is none { entry.path.bytes + ['/'] } else { entry.path.bytes }
+}
+
+pub proof fn labels_differ(inventory: Inventory) {
+  claim every at, entry in inventory.entries {
+    every other_at, other in inventory.entries {
+      at == other_at or entry_label(entry) != entry_label(other)
+    }
+  }
 }
 
 pub spec fn has_checksum_of(item: Item, entry: Entry) -> Bool {
@@ -32,4 +40,32 @@ pub spec fn has_other_date(item: Item, entry: Entry) -> Bool {
 pub spec fn may_be(item: Item, entry: Entry) -> Bool {
   is_confirmed(item, entry)
     or (item.file is some(found) and found.size == entry.file?.size and found.checksums.is_empty())
+}
+
+// Two files of one folder that nothing tells apart: they're listed with the same size, date and
+// checksum, and no item has kept the name of either.
+pub spec fn are_twins(a: Entry, b: Entry, items: [Item]) -> Bool {
+  a.path != b.path
+    and a.parent == b.parent
+    and a.file is not none
+    and a.file == b.file
+    and not is_kept(a.name(), items)
+    and not is_kept(b.name(), items)
+}
+
+pub spec fn is_kept(name: Str, items: [Item]) -> Bool {
+  any item in items { item.kept_name() == name }
+}
+
+// Whether the paths of twins are both in the list, or neither is.
+pub spec fn keeps_twins_together(labels: [Text], entries: [Entry], items: [Item]) -> Bool {
+  every a in entries {
+    every b in entries {
+      if are_twins(a, b, items) and lists(labels, a) { lists(labels, b) }
+    }
+  }
+}
+
+pub spec fn lists(labels: [Text], entry: Entry) -> Bool {
+  any label in labels { label.bytes == entry_label(entry) }
 }

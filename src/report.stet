@@ -2,12 +2,16 @@
 import codec
 import json { Json }
 import system
+import ./choices { are_tied }
 import ./dating { Dating, Verdict }
 import ./deduction
 import ./disk { Scan, Skipped }
 import ./findings { Comparison, Findings }
-import ./inventory { Inventory }
-import ./promises { entry_label, has_checksum_of, has_other_date, is_confirmed, item_label, may_be }
+import ./inventory { EntryId, Inventory }
+import ./promises {
+  are_twins, entry_label, has_checksum_of, has_other_date, is_confirmed, is_kept, item_label,
+  keeps_twins_together, may_be,
+}
 
 pub data Report { dates: Verdict, findings: Findings, skipped: List<Skipped> }
 
@@ -52,8 +56,46 @@ pub fn Report.new(
     }
   }
 
+  // Of two entries that nothing tells apart, neither is named. A list of candidates has both or
+  // neither, unless it's as long as it may be.
+  claim every found in result.findings.identified {
+    every a in inventory.entries {
+      every b in inventory.entries {
+        if are_twins(a, b, (old scan).recovery.items) {
+          found.original.entry.bytes != entry_label(a)
+        }
+      }
+    }
+  }
+
+  claim every found in result.findings.doubtful {
+    found.candidates.size == max_candidates
+      or keeps_twins_together(
+        found.candidates.map(candidate => candidate.entry),
+        inventory.entries,
+        (old scan).recovery.items,
+      )
+  }
+
+  proof promises.labels_differ(inventory)
   dates = dating.judge_dates(edit scan.recovery, inventory, chosen)
+  spec scanned = (old scan).recovery.items
+  prove every at, item in scanned { item.kept_name() == scan.recovery.items[at].kept_name() }
+  prove every entry in inventory.entries {
+    is_kept(entry.name(), scanned) == is_kept(entry.name(), scan.recovery.items)
+  }
+
   findings = Findings(deduction.deduce(inventory, scan.recovery), max_candidates)
+  prove every found in findings.identified {
+    every a, entry in inventory.entries {
+      every b, _ in inventory.entries {
+        if are_tied(EntryId(a), EntryId(b), inventory, scan.recovery.items) {
+          found.original.entry.bytes != entry_label(entry)
+        }
+      }
+    }
+  }
+
   Report { dates, findings, skipped: scan.skipped }
 }
 

@@ -1,10 +1,12 @@
 // Finds each item's candidates from its own size, name, date and checksum.
+part proofs/shortlist
+
 import ./checksum { Checksum }
-import ./choices { Choices, PoolId, Pools }
+import ./choices { Choices, PoolId, Pools, is_fair }
 import ./dates { Stamp }
 import ./evidence { Reason, Step }
-import ./inventory { EntryId, Inventory, Listed }
-import ./promises { may_be }
+import ./inventory { Entry, EntryId, Inventory }
+import ./promises { is_kept, may_be }
 import ./recovery { Found, Item, ItemId, Recovery }
 
 // `choices` starts as `own`, and the deduction narrows it. The entries in any one of their pools
@@ -42,7 +44,7 @@ pub fn shortlists(
   recovery: Recovery,
   edit pools: Pools,
 ) -> SideTable<ItemId, Shortlist> {
-  proved require identical(pools.inventory, inventory)
+  proved require identical(pools.inventory, inventory) and pools.items == recovery.items
   claim pools.extends(old pools) and are_sound(result.items, recovery.items, pools)
 
   var lists = SideTable<ItemId, Shortlist>.filled(recovery.items, Shortlist {})
@@ -63,7 +65,10 @@ pub fn shortlists(
     invariant every size, group in groups {
       (every member in group.0 {
         recovery.items.get(Int(member)) is some(other) and other.file?.size == size
-      }) and every member in group.1 { has_size(inventory, member, size) }
+      })
+        and every member: EntryId {
+          group.1.has(member) == (Int(member) < Int(id) and has_size(inventory, member, size))
+        }
     }
 
     if edit groups.get(entry.file?.size) is some(group) { group.1.push(id) }
@@ -100,84 +105,56 @@ data Shelf { members: List<EntryId> = [], pool: PoolId? = none }
 type Catalog { size: Int?, shelves: Map<Heading, Shelf> = Map(), stamps: Set<Stamp> = Set() }
   claim every method { @size == old @size }
 
-spec fn has_size(inventory: Inventory, id: EntryId, size: Int?) -> Bool {
-  inventory.entries.get(Int(id)) is some(entry) and entry.file?.size == size
-}
-
-spec fn belongs(inventory: Inventory, id: EntryId, size: Int?, key: SumKey) -> Bool {
-  has_size(inventory, id, size) and match key {
-    :unsummed => inventory.entries[id].file?.checksum is none
-    :summed => true
-    :equal(sum) => inventory.entries[id].file?.checksum == sum
-  }
-}
-
-spec fn all_belong(pools: Pools, pool: PoolId, size: Int?, key: SumKey) -> Bool {
-  pools.knows(pool) and every id: EntryId {
-    if pools.holds(pool, id) { belongs(pools.inventory, id, size, key) }
-  }
-}
-
-spec fn are_filed_under(pools: Pools, parts: [PoolId], size: Int?, keys: [SumKey]) -> Bool {
-  every pool in parts {
-    any key in keys { all_belong(pools, pool, size, key) }
-  }
-}
-
-// Whether each shelf has only entries of the catalog's size, and of its heading's checksum.
-spec fn Catalog.is_right(self, pools: Pools) -> Bool {
-  every heading, shelf in @shelves {
-    (every id in shelf.members { belongs(pools.inventory, id, @size, heading.sum) })
-      and if shelf.pool is some(pool) { all_belong(pools, pool, @size, heading.sum) }
-  }
-}
-
-spec fn Catalog.is_fresh(self, inventory: Inventory) -> Bool {
-  every heading, shelf in @shelves {
-    shelf.pool is none and every id in shelf.members { belongs(inventory, id, @size, heading.sum) }
-  }
-}
-
 fn Catalog.new(inventory: Inventory, size: Int?, entries: [EntryId]) -> Catalog {
-  proved require every id in entries { has_size(inventory, id, size) }
-  claim result.size == size and result.is_fresh(inventory)
+  claim result.size == size and result.has_filed(entries, inventory)
 
   var catalog = Catalog { size }
-  for id in entries {
-    invariant catalog.size == size and catalog.is_fresh(inventory)
+  for at, id in entries {
+    invariant catalog.size == size and catalog.has_filed(entries[..at], inventory)
 
-    catalog.file(id, inventory)
+    catalog.file(id, inventory.entries[id])
   }
 
   catalog
 }
 
-fn Catalog.file(edit self, id: EntryId, inventory: Inventory) {
-  proved require @is_fresh(inventory) and has_size(inventory, id, @size)
-  claim @is_fresh(inventory)
-
-  own_name = inventory.entries[id].name()
-  listed = id.file
-  var own_date = DateKey.undated, sums: List<SumKey> = [:unsummed]
-  if listed?.modified is some(stamp) {
-    own_date = :on(stamp)
-    @stamps.add(stamp)
-  }
-
-  if listed?.checksum is some(sum) { sums = [:summed, :equal(sum)] }
-  for name in [none, some(own_name)] {
-    invariant @is_fresh(inventory)
-
-    for date in [DateKey.any_date, own_date] {
-      invariant @is_fresh(inventory)
-
-      for sum in sums {
-        invariant @is_fresh(inventory)
-
-        @shelves.get_or_insert(Heading { name, date, sum }, Shelf {}).members.push(id)
-      }
+fn Catalog.file(edit self, id: EntryId, entry: Entry) {
+  proved require @has_no_pools()
+  claim @has_no_pools()
+  claim every heading: Heading {
+    every other: EntryId {
+      @has(heading, other)
+        == ((old self).has(heading, other) or (other == id and is_under(entry, heading)))
     }
   }
+
+  if entry.file?.modified is some(stamp) { @stamps.add(stamp) }
+  own = headings(entry)
+  for at, heading in own {
+    invariant @has_no_pools() and @size == old @size
+    invariant every key: Heading {
+      every other: EntryId {
+        @has(key, other) == ((old self).has(key, other) or (other == id and own[..at].has(key)))
+      }
+    }
+
+    @shelves.get_or_insert(heading, Shelf {}).members.push(id)
+  }
+}
+
+fn headings(entry: Entry) -> List<Heading> {
+  claim every heading: Heading { result.has(heading) == is_under(entry, heading) }
+
+  own_date = if entry.file?.modified is some(stamp) { DateKey.on(stamp) } else { :undated }
+  sums: List<SumKey> = if entry.file?.checksum is some(sum) {
+    [:summed, :equal(sum)]
+  } else {
+    [:unsummed]
+  }
+
+  [none, some(entry.name())].flat_map(name => {
+    [DateKey.any_date, own_date].flat_map(date => sums.map(sum => Heading { name, date, sum }))
+  })
 }
 
 fn Catalog.find(
@@ -187,13 +164,19 @@ fn Catalog.find(
   sums: [SumKey],
   edit pools: Pools,
 ) -> Choices {
-  proved require @is_right(pools)
+  proved require @is_right(pools) and if name is some(kept) { is_kept(kept, pools.items) }
   claim pools.extends(old pools) and @is_right(pools)
   claim are_filed_under(pools, result.parts, @size, sums)
 
   var parts = List<PoolId>()
   for sum in sums {
+    invariant pools.extends(old pools) and @size == old @size and @is_right(pools)
+    invariant are_filed_under(pools, parts, @size, sums)
+
     for date in dates {
+      invariant pools.extends(old pools) and @size == old @size and @is_right(pools)
+      invariant are_filed_under(pools, parts, @size, sums)
+
       edit shelf = @shelves.get(Heading { name, date, sum: copy sum }) else continue
       pool = shelf.pool else pools.add(replace(edit shelf.members, []))
       shelf.pool = pool
@@ -205,7 +188,7 @@ fn Catalog.find(
 }
 
 fn Catalog.folder_shortlist(edit self, name: Str?, edit pools: Pools) -> Shortlist {
-  proved require @is_right(pools)
+  proved require @is_right(pools) and if name is some(kept) { is_kept(kept, pools.items) }
 
   choices = @find(name, [:any_date], [:unsummed], edit pools)
   Shortlist {
@@ -218,7 +201,10 @@ fn Catalog.folder_shortlist(edit self, name: Str?, edit pools: Pools) -> Shortli
 const any_sum: List<SumKey> = [:summed, :unsummed]
 
 fn Catalog.file_shortlist(edit self, item: Item, file: Found, edit pools: Pools) -> Shortlist {
-  proved require @is_right(pools) and item.file == file and @size == file.size
+  proved require @is_right(pools)
+    and pools.items.has(item)
+    and item.file == file
+    and @size == file.size
   claim pools.extends(old pools) and @is_right(pools) and result.own == result.choices
   claim suits(pools, result.choices.parts, item)
 
@@ -274,7 +260,7 @@ fn Catalog.find_renamed_or_touched(
   sums: [SumKey],
   edit pools: Pools,
 ) -> Choices {
-  proved require @is_right(pools)
+  proved require @is_right(pools) and if name is some(kept) { is_kept(kept, pools.items) }
   claim pools.extends(old pools) and @is_right(pools)
   claim are_filed_under(pools, result.parts, @size, sums)
 

@@ -35,7 +35,7 @@ test "the catalog finds what a comparison with every entry finds" (
     at => differences[at] == 0 or (fits[at].checksum is :agrees and differences[at] == fewest)
   )
 
-  var pools = Pools(inventory)
+  var pools = Pools(inventory, [])
   list = shortlists(inventory, recovery, edit pools)[ItemId(0)]
   expect pools.entries(list.choices).map(id => Int(id)).sorted() == expected
   expect list.steps.last()?.left == expected.size
@@ -48,7 +48,7 @@ test "the catalog finds what a comparison with every entry finds" (
 
 test "each clue that narrows the list is a step" {
   inventory = inventory_of("v/a 5 d1, w/a 5 d1 c2, x/a 5 d2, y/b 5 d1, z/a 6 d1")
-  var pools = Pools(inventory)
+  var pools = Pools(inventory, [])
   steps = shortlists(inventory, recovery_of("a 5 d1 c1"), edit pools)[ItemId(0)].steps
   expect steps.map(step => (step.reason, step.left))
     == [(:size, 4), (:name, 3), (:date, 2), (:checksum_conflict, 1)]
@@ -56,7 +56,7 @@ test "each clue that narrows the list is a step" {
 
 test "a folder may be any folder, or any of its name" {
   inventory = inventory_of("x/raw/a 1, y/raw/a 1, raw 1")
-  var pools = Pools(inventory)
+  var pools = Pools(inventory, [])
   lists = shortlists(inventory, recovery_of("1/, new/, raw/"), edit pools)
   expect lists.items.map(list => list.choices.size) == [5, 0, 2]
 }
