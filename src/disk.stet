@@ -9,7 +9,7 @@ import zone
 import ./checksum { Algorithm, Checksum, Summer }
 import ./dates { FileDate }
 import ./inventory { Inventory }
-import ./recovery { Found, ItemId, Naming, Recovery }
+import ./recovery { Found, Item, ItemId, Naming, Recovery }
 
 // Something that the survey left out, or couldn't read all of.
 pub data Skipped { path: Text, reason: Text, is_failure: Bool }
@@ -22,9 +22,26 @@ type Reading = summed(List<Checksum>) | failed(io.Error)
 pub fn scan(top: io.Folder, inventory: Inventory, naming: Naming, archive_zone: zone.Zone) -> Scan {
   claim never uses files except [files.read]
 
+  // Each file has the size that the disk gave for its path.
+  claim if succeeds {
+    last list_tree returned seen
+      and every item in result.recovery.items { was_seen(item.path, item.file, seen) }
+  }
+
+  // Its checksums were computed from the file at that path.
+  claim if succeeds {
+    every item in result.recovery.items { was_summed(item) }
+  }
+
   var skipped = List<Skipped>(), listing = List<(Text, Found?)>(), stats = Map<Text, Metadata>()
   needed = algorithms_by_size(inventory)
-  for (path, stat) in take list_tree(top, edit skipped) {
+  tree = list_tree(top, edit skipped)
+  spec walked = tree
+  for (path, stat) in take tree {
+    invariant every row in listing {
+      was_seen(row.0, row.1, walked) and if row.1 is some(file) { file.checksums.is_empty() }
+    }
+
     match stat.kind {
       :folder => listing.push((path, none))
       :file => {
@@ -42,6 +59,8 @@ pub fn scan(top: io.Folder, inventory: Inventory, naming: Naming, archive_zone: 
 
   var recovery = Recovery(listing, naming), jobs = List<Job>()
   for id: ItemId, item in recovery.items {
+    invariant every job in jobs { recovery.items.get(Int(job.item))?.path == job.path }
+
     stat = stats.get(item.path) else continue
     algorithms = needed.get(stat.size) else panic("only files that need a checksum have a stat")
     jobs.push(Job { item: id, path: item.path, stat, algorithms })
@@ -50,7 +69,17 @@ pub fn scan(top: io.Folder, inventory: Inventory, naming: Naming, archive_zone: 
   // The order of inodes is close to the order on the disk, which spares a hard disk some seeks.
   jobs.sort_by(job => (job.stat.device, job.stat.inode))
   readings = cores.map(jobs, job => Reading.summed(sum_file(top, job)) catch e { :failed(e) })
+  prove every at, reading in readings {
+    if reading is :summed(sums) {
+      any sum_file(_, job) returned checksums { job.path == jobs[at].path and checksums == sums }
+    }
+  }
+
   for at, reading in take readings {
+    invariant every item in recovery.items { was_seen(item.path, item.file, walked) }
+    invariant every item in recovery.items { was_summed(item) }
+    invariant every job in jobs { recovery.items.get(Int(job.item))?.path == job.path }
+
     match take reading {
       :summed(checksums) => recovery.set_checksums(jobs[at].item, checksums)
       :failed(e) => skipped.push(failure(jobs[at].path, e))
@@ -59,6 +88,20 @@ pub fn scan(top: io.Folder, inventory: Inventory, naming: Naming, archive_zone: 
 
   skipped.sort_by(each_skipped => each_skipped.path[..])
   Scan { recovery, skipped }
+}
+
+spec fn was_seen(path: Str, file: Found?, seen: [(Text, Metadata)]) -> Bool {
+  if file is some(found) {
+    any row in seen { row.0 == path and row.1.size == found.size }
+  }
+}
+
+spec fn was_summed(item: Item) -> Bool {
+  if item.file is some(file) and not file.checksums.is_empty() {
+    any sum_file(_, job) returned checksums {
+      job.path == item.path and checksums == file.checksums
+    }
+  }
 }
 
 // Looks each entry up by itself, so that one damaged inode doesn't hide the rest of its folder.

@@ -39,10 +39,16 @@ pub data Naming {
 
 // Every folder on a path in `listing` has to be listed too.
 pub fn Recovery.new(take listing: List<(Text, Found?)>, naming: Naming) -> Recovery {
+  // The items are just those of the listing.
+  claim is_permutation(result.items.map(item => (item.path, item.file)), old listing)
+
   listing.sort_by(((path, _)) => path[..])
   var recovery = Recovery { items: [], children: SideTable.filled(listing, []) }
   var folders = Map<Text, ItemId>(), in_numbered_tree = Set<ItemId>()
-  for (path, file) in take listing {
+  spec sorted = listing
+  for at, (path, file) in take listing {
+    invariant recovery.items.map(item => (item.path, item.file)) == sorted[..at]
+
     id = ItemId(recovery.items.size)
     var parent: ItemId? = none, is_inner = false
     if path.cut_last('/') is (above, some(_))
