@@ -64,6 +64,7 @@ pub fn Pools.union(self, parts: [PoolId]) -> Choices {
 pub fn Pools.only(self, choices: Choices) -> EntryId? {
   claim if result is some(entry) { not @has_twin(entry) }
 
+  if choices.size != 1 { return none }
   if choices.parts is [pool] and @pools[pool] is [entry] { entry } else { none }
 }
 

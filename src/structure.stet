@@ -47,7 +47,7 @@ data Witness { child: ItemId, folders: Choices }
 fn Deduction.is_witness(self, child: ItemId) -> Bool {
   @lists[child].choices.size > 0
     and not @distrust.detached.has(child)
-    and (@matches.by_item.has(child) or not @distrust.muted.has(child))
+    and (not @distrust.muted.has(child) or @matches.by_item.has(child))
     and not @may_be_newer(child)
 }
 
