@@ -5,7 +5,7 @@ import ./evidence { Step }
 import ./inventory { EntryId }
 import ./near_misses { LostIndex }
 import ./promises { entry_label, item_label, keeps_twins_together, labels_differ, lists }
-import ./recovery { ItemId }
+import ./recovery { Item, ItemId }
 
 // An inventory entry, with the names of the clues on which an item agrees and differs with it.
 pub data Comparison { entry: Text, agrees: List<Text>, differs: List<Text> }
@@ -78,6 +78,13 @@ pub spec fn are_fair(shown: [Comparison], deduction: Deduction, limit: Size) -> 
     or keeps_twins_together(labels, deduction.inventory.entries, deduction.recovery.items)
 }
 
+pub spec fn Findings.accounts_for(self, items: [Item]) -> Bool {
+  reported = @identified.map(found => found.recovered.bytes)
+    + @doubtful.map(found => found.recovered.bytes)
+    + @unmatched.map(found => found.recovered.bytes)
+  is_permutation(reported, items.map(item => item_label(item)))
+}
+
 pub fn Findings.new(deduction: Deduction, max_candidates: Size) -> Findings {
   // The identified list is the record of matches: it has each of them once, and nothing else.
   spec ids = matched(deduction, deduction.recovery.items.size)
@@ -90,6 +97,8 @@ pub fn Findings.new(deduction: Deduction, max_candidates: Size) -> Findings {
   }
 
   claim every found in result.doubtful { are_fair(found.candidates, deduction, max_candidates) }
+
+  claim result.accounts_for(deduction.recovery.items)
 
   var findings = Findings {}, lost = lost_entries(deduction)
   lost_index = LostIndex(deduction.inventory, lost.keys())
@@ -108,6 +117,8 @@ pub fn Findings.new(deduction: Deduction, max_candidates: Size) -> Findings {
     invariant every found in findings.doubtful {
       are_fair(found.candidates, deduction, max_candidates)
     }
+
+    invariant findings.accounts_for(deduction.recovery.items[..Int(id)])
 
     recovered = item_path(deduction, id)
     list = deduction.lists[id]

@@ -23,6 +23,9 @@ pub fn Report.new(
   chosen: Dating?,
   max_candidates: Size,
 ) -> Report {
+  // Each item that was read is identified, doubtful or unmatched, and is there just once.
+  claim result.findings.accounts_for((old scan).recovery.items)
+
   // No entry is named twice.
   claim every later, found in result.findings.identified {
     every earlier in 0..later {
@@ -80,6 +83,7 @@ pub fn Report.new(
   proof promises.labels_differ(inventory)
   dates = dating.judge_dates(edit scan.recovery, inventory, chosen)
   spec scanned = (old scan).recovery.items
+  prove scanned.map(item => item_label(item)) == scan.recovery.items.map(item => item_label(item))
   prove every at, item in scanned { item.kept_name() == scan.recovery.items[at].kept_name() }
   prove every entry in inventory.entries {
     is_kept(entry.name(), scanned) == is_kept(entry.name(), scan.recovery.items)
