@@ -146,6 +146,10 @@ test "an entry with the file's checksum is preferred to one with none" {
   expect outcome("x/a 5 c1, x/b 6, y/a 5, y/b 6", "1/2 5 c1, 1/3 6") == "1=x 1/2=x/a 1/3=x/b"
 }
 
+test "copies prefer the entries with their checksum, if there are enough for them all" {
+  expect outcome("a 5 c1, b 5 c1, c 5", "1 5 c1, 2 5 c1") == "1?a|b 2?a|b"
+}
+
 test "a checksum doesn't choose between two entries that both have it" {
   expect outcome("a 5 c1, b 5 d1 c1", "1 5 d1 c1") == "1?a|b"
   expect outcome("a 5 c1, b 5 d1 c1, c 5", "1 5 d1 c1") == "1?a|b"
@@ -205,6 +209,11 @@ test "a file with an odd date speaks for its folder once it has no such candidat
   expect with_odd_dates("x/p/a 5 d1 c1, y/b 5 d2", "1/2/3 5 c1") == "1=x 1/2=x/p 1/2/3=x/p/a"
   expect with_odd_dates("x/a 5, y/b 5 d2", "1/2 5, 3/b 5 d2") == "1=x 1/2=x/a 3=y 3/b=y/b"
   expect with_odd_dates("x/a 1, x/b 5, y/a 1, z/b 5 d1", "1/2 1, 1/3 5") == "1=x 1/2=x/a 1/3=x/b"
+}
+
+test "a file that gains a say narrows its folder, even if nothing is ever matched" {
+  listed = "w/a 1, x/a 1, x/b 5, y/a 1, y/b 5, z/b 5 d1, p 9 d1, q 9 d1"
+  expect outcome(listed, "1/2 1, 1/3 5, 4 9 d1") == "1?x|y 1/2?x/a|y/a 1/3?x/b|y/b 4?p|q"
 }
 
 test "a file with an odd date gives way to one whose date fits, whatever its other clues" {

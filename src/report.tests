@@ -1,5 +1,6 @@
 // These tests judge the printed report, on made-up archives of any shape.
 import random
+import ./audit { Audit }
 import ./worlds { Printed, Tree, World, folder_of, is_within, path_in, pick }
 
 test "an intact item is given no other name, and its entry isn't called lost" (seed: u64) {
@@ -109,6 +110,26 @@ test "twin files or folders in the recovery keep the same candidates" (seed: u64
   for world in worlds.intact(seed) + worlds.messy(seed) {
     original = rng.choice(world.recovered.keys()) else continue
     World { ..world, recovered: with_twins(world.recovered, original) }.confirm_tie()
+  }
+}
+
+test "no loose file is left over if it fits an entry just as well as its match does" (seed: u64) {
+  for world in worlds.messy(seed) {
+    audit = Audit(world)
+    findings = audit.printed.findings
+    for file in files_among(findings.unmatched.map(found => found.recovered)) {
+      if folder_of(file) != worlds.top { continue }
+
+      // A file that has an entry's checksum is a copy of that one, and no rival for the others.
+      is_copy = world.listed.any((entry, _) => audit.agrees(file, entry, "checksum"))
+      for found in findings.identified {
+        entry = found.original.entry
+        fits = audit.agrees(file, entry, if is_copy { "checksum" } else { "size" })
+          and audit.clues(file, entry, agree: false).is_empty()
+        is_beaten = not fits or audit.fits_better(found.recovered, file, entry)
+        world.confirm(is_beaten, "{found.recovered} fits {entry} better than {file}")
+      }
+    }
   }
 }
 
