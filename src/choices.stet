@@ -93,7 +93,15 @@ pub fn Pools.entries(self, choices: Choices) -> List<EntryId> {
 pub fn Pools.common(edit self, a: Choices, b: Choices) -> Choices {
   claim @covers(a.parts, result.parts)
 
-  parts = a.parts.flat_map(left => b.parts.map(right => @apply(:common(left, right))))
+  var parts = List<PoolId>()
+  for left in a.parts {
+    for right in b.parts {
+      invariant @extends(old self) and @covers(a.parts, parts)  // This shortens the search.
+
+      parts.push(@apply(:common(left, right)))
+    }
+  }
+
   @union(parts)
 }
 
@@ -101,7 +109,15 @@ pub fn Pools.common(edit self, a: Choices, b: Choices) -> Choices {
 pub fn Pools.within(edit self, choices: Choices, folders: Choices) -> Choices {
   claim @covers(choices.parts, result.parts)
 
-  parts = choices.parts.flat_map(pool => folders.parts.map(above => @apply(:within(pool, above))))
+  var parts = List<PoolId>()
+  for pool in choices.parts {
+    for above in folders.parts {
+      invariant @extends(old self) and @covers(choices.parts, parts)  // This shortens the search.
+
+      parts.push(@apply(:within(pool, above)))
+    }
+  }
+
   @union(parts)
 }
 

@@ -267,12 +267,7 @@ fn Deduction.prefer_checksums(edit self) -> Bool {
       .all(entry => wanted_by.get(entry) is some(files) and files <= confirmed.size)
   })
 
-  for (id, _, kept) in proposals {
-    invariant every proposal in proposals { @may_offer(proposal.0, proposal.2) }
-
-    @narrow(id, copy kept, :checksum_preferred)
-  }
-
+  for (id, _, kept) in proposals { @narrow(id, copy kept, :checksum_preferred) }
   not proposals.is_empty()
 }
 

@@ -76,10 +76,6 @@ pub fn Findings.new(deduction: Deduction, max_candidates: Size) -> Findings {
       any other: ItemId { found.shows_candidates(deduction, other) }
     }
 
-    invariant every found in findings.doubtful {
-      are_fair(found.candidates, deduction, max_candidates)
-    }
-
     invariant findings.accounts_for(deduction.recovery.items[..Int(id)])
 
     recovered = item_path(deduction, id)
@@ -144,16 +140,8 @@ fn first_candidates(deduction: Deduction, id: ItemId, limit: Size) -> List<Compa
     labels[at].bytes == entry_label(deduction.inventory.entries[entry])
   }
 
-  prove every a in 0..deduction.inventory.entries.size {
-    every b in 0..deduction.inventory.entries.size {
-      a == b
-        or entry_label(deduction.inventory.entries[a])
-          != entry_label(deduction.inventory.entries[b])
-    }
-  } by {
-    labels_differ(deduction.inventory)
-  }
-
+  // A path in the list can only stand for the entry that it was made from.
+  proof labels_differ(deduction.inventory)
   prove every at, entry in deduction.inventory.entries {
     lists(labels, entry) == listed.has(EntryId(at))
   }

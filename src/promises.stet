@@ -1,4 +1,5 @@
-// The terms in which the survey's claims are stated. They share no comparison with the code.
+// The terms in which the survey's claims are stated. They don't use the code's comparisons of
+// sizes, dates or checksums.
 import ./inventory { Entry, Inventory }
 import ./recovery { Item }
 

@@ -1,4 +1,4 @@
-// The survey as text for the archivist, or as JSON for a script.
+// The survey's report: what it promises, and its text for the archivist or JSON for a script.
 import codec
 import json { Json }
 import system
@@ -82,11 +82,20 @@ pub fn Report.new(
 
   proof promises.labels_differ(inventory)
   dates = dating.judge_dates(edit scan.recovery, inventory, chosen)
+
+  // Judging the dates changes nothing else that the claims speak of.
   spec scanned = (old scan).recovery.items
   prove scanned.map(item => item_label(item)) == scan.recovery.items.map(item => item_label(item))
   prove every at, item in scanned { item.kept_name() == scan.recovery.items[at].kept_name() }
   prove every entry in inventory.entries {
     is_kept(entry.name(), scanned) == is_kept(entry.name(), scan.recovery.items)
+  }
+
+  prove every at, item in scanned {
+    every entry in inventory.entries {
+      item_label(item) == item_label(scan.recovery.items[at])
+        and may_be(item, entry) == may_be(scan.recovery.items[at], entry)
+    }
   }
 
   findings = Findings(deduction.deduce(inventory, scan.recovery), max_candidates)

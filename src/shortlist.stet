@@ -170,9 +170,6 @@ fn Catalog.find(
 
   var parts = List<PoolId>()
   for sum in sums {
-    invariant pools.extends(old pools) and @size == old @size and @is_right(pools)
-    invariant are_filed_under(pools, parts, @size, sums)
-
     for date in dates {
       invariant pools.extends(old pools) and @size == old @size and @is_right(pools)
       invariant are_filed_under(pools, parts, @size, sums)
@@ -245,7 +242,6 @@ fn Catalog.file_shortlist(edit self, item: Item, file: Found, edit pools: Pools)
 
   // An odd date differs from that of every dated entry, so those fit in another way.
   if file.has_odd_date { choices = pools.separate_undated(choices) }
-  prove suits(pools, choices.parts, item)
 
   var alike = @find(none, [:any_date], same_sums, edit pools)
   if alike.size == 0 { alike = @find(name, same_dates, any_sum, edit pools) }
