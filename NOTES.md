@@ -14,13 +14,15 @@ Rule 5 can't be kept in these cases, since the survey sees just what it would in
 1. No inventory entry is given to two recovered files.
 2. A file is never matched to an entry whose checksum it contradicts, however well the rest fits.
 3. When two recordings fit equally, both stay candidates. Neither order nor numbering breaks a tie.
-4. Every firm match, of a file or a folder, shows the evidence that forced it.
+4. Every firm match, of a file or a folder, shows the evidence that forced it. Each step is true.
 5. If the inventory is up to date, a recording that came back intact isn't given another
    recording's name, and isn't called lost. That holds if the recovery reset some of the dates, too.
 6. Every recovered file and every file in the inventory is accounted for in the report.
 7. The survey never changes the recovered files.
 8. Unless the archivist chose `--dates mixed` or `lost`, or the survey used no date, no file gets
    the name of an entry whose date differs without having its checksum.
+9. The survey goes on until nothing more follows. Each firm match narrows its folder and its
+   siblings, unless the report says that its place wasn't used.
 
 ## Other rules
 - A size that no other entry has is enough for a firm match.
@@ -46,8 +48,11 @@ Rule 5 can't be kept in these cases, since the survey sees just what it would in
   neighbors that fit), and one more.
 - An entry that has a file's checksum is preferred to one with no checksum, once structure has had
   its say. For the file to be the other one, it needs neighbors that fit, and its name or date.
+  Entries that both have the checksum both stay candidates, even if only one of them has a date.
 - A folder whose kept name isn't in the inventory, such as lost+found or one that was renamed, says
   nothing about its contents. A file that fits no entry says nothing about its folder.
+- An item that was refused its last candidate, or left with none, says nothing about its folder
+  from then on, unless it's firmly matched after all.
 - If a folder's contents point to different places, the odd ones out are judged by themselves, or
   all are if there's no majority. Such a file needs more than its size to be firm.
 - Of two folders with the same last candidate, one wins if over twice as many of its items fit.

@@ -101,23 +101,45 @@ shifts can go unnoticed, such as a longer one, one of only some files, or one in
 sizes all repeat. If you suspect one, use `--dates lost`. Do so too if the inventory has entries
 from the day of the recovery, since a date that was reset to one of theirs looks kept.
 
-**Proved,** of the record that holds all firm matches:
-- No inventory entry is given to two recovered files.
-- A matched file has its entry's size, and its entry's checksum if it has one.
-- If the dates are `kept` or `unsure`, a matched file whose date differs from its entry's has that
-  entry's checksum.
+**Proved,** of the report that's printed, against the inventory and the files as they were read. The
+claims are on `Report.new`, in src/report.stet.
+- No inventory entry is given to two recovered files or folders.
+- An identified file has its entry's size, and its entry's checksum if it has one.
+- If the dates are `kept` or `unsure`, an identified file whose date differs from its entry's has
+  that entry's checksum.
+- Each candidate has the file's size. If the file's checksums were computed, none conflicts.
+- If two files of one inventory folder are listed with the same size, date and checksum, and nothing
+  recovered has kept either name, neither is identified. A list of candidates has both or neither,
+  unless it has reached the limit of `--candidates`.
+- Each file and folder that was found is identified, doubtful or unmatched, and is there just once.
 
-Computing the checksums, reading and comparing the dates, and printing the record are only tested.
+It's also proved that the identified list is exactly the deduction's firm matches, that a file has
+the size and the checksums that were read at its own path, and that the rule which chooses between
+files with the same last candidate picks none that has an equal. The compiler checks that the program
+makes no call that changes a file.
 
-It's also proved that the rule which chooses between files with the same last candidate picks none
-that has an equal. The compiler checks that the program makes no call that changes a file.
+**Where the proofs stop.** Parsing the inventory, listing the folder, choosing which files to read,
+computing checksums, reading dates and telling which names were kept are only tested. So is writing
+the report out as text or JSON. No proof says that anything is identified, or that a true entry stays
+a candidate.
 
-**Only tested:** that equal fits stay candidates through the whole deduction, whatever the order or
-the numbering; that no candidate has a conflicting checksum; that each match shows its evidence;
-that every file and entry is in the report; that a newer file takes no dated entry from one whose
-date fits; and that when the inventory is up to date, an intact file keeps its true entry, whichever
-dates were reset. The last is tried on generated archives whose truth is known, and whose recordings
-all differ. NOTES.md has the exceptions.
+**Checked on every run:** that an item with one candidate is either identified or given a reason.
+
+**Only tested,** in the printed report, on generated archives of any shape, both intact and with
+files copied, damaged, moved, renamed or added:
+- Twin recovered files, and twin folders on either side, stay candidates. No loose file is left over
+  that fits as well as a match. No verdict depends on the order or the numbering.
+- Each match shows its evidence, and each step of it is true. A separate checker follows the steps
+  down to what's reported. It asks the deduction for the order of the matches, and for the items
+  that lost their say in their folders. It can't follow what an abandoned pass saw. So for a
+  conflict of place, it only checks that no intact archive has one, and for a file that would be
+  left over, that another file fits the entry.
+- Nothing more follows: no match, clue, folder or checksum could narrow the report any further.
+- Every file of the inventory is in the report once.
+- When the inventory is up to date and its recordings all differ, an intact file keeps its true
+  entry, whichever dates were reset. NOTES.md has the exceptions.
+
+That a newer file takes no dated entry from one whose date fits is tested on the deduction.
 
 A million files with dates took 20 s and 1.4 GB, apart from reading large files for their checksums.
 With half of their dates reset, they took 25 s and 1.8 GB.
