@@ -10,6 +10,9 @@ Rule 5 can't be kept in these cases, since the survey sees just what it would in
   that's misnamed too, and so the entries of its neighbors with odd dates can seem lost. Should a
   checksum be preferred at all for a file with an odd date? It is now.
 
+Should a left-over file count its rival as a neighbor that fits? It does now. So a file with its kept
+name stays doubtful if its only neighbor is a nameless file that fits just the same entry.
+
 ## Rules that must always hold
 1. No inventory entry is given to two recovered files.
 2. A file is never matched to an entry whose checksum it contradicts, however well the rest fits.

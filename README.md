@@ -134,7 +134,8 @@ files copied, damaged, moved, renamed or added:
   that lost their say in their folders. It can't follow what an abandoned pass saw. So for a
   conflict of place, it only checks that no intact archive has one, and for a file that would be
   left over, that another file fits the entry.
-- Nothing more follows: no match, clue, folder or checksum could narrow the report any further.
+- Nothing more follows: no match, clue, folder or checksum could narrow the report any further. A
+  match that's withheld because of a left-over file isn't weighed again.
 - Every file of the inventory is in the report once.
 - When the inventory is up to date and its recordings all differ, an intact file keeps its true
   entry, whichever dates were reset. NOTES.md has the exceptions.
