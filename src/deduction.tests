@@ -135,6 +135,14 @@ test "getting down to one candidate first doesn't beat an equal fit" {
   expect outcome("a 5, b 5 d1", "1 5 d2, 2 5 d1, 3 5 d1", :kept) == "1?a 2?a|b 3?a|b"
 }
 
+test "a file with many candidates doesn't hide that others are too many for theirs" {
+  // Three files have kept the name a, which two entries have. 4 says nothing about that.
+  stray = each("", "4 5 d1")
+  listed = "x/a 5, y/a 5 d1, p 5 d1, q 5 d1"
+  expect outcome(listed, "m/a 5 d2, n/a 5 d1, o/a 5 d1, {stray}", :kept)
+    .ends_with("m? m/a?x/a n? n/a?x/a|y/a o? o/a?x/a|y/a")
+}
+
 test "a stray file of a common size doesn't unsettle better matches" {
   expect outcome("x/a 1, x/b 5, y/c 2, y/d 5", "1/2 1, 1/3 5, 4/5 2, 4/6 5, 7 5")
     == "1=x 1/2=x/a 1/3=x/b 4=y 4/5=y/c 4/6=y/d 7?"

@@ -48,6 +48,13 @@ test "a lost entry points to a doubtful file that has its checksum and an odd da
   ]
 }
 
+test "copies of one recording don't make up for the loss of others" {
+  listed = "a 5 d1, b 5 d2, c 5 d3, d 5 d4"
+  findings = findings_of(listed, "1 5 d1, 2 5 d1, 3 5 d1, 4 5", dates: none)
+  expect findings.partly_lost == [PartlyLost { entries: ["b", "c", "d"], doubtful_files: 1 }]
+  expect findings.among_doubtful == ["a"]
+}
+
 test "a near miss is the lost entry that's most like the file" {
   listed = "x/a 1, x/b 5 d1 c1, y/b 5 d2 c2"
   (recovered, entry, difference) =
