@@ -53,6 +53,38 @@ pub fn Audit.children(self, folder: Str) -> List<Text> {
   @world.recovered.keys().filter(item => folder_of(item) == folder)
 }
 
+pub fn Audit.doubtful_files(self) -> List<Text> {
+  @printed.findings.doubtful.map(found => found.recovered).filter(item => not is_folder(item))
+}
+
+// The most of these files that can each have a candidate of its own, among the allowed entries.
+// It tries every way to share them out.
+pub fn Audit.most_placed(self, files: [Text], is_allowed: fn(Str) -> Bool) -> Int {
+  var ways = Set.of([List<Text>()])
+  for file in files {
+    for used in ways.keys() {
+      for entry in @entries_of(file) {
+        if is_allowed(entry) and not used.has(entry) { ways.add((used + [entry]).sorted()) }
+      }
+    }
+  }
+
+  ways.map(used => used.size).max() else panic("one way is to place none")
+}
+
+// The files that get no entry in one of the best ways to share the candidates out. A file that may
+// be newer doesn't crowd one that can't be.
+pub fn Audit.left_over_files(self) -> List<Text> {
+  doubtful = @doubtful_files()
+  older = doubtful.filter(file => not @may_be_newer(file, @entries_of(file)))
+  unmatched = @printed.findings.unmatched.map(found => found.recovered)
+  unmatched.filter(item => not is_folder(item)) + doubtful.filter(file => {
+    rivals = if older.has(file) { older } else { doubtful }
+    @most_placed(rivals.filter(rival => rival != file), _ => true)
+      == @most_placed(rivals, _ => true)
+  })
+}
+
 fn Audit.listed(self, entry: Str) -> Facts? { try @world.listed.get(entry) }
 
 // The days of the entries that have the file's size.

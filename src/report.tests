@@ -52,6 +52,21 @@ test "every item and every file of the inventory is reported just once" (seed: u
   }
 }
 
+test "as many entries are called partly lost as the doubtful files can't be" (seed: u64) {
+  for world in worlds.messy(seed) + worlds.crowded(seed) {
+    audit = Audit(world)
+    findings = audit.printed.findings
+    files = audit.doubtful_files()
+    for group in findings.partly_lost {
+      most = audit.most_placed(files, entry => group.entries.has(entry))
+      world.confirm(group.doubtful_files == most, "{most} of {group.entries} can be there")
+    }
+
+    hoped = findings.among_doubtful.size + findings.partly_lost.sum(group => group.doubtful_files)
+    world.confirm(hoped == audit.most_placed(files, _ => true), "{hoped} entries can be there")
+  }
+}
+
 fn files_among(paths: [Text]) -> List<Text> {
   paths.filter(path => not path.ends_with("/")).sorted()
 }
@@ -114,10 +129,10 @@ test "twin files or folders in the recovery keep the same candidates" (seed: u64
 }
 
 test "no loose file is left over if it fits an entry just as well as its match does" (seed: u64) {
-  for world in worlds.messy(seed) {
+  for world in worlds.messy(seed) + worlds.crowded(seed) {
     audit = Audit(world)
     findings = audit.printed.findings
-    for file in files_among(findings.unmatched.map(found => found.recovered)) {
+    for file in audit.left_over_files() {
       if folder_of(file) != worlds.top { continue }
 
       // A file that has an entry's checksum is a copy of that one, and no rival for the others.

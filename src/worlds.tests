@@ -70,6 +70,42 @@ pub fn messy(seed: u64) -> List<World> {
   worlds
 }
 
+// All the files have one size, and the two sides are drawn apart. So files compete for entries, and
+// their folders mislead, far more often than after a few mishaps.
+pub fn crowded(seed: u64) -> List<World> {
+  var rng = random.new(seed)
+  List.filled_by(worlds_per_seed, at => {
+    var world = World {
+      dates: pick(edit rng, [none, some(Dating.kept), some(:mixed), some(:lost)]),
+    }
+
+    for number in 0..3 + at / 3 {
+      name = pick(edit rng, ["a", "b", "c", "d"])
+      add_file(edit world.listed, pick(edit rng, [top, "x/", "y/"]), name, Facts {
+        size: 1,
+        day: if rng.chance(0.6) { rng.between(1, 3) } else { none },
+        sum: if rng.chance(0.2) { rng.between(1, 3) } else { none },
+      })
+
+      found_name = if rng.chance(0.4) { pick(edit rng, [Text("a"), "b"]) } else { "#10{number}" }
+      facts = Facts {
+        size: 1,
+        day: pick(edit rng, [1, 2, 3, recovery_day]),
+        sum: rng.between(1, 3),
+      }
+
+      add_file(edit world.recovered, pick(edit rng, [top, "#1/", "#2/"]), found_name, facts)
+    }
+
+    world
+  })
+}
+
+fn add_file(edit tree: Tree, folder: Str, name: Str, facts: Facts) {
+  if folder != top { tree[folder] = none }
+  tree[path_in(folder, name)] = facts
+}
+
 fn draw(edit rng: Rng, size: Int) -> World {
   var world = World {}, archive: Tree = Map()
   folder_share = pick(edit rng, [0.0, 0.2, 0.3, 0.5])
