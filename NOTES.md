@@ -60,8 +60,8 @@ name stays doubtful if its only neighbor is a nameless file that fits just the s
   all are if there's no majority. Such a file needs more than its size to be firm.
 - Of two folders with the same last candidate, one wins if over twice as many of its items fit.
   Otherwise the contents of both are judged by themselves.
-- If there are more files than entries for them, a match stands only if it fits better than the
-  files that are left over.
+- If any group of files has too few entries for them, a match stands only if it fits better than the
+  files that could be left over. Those files make up for no entry under PARTLY LOST.
 - A file that can't be read is never firmly matched to an entry that has a checksum.
 - Links, pipes and devices are listed and never opened. Each hard link counts as a file. Disks
   mounted inside the folder are surveyed too.

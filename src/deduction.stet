@@ -8,7 +8,6 @@
 // Distrust only grows, so some pass meets no conflict, and that one is the answer.
 part structure, surplus
 
-import graph
 import ./choices { Choices, PoolId, Pools, Sieve }
 import ./clues { Fit, Support }
 import ./evidence { Doubt, Reason }
@@ -16,6 +15,7 @@ import ./inventory { EntryId, Inventory }
 import ./matches { Matches, is_verified }
 import ./recovery { ItemId, Recovery }
 import ./shortlist { Shortlist, are_sound, suits }
+import ./tangles { Tangle }
 
 pub type Deduction {
   pub readonly inventory: read Inventory,

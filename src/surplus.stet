@@ -2,47 +2,15 @@
 // than entries, some are copies or newcomers, and there's no telling which.
 part of deduction
 
-// Doubtful files that are linked by the candidates they share, and all of those candidates.
-pub data Tangle { files: List<ItemId> = [], entries: List<EntryId> = [] }
-
-pub fn Deduction.tangles(self) -> List<Tangle> { @tangles_of(@open_files()) }
+pub fn Deduction.tangles(self) -> List<Tangle> { tangles.group(@open_files(), @lists, @pools) }
 
 fn Deduction.open_files(self) -> List<ItemId> {
   @open_items().filter(id => @recovery.items[id].file is not none)
 }
 
-fn Deduction.tangles_of(self, files: [ItemId]) -> List<Tangle> {
-  var linked = graph.UnionFind(), seen = Set<PoolId>(), entries = Set<EntryId>()
-  for id in files {
-    for pool in @lists[id].choices.parts {
-      members = @pools.members(pool)
-      _ = linked.union(Int(@first_candidate(id)), Int(members[0]))
-      if seen.has(pool) { continue }
-      seen.add(pool)
-      entries.extend(members)
-      for entry in members { _ = linked.union(Int(members[0]), Int(entry)) }
-    }
-  }
-
-  var tangles = Map<Size, Tangle>()
-  for entry in entries.keys().sorted() {
-    tangles.get_or_insert(linked.find(Int(entry)), Tangle {}).entries.push(entry)
-  }
-
-  for id in files {
-    tangles.get_or_insert(linked.find(Int(@first_candidate(id))), Tangle {}).files.push(id)
-  }
-
-  tangles.values()
-}
-
-fn Deduction.first_candidate(self, id: ItemId) -> EntryId {
-  @pools.members(@lists[id].choices.parts[0])[0]
-}
-
 // Returns those of `files` that share too few candidates to have one each.
 fn Deduction.crowded(self, files: [ItemId]) -> List<ItemId> {
-  @tangles_of(files)
+  tangles.group(files, @lists, @pools)
     .filter(tangle => tangle.files.size > tangle.entries.size)
     .flat_map(tangle => tangle.files)
 }
