@@ -115,6 +115,18 @@ test "a file among its old neighbors beats a loose one, but a folder can't vouch
   expect outcome("x/a 1, x/b 5", "1/3 5, 4 5").ends_with(" 1/3?x/b 4?x/b")
 }
 
+test "a file's rival in its own folder doesn't count it as a neighbor" {
+  expect outcome("x/a 5", "1/a 5, 1/2 5") == "1=x 1/2? 1/a=x/a"
+}
+
+test "neighbors don't choose between two files in one folder" {
+  // 1/2/4 loses its place in a vote, though its folder turns out to be the one that it voted for.
+  listed = "b 4, y/e 2 d1, y/x/b 2 d1 c1, y/x/d 3"
+  expect outcome(listed, "1/b 4, 1/2/3 2 d1 c1, 1/2/4 2 d1 c2, 1/2/d 3")
+    .words()
+    .any(verdict => verdict is "1/2/4?y/e" | "1/2/4=y/e")
+}
+
 test "a contested file doesn't identify its folder" {
   expect outcome("x/a 1, x/b 5", "1/3 5, 4 5") == "1? 1/3?x/b 4?x/b"
 }
