@@ -317,6 +317,10 @@ pub fn Audit.fits_better(self, item: Str, rival: Str, entry: Str) -> Bool {
   if @agrees(item, entry, "date") and @has_odd_date(rival) { return true }
   if @agrees(rival, entry, "date") and @has_odd_date(item) { return false }
 
+  if folder_of(item) == folder_of(rival) {
+    return outweighs(@clues(item, entry), @clues(rival, entry))
+  }
+
   // A rival that has lost may have gained its neighbors since, even through the winner.
   rival_clues = if @is_identified(item) { @clues(rival, entry) } else { @support(rival, entry) }
   outweighs(@support(item, entry), rival_clues)

@@ -127,6 +127,20 @@ test "neighbors don't choose between two files in one folder" {
     .any(verdict => verdict is "1/2/4?y/e" | "1/2/4=y/e")
 }
 
+test "rivals for one entry fare the same in any one folder as they do loose" {
+  listed = "x/y/a 5 {each("", "d1")} {each("", "c1")}, x/y/b 6, x/c 7"
+  rivals = ["7", "8", "a"].filter_map(
+    name => "{name} 5 {try each(none, some("c1"), some("d1 c1"), some("d1 unread"))}"
+  )
+  (folder, neighbor) =
+    each(("1/", ""), ("1/", "1/b 6"), ("y/", ""), ("1/2/", ""), ("1/2/", "1/c 7"))
+  boxed =
+    outcome(listed, (rivals.map(rival => "{folder}{rival}") + [Text(neighbor)]).join(","), :mixed)
+  for verdict in outcome(listed, rivals.join(","), :mixed).words() {
+    expect boxed.words().has("{folder}{verdict}")
+  }
+}
+
 test "a contested file doesn't identify its folder" {
   expect outcome("x/a 1, x/b 5", "1/3 5, 4 5") == "1? 1/3?x/b 4?x/b"
 }

@@ -128,16 +128,18 @@ test "twin files or folders in the recovery keep the same candidates" (seed: u64
   }
 }
 
-test "no loose file is left over if it fits an entry just as well as its match does" (seed: u64) {
+test "no file that's loose, or beside a match, is left over if it fits just as well" (seed: u64) {
   for world in worlds.messy(seed) + worlds.crowded(seed) {
     audit = Audit(world)
     findings = audit.printed.findings
     for file in audit.left_over_files() {
-      if folder_of(file) != worlds.top { continue }
-
       // A file that has an entry's checksum is a copy of that one, and no rival for the others.
       is_copy = world.listed.any((entry, _) => audit.agrees(file, entry, "checksum"))
       for found in findings.identified {
+        is_beside = folder_of(file) == folder_of(found.recovered)
+          and not audit.is_out_of_place(found.recovered)
+        if folder_of(file) != worlds.top and not is_beside { continue }
+
         entry = found.original.entry
         fits = audit.agrees(file, entry, if is_copy { "checksum" } else { "size" })
           and audit.clues(file, entry, agree: false).is_empty()
