@@ -10,9 +10,6 @@ Rule 5 can't be kept in these cases, since the survey sees just what it would in
   that's misnamed too, and so the entries of its neighbors with odd dates can seem lost. Should a
   checksum be preferred at all for a file with an odd date? It is now.
 
-Should a left-over file count its rival as a neighbor that fits? It does now. So a file with its kept
-name stays doubtful if its only neighbor is a nameless file that fits just the same entry.
-
 ## Rules that must always hold
 1. No inventory entry is given to two recovered files.
 2. A file is never matched to an entry whose checksum it contradicts, however well the rest fits.
@@ -48,7 +45,7 @@ name stays doubtful if its only neighbor is a nameless file that fits just the s
 - A file with an odd date gives way to one whose date fits the entry, whatever its other clues. Even
   with the entry's checksum, it isn't firm while a doubtful file fits that entry, date and all.
 - One fit is better than another only if it has all of the other's clues (name, date, checksum,
-  neighbors that fit), and one more.
+  neighbors that fit), and one more. Neighbors never choose between two files in one folder.
 - An entry that has a file's checksum is preferred to one with no checksum, once structure has had
   its say. For the file to be the other one, it needs neighbors that fit, and its name or date.
   Entries that both have the checksum both stay candidates, even if only one of them has a date.

@@ -169,10 +169,17 @@ fn Deduction.winner(self, entry: EntryId, rivals: [ItemId]) -> ItemId? {
   best = if @inventory.entries[entry].file is none {
     try @fullest_folder(rivals)
   } else {
-    rivals[try clues.clear_winner(rivals.map(id => @support(id, entry)))]
+    rivals[try clues.clear_winner(@rival_supports(rivals, entry))]
   }
 
   if @doubt(best, entry) is none { best } else { none }
+}
+
+// Rivals in one folder have the same neighbors, which speak for all of them or for none.
+fn Deduction.rival_supports(self, rivals: [ItemId], entry: EntryId) -> List<Support> {
+  backed_folders =
+    Set.of(rivals.filter(id => @footing(id) is :backed).map(id => @recovery.items[id].parent))
+  rivals.map(id => @fit(id, entry).support(folder: backed_folders.has(@recovery.items[id].parent)))
 }
 
 // What would keep the item from its last candidate, even with no other claim on it.

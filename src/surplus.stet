@@ -38,27 +38,38 @@ fn Deduction.distrust_surplus(edit self) {
 
 data Challenge { pool: PoolId, support: Support, has_odd_date: Bool }
 
-// Reopens each match that doesn't outweigh a surplus file's fit to the same entry. An odd date is
-// no challenge to one that fits.
+// An odd date is no challenge to one that fits, and neighbors don't choose between two files in
+// one folder.
+fn Challenge.loses_to(self, held: Support, is_beside: Bool) -> Bool {
+  support = if is_beside { Support { ..@support, folder: held.folder } } else { @support }
+  held.outweighs(support) or (held.date and @has_odd_date)
+}
+
+// Reopens each match that doesn't outweigh a surplus file's fit to the same entry.
 fn Deduction.dispute_matches(edit self, surplus: [ItemId]) {
-  var challenges = Set<Challenge>()
+  var challenges = Map<Challenge, Set<ItemId?>>()  // with the folders that each comes from
   for id in surplus {
     reach = @within_folder(id, @lists[id].own)
     fits = @fits(id, reach)
 
     // A file that's known by its checksum is a copy of that entry, and no rival for any other.
     is_copy = fits.any(((_, support)) => support.checksum)
-    has_odd_date = @recovery.items[id].has_odd_date()
+    item = @recovery.items[id]
     for (pool, support) in fits {
-      if support.checksum == is_copy { challenges.add(Challenge { pool, support, has_odd_date }) }
+      if support.checksum != is_copy { continue }
+      challenge = Challenge { pool, support, has_odd_date: item.has_odd_date() }
+      challenges.get_or_insert(challenge, Set()).add(item.parent)
     }
   }
 
-  for challenge in challenges {
+  for challenge, folders in challenges {
     for entry in @pools.members(challenge.pool) {
       holder = @matches.by_entry.get(entry) else continue
       held = @support(holder, entry)
-      stands = held.outweighs(challenge.support) or (held.date and challenge.has_odd_date)
+      is_from_beside = folders.has(@recovery.items[holder].parent)
+      is_from_elsewhere = folders.size > 1 or not is_from_beside
+      stands = (not is_from_beside or challenge.loses_to(held, is_beside: true))
+        and (not is_from_elsewhere or challenge.loses_to(held, is_beside: false))
       if not stands { @distrust.disputed.add(entry) }
     }
   }
