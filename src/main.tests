@@ -203,6 +203,26 @@ test "the top folder's evidence can be a doubtful file" with scenarios {
   })
 }
 
+test "a recording that came back empty isn't known by the checksum of nothing" with scenarios {
+  scenarios.run(main, autostart: false, () => {
+    write_file("list.csv", "path,size,checksum\nx/.keep,0,00000000\nx/c,3,\ny/talk,9,\ny/b,3,\n")
+    write_file("heap/1/talk", "")
+    write_file("heap/1/2", "bbb")
+    printed = run_command("list.csv heap").stdout
+    expect printed.contains("\n1/2 may be\n    ? x/c  (same size)\n    ? y/b  (same size)\n")
+    expect printed.ends_with("\ny/talk  (9 bytes; but see 1/talk above)\n")
+  })
+}
+
+test "two empty entries fit equally, though only one has a checksum" with scenarios {
+  scenarios.run(main, autostart: false, () => {
+    write_file("list.csv", "path,size,checksum\na,0,00000000\nb,0,\nconflicting,0,cbf43926\n")
+    write_file("heap/1", "")
+    expect run_command("list.csv heap").stdout
+      .contains("\n1 may be\n    ? a  (same size)\n    ? b  (same size)\n    - ")
+  })
+}
+
 fn write_dated(path: Str, contents: Str, modified: Str) {
   moment = time.parse(modified) else panic("that's a time")
   main_host().edit_disk(fake => fake.time = moment.micros() * 1000)
