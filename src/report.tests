@@ -1,7 +1,7 @@
 // These tests judge the printed report, on made-up archives of any shape.
 import random
 import ./audit { Audit }
-import ./worlds { Printed, Tree, World, folder_of, is_within, path_in, pick }
+import ./worlds { Facts, Printed, Tree, World, folder_of, is_within, path_in, pick }
 
 test "an intact item is given no other name, and its entry isn't called lost" (seed: u64) {
   for world in worlds.intact(seed) {
@@ -147,6 +147,35 @@ test "no file that's loose, or beside a match, is left over if it fits just as w
         world.confirm(is_beaten, "{found.recovered} fits {entry} better than {file}")
       }
     }
+  }
+}
+
+const cksum_of_nothing = 4_294_967_295
+
+// Makes the files of one byte empty. Those that have a checksum get `sum` in its place.
+fn with_empty_files(tree: Tree, sum: Int?) -> Tree {
+  Map.of_pairs(
+    tree.map(
+      (path, file) => (
+        Text(path),
+        file.map(facts => {
+          if facts.size == 1 {
+            Facts { size: 0, day: facts.day, sum: if facts.sum is none { none } else { sum } }
+          } else {
+            facts
+          }
+        }),
+      )
+    )
+  )
+}
+
+test "a report is the same whether or not the empty entries have checksums" (seed: u64) {
+  for drawn in worlds.messy(seed) {
+    recovered = with_empty_files(drawn.recovered, cksum_of_nothing)
+    world = World { ..drawn, listed: with_empty_files(drawn.listed, cksum_of_nothing), recovered }
+    unsummed = World { ..world, listed: with_empty_files(drawn.listed, none) }
+    world.confirm(world.survey() == unsummed.survey(), "the checksum of nothing changes nothing")
   }
 }
 
