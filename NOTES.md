@@ -30,6 +30,7 @@ Rule 5 can't be kept in these cases, since the survey sees just what it would in
   B's.
 - A kept name or date that differs rules an entry out, unless the file has that entry's checksum.
   An odd date doesn't.
+- An empty entry with the checksum of an empty file counts as having no checksum.
 - Names are compared byte for byte. The extension of a made-up name is ignored.
 - A date is compared as exactly as it's written, and a time with seconds may be off by two.
 - Without `--dates`, no date is used if no file's fits an entry of its size, if the files known by

@@ -14,6 +14,8 @@ pub table Algorithm | digest_size: Int {
 
 pub data Checksum { algorithm: Algorithm, digest: List<u8> }
 
+pub fn Checksum.is_of_nothing(self) -> Bool { self == Summer(@algorithm).checksum() }
+
 // Reads "md5:HEX" and the like, or "cksum:DECIMAL". Bare hex is known by its length.
 pub fn parse(text: Str) -> Checksum? {
   (label, some(value)) = text.cut(':') else {

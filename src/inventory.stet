@@ -113,7 +113,10 @@ fn read_file(row: csv.Reader) -> Listed {
   }
 
   if cell(row, "checksum") is some(text) {
-    file.checksum = checksum.parse(text) else fail Fault.bad_checksum
+    sum = checksum.parse(text) else fail Fault.bad_checksum
+
+    // Every empty file has that checksum, so it says no more than the size does.
+    if file.size > 0 or not sum.is_of_nothing() { file.checksum = sum }
   }
 
   file

@@ -1,7 +1,7 @@
 // These tests judge the printed report, on made-up archives of any shape.
 import random
 import ./audit { Audit }
-import ./worlds { Facts, Printed, Tree, World, folder_of, is_within, path_in, pick }
+import ./worlds { Printed, Tree, World, cksum_of_nothing, folder_of, is_within, path_in, pick }
 
 test "an intact item is given no other name, and its entry isn't called lost" (seed: u64) {
   for world in worlds.intact(seed) {
@@ -150,24 +150,16 @@ test "no file that's loose, or beside a match, is left over if it fits just as w
   }
 }
 
-const cksum_of_nothing = 4_294_967_295
-
 // Makes the files of one byte empty. Those that have a checksum get `sum` in its place.
-fn with_empty_files(tree: Tree, sum: Int?) -> Tree {
-  Map.of_pairs(
-    tree.map(
-      (path, file) => (
-        Text(path),
-        file.map(facts => {
-          if facts.size == 1 {
-            Facts { size: 0, day: facts.day, sum: if facts.sum is none { none } else { sum } }
-          } else {
-            facts
-          }
-        }),
-      )
-    )
-  )
+fn with_empty_files(take tree: Tree, sum: Int?) -> Tree {
+  for _, edit file in tree {
+    if edit file is some(facts) and facts.size == 1 {
+      facts.size = 0
+      if facts.sum is not none { facts.sum = sum }
+    }
+  }
+
+  tree
 }
 
 test "a report is the same whether or not the empty entries have checksums" (seed: u64) {

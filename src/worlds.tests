@@ -24,6 +24,7 @@ pub data World {
 }
 
 pub const top = "./"
+pub const cksum_of_nothing = 4_294_967_295
 const recovery_day = 9999
 const worlds_per_seed = 20
 
@@ -208,10 +209,13 @@ pub fn notation(tree: Tree, is_recovered: Bool = false) -> Text {
   rows.join(", ")
 }
 
-// What the survey learns of a file. It only reads one if an entry of its size has a checksum.
+// What the survey learns of a file. It only reads one if an entry of its size has a checksum
+// that says something.
 pub fn World.found(self, item: Str) -> Facts? {
   file = try try @recovered.get(item)
-  is_read = @listed.any((_, entry) => entry?.size == file.size and entry?.sum is not none)
+  is_read = @listed.any(
+    (_, entry) => entry?.size == file.size and entry?.sum is some(sum) and sum != cksum_of_nothing
+  )
   Facts { ..file, sum: if is_read { file.sum } else { none } }
 }
 
