@@ -82,6 +82,12 @@ test "a folder whose name isn't in the inventory is just a container" {
     == "found? found/1=x/a found/2?x/b|y/b"
 }
 
+test "lost+found says nothing about its contents, even if the inventory lists it" {
+  listed = "lost+found/, x/a 3 d1, x/b 4 d2, y/c 5"
+  expect outcome(listed, "lost+found/1 3 d1, lost+found/2 4, lost+found/3 5")
+    == "lost+found? lost+found/1=x/a lost+found/2?x/b lost+found/3=y/c"
+}
+
 test "a nameless folder isn't identified with nothing to go by" {
   expect outcome("x/a 1, x/y/b 5", "1/2 1, 1/3/") == "1=x 1/2=x/a 1/3?"
 }
