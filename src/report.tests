@@ -150,6 +150,24 @@ test "no file that's loose, or beside a match, is left over if it fits just as w
   }
 }
 
+test "what's in lost+found is judged as if it were loose, whatever was listed there" (seed: u64) {
+  var rng = random.new(seed)
+  for drawn in worlds.intact(seed) + worlds.messy(seed) {
+    var listed =
+      Map.of_pairs(drawn.listed.map((path, file) => (path.replace("z/", "lost+found/"), file)))
+    if rng.chance(0.5) { listed["lost+found/"] = none }
+    loose = World { ..drawn, listed }
+
+    box = pick(edit rng, ["lost+found/", "disk/lost+found/"])
+    recovered = Map.of_pairs(drawn.recovered.map((path, file) => ("{box}{path}", file)))
+    world = World { ..loose, recovered }
+    boxed = verdicts(world.survey())
+    for line in verdicts(loose.survey()) {
+      world.confirm(boxed.has(line) or boxed.has("{box}{line}"), line)
+    }
+  }
+}
+
 // Makes the files of one byte empty. Those that have a checksum get `sum` in its place.
 fn with_empty_files(take tree: Tree, sum: Int?) -> Tree {
   for _, edit file in tree {
