@@ -50,8 +50,9 @@ Rule 5 can't be kept in these cases, since the survey sees just what it would in
 - An entry that has a file's checksum is preferred to one with no checksum, once structure has had
   its say. For the file to be the other one, it needs neighbors that fit, and its name or date.
   Entries that both have the checksum both stay candidates, even if only one of them has a date.
-- A folder whose kept name isn't in the inventory, such as lost+found or one that was renamed, says
-  nothing about its contents. A file that fits no entry says nothing about its folder.
+- A folder whose kept name isn't in the inventory, such as one that was renamed, says nothing about
+  its contents. A file that fits no entry says nothing about its folder.
+- A container says nothing about its contents and is never identified, even if its name is listed.
 - An item that was refused its last candidate, or left with none, says nothing about its folder
   from then on, unless it's firmly matched after all.
 - If a folder's contents point to different places, the odd ones out are judged by themselves, or

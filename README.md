@@ -54,7 +54,7 @@ After a summary, that prints:
 | `--dates kept`, `mixed` or `lost` | to say that the recovery kept all, some or none of the dates. Otherwise the survey guesses, and its Dates line says what it found |
 | `--inner-names` | if names such as 0900.wav inside a numbered folder are real, as they are after e2fsck |
 | `--nameless 'carved_*'` | for made-up names other than the likes of 123, #123, f123.wav and FILE0123.CHK |
-| `--container 'dir*'` | for numbered folders that the recovery filled with unrelated files |
+| `--container 'dir*'` | for folders that the recovery filled with unrelated files. lost+found is always one |
 | `--candidates N` | to list more or fewer than 5 candidates for each file |
 | `--json` | to get the same report for a script |
 

@@ -95,6 +95,16 @@ test "the archivist can say which names and folders the recovery made" with scen
   })
 }
 
+test "a container doesn't take the entry of a folder with its name" with scenarios {
+  scenarios.run(main, autostart: false, () => {
+    write_file("list.csv", "path,size\nmisc/a,3\nother/a,3\nz,4\n")
+    write_file("heap/misc/1", "zzzz")
+    write_file("heap/2/3", "aaa")
+    expect run_command("list.csv heap --container misc").stdout
+      .contains("\n2/3 may be\n    ? misc/a  (same size)\n    ? other/a  (same size)\n")
+  })
+}
+
 test "a long list of candidates is cut short" with scenarios {
   with_archive(() => {
     expect run_command("list.csv heap --candidates 1").stdout

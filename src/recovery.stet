@@ -14,8 +14,14 @@ pub data Found {
 }
 
 // `file` is none for a folder. An item has no parent if it's at the top of the recovery, or in a
-// folder that the archivist calls a container.
-pub data Item { path: Text, parent: ItemId?, has_kept_name: Bool, file: Found? }
+// container, which is a folder that the recovery filled with unrelated files.
+pub data Item {
+  path: Text,
+  parent: ItemId?,
+  has_kept_name: Bool,
+  is_container: Bool = false,
+  file: Found?,
+}
 
 // The item's name, unless the recovery made it up.
 pub fn Item.kept_name(self) -> Str? {
@@ -65,7 +71,8 @@ pub fn Recovery.new(take listing: List<(Text, Found?)>, naming: Naming) -> Recov
       if is_inner or not has_kept_name { in_numbered_tree.add(id) }
     }
 
-    recovery.items.push(Item { path, parent, has_kept_name, file })
+    is_container = file is none and naming.is_container(inventory.last_name(path))
+    recovery.items.push(Item { path, parent, has_kept_name, is_container, file })
   }
 
   recovery
@@ -88,8 +95,9 @@ pub fn Recovery.mark_odd_dates(edit self, is_odd: fn(Found) -> Bool) {
   }
 }
 
+// An inventory of a whole disk lists lost+found, but not what e2fsck has put there since.
 fn Naming.is_container(self, name: Str) -> Bool {
-  @container_patterns.any(pattern => glob.matches_wildcard(pattern, name))
+  name == "lost+found" or @container_patterns.any(pattern => glob.matches_wildcard(pattern, name))
 }
 
 fn Naming.is_kept(self, name: Str, is_inner: Bool) -> Bool {

@@ -6,7 +6,7 @@ part of deduction
 fn Deduction.narrow_by_structure(edit self) {
   loop {
     for id: ItemId, item in reverse @recovery.items {
-      // A folder whose name isn't in the inventory, such as lost+found, is only a container.
+      // A folder whose kept name isn't in the inventory says nothing about its contents.
       if item.file is none and @lists[id].own.size > 0 { @narrow_folder(id) }
     }
 
@@ -72,7 +72,10 @@ fn Deduction.narrow_folder(edit self, folder: ItemId) {
   }
 
   @witness_counts[folder] = witnesses.size
-  if witnesses.is_empty() and not @recovery.items[folder].has_kept_name {
+
+  // The folder that a container is named after may have come back under a number.
+  item = @recovery.items[folder]
+  if witnesses.is_empty() and (item.is_container or not item.has_kept_name) {
     has_conflict = @recovery.children[folder].any(child => @distrust.detached.has(child))
     @narrow(folder, Choices(), if has_conflict { :contents_conflict } else { :nothing_inside_fits })
   }
