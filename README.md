@@ -112,11 +112,14 @@ claims are on `Report.new`, in src/report.stet.
   recovered has kept either name, neither is identified. A list of candidates has both or neither,
   unless it has reached the limit of `--candidates`.
 - Each file and folder that was found is identified, doubtful or unmatched, and is there just once.
+- The dates are taken as `--dates` says, and as `mixed` only then.
 
-It's also proved that the identified list is exactly the deduction's firm matches, that a file has
-the size and the checksums that were read at its own path, and that the rule which chooses between
-files with the same last candidate picks none that has an equal. The compiler checks that the program
-makes no call that changes a file.
+It's also proved that the identified list is exactly the deduction's firm matches, that no file or
+folder of the disk's listing is left out, and that a file has the size and the checksums that were
+read at its own path. Of files with the same last candidate, none is chosen if another was credited
+with the same clues. Crediting them is only tested. The compiler checks that the program makes no
+call that changes a file. Reading one can still update its access time, so mount the recovery
+read-only if that matters.
 
 **Where the proofs stop.** Parsing the inventory, listing the folder, choosing which files to read,
 computing checksums, reading dates and telling which names were kept are only tested. So is writing

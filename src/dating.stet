@@ -30,6 +30,7 @@ pub fn judge_dates(edit recovery: Recovery, inventory: Inventory, chosen: Dating
     }
   }
 
+  claim if chosen is some(dating) { result == :taken_as(dating) }
   claim if result is :taken_as(:mixed) { chosen == :mixed }
 
   // The rest of what was read stays as it is.

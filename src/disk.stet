@@ -28,6 +28,15 @@ pub fn scan(top: io.Folder, inventory: Inventory, naming: Naming, archive_zone: 
       and every item in result.recovery.items { was_seen(item.path, item.file, seen) }
   }
 
+  // No file or folder that the disk listed is left out.
+  claim if succeeds {
+    last list_tree returned seen and every row in seen {
+      if row.1.kind is :file | :folder {
+        any item in result.recovery.items { item.path == row.0 }
+      }
+    }
+  }
+
   // Its checksums were computed from the file at that path.
   claim if succeeds {
     every item in result.recovery.items { was_summed(item) }
@@ -37,7 +46,13 @@ pub fn scan(top: io.Folder, inventory: Inventory, naming: Naming, archive_zone: 
   needed = algorithms_by_size(inventory)
   tree = list_tree(top, edit skipped)
   spec walked = tree
-  for (path, stat) in take tree {
+  for at, (path, stat) in take tree {
+    invariant every seen in walked[..at] {
+      if seen.1.kind is :file | :folder {
+        any row in listing { row.0 == seen.0 }
+      }
+    }
+
     invariant every row in listing {
       was_seen(row.0, row.1, walked) and if row.1 is some(file) { file.checksums.is_empty() }
     }
@@ -142,6 +157,8 @@ fn algorithms_by_size(inventory: Inventory) -> Map<Int, List<Algorithm>> {
 }
 
 fn sum_file(top: io.Folder, job: Job) -> List<Checksum> {
+  claim before io.Folder.open(_, opened) { opened == job.path }
+
   file = top.open(job.path)
   var summers = job.algorithms.map(algorithm => Summer(algorithm))
   file.read_with(piece => for edit summer in summers { summer.add(piece) })

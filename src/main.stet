@@ -60,6 +60,10 @@ claim before io.write_stdout(output) {
 }
 
 fn survey(options: Options) -> Report {
+  claim before Report.new(_, _, chosen, limit) {
+    chosen == options.dates and limit == options.candidates
+  }
+
   archive_zone = zone.local(system.time_zone())
   listed = read_inventory(options.inventory)
   top = io.Folder.open_to_read(options.folder.path())

@@ -48,6 +48,13 @@ pub fn Report.new(
     }
   }
 
+  // The archivist's choice about the dates stands, and nobody else chooses mixed.
+  claim if chosen is some(choice) {
+    result.dates == :taken_as(choice)
+  } else {
+    result.dates != :taken_as(:mixed)
+  }
+
   // No candidate has another size than was read, or a conflicting checksum.
   claim every found in result.findings.doubtful {
     any item in (old scan).recovery.items {
