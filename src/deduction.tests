@@ -129,8 +129,7 @@ test "neighbors don't choose between two files in one folder" {
   // 1/2/4 loses its place in a vote, though its folder turns out to be the one that it voted for.
   listed = "b 4, y/e 2 d1, y/x/b 2 d1 c1, y/x/d 3"
   expect outcome(listed, "1/b 4, 1/2/3 2 d1 c1, 1/2/4 2 d1 c2, 1/2/d 3")
-    .words()
-    .any(verdict => verdict is "1/2/4?y/e" | "1/2/4=y/e")
+    == "1= 1/2? 1/2/3=y/x/b 1/2/4=y/e 1/2/d=y/x/d 1/b=b"
 }
 
 test "rivals for one entry fare the same in any one folder as they do loose" {
