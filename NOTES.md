@@ -5,10 +5,21 @@ Rule 5 can't be kept in these cases, since the survey sees just what it would in
 - A date that was reset to that of another entry of the file's size looks kept, and the file can get
   that entry's name. That takes an inventory with entries from the day of the recovery. Is
   `--dates lost` enough for that?
-- Two recordings have the same contents, only the lost one's entry has a checksum, and the other's
-  date was reset. The file then gets the lost one's name. If nothing else speaks for its folder,
-  that's misnamed too, and so the entries of its neighbors with odd dates can seem lost. Should a
-  checksum be preferred at all for a file with an odd date? It is now.
+- Two recordings have the same contents, only the lost one's entry has a checksum, and no kept name
+  or date tells them apart. The file then gets the lost one's name. If nothing else speaks for its
+  folder, that's misnamed too, so its neighbors can get wrong names or seem lost. Should an entry
+  with a file's checksum be preferred to one with none? It is now. Otherwise both stay candidates,
+  and far less is identified where few entries have checksums.
+- A nameless recording came back empty, and the inventory has one empty file. A unique size is
+  enough, so it gets that name, and can misname its folder and its intact neighbors. Should an empty
+  file need its name or its date too?
+- Only some dates are an hour out, as in summer, and no more of the files with a unique size show
+  that than agree. Hourly recordings then get their neighbors' names. Should fewer such files be
+  enough to use no date?
+
+Two files have one entry's checksum. One was renamed, and the other is nameless and also fits an entry
+with no checksum. The renamed one now gets the first entry by elimination, and the other is doubtful
+as its second copy. Should both stay candidates for it?
 
 ## Rules that must always hold
 1. No inventory entry is given to two recovered files.

@@ -130,8 +130,9 @@ a candidate.
 
 **Only tested,** in the printed report, on generated archives of any shape, both intact and with
 files copied, damaged, moved, renamed or added:
-- Twin recovered files, and twin folders on either side, stay candidates. No loose file is left over
-  that fits as well as a match. No verdict depends on the order or the numbering.
+- Twin recovered files, and twin folders on either side, stay candidates. No file that could be left
+  over fits as well as a match, if it's loose, or beside a match that's in its place. No verdict
+  depends on the order or the numbering, on being in lost+found, or on the checksum of an empty file.
 - Each match shows its evidence, and each step of it is true. A separate checker follows the steps
   down to what's reported. It asks the deduction for the order of the matches, and for the items
   that lost their say in their folders. It can't follow what an abandoned pass saw. So for a
@@ -139,7 +140,8 @@ files copied, damaged, moved, renamed or added:
   left over, that another file fits the entry.
 - Nothing more follows: no match, clue, folder or checksum could narrow the report any further. A
   match that's withheld because of a left-over file isn't weighed again.
-- Every file of the inventory is in the report once.
+- Every file of the inventory is in the report once. PARTLY LOST counts as many as are missing in the
+  best way to share the candidates out.
 - When the inventory is up to date and its recordings all differ, an intact file keeps its true
   entry, whichever dates were reset. NOTES.md has the exceptions.
 
@@ -148,4 +150,5 @@ That a newer file takes no dated entry from one whose date fits is tested on the
 A million files with dates took 20 s and 1.4 GB, apart from reading large files for their checksums.
 With half of their dates reset, they took 25 s and 1.8 GB.
 Files of one size with no dates cost far more: 100,000 took up to 15 s and 1.5 GB, and that grows
-faster than their number. So does a long chain of matches that each depend on the last.
+faster than their number. So does a long chain of matches that each depend on the last: 4,000 took
+4 s, and twice as many take four times as long.
