@@ -233,6 +233,99 @@ test "two empty entries fit equally, though only one has a checksum" with scenar
   })
 }
 
+const two_days = """
+  path,size,checksum
+  mon/talk.wav,6,dfd22d09
+  mon/news.wav,4,
+  tue/talk.wav,6,
+  tue/news.wav,4,
+  """
+
+test "a renamed copy doesn't take the original's entry, or name its own folder" with scenarios {
+  loose = """
+    Recovered files: 0 identified, 3 doubtful, 0 unmatched
+    Inventory files: 0 found, 4 in doubt, 0 seemingly lost
+    Dates: taken as lost, so no date was used
+
+    DOUBTFUL
+    101/ may be
+        ? mon/
+        ? tue/
+        - holding 101/news.wav leaves 2
+    101/news.wav may be
+        ? mon/news.wav  (same size, name)
+        ? tue/news.wav  (same size, name)
+        - its size, 4 bytes, fits 2 entries
+    101/talk.wav may be
+        ? mon/talk.wav  (same size, name, checksum)
+        ? tue/talk.wav  (same size, name)
+        - its size, 6 bytes, fits 2 entries
+    best.wav may be
+        ? mon/talk.wav  (same size, checksum; different name)
+        - its size, 6 bytes, fits 2 entries
+        - its name leaves none
+        - its checksum outweighs a changed name or date, which makes 1
+        - not firm: 101/talk.wav fits that entry too
+
+    PROBABLY AMONG THE DOUBTFUL FILES
+    mon/talk.wav
+    tue/talk.wav
+
+    PARTLY LOST
+    At least 1 of these 2:
+        mon/news.wav
+        tue/news.wav
+
+    """
+  boxed = loose
+    .replace("best.wav", "105/best.wav")
+    .replace(
+      "\nPROBABLY",
+      "\nUNMATCHED\n105/\n    - nothing in it shows which folder it was\n\nPROBABLY",
+    )
+  (path, expected) = each(("best.wav", loose), ("105/best.wav", boxed))
+  scenarios.run(main, autostart: false, () => {
+    write_file("list.csv", two_days)
+    write_file("heap/101/talk.wav", "monday")
+    write_file("heap/101/news.wav", "mons")
+    write_file("heap/{path}", "monday")
+    expect run_command("list.csv heap") == CommandResult { stdout: expected }
+  })
+}
+
+test "a renamed file is identified if no other has its checksum" with scenarios {
+  expected = """
+    Recovered files: 3 identified, 0 doubtful, 0 unmatched
+    Inventory files: 3 found, 0 in doubt, 1 seemingly lost
+    Dates: taken as lost, so no date was used
+
+    IDENTIFIED
+    101/ = tue/
+        - holding 101/talk.wav leaves 1
+    101/news.wav = tue/news.wav  (same size, name)
+        - its size, 4 bytes, fits 2 entries
+        - being in 101/ leaves 1
+    101/talk.wav = tue/talk.wav  (same size, name)
+        - its size, 6 bytes, fits 2 entries
+        - ruling out conflicting checksums leaves 1
+    best.wav = mon/talk.wav  (same size, checksum; different name)
+        - its size, 6 bytes, fits 2 entries
+        - its name leaves none
+        - its checksum outweighs a changed name or date, which makes 1
+
+    SEEMS LOST
+    mon/news.wav  (4 bytes)
+
+    """
+  scenarios.run(main, autostart: false, () => {
+    write_file("list.csv", two_days)
+    write_file("heap/101/talk.wav", "second")
+    write_file("heap/101/news.wav", "tues")
+    write_file("heap/best.wav", "monday")
+    expect run_command("list.csv heap") == CommandResult { stdout: expected }
+  })
+}
+
 fn write_dated(path: Str, contents: Str, modified: Str) {
   moment = time.parse(modified) else panic("that's a time")
   main_host().edit_disk(fake => fake.time = moment.micros() * 1000)
