@@ -3,19 +3,28 @@ import random
 import ./audit { Audit }
 import ./worlds { Printed, Tree, World, cksum_of_nothing, folder_of, is_within, path_in, pick }
 
-test "an intact item is given no other name, and its entry isn't called lost" (seed: u64) {
-  for world in worlds.intact(seed) {
-    printed = world.survey()
-    for path, entries in printed.entries() {
-      // A folder may hold nothing that shows which one it was.
-      is_unknown = path.ends_with("/") and entries.is_empty()
-      world.confirm(is_unknown or entries.has(try world.truth.get(path)), "{path} keeps its entry")
-    }
+fn World.confirm_truth(self) {
+  printed = @survey()
+  reported = printed.entries()
+  for path, original in @truth {
+    entries = reported.get(path) else panic("every item is reported")
 
-    for lost in printed.findings.lost {
-      world.confirm(not world.truth.values().has(lost.entry), "{lost.entry} isn't lost")
-    }
+    // A folder may hold nothing that shows which one it was.
+    is_unknown = path.ends_with("/") and entries.is_empty()
+    @confirm(is_unknown or entries.has(original), "{path} keeps its entry")
   }
+
+  for lost in printed.findings.lost {
+    @confirm(not @truth.values().has(lost.entry), "{lost.entry} isn't lost")
+  }
+}
+
+test "an intact item is given no other name, and its entry isn't called lost" (seed: u64) {
+  for world in worlds.intact(seed) { world.confirm_truth() }
+}
+
+test "a later copy under another name costs no intact item its entry" (seed: u64) {
+  for world in worlds.with_renamed_copy(seed) { world.confirm_truth() }
 }
 
 test "no match or candidate has another size, or a conflicting checksum" (seed: u64) {

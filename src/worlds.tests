@@ -15,7 +15,7 @@ pub data Facts { size: Int, day: Int?, sum: Int? }
 // Paths are written as in the report, so a folder's ends in a slash. It has no facts.
 pub type Tree = Map<Text, Facts?>
 
-// `truth` has the original path of each recovered item, unless there has been a mishap.
+// `truth` has the original path of each recovered item that's known to be intact.
 pub data World {
   listed: Tree = Map(),
   recovered: Tree = Map(),
@@ -66,6 +66,25 @@ pub fn messy(seed: u64) -> List<World> {
     world.truth.clear()
     world.dates = pick(edit rng, [none, none, some(Dating.kept), some(:mixed), some(:lost)])
     for number in 0..rng.between(1, 4) { world.add_mishap(edit rng, "#9{number}") }
+  }
+
+  worlds
+}
+
+// An intact world, and a later copy of a recording that's listed with its checksum. It's called
+// "copy", and has no neighbors but the original's.
+pub fn with_renamed_copy(seed: u64) -> List<World> {
+  var rng = random.new(~seed), worlds = intact(seed)
+  for edit world in worlds {
+    summed = world.truth.filter_map((path, original) => {
+      if (try world.listed.get(original))?.sum is none { none } else { Text(path) }
+    })
+
+    original = rng.choice(summed) else continue
+    some(some(facts)) = world.recovered.get(original) else panic("only a file has a checksum")
+    duplicate = Facts { ..facts, day: pick(edit rng, [facts.day, recovery_day]) }
+    folder = pick(edit rng, [Text(top), "#90/", folder_of(original)])
+    add_file(edit world.recovered, folder, "copy", duplicate)
   }
 
   worlds
