@@ -17,9 +17,9 @@ Rule 5 can't be kept in these cases, since the survey sees just what it would in
   that than agree. Hourly recordings then get their neighbors' names. Should fewer such files be
   enough to use no date?
 
-Two files have one entry's checksum. One was renamed, and the other is nameless and also fits an entry
-with no checksum. The renamed one now gets the first entry by elimination, and the other is doubtful
-as its second copy. Should both stay candidates for it?
+A file whose kept name or date differs from an entry's waits for a possible original. I took an odd
+date not to be a kept one, so such a file follows the rules for odd dates, as before. Should it wait
+too? Identical jingles whose dates were reset would then be identified less often.
 
 ## Rules that must always hold
 1. No inventory entry is given to two recovered files.
@@ -34,6 +34,8 @@ as its second copy. Should both stay candidates for it?
    the name of an entry whose date differs without having its checksum.
 9. The survey goes on until nothing more follows. Each firm match narrows its folder and its
    siblings, unless the report says that its place wasn't used.
+10. A later copy under another name never takes an entry from an original with that checksum which
+    fits it at least as well.
 
 ## Other rules
 - A size that no other entry has is enough for a firm match.
@@ -41,6 +43,10 @@ as its second copy. Should both stay candidates for it?
   B's.
 - A kept name or date that differs rules an entry out, unless the file has that entry's checksum.
   An odd date doesn't.
+- A file whose kept name or date differs from an entry's isn't firmly matched to it while another
+  file with that entry's checksum has it as a candidate, unless it fits better than that file.
+  Meanwhile it says nothing about its folder, and is judged by itself if nothing there fits. If
+  that's its last candidate, its evidence ends by naming such a file.
 - An empty entry with the checksum of an empty file counts as having no checksum.
 - Names are compared byte for byte. The extension of a made-up name is ignored.
 - A date is compared as exactly as it's written, and a time with seconds may be off by two.
@@ -57,7 +63,8 @@ as its second copy. Should both stay candidates for it?
 - A file with an odd date gives way to one whose date fits the entry, whatever its other clues. Even
   with the entry's checksum, it isn't firm while a doubtful file fits that entry, date and all.
 - One fit is better than another only if it has all of the other's clues (name, date, checksum,
-  neighbors that fit), and one more. Neighbors never choose between two files in one folder.
+  neighbors that fit), and one more. Neighbors never choose between two files in one folder, and a
+  possible original doesn't count as its copy's neighbor.
 - An entry that has a file's checksum is preferred to one with no checksum, once structure has had
   its say. For the file to be the other one, it needs neighbors that fit, and its name or date.
   Entries that both have the checksum both stay candidates, even if only one of them has a date.

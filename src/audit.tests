@@ -15,7 +15,7 @@ data Trail {
 
 pub type Audit {
   world: World,
-  history: History,
+  pub readonly history: History,
   pub readonly printed: Printed,
   entries: Map<Text, Entries>,
   trails: Map<Text, Trail> = Map(),
@@ -252,7 +252,8 @@ fn Audit.follow_matches(edit self, item: Str, step: Str) {
 fn Audit.true_steps(self, item: Str) -> List<(Text, Entries)> {
   var steps = @true_notes(item).map(note => (note, @trail(item).left))
   children = @children(item)
-  for child in children.filter(each_child => not @is_out_of_place(each_child)) {
+  for child in children {
+    if @is_out_of_place(child) or @history.copies.has(child) { continue }
     for stage in @trail(child).stages {
       if stage.is_empty() or @may_be_newer(child, stage) { continue }
       left =
@@ -296,7 +297,18 @@ pub fn Audit.preferred(self, item: Str, among: Entries) -> Entries {
 pub fn Audit.speaks(self, item: Str) -> Bool {
   entries = @entries_of(item)
   if entries.is_empty() or @is_out_of_place(item) or @may_be_newer(item, entries) { return false }
-  @is_identified(item) or not @history.suspects.has(item)
+  @is_identified(item) or not (@history.suspects.has(item) or @history.copies.has(item))
+}
+
+// The files that may be the original of one with another kept name or date than the entry's.
+pub fn Audit.originals(self, item: Str, entry: Str) -> List<Text> {
+  if @changes(item, entry) == 0 { return [] }
+  @doubtful_files().filter(other => {
+    other != item
+      and @agrees(other, entry, "checksum")
+      and @entries_of(other).has(entry)
+      and not @fits_better(item, other, entry)
+  })
 }
 
 // Whether a folder around the item has candidates, and a kept name or something else in it.
@@ -308,6 +320,12 @@ fn Audit.has_neighbors(self, item: Str) -> Bool {
     or @has_neighbors(folder)
 }
 
+fn Audit.alone_speaks_for(self, item: Str, folder: Str) -> Bool {
+  above = folder_of(item)
+  if above == top or @has_neighbors(item) or @entries_of(above).is_empty() { return false }
+  above == folder or @alone_speaks_for(above, folder)
+}
+
 pub fn Audit.fits_better(self, item: Str, rival: Str, entry: Str) -> Bool {
   if is_folder(item) {
     return @children(item).count(child => @speaks(child))
@@ -317,7 +335,8 @@ pub fn Audit.fits_better(self, item: Str, rival: Str, entry: Str) -> Bool {
   if @agrees(item, entry, "date") and @has_odd_date(rival) { return true }
   if @agrees(rival, entry, "date") and @has_odd_date(item) { return false }
 
-  if folder_of(item) == folder_of(rival) {
+  // A rival that's further down may be the item's only neighbor.
+  if folder_of(item) == folder_of(rival) or @alone_speaks_for(rival, folder_of(item)) {
     return outweighs(@clues(item, entry), @clues(rival, entry))
   }
 
@@ -345,7 +364,7 @@ fn Audit.true_notes(self, item: Str) -> List<Text> {
     return notes + beaten.map(rival => "it fits better than {rival}")
   }
 
-  rivals = others.filter(rival => @entries_of(rival) == only)
+  rivals = others.filter(rival => @entries_of(rival) == only) + @originals(item, entry)
   var doubts = rivals.map(rival => "{rival} fits that entry too")
   if not others.is_empty() {
     doubts.push("a file that would be left over fits that entry too")

@@ -60,6 +60,23 @@ test "an item with one candidate says why it isn't firm, and doesn't beat all it
   })
 }
 
+test "an altered file waits just while another may be its original, and names one" (seed: u64) {
+  for world in worlds.with_renamed_copy(seed) + worlds.messy(seed) + worlds.crowded(seed) {
+    audit = Audit(world)
+    for found in audit.printed.findings.doubtful {
+      file = found.recovered
+      originals = found.candidates.flat_map(candidate => audit.originals(file, candidate.entry))
+      is_waiting = audit.history.copies.has(file)
+      world.confirm(is_waiting != originals.is_empty(), "{file} waits for {originals}")
+      if is_waiting and found.candidate_count == 1 {
+        is_named =
+          originals.any(other => found.evidence.last() == "not firm: {other} fits that entry too")
+        world.confirm(is_named, "{file} names one of {originals}")
+      }
+    }
+  }
+}
+
 test "entries with a file's checksum are preferred, unless too many files have it" (seed: u64) {
   for_each_item(seed, (world, audit, item) => {
     candidates = audit.entries_of(item)

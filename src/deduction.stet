@@ -6,7 +6,7 @@
 // The inventory is old, so evidence can conflict: files were moved, added or copied since. A pass
 // that meets a conflict notes what to distrust and is thrown away, with all that followed from it.
 // Distrust only grows, so some pass meets no conflict, and that one is the answer.
-part structure, surplus
+part copies, structure, surplus
 
 import ./choices { Choices, PoolId, Pools, Sieve }
 import ./clues { Fit, Support }
@@ -24,6 +24,8 @@ pub type Deduction {
   pub readonly lists: SideTable<ItemId, Shortlist>,
   pub readonly matches: Matches,
   witness_counts: Map<ItemId, Int> = Map(),  // for each folder, as of this round
+  // For each file that may be a later copy, one that may be its original, as of this round.
+  pub readonly originals: Map<ItemId, ItemId> = Map(),
   pub readonly distrust: Distrust,
 }
   // The record of matches judges the very items and entries that are reported.
@@ -82,9 +84,12 @@ pub fn deduce(inventory: Inventory, recovery: Recovery) -> Deduction {
 }
 
 fn Deduction.run(edit self) {
+  altered = @altered_files()
+  @originals = @find_originals(altered, has_heard_folders: false)
   loop {
     @reopen_folders()
     @narrow_by_structure()
+    if @review_copies(altered) { continue }
     if @match_certain() { @strike_taken() } else if not @prefer_checksums() { return }
   }
 }
@@ -182,7 +187,7 @@ fn Deduction.rival_supports(self, rivals: [ItemId], entry: EntryId) -> List<Supp
   rivals.map(id => @fit(id, entry).support(folder: backed_folders.has(@recovery.items[id].parent)))
 }
 
-// What would keep the item from its last candidate, even with no other claim on it.
+// What would keep the item from its last candidate, even if it's no other item's last one.
 fn Deduction.doubt(self, id: ItemId, entry: EntryId) -> Doubt? {
   item = @recovery.items[id]
   if not is_verified(item, @inventory.entries[entry]) {
@@ -190,6 +195,7 @@ fn Deduction.doubt(self, id: ItemId, entry: EntryId) -> Doubt? {
   }
 
   if item.file is none { return none }
+  if @originals.get(id) is some(original) { return :rival(original) }
   if @distrust.disputed.has(entry) { return :surplus }
 
   support = @support(id, entry)

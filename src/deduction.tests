@@ -210,6 +210,35 @@ test "a second copy or a damaged one doesn't take a lost recording's name" {
   expect outcome("a 5 d1 c1, b 5", "1 5 d1 c2") == "1?b"
 }
 
+test "a file under another name or date waits while another may be the original" {
+  expect outcome("a 5 c1, b 5", "1 5 c1, best 5 c1") == "1?a|b best?a"
+  expect outcome("a 5 d1 c1, b 5", "1 5 d1 c1, a 5 d2 c1", :kept) == "1?a|b a?a"
+}
+
+test "a renamed file that fits better than the other doesn't wait" {
+  expect outcome("a 5 d1 c1, b 5", "1 5 c1, best 5 d1 c1", :mixed) == "1?b best=a"
+  expect outcome("x/a 5 c1, x/n 1, b 5", "1/best 5 c1, 1/n 1, 2 5 c1")
+    == "1=x 1/best=x/a 1/n=x/n 2?b"
+}
+
+test "a copy isn't backed by its own original" {
+  expect outcome("x/a 5 c1, x/b 5", "1/2 5 c1, 1/best 5 c1") == "1=x 1/2?x/a|x/b 1/best?x/a"
+  expect outcome("x/y/a 5 c1, x/y/z/b 5", "1/2/3 5 c1, 1/best 5 c1")
+    == "1?x|x/y 1/2?x/y|x/y/z 1/2/3?x/y/a|x/y/z/b 1/best?x/y/a"
+}
+
+test "a renamed file speaks for its folder once the other has turned out to be elsewhere" {
+  expect outcome("x/a 5 c1, y/a 5, y/n 1", "1/a 5 c1, 1/n 1, 2/best 5 c1")
+    == "1=y 1/a=y/a 1/n=y/n 2=x 2/best=x/a"
+  expect outcome("w/a 5 c1, x/a 5 c1, y/a 5, y/n 1", "1/a 5 c1, 1/n 1, 2/best 5 c1")
+    == "1=y 1/a=y/a 1/n=y/n 2?w|x 2/best?w/a|x/a"
+}
+
+test "a copy that doesn't fit its folder is judged by itself, and doesn't unsettle it" {
+  expect outcome("x/a 5 c1, b 5, y/n 1", "1/2 1, 1/best 5 c1, 3 5 c1")
+    == "1=y 1/2=y/n 1/best?x/a 3?b|x/a"
+}
+
 test "the order of two identical recordings in the inventory doesn't matter" {
   listed = each("a 5 d1 c1, b 5 c1", "b 5 c1, a 5 d1 c1")
   expect outcome(listed, "1 5 d1 c1, a 5 d1 c1") == "1=b a=a"

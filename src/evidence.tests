@@ -2,7 +2,8 @@ import ./audit { Audit }
 import ./worlds
 
 test "each step of the evidence is true, and together they leave just what's reported" (seed: u64) {
-  for world in worlds.intact(seed) + worlds.messy(seed) + worlds.crowded(seed) {
+  copied = worlds.with_renamed_copy(seed)
+  for world in worlds.intact(seed) + worlds.messy(seed) + worlds.crowded(seed) + copied {
     var audit = Audit(world)
     audit.confirm_evidence()
     for found in audit.printed.findings.identified {

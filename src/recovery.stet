@@ -30,6 +30,10 @@ pub fn Item.kept_name(self) -> Str? {
 
 pub fn Item.has_odd_date(self) -> Bool { @file is some(file) and file.has_odd_date }
 
+pub fn Item.checksums(self) -> [Checksum] {
+  if @file is some(file) { file.checksums } else { [] }
+}
+
 // A folder comes before everything in it.
 pub type Recovery {
   pub readonly items: List<Item>,

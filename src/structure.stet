@@ -22,8 +22,7 @@ fn Deduction.narrow_by_structure(edit self) {
   }
 }
 
-// A muted item, or a file with an odd date, can become a witness after its folder was given up for
-// lack of one.
+// An item that had no say can become a witness after its folder was given up for lack of one.
 fn Deduction.reopen_folders(edit self) {
   var has_reopened = false
   for id: ItemId, _ in reverse @recovery.items {
@@ -43,12 +42,13 @@ fn Deduction.reopen_folders(edit self) {
 data Witness { child: ItemId, folders: Choices }
 
 // A file that fits no entry, or that fits one but for its date, may just be newer than the
-// inventory. So it says nothing.
+// inventory. So it says nothing, and nor does one that may be a later copy.
 fn Deduction.is_witness(self, child: ItemId) -> Bool {
   @lists[child].choices.size > 0
     and not @distrust.detached.has(child)
     and (not @distrust.muted.has(child) or @matches.by_item.has(child))
     and not @may_be_newer(child)
+    and not @originals.has(child)
 }
 
 fn Deduction.witnesses(edit self, folder: ItemId) -> List<Witness> {
@@ -103,9 +103,11 @@ fn Deduction.narrow_child(edit self, child: ItemId, folder: ItemId) {
 }
 
 // Whether the child is known to be in the inventory, though it had no say in its folder. A muted
-// child may be matched before its folder is, and a file with an odd date may have a checksum.
+// child may be matched before its folder is, and a copy or a file with an odd date may be known by
+// its checksum.
 fn Deduction.is_known_unheard(self, child: ItemId) -> Bool {
   @matches.by_item.has(child)
+    or @originals.has(child)
     or (@may_be_newer(child) and @fits(child, @lists[child].choices).any(fit => fit.1.checksum))
 }
 

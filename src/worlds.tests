@@ -250,9 +250,9 @@ pub fn World.report(self) -> Report {
   @deduce((dates, deduced) => Report { dates, findings: Findings(deduced, 999), skipped: [] })
 }
 
-// What the report leaves out: the order in which the items were matched, and the items that were
-// left with one candidate or none, and no match, in some pass.
-pub data History { matched: List<Text>, suspects: List<Text> }
+// What the report leaves out: the order in which the items were matched, the items that were left
+// with one candidate or none, and no match, in some pass, and the files that may be later copies.
+pub data History { matched: List<Text>, suspects: List<Text>, copies: List<Text> }
 
 pub fn World.history(self) -> History {
   @deduce((_, deduced) => {
@@ -260,6 +260,7 @@ pub fn World.history(self) -> History {
     History {
       matched: deduced.matches.by_item.map((id, _) => paths[Int(id)]),
       suspects: deduced.distrust.muted.map(id => paths[Int(id)]),
+      copies: deduced.originals.map((id, _) => paths[Int(id)]),
     }
   })
 }
