@@ -37,6 +37,13 @@ pub spec fn has_other_date(item: Item, entry: Entry) -> Bool {
     and not date.agrees_with(stamp)
 }
 
+pub spec fn has_name_or_date_of(item: Item, entry: Entry) -> Bool {
+  item.kept_name() == entry.name()
+    or (item.file?.modified is some(date)
+      and entry.file?.modified is some(stamp)
+      and date.agrees_with(stamp))
+}
+
 // Neither the size nor the checksum conflicts. A file that wasn't read may have any checksum.
 pub spec fn may_be(item: Item, entry: Entry) -> Bool {
   is_confirmed(item, entry)

@@ -9,8 +9,8 @@ import ./disk { Scan, Skipped }
 import ./findings { Comparison, Findings }
 import ./inventory { EntryId, Inventory }
 import ./promises {
-  are_twins, entry_label, has_checksum_of, has_other_date, is_confirmed, is_kept, item_label,
-  keeps_twins_together, may_be,
+  are_twins, entry_label, has_checksum_of, has_name_or_date_of, has_other_date, is_confirmed,
+  is_kept, item_label, keeps_twins_together, may_be,
 }
 
 pub data Report { dates: Verdict, findings: Findings, skipped: List<Skipped> }
@@ -34,13 +34,15 @@ pub fn Report.new(
   }
 
   // An identified file was read with its entry's size, and with its checksum if it has one. Unless
-  // the report says that dates were set aside, only a checksum excuses a date that differs.
+  // the report says that dates were set aside, only a checksum excuses a date that differs. An
+  // empty file has its entry's name or date.
   claim every found in result.findings.identified {
     any item in (old scan).recovery.items {
       any entry in inventory.entries {
         found.recovered.bytes == item_label(item)
           and found.original.entry.bytes == entry_label(entry)
           and is_confirmed(item, entry)
+          and (item.file?.size != 0 or has_name_or_date_of(item, entry))
           and if result.dates is :taken_as(:kept) | :unsure(_) and has_other_date(item, entry) {
             has_checksum_of(item, entry)
           }

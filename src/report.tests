@@ -27,6 +27,10 @@ test "a later copy under another name costs no intact item its entry" (seed: u64
   for world in worlds.with_renamed_copy(seed) { world.confirm_truth() }
 }
 
+test "a recording that came back empty costs no intact item its entry" (seed: u64) {
+  for world in worlds.with_emptied_recording(seed) { world.confirm_truth() }
+}
+
 test "no match or candidate has another size, or a conflicting checksum" (seed: u64) {
   for world in worlds.messy(seed) {
     for path, entries in world.survey().entries() {

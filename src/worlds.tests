@@ -90,6 +90,22 @@ pub fn with_renamed_copy(seed: u64) -> List<World> {
   worlds
 }
 
+// An intact world, but that one recording came back empty. The archive also had an empty marker,
+// which has no recording's name or date.
+pub fn with_emptied_recording(seed: u64) -> List<World> {
+  var rng = random.new(~seed), worlds = intact(seed)
+  for edit world in worlds {
+    files = world.recovered.filter_map((path, file) => (Text(path), try file))
+    (emptied, facts) = rng.choice(files) else continue
+    world.recovered[emptied] = Facts { ..facts, size: 0 }
+    _ = world.truth.swap_remove(emptied)
+    marker = Facts { size: 0, day: pick(edit rng, [none, some(4)]), sum: none }
+    add_file(edit world.listed, pick(edit rng, folders_of(world.listed)), "marker", marker)
+  }
+
+  worlds
+}
+
 // All the files have one size, and the two sides are drawn apart. So files compete for entries, and
 // their folders mislead, far more often than after a few mishaps.
 pub fn crowded(seed: u64) -> List<World> {
