@@ -10,9 +10,6 @@ Rule 5 can't be kept in these cases, since the survey sees just what it would in
   folder, that's misnamed too, so its neighbors can get wrong names or seem lost. Should an entry
   with a file's checksum be preferred to one with none? It is now. Otherwise both stay candidates,
   and far less is identified where few entries have checksums.
-- A nameless recording came back empty, and the inventory has one empty file. A unique size is
-  enough, so it gets that name, and can misname its folder and its intact neighbors. Should an empty
-  file need its name or its date too?
 - Only some dates are an hour out, as in summer, and no more of the files with a unique size show
   that than agree. Hourly recordings then get their neighbors' names. Should fewer such files be
   enough to use no date?
@@ -36,9 +33,14 @@ too? Identical jingles whose dates were reset would then be identified less ofte
    siblings, unless the report says that its place wasn't used.
 10. A later copy under another name never takes an entry from an original with that checksum which
     fits it at least as well.
+11. An empty file with neither an entry's name nor its date is never identified, and never decides
+    which folder it's in.
 
 ## Other rules
-- A size that no other entry has is enough for a firm match.
+- A size that no other entry has is enough for a firm match, unless the file is empty.
+- An empty file is firmly matched only to an entry whose name or date it has. It keeps any other
+  candidate, and says nothing about its folder while it has one. Its folder still narrows it. If such
+  an entry is its last candidate, being empty is the only reason given.
 - A file whose checksum rules out entry A can be firmly matched to B, unless it has A's date and not
   B's.
 - A kept name or date that differs rules an entry out, unless the file has that entry's checksum.

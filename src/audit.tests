@@ -134,6 +134,11 @@ pub fn Audit.may_be_newer(self, item: Str, among: Entries) -> Bool {
   among.any(entry => @differs(item, entry, "date") and not @agrees(item, entry, "checksum"))
 }
 
+pub fn Audit.may_be_emptied(self, item: Str, among: Entries) -> Bool {
+  @world.found(item)?.size == 0
+    and among.any(entry => not @agrees(item, entry, "name") and not @agrees(item, entry, "date"))
+}
+
 fn place_note(item: Str) -> Text {
   "its place in {folder_of(item)} conflicts with other evidence, and wasn't used"
 }
@@ -255,7 +260,10 @@ fn Audit.true_steps(self, item: Str) -> List<(Text, Entries)> {
   for child in children {
     if @is_out_of_place(child) or @history.copies.has(child) { continue }
     for stage in @trail(child).stages {
-      if stage.is_empty() or @may_be_newer(child, stage) { continue }
+      if stage.is_empty() or @may_be_newer(child, stage) or @may_be_emptied(child, stage) {
+        continue
+      }
+
       left =
         @keeping(item, folder => stage.any(entry => entry != top and folder_of(entry) == folder))
       steps.push(("holding {child} leaves {count(left)}", left))
@@ -297,6 +305,7 @@ pub fn Audit.preferred(self, item: Str, among: Entries) -> Entries {
 pub fn Audit.speaks(self, item: Str) -> Bool {
   entries = @entries_of(item)
   if entries.is_empty() or @is_out_of_place(item) or @may_be_newer(item, entries) { return false }
+  if @may_be_emptied(item, entries) { return false }
   @is_identified(item) or not (@history.suspects.has(item) or @history.copies.has(item))
 }
 
@@ -362,6 +371,10 @@ fn Audit.true_notes(self, item: Str) -> List<Text> {
     beaten =
       others.filter(rival => @trail(rival).stages.has(only) and @fits_better(item, rival, entry))
     return notes + beaten.map(rival => "it fits better than {rival}")
+  }
+
+  if @may_be_emptied(item, only) {
+    return notes + [Text("not firm: it's empty, so it may be any recording that lost its contents")]
   }
 
   rivals = others.filter(rival => @entries_of(rival) == only) + @originals(item, entry)

@@ -3,7 +3,8 @@ import ./audit { Audit, is_folder }
 import ./worlds { World, folder_of, name_of, top }
 
 fn for_each_item(seed: u64, check: fn(World, Audit, Str)) {
-  for world in worlds.intact(seed) + worlds.messy(seed) {
+  emptied = worlds.messy(seed).map(world => world.with_empty_files())
+  for world in worlds.intact(seed) + worlds.messy(seed) + emptied {
     audit = Audit(world)
     for item, _ in world.recovered { check(world, audit, item) }
   }

@@ -33,13 +33,14 @@ pub fn judge_dates(edit recovery: Recovery, inventory: Inventory, chosen: Dating
   claim if chosen is some(dating) { result == :taken_as(dating) }
   claim if result is :taken_as(:mixed) { chosen == :mixed }
 
-  // The rest of what was read stays as it is.
+  // A date can only be removed, and the rest of what was read stays as it is.
   claim recovery.items.size == (old recovery).items.size and every at, item in recovery.items {
     scanned = (old recovery).items[at]
     item.path == scanned.path
       and item.has_kept_name == scanned.has_kept_name
       and item.file?.size == scanned.file?.size
       and item.file?.checksums == scanned.file?.checksums
+      and (item.file?.modified is none or item.file?.modified == scanned.file?.modified)
   }
 
   listed = ListedDates(inventory)

@@ -137,6 +137,14 @@ fn Deduction.may_be_newer(self, id: ItemId) -> Bool {
     and @lists[id].choices.parts.any(pool => @fit(id, @pools.members(pool)[0]).may_be_newer())
 }
 
+// Whether the item is an empty file, with a candidate whose name and date it both lacks.
+fn Deduction.may_be_emptied(self, id: ItemId) -> Bool {
+  @recovery.items[id].is_empty_file() and @lists[id].choices.parts.any(pool => {
+    support = @fit(id, @pools.members(pool)[0]).support()
+    not support.name and not support.date
+  })
+}
+
 // For each entry, the open items that have no other candidate.
 fn Deduction.claims(self) -> Map<EntryId, List<ItemId>> {
   claim every entry, _ in result { not @pools.has_twin(entry) }
@@ -190,6 +198,7 @@ fn Deduction.rival_supports(self, rivals: [ItemId], entry: EntryId) -> List<Supp
 // What would keep the item from its last candidate, even if it's no other item's last one.
 fn Deduction.doubt(self, id: ItemId, entry: EntryId) -> Doubt? {
   item = @recovery.items[id]
+  if @may_be_emptied(id) { return :empty }
   if not is_verified(item, @inventory.entries[entry]) {
     return if @fit(id, entry).may_be_newer() { :different_date } else { :unverified }
   }

@@ -310,6 +310,18 @@ test "a moved file with an odd date is still known by its checksum" {
     == "1=x 1/2=x/a 1/3=y/moved"
 }
 
+test "an empty file needs its entry's name or date" {
+  expect outcome("x/a 0", "1/2 0") == "1? 1/2?x/a"
+  expect outcome("x/a 0", "1/a 0") == "1=x 1/a=x/a"
+  expect outcome("x/a 0 d1", "1/2 0 d1") == "1=x 1/2=x/a"
+  expect outcome("x/a 0, x/b 5", "1/2 0, 1/b 5") == "1=x 1/2?x/a 1/b=x/b"
+}
+
+test "an empty file says nothing about its folder until it has the name or date of each candidate" {
+  expect outcome("x/a 0 d1, y/b 0", "1/2 0 d1") == "1? 1/2?x/a|y/b"
+  expect outcome("x/a 0 d1, y/b 0", "1/2 0 d1, b 0") == "1=x 1/2=x/a b=y/b"
+}
+
 // Generated archives. They have few sizes, dates, names and folders, so that much is ambiguous.
 type Few = Int where 0 <= it <= 2
 type Fate = in_folder | named_in_folder | loose | lost
@@ -370,7 +382,8 @@ fn World.expect_true_entries(self) {
     var entry = inventory.find(original) else panic("the inventory is up to date"), at = id
     is_silent = deduction.pools.entries(deduction.lists[id].choices).any(candidate => {
       fit = clues.fit(item, inventory.entries[candidate])
-      fit.date is :differs and fit.checksum is not :agrees
+      (fit.date is :differs and fit.checksum is not :agrees)
+        or (item.file?.size == 0 and fit.name is not :agrees and fit.date is not :agrees)
     })
 
     loop {
@@ -379,7 +392,8 @@ fn World.expect_true_entries(self) {
       at = recovery.items[at].parent else break
       entry = inventory.entries[entry].parent else panic("the recovery added no folder")
 
-      // A file that may be newer says nothing about its folder, which may then have no candidates.
+      // A file that may be newer or emptied says nothing about its folder, which may then have no
+      // candidates.
       if is_silent and deduction.lists[at].choices.size == 0 { break }
     }
   }

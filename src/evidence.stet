@@ -22,6 +22,7 @@ pub type Reason =
 pub type Doubt =
   | unverified
   | different_date
+  | empty
   | out_of_place
   | surplus
   | resembles(EntryId)

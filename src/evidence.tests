@@ -3,7 +3,8 @@ import ./worlds
 
 test "each step of the evidence is true, and together they leave just what's reported" (seed: u64) {
   copied = worlds.with_renamed_copy(seed)
-  for world in worlds.intact(seed) + worlds.messy(seed) + worlds.crowded(seed) + copied {
+  emptied = worlds.messy(seed).map(world => world.with_empty_files())
+  for world in worlds.intact(seed) + worlds.messy(seed) + worlds.crowded(seed) + copied + emptied {
     var audit = Audit(world)
     audit.confirm_evidence()
     for found in audit.printed.findings.identified {

@@ -227,6 +227,7 @@ fn describe(deduction: Deduction, id: ItemId, step: Step) -> Text {
       "its place in {item_path(deduction, folder)} conflicts with other evidence, and wasn't used"
     :in_doubt(:unverified) => "not firm: it couldn't be read to check the checksum"
     :in_doubt(:different_date) => "not firm: its date differs, so it may be a newer recording"
+    :in_doubt(:empty) => "not firm: it's empty, so it may be any recording that lost its contents"
     :in_doubt(:out_of_place) => "not firm: only its size speaks for it"
     :in_doubt(:surplus) => "not firm: a file that would be left over fits that entry too"
     :in_doubt(:resembles(entry)) =>

@@ -21,11 +21,19 @@ test "a file with one candidate says why it isn't firm" {
   (listed, recovered, why) = each(
     ("a 5", "1 5, 2 5", "2 fits that entry too"),
     ("a 5 c1", "1 5 unread", "it couldn't be read to check the checksum"),
+    ("a 0", "1 0, 2 0", "it's empty, so it may be any recording that lost its contents"),
     ("x/a 1, y/b 2", "1/2 1, 1/3 2", "only its size speaks for it"),
     ("a 5 d1 c1, b 5", "1 5 d1 c2", "it may be a damaged or second copy of a"),
     ("a 5, b 5 d1", "1 5 d2, 2 5 d1, 3 5 d1", "a file that would be left over fits that entry too"),
   )
   expect findings_of(listed, recovered).doubtful[0].evidence.last() == "not firm: {why}"
+}
+
+test "an empty file with an odd date is doubted for being empty" {
+  expect findings_of("a 0 d1, b 5 d2", "1 0, 2 5 d2", dates: none).doubtful[0].evidence == [
+    "its size, 0 bytes, fits 1 entry",
+    "not firm: it's empty, so it may be any recording that lost its contents",
+  ]
 }
 
 test "a folder whose contents conflict says so" {

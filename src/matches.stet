@@ -37,15 +37,16 @@ pub fn Matches.add(edit self, item: ItemId, entry: EntryId) -> Bool {
 }
 
 // Whether both are folders, or both are files of one size and any recorded checksum was seen.
-// Without a checksum, their dates mustn't differ.
+// Without a checksum, their dates mustn't differ. An empty file needs the entry's name or date.
 pub fn is_verified(item: Item, entry: Entry) -> Bool {
   listed = entry.file else return item.file is none
   found = item.file else return false
   if found.size != listed.size { return false }
+  has_date =
+    listed.modified is some(stamp) and found.modified is some(date) and date.stamps().has(stamp)
+  if found.size == 0 and not has_date and item.kept_name() != entry.name() { return false }
   if listed.checksum is some(sum) { return found.checksums.has(sum) }
-  stamp = listed.modified else return true
-  date = found.modified else return true
-  date.stamps().has(stamp)
+  has_date or listed.modified is none or found.modified is none
 }
 
 pub proof fn no_entry_is_given_twice(matches: Matches, a: ItemId, b: ItemId, entry: EntryId) {

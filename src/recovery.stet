@@ -30,6 +30,8 @@ pub fn Item.kept_name(self) -> Str? {
 
 pub fn Item.has_odd_date(self) -> Bool { @file is some(file) and file.has_odd_date }
 
+pub fn Item.is_empty_file(self) -> Bool { @file?.size == 0 }
+
 pub fn Item.checksums(self) -> [Checksum] {
   if @file is some(file) { file.checksums } else { [] }
 }

@@ -181,23 +181,10 @@ test "what's in lost+found is judged as if it were loose, whatever was listed th
   }
 }
 
-// Makes the files of one byte empty. Those that have a checksum get `sum` in its place.
-fn with_empty_files(take tree: Tree, sum: Int?) -> Tree {
-  for _, edit file in tree {
-    if edit file is some(facts) and facts.size == 1 {
-      facts.size = 0
-      if facts.sum is not none { facts.sum = sum }
-    }
-  }
-
-  tree
-}
-
 test "a report is the same whether or not the empty entries have checksums" (seed: u64) {
   for drawn in worlds.messy(seed) {
-    recovered = with_empty_files(drawn.recovered, cksum_of_nothing)
-    world = World { ..drawn, listed: with_empty_files(drawn.listed, cksum_of_nothing), recovered }
-    unsummed = World { ..world, listed: with_empty_files(drawn.listed, none) }
+    world = drawn.with_empty_files(listed_sum: cksum_of_nothing)
+    unsummed = drawn.with_empty_files()
     world.confirm(world.survey() == unsummed.survey(), "the checksum of nothing changes nothing")
   }
 }

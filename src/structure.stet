@@ -42,12 +42,13 @@ fn Deduction.reopen_folders(edit self) {
 data Witness { child: ItemId, folders: Choices }
 
 // A file that fits no entry, or that fits one but for its date, may just be newer than the
-// inventory. So it says nothing, and nor does one that may be a later copy.
+// inventory. So it says nothing, and nor does one that may be a later copy or have been emptied.
 fn Deduction.is_witness(self, child: ItemId) -> Bool {
   @lists[child].choices.size > 0
     and not @distrust.detached.has(child)
     and (not @distrust.muted.has(child) or @matches.by_item.has(child))
     and not @may_be_newer(child)
+    and not @may_be_emptied(child)
     and not @originals.has(child)
 }
 

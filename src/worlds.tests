@@ -96,9 +96,9 @@ pub fn with_emptied_recording(seed: u64) -> List<World> {
   var rng = random.new(~seed), worlds = intact(seed)
   for edit world in worlds {
     files = world.recovered.filter_map((path, file) => (Text(path), try file))
-    (emptied, facts) = rng.choice(files) else continue
-    world.recovered[emptied] = Facts { ..facts, size: 0 }
-    _ = world.truth.swap_remove(emptied)
+    (path, facts) = rng.choice(files) else continue
+    world.recovered[path] = Facts { ..facts, size: 0 }
+    _ = world.truth.swap_remove(path)
     marker = Facts { size: 0, day: pick(edit rng, [none, some(4)]), sum: none }
     add_file(edit world.listed, pick(edit rng, folders_of(world.listed)), "marker", marker)
   }
@@ -135,6 +135,26 @@ pub fn crowded(seed: u64) -> List<World> {
 
     world
   })
+}
+
+// Makes the files of one byte empty. The entries that have a checksum get `listed_sum` for it.
+pub fn World.with_empty_files(self, listed_sum: Int? = none) -> World {
+  World {
+    ..self,
+    listed: emptied(@listed, listed_sum),
+    recovered: emptied(@recovered, cksum_of_nothing),
+  }
+}
+
+fn emptied(take tree: Tree, sum: Int?) -> Tree {
+  for _, edit file in tree {
+    if edit file is some(facts) and facts.size == 1 {
+      facts.size = 0
+      if facts.sum is not none { facts.sum = sum }
+    }
+  }
+
+  tree
 }
 
 fn add_file(edit tree: Tree, folder: Str, name: Str, facts: Facts) {
