@@ -504,6 +504,30 @@ test "a recording whose date was reset is doubtful, and isn't called lost" with 
   })
 }
 
+test "preferring a checksum doesn't call an intact neighbor lost" with scenarios {
+  jingles = """
+    path,size,modified,checksum
+    mon/jingle.wav,6,2019-03-04,ee7e744a
+    tue/jingle.wav,6,2019-03-05,
+    tue/news.wav,7,2019-03-05,
+    x.wav,3,2019-03-06,
+    """
+  scenarios.run(main, autostart: false, () => {
+    write_file("list.csv", jingles)
+    write_dated("heap/101/102", "jingle", "2027-01-07T12:00:00Z")
+    write_dated("heap/101/103", "tuesday", "2027-01-07T12:00:00Z")
+    write_dated("heap/104", "xxx", "2019-03-06T12:00:00Z")
+    printed = run_command("list.csv heap").stdout
+    expect not printed.contains("SEEMS LOST") and not printed.contains("101/ = ")
+    expect printed.contains("\n104 = x.wav  ")
+    expect printed.contains(
+      "\n101/102 may be\n    ? mon/jingle.wav  (same size, checksum; different date)\n"
+        + "    ? tue/jingle.wav  (same size; different date)\n"
+    )
+    expect printed.contains("\n101/103 may be\n    ? tue/news.wav  (same size; different date)\n")
+  })
+}
+
 test "dates that are all taken as lost, or as kept, leave no doubt" with scenarios {
   as_lost = """
     Recovered files: 2 identified, 0 doubtful, 0 unmatched
