@@ -31,6 +31,17 @@ test "a recording that came back empty costs no intact item its entry" (seed: u6
   for world in worlds.with_emptied_recording(seed) { world.confirm_truth() }
 }
 
+test "whichever jingles have checksums, an intact file with an odd date keeps a candidate" (
+  seed: u64,
+) {
+  for world in worlds.with_jingles(seed) {
+    audit = Audit(world)
+    for found in audit.printed.findings.unmatched {
+      world.confirm(not audit.has_odd_date(found.recovered), "{found.recovered} has a candidate")
+    }
+  }
+}
+
 test "no match or candidate has another size, or a conflicting checksum" (seed: u64) {
   for world in worlds.messy(seed) {
     for path, entries in world.survey().entries() {

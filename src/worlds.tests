@@ -106,6 +106,45 @@ pub fn with_emptied_recording(seed: u64) -> List<World> {
   worlds
 }
 
+// Four days have the same two jingles, though only some of the entries have their checksums, and
+// other recordings that all differ. One day's folder came back intact, with most of its dates
+// reset. Another's may have kept its name, and nothing in it.
+pub fn with_jingles(seed: u64) -> List<World> {
+  var rng = random.new(seed)
+  List.filled_by(worlds_per_seed, _ => {
+    var world = World {}
+    kept = Facts { size: 9, day: 9, sum: 9 }
+    add_file(edit world.listed, top, "kept", kept)
+    add_file(edit world.recovered, top, "#9", kept)
+    if rng.chance(0.3) { world.recovered["x/"] = none }
+
+    inner = pick(edit rng, ["s/", "#2/"])
+    for at, name in ["intro", "outro", "a", "b"] {
+      is_inner = rng.chance(0.25)
+      for day, folder in ["w/", "x/", "y/", "z/"] {
+        world.listed[folder] = none
+        if rng.chance(0.2) { continue }
+        is_jingle = at < 2
+        size = if is_jingle { at + 1 } else { rng.between(3, 5) }
+        sum = if is_jingle { size } else { 10 * at + day }
+        add_file(edit world.listed, if is_inner { "{folder}s/" } else { folder }, name, Facts {
+          size,
+          day: if is_jingle and rng.chance(0.3) { none } else { day },
+          sum: if is_jingle and rng.chance(0.4) { sum } else { none },
+        })
+
+        if folder != "w/" { continue }
+        found = Facts { size, day: if rng.chance(0.1) { day } else { recovery_day }, sum }
+        found_name = if rng.chance(0.3) { Text(name) } else { "#10{at}" }
+        world.recovered["#1/"] = none
+        add_file(edit world.recovered, "#1/{if is_inner { inner } else { "" }}", found_name, found)
+      }
+    }
+
+    world
+  })
+}
+
 // All the files have one size, and the two sides are drawn apart. So files compete for entries, and
 // their folders mislead, far more often than after a few mishaps.
 pub fn crowded(seed: u64) -> List<World> {
