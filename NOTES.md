@@ -5,11 +5,6 @@ Rule 5 can't be kept in these cases, since the survey sees just what it would in
 - A date that was reset to that of another entry of the file's size looks kept, and the file can get
   that entry's name. That takes an inventory with entries from the day of the recovery. Is
   `--dates lost` enough for that?
-- Two recordings have the same contents, only the lost one's entry has a checksum, and no kept name
-  or date tells them apart. The file then gets the lost one's name. If nothing else speaks for its
-  folder, that's misnamed too, so its neighbors can get wrong names or seem lost. Should an entry
-  with a file's checksum be preferred to one with none? It is now. Otherwise both stay candidates,
-  and far less is identified where few entries have checksums.
 - Only some dates are an hour out, as in summer, and no more of the files with a unique size show
   that than agree. Hourly recordings then get their neighbors' names. Should fewer such files be
   enough to use no date?
@@ -70,6 +65,9 @@ too? Identical jingles whose dates were reset would then be identified less ofte
 - An entry that has a file's checksum is preferred to one with no checksum, once structure has had
   its say. For the file to be the other one, it needs neighbors that fit, and its name or date.
   Entries that both have the checksum both stay candidates, even if only one of them has a date.
+- A checksum isn't preferred if that would leave no candidate to a neighbor with an odd date that
+  fits beside another of the file's candidates. That covers a neighbor in a folder above or below,
+  and one that's only left with none by what follows from the preference.
 - A folder whose kept name isn't in the inventory, such as one that was renamed, says nothing about
   its contents. A file that fits no entry says nothing about its folder.
 - A container says nothing about its contents and is never identified, even if its name is listed.

@@ -105,6 +105,16 @@ pub fn Pools.common(edit self, a: Choices, b: Choices) -> Choices {
   @union(parts)
 }
 
+// Unlike `common`, this makes no pool and remembers nothing, so it can be asked of many pairs.
+pub fn Pools.overlap(self, a: Choices, b: Choices) -> Bool {
+  if b.size < a.size { return @overlap(b, a) }
+  a.parts.any(pool => @pools[pool].any(entry => @includes(b, entry)))
+}
+
+pub fn Pools.includes(self, choices: Choices, entry: EntryId) -> Bool {
+  choices.parts.any(pool => @has(pool, entry))
+}
+
 // Returns the choices that are directly in one of `folders`.
 pub fn Pools.within(edit self, choices: Choices, folders: Choices) -> Choices {
   claim @covers(choices.parts, result.parts)

@@ -1,10 +1,10 @@
 // The survey goes on until nothing more follows, so no rule can narrow its report any further.
 import ./audit { Audit, is_folder }
-import ./worlds { World, folder_of, name_of, top }
+import ./worlds { World, folder_of, is_within, name_of, top }
 
 fn for_each_item(seed: u64, check: fn(World, Audit, Str)) {
   emptied = worlds.messy(seed).map(world => world.with_empty_files())
-  for world in worlds.intact(seed) + worlds.messy(seed) + emptied {
+  for world in worlds.intact(seed) + worlds.messy(seed) + worlds.with_jingles(seed) + emptied {
     audit = Audit(world)
     for item, _ in world.recovered { check(world, audit, item) }
   }
@@ -78,7 +78,33 @@ test "an altered file waits just while another may be its original, and names on
   }
 }
 
-test "entries with a file's checksum are preferred, unless too many files have it" (seed: u64) {
+// Whether a file with an odd date, under one folder with the item, fits there beside one of the
+// item's candidates, but not everywhere that they are.
+fn has_odd_neighbor(world: World, audit: Audit, item: Str) -> Bool {
+  world.recovered.keys().any(other => {
+    if other == item or not audit.has_odd_date(other) { return false }
+    var folder = folder_of(item)
+    while not is_within(other, folder) and folder != top { folder = folder_of(folder) }
+    if folder == top { return false }
+    (own, needed) = (places(audit, item, folder), places(audit, other, folder))
+    needed.has_any(own) and not needed.has_all(own)
+  })
+}
+
+// What a folder around the item would be, for each of the item's candidates.
+fn places(audit: Audit, item: Str, folder: Str) -> Set<Text> {
+  var entries = audit.entries_of(item).keys(), at = Text(item)
+  while at != folder {
+    entries = entries.map(entry => folder_of(entry))
+    at = folder_of(at)
+  }
+
+  Set.of(entries)
+}
+
+test "a checksum is preferred, unless too many files have it or a neighbor needs it not to be" (
+  seed: u64,
+) {
   for_each_item(seed, (world, audit, item) => {
     candidates = audit.entries_of(item)
     if audit.preferred(item, candidates) == candidates { return }
@@ -89,7 +115,10 @@ test "entries with a file's checksum are preferred, unless too many files have i
       })
     })
 
-    world.confirm(is_crowded, "{item} has used its checksum")
+    world.confirm(
+      is_crowded or has_odd_neighbor(world, audit, item),
+      "{item} has used its checksum",
+    )
   })
 }
 

@@ -6,7 +6,7 @@
 // The inventory is old, so evidence can conflict: files were moved, added or copied since. A pass
 // that meets a conflict notes what to distrust and is thrown away, with all that followed from it.
 // Distrust only grows, so some pass meets no conflict, and that one is the answer.
-part copies, structure, surplus
+part copies, stranding, structure, surplus
 
 import ./choices { Choices, PoolId, Pools, Sieve }
 import ./clues { Fit, Support }
@@ -26,6 +26,7 @@ pub type Deduction {
   witness_counts: Map<ItemId, Int> = Map(),  // for each folder, as of this round
   // For each file that may be a later copy, one that may be its original, as of this round.
   pub readonly originals: Map<ItemId, ItemId> = Map(),
+  stakes: List<Stakes> = [],
   pub readonly distrust: Distrust,
 }
   // The record of matches judges the very items and entries that are reported.
@@ -50,7 +51,8 @@ pub data Distrust {
   detached: Set<ItemId> = Set(),  // These neither narrow their folders nor are narrowed by them.
   // These may not be in the inventory, so they don't narrow their folders until they're matched.
   muted: Set<ItemId> = Set(),
-  disputed: Set<EntryId> = Set(),  // Nothing is matched to these, since a surplus file fits too.
+  disputed: Set<EntryId> = Set(),    // Nothing is matched to these, since a surplus file fits too.
+  unpreferred: Set<ItemId> = Set(),  // Preferring their checksums stranded a neighbor.
 }
 
 pub fn deduce(inventory: Inventory, recovery: Recovery) -> Deduction {
@@ -70,6 +72,7 @@ pub fn deduce(inventory: Inventory, recovery: Recovery) -> Deduction {
     }
 
     pass.run()
+    if pass.distrust == distrust { pass.withdraw_preferences() }
     if pass.distrust == distrust { pass.detach_from_rival_folders() }
     if pass.distrust == distrust { pass.distrust_surplus() }
     if pass.distrust == distrust { pass.dispute_odd_matches() }
@@ -259,7 +262,8 @@ fn Deduction.strike_taken(edit self) {
 
 // An entry with no checksum may be a copy of one that has a file's checksum, so it stays a
 // candidate for as long as the structure could still choose it. This then drops it, unless there
-// are more such files than entries with their checksum. Returns whether it dropped any.
+// are more such files than entries with their checksum, or that would strand a neighbor. Returns
+// whether it dropped any.
 fn Deduction.prefer_checksums(edit self) -> Bool {
   var demand = Map<PoolId, Int>(), proposals = List<(ItemId, Choices, Choices)>()
   for id in @open_items() {
@@ -288,6 +292,10 @@ fn Deduction.prefer_checksums(edit self) -> Bool {
     @pools.entries(confirmed)
       .all(entry => wanted_by.get(entry) is some(files) and files <= confirmed.size)
   })
+
+  proposals.retain(((id, _, _)) => not @distrust.unpreferred.has(id))
+  stranders = @find_stranders(proposals.map(((id, _, kept)) => (id, kept)))
+  proposals.retain(((id, _, _)) => not stranders.has(id))
 
   for (id, _, kept) in proposals { @narrow(id, copy kept, :checksum_preferred) }
   not proposals.is_empty()

@@ -310,6 +310,60 @@ test "a moved file with an odd date is still known by its checksum" {
     == "1=x 1/2=x/a 1/3=y/moved"
 }
 
+test "a checksum isn't preferred if that would strand a neighbor with an odd date" {
+  expect with_odd_dates("x/j 5 d1 c1, y/j 5 d2, y/n 6 d2", "1/2 5 c1, 1/3 6")
+    == "1? 1/2?x/j|y/j 1/3?y/n"
+  expect with_odd_dates("x/j 5 c1, y/j 5, y/n 6 d2", "1/2 5 c1, 1/3 6")
+    == "1?x|y 1/2?x/j|y/j 1/3?y/n"
+}
+
+test "a newer recording can keep a checksum from being preferred, though that file's date fits" {
+  expect outcome("x/a 5 d1, y/a 5 d1 c1", "1/2 5 d1 c1") == "1=y 1/2=y/a"
+  expect outcome("x/a 5 d1, y/a 5 d1 c1", "1/2 5 d1 c1, 1/3 5 c7") == "1?x|y 1/2?x/a|y/a 1/3?x/a"
+}
+
+test "a checksum is still preferred if the neighbor keeps a candidate, or fits beside none" {
+  jingles = "x/j 5 d1 c1, y/j 5 d2"
+  expect with_odd_dates("{jingles}, x/n 6 d1, y/n 6 d2", "1/2 5 c1, 1/3 6") == "1=x 1/2=x/j 1/3?x/n"
+  expect with_odd_dates("{jingles}, z/n 6 d2", "1/2 5 c1, 1/3 6") == "1=x 1/2=x/j 1/3?"
+  expect with_odd_dates("{jingles}, y/n 6 d2", "2 5 c1, 3 6") == "2=x/j 3?y/n"
+  expect with_odd_dates("{jingles}, y/n 6 d2", "found/2 5 c1, found/3 6")
+    == "found? found/2=x/j found/3?y/n"
+  expect with_odd_dates("{jingles}, y/s/n 6 d2", "1/2 5 c1, 1/3/4 6")
+    == "1=x 1/2=x/j 1/3? 1/3/4?y/s/n"
+  expect with_odd_dates("x/p/j 5 d1 c1, y/p/j 5 d2, y/q/n 6 d2", "1/2/3 5 c1, 1/2/4 6")
+    == "1=x 1/2=x/p 1/2/3=x/p/j 1/2/4?"
+}
+
+test "a neighbor that's a folder away isn't stranded either" {
+  expect with_odd_dates("x/s/j 5 d1 c1, y/s/j 5 d2, y/n 6 d2", "1/2/3 5 c1, 1/4 6")
+    == "1? 1/2? 1/2/3?x/s/j|y/s/j 1/4?y/n"
+  expect with_odd_dates("x/j 5 d1 c1, x/s/, y/j 5 d2, y/s/n 6 d2", "1/2 5 c1, 1/s/3 6")
+    == "1?x|y 1/2?x/j|y/j 1/s?x/s|y/s 1/s/3?y/s/n"
+}
+
+test "two checksums don't strand a neighbor together, nor one with a folder that's taken" {
+  intros = "a/i 4 d1, b/i 4 d1 c1, c/i 4 d1 c1"
+  outros = "a/o 5 d1, c/o 5 d1 c2, d/o 5 d1 c2"
+  neighbors = "a/n 6 d1, b/n 6 d1, d/n 6 d1"
+  expect with_odd_dates("{intros}, {outros}, {neighbors}", "1/2 4 c1, 1/3 5 c2, 1/4 6")
+    == "1? 1/2?a/i|b/i|c/i 1/3?a/o|c/o|d/o 1/4?a/n|b/n|d/n"
+  expect with_odd_dates("{intros}, {neighbors}", "1/2 4 c1, 1/4 6, b/")
+    == "1? 1/2?a/i|b/i|c/i 1/4?a/n|b/n|d/n b=b"
+}
+
+test "a checksum isn't preferred if what follows from that strands a neighbor" {
+  // Preferring x or y for 1/2 would leave 1/3 only y, and 1/4 only x.
+  listed = "w/j 4 d1, x/j 4 d1 c1, y/j 4 d1 c1, w/k 5 d1, y/k 5, w/n 6 d1, x/n 6 d1"
+  expect with_odd_dates(listed, "1/2 4 c1, 1/3 5, 1/4 6")
+    == "1? 1/2?w/j|x/j|y/j 1/3?w/k|y/k 1/4?w/n|x/n"
+}
+
+test "two checksums that would each strand a neighbor aren't preferred" {
+  listed = "x/i 4 d1 c1, y/i 4 d2, y/o 5 d2, z/o 5 d3 c2, y/n 6 d2"
+  expect with_odd_dates(listed, "1/2 4 c1, 1/3 5 c2, 1/4 6") == "1? 1/2?x/i|y/i 1/3?y/o|z/o 1/4?y/n"
+}
+
 test "an empty file needs its entry's name or date" {
   expect outcome("x/a 0", "1/2 0") == "1? 1/2?x/a"
   expect outcome("x/a 0", "1/a 0") == "1=x 1/a=x/a"
@@ -510,18 +564,37 @@ test "a newer recording changes no match of a file whose date fits" (
   if recovered.split(',').any(row => row.cut(' ').0 == path) { return }
 
   before = matches_by_date(listed, recovered)
-  expect matches_by_date(listed, "{recovered},{path} {size} c77") == before
+  after = matches_by_date(listed, "{recovered},{path} {size} c77")
+
+  // It can't be told from an intact neighbor, so it may keep a checksum from being preferred.
+  around = "{path.cut('/').0}/"
+  if before.preferred.any(file => file.starts_with(around) and not after.preferred.has(file)) {
+    expect after.matches.all(found => before.matches.has(found))
+  } else {
+    expect after.matches == before.matches
+  }
 }
 
-fn matches_by_date(listed: Str, recovered: Str) -> List<(Text, Text)> {
+// `preferred` has the files whose checksums were preferred.
+data DatedMatches { matches: List<(Text, Text)>, preferred: List<Text> }
+
+fn matches_by_date(listed: Str, recovered: Str) -> DatedMatches {
   inventory = inventory_of(listed)
   var recovery = recovery_of(recovered)
   _ = dating.judge_dates(edit recovery, inventory, none)
   deduction = deduce(inventory, recovery)
-  deduction.matches.by_item
+  var preferred = List<Text>()
+  for id: ItemId, item in recovery.items {
+    if deduction.lists[id].steps.any(step => step.reason is :checksum_preferred) {
+      preferred.push(item.path)
+    }
+  }
+
+  matches = deduction.matches.by_item
     .filter_map((id, entry) => {
       if deduction.fit(id, entry).date is not :agrees { return none }
       (recovery.items[id].path, inventory.entries[entry].path)
     })
     .sorted()
+  DatedMatches { matches, preferred }
 }

@@ -1,6 +1,6 @@
 // These tests judge the printed report, on made-up archives of any shape.
 import random
-import ./audit { Audit }
+import ./audit { Audit, is_folder }
 import ./worlds { Printed, Tree, World, cksum_of_nothing, folder_of, is_within, path_in, pick }
 
 fn World.confirm_truth(self) {
@@ -31,13 +31,13 @@ test "a recording that came back empty costs no intact item its entry" (seed: u6
   for world in worlds.with_emptied_recording(seed) { world.confirm_truth() }
 }
 
-test "whichever jingles have checksums, an intact file with an odd date keeps a candidate" (
-  seed: u64,
-) {
+test "whichever jingles have checksums, a neighbor with an odd date keeps a candidate" (seed: u64) {
   for world in worlds.with_jingles(seed) {
-    audit = Audit(world)
-    for found in audit.printed.findings.unmatched {
-      world.confirm(not audit.has_odd_date(found.recovered), "{found.recovered} has a candidate")
+    for found in world.report().findings.unmatched {
+      // A jingle's own checksum can still point it away from its folder.
+      file = found.recovered
+      if is_folder(file) or found.evidence.any(step => step.starts_with("preferring")) { continue }
+      world.confirm(not Audit(world).has_odd_date(file), "{file} has a candidate")
     }
   }
 }

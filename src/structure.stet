@@ -22,12 +22,15 @@ fn Deduction.narrow_by_structure(edit self) {
   }
 }
 
+fn Deduction.is_given_up(self, folder: ItemId) -> Bool {
+  @lists[folder].steps.last()?.reason is some(:nothing_inside_fits)
+}
+
 // An item that had no say can become a witness after its folder was given up for lack of one.
 fn Deduction.reopen_folders(edit self) {
   var has_reopened = false
   for id: ItemId, _ in reverse @recovery.items {
-    if @lists[id].steps.last()?.reason is some(:nothing_inside_fits)
-        and @recovery.children[id].any(child => @is_witness(child)) {
+    if @is_given_up(id) and @recovery.children[id].any(child => @is_witness(child)) {
       edit list = @lists[id]
       list.choices = list.own
       list.steps.clear()
