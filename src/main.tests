@@ -468,6 +468,25 @@ test "dates that are an hour out aren't used" with scenarios {
   })
 }
 
+test "a shift in only some dates gets a warning" with scenarios {
+  warning = "survey: files that seem shifted in time: 1. "
+    + "If a clock was out, as in summer time, use --dates lost\n"
+  seasons = """
+    path,size,modified
+    talk.wav,6,2019-07-04 12:30
+    winter.wav,7,2019-01-04 12:30
+    """
+  scenarios.run(main, autostart: false, () => {
+    write_file("list.csv", seasons)
+    write_dated("heap/1", "a talk", "2019-07-04T13:30:00Z")
+    write_dated("heap/2", "in snow", "2019-01-04T12:30:00Z")
+    surveyed = run_command("list.csv heap {each("", "--json")}")
+    expect surveyed.stderr == warning and surveyed.exit_code == 0
+    expect surveyed.stdout.contains("unsure") and not surveyed.stdout.contains("shifted")
+    expect run_command("list.csv heap --dates {each("kept", "mixed", "lost")}").stderr == ""
+  })
+}
+
 test "a recording whose date was reset is doubtful, and isn't called lost" with scenarios {
   expected = """
     Recovered files: 1 identified, 1 doubtful, 0 unmatched
