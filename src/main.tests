@@ -487,6 +487,33 @@ test "a shift in only some dates gets a warning" with scenarios {
   })
 }
 
+table Clockwork | modified: Str {
+  on_time       | "2019-07-04T12:30:20Z"
+  hour_late     | "2019-07-04T13:30:00Z"
+  day_early     | "2019-07-03T12:30:00Z"
+  over_a_day    | "2019-07-05T12:31:00Z"
+}
+
+test "a shift is either acted on or warned of, with its count" (files: [Clockwork; 5])
+    with scenarios {
+  shifted = files.count(file => file is :hour_late | :day_early)
+  is_outvoted = 0 < shifted <= files.count(file => file is :on_time)
+  scenarios.run(main, autostart: false, () => {
+    var rows = "path,size,modified\n"
+    for size, file in files {
+      rows.add("take{size},{size},2019-07-04 12:30\n")
+      write_dated("heap/{size}", "x".repeat(size), file.modified)
+    }
+
+    write_file("list.csv", rows)
+    surveyed = run_command("list.csv heap")
+    expect surveyed.exit_code == 0
+    expect surveyed.stdout.contains("they seem shifted") == (shifted > 0 and not is_outvoted)
+    warning = if is_outvoted { "survey: files that seem shifted in time: {shifted}" } else { "" }
+    expect surveyed.stderr.cut('.').0 == warning
+  })
+}
+
 test "a recording whose date was reset is doubtful, and isn't called lost" with scenarios {
   expected = """
     Recovered files: 1 identified, 1 doubtful, 0 unmatched
