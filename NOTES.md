@@ -1,14 +1,6 @@
 # Notes
 
 ## Open questions
-Rule 5 can't be kept in these cases, since the survey sees just what it would in an ordinary one.
-- A date that was reset to that of another entry of the file's size looks kept, and the file can get
-  that entry's name. That takes an inventory with entries from the day of the recovery. Is
-  `--dates lost` enough for that?
-- Only some dates are an hour out, as in summer, and no more of the files with a unique size show
-  that than agree. Hourly recordings then get their neighbors' names. Should fewer such files be
-  enough to use no date?
-
 A file whose kept name or date differs from an entry's waits for a possible original. I took an odd
 date not to be a kept one, so such a file follows the rules for odd dates, as before. Should it wait
 too? Identical jingles whose dates were reset would then be identified less often.
@@ -20,6 +12,7 @@ too? Identical jingles whose dates were reset would then be identified less ofte
 4. Every firm match, of a file or a folder, shows the evidence that forced it. Each step is true.
 5. If the inventory is up to date, a recording that came back intact isn't given another
    recording's name, and isn't called lost. That holds if the recovery reset some of the dates, too.
+   The owner has accepted the limits that README.md lists under "How far to trust it".
 6. Every recovered file and every file in the inventory is accounted for in the report.
 7. The survey never changes the recovered files.
 8. Unless the archivist chose `--dates mixed` or `lost`, or the survey used no date, no file gets

@@ -77,6 +77,11 @@ unsure, each of those files keeps its candidates, but needs the checksum of a da
 firmly matched to it. Settle them with `--dates mixed` if their dates were reset, or with
 `--dates kept` if they're newer.
 
+If it's unsure, and any file of a size that just one entry has is out by 24 hours or less, it also
+writes this on standard error, even with `--json`. That changes neither the report nor the exit code.
+
+    survey: files that seem shifted in time: 1. If a clock was out, as in summer time, use --dates lost
+
 ## The inventory
 
 It's a CSV file, separated by commas, semicolons or tabs, whose first row names the columns.
@@ -97,9 +102,20 @@ that says only `(same size)` before you rely on it.
 Dates that are all a little out, as in the wrong time zone, give each hourly recording its
 neighbor's name. The survey uses no date if it sees such a shift. It can see one by checksums, or,
 up to 24 hours, by files whose size just one entry has, if that entry gives a time of day. Other
-shifts can go unnoticed, such as a longer one, one of only some files, or one in an archive whose
-sizes all repeat. If you suspect one, use `--dates lost`. Do so too if the inventory has entries
-from the day of the recovery, since a date that was reset to one of theirs looks kept.
+shifts can go unnoticed, such as a longer one, or one in an archive whose sizes all repeat. If you
+suspect one, use `--dates lost`.
+
+An intact recording can also get a wrong name, or seem lost, in these cases.
+- **Summer time.** If only some dates are out, and no more of those files show it than agree, the
+  dates are still used. You get the warning above if any file shows it. Use `--dates lost`.
+- **A date that was reset to another entry's** looks kept. If the inventory has entries from the day
+  of the recovery, use `--dates lost`.
+- **Identical recordings.** An entry with a file's checksum is preferred to one with none. If only
+  the lost one's entry has it, the file can get that name, and misname its folder and its neighbors.
+  It isn't preferred if that would leave no candidate to a neighbor whose date fits no entry of its
+  size, and which fits beside another of the file's candidates.
+- **A recording that came back empty** can still pass for an empty entry of its own name or date,
+  and so misname its folder and its neighbors.
 
 **Proved,** of the report that's printed, against the inventory and the files as they were read. The
 claims are on `Report.new`, in src/report.stet.

@@ -11,20 +11,20 @@ pub table Dating | description: Str {
 }
 
 // What the survey made of the dates.
-pub type Verdict = taken_as(Dating) | shifted | unsure(odd_files: Int)
+pub type Verdict = taken_as(Dating) | shifted | unsure(odd_files: Int, shifted_files: Int)
 
 pub fn Verdict.name(self) -> Str {
   match self {
     :taken_as(dating) => dating.name
     :shifted => Dating.lost.name
-    :unsure(_) => "unsure"
+    :unsure(_, _) => "unsure"
   }
 }
 
 // Removes the dates that are no evidence, and marks those that may be none.
 pub fn judge_dates(edit recovery: Recovery, inventory: Inventory, chosen: Dating?) -> Verdict {
   // A date can only be overlooked if the archivist or the report says so.
-  claim if result is :taken_as(:kept) | :unsure(_) {
+  claim if result is :taken_as(:kept) | :unsure(_, _) {
     recovery.items.size == (old recovery).items.size and every at, item in recovery.items {
       item.file?.modified == (old recovery).items[at].file?.modified
     }
@@ -47,7 +47,7 @@ pub fn judge_dates(edit recovery: Recovery, inventory: Inventory, chosen: Dating
   verdict = if chosen is some(dating) { Verdict.taken_as(dating) } else { listed.guess(recovery) }
   match verdict {
     :taken_as(:kept) => {}
-    :unsure(_) => recovery.mark_odd_dates(file => listed.is_odd(file))
+    :unsure(_, _) => recovery.mark_odd_dates(file => listed.is_odd(file))
     :taken_as(:mixed) => recovery.forget_dates(file => not listed.has_date_of(file))
     :taken_as(:lost) | :shifted => recovery.forget_dates(_ => true)
   }
@@ -88,7 +88,8 @@ fn ListedDates.is_odd(self, file: Found) -> Bool {
 // A reset date fits no entry. But in the wrong time zone, each hourly recording has the date of its
 // neighbor, which only the files that are known by their size or their checksum can reveal.
 fn ListedDates.guess(self, recovery: Recovery) -> Verdict {
-  if @seem_shifted(recovery) { return :shifted }
+  (agreeing, shifted) = @count_shifts(recovery)
+  if shifted > agreeing { return :shifted }
 
   var has_any_fit = false, right = 0, wrong = 0
   for item in recovery.items {
@@ -104,13 +105,14 @@ fn ListedDates.guess(self, recovery: Recovery) -> Verdict {
 
   if not has_any_fit or wrong > right { return :taken_as(:lost) }
   odd_files = recovery.items.count(item => item.file is some(file) and @is_odd(file))
-  if odd_files > 0 { :unsure(odd_files) } else { :taken_as(:kept) }
+  if odd_files > 0 { :unsure(odd_files, shifted) } else { :taken_as(:kept) }
 }
 
 // A date that's further out than this was reset, or is another recording's.
 const max_shift_seconds = 24 * 60 * 60
 
-fn ListedDates.seem_shifted(self, recovery: Recovery) -> Bool {
+// Of the files with a size of their own, returns how many are on time, and how many a little out.
+fn ListedDates.count_shifts(self, recovery: Recovery) -> (Int, Int) {
   var agreeing = 0, shifted = 0
   for item in recovery.items {
     file = item.file else continue
@@ -124,5 +126,5 @@ fn ListedDates.seem_shifted(self, recovery: Recovery) -> Bool {
     }
   }
 
-  shifted > agreeing
+  (agreeing, shifted)
 }

@@ -13,8 +13,8 @@ test "dates are taken as kept if one fits an entry of its size" {
 }
 
 test "the guess is unsure if a file has the size of a dated entry, and the date of none" {
-  expect dated("1 5 d2, 2 6") == (:unsure(1), [true, true])
-  expect verdict_on("a 5 d1 c1, b 5, c 6", "1 5 d1, 2 5 c1, 3 5 d2, 4 6, 5 7") == :unsure(2)
+  expect dated("1 5 d2, 2 6") == (:unsure(1, 0), [true, true])
+  expect verdict_on("a 5 d1 c1, b 5, c 6", "1 5 d1, 2 5 c1, 3 5 d2, 4 6, 5 7") == :unsure(2, 0)
   expect verdict_on("a 5 d1, c 6", "1 5 d1, 4 6") == :taken_as(:kept)
 }
 
@@ -40,6 +40,11 @@ test "dates seem shifted if more files of a unique size are a little out than ag
   expect verdict_on(listed, "1 1 d5 t0, 2 2 d5 t60") is not :shifted
   expect verdict_on(listed, "1 1 d5 t0, 2 2 d5 t60, 3 3") is not :shifted
   expect verdict_on(listed, "2 2 d5 t60", :kept) == :taken_as(:kept)
+}
+
+test "an unsure verdict counts the files that seem shifted, though they were outvoted" {
+  listed = "a 1 d5 t0, b 2 d5 t0, c 3 d5 t0, d 4 d5, e 5 d5 t0, f 5 d5 t0"
+  expect verdict_on(listed, "1 1 d5 t0, 2 2 d5 t60, 3 3, 4 4 d6, 5 5 d5 t60") == :unsure(4, 1)
 }
 
 test "a shift is of 24 hours or less" {

@@ -88,6 +88,12 @@ fn main() -> u8 {
     }
   }
 
+  if report.dates is :unsure(_, shifted) and shifted > 0 {
+    Log.line(
+      "survey: files that seem shifted in time: {shifted}. If a clock was out, as in summer time, use --dates lost"
+    )
+  }
+
   is_incomplete = report.is_incomplete()
   printed = if options.json { report.as_json() } else { report.as_text() }
   io.write_stdout(printed) catch e { return io.report(3, "survey: the report was cut short: {e}") }

@@ -43,7 +43,7 @@ pub fn Report.new(
           and found.original.entry.bytes == entry_label(entry)
           and is_confirmed(item, entry)
           and (item.file?.size != 0 or has_name_or_date_of(item, entry))
-          and if result.dates is :taken_as(:kept) | :unsure(_) and has_other_date(item, entry) {
+          and if result.dates is :taken_as(:kept) | :unsure(_, _) and has_other_date(item, entry) {
             has_checksum_of(item, entry)
           }
       }
@@ -177,7 +177,7 @@ fn describe_dates(verdict: Verdict) -> Text {
   match verdict {
     :taken_as(dating) => "taken as {dating.name}, so {dating.description}"
     :shifted => "they seem shifted, so no date was used"
-    :unsure(odd_files) => {
+    :unsure(odd_files, _) => {
       counted = odd_files.with_noun(
         "file whose date fits no entry of its size",
         "files whose dates fit no entry of their size",
