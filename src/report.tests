@@ -1,6 +1,6 @@
 // These tests judge the printed report, on made-up archives of any shape.
 import random
-import ./audit { Audit, is_folder }
+import ./audit { Audit }
 import ./worlds { Printed, Tree, World, cksum_of_nothing, folder_of, is_within, path_in, pick }
 
 fn World.confirm_truth(self) {
@@ -33,11 +33,12 @@ test "a recording that came back empty costs no intact item its entry" (seed: u6
 
 test "whichever jingles have checksums, a neighbor with an odd date keeps a candidate" (seed: u64) {
   for world in worlds.with_jingles(seed) {
-    for found in world.report().findings.unmatched {
+    audit = Audit(world)
+    for (file, evidence) in audit.printed.evidence() {
       // A jingle's own checksum can still point it away from its folder.
-      file = found.recovered
-      if is_folder(file) or found.evidence.any(step => step.starts_with("preferring")) { continue }
-      world.confirm(not Audit(world).has_odd_date(file), "{file} has a candidate")
+      if evidence.any(step => step.starts_with("preferring")) { continue }
+      is_stranded = audit.has_odd_date(file) and audit.entries_of(file).is_empty()
+      world.confirm(not is_stranded, "{file} has a candidate")
     }
   }
 }
