@@ -234,6 +234,14 @@ test "a renamed file speaks for its folder once the other has turned out to be e
     == "1=y 1/a=y/a 1/n=y/n 2?w|x 2/best?w/a|x/a"
 }
 
+test "a copy takes back what it said of its folder, if the original gains a neighbor" {
+  // 2/4 only has a say once b has taken w/b.
+  listed = "w/a 5 d1 c1, x/a 5 d1 c1, w/k 0 d2, x/k 0 d2, w/b 0"
+  recovered = "1/best 5 d1 c1, 2/3 5 c1, 2/4 0 d2"
+  expect outcome(listed, recovered, :mixed).starts_with("1?w|x 1/best?w/a|x/a ")
+  expect outcome(listed, "{recovered}, b 0", :mixed).starts_with("1? 1/best?w/a|x/a ")
+}
+
 test "a copy that doesn't fit its folder is judged by itself, and doesn't unsettle it" {
   expect outcome("x/a 5 c1, b 5, y/n 1", "1/2 1, 1/best 5 c1, 3 5 c1")
     == "1=y 1/2=y/n 1/best?x/a 3?b|x/a"
