@@ -60,7 +60,8 @@ too? Identical jingles whose dates were reset would then be identified less ofte
   Entries that both have the checksum both stay candidates, even if only one of them has a date.
 - A checksum isn't preferred if that would leave no candidate to a neighbor with an odd date that
   fits beside another of the file's candidates. That covers a neighbor in a folder above or below,
-  and one that's only left with none by what follows from the preference.
+  and one that's only left with none by what follows from the preference. Each preference is also
+  weighed by itself, so a numbered folder of unrelated files with odd dates needs `--container`.
 - A folder whose kept name isn't in the inventory, such as one that was renamed, says nothing about
   its contents. A file that fits no entry says nothing about its folder.
 - A container says nothing about its contents and is never identified, even if its name is listed.

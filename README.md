@@ -123,6 +123,7 @@ claims are on `Report.new`, in src/report.stet.
 - An identified file has its entry's size, and its entry's checksum if it has one.
 - If the dates are `kept` or `unsure`, an identified file whose date differs from its entry's has
   that entry's checksum.
+- An identified file that's empty has its entry's name or date.
 - Each candidate has the file's size. If the file's checksums were computed, none conflicts.
 - If two files of one inventory folder are listed with the same size, date and checksum, and nothing
   recovered has kept either name, neither is identified. A list of candidates has both or neither,
@@ -155,13 +156,20 @@ files copied, damaged, moved, renamed or added:
   conflict of place, it only checks that no intact archive has one, and for a file that would be
   left over, that another file fits the entry.
 - Nothing more follows: no match, clue, folder or checksum could narrow the report any further. A
-  match that's withheld because of a left-over file isn't weighed again.
+  match that's withheld because of a left-over file isn't weighed again. A checksum that isn't
+  preferred for a neighbor's sake is only checked to have such a neighbor.
 - Every file of the inventory is in the report once. PARTLY LOST counts as many as are missing in the
   best way to share the candidates out.
 - When the inventory is up to date and its recordings all differ, an intact file keeps its true
-  entry, whichever dates were reset. NOTES.md has the exceptions.
+  entry, whichever dates were reset, apart from the cases above. It also does if another file came
+  back empty, or if there's a later copy under another name, with no neighbors of its own.
+- Such a copy says nothing about its folder while another file may be its original. Nor does an empty
+  file, while it has a candidate whose name and date it both lacks.
+- Where days share their jingles, and one day came back, preferring a jingle's checksum leaves a
+  candidate to each neighbor whose date fits no entry of its size.
 
-That a newer file takes no dated entry from one whose date fits is tested on the deduction.
+That a newer file takes no dated entry from one whose date fits is tested on the deduction. The
+warning of a shift is only tested too.
 
 A million files with dates took 20 s and 1.4 GB, apart from reading large files for their checksums.
 With half of their dates reset, they took 25 s and 1.8 GB.
