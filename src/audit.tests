@@ -331,7 +331,8 @@ fn Audit.has_neighbors(self, item: Str) -> Bool {
 
 fn Audit.alone_speaks_for(self, item: Str, folder: Str) -> Bool {
   above = folder_of(item)
-  if above == top or @has_neighbors(item) or @entries_of(above).is_empty() { return false }
+  if above == top or @is_out_of_place(item) or @entries_of(above).is_empty() { return false }
+  if @has_neighbors(item) { return false }
   above == folder or @alone_speaks_for(above, folder)
 }
 
@@ -344,8 +345,10 @@ pub fn Audit.fits_better(self, item: Str, rival: Str, entry: Str) -> Bool {
   if @agrees(item, entry, "date") and @has_odd_date(rival) { return true }
   if @agrees(rival, entry, "date") and @has_odd_date(item) { return false }
 
-  // A rival that's further down may be the item's only neighbor.
-  if folder_of(item) == folder_of(rival) or @alone_speaks_for(rival, folder_of(item)) {
+  // An original that's further down may be its copy's only neighbor.
+  is_copy = @changes(item, entry) > 0 and @agrees(rival, entry, "checksum")
+  if folder_of(item) == folder_of(rival)
+      or (is_copy and @alone_speaks_for(rival, folder_of(item))) {
     return outweighs(@clues(item, entry), @clues(rival, entry))
   }
 

@@ -75,19 +75,25 @@ fn Deduction.checksum_rivals(
       if not support.checksum { continue }
       challenge = Challenge { pool, support, has_odd_date: item.has_odd_date() }
       edit by_folder = rivals.get_or_insert(challenge, Map())
-      by_folder.get_or_insert(item.parent, []).push(id)
-      if is_backed { continue }
-
-      // A file mustn't be beaten by a copy further up, whose only neighbor is that very file.
-      var folder = item.parent
-      while folder is some(inner) and @lists[inner].choices.size > 0 {
-        folder = @recovery.items[inner].parent
-        if folder is not none { by_folder.get_or_insert(folder, []).push(id) }
-      }
+      for folder in @folders_around(id, is_backed) { by_folder.get_or_insert(folder, []).push(id) }
     }
   }
 
   rivals
+}
+
+// The file's own folder. If it has no neighbors, it also counts as being in those further up that
+// it speaks for, since it may be the only neighbor of a copy there.
+fn Deduction.folders_around(self, id: ItemId, is_backed: Bool) -> List<ItemId?> {
+  var folders: List<ItemId?> = [@recovery.items[id].parent], child = id
+  if is_backed { return folders }
+  while @recovery.items[child].parent is some(folder) {
+    if @distrust.detached.has(child) or @lists[folder].choices.size == 0 { break }
+    folders.push_unique(folder)
+    child = folder
+  }
+
+  folders
 }
 
 // Returns one of `rivals` that the file doesn't fit better than.

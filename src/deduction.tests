@@ -227,6 +227,12 @@ test "a copy isn't backed by its own original" {
     == "1?x|x/y 1/2?x/y|x/y/z 1/2/3?x/y/a|x/y/z/b 1/best?x/y/a"
 }
 
+test "a file that's out of place is no neighbor of a renamed one above it" {
+  listed = "x/a 5 c1, x/b 1, x/c 2, x/y/d 3, x/y/e 4, x/y/f 6"
+  recovered = "1/b 1, 1/c 2, 1/best 5 c1, 1/y/d 3, 1/y/e 4, 1/y/f 6, 1/y/2 5 c1"
+  expect outcome(listed, recovered).contains(" 1/best=x/a ")
+}
+
 test "a renamed file speaks for its folder once the other has turned out to be elsewhere" {
   expect outcome("x/a 5 c1, y/a 5, y/n 1", "1/a 5 c1, 1/n 1, 2/best 5 c1")
     == "1=y 1/a=y/a 1/n=y/n 2=x 2/best=x/a"
