@@ -79,7 +79,8 @@ test "an altered file waits just while another may be its original, and names on
 }
 
 // Whether a file with an odd date, under one folder with the item, fits there beside one of the
-// item's candidates, but not everywhere that they are.
+// item's candidates, but not beside them all. It may fit beside them all if it was stranded by what
+// followed from the preference.
 fn has_odd_neighbor(world: World, audit: Audit, item: Str) -> Bool {
   world.recovered.keys().any(other => {
     if other == item or not audit.has_odd_date(other) { return false }
@@ -87,7 +88,7 @@ fn has_odd_neighbor(world: World, audit: Audit, item: Str) -> Bool {
     while not is_within(other, folder) and folder != top { folder = folder_of(folder) }
     if folder == top { return false }
     (own, needed) = (places(audit, item, folder), places(audit, other, folder))
-    needed.has_any(own) and not needed.has_all(own)
+    needed.has_any(own) and (not needed.has_all(own) or audit.history.unpreferred.has(item))
   })
 }
 

@@ -373,6 +373,12 @@ test "a checksum isn't preferred if what follows from that strands a neighbor" {
     == "1? 1/2?w/j|x/j|y/j 1/3?w/k|y/k 1/4?w/n|x/n"
 }
 
+test "a neighbor that fits beside all of a file's candidates can still be stranded" {
+  // With b taken, preferring the checksums would make the folder d.
+  listed = "a/i 4, b/i 4 c1, c/i 4 d2, d/i 4 d3 c1, a/o 5, b/o 5 d1 c2, a/n 6 d1, b/n 6 d1"
+  expect with_odd_dates(listed, "1/i 4 c1, 1/3 5 c2, 1/n 6, b/").contains(" 1/n?a/n|b/n")
+}
+
 test "two checksums that would each strand a neighbor aren't preferred" {
   listed = "x/i 4 d1 c1, y/i 4 d2, y/o 5 d2, z/o 5 d3 c2, y/n 6 d2"
   expect with_odd_dates(listed, "1/2 4 c1, 1/3 5 c2, 1/4 6") == "1? 1/2?x/i|y/i 1/3?y/o|z/o 1/4?y/n"

@@ -325,9 +325,13 @@ pub fn World.report(self) -> Report {
   @deduce((dates, deduced) => Report { dates, findings: Findings(deduced, 999), skipped: [] })
 }
 
-// What the report leaves out: the order in which the items were matched, the items that were left
-// with one candidate or none, and no match, in some pass, and the files that may be later copies.
-pub data History { matched: List<Text>, suspects: List<Text>, copies: List<Text> }
+// What the report leaves out.
+pub data History {
+  matched: List<Text>,  // in the order of their matches
+  suspects: List<Text>,  // These were left with one candidate or none, and no match, in some pass.
+  copies: List<Text>,  // These wait for a possible original.
+  unpreferred: List<Text>,  // Preferring their checksums stranded a neighbor, in some pass.
+}
 
 pub fn World.history(self) -> History {
   @deduce((_, deduced) => {
@@ -336,6 +340,7 @@ pub fn World.history(self) -> History {
       matched: deduced.matches.by_item.map((id, _) => paths[Int(id)]),
       suspects: deduced.distrust.muted.map(id => paths[Int(id)]),
       copies: deduced.originals.map((id, _) => paths[Int(id)]),
+      unpreferred: deduced.distrust.unpreferred.map(id => paths[Int(id)]),
     }
   })
 }
