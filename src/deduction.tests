@@ -349,6 +349,10 @@ test "a checksum is still preferred if the neighbor keeps a candidate, or fits b
     == "1=x 1/2=x/p 1/2/3=x/p/j 1/2/4?"
 }
 
+test "a checksum that makes its folder the archive's top strands nothing above it" {
+  expect outcome("a 5 d1 c1, x/b 5, n 6 d2", "1/2/3 5 d1 c1, 1/4 6") == "1? 1/2= 1/2/3=a 1/4?n"
+}
+
 test "a neighbor that's a folder away isn't stranded either" {
   expect with_odd_dates("x/s/j 5 d1 c1, y/s/j 5 d2, y/n 6 d2", "1/2/3 5 c1, 1/4 6")
     == "1? 1/2? 1/2/3?x/s/j|y/s/j 1/4?y/n"

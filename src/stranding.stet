@@ -80,6 +80,7 @@ fn Deduction.moves(edit self, file: ItemId, kept: Choices) -> List<Move> {
   while @unsettled_folder(child) is some(folder) {
     before = @pools.parents(before)
     after = @pools.parents(after)
+    if after.size == 0 { break }  // The child would be the archive's top, which narrows no folder.
     moves.push(Move { file, child, folder, before, after })
     child = folder
   }
