@@ -1,28 +1,33 @@
 # Notes
 
 ## Open questions
-A file whose kept name or date differs from an entry's waits for a possible original. I took an odd
-date not to be a kept one, so such a file follows the rules for odd dates, as before. Should it wait
-too? Identical jingles whose dates were reset would then be identified less often.
+- Does a decided folder speak for what's in it? I took it to, as a folder with a kept name does. So
+  its only file beats a loose one that otherwise fits just as well.
+- Contents that don't fit a decided folder are judged by themselves. I took that to cover empty
+  files and those with odd dates, which any other folder would leave with no candidates.
 
 ## Rules that must always hold
 1. No inventory entry is given to two recovered files.
 2. A file is never matched to an entry whose checksum it contradicts, however well the rest fits.
 3. When two recordings fit equally, both stay candidates. Neither order nor numbering breaks a tie.
+   A decision can.
 4. Every firm match, of a file or a folder, shows the evidence that forced it. Each step is true.
-5. If the inventory is up to date, a recording that came back intact isn't given another
-   recording's name, and isn't called lost. That holds if the recovery reset some of the dates, too.
+5. If the inventory is up to date and the decisions are right, a recording that came back intact
+   isn't given another recording's name, and isn't called lost. That holds if the recovery reset
+   some of the dates, too.
    The owner has accepted the limits that README.md lists under "How far to trust it".
 6. Every recovered file and every file in the inventory is accounted for in the report.
 7. The survey never changes the recovered files.
 8. Unless the archivist chose `--dates mixed` or `lost`, or the survey used no date, no file gets
-   the name of an entry whose date differs without having its checksum.
+   the name of an entry whose date differs without having its checksum, except by an `is`.
 9. The survey goes on until nothing more follows. Each firm match narrows its folder and its
    siblings, unless the report says that its place wasn't used.
 10. A later copy under another name never takes an entry from an original with that checksum which
-    fits it at least as well.
+    fits it at least as well, unless a decision says so.
 11. An empty file with neither an entry's name nor its date is never identified, and never decides
-    which folder it's in.
+    which folder it's in, except by an `is`.
+12. A report never contradicts one of the archivist's decisions, and cites none that wasn't made.
+13. With no decisions, a report is what the other rules alone make it.
 
 ## Other rules
 - A size that no other entry has is enough for a firm match, unless the file is empty.
@@ -32,7 +37,7 @@ too? Identical jingles whose dates were reset would then be identified less ofte
 - A file whose checksum rules out entry A can be firmly matched to B, unless it has A's date and not
   B's.
 - A kept name or date that differs rules an entry out, unless the file has that entry's checksum.
-  An odd date doesn't.
+  An odd date isn't a kept one, here or in the next rule.
 - A file whose kept name or date differs from an entry's isn't firmly matched to it while another
   file with that entry's checksum has it as a candidate, unless it fits better than that file.
   Meanwhile it says nothing about its folder, and is judged by itself if nothing there fits. If
@@ -79,3 +84,21 @@ too? Identical jingles whose dates were reset would then be identified less ofte
 - A bad row or a repeated path stops the survey. An unknown column gets a warning.
 - A byte of a name that isn't printable text appears as \xNN. In JSON, a byte that isn't UTF-8 is
   the character U+10FE00 plus that byte.
+- A decision's paths are spelled just as the report spells them, so `./a.wav` isn't `a.wav`, but a
+  byte that the report shows as \xNN is written as itself. A verdict is in lower case.
+- A link, a pipe or anything that couldn't be looked up counts as a path that isn't there.
+- An `is` takes its entry from the other lists before any folder narrows them. The item has one vote
+  in its folder, even if it's empty or its date is odd, and keeps its entry if it's outvoted.
+- A decided folder keeps its entry, and counts as a neighbor for the contents that fit there. The
+  others are judged by themselves, however many they are.
+- A file is read to check an `is` if the entry has a checksum, even if their sizes differ.
+- A folder isn't below itself. A `not` or an `in` for a folder limits only the folder's candidates,
+  which narrow its contents as usual. Two `in`s that share no entry leave none, and aren't a clash.
+- If `not` and `in` remove a candidate, the evidence gets one step, `your decisions leave 2`. It
+  follows the steps on size, name, date and conflicting or outweighing checksums, and precedes the
+  rest. If they rule out a file's nearest misses, the next nearest are shown.
+- An unlisted item has no near miss, is nobody's rival, original or neighbor, and says nothing about
+  its folder or its contents. Like every decided file, it still counts for the Dates line.
+- Of repeated decisions, the first is cited. Their order changes only line numbers.
+- Only one bad decision is reported. Bad rows are looked for first, and checksums last, so that a
+  slip is found before any recording is read.
