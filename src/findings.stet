@@ -168,21 +168,13 @@ fn lost_entries(deduction: Deduction) -> Map<EntryId, Lost> {
 fn item_path(deduction: Deduction, id: ItemId) -> Text {
   claim result.bytes == item_label(deduction.recovery.items[id])
 
-  item = deduction.recovery.items[id]
-  if item.file is none { "{item.path}/" } else { item.path }
+  deduction.recovery.items[id].label()
 }
 
 fn entry_path(deduction: Deduction, id: EntryId) -> Text {
   claim result.bytes == entry_label(deduction.inventory.entries[id])
 
-  entry = deduction.inventory.entries[id]
-  if entry.parent is none {
-    "./"
-  } else if entry.file is none {
-    "{entry.path}/"
-  } else {
-    entry.path
-  }
+  deduction.inventory.entries[id].label()
 }
 
 fn compare(deduction: Deduction, id: ItemId, entry: EntryId) -> Comparison {

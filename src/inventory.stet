@@ -2,6 +2,7 @@
 import csv
 import ./checksum { Checksum }
 import ./dates { Stamp }
+import ./promises { entry_label }
 
 pub type EntryId = index of Inventory.entries
 
@@ -12,6 +13,13 @@ pub data Listed { size: Int, modified: Stamp? = none, checksum: Checksum? = none
 pub data Entry { path: Text, parent: EntryId?, file: Listed? }
 
 pub fn Entry.name(self) -> Str { last_name(@path) }
+
+// The path as the archivist reads and writes it.
+pub fn Entry.label(self) -> Text {
+  claim result.bytes == entry_label(self)
+
+  if @parent is none { "./" } else if @file is none { "{@path}/" } else { @path }
+}
 
 pub fn last_name(path: Str) -> Str {
   (before, after) = path.cut_last('/')
@@ -94,6 +102,15 @@ fn Inventory.new() -> Inventory {
 }
 
 pub fn Inventory.find(self, path: Str) -> EntryId? { @by_path.get(path) }
+
+pub fn Inventory.find_label(self, label: Str) -> EntryId? {
+  claim if result is some(id) {
+    @entries.get(Int(id)) is some(entry) and entry_label(entry) == label.bytes
+  }
+
+  id = try @find(if label == "./" { "" } else { label.trim_suffix("/") })
+  if @entries[id].label() == label { id } else { none }
+}
 
 pub fn Inventory.path_in(self, folder: EntryId, name: Str) -> Text {
   if folder.parent is none { name } else { "{folder.path}/{name}" }

@@ -48,3 +48,9 @@ test "a damaged inventory is read or refused, and never panics" (at: u8, byte: u
   bytes[Int(at) % bytes.size] = byte
   _ = parse(bytes.utf8_lossy()) catch Invalid(_) { return }
 }
+
+test "an entry is found by its label, and by no other spelling" {
+  (listed, _) = parse("path,size\n./x/a,1\n")
+  expect ["./", "x/", "x/a"].filter_map(label => Int(try listed.find_label(label))) == [0, 1, 2]
+  expect listed.find_label(each("", ".", "/", "x", "x//", "./x/a", "x/a/", "x/A", "x/a ")) is none
+}

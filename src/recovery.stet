@@ -3,6 +3,7 @@ import glob
 import ./checksum { Checksum }
 import ./dates { FileDate }
 import ./inventory
+import ./promises { item_label }
 
 pub type ItemId = index of Recovery.items
 
@@ -23,6 +24,13 @@ pub data Item {
   file: Found?,
 }
 
+// The path as the archivist reads and writes it.
+pub fn Item.label(self) -> Text {
+  claim result.bytes == item_label(self)
+
+  if @file is none { "{@path}/" } else { @path }
+}
+
 // The item's name, unless the recovery made it up.
 pub fn Item.kept_name(self) -> Str? {
   if @has_kept_name { inventory.last_name(@path) } else { none }
@@ -36,7 +44,7 @@ pub fn Item.checksums(self) -> [Checksum] {
   if @file is some(file) { file.checksums } else { [] }
 }
 
-// A folder comes before everything in it.
+// The items are in the order of their paths, so a folder comes before everything in it.
 pub type Recovery {
   pub readonly items: List<Item>,
   pub readonly children: SideTable<ItemId, List<ItemId>>,
@@ -82,6 +90,12 @@ pub fn Recovery.new(take listing: List<(Text, Found?)>, naming: Naming) -> Recov
   }
 
   recovery
+}
+
+pub fn Recovery.find_label(self, label: Str) -> ItemId? {
+  path = label.trim_suffix("/")
+  at = @items.partition_point(item => item.path < path)
+  if (try @items.get(at)).label() == label { ItemId(at) } else { none }
 }
 
 pub fn Recovery.set_checksums(edit self, id: ItemId, take checksums: List<Checksum>) {

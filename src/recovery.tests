@@ -1,3 +1,5 @@
+import ./helpers
+
 test "the usual recovery tools' names are numbers" {
   expect is_recovery_number(
     each(
@@ -42,4 +44,10 @@ test "what's in a container is loose" {
   })
 
   expect recovery.items.map(item => item.parent) == [none, none, ItemId(1)]
+}
+
+test "an item is found by its label, and by no other spelling" {
+  recovery = helpers.recovery_of("1/2 5, 1.wav 5, 1-old/, 10 5, é 5")
+  for id: ItemId, item in recovery.items { expect recovery.find_label(item.label()) == id }
+  expect recovery.find_label(each("", "./", "/", "1", "1//", "./10", "10/", " 10", "ü")) is none
 }
