@@ -8,6 +8,7 @@ import unix { Metadata }
 import zone
 import ./checksum { Algorithm, Checksum, Summer }
 import ./dates { FileDate }
+import ./decisions { Decision }
 import ./inventory { Inventory }
 import ./recovery { Found, Item, ItemId, Naming, Recovery }
 
@@ -19,7 +20,13 @@ pub data Scan { recovery: Recovery, skipped: List<Skipped> }
 data Job { item: ItemId, path: Text, stat: Metadata, algorithms: List<Algorithm> }
 type Reading = summed(List<Checksum>) | failed(io.Error)
 
-pub fn scan(top: io.Folder, inventory: Inventory, naming: Naming, archive_zone: zone.Zone) -> Scan {
+pub fn scan(
+  top: io.Folder,
+  inventory: Inventory,
+  naming: Naming,
+  archive_zone: zone.Zone,
+  decided: [Decision] = [],
+) -> Scan {
   claim never uses files except [files.read]
 
   // Each file has the size that the disk gave for its path.
@@ -73,6 +80,7 @@ pub fn scan(top: io.Folder, inventory: Inventory, naming: Naming, archive_zone: 
   }
 
   var recovery = Recovery(listing, naming), jobs = List<Job>()
+  decisions.attach(decided, edit recovery)
   for id: ItemId, item in recovery.items {
     invariant every job in jobs { recovery.items.get(Int(job.item))?.path == job.path }
 

@@ -3,6 +3,7 @@ import ./inventory { EntryId }
 import ./recovery { ItemId }
 
 pub type Reason =
+  | unlisted(line: Int)
   | size
   | name
   | date

@@ -100,7 +100,7 @@ pub fn Findings.new(deduction: Deduction, max_candidates: Size) -> Findings {
         none
       }
 
-      near = if item.file is some(file) {
+      near = if item.file is some(file) and item.decision(:unlisted) is none {
         lost_index.closest(folder, item.kept_name(), file)
       } else {
         []
@@ -196,6 +196,7 @@ fn clue_names(fit: clues.Fit, wanted: Agreement) -> List<Text> {
 fn describe(deduction: Deduction, id: ItemId, step: Step) -> Text {
   left = if step.left == 0 { "none" } else { step.left.with_commas() }
   match step.reason {
+    :unlisted(line) => "line {line} of your decisions says that it isn't in the inventory"
     :size => {
       file = deduction.recovery.items[id].file else panic("only a file has a size")
       "its size, {file.size.with_noun("byte", "bytes")}, fits {step.left.with_noun("entry", "entries")}"

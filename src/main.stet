@@ -4,6 +4,7 @@ import io
 import system
 import zone
 import ./dating { Dating }
+import ./decisions { BadDecision, Decision }
 import ./disk
 import ./inventory { Inventory }
 import ./recovery { Naming }
@@ -15,6 +16,7 @@ type CandidateLimit = u32 where it >= 1
 data Options {
   inventory: cli.File,  // a CSV file with the columns path, size, modified and checksum
   folder: cli.File,  // the recovered files and folders
+  decisions: cli.File?,  // what you heard: a CSV file with the columns recovered, verdict and entry
   dates: Dating?,  // what became of the dates, which is otherwise guessed
   inner_names: Bool,  // names inside a numbered folder are real, even if they're numbers
   nameless: List<Text>,  // more names that the recovery made up, such as 'carved_*'
@@ -26,6 +28,7 @@ data Options {
 Options is cli.Cli {
   inventory as "INVENTORY",
   folder as "FOLDER",
+  decisions as "--decisions FILE",
   dates as "--dates",
   nameless as "--nameless PATTERN",
   container as "--container PATTERN"
@@ -33,9 +36,11 @@ Options is cli.Cli {
 
 data BadInventory { message: Text }
 
+// Decoding it as file names are decoded lets paths that aren't UTF-8 match byte for byte.
+fn read_text(path: Path) -> Text { system.decode_file_name(io.reader(path).read_all()) }
+
 fn read_inventory(file: cli.File) -> Inventory {
-  // Decoding it as file names are decoded lets paths that aren't UTF-8 match byte for byte.
-  text = system.decode_file_name(io.reader(file.path()).read_all())
+  text = read_text(file.path())
   (listed, unused_columns) = inventory.parse(text) catch e {
     fail BadInventory { message: "inventory line {e.line}: {e.message}" }
   }
@@ -43,6 +48,13 @@ fn read_inventory(file: cli.File) -> Inventory {
   // A misspelled heading would otherwise lose the checksums without a word.
   for column in unused_columns { Log.line("survey: ignoring the inventory's column {column}") }
   listed
+}
+
+fn read_decisions(file: cli.File?) -> List<Decision> {
+  path = file?.path() else return []
+  (decided, unused_columns) = decisions.parse(read_text(path))
+  for column in unused_columns { Log.line("survey: ignoring the decisions' column {column}") }
+  decided
 }
 
 // The report is made from what was read, and no other is printed.
@@ -66,6 +78,7 @@ fn survey(options: Options) -> Report {
 
   archive_zone = zone.local(system.time_zone())
   listed = read_inventory(options.inventory)
+  decided = read_decisions(options.decisions)
   top = io.Folder.open_to_read(options.folder.path())
   naming = Naming {
     nameless_patterns: options.nameless,
@@ -73,7 +86,8 @@ fn survey(options: Options) -> Report {
     keeps_inner_names: options.inner_names,
   }
 
-  Report(listed, disk.scan(top, listed, naming, archive_zone), options.dates, options.candidates)
+  scan = disk.scan(top, listed, naming, archive_zone, decided)
+  Report(listed, scan, options.dates, options.candidates)
 }
 
 fn main() -> u8 {
@@ -83,6 +97,8 @@ fn main() -> u8 {
   report = survey(options) catch e {
     return match e {
       BadInventory(bad) => io.report(2, "survey: {system.unquoted_line(bad.message)}")
+      BadDecision(bad) =>
+        io.report(2, "survey: decisions line {bad.line}: {system.unquoted_line(bad.message)}")
       io.Error(error) => io.report(2, "survey: {error}")
       zone.UnknownZone(error) => io.report(2, "survey: {system.unquoted_line(error.text())}")
     }

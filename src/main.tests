@@ -656,3 +656,58 @@ test "a made-up archive on the disk gets the report that the other tests judge" 
     expect run_command("{command} --json") == CommandResult { stdout: world.report().as_json() }
   })
 }
+
+fn run_with_decisions(rows: Str, options: Str = "") -> CommandResult {
+  write_file("heard.csv", "recovered,verdict,entry\n{rows}")
+  run_command("list.csv heap --decisions heard.csv {options}")
+}
+
+test "a file with no decisions changes no report" with scenarios {
+  with_archive(() => {
+    options = each("", "--json")
+    expect run_with_decisions("", options) == run_command("list.csv heap {options}")
+  })
+}
+
+test "bad or missing decisions stop the survey with 2" with scenarios {
+  with_archive(() => {
+    expect run_with_decisions("4,unlisted,\n5,unlisted,\n") == CommandResult {
+      exit_code: 2,
+      stderr: "survey: decisions line 3: the surveyed folder has no file \"5\"\n",
+    }
+
+    expect run_command("list.csv heap --decisions nowhere")
+      == CommandResult { exit_code: 2, stderr: "survey: \"nowhere\": no such file or folder\n" }
+  })
+}
+
+test "an unknown column of the decisions gets a warning" with scenarios {
+  with_archive(() => {
+    write_file("heard.csv", "recovered,verdict,entry,note\n")
+    expect run_command("list.csv heap --decisions heard.csv").stderr
+      == "survey: ignoring the decisions' column note\n"
+  })
+}
+
+test "an unlisted file is nobody's rival" with scenarios {
+  expected = """
+    Recovered files: 1 identified, 0 doubtful, 1 unmatched
+    Inventory files: 1 found, 0 in doubt, 0 seemingly lost
+    Dates: taken as lost, so no date was used
+
+    IDENTIFIED
+    104 = jazz/a.wav  (same size)
+        - its size, 4 bytes, fits 1 entry
+
+    UNMATCHED
+    105
+        - line 2 of your decisions says that it isn't in the inventory
+
+    """
+  scenarios.run(main, autostart: false, () => {
+    write_file("list.csv", "path,size\njazz/a.wav,4\n")
+    write_file("heap/104", "abcd")
+    write_file("heap/105", "efgh")
+    expect run_with_decisions("105,unlisted,\n") == CommandResult { stdout: expected }
+  })
+}

@@ -2,6 +2,7 @@
 import glob
 import ./checksum { Checksum }
 import ./dates { FileDate }
+import ./decisions { Decision, Verdict }
 import ./inventory
 import ./promises { item_label }
 
@@ -22,6 +23,7 @@ pub data Item {
   has_kept_name: Bool,
   is_container: Bool = false,
   file: Found?,
+  decisions: List<Decision> = [],  // in the order of their lines
 }
 
 // The path as the archivist reads and writes it.
@@ -42,6 +44,10 @@ pub fn Item.is_empty_file(self) -> Bool { @file?.size == 0 }
 
 pub fn Item.checksums(self) -> [Checksum] {
   if @file is some(file) { file.checksums } else { [] }
+}
+
+pub fn Item.decision(self, verdict: Verdict) -> read Decision? {
+  @decisions.first_where(decision => decision.verdict == verdict)
 }
 
 // The items are in the order of their paths, so a folder comes before everything in it.
@@ -96,6 +102,10 @@ pub fn Recovery.find_label(self, label: Str) -> ItemId? {
   path = label.trim_suffix("/")
   at = @items.partition_point(item => item.path < path)
   if (try @items.get(at)).label() == label { ItemId(at) } else { none }
+}
+
+pub fn Recovery.add_decision(edit self, id: ItemId, take decision: Decision) {
+  @items[id].decisions.push(decision)
 }
 
 pub fn Recovery.set_checksums(edit self, id: ItemId, take checksums: List<Checksum>) {

@@ -83,6 +83,11 @@ pub fn shortlists(
       invariant catalog.size == size and catalog.is_right(pools)
 
       item = recovery.items[id]
+      if item.decision(:unlisted) is some(decision) {
+        lists[id].note(:unlisted(decision.line))
+        continue
+      }
+
       lists[id] = match item.file {
         some(file) => catalog.file_shortlist(item, file, edit pools)
         none => catalog.folder_shortlist(item.kept_name(), edit pools)
