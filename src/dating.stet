@@ -1,5 +1,5 @@
 // Decides whose dates survived the recovery, since some tools keep them and others don't.
-import ./checksum { Checksum }
+import ./checksum { Algorithm, Checksum }
 import ./dates { Stamp }
 import ./inventory { Inventory }
 import ./recovery { Found, Recovery }
@@ -58,6 +58,7 @@ pub fn judge_dates(edit recovery: Recovery, inventory: Inventory, chosen: Dating
 type ListedDates {
   with_size: Set<(Int, Stamp)> = Set(),
   dated_sizes: Set<Int> = Set(),
+  summed_sizes: Set<(Int, Algorithm)> = Set(),
   by_checksum: Map<Checksum, Set<Stamp>> = Map(),
   by_unique_size: Map<Int, Stamp?> = Map(),  // none if several entries have that size
 }
@@ -68,6 +69,7 @@ fn ListedDates.new(inventory: Inventory) -> ListedDates {
     file = entry.file else continue
     is_shared = listed.by_unique_size.has(file.size)
     listed.by_unique_size[file.size] = if is_shared { none } else { file.modified }
+    if file.checksum is some(sum) { listed.summed_sizes.add((file.size, sum.algorithm)) }
     stamp = file.modified else continue
     listed.with_size.add((file.size, stamp))
     listed.dated_sizes.add(file.size)
@@ -98,6 +100,8 @@ fn ListedDates.guess(self, recovery: Recovery) -> Verdict {
     if not @has_date_of(file) { continue }
     has_any_fit = true
     for sum in file.checksums {
+      // A checksum that was only computed to check a decision mustn't sway the dates.
+      if not @summed_sizes.has((file.size, sum.algorithm)) { continue }
       true_dates = @by_checksum.get(sum) else continue
       if date.stamps().any(stamp => true_dates.has(stamp)) { right += 1 } else { wrong += 1 }
     }

@@ -1,8 +1,10 @@
 // What the archivist decided after listening, read from CSV.
 import csv
-import ./recovery { Recovery }
+import ./inventory { EntryId, Inventory }
+import ./recovery { Item, Recovery }
 
 pub table Verdict | word: Str {
+  same_as         | "is"
   unlisted        | "unlisted"
 }
 
@@ -46,7 +48,7 @@ fn cell(row: csv.Reader, column: Str) -> Text {
 fn read_row(row: csv.Reader) -> Decision {
   (line, word, entry) = (row.line, cell(row, "verdict"), cell(row, "entry"))
   verdict = Verdict.all.first_where(known => known.word == word.trim())
-    else fail BadDecision { line, message: "the verdict must be unlisted" }
+    else fail BadDecision { line, message: "the verdict must be is or unlisted" }
   if verdict is :unlisted and not entry.is_empty() {
     fail BadDecision { line, message: "the entry must be left empty for an unlisted item" }
   }
@@ -60,11 +62,72 @@ fn Decision.missing(self, label: Str, place: Str) -> BadDecision {
   @refusal("{place} has no {if label.ends_with("/") { "folder" } else { "file" }} \"{label}\"")
 }
 
+// Fails if the decision's entry isn't there, or can't be said of the item.
+fn Decision.check_entry(self, item: Item, inventory: Inventory) {
+  if @verdict is :unlisted { return }
+  id = inventory.find_label(@entry) else fail @missing(@entry, "the inventory")
+  if (inventory.entries[id].file is none) != (item.file is none) {
+    fail @refusal("one path is a file, and the other is a folder")
+  }
+
+  if @verdict is :same_as and item.is_container {
+    fail @refusal("\"{@recovered}\" is a container, so it can't be identified")
+  }
+}
+
+// Whether two decisions on one item can't both be right, judging by what this one says.
+fn Decision.rules_out(self, other: Decision) -> Bool {
+  match @verdict {
+    :same_as => other.verdict is :same_as and other.entry != @entry
+    :unlisted => other.verdict is :same_as
+  }
+}
+
+fn Decision.clash(self, earlier: Decision) -> BadDecision {
+  said = match earlier.verdict {
+    :same_as => "is \"{earlier.entry}\""
+    :unlisted => "isn't in the inventory"
+  }
+
+  @refusal("this clashes with line {earlier.line}, which says that \"{earlier.recovered}\" {said}")
+}
+
 // Gives each decision to its item, or fails at the first bad one.
-pub fn attach(decisions: [Decision], edit recovery: Recovery) {
+pub fn attach(decisions: [Decision], inventory: Inventory, edit recovery: Recovery) {
+  var holders = Map<Text, Decision>()
   for decision in decisions {
     id = recovery.find_label(decision.recovered)
       else fail decision.missing(decision.recovered, "the surveyed folder")
+    item = recovery.items[id]
+    decision.check_entry(item, inventory)
+    for earlier in item.decisions {
+      if decision.rules_out(earlier) or earlier.rules_out(decision) { fail decision.clash(earlier) }
+    }
+
+    if decision.verdict is :same_as {
+      first = holders.get_or_insert(decision.entry, decision)
+      if first.recovered != decision.recovered { fail decision.clash(first) }
+    }
+
     recovery.add_decision(id, decision)
   }
+}
+
+// The entry of a decision that an item has been given.
+pub fn Decision.entry_in(self, inventory: Inventory) -> EntryId {
+  inventory.find_label(@entry) else panic("a decision's entry was found when it was attached")
+}
+
+// Fails at the first `is` whose entry has a checksum that its file wasn't seen to have.
+pub fn check_checksums(recovery: Recovery, inventory: Inventory) {
+  refusals = recovery.items.filter_map(item => checksum_refusal(item, inventory))
+  if refusals.min_by(refusal => refusal.line) is some(first) { fail first }
+}
+
+fn checksum_refusal(item: Item, inventory: Inventory) -> BadDecision? {
+  decision = try item.decision(:same_as)
+  sum = try item.decided_checksum(inventory)
+  if item.checksums().has(sum) { return none }
+  fault = if item.checksums().is_empty() { "couldn't be read to check" } else { "doesn't have" }
+  decision.refusal("\"{decision.recovered}\" {fault} the checksum of \"{decision.entry}\"")
 }

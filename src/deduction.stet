@@ -61,7 +61,7 @@ pub fn deduce(inventory: Inventory, recovery: Recovery) -> Deduction {
   var pools = Pools(inventory, recovery.items), distrust = Distrust {}
   lists = shortlist.shortlists(inventory, recovery, edit pools)
   loop {
-    matches = Matches(recovery.items, inventory.entries)
+    matches = decided_matches(inventory, recovery)
     var pass = Deduction {
       inventory,
       recovery,
@@ -86,7 +86,19 @@ pub fn deduce(inventory: Inventory, recovery: Recovery) -> Deduction {
   }
 }
 
+// Every pass begins with these, so no distrust can undo them.
+fn decided_matches(inventory: Inventory, recovery: Recovery) -> Matches {
+  var matches = Matches(recovery.items, inventory.entries)
+  for id: ItemId, item in recovery.items {
+    decision = item.decision(:same_as) else continue
+    if not matches.add(id, decision.entry_in(inventory)) { panic("bad decisions were refused") }
+  }
+
+  matches
+}
+
 fn Deduction.run(edit self) {
+  if not @matches.by_item.is_empty() { @strike_taken() }
   altered = @altered_files()
   @originals = @find_originals(altered, has_heard_folders: false)
   loop {

@@ -1,10 +1,11 @@
 import ./dating { Dating }
-import ./helpers { inventory_of, recovery_of }
+import ./helpers { decide, inventory_of, recovery_of }
 
 // Writes "1=a" for a firm match, "1?a|b" for candidates, and "1?" for an item that has none.
-fn outcome(listed: Str, recovered: Str, dates: Dating? = none) -> Text {
+fn outcome(listed: Str, recovered: Str, dates: Dating? = none, heard: Str = "") -> Text {
   inventory = inventory_of(listed)
   var recovery = recovery_of(recovered)
+  decide(heard, inventory, edit recovery)
   _ = dating.judge_dates(edit recovery, inventory, dates)
   deduction = deduce(inventory, recovery)
   var words = List<Text>()
@@ -398,6 +399,46 @@ test "an empty file needs its entry's name or date" {
 test "an empty file says nothing about its folder until it has the name or date of each candidate" {
   expect outcome("x/a 0 d1, y/b 0", "1/2 0 d1") == "1? 1/2?x/a|y/b"
   expect outcome("x/a 0 d1, y/b 0", "1/2 0 d1, b 0") == "1=x 1/2=x/a b=y/b"
+}
+
+test "a decided file is its entry, whatever its size, name, date, rivals or twins" {
+  expect outcome("a 5, b 5", "1 5, 2 5", heard: "1 is b") == "1=b 2=a"
+  expect outcome("a 5 d1", "a 5 d1, other 4 d2", :kept, heard: "other is a") == "a? other=a"
+  expect outcome("a 5 c1, b 5", "1 5 c1, best 5 c1", heard: "best is a") == "1?b best=a"
+  expect outcome("a 5, b 5", "1 5, 2 5, 3 5", heard: "1 is a") == "1=a 2?b 3?b"
+}
+
+test "a decided file narrows its folder, even if it's empty or its date is odd" {
+  listed = "x/a 4 d1, x/b 5, y/a 4 d1, y/b 5, k 9 d1"
+  expect outcome(listed, "1/2 {each(0, 3, 4)}, 1/3 5, k 9 d1", heard: "1/2 is y/a")
+    == "1=y 1/2=y/a 1/3=y/b k=k"
+}
+
+test "a decided item that's outvoted keeps its entry, and the majority keeps the folder" {
+  listed = "x/a 1, x/b 2, x/c 5, y/c 5, y/z/"
+  expect outcome(listed, "1/2 1, 1/3 2, 1/4 5", heard: "1/4 is y/c")
+    == "1=x 1/2=x/a 1/3=x/b 1/4=y/c"
+  expect outcome(listed, "1/2 1, 1/3 2, 1/4/", heard: "1/4/ is y/z/")
+    == "1=x 1/2=x/a 1/3=x/b 1/4=y/z"
+}
+
+test "a decided folder keeps its entry, and narrows just the contents that fit there" {
+  listed = "x/a 1, x/b 2, x/c 5, y/c 5"
+  expect outcome(listed, "1/a 1, 1/3 2, 1/4 5", heard: "1/ is y/") == "1=y 1/3?x/b 1/4=y/c 1/a=x/a"
+  expect outcome(listed, "1/, x/a 1", heard: "1/ is x/") == "1=x x? x/a=x/a"
+  expect outcome("x/a 5 d1, x/b 0, y/, k 9 d1", "1/2 5, 1/3 0, k 9 d1", heard: "1/ is y/")
+    == "1=y 1/2?x/a 1/3?x/b k=k"
+}
+
+test "a decided folder vouches for its only file" {
+  expect outcome("x/a 1, x/b 5", "1/3 5, 4 5", heard: "1/ is x/") == "1=x 1/3=x/b 4?"
+}
+
+test "an unlisted item is no original or neighbor, and says nothing about what's around it" {
+  expect outcome("a 5 c1, b 5", "1 5 c1, best 5 c1", heard: "1 unlisted") == "1? best=a"
+  listed = "x/a 1, x/b 5, y/b 5"
+  expect outcome(listed, "1/2 1, 1/3 5", heard: "1/2 unlisted") == "1?x|y 1/2? 1/3?x/b|y/b"
+  expect outcome(listed, "x/2 1, x/3 5", heard: "x/ unlisted") == "x? x/2=x/a x/3?x/b|y/b"
 }
 
 // Generated archives. They have few sizes, dates, names and folders, so that much is ambiguous.

@@ -51,6 +51,7 @@ pub fn scan(
 
   var skipped = List<Skipped>(), listing = List<(Text, Found?)>(), stats = Map<Text, Metadata>()
   needed = algorithms_by_size(inventory)
+  mentioned = Set.of(decided.map(decision => decision.recovered))
   tree = list_tree(top, edit skipped)
   spec walked = tree
   for at, (path, stat) in take tree {
@@ -67,7 +68,7 @@ pub fn scan(
     match stat.kind {
       :folder => listing.push((path, none))
       :file => {
-        if needed.has(stat.size) { stats[path] = stat }
+        if needed.has(stat.size) or mentioned.has(path) { stats[path] = stat }
         modified = FileDate(stat.modified.moment(), archive_zone)
         listing.push((path, Found { size: stat.size, modified }))
       }
@@ -80,13 +81,16 @@ pub fn scan(
   }
 
   var recovery = Recovery(listing, naming), jobs = List<Job>()
-  decisions.attach(decided, edit recovery)
+  decisions.attach(decided, inventory, edit recovery)
   for id: ItemId, item in recovery.items {
     invariant every job in jobs { recovery.items.get(Int(job.item))?.path == job.path }
 
     stat = stats.get(item.path) else continue
-    algorithms = needed.get(stat.size) else panic("only files that need a checksum have a stat")
-    jobs.push(Job { item: id, path: item.path, stat, algorithms })
+    var algorithms: List<Algorithm> = needed.get(stat.size) else []
+    if item.decided_checksum(inventory) is some(sum) { algorithms.push_unique(sum.algorithm) }
+    if not algorithms.is_empty() {
+      jobs.push(Job { item: id, path: item.path, stat, algorithms })
+    }
   }
 
   // The order of inodes is close to the order on the disk, which spares a hard disk some seeks.
@@ -109,6 +113,7 @@ pub fn scan(
     }
   }
 
+  decisions.check_checksums(recovery, inventory)
   skipped.sort_by(each_skipped => each_skipped.path[..])
   Scan { recovery, skipped }
 }
@@ -152,7 +157,7 @@ fn list_tree(top: io.Folder, edit skipped: List<Skipped>) -> List<(Text, Metadat
   found
 }
 
-// A file is only worth reading if an entry of its size has a checksum.
+// Unless it's decided, a file is only worth reading if an entry of its size has a checksum.
 fn algorithms_by_size(inventory: Inventory) -> Map<Int, List<Algorithm>> {
   var needed = Map<Int, List<Algorithm>>()
   for entry in inventory.entries {

@@ -1,13 +1,15 @@
 import file_details
 import system { FakeDisk }
 import ./checksum
+import ./helpers { decisions_csv }
 import ./inventory
 
 with Fs, Disk, FileInfo, FileControl = FakeDisk.new()
 
-fn scan_heap() -> Scan {
+fn scan_heap(heard: Str = "") -> Scan {
   (listed, _) = inventory.parse("path,size,checksum\na,9,cbf43926\nb,9,cksum:1\nc,3,\n")
-  scan(io.Folder.open_to_read("heap"), listed, Naming {}, zone.Zone.new_utc())
+  (decided, _) = decisions.parse(decisions_csv(heard))
+  scan(io.Folder.open_to_read("heap"), listed, Naming {}, zone.Zone.new_utc(), decided)
 }
 
 test "only files whose size has a checksum are summed, by each algorithm that it has" {
@@ -44,4 +46,14 @@ test "the scan goes on past what it can't read, and says so" {
     Skipped { path: "2", reason: "access is denied", is_failure: true },
   ]
   expect scanned.recovery.items.map(item => item.file?.checksums.size) == [0, none, 2]
+}
+
+test "a file that can't be read can only be decided to be an entry with no checksum" {
+  Fs.write_file("heap/1", each("123456789", "12"))
+  file_details.chmod("heap/1", 0)
+  expect scan_heap("1 is c").recovery.items[0].is_decided()
+  expect scan_heap("1 is a") fails decisions.BadDecision {
+    line: 2,
+    message: `"1" couldn't be read to check the checksum of "a"`,
+  }
 }

@@ -3,6 +3,7 @@ import ./inventory { EntryId }
 import ./recovery { ItemId }
 
 pub type Reason =
+  | decided(line: Int)
   | unlisted(line: Int)
   | size
   | name

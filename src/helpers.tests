@@ -5,6 +5,7 @@ import time
 import zone
 import ./checksum
 import ./dates { FileDate }
+import ./decisions
 import ./inventory { Inventory }
 import ./recovery { Found, Naming, Recovery }
 
@@ -75,4 +76,20 @@ pub fn recovery_of(notation: Str) -> Recovery {
   }
 
   Recovery(listing.map((path, file) => (path, file)), Naming {})
+}
+
+// Takes decisions as in "1 is x/a, 2 unlisted". The first is on line 2.
+pub fn decisions_csv(notation: Str) -> Text {
+  var text = "recovered,verdict,entry\n"
+  for row in notation.split(',') {
+    words = row.words().list()
+    if not words.is_empty() { text.add("{words[0]},{words[1]},{words.get(2) else ""}\n") }
+  }
+
+  text
+}
+
+pub fn decide(notation: Str, listed: Inventory, edit recovery: Recovery) {
+  decisions.attach(decisions.parse(decisions_csv(notation)).0, listed, edit recovery)
+  decisions.check_checksums(recovery, listed)
 }

@@ -711,3 +711,131 @@ test "an unlisted file is nobody's rival" with scenarios {
     expect run_with_decisions("105,unlisted,\n") == CommandResult { stdout: expected }
   })
 }
+
+test "one decided file settles its folder, and the survey goes on from there" with scenarios {
+  archive = """
+    path,size
+    mon/news.wav,4
+    mon/talk.wav,5
+    tue/news.wav,4
+    tue/talk.wav,5
+    """
+  expected = """
+    Recovered files: 3 identified, 0 doubtful, 0 unmatched
+    Inventory files: 3 found, 0 in doubt, 1 seemingly lost
+    Dates: taken as lost, so no date was used
+
+    IDENTIFIED
+    101/ = tue/
+        - holding 101/102 leaves 1
+    101/102 = tue/news.wav  (same size)
+        - line 2 of your decisions says so
+    101/103 = tue/talk.wav  (same size)
+        - its size, 5 bytes, fits 2 entries
+        - being in 101/ leaves 1
+    104 = mon/talk.wav  (same size)
+        - its size, 5 bytes, fits 2 entries
+        - other matches, such as 101/103 = tue/talk.wav, leave 1
+
+    SEEMS LOST
+    mon/news.wav  (4 bytes)
+
+    """
+  scenarios.run(main, autostart: false, () => {
+    write_file("list.csv", archive)
+    write_file("heap/101/102", "news")
+    write_file("heap/101/103", "talk1")
+    write_file("heap/104", "talk2")
+    expect run_with_decisions("101/102,is,tue/news.wav\n") == CommandResult { stdout: expected }
+  })
+}
+
+test "a decided folder settles its contents, and the first of its rows is cited" with scenarios {
+  archive = """
+    path,size
+    mon/news.wav,4
+    mon/talk.wav,5
+    tue/news.wav,4
+    tue/talk.wav,5
+    """
+  expected = """
+    Recovered files: 3 identified, 0 doubtful, 0 unmatched
+    Inventory files: 3 found, 0 in doubt, 1 seemingly lost
+    Dates: taken as lost, so no date was used
+
+    IDENTIFIED
+    101/ = mon/
+        - line 2 of your decisions says so
+    101/102 = mon/news.wav  (same size)
+        - its size, 4 bytes, fits 2 entries
+        - being in 101/ leaves 1
+    101/103 = mon/talk.wav  (same size)
+        - its size, 5 bytes, fits 2 entries
+        - being in 101/ leaves 1
+    104 = tue/talk.wav  (same size)
+        - its size, 5 bytes, fits 2 entries
+        - other matches, such as 101/103 = mon/talk.wav, leave 1
+
+    SEEMS LOST
+    tue/news.wav  (4 bytes)
+
+    """
+  scenarios.run(main, autostart: false, () => {
+    write_file("list.csv", archive)
+    write_file("heap/101/102", "news")
+    write_file("heap/101/103", "talk1")
+    write_file("heap/104", "talk2")
+    expect run_with_decisions("101/,is,mon/\n101/,is,mon/\n") == CommandResult { stdout: expected }
+  })
+}
+
+test "a recording that was cut short can be decided" with scenarios {
+  expected = """
+    Recovered files: 2 identified, 0 doubtful, 0 unmatched
+    Inventory files: 2 found, 0 in doubt, 0 seemingly lost
+    Dates: taken as lost, so no date was used
+
+    IDENTIFIED
+    104 = talk.wav  (different size)
+        - line 2 of your decisions says so
+    105 = ident.wav  (same size)
+        - its size, 4 bytes, fits 1 entry
+
+    """
+  scenarios.run(main, autostart: false, () => {
+    write_file("list.csv", "path,size\ntalk.wav,9\nident.wav,4\n")
+    write_file("heap/104", "abcd")
+    write_file("heap/105", "efgh")
+    expect run_with_decisions("104,is,talk.wav\n") == CommandResult { stdout: expected }
+  })
+}
+
+test "a decision can't overrule a checksum, or give an entry twice" with scenarios {
+  scenarios.run(main, autostart: false, () => {
+    write_file("list.csv", "path,size,checksum\njazz/live.wav,9,cbf43926\n")
+    write_file("heap/105", each("12345678X", "1234", ""))
+    expect run_with_decisions("105,is,jazz/live.wav\n") == CommandResult {
+      exit_code: 2,
+      stderr: "survey: decisions line 2: \"105\" doesn't have the checksum of \"jazz/live.wav\"\n",
+    }
+
+    write_file("list.csv", "path,size\njazz/a.wav,4\njazz/b.wav,4\n")
+    write_file("heap/104", "abcd")
+    write_file("heap/105", "efgh")
+    expect run_with_decisions("104,is,jazz/a.wav\n105,is,jazz/a.wav\n") == CommandResult {
+      exit_code: 2,
+      stderr: "survey: decisions line 3: "
+        + "this clashes with line 2, which says that \"104\" is \"jazz/a.wav\"\n",
+    }
+  })
+}
+
+test "a decided file of another size is read, which doesn't sway the dates" with scenarios {
+  scenarios.run(main, autostart: false, () => {
+    write_file("list.csv", "path,size,date,checksum\na,8,2019-03-04,cbf43926\nb,9,2019-03-05,\n")
+    write_dated("heap/1", "123456789", "2019-03-05T12:00:00Z")
+    printed = run_with_decisions("1,is,a\n").stdout
+    expect printed.contains("\n1 = a  (same checksum; different size, date)\n")
+    expect printed.lines()[2] == run_command("list.csv heap").stdout.lines()[2]
+  })
+}

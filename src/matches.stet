@@ -38,15 +38,17 @@ pub fn Matches.add(edit self, item: ItemId, entry: EntryId) -> Bool {
 
 // Whether both are folders, or both are files of one size and any recorded checksum was seen.
 // Without a checksum, their dates mustn't differ. An empty file needs the entry's name or date.
+// A decided file needs only the checksum.
 pub fn is_verified(item: Item, entry: Entry) -> Bool {
   listed = entry.file else return item.file is none
   found = item.file else return false
+  if listed.checksum is some(sum) and not found.checksums.has(sum) { return false }
+  if item.is_decided() { return true }
   if found.size != listed.size { return false }
   has_date =
     listed.modified is some(stamp) and found.modified is some(date) and date.stamps().has(stamp)
   if found.size == 0 and not has_date and item.kept_name() != entry.name() { return false }
-  if listed.checksum is some(sum) { return found.checksums.has(sum) }
-  has_date or listed.modified is none or found.modified is none
+  listed.checksum is not none or has_date or listed.modified is none or found.modified is none
 }
 
 pub proof fn no_entry_is_given_twice(matches: Matches, a: ItemId, b: ItemId, entry: EntryId) {
@@ -62,7 +64,7 @@ pub proof fn a_match_has_its_entrys_size_and_checksum(
   require matches.by_item.get(item) == entry
   claim if matches.entries[Int(entry)].file is some(listed) {
     matches.items[Int(item)].file is some(found)
-      and found.size == listed.size
+      and (found.size == listed.size or matches.items[Int(item)].is_decided())
       and (if listed.checksum is some(sum) { found.checksums.has(sum) })
   }
 }
@@ -76,7 +78,8 @@ pub proof fn a_match_with_another_date_has_its_entrys_checksum(
   claim if matches.entries[Int(entry)].file is some(listed)
       and matches.items[Int(item)].file is some(found)
       and listed.modified is some(stamp)
-      and found.modified is some(date) {
+      and found.modified is some(date)
+      and not matches.items[Int(item)].is_decided() {
     date.stamps().has(stamp) or (listed.checksum is some(sum) and found.checksums.has(sum))
   }
 }

@@ -3,7 +3,7 @@ import glob
 import ./checksum { Checksum }
 import ./dates { FileDate }
 import ./decisions { Decision, Verdict }
-import ./inventory
+import ./inventory { Inventory }
 import ./promises { item_label }
 
 pub type ItemId = index of Recovery.items
@@ -48,6 +48,14 @@ pub fn Item.checksums(self) -> [Checksum] {
 
 pub fn Item.decision(self, verdict: Verdict) -> read Decision? {
   @decisions.first_where(decision => decision.verdict == verdict)
+}
+
+// Whether the archivist has said which entry it is.
+pub fn Item.is_decided(self) -> Bool { @decision(:same_as) is not none }
+
+// The checksum of the entry that the archivist says it is.
+pub fn Item.decided_checksum(self, inventory: Inventory) -> Checksum? {
+  inventory.entries[(try @decision(:same_as)).entry_in(inventory)].file?.checksum
 }
 
 // The items are in the order of their paths, so a folder comes before everything in it.

@@ -1,4 +1,4 @@
-// Finds each item's candidates from its own size, name, date and checksum.
+// Finds each item's candidates from its own size, name, date and checksum, and the decisions on it.
 part proofs/shortlist
 
 import ./checksum { Checksum }
@@ -83,12 +83,7 @@ pub fn shortlists(
       invariant catalog.size == size and catalog.is_right(pools)
 
       item = recovery.items[id]
-      if item.decision(:unlisted) is some(decision) {
-        lists[id].note(:unlisted(decision.line))
-        continue
-      }
-
-      lists[id] = match item.file {
+      lists[id] = settled_shortlist(item, edit pools) else match item.file {
         some(file) => catalog.file_shortlist(item, file, edit pools)
         none => catalog.folder_shortlist(item.kept_name(), edit pools)
       }
@@ -96,6 +91,18 @@ pub fn shortlists(
   }
 
   lists
+}
+
+// The whole of an item's shortlist, if one decision settles it.
+fn settled_shortlist(item: Item, edit pools: Pools) -> Shortlist? {
+  if item.decision(:unlisted) is some(unlisted) {
+    return Shortlist { steps: [Step { reason: :unlisted(unlisted.line), left: 0 }] }
+  }
+
+  decision = try item.decision(:same_as)
+  pool = pools.add([decision.entry_in(pools.inventory)])
+  choices = pools.union([pool])
+  Shortlist { own: choices, choices, steps: [Step { reason: :decided(decision.line), left: 1 }] }
 }
 
 type DateKey = any_date | undated | on(Stamp)

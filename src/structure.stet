@@ -6,8 +6,11 @@ part of deduction
 fn Deduction.narrow_by_structure(edit self) {
   loop {
     for id: ItemId, item in reverse @recovery.items {
-      // A folder whose kept name isn't in the inventory says nothing about its contents.
-      if item.file is none and @lists[id].own.size > 0 { @narrow_folder(id) }
+      // A folder whose kept name isn't in the inventory says nothing about its contents, and a
+      // decided one keeps its entry whatever they say.
+      if item.file is none and @lists[id].own.size > 0 and not item.is_decided() {
+        @narrow_folder(id)
+      }
     }
 
     var has_new_witness = false
@@ -47,6 +50,7 @@ data Witness { child: ItemId, folders: Choices }
 // A file that fits no entry, or that fits one but for its date, may just be newer than the
 // inventory. So it says nothing, and nor does one that may be a later copy or have been emptied.
 fn Deduction.is_witness(self, child: ItemId) -> Bool {
+  if @recovery.items[child].is_decided() { return not @distrust.detached.has(child) }
   @lists[child].choices.size > 0
     and not @distrust.detached.has(child)
     and (not @distrust.muted.has(child) or @matches.by_item.has(child))
@@ -97,9 +101,11 @@ fn Deduction.within_folder(edit self, id: ItemId, choices: Choices) -> Choices {
   @pools.within(choices, @lists[folder].choices)
 }
 
+// Whatever doesn't fit in a decided folder is judged by itself.
 fn Deduction.narrow_child(edit self, child: ItemId, folder: ItemId) {
   inside = @within_folder(child, @lists[child].choices)
-  if inside.size == 0 and @is_known_unheard(child) {
+  may_stand_apart = @recovery.items[folder].is_decided() and @lists[child].choices.size > 0
+  if inside.size == 0 and (may_stand_apart or @is_known_unheard(child)) {
     @distrust.detached.add(child)
   } else {
     @narrow(child, inside, :inside(folder))
@@ -174,6 +180,7 @@ fn Deduction.footing(self, id: ItemId) -> Footing {
   while @recovery.items[child].parent is some(folder) {
     if @distrust.detached.has(child) { return :contradicted }
     if @lists[folder].choices.size == 0 { break }
+    if @recovery.items[folder].is_decided() { return :backed }
 
     // A folder that's known only through this child can't vouch for it.
     other_witnesses = @witness_count(folder) - if @is_witness(child) { 1 } else { 0 }

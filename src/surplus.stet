@@ -45,6 +45,12 @@ fn Challenge.loses_to(self, held: Support, is_beside: Bool) -> Bool {
   held.outweighs(support) or (held.date and @has_odd_date)
 }
 
+// The entry's match, unless it was decided, and so is beyond dispute.
+fn Deduction.deduced_holder(self, entry: EntryId) -> ItemId? {
+  holder = try @matches.by_entry.get(entry)
+  if @recovery.items[holder].is_decided() { none } else { holder }
+}
+
 // Reopens each match that doesn't outweigh a surplus file's fit to the same entry.
 fn Deduction.dispute_matches(edit self, surplus: [ItemId]) {
   var challenges = Map<Challenge, Set<ItemId?>>()  // with the folders that each comes from
@@ -64,7 +70,7 @@ fn Deduction.dispute_matches(edit self, surplus: [ItemId]) {
 
   for challenge, folders in challenges {
     for entry in @pools.members(challenge.pool) {
-      holder = @matches.by_entry.get(entry) else continue
+      holder = @deduced_holder(entry) else continue
       held = @support(holder, entry)
       is_from_beside = folders.has(@recovery.items[holder].parent)
       is_from_elsewhere = folders.size > 1 or not is_from_beside
@@ -89,7 +95,7 @@ fn Deduction.dispute_odd_matches(edit self) {
 
   for pool in wanted {
     for entry in @pools.members(pool) {
-      holder = @matches.by_entry.get(entry) else continue
+      holder = @deduced_holder(entry) else continue
       if @recovery.items[holder].has_odd_date() { @distrust.disputed.add(entry) }
     }
   }
