@@ -21,6 +21,7 @@ type Operation =
   | dated(PoolId)
   | common(PoolId, PoolId)
   | without(PoolId, PoolId)
+  | except(PoolId, EntryId)
   | within(PoolId, folders: PoolId)
 
 pub type Pools {
@@ -131,6 +132,12 @@ pub fn Pools.within(edit self, choices: Choices, folders: Choices) -> Choices {
   @union(parts)
 }
 
+pub fn Pools.except(edit self, choices: Choices, entry: EntryId) -> Choices {
+  parts =
+    choices.parts.map(pool => if @has(pool, entry) { @apply(:except(pool, entry)) } else { pool })
+  @union(parts)
+}
+
 // Returns the folders that directly hold one of the choices.
 pub fn Pools.parents(edit self, choices: Choices) -> Choices {
   var parts = choices.parts.map(pool => @apply(:parents(pool)))
@@ -217,6 +224,7 @@ fn Pools.apply(edit self, operation: Operation) -> PoolId {
       @subset(small, @pools[small].filter(entry => @has(large, entry)))
     }
     :without(a, b) => @subset(a, @pools[a].filter(entry => not @has(b, entry)))
+    :except(pool, unwanted) => @subset(pool, @pools[pool].filter(entry => entry != unwanted))
     :within(pool, folders) => @subset(pool, @members_within(pool, folders))
   }
 

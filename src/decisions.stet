@@ -5,6 +5,8 @@ import ./recovery { Item, Recovery }
 
 pub table Verdict | word: Str {
   same_as         | "is"
+  below           | "in"
+  other_than      | "not"
   unlisted        | "unlisted"
 }
 
@@ -48,7 +50,7 @@ fn cell(row: csv.Reader, column: Str) -> Text {
 fn read_row(row: csv.Reader) -> Decision {
   (line, word, entry) = (row.line, cell(row, "verdict"), cell(row, "entry"))
   verdict = Verdict.all.first_where(known => known.word == word.trim())
-    else fail BadDecision { line, message: "the verdict must be is or unlisted" }
+    else fail BadDecision { line, message: "the verdict must be is, not, in or unlisted" }
   if verdict is :unlisted and not entry.is_empty() {
     fail BadDecision { line, message: "the entry must be left empty for an unlisted item" }
   }
@@ -66,7 +68,12 @@ fn Decision.missing(self, label: Str, place: Str) -> BadDecision {
 fn Decision.check_entry(self, item: Item, inventory: Inventory) {
   if @verdict is :unlisted { return }
   id = inventory.find_label(@entry) else fail @missing(@entry, "the inventory")
-  if (inventory.entries[id].file is none) != (item.file is none) {
+  is_folder = inventory.entries[id].file is none
+  if @verdict is :below {
+    if not is_folder {
+      fail @refusal("\"{@entry}\" is a file, so nothing was in it")
+    }
+  } else if is_folder != (item.file is none) {
     fail @refusal("one path is a file, and the other is a folder")
   }
 
@@ -75,17 +82,26 @@ fn Decision.check_entry(self, item: Item, inventory: Inventory) {
   }
 }
 
-// Whether two decisions on one item can't both be right, judging by what this one says.
+// Takes the labels of an entry and a folder.
+fn is_below(entry: Str, folder: Str) -> Bool {
+  entry != folder and (folder == "./" or entry.starts_with(folder))
+}
+
+// Two decisions on one item clash if either rules the other out.
 fn Decision.rules_out(self, other: Decision) -> Bool {
   match @verdict {
     :same_as => other.verdict is :same_as and other.entry != @entry
-    :unlisted => other.verdict is :same_as
+    :below => other.verdict is :same_as and not is_below(other.entry, @entry)
+    :other_than => other.verdict is :same_as and other.entry == @entry
+    :unlisted => other.verdict is :same_as | :below
   }
 }
 
 fn Decision.clash(self, earlier: Decision) -> BadDecision {
   said = match earlier.verdict {
     :same_as => "is \"{earlier.entry}\""
+    :below => "was in \"{earlier.entry}\""
+    :other_than => "isn't \"{earlier.entry}\""
     :unlisted => "isn't in the inventory"
   }
 

@@ -35,7 +35,7 @@ test "of repeated rows, the first is kept" {
 
 test "a bad row, an unknown verdict and a path that isn't there are refused" {
   expect refusal_of("3,unlisted,\n{each("4,unlisted", "4,unlisted,,", "\"4")}").starts_with("3: ")
-  expect refusal_of("3,{each("maybe", "")},").starts_with("2: the verdict must be ")
+  expect refusal_of("3,{each("maybe", "", "IS")},").starts_with("2: the verdict must be ")
   expect refusal_of("3,unlisted,x/a") == "2: the entry must be left empty for an unlisted item"
   expect refusal_of("1,unlisted,") == `2: the surveyed folder has no file "1"`
   expect refusal_of("./,unlisted,") == `2: the surveyed folder has no folder "./"`
@@ -44,8 +44,9 @@ test "a bad row, an unknown verdict and a path that isn't there are refused" {
 }
 
 test "a file can't be a folder, and a container can't be anything" {
-  expect refusal_of(each("3,is,x/", "3,is,./", "1/,is,x/a"))
+  expect refusal_of(each("3,is,x/", "3,is,./", "1/,is,x/a", "3,not,x/", "1/,not,x/a"))
     == "2: one path is a file, and the other is a folder"
+  expect refusal_of("{each("3", "1/")},in,x/a") == `2: "x/a" is a file, so nothing was in it`
   expect refusal_of("lost+found/,is,x/")
     == `2: "lost+found/" is a container, so it can't be identified`
   expect refusal_of("1/,is,./\n3,is,x/y/c\nlost+found/,unlisted,") == ""
@@ -64,8 +65,19 @@ test "a clash is refused at the later line, which names the earlier" {
     ("3,is,x/a", "4,is,x/a"),
     ("1/,is,./", "5/,is,./"),
     ("3,is,x/a", "3,unlisted,"),
+    ("3,in,./", "3,unlisted,"),
+    ("3,is,x/a", "3,not,x/a"),
+    ("3,is,x/a", "3,in,x/y/"),
+    ("3,is,x-old/a", "3,in,x/"),
+    ("1/,is,x/", "1/,in,x/"),
+    ("1/,is,./", "1/,in,./"),
   )
   (earlier, later) = each((one, other), (other, one))
   expect refusal_of("1/2,unlisted,\n{earlier}\n{earlier}\n{later}")
     .starts_with("5: this clashes with line 3, which says that \"{earlier.cut(',').0}\" ")
+}
+
+test "decisions that leave an item something, or simply nothing, don't clash" {
+  expect refusal_of("3,in,./\n3,in,x/\n3,is,x/y/c\n3,not,x/a\n4,not,x/y/c") == ""
+  expect refusal_of("3,unlisted,\n3,not,x/a\n4,in,x/\n4,in,x-old/") == ""
 }

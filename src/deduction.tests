@@ -441,6 +441,30 @@ test "an unlisted item is no original or neighbor, and says nothing about what's
   expect outcome(listed, "x/2 1, x/3 5", heard: "x/ unlisted") == "x? x/2=x/a x/3?x/b|y/b"
 }
 
+test "every `not` and `in` of an item applies, at any depth" {
+  listed = "a 5, x/a 5, x/y/a 5, x/y/z/a 5, x-old/a 5"
+  expect outcome(listed, "1 5", heard: "1 in x/, 1 not x/y/a") == "1?x/a|x/y/z/a"
+  expect outcome(listed, "1 5", heard: "1 in x/y/, 1 in ./, 1 not x/y/a") == "1=x/y/z/a"
+  expect outcome(listed, "1 5", heard: "1 in x/, 1 in x-old/") == "1?"
+}
+
+test "a folder isn't below itself, and its limits reach its contents" {
+  listed = "a 5, x/a 5, x/y/a 5"
+  expect outcome(listed, "1/2 5", heard: "1/ in x/") == "1=x/y 1/2=x/y/a"
+  expect outcome(listed, "1/2 5", heard: "1/ in ./, 1/ not x/y/") == "1=x 1/2=x/a"
+}
+
+test "the old rules say whether what's left is firm" {
+  expect outcome("a 0, b 0", "1 0", heard: "1 not a") == "1?b"
+  expect outcome("x/y/", "1/", heard: "1/ in x/") == "1?"
+}
+
+test "a file is no copy of an entry that's ruled out, but may be one of the next" {
+  expect outcome("a 5 c1, x/b 5", "1 5 c1", heard: each("1 not a", "1 in x/")) == "1=x/b"
+  expect outcome("a 5 d1 c1, b 5", "1 5 d1 c2", heard: "1 not a") == "1=b"
+  expect outcome("a 5 d1 c1, b 5, c 5 d1 c3", "1 5 d1 c{each(1, 2)}", heard: "1 not a") == "1?b"
+}
+
 // Generated archives. They have few sizes, dates, names and folders, so that much is ambiguous.
 type Few = Int where 0 <= it <= 2
 type Fate = in_folder | named_in_folder | loose | lost

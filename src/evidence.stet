@@ -10,6 +10,7 @@ pub type Reason =
   | date
   | checksum_conflict
   | same_contents  // The checksum brought back an entry whose name or date differs.
+  | limited        // by the archivist's `in` and `not`
   | checksum_preferred
   | holds(child: ItemId)
   | inside(folder: ItemId)

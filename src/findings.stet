@@ -206,6 +206,7 @@ fn describe(deduction: Deduction, id: ItemId, step: Step) -> Text {
     :date => "its date leaves {left}"
     :checksum_conflict => "ruling out conflicting checksums leaves {left}"
     :same_contents => "its checksum outweighs a changed name or date, which makes {left}"
+    :limited => "your decisions leave {left}"
     :checksum_preferred => "preferring entries that have its checksum leaves {left}"
     :holds(child) => "holding {item_path(deduction, child)} leaves {left}"
     :inside(folder) => "being in {item_path(deduction, folder)} leaves {left}"

@@ -1,10 +1,11 @@
 import ./dating { Dating }
 import ./deduction
-import ./helpers { inventory_of, recovery_of }
+import ./helpers { decide, inventory_of, recovery_of }
 
-fn findings_of(listed: Str, recovered: Str, dates: Dating? = :kept) -> Findings {
+fn findings_of(listed: Str, recovered: Str, dates: Dating? = :kept, heard: Str = "") -> Findings {
   inventory = inventory_of(listed)
   var recovery = recovery_of(recovered)
+  decide(heard, inventory, edit recovery)
   _ = dating.judge_dates(edit recovery, inventory, dates)
   Findings(deduction.deduce(inventory, recovery), 5)
 }
@@ -123,4 +124,26 @@ test "in trees of every shape, a firm match shows the step that left one candida
       step => ["fits 1 entry", "leaves 1", "leave 1"].any(ending => step.ends_with(ending))
     )
   }
+}
+
+test "the decisions are a step only if they remove a candidate, and follow the item's own clues" {
+  listed = "a 5 c1, b 5 c1, c 5 c2"
+  expect findings_of(listed, "1 5 c2", heard: "1 not a, 1 in ./") == findings_of(listed, "1 5 c2")
+  expect findings_of(listed, "best 5 c1", heard: "best not a").identified[0].evidence[2..]
+    == ["its checksum outweighs a changed name or date, which makes 2", "your decisions leave 1"]
+}
+
+test "a folder that's given up and then reopened keeps the step of its decisions" {
+  // 1/2 only has a say once b has taken y/b.
+  findings = findings_of("x/a 0 d1, y/b 0", "1/2 0 d1, b 0", heard: "1/ not ./")
+  expect findings.identified[0].evidence == ["your decisions leave 2", "holding 1/2 leaves 1"]
+}
+
+test "a decided file that's the odd one out says that its place wasn't used" {
+  findings =
+    findings_of("x/a 1, x/b 2, y/c 5", "1/2 1, 1/3 2, 1/4 5", heard: "1/4 is y/c, 1/4 in y/")
+  expect findings.identified[3].evidence == [
+    "line 2 of your decisions says so",
+    "its place in 1/ conflicts with other evidence, and wasn't used",
+  ]
 }

@@ -839,3 +839,64 @@ test "a decided file of another size is read, which doesn't sway the dates" with
     expect printed.lines()[2] == run_command("list.csv heap").stdout.lines()[2]
   })
 }
+
+test "ruling out one twin settles both" with scenarios {
+  expected = """
+    Recovered files: 2 identified, 0 doubtful, 0 unmatched
+    Inventory files: 2 found, 0 in doubt, 0 seemingly lost
+    Dates: taken as lost, so no date was used
+
+    IDENTIFIED
+    104 = jazz/b.wav  (same size)
+        - its size, 4 bytes, fits 2 entries
+        - your decisions leave 1
+    105 = jazz/a.wav  (same size)
+        - its size, 4 bytes, fits 2 entries
+        - other matches, such as 104 = jazz/b.wav, leave 1
+
+    """
+  scenarios.run(main, autostart: false, () => {
+    write_file("list.csv", "path,size\njazz/a.wav,4\njazz/b.wav,4\n")
+    write_file("heap/104", "abcd")
+    write_file("heap/105", "efgh")
+    expect run_with_decisions("104,not,jazz/a.wav\n") == CommandResult { stdout: expected }
+  })
+}
+
+test "an `in` and a `not` are one step" with scenarios {
+  archive = """
+    path,size
+    2019/mon/news.wav,4
+    2019/tue/news.wav,4
+    2019/wed/news.wav,4
+    2019-extra/news.wav,4
+    """
+  expected = """
+    Recovered files: 0 identified, 1 doubtful, 0 unmatched
+    Inventory files: 0 found, 2 in doubt, 2 seemingly lost
+    Dates: taken as lost, so no date was used
+
+    DOUBTFUL
+    104 may be
+        ? 2019/mon/news.wav  (same size)
+        ? 2019/tue/news.wav  (same size)
+        - its size, 4 bytes, fits 4 entries
+        - your decisions leave 2
+
+    PARTLY LOST
+    At least 1 of these 2:
+        2019/mon/news.wav
+        2019/tue/news.wav
+
+    SEEMS LOST
+    2019/wed/news.wav  (4 bytes)
+    2019-extra/news.wav  (4 bytes)
+
+    """
+  scenarios.run(main, autostart: false, () => {
+    write_file("list.csv", archive)
+    write_file("heap/104", "news")
+    expect run_with_decisions("104,in,2019/\n104,not,2019/wed/news.wav\n")
+      == CommandResult { stdout: expected }
+  })
+}

@@ -6,6 +6,7 @@ import ./choices { Choices, PoolId, Pools, is_fair }
 import ./dates { Stamp }
 import ./evidence { Reason, Step }
 import ./inventory { Entry, EntryId, Inventory }
+import ./limits { Limiter }
 import ./promises { is_kept, may_be }
 import ./recovery { Found, Item, ItemId, Recovery }
 
@@ -74,6 +75,7 @@ pub fn shortlists(
     if edit groups.get(entry.file?.size) is some(group) { group.1.push(id) }
   }
 
+  var limiter = Limiter()
   for size, (items, entries) in groups {
     invariant pools.extends(old pools) and are_sound(lists.items, recovery.items, pools)
 
@@ -83,10 +85,8 @@ pub fn shortlists(
       invariant catalog.size == size and catalog.is_right(pools)
 
       item = recovery.items[id]
-      lists[id] = settled_shortlist(item, edit pools) else match item.file {
-        some(file) => catalog.file_shortlist(item, file, edit pools)
-        none => catalog.folder_shortlist(item.kept_name(), edit pools)
-      }
+      lists[id] =
+        settled_shortlist(item, edit pools) else catalog.shortlist(item, edit limiter, edit pools)
     }
   }
 
@@ -196,6 +196,21 @@ fn Catalog.find(
   pools.union(parts)
 }
 
+fn Catalog.shortlist(edit self, item: Item, edit limiter: Limiter, edit pools: Pools) -> Shortlist {
+  proved require @is_right(pools) and pools.items.has(item) and @size == item.file?.size
+
+  var list = match item.file {
+    some(file) => @file_shortlist(item, file, edit limiter, edit pools)
+    none => @folder_shortlist(item.kept_name(), edit pools)
+  }
+
+  unlimited = list.own.size
+  list.own = limiter.allowed(item, list.own, edit pools)
+  list.choices = list.own
+  if list.own.size < unlimited { list.note(:limited) }
+  list
+}
+
 fn Catalog.folder_shortlist(edit self, name: Str?, edit pools: Pools) -> Shortlist {
   proved require @is_right(pools) and if name is some(kept) { is_kept(kept, pools.items) }
 
@@ -209,7 +224,13 @@ fn Catalog.folder_shortlist(edit self, name: Str?, edit pools: Pools) -> Shortli
 
 const any_sum: List<SumKey> = [:summed, :unsummed]
 
-fn Catalog.file_shortlist(edit self, item: Item, file: Found, edit pools: Pools) -> Shortlist {
+fn Catalog.file_shortlist(
+  edit self,
+  item: Item,
+  file: Found,
+  edit limiter: Limiter,
+  edit pools: Pools,
+) -> Shortlist {
   proved require @is_right(pools)
     and pools.items.has(item)
     and item.file == file
@@ -255,8 +276,13 @@ fn Catalog.file_shortlist(edit self, item: Item, file: Found, edit pools: Pools)
   // An odd date differs from that of every dated entry, so those fit in another way.
   if file.has_odd_date { choices = pools.separate_undated(choices) }
 
-  var alike = @find(none, [:any_date], same_sums, edit pools)
-  if alike.size == 0 { alike = @find(name, same_dates, any_sum, edit pools) }
+  with_its_sum = @find(none, [:any_date], same_sums, edit pools)
+  var alike = limiter.allowed(item, with_its_sum, edit pools)
+  if alike.size == 0 {
+    with_its_date = @find(name, same_dates, any_sum, edit pools)
+    alike = limiter.allowed(item, with_its_date, edit pools)
+  }
+
   Shortlist { own: choices, choices, steps, lookalike: pools.first_entries(alike, 1).first() }
 }
 

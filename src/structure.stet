@@ -36,7 +36,7 @@ fn Deduction.reopen_folders(edit self) {
     if @is_given_up(id) and @recovery.children[id].any(child => @is_witness(child)) {
       edit list = @lists[id]
       list.choices = list.own
-      list.steps.clear()
+      list.steps.retain(step => step.reason is :limited)
       has_reopened = true
     }
   }
