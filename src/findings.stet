@@ -63,7 +63,7 @@ pub fn Findings.new(deduction: Deduction, max_candidates: Size) -> Findings {
   claim result.accounts_for(deduction.recovery.items)
 
   var findings = Findings {}, lost = lost_entries(deduction)
-  lost_index = LostIndex(deduction.inventory, lost.keys())
+  lost_index = LostIndex(deduction.inventory, lost.keys(), deduction.recovery.items)
   for id: ItemId, item in deduction.recovery.items {
     spec done = matched(deduction, Int(id))
 
@@ -100,17 +100,15 @@ pub fn Findings.new(deduction: Deduction, max_candidates: Size) -> Findings {
         none
       }
 
-      near = if item.file is some(file) and item.decision(:unlisted) is none {
-        lost_index.closest(folder, item.kept_name(), file)
-      } else {
-        []
+      near = lost_index.closest(item, folder, max_candidates)
+      if near.count == 1 and near.first is [only] and edit lost.get(only) is some(entry) {
+        entry.resembled_by = recovered
       }
 
-      if near is [only] and edit lost.get(only) is some(entry) { entry.resembled_by = recovered }
-      near_misses = near.first_items(max_candidates).map(entry => compare(deduction, id, entry))
+      near_misses = near.first.map(entry => compare(deduction, id, entry))
       findings.unmatched.push(Unmatched {
         recovered,
-        near_miss_count: near.size,
+        near_miss_count: near.count,
         near_misses,
         evidence,
       })

@@ -147,3 +147,25 @@ test "a decided file that's the odd one out says that its place wasn't used" {
     "its place in 1/ conflicts with other evidence, and wasn't used",
   ]
 }
+
+test "a near miss that's ruled out gives way to the next, and no longer points to the file" {
+  (heard, expected) = each(
+    ("", "x/a"),
+    ("1 not x/a", "x/y/b z/c"),
+    ("1 in x/, 1 not x/a", "x/y/b"),
+    ("1 in x/y/, 1 in x/", "x/y/b"),
+    ("1 in x/, 1 in z/", ""),
+    ("1 unlisted", ""),
+  )
+  findings = findings_of("x/a 5 d1 c1, x/y/b 5 c2, z/c 5 c3", "1 5 d1 c7", heard: heard)
+  expect findings.unmatched[0].near_misses.map(near => near.entry).join(" ") == expected
+  expect findings.unmatched[0].near_miss_count == expected.words().count()
+  expect findings.lost.all(lost => (lost.resembled_by is not none) == (lost.entry == expected))
+}
+
+test "a long list of near misses is cut short after the decisions have had their say" {
+  listed = "a 5, b 5, c 5, d 5, e 5, f 5, g 5, h 5, i 6"
+  found = findings_of(listed, "new 5", heard: "new not b, new not h, new not i").unmatched[0]
+  expect found.near_misses.map(near => near.entry) == ["a", "c", "d", "e", "f"]
+  expect found.near_miss_count == 6
+}

@@ -112,6 +112,16 @@ pub fn Inventory.find_label(self, label: Str) -> EntryId? {
   if @entries[id].label() == label { id } else { none }
 }
 
+pub fn Inventory.folders_above(self, id: EntryId) -> List<EntryId> {
+  var folders = List<EntryId>(), child = id
+  while @entries[child].parent is some(folder) {
+    folders.push(folder)
+    child = folder
+  }
+
+  folders
+}
+
 pub fn Inventory.path_in(self, folder: EntryId, name: Str) -> Text {
   if folder.parent is none { name } else { "{folder.path}/{name}" }
 }

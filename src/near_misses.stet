@@ -2,7 +2,7 @@
 // cut short or renamed. That's a lead for the archivist, and plays no part in the deduction.
 import ./dates { Stamp }
 import ./inventory { EntryId, Inventory }
-import ./recovery { Found }
+import ./recovery { Item }
 
 type Likeness =
   | place(folder: EntryId, name: Text)
@@ -12,31 +12,62 @@ type Likeness =
   | date(Stamp)
   | size(Int)
 
-pub type LostIndex { entries: Map<Likeness, List<EntryId>> = Map() }
+// Has the lost entries below the archive's top, and below each folder that an `in` names. Each list
+// is in ascending order.
+pub type LostIndex { inventory: read Inventory, below: Map<EntryId, Map<Likeness, List<EntryId>>> }
 
-pub fn LostIndex.new(inventory: Inventory, lost: [EntryId]) -> LostIndex {
-  var index = LostIndex {}
+pub fn LostIndex.new(inventory: Inventory, lost: [EntryId], items: [Item]) -> LostIndex {
+  from inventory
+
+  var below = Map<EntryId, Map<Likeness, List<EntryId>>>()
+  below[EntryId(0)] = Map()
+  for item in items {
+    for folder in item.named_entries(:below, inventory) { below[folder] = Map() }
+  }
+
   for id in lost {
     entry = inventory.entries[id]
     file = entry.file else panic("only files are lost")
     stamps: List<Stamp> = if file.modified is some(stamp) { [stamp] } else { [] }
-    for likeness in likenesses(entry.parent, entry.name(), file.size, stamps) {
-      index.entries.get_or_insert(likeness, []).push(id)
+    for folder in inventory.folders_above(id) {
+      edit alike = below.get(folder) else continue
+      for likeness in likenesses(entry.parent, entry.name(), file.size, stamps) {
+        alike.get_or_insert(likeness, []).push(id)
+      }
     }
   }
 
-  index
+  LostIndex { inventory, below }
 }
 
-// `folder` is the match of the folder that the file is in.
-pub fn LostIndex.closest(self, folder: EntryId?, name: Str?, file: Found) -> [EntryId] {
-  from self
+// `first` has the first few of `count`.
+pub data NearMisses { count: Int = 0, first: List<EntryId> = [] }
 
-  for likeness in likenesses(folder, name, file.size, file.modified?.stamps() else []) {
-    if @entries.get(likeness) is some(entries) { return entries }
+// `folder` is the match of the folder that the item is in.
+pub fn LostIndex.closest(self, item: Item, folder: EntryId?, limit: Size) -> NearMisses {
+  (some(file), some(scope)) = (item.file, @scope(item)) else return NearMisses {}
+  ruled_out = Set.of(item.named_entries(:other_than, @inventory))
+  for likeness in likenesses(folder, item.kept_name(), file.size, file.modified?.stamps() else []) {
+    // Every lost entry may be alike, so this mustn't go through them all for each file.
+    alike = @below[scope].get(likeness) else continue
+    count = alike.size
+      - ruled_out.count(id => alike.get(alike.partition_point(other => other < id)) == id)
+    if count == 0 { continue }
+    var first = alike.first_items(limit + ruled_out.size).filter(id => not ruled_out.has(id))
+    first.truncate(limit)
+    return NearMisses { count, first }
   }
 
-  []
+  NearMisses {}
+}
+
+// The deepest folder that the item is known to have been in, unless its decisions leave it nowhere.
+fn LostIndex.scope(self, item: Item) -> EntryId? {
+  if item.decision(:unlisted) is not none { return none }
+  folders = item.named_entries(:below, @inventory)
+  deepest = folders.max() else return EntryId(0)
+  above = @inventory.folders_above(deepest)
+  if folders.all(folder => folder == deepest or above.has(folder)) { deepest } else { none }
 }
 
 // The most telling come first.

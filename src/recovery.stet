@@ -3,7 +3,7 @@ import glob
 import ./checksum { Checksum }
 import ./dates { FileDate }
 import ./decisions { Decision, Verdict }
-import ./inventory { Inventory }
+import ./inventory { EntryId, Inventory }
 import ./promises { item_label }
 
 pub type ItemId = index of Recovery.items
@@ -48,6 +48,13 @@ pub fn Item.checksums(self) -> [Checksum] {
 
 pub fn Item.decision(self, verdict: Verdict) -> read Decision? {
   @decisions.first_where(decision => decision.verdict == verdict)
+}
+
+// The entries of its decisions with this verdict.
+pub fn Item.named_entries(self, verdict: Verdict, inventory: Inventory) -> List<EntryId> {
+  @decisions
+    .filter(decision => decision.verdict == verdict)
+    .map(decision => decision.entry_in(inventory))
 }
 
 // Whether the archivist has said which entry it is.
