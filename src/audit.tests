@@ -9,7 +9,7 @@ data Trail {
   steps: List<Text>,
   followed: Int = 0,
   left: Entries,
-  stages: List<Entries> = [],  // what its own clues left, and then each later step
+  stages: List<Entries> = [],  // what its clues and decisions left, and then each later step
   taken: Entries = Set(),      // what other matches have taken since the last whole step
 }
 
@@ -29,6 +29,7 @@ pub fn Audit.new(world: World) -> Audit {
     left = (world.listed.keys() + [Text(top)]).filter(entry => is_folder(entry) == is_folder(item))
     audit.trails[item] = Trail { steps, left: Set.of(left) }
     audit.follow_own_clues(item)
+    audit.follow_decisions(item)
   }
 
   audit
@@ -139,6 +140,10 @@ pub fn Audit.may_be_emptied(self, item: Str, among: Entries) -> Bool {
     and among.any(entry => not @agrees(item, entry, "name") and not @agrees(item, entry, "date"))
 }
 
+fn Audit.may_mislead(self, item: Str, among: Entries) -> Bool {
+  not @world.is_decided(item) and (@may_be_newer(item, among) or @may_be_emptied(item, among))
+}
+
 fn place_note(item: Str) -> Text {
   "its place in {folder_of(item)} conflicts with other evidence, and wasn't used"
 }
@@ -193,6 +198,17 @@ fn Audit.follow_own_clues(edit self, item: Str) {
     "its checksum outweighs a changed name or date, which makes {count(left)}",
     left,
   )
+}
+
+fn Audit.follow_decisions(edit self, item: Str) {
+  left = @keeping(item, entry => @world.allows(item, entry))
+  citation = @world.citation(item)
+  if citation is not none or left != @trail(item).left {
+    words = citation else "your decisions leave {count(left)}"
+    is_followed = @follow(item, words, left)
+    @world.confirm(is_followed, "{item} has the step '{words}'")
+  }
+
   edit trail = @trail(item)
   trail.stages = [trail.left]
 }
@@ -260,9 +276,7 @@ fn Audit.true_steps(self, item: Str) -> List<(Text, Entries)> {
   for child in children {
     if @is_out_of_place(child) or @history.copies.has(child) { continue }
     for stage in @trail(child).stages {
-      if stage.is_empty() or @may_be_newer(child, stage) or @may_be_emptied(child, stage) {
-        continue
-      }
+      if stage.is_empty() or @may_mislead(child, stage) { continue }
 
       left =
         @keeping(item, folder => stage.any(entry => entry != top and folder_of(entry) == folder))
@@ -304,8 +318,7 @@ pub fn Audit.preferred(self, item: Str, among: Entries) -> Entries {
 // Whether the item has a say in which folder it's in.
 pub fn Audit.speaks(self, item: Str) -> Bool {
   entries = @entries_of(item)
-  if entries.is_empty() or @is_out_of_place(item) or @may_be_newer(item, entries) { return false }
-  if @may_be_emptied(item, entries) { return false }
+  if entries.is_empty() or @is_out_of_place(item) or @may_mislead(item, entries) { return false }
   @is_identified(item) or not (@history.suspects.has(item) or @history.copies.has(item))
 }
 
@@ -320,11 +333,13 @@ pub fn Audit.originals(self, item: Str, entry: Str) -> List<Text> {
   })
 }
 
-// Whether a folder around the item has candidates, and a kept name or something else in it.
+// Whether a folder around the item has candidates, and a kept name, an `is` or something else in
+// it.
 fn Audit.has_neighbors(self, item: Str) -> Bool {
   folder = folder_of(item)
   if folder == top or @is_out_of_place(item) or @entries_of(folder).is_empty() { return false }
   not name_of(folder).has('#')
+    or @world.is_decided(folder)
     or @children(folder).any(other => other != item and @speaks(other))
     or @has_neighbors(folder)
 }
@@ -397,6 +412,7 @@ fn Audit.true_notes(self, item: Str) -> List<Text> {
   is_astray = @trails.keys().any(outer => is_within(item, outer) and @is_out_of_place(outer))
   if is_astray and @clues(item, entry) == ["size"] { doubts.push("only its size speaks for it") }
   for other in @world.listed.keys() {
+    if not @world.allows(item, other) { continue }
     clues = @clues(item, other)
     if other != entry and clues.has("size") and (clues.has("checksum") or clues.has("date")) {
       doubts.push("it may be a damaged or second copy of {other}")

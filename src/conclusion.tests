@@ -4,7 +4,8 @@ import ./worlds { World, folder_of, is_within, name_of, top }
 
 fn for_each_item(seed: u64, check: fn(World, Audit, Str)) {
   emptied = worlds.messy(seed).map(world => world.with_empty_files())
-  for world in worlds.intact(seed) + worlds.messy(seed) + worlds.with_jingles(seed) + emptied {
+  undecided = worlds.intact(seed) + worlds.messy(seed) + worlds.with_jingles(seed) + emptied
+  for world in undecided + worlds.decided(seed) {
     audit = Audit(world)
     for item, _ in world.recovered { check(world, audit, item) }
   }
@@ -16,7 +17,9 @@ test "no candidate is left that another match or the item's own clues rule out" 
       is_taken = audit.printed.findings.identified.any(
         found => found.original.entry == entry and found.recovered != item
       )
-      is_possible = audit.changes(item, entry) == 0 or audit.agrees(item, entry, "checksum")
+      is_possible = audit.changes(item, entry) == 0
+        or audit.agrees(item, entry, "checksum")
+        or world.is_decided(item)
       world.confirm(is_possible and not is_taken, "{item} can still be {entry}")
     }
   })
@@ -37,7 +40,8 @@ test "no folder can narrow its contents any further, nor they it" (seed: u64) {
       )
     }
 
-    has_grounds = audit.children(folder).any(child => audit.speaks(child))
+    has_grounds =
+      world.is_decided(folder) or audit.children(folder).any(child => audit.speaks(child))
     world.confirm(has_grounds or not name_of(folder).has('#'), "something speaks for {folder}")
   })
 }
@@ -62,7 +66,8 @@ test "an item with one candidate says why it isn't firm, and doesn't beat all it
 }
 
 test "an altered file waits just while another may be its original, and names one" (seed: u64) {
-  for world in worlds.with_renamed_copy(seed) + worlds.messy(seed) + worlds.crowded(seed) {
+  undecided = worlds.with_renamed_copy(seed) + worlds.messy(seed) + worlds.crowded(seed)
+  for world in undecided + worlds.decided(seed) {
     audit = Audit(world)
     for found in audit.printed.findings.doubtful {
       file = found.recovered

@@ -4,7 +4,9 @@ import ./worlds
 test "each step of the evidence is true, and together they leave just what's reported" (seed: u64) {
   copied = worlds.with_renamed_copy(seed)
   emptied = worlds.messy(seed).map(world => world.with_empty_files())
-  for world in worlds.intact(seed) + worlds.messy(seed) + worlds.crowded(seed) + copied + emptied {
+  usual = worlds.intact(seed) + worlds.messy(seed) + worlds.crowded(seed)
+  decided = worlds.rightly_decided(seed) + worlds.decided(seed)
+  for world in usual + copied + emptied + decided {
     var audit = Audit(world)
     audit.confirm_evidence()
     for found in audit.printed.findings.identified {
@@ -14,7 +16,7 @@ test "each step of the evidence is true, and together they leave just what's rep
 }
 
 test "each comparison names just the clues that agree, and those that differ" (seed: u64) {
-  for world in worlds.messy(seed) {
+  for world in worlds.messy(seed) + worlds.decided(seed) {
     audit = Audit(world)
     findings = audit.printed.findings
     compared = findings.identified.map(found => (found.recovered, [found.original].list()))

@@ -4,6 +4,7 @@ import json
 import time
 import server/scenarios { CommandResult, main_host, run_command, write_file }
 import ./worlds { World }
+import ./helpers
 
 const listed = """
   path,size,checksum
@@ -629,6 +630,7 @@ fn write_world(world: World) {
   }
 
   write_file("list.csv", rows)
+  write_file("heard.csv", helpers.decisions_csv(worlds.heard_notation(world.heard)))
   main_host().edit_disk(fake => fake.folders["heap"] = true)
   for path, file in world.recovered {
     facts = file else {
@@ -645,11 +647,14 @@ fn write_world(world: World) {
 // The other tests of made-up archives skip the disk, to try many more of them.
 test "a made-up archive on the disk gets the report that the other tests judge" (seed: u64)
     with scenarios {
-  world = worlds.messy(seed)
-      .last_where(drawn => drawn.recovered.all((_, file) => file is none or file?.sum is not none))
-    else return
-  command =
+  is_decided = each(false, true)
+  drawn_worlds = if is_decided { worlds.rightly_decided(seed) } else { worlds.messy(seed) }
+  world = drawn_worlds.last_where(
+    drawn => drawn.recovered.all((_, file) => file is none or file?.sum is not none)
+  ) else return
+  var command =
     "list.csv heap --candidates 999" + (world.dates.map(dates => " --dates {dates.name}") else "")
+  if is_decided { command.add(" --decisions heard.csv") }
   scenarios.run(main, autostart: false, () => {
     write_world(world)
     expect run_command(command) == CommandResult { stdout: world.report().as_text() }

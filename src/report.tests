@@ -23,6 +23,10 @@ test "an intact item is given no other name, and its entry isn't called lost" (s
   for world in worlds.intact(seed) { world.confirm_truth() }
 }
 
+test "decisions that are right cost no intact item its entry" (seed: u64) {
+  for world in worlds.rightly_decided(seed) { world.confirm_truth() }
+}
+
 test "a later copy under another name costs no intact item its entry" (seed: u64) {
   for world in worlds.with_renamed_copy(seed) { world.confirm_truth() }
 }
@@ -59,7 +63,7 @@ test "no match or candidate has another size, or a conflicting checksum" (seed: 
 }
 
 test "every item and every file of the inventory is reported just once" (seed: u64) {
-  for world in worlds.messy(seed) {
+  for world in worlds.messy(seed) + worlds.decided(seed) {
     findings = world.survey().findings
     items = findings.identified.map(found => found.recovered)
       + findings.doubtful.map(found => found.recovered)
@@ -78,7 +82,7 @@ test "every item and every file of the inventory is reported just once" (seed: u
 }
 
 test "as many entries are called partly lost as the doubtful files can't be" (seed: u64) {
-  for world in worlds.messy(seed) + worlds.crowded(seed) {
+  for world in worlds.messy(seed) + worlds.crowded(seed) + worlds.decided(seed) {
     audit = Audit(world)
     findings = audit.printed.findings
     files = audit.doubtful_files()
@@ -203,13 +207,14 @@ test "a report is the same whether or not the empty entries have checksums" (see
 
 test "no verdict depends on the numbering, or on the inventory's order" (seed: u64) {
   var rng = random.new(seed)
-  for world in worlds.messy(seed) {
+  for world in worlds.messy(seed) + worlds.decided(seed) {
     var rows = world.listed.map((path, file) => (Text(path), file))
     rng.shuffle(edit rows)
     shuffled = World {
       listed: Map.of_pairs(rows),
       recovered: Map.of_pairs(world.recovered.map((path, file) => (renumbered(path), file))),
       dates: world.dates,
+      heard: world.heard.map(said => worlds.Said { ..said, item: renumbered(said.item) }),
     }
 
     expected = Set.of(verdicts(world.survey()).map(line => renumbered(line)))

@@ -6,7 +6,8 @@ import random { Rng }
 import ./dating { Dating, Verdict }
 import ./deduction { Deduction }
 import ./findings { Findings }
-import ./helpers { inventory_of, recovery_of }
+import ./helpers { decide, inventory_of, recovery_of }
+import ./recovery { Recovery }
 import ./report { Report }
 
 // `sum` stands for a file's contents. It's none if no checksum was recorded, or could be read.
@@ -15,12 +16,25 @@ pub data Facts { size: Int, day: Int?, sum: Int? }
 // Paths are written as in the report, so a folder's ends in a slash. It has no facts.
 pub type Tree = Map<Text, Facts?>
 
+// A row of the decisions.
+pub data Said { item: Text, verdict: Text, entry: Text }
+
+pub fn Said.allows(self, entry: Str) -> Bool {
+  match @verdict {
+    "is" => entry == @entry
+    "not" => entry != @entry
+    "in" => entry != top and (folder_of(entry) == @entry or @allows(folder_of(entry)))
+    else => false
+  }
+}
+
 // `truth` has the original path of each recovered item that's known to be intact.
 pub data World {
   listed: Tree = Map(),
   recovered: Tree = Map(),
   truth: Map<Text, Text> = Map(),
   dates: Dating? = none,
+  heard: List<Said> = [],
 }
 
 pub const top = "./"
@@ -176,6 +190,88 @@ pub fn crowded(seed: u64) -> List<World> {
   })
 }
 
+// An intact world, with decisions that are all true.
+pub fn rightly_decided(seed: u64) -> List<World> {
+  var rng = random.new(seed +% 1), worlds = intact(seed)
+  for edit world in worlds {
+    for _ in 0..rng.between(1, 8) {
+      var said = world.draw_decision(edit rng) else break
+      original = world.truth[said.item]
+      if said.verdict == "is" { said.entry = original }
+      if said.allows(original) { world.heard.push(said) }
+    }
+  }
+
+  worlds
+}
+
+// Worlds of every kind, with decisions that needn't be true, but that the survey has to accept.
+pub fn decided(seed: u64) -> List<World> {
+  var rng = random.new(seed +% 1)
+  emptied_worlds = messy(seed).map(world => world.with_empty_files())
+  kinds = [
+    rightly_decided(seed),
+    messy(seed),
+    crowded(seed),
+    with_renamed_copy(seed),
+    with_jingles(seed),
+    emptied_worlds,
+  ]
+  List.filled_by(worlds_per_seed, at => {
+    var world = World { ..kinds[rng.below(kinds.size)][at], truth: Map() }
+    for _ in 0..rng.between(1, 6) {
+      said = world.draw_decision(edit rng) else break
+      if world.accepts(said) { world.heard.push(said) }
+    }
+
+    world
+  })
+}
+
+// Its paths are there, and are of the kinds that its verdict needs.
+pub fn World.draw_decision(self, edit rng: Rng) -> Said? {
+  item = try rng.choice(@recovered.keys())
+  verdict = pick(edit rng, ["is", "is", "is", "not", "not", "not", "in", "in", "unlisted"])
+  if verdict == "unlisted" { return Said { item, verdict, entry: "" } }
+  entries = if verdict == "in" or item.ends_with("/") {
+    folders_of(@listed)
+  } else {
+    @listed.keys().filter(path => not path.ends_with("/"))
+  }
+
+  Said { item, verdict, entry: try rng.choice(entries) }
+}
+
+// Whether the decision could be right, beside those that were made.
+pub fn World.accepts(self, said: Said) -> Bool {
+  heard = @heard + [said]
+  heard.filter(made => made.verdict == "is").all(named => {
+    sum = (@listed.get(named.entry) else none)?.sum
+    (sum is none or sum == @found(named.item)?.sum) and heard.all(other => {
+      if other.item == named.item { return other.allows(named.entry) }
+      other.verdict != "is" or other.entry != named.entry
+    })
+  })
+    and not ["in", "unlisted"].all(verdict => {
+      heard.any(made => made.item == said.item and made.verdict == verdict)
+    })
+}
+
+pub fn World.allows(self, item: Str, entry: Str) -> Bool {
+  @heard.all(said => said.item != item or said.allows(entry))
+}
+
+pub fn World.is_decided(self, item: Str) -> Bool {
+  @heard.any(said => said.item == item and said.verdict == "is")
+}
+
+// The evidence of an item that one decision settles.
+pub fn World.citation(self, item: Str) -> Text? {
+  at = try @heard.find_where(said => said.item == item and said.verdict is "is" | "unlisted")
+  words = if @is_decided(item) { "so" } else { "that it isn't in the inventory" }
+  "line {at + 2} of your decisions says {words}"
+}
+
 // Makes the files of one byte empty. The entries that have a checksum get `listed_sum` for it.
 pub fn World.with_empty_files(self, listed_sum: Int? = none) -> World {
   World {
@@ -303,6 +399,10 @@ pub fn notation(tree: Tree, is_recovered: Bool = false) -> Text {
   rows.join(", ")
 }
 
+pub fn heard_notation(heard: [Said]) -> Text {
+  heard.map(said => "{said.item} {said.verdict} {said.entry}").join(", ")
+}
+
 // What the survey learns of a file. It only reads one if an entry of its size has a checksum
 // that says something.
 pub fn World.found(self, item: Str) -> Facts? {
@@ -313,10 +413,15 @@ pub fn World.found(self, item: Str) -> Facts? {
   Facts { ..file, sum: if is_read { file.sum } else { none } }
 }
 
+pub fn World.recovery(self) -> Recovery {
+  found = Map.of_pairs(@recovered.map((item, _) => (Text(item), @found(item))))
+  recovery_of(notation(found, is_recovered: true))
+}
+
 fn World.deduce<T: Owned>(self, use: fn(Verdict, Deduction) -> T) -> T {
   inventory = inventory_of(notation(@listed))
-  found = Map.of_pairs(@recovered.map((item, _) => (Text(item), @found(item))))
-  var recovery = recovery_of(notation(found, is_recovered: true))
+  var recovery = @recovery()
+  decide(heard_notation(@heard), inventory, edit recovery)
   dates = dating.judge_dates(edit recovery, inventory, @dates)
   use(dates, deduction.deduce(inventory, recovery))
 }
@@ -374,6 +479,7 @@ pub fn World.confirm(self, holds: Bool, rule: Str) {
   if not holds {
     recovered = notation(@recovered, is_recovered: true)
     broken = "{rule}, in '{notation(@listed)}', '{recovered}', dates {@dates?.name else "guessed"}"
+    if not @heard.is_empty() { broken.add(", heard '{heard_notation(@heard)}'") }
   }
 
   expect broken == ""
