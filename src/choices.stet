@@ -22,6 +22,7 @@ type Operation =
   | common(PoolId, PoolId)
   | without(PoolId, PoolId)
   | except(PoolId, EntryId)
+  | half(PoolId)  // the later half of those that some `not` names
   | within(PoolId, folders: PoolId)
 
 pub type Pools {
@@ -29,6 +30,8 @@ pub type Pools {
   pub readonly items: ProofOnly<List<Item>>,  // Their names decide which entries are twins.
   pools: List<List<EntryId>> = [],            // Each is in ascending order.
   results: Map<Operation, PoolId> = Map(),
+  ruled_out: Set<EntryId>,  // Some `not` names each of these.
+  max_copy: Int,            // A larger pool isn't copied for the sake of one `not`.
 }
   claim every members in @pools {
     is_ascending(members) and is_fair(members, @inventory, @items)
@@ -36,8 +39,16 @@ pub type Pools {
   claim every operation, answer in @results { is_answer(@pools, operation, answer) }
   claim every method { @extends(old self) }
 
-pub fn Pools.new(inventory: Inventory, items: [Item]) -> Pools {
-  Pools { inventory, items: proof_only(items) }
+// The `not`s may copy about `copy_budget` entries between them. That affects no verdict, but a pool
+// that's split to save copying is listed in another order.
+pub fn Pools.new(inventory: Inventory, items: [Item], copy_budget: Size = 1_000_000) -> Pools {
+  named = items.flat_map(item => item.named_entries(:other_than, inventory))
+  Pools {
+    inventory,
+    items: proof_only(items),
+    ruled_out: Set.of(named),
+    max_copy: 1 + copy_budget / (1 + named.size),
+  }
 }
 
 pub fn Pools.add(edit self, take members: List<EntryId>) -> PoolId {
@@ -132,9 +143,25 @@ pub fn Pools.within(edit self, choices: Choices, folders: Choices) -> Choices {
   @union(parts)
 }
 
+// Takes an entry that some `not` names. A large pool is first split around it, always in the same
+// way, so that items which rule out different entries still share all but a small piece.
 pub fn Pools.except(edit self, choices: Choices, entry: EntryId) -> Choices {
-  parts =
-    choices.parts.map(pool => if @has(pool, entry) { @apply(:except(pool, entry)) } else { pool })
+  require @ruled_out.has(entry)
+
+  var parts = List<PoolId>()
+  for whole in choices.parts {
+    var pool = whole
+    while @has(pool, entry) and @pools[pool].size > @max_copy {
+      half = @apply(:half(pool))
+      rest = @apply(:without(pool, half))
+      (near, far) = if @has(half, entry) { (half, rest) } else { (rest, half) }
+      parts.push(far)
+      pool = near
+    }
+
+    parts.push(if @has(pool, entry) { @apply(:except(pool, entry)) } else { pool })
+  }
+
   @union(parts)
 }
 
@@ -225,6 +252,10 @@ fn Pools.apply(edit self, operation: Operation) -> PoolId {
     }
     :without(a, b) => @subset(a, @pools[a].filter(entry => not @has(b, entry)))
     :except(pool, unwanted) => @subset(pool, @pools[pool].filter(entry => entry != unwanted))
+    :half(pool) => {
+      named = @pools[pool].filter(entry => @ruled_out.has(entry))
+      @subset(pool, named[named.size / 2..])
+    }
     :within(pool, folders) => @subset(pool, @members_within(pool, folders))
   }
 

@@ -55,11 +55,30 @@ def wreck(heap, sizes, dates_kept, is_messy):
     return truth
 
 
-def check(heap, sizes, dates_kept, is_messy, least_share):
+def listen(heap, truth):
+    """Writes a true decision on every file, most of them a `not`. Returns the option for them."""
+    rng, entries = random.Random(3), list(truth.values())
+    rows = ["recovered,verdict,entry"]
+    for path, original in truth.items():
+        draw, other = rng.random(), rng.choice(entries)
+        if draw < 0.05 or other == original:
+            rows.append(f"{path},is,{original}")
+        elif draw < 0.2:
+            rows.append(f"{path},in,{original.rsplit('/', rng.randint(1, 2))[0]}/")
+        else:
+            rows.append(f"{path},not,{other}")
+
+    with open(f"{heap}-heard.csv", "w") as file:
+        file.write("\n".join(rows))
+    return ["--decisions", f"{heap}-heard.csv"]
+
+
+def check(heap, sizes, dates_kept, is_messy, least_share, is_heard=False):
     """`dates_kept` is the share of the files whose dates survive."""
     truth = wreck(heap, sizes, dates_kept, is_messy)
+    options = ["--json"] + (listen(heap, truth) if is_heard else [])
     began = time.monotonic()
-    report = subprocess.check_output([os.environ["PROGRAM"], f"{heap}.csv", heap, "--json"])
+    report = subprocess.check_output([os.environ["PROGRAM"], f"{heap}.csv", heap, *options])
     seconds = time.monotonic() - began
     findings = json.loads(report)["findings"]
 
@@ -78,3 +97,4 @@ check("one-size", [100], dates_kept=0, is_messy=False, least_share=0.35)
 check("copies-and-newcomers", [100], dates_kept=1, is_messy=True, least_share=0.95)
 check("varied-half-reset", range(100, 3000), dates_kept=0.5, is_messy=False, least_share=0.5)
 check("one-size-half-reset", [100], dates_kept=0.5, is_messy=True, least_share=0.5)
+check("one-size-heard", [100], dates_kept=0, is_messy=False, least_share=0.4, is_heard=True)

@@ -58,6 +58,12 @@ expect_line 'news/fri.wav  (7 bytes)'
 expect_line '5: not a regular file (link)'
 expect_line '6: not a regular file (pipe)'
 
+printf 'recovered,verdict,entry\n7,is,jazz/%s\nlost+found/#12/%s,unlisted,\n' "$latin1" "$latin1" \
+  > heard.csv
+"$PROGRAM" inventory.csv heap --decisions heard.csv > report
+expect_line '7 = jazz/caf\xe9.wav  (different size, date)'
+expect_line "    - line 3 of your decisions says that it isn't in the inventory"
+
 code=0
 "$PROGRAM" inventory.csv heap > /dev/full 2> errors || code=$?
 [ $code = 3 ] || { echo "a lost report ended with $code"; exit 1; }

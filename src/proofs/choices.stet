@@ -29,8 +29,12 @@ spec fn is_subset(pools: [List<EntryId>], part: PoolId, whole: PoolId) -> Bool {
 spec fn is_answer(pools: [List<EntryId>], operation: Operation, answer: PoolId) -> Bool {
   match operation {
     :parents(_) => true
-    :dated(pool) | :common(pool, _) | :without(pool, _) | :except(pool, _) | :within(pool, _) =>
-      is_subset(pools, answer, pool)
+    :dated(pool)
+      | :common(pool, _)
+      | :without(pool, _)
+      | :except(pool, _)
+      | :half(pool)
+      | :within(pool, _) => is_subset(pools, answer, pool)
   }
 }
 
