@@ -36,7 +36,8 @@ pub type Pools {
   claim every members in @pools {
     is_ascending(members) and is_fair(members, @inventory, @items)
   }
-  claim every operation, answer in @results { is_answer(@pools, operation, answer) }
+  claim every operation, answer in @results { @is_answer(operation, answer) }
+  claim every entry in @ruled_out { not @has_twin(entry) }
   claim every method { @extends(old self) }
 
 // The `not`s may copy about `copy_budget` entries between them. That affects no verdict, but a pool
@@ -129,12 +130,13 @@ pub fn Pools.includes(self, choices: Choices, entry: EntryId) -> Bool {
 
 // Returns the choices that are directly in one of `folders`.
 pub fn Pools.within(edit self, choices: Choices, folders: Choices) -> Choices {
-  claim @covers(choices.parts, result.parts)
+  claim @covers(choices.parts, result.parts) and @encloses(folders.parts, result.parts)
 
   var parts = List<PoolId>()
   for pool in choices.parts {
     for above in folders.parts {
       invariant @extends(old self) and @covers(choices.parts, parts)  // This shortens the search.
+      invariant @encloses(folders.parts, parts)
 
       parts.push(@apply(:within(pool, above)))
     }
@@ -147,11 +149,22 @@ pub fn Pools.within(edit self, choices: Choices, folders: Choices) -> Choices {
 // way, so that items which rule out different entries still share all but a small piece.
 pub fn Pools.except(edit self, choices: Choices, entry: EntryId) -> Choices {
   require @ruled_out.has(entry)
+  proved require every pool in choices.parts { @knows(pool) }
+  claim @covers(choices.parts, result.parts)
+    and every pool in result.parts { not @holds(pool, entry) }
 
   var parts = List<PoolId>()
   for whole in choices.parts {
+    invariant @extends(old self) and @covers(choices.parts, parts)
+    invariant every part in parts { not @holds(part, entry) }
+
     var pool = whole
     while @has(pool, entry) and @pools[pool].size > @max_copy {
+      invariant @extends(old self)
+        and @covers(choices.parts, parts)
+        and is_subset(@pools, pool, whole)
+      invariant every part in parts { not @holds(part, entry) }
+
       half = @apply(:half(pool))
       rest = @apply(:without(pool, half))
       (near, far) = if @has(half, entry) { (half, rest) } else { (rest, half) }
@@ -232,7 +245,8 @@ fn Pools.has(self, pool: PoolId, entry: EntryId) -> Bool {
 }
 
 fn Pools.apply(edit self, operation: Operation) -> PoolId {
-  claim is_answer(@pools, operation, result)
+  proved require if operation is :except(_, entry) { not @has_twin(entry) }
+  claim @is_answer(operation, result)
 
   if @results.get(operation) is some(known) { return known }
   answer = match operation {
@@ -259,14 +273,18 @@ fn Pools.apply(edit self, operation: Operation) -> PoolId {
     :within(pool, folders) => @subset(pool, @members_within(pool, folders))
   }
 
+  prove @is_answer(operation, answer)
+  prove every asked, known in @results { @is_answer(asked, known) }
   @results[operation] = answer
   answer
 }
 
 fn Pools.subset(edit self, pool: PoolId, take members: List<EntryId>) -> PoolId {
   proved require is_fair(members, @inventory, @items)
+  claim @knows(result)
+    and every entry: EntryId { @holds(result, entry) == (old members).has(entry) }
 
-  if members.size == @pools[pool].size { pool } else { @add(members) }
+  if members == @pools[pool] { pool } else { @add(members) }
 }
 
 // Works from the pool or from the folders' contents, whichever is smaller.

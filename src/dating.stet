@@ -38,6 +38,7 @@ pub fn judge_dates(edit recovery: Recovery, inventory: Inventory, chosen: Dating
     scanned = (old recovery).items[at]
     item.path == scanned.path
       and item.has_kept_name == scanned.has_kept_name
+      and item.decisions == scanned.decisions
       and item.file?.size == scanned.file?.size
       and item.file?.checksums == scanned.file?.checksums
       and (item.file?.modified is none or item.file?.modified == scanned.file?.modified)

@@ -1,6 +1,7 @@
 // What the archivist decided after listening, read from CSV.
 import csv
 import ./inventory { EntryId, Inventory }
+import ./promises { entry_label, item_label }
 import ./recovery { Item, Recovery }
 
 pub table Verdict | word: Str {
@@ -108,10 +109,30 @@ fn Decision.clash(self, earlier: Decision) -> BadDecision {
   @refusal("this clashes with line {earlier.line}, which says that \"{earlier.recovered}\" {said}")
 }
 
+// Whether each decision is with the item that it names, and no item has any other.
+pub spec fn are_attached(decisions: [Decision], items: [Item]) -> Bool {
+  (every decision in decisions {
+    any item in items { item.decisions.has(decision) }
+  })
+    and every item in items {
+      every decision in item.decisions {
+        decisions.has(decision) and decision.recovered.bytes == item_label(item)
+      }
+    }
+}
+
 // Gives each decision to its item, or fails at the first bad one.
 pub fn attach(decisions: [Decision], inventory: Inventory, edit recovery: Recovery) {
+  proved require every item in recovery.items { item.decisions.is_empty() }
+  claim if succeeds { are_attached(decisions, recovery.items) }
+  claim recovery.items.size == (old recovery).items.size and every at, item in recovery.items {
+    item.path == (old recovery).items[at].path and item.file == (old recovery).items[at].file
+  }
+
   var holders = Map<Text, Decision>()
-  for decision in decisions {
+  for at, decision in decisions {
+    invariant are_attached(decisions[..at], recovery.items)
+
     id = recovery.find_label(decision.recovered)
       else fail decision.missing(decision.recovered, "the surveyed folder")
     item = recovery.items[id]
@@ -131,6 +152,8 @@ pub fn attach(decisions: [Decision], inventory: Inventory, edit recovery: Recove
 
 // The entry of a decision that an item has been given.
 pub fn Decision.entry_in(self, inventory: Inventory) -> EntryId {
+  claim inventory.entries.get(Int(result)) is some(entry) and entry_label(entry) == @entry.bytes
+
   inventory.find_label(@entry) else panic("a decision's entry was found when it was attached")
 }
 

@@ -13,6 +13,7 @@ import ./clues { Fit, Support }
 import ./evidence { Doubt, Reason }
 import ./inventory { EntryId, Inventory }
 import ./matches { Matches, is_verified }
+import ./promises { is_permitted, is_singled_out, was_recognized }
 import ./recovery { ItemId, Recovery }
 import ./shortlist { Shortlist, are_sound, suits }
 import ./tangles { Tangle }
@@ -31,7 +32,9 @@ pub type Deduction {
 }
   // The record of matches judges the very items and entries that are reported.
   claim @matches.items == @recovery.items and @matches.entries == @inventory.entries
-  // No item has a candidate whose size or checksum conflicts with its own.
+  claim follows_decisions(@matches)
+  // No item has a candidate that its decisions rule out, or that conflicts with its size or
+  // checksum without having been decided.
   claim identical(@pools.inventory, @inventory) and are_sound(@lists.items, @recovery.items, @pools)
   // Neither of two entries that nothing tells apart is matched.
   claim @pools.items == @recovery.items
@@ -45,6 +48,21 @@ pub type Deduction {
 pub spec fn Deduction.has_candidate(self, id: ItemId, entry: EntryId) -> Bool {
   @lists.items.get(Int(id)) is some(list)
     and any pool in list.choices.parts { @pools.holds(pool, entry) }
+}
+
+// Whether each recognized item is matched, and no match contradicts a decision.
+pub spec fn follows_decisions(matches: Matches) -> Bool {
+  (every at, item in matches.items {
+    if was_recognized(item) {
+      any id, _ in matches.by_item { Int(id) == at }
+    }
+  }) and every id, entry in matches.by_item { may_pair(matches, id, entry) }
+}
+
+spec fn may_pair(matches: Matches, id: ItemId, entry: EntryId) -> Bool {
+  if matches.items.get(Int(id)) is some(item) and matches.entries.get(Int(entry)) is some(listed) {
+    is_permitted(item, listed)
+  }
 }
 
 pub data Distrust {
@@ -88,8 +106,25 @@ pub fn deduce(inventory: Inventory, recovery: Recovery) -> Deduction {
 
 // Every pass begins with these, so no distrust can undo them.
 fn decided_matches(inventory: Inventory, recovery: Recovery) -> Matches {
+  claim result.items == recovery.items and result.entries == inventory.entries
+  claim follows_decisions(result)
+  claim every entry, _ in result.by_entry {
+    is_singled_out(inventory.entries[entry], recovery.items)
+  }
+
   var matches = Matches(recovery.items, inventory.entries)
   for id: ItemId, item in recovery.items {
+    invariant every at, done in recovery.items[..Int(id)] {
+      if was_recognized(done) {
+        any holder, _ in matches.by_item { Int(holder) == at }
+      }
+    }
+
+    invariant every holder, entry in matches.by_item {
+      is_permitted(recovery.items[holder], inventory.entries[entry])
+        and is_singled_out(inventory.entries[entry], recovery.items)
+    }
+
     decision = item.decision(:same_as) else continue
     if not matches.add(id, decision.entry_in(inventory)) { panic("bad decisions were refused") }
   }
@@ -162,7 +197,9 @@ fn Deduction.may_be_emptied(self, id: ItemId) -> Bool {
 
 // For each entry, the open items that have no other candidate.
 fn Deduction.claims(self) -> Map<EntryId, List<ItemId>> {
-  claim every entry, _ in result { not @pools.has_twin(entry) }
+  claim every entry, rivals in result {
+    not @pools.has_twin(entry) and every id in rivals { may_pair(@matches, id, entry) }
+  }
 
   var claims = Map<EntryId, List<ItemId>>()
   for id in @open_items() {
@@ -174,6 +211,8 @@ fn Deduction.claims(self) -> Map<EntryId, List<ItemId>> {
 
 // A file with an odd date gives way to one whose date fits the entry.
 fn Deduction.contenders(self, entry: EntryId, rivals: [ItemId]) -> List<ItemId> {
+  claim every id in result { rivals.has(id) }
+
   others = rivals.filter(id => not @recovery.items[id].has_odd_date())
   gives_way = others.size < rivals.size and others.any(id => @fit(id, entry).date is :agrees)
   if gives_way { others } else { rivals.list() }
@@ -183,7 +222,10 @@ fn Deduction.contenders(self, entry: EntryId, rivals: [ItemId]) -> List<ItemId> 
 fn Deduction.match_certain(edit self) -> Bool {
   winners = @claims()
     .filter_map((entry, rivals) => (try @winner(entry, @contenders(entry, rivals)), entry, rivals))
+  prove every won in winners { may_pair(@matches, won.0, won.1) }
   for (winner, entry, rivals) in winners {
+    invariant follows_decisions(@matches)
+
     if not @matches.add(winner, entry) { panic("a winner is verified, and its entry is free") }
     if rivals.first_where(rival => rival != winner) is some(rival) {
       @lists[winner].note(:better_than(rival))
@@ -194,6 +236,8 @@ fn Deduction.match_certain(edit self) -> Bool {
 }
 
 fn Deduction.winner(self, entry: EntryId, rivals: [ItemId]) -> ItemId? {
+  claim if result is some(id) { rivals.has(id) }
+
   best = if @inventory.entries[entry].file is none {
     try @fullest_folder(rivals)
   } else {

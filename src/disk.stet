@@ -8,7 +8,7 @@ import unix { Metadata }
 import zone
 import ./checksum { Algorithm, Checksum, Summer }
 import ./dates { FileDate }
-import ./decisions { Decision }
+import ./decisions { Decision, are_attached }
 import ./inventory { Inventory }
 import ./recovery { Found, Item, ItemId, Naming, Recovery }
 
@@ -25,7 +25,7 @@ pub fn scan(
   inventory: Inventory,
   naming: Naming,
   archive_zone: zone.Zone,
-  decided: [Decision] = [],
+  decided: [Decision],
 ) -> Scan {
   claim never uses files except [files.read]
 
@@ -48,6 +48,8 @@ pub fn scan(
   claim if succeeds {
     every item in result.recovery.items { was_summed(item) }
   }
+
+  claim if succeeds { are_attached(decided, result.recovery.items) }
 
   var skipped = List<Skipped>(), listing = List<(Text, Found?)>(), stats = Map<Text, Metadata>()
   needed = algorithms_by_size(inventory)
@@ -105,6 +107,7 @@ pub fn scan(
   for at, reading in take readings {
     invariant every item in recovery.items { was_seen(item.path, item.file, walked) }
     invariant every item in recovery.items { was_summed(item) }
+    invariant are_attached(decided, recovery.items)
     invariant every job in jobs { recovery.items.get(Int(job.item))?.path == job.path }
 
     match take reading {

@@ -79,6 +79,8 @@ pub fn Findings.new(deduction: Deduction, max_candidates: Size) -> Findings {
     invariant findings.accounts_for(deduction.recovery.items[..Int(id)])
 
     recovered = item_path(deduction, id)
+    prove deduction.recovery.items[..Int(id) + 1].map(other => item_label(other))
+      == deduction.recovery.items[..Int(id)].map(other => item_label(other)) + [recovered.bytes]
     list = deduction.lists[id]
     evidence = list.steps.map(step => describe(deduction, id, step))
     if deduction.matches.by_item.get(id) is some(entry) {

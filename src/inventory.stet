@@ -47,10 +47,20 @@ pub type Inventory {
         == (Int(id) < @entries.size and @entries[id].parent is some(parent) and Int(parent) == at)
     }
   }
+  claim every entry in @entries {
+    if entry.parent is some(parent) and @entries.get(Int(parent)) is some(folder) {
+      entry.is_named_after(folder)
+    }
+  }
   claim @entries.is_empty() or @entries[0].file is none
 
 pub spec fn Entry.is_well_named(self) -> Bool {
   @path.is_empty() == (@parent is none) and @path != "." and @path.bytes.last() != '/'
+}
+
+// Whether its path begins with the folder's.
+pub spec fn Entry.is_named_after(self, folder: Entry) -> Bool {
+  folder.parent is none or entry_label(folder).is_prefix_of(@path.bytes)
 }
 
 pub table Fault | message: Str {
@@ -175,7 +185,9 @@ fn Inventory.add_row(edit self, row: csv.Reader) {
 fn Inventory.push(edit self, take entry: Entry) -> EntryId {
   proved require entry.is_well_named() and not @by_path.has(entry.path)
   proved require if entry.parent is some(parent) {
-    Int(parent) < @entries.size and @entries[parent].file is none
+    Int(parent) < @entries.size
+      and @entries[parent].file is none
+      and entry.is_named_after(@entries[parent])
   } else {
     entry.file is none
   }

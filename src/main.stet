@@ -63,6 +63,10 @@ claim before Report.new(listed, scanned, _, _) {
     and (last disk.scan returned scan and identical(scan, scanned))
 }
 
+claim before disk.scan(_, _, _, _, decided) {
+  last read_decisions returned parsed and parsed == decided
+}
+
 claim before Report.as_text(shown) { last Report.new returned made and identical(made, shown) }
 claim before Report.as_json(shown) { last Report.new returned made and identical(made, shown) }
 

@@ -1,5 +1,6 @@
 // The terms in which the survey's claims are stated. They don't use the code's comparisons of
-// sizes, dates or checksums.
+// sizes, dates, checksums or decisions.
+import ./decisions { Decision }
 import ./inventory { Entry, Inventory }
 import ./recovery { Item }
 
@@ -50,8 +51,31 @@ pub spec fn may_be(item: Item, entry: Entry) -> Bool {
     or (item.file is some(found) and found.size == entry.file?.size and found.checksums.is_empty())
 }
 
+// Whether the decision lets its item be the entry with this label.
+pub spec fn permits(decision: Decision, label: [u8]) -> Bool {
+  named = decision.entry.bytes
+  match decision.verdict {
+    :same_as => label == named
+    :other_than => label != named
+    :below => label != named and is_within(label, named)
+    :unlisted => false
+  }
+}
+
+pub spec fn is_within(label: [u8], folder: [u8]) -> Bool {
+  folder == ['.', '/'] or folder.is_prefix_of(label)
+}
+
+pub spec fn is_permitted(item: Item, entry: Entry) -> Bool {
+  every decision in item.decisions { permits(decision, entry_label(entry)) }
+}
+
+pub spec fn was_recognized(item: Item) -> Bool {
+  any decision in item.decisions { decision.verdict is :same_as }
+}
+
 // Two files of one folder that nothing tells apart: they're listed with the same size, date and
-// checksum, and no item has kept the name of either.
+// checksum, no item has kept the name of either, and no decision names either.
 pub spec fn are_twins(a: Entry, b: Entry, items: [Item]) -> Bool {
   a.path != b.path
     and a.parent == b.parent
@@ -59,6 +83,14 @@ pub spec fn are_twins(a: Entry, b: Entry, items: [Item]) -> Bool {
     and a.file == b.file
     and not is_kept(a.name(), items)
     and not is_kept(b.name(), items)
+    and not is_singled_out(a, items)
+    and not is_singled_out(b, items)
+}
+
+pub spec fn is_singled_out(entry: Entry, items: [Item]) -> Bool {
+  any item in items {
+    any decision in item.decisions { decision.entry.bytes == entry_label(entry) }
+  }
 }
 
 pub spec fn is_kept(name: Str, items: [Item]) -> Bool {

@@ -4,7 +4,7 @@ import ./checksum { Checksum }
 import ./dates { FileDate }
 import ./decisions { Decision, Verdict }
 import ./inventory { EntryId, Inventory }
-import ./promises { item_label }
+import ./promises { entry_label, item_label, permits, was_recognized }
 
 pub type ItemId = index of Recovery.items
 
@@ -52,13 +52,22 @@ pub fn Item.decision(self, verdict: Verdict) -> read Decision? {
 
 // The entries of its decisions with this verdict.
 pub fn Item.named_entries(self, verdict: Verdict, inventory: Inventory) -> List<EntryId> {
+  claim every id in result {
+    inventory.entries.get(Int(id)) is some(entry)
+      and any decision in @decisions { decision.entry.bytes == entry_label(entry) }
+  }
+
   @decisions
     .filter(decision => decision.verdict == verdict)
     .map(decision => decision.entry_in(inventory))
 }
 
 // Whether the archivist has said which entry it is.
-pub fn Item.is_decided(self) -> Bool { @decision(:same_as) is not none }
+pub fn Item.is_decided(self) -> Bool {
+  claim result == was_recognized(self)
+
+  @decision(:same_as) is not none
+}
 
 // The checksum of the entry that the archivist says it is.
 pub fn Item.decided_checksum(self, inventory: Inventory) -> Checksum? {
@@ -69,6 +78,16 @@ pub fn Item.decided_checksum(self, inventory: Inventory) -> Checksum? {
 pub type Recovery {
   pub readonly items: List<Item>,
   pub readonly children: SideTable<ItemId, List<ItemId>>,
+}
+  claim every item in @items { are_consistent(item.decisions) }
+
+// No decision rules out the entry that an `is` names.
+pub spec fn are_consistent(made: [Decision]) -> Bool {
+  every named in made {
+    every other in made {
+      if named.verdict is :same_as { permits(other, named.entry.bytes) }
+    }
+  }
 }
 
 // What the archivist knows about the names and folders that the recovery made.
@@ -82,6 +101,7 @@ pub data Naming {
 pub fn Recovery.new(take listing: List<(Text, Found?)>, naming: Naming) -> Recovery {
   // The items are just those of the listing.
   claim is_permutation(result.items.map(item => (item.path, item.file)), old listing)
+  claim every item in result.items { item.decisions.is_empty() }
 
   listing.sort_by(((path, _)) => path[..])
   var recovery = Recovery { items: [], children: SideTable.filled(listing, []) }
@@ -120,6 +140,10 @@ pub fn Recovery.find_label(self, label: Str) -> ItemId? {
 }
 
 pub fn Recovery.add_decision(edit self, id: ItemId, take decision: Decision) {
+  proved require if @items.get(Int(id)) is some(item) {
+    are_consistent(item.decisions + [decision])
+  }
+
   @items[id].decisions.push(decision)
 }
 

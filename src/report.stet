@@ -1,17 +1,20 @@
 // The survey's report: what it promises, and its text for the archivist or JSON for a script.
+part proofs/report
+
 import codec
 import json { Json }
 import system
 import ./choices { are_tied }
 import ./dating { Dating, Verdict }
-import ./deduction
+import ./deduction { Deduction }
 import ./disk { Scan, Skipped }
-import ./findings { Comparison, Findings }
-import ./inventory { EntryId, Inventory }
+import ./findings { Comparison, Doubtful, Findings, Identified, matched }
+import ./inventory { Entry, EntryId, Inventory }
 import ./promises {
   are_twins, entry_label, has_checksum_of, has_name_or_date_of, has_other_date, is_confirmed,
-  is_kept, item_label, keeps_twins_together, may_be,
+  is_kept, is_permitted, is_singled_out, item_label, keeps_twins_together, may_be, was_recognized,
 }
+import ./recovery { Item, ItemId }
 
 pub data Report { dates: Verdict, findings: Findings, skipped: List<Skipped> }
 
@@ -33,21 +36,23 @@ pub fn Report.new(
     }
   }
 
-  // An identified file was read with its entry's size, and with its checksum if it has one. Unless
-  // the report says that dates were set aside, only a checksum excuses a date that differs. An
-  // empty file has its entry's name or date.
-  claim every found in result.findings.identified {
-    any item in (old scan).recovery.items {
-      any entry in inventory.entries {
-        found.recovered.bytes == item_label(item)
-          and found.original.entry.bytes == entry_label(entry)
-          and is_confirmed(item, entry)
-          and (item.file?.size != 0 or has_name_or_date_of(item, entry))
-          and if result.dates is :taken_as(:kept) | :unsure(_, _) and has_other_date(item, entry) {
-            has_checksum_of(item, entry)
-          }
+  // An item is identified as whatever entry the archivist says it is.
+  claim every item in (old scan).recovery.items {
+    every decision in item.decisions {
+      if decision.verdict is :same_as {
+        any found in result.findings.identified {
+          found.recovered.bytes == item_label(item) and found.original.entry == decision.entry
+        }
       }
     }
+  }
+
+  // No match contradicts a decision, and a file was read with its entry's checksum if it has one.
+  // The rest holds unless the archivist recognized it. It has its entry's size. Unless the report
+  // says that dates were set aside, only a checksum excuses a date that differs. An empty file has
+  // its entry's name or date.
+  claim every found in result.findings.identified {
+    is_sound_match(found, (old scan).recovery.items, inventory.entries, result.dates)
   }
 
   // The archivist's choice about the dates stands, and nobody else chooses mixed.
@@ -57,15 +62,10 @@ pub fn Report.new(
     result.dates != :taken_as(:mixed)
   }
 
-  // No candidate has another size than was read, or a conflicting checksum.
+  // No candidate has another size than was read, or a conflicting checksum, or is ruled out by a
+  // decision.
   claim every found in result.findings.doubtful {
-    any item in (old scan).recovery.items {
-      found.recovered.bytes == item_label(item) and every candidate in found.candidates {
-        any entry in inventory.entries {
-          candidate.entry.bytes == entry_label(entry) and may_be(item, entry)
-        }
-      }
-    }
+    has_sound_candidates(found, (old scan).recovery.items, inventory.entries)
   }
 
   // Of two entries that nothing tells apart, neither is named. A list of candidates has both or
@@ -98,27 +98,52 @@ pub fn Report.new(
   prove every at, item in scanned { item.kept_name() == scan.recovery.items[at].kept_name() }
   prove every entry in inventory.entries {
     is_kept(entry.name(), scanned) == is_kept(entry.name(), scan.recovery.items)
+      and is_singled_out(entry, scanned) == is_singled_out(entry, scan.recovery.items)
   }
 
-  prove every at, item in scanned {
-    every entry in inventory.entries {
-      item_label(item) == item_label(scan.recovery.items[at])
-        and may_be(item, entry) == may_be(scan.recovery.items[at], entry)
+  deduced = deduction.deduce(inventory, scan.recovery)
+  findings = Findings(deduced, max_candidates)
+  proof shows_just_the_matches(findings.identified, deduced)
+  proof names_no_twin(findings.identified, deduced, inventory.entries, scanned)
+  proof matches_are_sound(findings.identified, deduced, inventory.entries, scanned, dates)
+  proof candidates_are_sound(findings.doubtful, deduced, inventory.entries, scanned)
+  proof names_each_recognized_item(findings.identified, deduced, scanned)
+  Report { dates, findings, skipped: scan.skipped }
+}
+
+pub spec fn is_sound_match(
+  found: Identified,
+  scanned: [Item],
+  entries: [Entry],
+  dates: Verdict,
+) -> Bool {
+  any item in scanned {
+    any entry in entries {
+      found.recovered.bytes == item_label(item)
+        and found.original.entry.bytes == entry_label(entry)
+        and is_permitted(item, entry)
+        and (entry.file?.checksum is none or has_checksum_of(item, entry))
+        and if not was_recognized(item) {
+          is_confirmed(item, entry)
+            and (item.file?.size != 0 or has_name_or_date_of(item, entry))
+            and if dates is :taken_as(:kept) | :unsure(_, _) and has_other_date(item, entry) {
+              has_checksum_of(item, entry)
+            }
+        }
     }
   }
+}
 
-  findings = Findings(deduction.deduce(inventory, scan.recovery), max_candidates)
-  prove every found in findings.identified {
-    every a, entry in inventory.entries {
-      every b, _ in inventory.entries {
-        if are_tied(EntryId(a), EntryId(b), inventory, scan.recovery.items) {
-          found.original.entry.bytes != entry_label(entry)
-        }
+pub spec fn has_sound_candidates(found: Doubtful, scanned: [Item], entries: [Entry]) -> Bool {
+  any item in scanned {
+    found.recovered.bytes == item_label(item) and every candidate in found.candidates {
+      any entry in entries {
+        candidate.entry.bytes == entry_label(entry)
+          and may_be(item, entry)
+          and is_permitted(item, entry)
       }
     }
   }
-
-  Report { dates, findings, skipped: scan.skipped }
 }
 
 pub fn Report.is_incomplete(self) -> Bool { @skipped.any(skipped => skipped.is_failure) }

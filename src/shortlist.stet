@@ -7,8 +7,8 @@ import ./dates { Stamp }
 import ./evidence { Reason, Step }
 import ./inventory { Entry, EntryId, Inventory }
 import ./limits { Limiter }
-import ./promises { is_kept, may_be }
-import ./recovery { Found, Item, ItemId, Recovery }
+import ./promises { is_kept, is_permitted, may_be, was_recognized }
+import ./recovery { Found, Item, ItemId, Recovery, are_consistent }
 
 // `choices` starts as `own`, and the deduction narrows it. The entries in any one of their pools
 // all fit the item in the same way.
@@ -23,12 +23,15 @@ pub fn Shortlist.note(edit self, reason: Reason) {
   @steps.push(Step { reason, left: @choices.size })
 }
 
-// Whether no entry in these pools conflicts with the item's size or checksum.
+// Whether no entry in these pools conflicts with a decision on the item, or, unless it was
+// recognized, with its size or checksum.
 pub spec fn suits(pools: Pools, parts: [PoolId], item: Item) -> Bool {
   every pool in parts {
     pools.knows(pool) and every id: EntryId {
       if pools.holds(pool, id) {
-        pools.inventory.entries.get(Int(id)) is some(entry) and may_be(item, entry)
+        pools.inventory.entries.get(Int(id)) is some(entry)
+          and is_permitted(item, entry)
+          and (was_recognized(item) or may_be(item, entry))
       }
     }
   }
@@ -78,11 +81,12 @@ pub fn shortlists(
   var limiter = Limiter()
   for size, (items, entries) in groups {
     invariant pools.extends(old pools) and are_sound(lists.items, recovery.items, pools)
+    invariant limiter.is_right(pools)
 
     var catalog = Catalog(inventory, size, entries)
     for id in items {
       invariant pools.extends(old pools) and are_sound(lists.items, recovery.items, pools)
-      invariant catalog.size == size and catalog.is_right(pools)
+      invariant catalog.size == size and catalog.is_right(pools) and limiter.is_right(pools)
 
       item = recovery.items[id]
       lists[id] =
@@ -95,6 +99,12 @@ pub fn shortlists(
 
 // The whole of an item's shortlist, if one decision settles it.
 fn settled_shortlist(item: Item, edit pools: Pools) -> Shortlist? {
+  proved require pools.items.has(item) and are_consistent(item.decisions)
+  claim pools.extends(old pools)
+  claim if result is some(list) {
+    list.own == list.choices and suits(pools, list.own.parts, item)
+  }
+
   if item.decision(:unlisted) is some(unlisted) {
     return Shortlist { steps: [Step { reason: :unlisted(unlisted.line), left: 0 }] }
   }
@@ -198,6 +208,9 @@ fn Catalog.find(
 
 fn Catalog.shortlist(edit self, item: Item, edit limiter: Limiter, edit pools: Pools) -> Shortlist {
   proved require @is_right(pools) and pools.items.has(item) and @size == item.file?.size
+  proved require limiter.is_right(pools)
+  claim pools.extends(old pools) and @is_right(pools) and limiter.is_right(pools)
+  claim result.own == result.choices and suits(pools, result.own.parts, item)
 
   var list = match item.file {
     some(file) => @file_shortlist(item, file, edit limiter, edit pools)
@@ -235,8 +248,9 @@ fn Catalog.file_shortlist(
     and pools.items.has(item)
     and item.file == file
     and @size == file.size
-  claim pools.extends(old pools) and @is_right(pools) and result.own == result.choices
-  claim suits(pools, result.choices.parts, item)
+    and limiter.is_right(pools)
+  claim pools.extends(old pools) and @is_right(pools) and limiter.is_right(pools)
+  claim fits_clues(pools, result.own.parts, item)
 
   name = item.kept_name()
   same_dates = (file.modified?.stamps() else [])
@@ -253,7 +267,7 @@ fn Catalog.file_shortlist(
   by_name = @find(name, [:any_date], any_sum, edit pools)
   by_date = @find(name, dates, any_sum, edit pools)
   var choices = @find(name, dates, sums, edit pools)
-  prove suits(pools, choices.parts, item)
+  prove fits_clues(pools, choices.parts, item)
 
   var steps: List<Step> = [Step { reason: :size, left: by_size.size }]
   if by_name.size < by_size.size { steps.push(Step { reason: :name, left: by_name.size }) }
@@ -264,14 +278,14 @@ fn Catalog.file_shortlist(
 
   if @find(name, dates, same_sums, edit pools).size == 0 {
     altered = @find_renamed_or_touched(name, dates, same_sums, edit pools)
-    prove suits(pools, altered.parts, item) and suits(pools, choices.parts, item)
+    prove fits_clues(pools, altered.parts, item) and fits_clues(pools, choices.parts, item)
     choices = pools.union(altered.parts + choices.parts)
     if altered.size > 0 {
       steps.push(Step { reason: :same_contents, left: choices.size })
     }
   }
 
-  prove suits(pools, choices.parts, item)
+  prove fits_clues(pools, choices.parts, item)
 
   // An odd date differs from that of every dated entry, so those fit in another way.
   if file.has_odd_date { choices = pools.separate_undated(choices) }

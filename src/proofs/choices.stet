@@ -26,15 +26,29 @@ spec fn is_subset(pools: [List<EntryId>], part: PoolId, whole: PoolId) -> Bool {
     and every entry in pools[Int(part)] { pools[Int(whole)].has(entry) }
 }
 
-spec fn is_answer(pools: [List<EntryId>], operation: Operation, answer: PoolId) -> Bool {
+// Whether all that's in `parts` is directly in one of `folders`.
+pub spec fn Pools.encloses(self, folders: [PoolId], parts: [PoolId]) -> Bool {
+  every part in parts {
+    any above in folders { @is_inside(part, above) }
+  }
+}
+
+spec fn Pools.is_inside(self, part: PoolId, folders: PoolId) -> Bool {
+  @knows(part) and every id: EntryId {
+    if @holds(part, id) and @inventory.entries.get(Int(id)) is some(entry) {
+      entry.parent is some(parent) and @holds(folders, parent)
+    }
+  }
+}
+
+spec fn Pools.is_answer(self, operation: Operation, answer: PoolId) -> Bool {
   match operation {
     :parents(_) => true
-    :dated(pool)
-      | :common(pool, _)
-      | :without(pool, _)
-      | :except(pool, _)
-      | :half(pool)
-      | :within(pool, _) => is_subset(pools, answer, pool)
+    :dated(pool) | :common(pool, _) | :half(pool) => is_subset(@pools, answer, pool)
+    :without(pool, other) => is_subset(@pools, answer, pool)
+      and every entry in @pools[Int(answer)] { @knows(other) and not @holds(other, entry) }
+    :except(pool, entry) => is_subset(@pools, answer, pool) and not @holds(answer, entry)
+    :within(pool, folders) => is_subset(@pools, answer, pool) and @is_inside(answer, folders)
   }
 }
 

@@ -14,6 +14,7 @@ pub spec fn Identified.shows_match(self, deduction: Deduction, id: ItemId) -> Bo
 
 pub spec fn Doubtful.shows_candidates(self, deduction: Deduction, id: ItemId) -> Bool {
   deduction.recovery.items.get(Int(id)) is some(item)
+    and not deduction.matches.by_item.has(id)
     and @recovered.bytes == item_label(item)
     and are_candidates(@candidates, deduction, id)
 }

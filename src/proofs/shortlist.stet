@@ -1,6 +1,17 @@
 // What the proofs know about a catalog.
 part of shortlist
 
+// Whether no entry in these pools conflicts with the item's size or checksum.
+spec fn fits_clues(pools: Pools, parts: [PoolId], item: Item) -> Bool {
+  every pool in parts {
+    pools.knows(pool) and every id: EntryId {
+      if pools.holds(pool, id) {
+        pools.inventory.entries.get(Int(id)) is some(entry) and may_be(item, entry)
+      }
+    }
+  }
+}
+
 spec fn has_size(inventory: Inventory, id: EntryId, size: Int?) -> Bool {
   inventory.entries.get(Int(id)) is some(entry) and entry.file?.size == size
 }
