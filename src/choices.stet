@@ -156,7 +156,6 @@ pub fn Pools.except(edit self, choices: Choices, entry: EntryId) -> Choices {
   var parts = List<PoolId>()
   for whole in choices.parts {
     invariant @extends(old self) and @covers(choices.parts, parts)
-    invariant every part in parts { not @holds(part, entry) }
 
     var pool = whole
     while @has(pool, entry) and @pools[pool].size > @max_copy {

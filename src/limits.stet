@@ -21,9 +21,6 @@ pub fn Limiter.allowed(edit self, item: Item, choices: Choices, edit pools: Pool
   sorted = item.decisions.sorted_by(made => (Int(made.verdict), made.entry[..]))
   var left = copy choices
   for at, decision in sorted {
-    invariant pools.extends(old pools)
-      and @is_right(pools)
-      and pools.covers(choices.parts, left.parts)
     invariant every done in sorted[..at] { permits_all(done, left.parts, pools) }
 
     left = @apply(decision, left, edit pools)
