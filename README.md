@@ -51,6 +51,7 @@ After a summary, that prints:
 
 | Option | Use it |
 |-|-|
+| `--decisions FILE` | to say what you heard, as below |
 | `--dates kept`, `mixed` or `lost` | to say that the recovery kept all, some or none of the dates. Otherwise the survey guesses, and its Dates line says what it found |
 | `--inner-names` | if names such as 0900.wav inside a numbered folder are real, as they are after e2fsck |
 | `--nameless 'carved_*'` | for made-up names other than the likes of 123, #123, f123.wav and FILE0123.CHK |
@@ -60,6 +61,45 @@ After a summary, that prints:
 
 It exits with 0 after a full survey, with 1 if some of the folder couldn't be read (the report says
 what), with 2 for bad input, and with 3 if the report couldn't be written.
+
+## A round of listening
+
+Say that you play 104, and hear that it's the second jazz show. 105 turns out to be a new recording.
+Write that down, and run the survey again:
+
+    printf '%s\n' recovered,verdict,entry 104,is,jazz/b.wav 105,unlisted, > tmp/decisions.csv
+    tmp/main tmp/inventory.csv tmp/heap --decisions tmp/decisions.csv
+
+After the matches in 101/, it now prints:
+
+    104 = jazz/b.wav  (same size)
+        - line 2 of your decisions says so
+
+    UNMATCHED
+    105
+        - line 3 of your decisions says that it isn't in the inventory
+
+    SEEMS LOST
+    jazz/a.wav  (4 bytes)
+    jazz/live.wav  (9 bytes)
+
+The survey goes on from an `is` as from any firm match, so hearing one file in a doubtful folder
+can settle the rest. Keep adding rows to the same file, round after round.
+
+| A row such as | Says that the item |
+|-|-|
+| `101/102,is,tue/news.wav` or `103/,is,mon/` | is that entry, whatever its size, name, date, place or rivals |
+| `104,not,jazz/a.wav` | isn't that entry, nor a damaged or second copy of it |
+| `105,in,2019/` | was somewhere below that folder, at any depth |
+| `106,unlisted,` | isn't in the inventory |
+
+The file is read as the inventory is, and its heading is line 1. Write paths as the report does: a
+folder's ends in `/`, and `./` is the archive's top. An item may have several rows of `not` and `in`,
+and the usual rules say whether what they leave is firm.
+
+A bad decision stops the survey with 2, and names its line. That's a bad row, a path that isn't
+there or is of the wrong kind, rows that clash, an `is` for a container, or an `is` whose entry has a
+checksum that the file lacks or can't be read to check.
 
 ## Dates
 
@@ -99,6 +139,8 @@ A match by elimination supposes that the file is somewhere in the inventory. A n
 recording that fits a lost entry in every known way gets that entry's name. So listen to a match
 that says only `(same size)` before you rely on it.
 
+The survey takes your decisions on trust, so a wrong one can misname its neighbors too.
+
 Dates that are all a little out, as in the wrong time zone, give each hourly recording its
 neighbor's name. The survey uses no date if it sees such a shift. It can see one by checksums, or,
 up to 24 hours, by files whose size just one entry has, if that entry gives a time of day. Other
@@ -117,33 +159,37 @@ An intact recording can also get a wrong name, or seem lost, in these cases.
 - **A recording that came back empty** can still pass for an empty entry of its own name or date,
   and so misname its folder and its neighbors.
 
-**Proved,** of the report that's printed, against the inventory and the files as they were read. The
-claims are on `Report.new`, in src/report.stet.
+**Proved,** of the report that's printed, against the inventory, the files and the decisions as they
+were read. The claims are on `Report.new`, in src/report.stet.
 - No inventory entry is given to two recovered files or folders.
-- An identified file has its entry's size, and its entry's checksum if it has one.
-- If the dates are `kept` or `unsure`, an identified file whose date differs from its entry's has
+- An item with an `is` is identified as that entry. No match or candidate is one that a `not`, an
+  `in` or an `unlisted` for its item rules out.
+- An identified file has its entry's checksum, if the entry has one.
+- Unless it has an `is`, an identified file has its entry's size, and if it's empty, its entry's name
+  or date. If the dates are `kept` or `unsure`, such a file whose date differs from its entry's has
   that entry's checksum.
-- An identified file that's empty has its entry's name or date.
 - Each candidate has the file's size. If the file's checksums were computed, none conflicts.
-- If two files of one inventory folder are listed with the same size, date and checksum, and nothing
-  recovered has kept either name, neither is identified. A list of candidates has both or neither,
-  unless it has reached the limit of `--candidates`.
+- If two files of one inventory folder are listed with the same size, date and checksum, nothing
+  recovered has kept either name, and no decision names either, neither is identified. A list of
+  candidates has both or neither, unless it has reached the limit of `--candidates`.
 - Each file and folder that was found is identified, doubtful or unmatched, and is there just once.
 - The dates are taken as `--dates` says, and as `mixed` only then.
 
 It's also proved that the identified list is exactly the deduction's firm matches, that no file or
 folder of the disk's listing is left out, and that a file has the size and the checksums that were
-read at its own path. Of files with the same last candidate, none is chosen if another was credited
-with the same clues. Crediting them is only tested. The compiler checks that the program makes no
-call that changes a file. Reading one can still update its access time, so mount the recovery
-read-only if that matters.
+read at its own path. Each decision goes to the item that it names, and no item has any other.
+Of files with the same last candidate, none is chosen if another was credited with the same clues.
+Crediting them is only tested. The compiler checks that the program makes no call that changes a
+file. Reading one can still update its access time, so mount the recovery read-only if that matters.
 
-**Where the proofs stop.** Parsing the inventory, listing the folder, choosing which files to read,
-computing checksums, reading dates and telling which names were kept are only tested. So is writing
-the report out as text or JSON. No proof says that anything is identified, or that a true entry stays
-a candidate.
+**Where the proofs stop.** Parsing the inventory and the decisions, listing the folder, choosing
+which files to read, computing checksums, reading dates and telling which names were kept are only
+tested. So are which decisions are refused, and writing the report out as text or JSON. No proof says
+that anything without an `is` is identified, or that a true entry stays a candidate.
 
 **Checked on every run:** that an item with one candidate is either identified or given a reason.
+The rules on an entry's single match, and on a match's checksum, size and date, are proved by way of a
+check as each match is recorded.
 
 **Only tested,** in the printed report, on generated archives of any shape, both intact and with
 files copied, damaged, moved, renamed or added:
@@ -167,9 +213,13 @@ files copied, damaged, moved, renamed or added:
   file, while it has a candidate whose name and date it both lacks.
 - Where days share their jingles, and one day came back, preferring a jingle's checksum leaves a
   candidate to each neighbor whose date fits no entry of its size.
+- With decisions, right or wrong: no near miss or hint of a copy contradicts one, and only an item's
+  own line is cited. The order of the rows changes only line numbers, the Dates line stays as it
+  was, and an unlisted file affects the others no more than a missing one. Right decisions cost no
+  intact item its entry.
 
 That a newer file takes no dated entry from one whose date fits is tested on the deduction. The
-warning of a shift is only tested too.
+warning of a shift is only tested too, as is that a file with no decisions changes no report.
 
 A million files with dates took 20 s and 1.4 GB, apart from reading large files for their checksums.
 With half of their dates reset, they took 25 s and 1.8 GB.
