@@ -5,6 +5,10 @@
   its only file beats a loose one that otherwise fits just as well.
 - Contents that don't fit a decided folder are judged by themselves. I took that to cover empty
   files and those with odd dates, which any other folder would leave with no candidates.
+- Once an `is` has taken its entry, a spare copy beside that file may fit only another folder, and
+  votes for it. That can't be told from the decided file having been moved, so I left it to the
+  usual vote, which the decided file can tie or lose. Calling the copy `unlisted` settles it. Should
+  a decided file win a tie?
 
 ## Rules that must always hold
 1. No inventory entry is given to two recovered files.
@@ -14,8 +18,8 @@
 4. Every firm match, of a file or a folder, shows the evidence that forced it. Each step is true.
 5. If the inventory is up to date and the decisions are right, a recording that came back intact
    isn't given another recording's name, and isn't called lost. That holds if the recovery reset
-   some of the dates, too.
-   The owner has accepted the limits that README.md lists under "How far to trust it".
+   some of the dates, too. The owner has accepted the limits that README.md lists under "How far to
+   trust it".
 6. Every recovered file and every file in the inventory is accounted for in the report.
 7. The survey never changes the recovered files.
 8. Unless the archivist chose `--dates mixed` or `lost`, or the survey used no date, no file gets
@@ -98,7 +102,7 @@
   follows the steps on size, name, date and conflicting or outweighing checksums, and precedes the
   rest. If they rule out a file's nearest misses, the next nearest are shown.
 - An unlisted item has no near miss, is nobody's rival, original or neighbor, and says nothing about
-  its folder or its contents. Like every decided file, it still counts for the Dates line.
+  its folder or its contents. It still counts for the Dates line.
 - Of repeated decisions, the first is cited. Their order changes only line numbers.
 - Only one bad decision is reported. Bad rows are looked for first, and checksums last, so that a
   slip is found before any recording is read.
