@@ -24,7 +24,9 @@ test "an intact item is given no other name, and its entry isn't called lost" (s
 }
 
 test "decisions that are right cost no intact item its entry" (seed: u64) {
-  for world in worlds.rightly_decided(seed) { world.confirm_truth() }
+  undecided =
+    worlds.intact(seed) + worlds.with_renamed_copy(seed) + worlds.with_emptied_recording(seed)
+  for world in worlds.with_true_decisions(undecided, seed) { world.confirm_truth() }
 }
 
 test "a later copy under another name costs no intact item its entry" (seed: u64) {

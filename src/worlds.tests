@@ -191,12 +191,14 @@ pub fn crowded(seed: u64) -> List<World> {
 }
 
 // An intact world, with decisions that are all true.
-pub fn rightly_decided(seed: u64) -> List<World> {
-  var rng = random.new(seed +% 1), worlds = intact(seed)
+pub fn rightly_decided(seed: u64) -> List<World> { with_true_decisions(intact(seed), seed) }
+
+pub fn with_true_decisions(take worlds: List<World>, seed: u64) -> List<World> {
+  var rng = random.new(seed +% 1)
   for edit world in worlds {
     for _ in 0..rng.between(1, 8) {
       var said = world.draw_decision(edit rng) else break
-      original = world.truth[said.item]
+      original = world.truth.get(said.item) else continue
       if said.verdict == "is" { said.entry = original }
       if said.allows(original) { world.heard.push(said) }
     }
