@@ -193,9 +193,10 @@ check as each match is recorded.
 
 **Only tested,** in the printed report, on generated archives of any shape, both intact and with
 files copied, damaged, moved, renamed or added:
-- Twin recovered files, and twin folders on either side, stay candidates. No file that could be left
-  over fits as well as a match, if it's loose, or beside a match that's in its place. No verdict
-  depends on the order or the numbering, on being in lost+found, or on the checksum of an empty file.
+- With no decisions, twin recovered files, and twin folders on either side, stay candidates, and no
+  file that could be left over fits as well as a match, if it's loose, or beside a match that's in
+  its place. No verdict depends on the order or the numbering, on being in lost+found, or on the
+  checksum of an empty file.
 - Each match shows its evidence, and each step of it is true. A separate checker follows the steps
   down to what's reported. It asks the deduction for the order of the matches, and for the items
   that lost their say in their folders. It can't follow what an abandoned pass saw. So for a
@@ -222,7 +223,8 @@ That a newer file takes no dated entry from one whose date fits is tested on the
 warning of a shift is only tested too, as is that a file with no decisions changes no report.
 
 A million files with dates took 20 s and 1.4 GB, apart from reading large files for their checksums.
-With half of their dates reset, they took 25 s and 1.8 GB.
+With half of their dates reset, they took 25 s and 1.8 GB. A decision on every file added about 12 s
+and 0.3 GB.
 Files of one size with no dates cost far more: 100,000 took up to 15 s and 1.5 GB, and that grows
 faster than their number. So does a long chain of matches that each depend on the last: 4,000 took
 4 s, and twice as many take four times as long.
