@@ -1,14 +1,9 @@
 # Notes
 
 ## Open questions
-- Does a decided folder speak for what's in it? I took it to, as a folder with a kept name does. So
-  its only file beats a loose one that otherwise fits just as well.
-- Contents that don't fit a decided folder are judged by themselves. I took that to cover empty
-  files and those with odd dates, which any other folder would leave with no candidates.
-- Once an `is` has taken its entry, a spare copy beside that file may fit only another folder, and
-  votes for it. That can't be told from the decided file having been moved, so I left it to the
-  usual vote, which the decided file can tie or lose. Calling the copy `unlisted` settles it. Should
-  a decided file win a tie?
+- May `--restore` put a copy inside the recovered folder, at a path that's free? I took rule 7 to
+  forbid it, since the next round would survey the copy as a recovered file that kept its name, and
+  no decision could then replace it.
 
 ## Rules that must always hold
 1. No inventory entry is given to two recovered files.
@@ -21,7 +16,8 @@
    some of the dates, too. The owner has accepted the limits that README.md lists under "How far to
    trust it".
 6. Every recovered file and every file in the inventory is accounted for in the report.
-7. The survey never changes the recovered files.
+7. The survey never changes the recovered files. So a copy whose path is inside the recovered folder
+   isn't restored.
 8. Unless the archivist chose `--dates mixed` or `lost`, or the survey used no date, no file gets
    the name of an entry whose date differs without having its checksum, except by an `is`.
 9. The survey goes on until nothing more follows. Each firm match narrows its folder and its
@@ -32,6 +28,9 @@
     which folder it's in, except by an `is`.
 12. A report never contradicts one of the archivist's decisions, and cites none that wasn't made.
 13. With no decisions, a report is what the other rules alone make it.
+14. A restored file is the whole of the recovered file that the report gives that name. A failed or
+    interrupted copy leaves that path as it was.
+15. Without `--restore`, the survey writes no file.
 
 ## Other rules
 - A size that no other entry has is enough for a firm match, unless the file is empty.
@@ -92,9 +91,10 @@
   byte that the report shows as \xNN is written as itself. A verdict is in lower case.
 - A link, a pipe or anything that couldn't be looked up counts as a path that isn't there.
 - An `is` takes its entry from the other lists before any folder narrows them. The item has one vote
-  in its folder, even if it's empty or its date is odd, and keeps its entry if it's outvoted.
+  in its folder, even if it's empty or its date is odd, and keeps its entry if it's outvoted. It
+  doesn't win a tie, even with a spare copy beside it.
 - A decided folder keeps its entry, and counts as a neighbor for the contents that fit there. The
-  others are judged by themselves, however many they are.
+  others are judged by themselves, however many they are, even if they're empty or have odd dates.
 - A file is read to check an `is` if the entry has a checksum, even if their sizes differ.
 - A folder isn't below itself. A `not` or an `in` for a folder limits only the folder's candidates,
   which narrow its contents as usual. Two `in`s that share no entry leave none, and aren't a clash.
@@ -106,3 +106,16 @@
 - Of repeated decisions, the first is cited. Their order changes only line numbers.
 - Only one bad decision is reported. Bad rows are looked for first, and checksums last, so that a
   slip is found before any recording is read.
+- A file isn't restored if its size or modified time has changed since the survey listed it.
+- The folder of `--restore` may be a link, but no link below it is followed. A link, a pipe or a
+  device in a copy's way stays, and that file isn't restored.
+- Any other file at a copy's path is replaced, even a read-only one, or the inventory or decisions.
+  The copy keeps its permissions, and its other hard links keep their contents. A new copy gets the
+  usual permissions of a new file.
+- If the disk takes two entries' paths for one, as it may `A.wav` and `a.wav`, only the first in the
+  report is restored.
+- A folder for `--restore` that can't be made or written isn't bad input. Each copy fails instead.
+- No folder is made for a file that can't be opened. One that was made for a copy that then failed
+  stays.
+- `not restored` spells a path as the text report does. The count of restored files comes last, and
+  its numbers have no commas.
