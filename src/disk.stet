@@ -15,7 +15,8 @@ import ./recovery { Found, Item, ItemId, Naming, Recovery }
 // Something that the survey left out, or couldn't read all of.
 pub data Skipped { path: Text, reason: Text, is_failure: Bool }
 
-pub data Scan { recovery: Recovery, skipped: List<Skipped> }
+// `tree` is the disk's own listing. It's large, so it's left empty unless it was asked for.
+pub data Scan { recovery: Recovery, skipped: List<Skipped>, tree: List<(Text, Metadata)> = [] }
 
 data Job { item: ItemId, path: Text, stat: Metadata, algorithms: List<Algorithm> }
 type Reading = summed(List<Checksum>) | failed(io.Error)
@@ -26,6 +27,7 @@ pub fn scan(
   naming: Naming,
   archive_zone: zone.Zone,
   decided: [Decision],
+  keeps_tree: Bool = false,
 ) -> Scan {
   claim never uses files except [files.read]
 
@@ -55,6 +57,7 @@ pub fn scan(
   needed = algorithms_by_size(inventory)
   mentioned = Set.of(decided.map(decision => decision.recovered))
   tree = list_tree(top, edit skipped)
+  kept_tree: List<(Text, Metadata)> = if keeps_tree { tree } else { [] }
   spec walked = tree
   for at, (path, stat) in take tree {
     invariant every seen in walked[..at] {
@@ -118,7 +121,7 @@ pub fn scan(
 
   decisions.check_checksums(recovery, inventory)
   skipped.sort_by(each_skipped => each_skipped.path[..])
-  Scan { recovery, skipped }
+  Scan { recovery, skipped, tree: kept_tree }
 }
 
 spec fn was_seen(path: Str, file: Found?, seen: [(Text, Metadata)]) -> Bool {
