@@ -11,18 +11,37 @@ const piece_bytes = 1 << 20
 // What shows that a file has changed. Its inode is left out, since a FAT disk doesn't keep one.
 data Version { size: Int, modified: FileTime }
 
-pub type Restorer { top: io.Folder, surveyed: Map<Text, Version>, destination: Path }
+data Identity { device: Int, inode: Int }
+
+// Why a copy that the disk would allow isn't made.
+pub type Refusal = among_recovered
+
+pub type Restorer {
+  top: io.Folder,
+  top_path: Path,
+  destination: Path,
+  surveyed: Map<Text, Version> = Map(),
+  recovered_folders: Set<Identity> = Set(),
+}
 
 // `tree` is what the survey found below `top`.
-pub fn Restorer.new(take top: io.Folder, tree: [(Text, Metadata)], destination: Path) -> Restorer {
-  var surveyed = Map<Text, Version>()
+pub fn Restorer.new(
+  take top: io.Folder,
+  take top_path: Path,
+  tree: [(Text, Metadata)],
+  take destination: Path,
+) -> Restorer {
+  var restorer = Restorer { top, top_path, destination }
+  restorer.recovered_folders.add(identity_of(restorer.top.handle))
   for (path, stat) in tree {
-    if stat.kind is :file {
-      surveyed[path] = Version { size: stat.size, modified: stat.modified }
+    match stat.kind {
+      :file => restorer.surveyed[path] = Version { size: stat.size, modified: stat.modified }
+      :folder => restorer.recovered_folders.add(Identity { device: stat.device, inode: stat.inode })
+      else => {}
     }
   }
 
-  Restorer { top, surveyed, destination }
+  restorer
 }
 
 // The copy is made under a hidden name, and only gets the entry's once it's whole and dated.
@@ -45,15 +64,28 @@ pub fn Restorer.restore(edit self, recovered: Str, entry: Str) {
   })
 }
 
+// Either of the destination and the recovery may be inside the other, so each folder on the way is
+// checked before anything is made in it.
 fn Restorer.make_folder_for(self, entry: Str) -> io.Folder {
-  var folder = io.Folder.open_or_create(@destination)
+  if io.is_within(@destination, @top_path) { fail Refusal.among_recovered }
+  var folder = @unless_recovered(io.Folder.open_or_create(@destination))
   (above, some(_)) = entry.cut_last('/') else return folder
   for name in above.split('/') {
     folder.make_folders(name)
-    folder = folder.subfolder(name)
+    folder = @unless_recovered(folder.subfolder(name))
   }
 
   folder
+}
+
+fn Restorer.unless_recovered(self, take folder: io.Folder) -> io.Folder {
+  if @recovered_folders.has(identity_of(folder.handle)) { fail Refusal.among_recovered }
+  folder
+}
+
+fn identity_of(file: OpenFile) -> Identity {
+  stat = file_details.metadata_of(file)
+  Identity { device: stat.device, inode: stat.inode }
 }
 
 fn write_copy(source: io.File, surveyed: Version, target: OpenFile) {

@@ -9,7 +9,7 @@ with Fs, Disk, FileInfo, FileControl = FakeDisk.new()
 fn restorer_to(destination: Path) -> Restorer {
   top = io.Folder.open_to_read("heap")
   scan = disk.scan(top, inventory_of(""), Naming {}, zone.Zone.new_utc(), [], keeps_tree: true)
-  Restorer(top, scan.tree, destination)
+  Restorer(top, "heap", scan.tree, destination)
 }
 
 test "a copy has the file's bytes and its modified time" {
@@ -89,4 +89,42 @@ test "a folder or a pipe at the path stays, as does a file where a folder is nee
   expect restorer.restore("1", "folder") fails io.Error { reason: :is_folder, .. }
   expect restorer.restore("1", "pipe") fails io.Error { reason: :not_file, .. }
   expect io.list("out").map(entry => entry.stat.kind) == [:file, :folder, :pipe]
+}
+
+test "nothing is replaced or added among the recovered files, however the path gets there" {
+  Fs.write_file("heap/1", "abc")
+  Fs.write_file("heap/2/3", "other")
+  file_details.make_symlink("heap/2", "link")
+  routes: [(Path, Str); 8] = [
+    ("heap", "2/3"),
+    ("heap", "news/a"),
+    ("heap/2", "3"),
+    ("heap/new/out", "a"),
+    ("link", "3"),
+    ("link/out", "a"),
+    (".", "heap/2/3"),
+    (".", "heap/news/a"),
+  ]
+  (destination, entry) = routes[each(0..routes.size)]
+  before = io.walk("heap", _ => true).map(found => found.stat)
+  var restorer = restorer_to(destination)
+  expect restorer.restore("1", entry) fails Refusal.among_recovered
+  expect io.walk("heap", _ => true).map(found => found.stat) == before
+}
+
+test "a copy can go beside the recovered folder" {
+  Fs.write_file("heap/1", "abc")
+  var restorer = restorer_to(".")
+  restorer.restore("1", "heaps/a")
+  expect io.read_text("heaps/a") == "abc"
+}
+
+test "replacing a hard link to a recovered file leaves that file's contents" {
+  Fs.write_file("heap/1", "abc")
+  Fs.write_file("heap/2", "other")
+  io.make_folders("out")
+  file_details.make_hard_link("heap/2", "out/a")
+  var restorer = restorer_to("out")
+  restorer.restore("1", "a")
+  expect io.read_text("out/a") == "abc" and io.read_text("heap/2") == "other"
 }
