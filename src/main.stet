@@ -8,11 +8,12 @@ import ./decisions { BadDecision, Decision }
 import ./disk
 import ./inventory { Inventory }
 import ./recovery { Naming }
-import ./report { Report }
+import ./report { IdentifiedFile, Report, add_printable }
+import ./restorer { Refusal, Restorer }
 
 type CandidateLimit = u32 where it >= 1
 
-// Matches the files from a disk recovery to an old inventory, and changes nothing.
+// Matches the files from a disk recovery to an old inventory, and never changes them.
 data Options {
   inventory: cli.File,  // a CSV file with the columns path, size, modified and checksum
   folder: cli.File,  // the recovered files and folders
@@ -23,6 +24,7 @@ data Options {
   container: List<Text>,  // folders that the recovery filled at random, such as 'dir*'
   candidates: CandidateLimit = 5,  // list at most N candidates for each file
   json: Bool,  // print the report as JSON
+  restore: cli.File?,  // copy each identified file to its entry's path below this folder
 }
 
 Options is cli.Cli {
@@ -31,7 +33,8 @@ Options is cli.Cli {
   decisions as "--decisions FILE",
   dates as "--dates",
   nameless as "--nameless PATTERN",
-  container as "--container PATTERN"
+  container as "--container PATTERN",
+  restore as "--restore FOLDER"
 }
 
 data BadInventory { message: Text }
@@ -75,7 +78,7 @@ claim before io.write_stdout(output) {
     or (last Report.as_json returned json and output == json.bytes)
 }
 
-fn survey(options: Options) -> Report {
+fn survey(options: Options) -> (Report, Restorer?) {
   claim before Report.new(_, _, chosen, limit) {
     chosen == options.dates and limit == options.candidates
   }
@@ -90,15 +93,48 @@ fn survey(options: Options) -> Report {
     keeps_inner_names: options.inner_names,
   }
 
-  scan = disk.scan(top, listed, naming, archive_zone, decided)
-  Report(listed, scan, options.dates, options.candidates)
+  scan =
+    disk.scan(top, listed, naming, archive_zone, decided, keeps_tree: options.restore is not none)
+  restorer = if options.restore is some(destination) {
+    Restorer(top, options.folder.path(), scan.tree, destination.path())
+  } else {
+    none
+  }
+
+  (Report(listed, scan, options.dates, options.candidates), restorer)
+}
+
+// Returns how many were restored.
+fn restore_files(take restorer: Restorer, files: [IdentifiedFile]) -> Int {
+  var restored = 0
+  for file in files {
+    restorer.restore(file.recovered, file.entry) catch e {
+      warn_not_restored(file.entry, match e {
+        io.Error(error) => error.unquoted()
+        Refusal(:among_recovered) => "it would be among the recovered files"
+      })
+
+      continue
+    }
+
+    restored += 1
+  }
+
+  restored
+}
+
+// A log line would put quotes around the path, and cut a long one short.
+fn warn_not_restored(entry: Str, reason: Str) {
+  var line = "survey: not restored: "
+  add_printable(edit line, "{entry}: {reason}")
+  io.print_error(line)
 }
 
 fn main() -> u8 {
-  claim never uses files except [files.read]
+  claim never uses files except [files.read, Restorer.restore]
 
   options = cli.read<Options>("survey") catch e { return cli.report(e) }
-  report = survey(options) catch e {
+  (report, restorer) = survey(options) catch e {
     return match e {
       BadInventory(bad) => io.report(2, "survey: {system.unquoted_line(bad.message)}")
       BadDecision(bad) =>
@@ -115,12 +151,16 @@ fn main() -> u8 {
   }
 
   is_incomplete = report.is_incomplete()
+  to_restore: List<IdentifiedFile> = if restorer is none { [] } else { report.identified_files() }
   printed = if options.json { report.as_json() } else { report.as_text() }
   io.write_stdout(printed) catch e { return io.report(3, "survey: the report was cut short: {e}") }
 
-  if is_incomplete {
-    io.report(1, "survey: some files or folders couldn't be read")
-  } else {
-    0
+  if is_incomplete { Log.line("survey: some files or folders couldn't be read") }
+  if take restorer is some(chosen) {
+    restored = restore_files(chosen, to_restore)
+    Log.line("survey: files restored: {restored} of {to_restore.size}")
+    if restored < to_restore.size { return 4 }
   }
+
+  if is_incomplete { 1 } else { 0 }
 }

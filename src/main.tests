@@ -2,7 +2,7 @@
 import crc
 import json
 import time
-import server/scenarios { CommandResult, main_host, run_command, write_file }
+import server/scenarios { CommandResult, main_host, run_command, start_command, write_file }
 import ./worlds { World }
 import ./helpers
 
@@ -903,5 +903,201 @@ test "an `in` and a `not` are one step" with scenarios {
     write_file("heap/104", "news")
     expect run_with_decisions("104,in,2019/\n104,not,2019/wed/news.wav\n")
       == CommandResult { stdout: expected }
+  })
+}
+
+// Each file below out/, hidden ones too, as "path=contents".
+fn restored() -> List<Text> {
+  main_host()
+    .edit_disk(fake => {
+      fake.files.filter_map((path, bytes) => "{try path.strip_prefix("out/")}={bytes.utf8_lossy()}")
+    })
+    .sorted()
+}
+
+fn has_folder(path: Str) -> Bool { main_host().edit_disk(fake => fake.is_folder(path)) }
+
+test "the identified files are restored, and the next round corrects a name" with scenarios {
+  first = """
+    Recovered files: 2 identified, 1 doubtful, 1 unmatched
+    Inventory files: 2 found, 2 in doubt, 0 seemingly lost
+    Dates: taken as lost, so no date was used
+
+    IDENTIFIED
+    101/ = news/
+        - holding 101/102 leaves 1
+    101/102 = news/intro.wav  (same size)
+        - its size, 3 bytes, fits 1 entry
+    101/103 = news/mon.wav  (same size)
+        - its size, 4 bytes, fits 3 entries
+        - being in 101/ leaves 1
+
+    DOUBTFUL
+    104 may be
+        ? jazz/a.wav  (same size)
+        ? jazz/b.wav  (same size)
+        - its size, 4 bytes, fits 3 entries
+        - other matches, such as 101/103 = news/mon.wav, leave 2
+
+    UNMATCHED
+    105
+        - its size, 2 bytes, fits 0 entries
+
+    PARTLY LOST
+    At least 1 of these 2:
+        jazz/a.wav
+        jazz/b.wav
+
+    """
+  second = """
+    Recovered files: 2 identified, 0 doubtful, 2 unmatched
+    Inventory files: 2 found, 0 in doubt, 2 seemingly lost
+    Dates: taken as lost, so no date was used
+
+    IDENTIFIED
+    101/ = news/
+        - holding 101/102 leaves 1
+    101/102 = news/intro.wav  (same size)
+        - its size, 3 bytes, fits 1 entry
+    105 = news/mon.wav  (different size)
+        - line 2 of your decisions says so
+
+    UNMATCHED
+    101/103
+        - line 3 of your decisions says that it isn't in the inventory
+    104
+        - line 4 of your decisions says that it isn't in the inventory
+
+    SEEMS LOST
+    jazz/a.wav  (4 bytes)
+    jazz/b.wav  (4 bytes)
+
+    """
+  stderr = "survey: files restored: 2 of 2\n"
+  scenarios.run(main, autostart: false, () => {
+    write_file(
+      "list.csv",
+      "path,size\nnews/intro.wav,3\nnews/mon.wav,4\njazz/a.wav,4\njazz/b.wav,4\n",
+    )
+    write_file("heap/101/102", "abc")
+    write_file("heap/101/103", "abcd")
+    write_file("heap/104", "efgh")
+    write_file("heap/105", "xy")
+    write_file("out/notes.txt", "my notes")
+    expect run_command("list.csv heap --restore out") == CommandResult { stdout: first, stderr }
+    expect restored() == ["news/intro.wav=abc", "news/mon.wav=abcd", "notes.txt=my notes"]
+    expect not has_folder("out/jazz")
+
+    heard = "105,is,news/mon.wav\n101/103,unlisted,\n104,unlisted,\n"
+    expect run_with_decisions(heard, "--restore out") == CommandResult { stdout: second, stderr }
+    expect restored() == ["news/intro.wav=abc", "news/mon.wav=xy", "notes.txt=my notes"]
+  })
+}
+
+test "a folder in one copy's way doesn't stop the others" with scenarios {
+  stdout = """
+    Recovered files: 2 identified, 0 doubtful, 0 unmatched
+    Inventory files: 2 found, 0 in doubt, 0 seemingly lost
+    Dates: taken as lost, so no date was used
+
+    IDENTIFIED
+    1 = a.wav  (same size)
+        - its size, 3 bytes, fits 1 entry
+    2 = b.wav  (same size)
+        - its size, 4 bytes, fits 1 entry
+
+    """
+  stderr = """
+    survey: not restored: a.wav: out/a.wav: it's a folder
+    survey: files restored: 1 of 2
+
+    """
+  scenarios.run(main, autostart: false, () => {
+    write_file("list.csv", "path,size\na.wav,3\nb.wav,4\n")
+    write_file("heap/1", "abc")
+    write_file("heap/2", "abcd")
+    write_file("out/a.wav/keep.txt", "keep me")
+    expect run_command("list.csv heap --restore out")
+      == CommandResult { exit_code: 4, stdout, stderr }
+    expect restored() == ["a.wav/keep.txt=keep me", "b.wav=abcd"]
+  })
+}
+
+test "with nothing identified, no folder is made" with scenarios {
+  stdout = """
+    Recovered files: 0 identified, 1 doubtful, 0 unmatched
+    Inventory files: 0 found, 2 in doubt, 0 seemingly lost
+    Dates: taken as lost, so no date was used
+
+    DOUBTFUL
+    1 may be
+        ? a.wav  (same size)
+        ? b.wav  (same size)
+        - its size, 3 bytes, fits 2 entries
+
+    PARTLY LOST
+    At least 1 of these 2:
+        a.wav
+        b.wav
+
+    """
+  scenarios.run(main, autostart: false, () => {
+    write_file("list.csv", "path,size\na.wav,3\nb.wav,3\n")
+    write_file("heap/1", "abc")
+    expect run_command("list.csv heap --restore out")
+      == CommandResult { stdout, stderr: "survey: files restored: 0 of 0\n" }
+    expect not has_folder("out")
+  })
+}
+
+test "nothing is restored after bad input, or a report that was lost" with scenarios {
+  with_archive(() => {
+    refused = run_with_decisions("9,is,jazz/a.wav\n", "--restore out")
+    expect refused.exit_code == 2 and refused.stdout == ""
+    expect refused.stderr.contains("decisions line 2") and not refused.stderr.contains("restored")
+
+    unread = start_command("list.csv heap --restore out")
+    unread.close_output()
+    expect unread.wait_for_exit(1m) == 3 and not unread.stderr().contains("restored")
+    expect not has_folder("out")
+  })
+}
+
+test "a copy stays when its file is no longer identified" with scenarios {
+  with_archive(() => {
+    expect run_with_decisions("3,is,jazz/a.wav\n", "--restore out").exit_code == 0
+    expect run_command("list.csv heap --restore out").stderr == "survey: files restored: 2 of 2\n"
+    expect restored() == ["jazz/a.wav=ab", "news/mon.wav=123456789", "news/tue.wav=987654321"]
+  })
+}
+
+test "an incomplete survey is restored too, and 4 outranks its 1" with scenarios {
+  with_archive(() => {
+    main_host().edit_disk(fake => fake.denied = ["heap/4"])
+    incomplete = run_command("list.csv heap")
+    expect incomplete.exit_code == 1
+    expect run_command("list.csv heap --restore out") == CommandResult {
+      ..incomplete,
+      stderr: "{incomplete.stderr}survey: files restored: 2 of 2\n",
+    }
+
+    stderr = """
+      survey: some files or folders couldn't be read
+      survey: not restored: news/mon.wav: it would be among the recovered files
+      survey: not restored: news/tue.wav: it would be among the recovered files
+      survey: files restored: 0 of 2
+
+      """
+    expect run_command("list.csv heap --restore heap")
+      == CommandResult { ..incomplete, exit_code: 4, stderr }
+    expect run_command("list.csv heap --restore list.csv").exit_code == 4
+  })
+}
+
+test "a path that isn't restored is spelled as in the report" with scenarios {
+  with_archive(() => {
+    write_file("list.csv", "path,size\n\"late é\nshow\u{1b}[1m\",1\n")
+    expect run_command("list.csv heap --restore heap").stderr
+      .starts_with("survey: not restored: late é\\x0ashow\\x1b[1m: ")
   })
 }

@@ -18,6 +18,8 @@ import ./recovery { Item, ItemId }
 
 pub data Report { dates: Verdict, findings: Findings, skipped: List<Skipped> }
 
+pub data IdentifiedFile { recovered: Text, entry: Text }
+
 data JsonReport is Json { dates: Str, findings: Findings, skipped: List<Skipped> }
 
 pub fn Report.new(
@@ -148,6 +150,12 @@ pub spec fn has_sound_candidates(found: Doubtful, scanned: [Item], entries: [Ent
 
 pub fn Report.is_incomplete(self) -> Bool { @skipped.any(skipped => skipped.is_failure) }
 
+pub fn Report.identified_files(self) -> List<IdentifiedFile> {
+  @findings.identified
+    .filter(found => is_file(found.recovered))
+    .map(found => IdentifiedFile { recovered: found.recovered, entry: found.original.entry })
+}
+
 pub fn Report.as_json(take self) -> Text {
   json.encode(JsonReport { dates: @dates.name(), findings: @findings, skipped: @skipped }) + "\n"
 }
@@ -250,19 +258,22 @@ fn Page.add_evidence(edit self, evidence: [Text]) {
   for step in evidence { @add_line("    - {step}") }
 }
 
-// A name from a broken disk can hold anything, so bytes that aren't printable text appear as \xNN.
 fn Page.add_line(edit self, line: Str) {
+  add_printable(edit @text, line)
+  @text.push('\n')
+}
+
+// A name from a broken disk can hold anything, so bytes that aren't printable text appear as \xNN.
+pub fn add_printable(edit text: Text, line: Str) {
   bytes = system.raw_name_bytes(line)
   var at = 0
   while at < bytes.size {
     if bytes.decode_char(at) is some((char, size)) and not char.is_unsafe_to_print() {
-      @text.push_char(char)
+      text.push_char(char)
       at += size
     } else {
-      @text.add("\\x{codec.hex([bytes[at]])}")
+      text.add("\\x{codec.hex([bytes[at]])}")
       at += 1
     }
   }
-
-  @text.push('\n')
 }
