@@ -112,6 +112,7 @@ fn restore_files(take restorer: Restorer, files: [IdentifiedFile]) -> Int {
       warn_not_restored(file.entry, match e {
         io.Error(error) => error.unquoted()
         Refusal(:among_recovered) => "it would be among the recovered files"
+        Refusal(:same_name_as(other)) => "this disk takes it for the same path as {other}"
       })
 
       continue

@@ -1101,3 +1101,19 @@ test "a path that isn't restored is spelled as in the report" with scenarios {
       .starts_with("survey: not restored: late é\\x0ashow\\x1b[1m: ")
   })
 }
+
+test "on a disk that ignores case, one copy doesn't replace another" with scenarios {
+  expected = """
+    survey: not restored: news/a.wav: this disk takes it for the same path as News/A.wav
+    survey: files restored: 1 of 2
+
+    """
+  with_archive(() => {
+    write_file("list.csv", "path,size\nNews/A.wav,2\nnews/a.wav,1\n")
+    main_host().edit_disk(fake => fake.ignores_case = true)
+    for _round in 0..2 {
+      expect run_command("list.csv heap --restore out").stderr == expected
+      expect restored() == ["News/A.wav=ab"]
+    }
+  })
+}

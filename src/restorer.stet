@@ -14,7 +14,7 @@ data Version { size: Int, modified: FileTime }
 data Identity { device: Int, inode: Int }
 
 // Why a copy that the disk would allow isn't made.
-pub type Refusal = among_recovered
+pub type Refusal = among_recovered | same_name_as(entry: Text)
 
 pub type Restorer {
   top: io.Folder,
@@ -22,6 +22,7 @@ pub type Restorer {
   destination: Path,
   surveyed: Map<Text, Version> = Map(),
   recovered_folders: Set<Identity> = Set(),
+  copies: Map<Identity, Text> = Map(),  // the entries that have been restored
 }
 
 // `tree` is what the survey found below `top`.
@@ -50,18 +51,34 @@ pub fn Restorer.restore(edit self, recovered: Str, entry: Str) {
   source = @top.open(recovered)
   folder = @make_folder_for(entry)
   name = inventory.last_name(entry)
-
-  // The save would refuse a link too, but with a reason that says only that access is denied.
-  if folder.stat(name)?.kind == :link { fail folder.error(name, :link) }
+  if folder.stat(name) is some(existing) {
+    // The save would refuse a link too, but with a reason that says only that access is denied.
+    if existing.kind is :link { fail folder.error(name, :link) }
+    if @restored_as(existing) is some(other) { fail Refusal.same_name_as(other) }
+  }
 
   options = SaveOptions { mode: 0o666, overwrite: :read_only }
-  file_changes.with_uncommitted_file_in(folder, name, options, draft => {
+  made = file_changes.with_uncommitted_file_in(folder, name, options, draft => {
     write_copy(source, version, draft.file) catch FsError(reason) {
       fail folder.error(name, reason)
     }
 
+    identity = identity_of(draft.file)
     draft.commit()
+    identity
   })
+
+  @copies[made] = entry
+}
+
+// The entry that this file is our copy of. On a disk that ignores case, two entries can have one
+// path, and replacing the copy would put another recording under the first one's name.
+fn Restorer.restored_as(self, file: io.Stat) -> Text? {
+  entry = try @copies.get(Identity { device: file.device, inode: file.inode })
+
+  // If someone else has replaced that copy, its inode may have gone to another file.
+  now = try io.Folder.open_to_read(@destination).stat(entry)
+  if now.is_same_file(file) { entry } else { none }
 }
 
 // Either of the destination and the recovery may be inside the other, so each folder on the way is
