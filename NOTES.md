@@ -119,3 +119,8 @@
   stays.
 - `not restored` spells a path as the text report does. The count of restored files comes last, and
   its numbers have no commas.
+- If the disk fails just after a whole copy got its name, the copy stays, and standard error gets
+  `survey: may not survive a power cut: `, its path and the reason. It isn't counted as restored,
+  and the exit code is 4.
+- An input that's named by a link inside the folder of `--restore`, and leads out of it, is refused
+  as bad input. Name the place that it leads to instead.

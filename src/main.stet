@@ -108,8 +108,8 @@ fn survey(options: Options) -> (Report, Restorer?) {
 fn restore_files(take restorer: Restorer, files: [IdentifiedFile]) -> Int {
   var restored = 0
   for file in files {
-    restorer.restore(file.recovered, file.entry) catch e {
-      warn_not_restored(file.entry, match e {
+    outcome = restorer.restore(file.recovered, file.entry) catch e {
+      warn("not restored", file.entry, match e {
         io.Error(error) => error.unquoted()
         Refusal(:among_recovered) => "it would be among the recovered files"
         Refusal(:same_name_as(other)) => "this disk takes it for the same path as {other}"
@@ -118,15 +118,18 @@ fn restore_files(take restorer: Restorer, files: [IdentifiedFile]) -> Int {
       continue
     }
 
-    restored += 1
+    match outcome {
+      :confirmed => restored += 1
+      :unconfirmed(error) => warn("may not survive a power cut", file.entry, error.unquoted())
+    }
   }
 
   restored
 }
 
 // A log line would put quotes around the path, and cut a long one short.
-fn warn_not_restored(entry: Str, reason: Str) {
-  var line = "survey: not restored: "
+fn warn(problem: Str, entry: Str, reason: Str) {
+  var line = "survey: {problem}: "
   add_printable(edit line, "{entry}: {reason}")
   io.print_error(line)
 }

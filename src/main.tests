@@ -1,8 +1,13 @@
 // These tests run the real main on a simulated machine.
 import crc
+import io
 import json
+import sim
 import time
-import server/scenarios { CommandResult, main_host, run_command, start_command, write_file }
+import server/scenarios {
+  CommandResult, check_concurrent, main_host, power_loss, read_file, run_command, start_command,
+  write_file,
+}
 import ./worlds { World }
 import ./helpers
 
@@ -1115,5 +1120,95 @@ test "on a disk that ignores case, one copy doesn't replace another" with scenar
       expect run_command("list.csv heap --restore out").stderr == expected
       expect restored() == ["News/A.wav=ab"]
     }
+  })
+}
+
+test "restoring a made-up archive copies just what's identified, and changes no report" (seed: u64)
+    with scenarios {
+  world = worlds.rightly_decided(seed)
+      .last_where(drawn => drawn.recovered.all((_, file) => file is none or file?.sum is not none))
+    else return
+  command = "list.csv heap --decisions heard.csv"
+  scenarios.run(main, autostart: false, () => {
+    write_world(world)
+    printed = run_command("{command} --json").stdout
+    expected = json.parse(printed).at("findings").at("identified").items().filter_map(found => {
+      facts = try try world.recovered.get(found.at("recovered").text())
+      "{found.at("original").at("entry").text()}={contents(facts.size, try facts.sum)}"
+    })
+
+    stderr = "survey: files restored: {expected.size} of {expected.size}\n"
+    for format in ["", "--json"] {
+      plain = run_command("{command} {format}")
+      expect run_command("{command} {format} --restore out")
+        == CommandResult { stdout: plain.stdout, stderr: plain.stderr + stderr }
+      expect restored() == expected.sorted()
+    }
+  })
+}
+
+fn modified(path: Path) -> Moment? {
+  main_host().run_function(() => io.stat(path)?.modified.moment() catch e { panic("{e}") })
+}
+
+test "whatever fails, a path is as it was or has the whole copy, and the next run finishes"
+    with scenarios {
+  finished: List<Text> = ["news/mon.wav=123456789", "news/tue.wav=987654321"]
+  with_archive(() => {
+    write_dated("heap/1", "123456789", "2019-03-04T10:30:00Z")
+    write_dated("out/news/mon.wav", "old", "2026-01-01T00:00:00Z")
+    outcome = simulate(() => run_command("list.csv heap --restore out"))
+    if each(false, true) { power_loss() }
+
+    monday = (read_file("out/news/mon.wav") else "", modified("out/news/mon.wav"))
+    tuesday = read_file("out/news/tue.wav")
+    expect monday == ("old", time.parse("2026-01-01T00:00:00Z"))
+      or monday == ("123456789", time.parse("2019-03-04T10:30:00Z"))
+    expect tuesday is none or tuesday == "987654321"
+    if outcome.stderr.contains("not restored: news/mon.wav") { expect monday.0 == "old" }
+    if outcome.stderr.contains("not restored: news/tue.wav") { expect tuesday is none }
+    if outcome.exit_code == 0 { expect restored() == finished }
+
+    expect run_command("list.csv heap --restore out").exit_code == 0
+    power_loss()
+    expect restored() == finished
+  })
+}
+
+test "two runs can restore to one folder at once" with scenarios {
+  with_archive(() => check_concurrent("list.csv heap --restore out", "list.csv heap --restore out"))
+}
+
+test "a recording that's rewritten at any point isn't restored under its old name" with scenarios {
+  with_archive(() => {
+    write_file("list.csv", "path,size,checksum\na,9,cbf43926\n")
+    operation = each(1..=80)
+    rewritten = each("1234", "abcdefghi")
+    (_, change) = sim.pause_at_file_operation(
+      operation,
+      1m,
+      () => run_command("list.csv heap --restore out"),
+      _ => write_dated("heap/1", rewritten, "2028-01-01T00:00:00Z"),
+    )
+
+    if operation == 80 { expect change is none }  // So no operation was left out.
+    expect restored() == [] or restored() == ["a=123456789"]
+  })
+}
+
+test "a copy gets a warning, and isn't counted, if the disk fails after the rename" with scenarios {
+  expected = """
+    survey: may not survive a power cut: news/tue.wav: out/news/tue.wav: the system reported an error
+    survey: files restored: 1 of 2
+
+    """
+  with_archive(() => {
+    write_file("out/news/mon.wav", "old")
+    outcome = simulate(
+      replay: "error(Disk.close, 6, failed(other))",
+      () => run_command("list.csv heap --restore out"),
+    )
+    expect outcome.exit_code == 4 and outcome.stderr == expected
+    expect read_file("out/news/tue.wav") == "987654321"
   })
 }

@@ -16,13 +16,16 @@ data Identity { device: Int, inode: Int }
 // Why a copy that the disk would allow isn't made.
 pub type Refusal = among_recovered | same_name_as(entry: Text)
 
+// An unconfirmed copy is whole and has its name, but a power cut may put the path back as it was.
+pub type Restored = confirmed | unconfirmed(io.Error)
+
 pub type Restorer {
   top: io.Folder,
   top_path: Path,
   destination: Path,
   surveyed: Map<Text, Version> = Map(),
   recovered_folders: Set<Identity> = Set(),
-  copies: Map<Identity, Text> = Map(),  // the entries that have been restored
+  copies: Map<Identity, Text> = Map(),  // the entry that each copy was made for
 }
 
 // `tree` is what the survey found below `top`.
@@ -46,7 +49,7 @@ pub fn Restorer.new(
 }
 
 // The copy is made under a hidden name, and only gets the entry's once it's whole and dated.
-pub fn Restorer.restore(edit self, recovered: Str, entry: Str) {
+pub fn Restorer.restore(edit self, recovered: Str, entry: Str) -> Restored {
   version = @surveyed.get(recovered) else panic("the survey listed each file that it identified")
   source = @top.open(recovered)
   folder = @make_folder_for(entry)
@@ -58,17 +61,26 @@ pub fn Restorer.restore(edit self, recovered: Str, entry: Str) {
   }
 
   options = SaveOptions { mode: 0o666, overwrite: :read_only }
-  made = file_changes.with_uncommitted_file_in(folder, name, options, draft => {
+  var finished: Identity? = none
+  file_changes.with_uncommitted_file_in(folder, name, options, draft => {
     write_copy(source, version, draft.file) catch FsError(reason) {
       fail folder.error(name, reason)
     }
 
     identity = identity_of(draft.file)
+    finished = identity
+    @copies[identity] = entry
     draft.commit()
-    identity
-  })
+  }) catch e {
+    // The disk may have failed after the rename, and then the copy has been made.
+    if finished is some(identity) and folder.stat(name)?.inode == identity.inode {
+      return :unconfirmed(e)
+    }
 
-  @copies[made] = entry
+    fail e
+  }
+
+  :confirmed
 }
 
 // The entry that this file is our copy of. On a disk that ignores case, two entries can have one
@@ -76,7 +88,7 @@ pub fn Restorer.restore(edit self, recovered: Str, entry: Str) {
 fn Restorer.restored_as(self, file: io.Stat) -> Text? {
   entry = try @copies.get(Identity { device: file.device, inode: file.inode })
 
-  // If someone else has replaced that copy, its inode may have gone to another file.
+  // If that copy was dropped or replaced, its inode may have gone to another file.
   now = try io.Folder.open_to_read(@destination).stat(entry)
   if now.is_same_file(file) { entry } else { none }
 }

@@ -20,7 +20,7 @@ test "a copy has the file's bytes and its modified time" {
   var restorer = restorer_to("new/out")
   Fs.time += 5_000_000_000
   expect not io.exists("new")
-  restorer.restore("1/2", "2019/news/a")
+  expect restorer.restore("1/2", "2019/news/a") == :confirmed
   expect io.read("new/out/2019/news/a") == contents
   expect io.stat("new/out/2019/news/a")?.modified == io.stat("heap/1/2")?.modified
   expect io.list_names("new/out/2019/news") == ["a"]
@@ -32,7 +32,7 @@ test "a file at the path is replaced, and its permissions are kept" {
   Fs.write_file("out/a", "the old one")
   file_details.chmod("out/a", mode)
   var restorer = restorer_to("out")
-  restorer.restore("1", "a")
+  expect restorer.restore("1", "a") == :confirmed
   expect io.read_text("out/a") == "new"
   expect file_details.metadata("out/a", follow: false)?.mode == mode
 }
@@ -55,7 +55,7 @@ test "a copy that fills the disk leaves the old file, and room for the next" {
   var restorer = restorer_to("out")
   Fs.free_bytes = 10
   expect restorer.restore("1", "a") fails io.Error { reason: :full, .. }
-  restorer.restore("2", "b")
+  expect restorer.restore("2", "b") == :confirmed
   expect io.read_text("out/a") == "old" and io.list_names("out") == ["a", "b"]
 }
 
@@ -115,7 +115,7 @@ test "nothing is replaced or added among the recovered files, however the path g
 test "a copy can go beside the recovered folder" {
   Fs.write_file("heap/1", "abc")
   var restorer = restorer_to(".")
-  restorer.restore("1", "heaps/a")
+  expect restorer.restore("1", "heaps/a") == :confirmed
   expect io.read_text("heaps/a") == "abc"
 }
 
@@ -125,6 +125,6 @@ test "replacing a hard link to a recovered file leaves that file's contents" {
   io.make_folders("out")
   file_details.make_hard_link("heap/2", "out/a")
   var restorer = restorer_to("out")
-  restorer.restore("1", "a")
+  expect restorer.restore("1", "a") == :confirmed
   expect io.read_text("out/a") == "abc" and io.read_text("heap/2") == "other"
 }
