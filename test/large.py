@@ -3,6 +3,7 @@
 
 The optional argument is the number of days of broadcasts, at 24 recordings a day.
 """
+import filecmp
 import json
 import os
 import random
@@ -15,10 +16,10 @@ DAYS = int(sys.argv[1]) if len(sys.argv) > 1 else 500
 START = 1_000_000_000
 
 
-def wreck(heap, sizes, dates_kept, is_messy):
+def wreck(heap, sizes, dates_kept, is_messy, days=DAYS):
     """Writes an inventory and a recovery. Returns each file's true path, or None if it has none."""
     rng, clock = random.Random(1), random.Random(2)
-    numbers = iter(rng.sample(range(10**7), DAYS * 60))
+    numbers = iter(rng.sample(range(10**7), days * 60))
     rows, truth, months = ["path,size,modified,checksum"], {}, {}
 
     def recover(path, original, head, size, modified):
@@ -30,7 +31,7 @@ def wreck(heap, sizes, dates_kept, is_messy):
             os.utime(f"{heap}/{path}", (modified, modified))
         truth[path] = original
 
-    for day in range(DAYS):
+    for day in range(days):
         month = months.setdefault(day // 30, f"#{next(numbers)}")
         number = f"#{next(numbers)}"
         folder = rng.choice([f"{month}/day{day % 30}/", f"{month}/{number}/", f"{number}/", ""])
@@ -73,6 +74,17 @@ def listen(heap, truth):
     return ["--decisions", f"{heap}-heard.csv"]
 
 
+def check_restore(heap, days):
+    """With their dates kept, all of the files are identified."""
+    truth = wreck(heap, range(100, 3000), dates_kept=1, is_messy=False, days=days)
+    subprocess.check_output([os.environ["PROGRAM"], f"{heap}.csv", heap, "--restore", f"{heap}-out"])
+    assert sum(len(files) for _, _, files in os.walk(f"{heap}-out")) == len(truth), "stray copies"
+    for path, entry in truth.items():
+        source, copy = f"{heap}/{path}", f"{heap}-out/{entry}"
+        assert filecmp.cmp(source, copy, shallow=False), f"{copy} has other bytes"
+        assert os.stat(source).st_mtime_ns == os.stat(copy).st_mtime_ns, f"{copy} has another time"
+
+
 def check(heap, sizes, dates_kept, is_messy, least_share, is_heard=False):
     """`dates_kept` is the share of the files whose dates survive."""
     truth = wreck(heap, sizes, dates_kept, is_messy)
@@ -98,3 +110,4 @@ check("copies-and-newcomers", [100], dates_kept=1, is_messy=True, least_share=0.
 check("varied-half-reset", range(100, 3000), dates_kept=0.5, is_messy=False, least_share=0.5)
 check("one-size-half-reset", [100], dates_kept=0.5, is_messy=True, least_share=0.5)
 check("one-size-heard", [100], dates_kept=0, is_messy=False, least_share=0.4, is_heard=True)
+check_restore("restored", DAYS // 5)  # It's smaller, since each copy waits for the disk.
