@@ -78,6 +78,19 @@ claim before io.write_stdout(output) {
     or (last Report.as_json returned json and output == json.bytes)
 }
 
+// Nothing is restored without --restore, or before the report has been written.
+claim before Restorer.restore {
+  io.write_stdout returned _
+    and any cli.read<Options> returned options { options.restore is not none }
+}
+
+// A file is only restored under the name that the report gives it.
+claim before Restorer.restore(_, recovered, entry) {
+  last Report.new returned made and any found in made.findings.identified {
+    found.recovered == recovered and found.original.entry == entry
+  }
+}
+
 fn survey(options: Options) -> (Report, Restorer?) {
   claim before Report.new(_, _, chosen, limit) {
     chosen == options.dates and limit == options.candidates

@@ -50,6 +50,19 @@ pub fn Restorer.new(
 
 // The copy is made under a hidden name, and only gets the entry's once it's whole and dated.
 pub fn Restorer.restore(edit self, recovered: Str, entry: Str) -> Restored {
+  claim before file_changes.PendingFile.commit {
+    any write_copy(copied, _, _) returned _ { copied.name == (old self).top.name_of(recovered) }
+  }
+
+  claim never uses files except [
+    files.read,
+    io.Folder.open_or_create,
+    io.Folder.make_folders,
+    file_changes.with_uncommitted_file_in,
+    write_copy,
+    file_changes.PendingFile.commit,
+  ]
+
   version = @surveyed.get(recovered) else panic("the survey listed each file that it identified")
   source = @top.open(recovered)
   folder = @make_folder_for(entry)
@@ -118,14 +131,37 @@ fn identity_of(file: OpenFile) -> Identity {
 }
 
 fn write_copy(source: io.File, surveyed: Version, target: OpenFile) {
+  // Every byte of the source is written to its own place, and nothing else is.
+  claim every contents: List<u8> {
+    if succeeds and io.holds(source.name, contents) { has_written(contents, contents.size) }
+  }
+
   size = source.size()
-  for at in 0..size by piece_bytes {
+  var at = 0
+  while at < size {
+    invariant every contents: List<u8> {
+      if io.holds(source.name, contents) {
+        at <= size == contents.size and has_written(contents, at)
+      }
+    }
+
     piece = source.read_exact(at, min(piece_bytes, size - at)) else fail source.error(:changed)
     target.write_at(at, piece)
+    at += piece.size
   }
 
   // Looking after the last read catches a change during the copy, as well as one before it.
   now = source.stat()
   if now.size != surveyed.size or now.modified != surveyed.modified { fail source.error(:changed) }
   file_details.set_metadata(target, modified: surveyed.modified)
+}
+
+// Whether each write so far agrees with `contents`, and they cover its first `size` bytes.
+spec fn has_written(contents: [u8], size: Int) -> Bool {
+  (every OpenFile.write_at(_, at, piece) returned _ {
+    contents.slice(at, at + piece.size) == piece
+  })
+    and every offset in 0..size {
+      any OpenFile.write_at(_, at, piece) returned _ { at <= offset < at + piece.size }
+    }
 }
