@@ -110,8 +110,8 @@
 - The folder of `--restore` may be a link, but no link below it is followed. A link, a pipe or a
   device in a copy's way stays, and that file isn't restored.
 - Any other file at a copy's path is replaced, even a read-only one, or the inventory or decisions.
-  The copy keeps its permissions, and its other hard links keep their contents. A new copy gets the
-  usual permissions of a new file.
+  Its permissions go to the copy, and its other hard links keep their contents. A copy at a free
+  path gets the usual permissions of a new file.
 - If the disk takes two entries' paths for one, as it may `A.wav` and `a.wav`, only the first in the
   report is restored.
 - A folder for `--restore` that can't be made or written isn't bad input. Each copy fails instead.

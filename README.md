@@ -2,7 +2,8 @@
 
 Matches the nameless files and folders from a disk recovery to an archive's old inventory. It goes
 by size, surviving names, dates, checksums and structure: each certain match narrows the choices for
-its folder and its siblings, until nothing more follows. It only reads, and prints a report.
+its folder and its siblings, until nothing more follows. It prints a report, and can copy the
+recordings that it identified to their old names. It never changes the recovered files.
 
 ## Running it
 
@@ -52,6 +53,7 @@ After a summary, that prints:
 | Option | Use it |
 |-|-|
 | `--decisions FILE` | to say what you heard, as below |
+| `--restore FOLDER` | to copy each identified file to its old path below that folder, as below |
 | `--dates kept`, `mixed` or `lost` | to say that the recovery kept all, some or none of the dates. Otherwise the survey guesses, and its Dates line says what it found |
 | `--inner-names` | if names such as 0900.wav inside a numbered folder are real, as they are after e2fsck |
 | `--nameless 'carved_*'` | for made-up names other than the likes of 123, #123, f123.wav and FILE0123.CHK |
@@ -60,7 +62,8 @@ After a summary, that prints:
 | `--json` | to get the same report for a script |
 
 It exits with 0 after a full survey, with 1 if some of the folder couldn't be read (the report says
-what), with 2 for bad input, and with 3 if the report couldn't be written.
+what), with 2 for bad input, with 3 if the report couldn't be written, and with 4 if a file couldn't
+be restored, even after an incomplete survey. With 2 or 3, nothing is copied.
 
 ## A round of listening
 
@@ -100,6 +103,32 @@ and the usual rules say whether what they leave is firm.
 A bad decision stops the survey with 2, and names its line. That's a bad row, a path that isn't
 there or is of the wrong kind, rows that clash, an `is` for a container, or an `is` whose entry has a
 checksum that the file lacks or can't be read to check.
+
+## Putting the recordings back
+
+    tmp/main tmp/inventory.csv tmp/heap --decisions tmp/decisions.csv --restore tmp/out
+
+That prints the same report. Then it copies each identified file, with its modified time, to
+news/intro.wav, news/mon.wav and jazz/b.wav below tmp/out, making folders only as they're needed. A
+file with an `is` counts, even if it was cut short. Standard error ends with:
+
+    survey: files restored: 3 of 3
+
+Run it again after each round of listening. It copies every identified file each time. A decision may
+have corrected a name, so **a file that's already at a copy's path is replaced. Everything else there
+stays, even a copy from an earlier round that's no longer identified.** So after a correction, the
+copy under the wrong name is yours to remove, unless another file has taken that name.
+
+If a file can't be restored, its path stays as it was, the others are still copied, and you get a
+line such as:
+
+    survey: not restored: news/mon.wav: tmp/out/news/mon.wav: it's a folder
+
+Choose a folder outside the recovered one, since no copy is put among the recovered files.
+
+An interrupted copy leaves its path as it was too. It can leave a hidden file beside it, whose name
+ends in `.saving~`, and the next copy to that path removes it. On a disk with no journal, such as FAT
+or exFAT, a power cut can lose both the old file and the new one, so restore again after one.
 
 ## Dates
 
@@ -179,8 +208,19 @@ It's also proved that the identified list is exactly the deduction's firm matche
 folder of the disk's listing is left out, and that a file has the size and the checksums that were
 read at its own path. Each decision goes to the item that it names, and no item has any other.
 Of files with the same last candidate, none is chosen if another was credited with the same clues.
-Crediting them is only tested. The compiler checks that the program makes no call that changes a
-file. Reading one can still update its access time, so mount the recovery read-only if that matters.
+Crediting them is only tested.
+
+**Proved of restoring,** in src/main.stet and src/restorer.stet:
+- The program makes no call that changes a file without `--restore`, or before the report has been
+  written. Reading a file can still update its access time, so mount the recovery read-only if that
+  matters.
+- It only sets out to restore a file as the entry that the report identifies it as.
+- No copy is given its name until every byte of that recovered file has been written, supposing that
+  nothing changes the file meanwhile.
+
+The rest of restoring is only tested: that every identified file is copied, to the right path and
+with its time, that one which has changed is refused, that the recovered files are left alone, and
+that a kill, a power cut or a failing disk leaves a path either as it was or with the whole copy.
 
 **Where the proofs stop.** Parsing the inventory and the decisions, listing the folder, choosing
 which files to read, computing checksums, reading dates and telling which names were kept are only
@@ -228,3 +268,5 @@ and 0.3 GB.
 Files of one size with no dates cost far more: 100,000 took up to 15 s and 1.5 GB, and that grows
 faster than their number. So does a long chain of matches that each depend on the last: 4,000 took
 4 s, and twice as many take four times as long.
+Restoring 100,000 small files took 42 s, mostly waiting for the disk, and one of 5 GB took 7 s and
+13 MB. Restoring a million adds about 0.3 GB.
