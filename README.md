@@ -188,44 +188,46 @@ An intact recording can also get a wrong name, or seem lost, in these cases.
 - **A recording that came back empty** can still pass for an empty entry of its own name or date,
   and so misname its folder and its neighbors.
 
-**Proved,** of the report that's printed, against the inventory, the files and the decisions as they
-were read. The claims are on `Report.new`, in src/report.stet.
-- No inventory entry is given to two recovered files or folders.
-- An item with an `is` is identified as that entry. No match or candidate is one that a `not`, an
-  `in` or an `unlisted` for its item rules out.
-- An identified file has its entry's checksum, if the entry has one.
-- Unless it has an `is`, an identified file has its entry's size, and if it's empty, its entry's name
-  or date. If the dates are `kept` or `unsure`, such a file whose date differs from its entry's has
-  that entry's checksum.
-- Each candidate has the file's size. If the file's checksums were computed, none conflicts.
-- If two files of one inventory folder are listed with the same size, date and checksum, nothing
-  recovered has kept either name, and no decision names either, neither is identified. A list of
-  candidates has both or neither, unless it has reached the limit of `--candidates`.
+**Proved of the report,** taking the inventory, the files and the decisions as they were read. Most
+of the claims are on `Report.new`, in src/report.stet.
 - Each file and folder that was found is identified, doubtful or unmatched, and is there just once.
-- The dates are taken as `--dates` says, and as `mixed` only then.
-
-It's also proved that the identified list is exactly the deduction's firm matches, that no file or
-folder of the disk's listing is left out, and that a file has the size and the checksums that were
-read at its own path. Each decision goes to the item that it names, and no item has any other.
-Of files with the same last candidate, none is chosen if another was credited with the same clues.
-Crediting them is only tested.
+- No inventory entry is given to two recovered files or folders.
+- An item with an `is` is identified as that entry. No match or candidate goes against a `not`, an
+  `in` or an `unlisted`. Each decision applies to the item that it names.
+- A file is judged by the size and the checksums that were read at its own path.
+- An identified file has its entry's checksum, if the entry has one.
+- Unless it has an `is`, an identified file also has:
+  - its entry's size
+  - its entry's name or date, if the file is empty
+  - its entry's checksum, if their dates differ and the Dates line says `kept` or `unsure`
+- Each candidate has the file's size. If the file's checksums were computed, none conflicts.
+- When two recovered files fit one entry equally, neither should get it. The rule that compares their
+  clues is proved to pick no winner in a tie. That the survey gives it the right clues, and follows
+  its answer, is only tested.
+- When two entries in one folder have the same size, date and checksum, neither is identified, unless
+  a kept name or a decision names one of them. A list of candidates has both or neither, unless it
+  has reached the limit of `--candidates`.
+- The Dates line gives your choice of `--dates`, and says `mixed` only if you chose it. That `lost`
+  and `mixed` really set dates aside is only tested.
 
 **Proved of restoring,** in src/main.stet and src/restorer.stet:
 - The program makes no call that changes a file without `--restore`, or before the report has been
   written. Reading a file can still update its access time, so mount the recovery read-only if that
   matters.
-- It only sets out to restore a file as the entry that the report identifies it as.
-- No copy is given its name until every byte of that recovered file has been written, supposing that
-  nothing changes the file meanwhile.
+- It only tries to restore a file under the name that the report gives it.
+- No copy gets its name until every byte of the recovered file has been written out, supposing that
+  nothing changes that file meanwhile. That the finished copy holds just those bytes is only tested.
 
-The rest of restoring is only tested: that every identified file is copied, to the right path and
+The rest of restoring is only tested too: that every identified file is copied, to the right path and
 with its time, that one which has changed is refused, that the recovered files are left alone, and
 that a kill, a power cut or a failing disk leaves a path either as it was or with the whole copy.
 
-**Where the proofs stop.** Parsing the inventory and the decisions, listing the folder, choosing
-which files to read, computing checksums, reading dates and telling which names were kept are only
-tested. So are which decisions are refused, and writing the report out as text or JSON. No proof says
-that anything without an `is` is identified, or that a true entry stays a candidate.
+**Where the proofs stop.** No proof says that a match is the right one, that a file's true entry
+stays a candidate, or that anything without an `is` is identified. These jobs are only tested:
+- reading the inventory and the decisions, and refusing bad ones
+- listing the folder, reading dates, and telling which names were kept
+- choosing which files to read, and computing their checksums
+- writing the report out as text or JSON
 
 **Checked on every run:** that an item with one candidate is either identified or given a reason.
 The rules on an entry's single match, and on a match's checksum, size and date, are proved by way of a
