@@ -219,6 +219,135 @@ test "the top folder's evidence can be a doubtful file" with scenarios {
   })
 }
 
+test "a numbered folder around the archive's top doesn't outweigh its checksums" with scenarios {
+  archive = """
+    path,size,checksum
+    news.wav,4,1dd39950
+    talk.wav,5,c247b102
+    old/news.wav,4,
+    old/talk.wav,5,
+    """
+  expected = """
+    Recovered files: 2 identified, 0 doubtful, 0 unmatched
+    Inventory files: 2 found, 0 in doubt, 2 seemingly lost
+    Dates: taken as lost, so no date was used
+
+    IDENTIFIED
+    100/101/ = ./
+        - holding 100/101/news.wav leaves 1
+    100/101/news.wav = news.wav  (same size, name, checksum)
+        - its size, 4 bytes, fits 2 entries
+        - preferring entries that have its checksum leaves 1
+    100/101/talk.wav = talk.wav  (same size, name, checksum)
+        - its size, 5 bytes, fits 2 entries
+        - preferring entries that have its checksum leaves 1
+
+    UNMATCHED
+    100/
+        - nothing in it shows which folder it was
+
+    SEEMS LOST
+    old/news.wav  (4 bytes)
+    old/talk.wav  (5 bytes)
+
+    """
+  scenarios.run(main, autostart: false, () => {
+    write_file("list.csv", archive)
+    write_file("heap/100/101/news.wav", "news")
+    write_file("heap/100/101/talk.wav", "talk!")
+    expect run_command("list.csv heap") == CommandResult { stdout: expected }
+  })
+}
+
+test "a folder inside a numbered one may still be the archive's top" with scenarios {
+  archive = """
+    path,size
+    news.wav,4
+    talk.wav,5
+    old/news.wav,4
+    old/talk.wav,5
+    """
+  expected = """
+    Recovered files: 0 identified, 2 doubtful, 0 unmatched
+    Inventory files: 0 found, 4 in doubt, 0 seemingly lost
+    Dates: taken as lost, so no date was used
+
+    DOUBTFUL
+    100/101/ may be
+        ? ./
+        ? old/
+    100/101/news.wav may be
+        ? news.wav  (same size, name)
+        ? old/news.wav  (same size, name)
+        - its size, 4 bytes, fits 2 entries
+    100/101/talk.wav may be
+        ? talk.wav  (same size, name)
+        ? old/talk.wav  (same size, name)
+        - its size, 5 bytes, fits 2 entries
+
+    UNMATCHED
+    100/
+        - nothing in it shows which folder it was
+
+    PARTLY LOST
+    At least 1 of these 2:
+        news.wav
+        old/news.wav
+    At least 1 of these 2:
+        talk.wav
+        old/talk.wav
+
+    """
+  scenarios.run(main, autostart: false, () => {
+    write_file("list.csv", archive)
+    write_file("heap/100/101/news.wav", "news")
+    write_file("heap/100/101/talk.wav", "talk!")
+    expect run_command("list.csv heap") == CommandResult { stdout: expected }
+  })
+}
+
+test "an outer folder that's known by its other contents narrows the inner one" with scenarios {
+  archive = """
+    path,size
+    news.wav,4
+    talk.wav,5
+    old/news.wav,4
+    old/talk.wav,5
+    intro.wav,3
+    """
+  expected = """
+    Recovered files: 3 identified, 0 doubtful, 0 unmatched
+    Inventory files: 3 found, 0 in doubt, 2 seemingly lost
+    Dates: taken as lost, so no date was used
+
+    IDENTIFIED
+    100/ = ./
+        - holding 100/101 leaves 1
+    100/101 = intro.wav  (same size)
+        - its size, 3 bytes, fits 1 entry
+    100/102/ = old/
+        - being in 100/ leaves 1
+    100/102/news.wav = old/news.wav  (same size, name)
+        - its size, 4 bytes, fits 2 entries
+        - being in 100/102/ leaves 1
+    100/102/talk.wav = old/talk.wav  (same size, name)
+        - its size, 5 bytes, fits 2 entries
+        - being in 100/102/ leaves 1
+
+    SEEMS LOST
+    news.wav  (4 bytes)
+    talk.wav  (5 bytes)
+
+    """
+  scenarios.run(main, autostart: false, () => {
+    write_file("list.csv", archive)
+    write_file("heap/100/101", "abc")
+    write_file("heap/100/102/news.wav", "olds")
+    write_file("heap/100/102/talk.wav", "older")
+    expect run_command("list.csv heap") == CommandResult { stdout: expected }
+  })
+}
+
 test "a recording that came back empty isn't known by the checksum of nothing" with scenarios {
   scenarios.run(main, autostart: false, () => {
     write_file("list.csv", "path,size,checksum\nx/.keep,0,00000000\nx/c,3,\ny/talk,9,\ny/b,3,\n")
