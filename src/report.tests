@@ -1,4 +1,5 @@
 // These tests judge the printed report, on made-up archives of any shape.
+import json
 import random
 import ./audit { Audit }
 import ./worlds { Printed, Tree, World, cksum_of_nothing, folder_of, is_within, path_in, pick }
@@ -35,6 +36,25 @@ test "a later copy under another name costs no intact item its entry" (seed: u64
 
 test "a recording that came back empty costs no intact item its entry" (seed: u64) {
   for world in worlds.with_emptied_recording(seed) { world.confirm_truth() }
+}
+
+test "numbered folders around the archive's top change nothing that's said of it" (seed: u64) {
+  for drawn in worlds.intact(seed) {
+    inner = drawn.truth.keys().first_where(path => drawn.truth[path] == worlds.top) else continue
+    var world = World { ..drawn }
+    world.recovered.retain((path, _) => is_within(path, inner))
+    world.truth.retain((path, _) => is_within(path, inner))
+    expected = json.encode(world.survey())
+
+    for depth in 1..=2 {
+      world = world.with_outer_folders()
+      world.confirm_truth()
+      var printed = world.survey()
+      printed.findings.unmatched.remove_range(0, depth)
+      is_same = json.encode(printed).replace(inner.repeat(depth + 1), inner) == expected
+      world.confirm(is_same, "the outer folders are unmatched, and change nothing")
+    }
+  }
 }
 
 test "whichever jingles have checksums, a neighbor with an odd date keeps a candidate" (seed: u64) {

@@ -120,6 +120,21 @@ pub fn with_emptied_recording(seed: u64) -> List<World> {
   worlds
 }
 
+// Each folder at the top of the recovery is put inside another with its number, which wasn't in
+// the archive. So #1/a becomes #1/#1/a, and the items stay in the same order.
+pub fn World.with_outer_folders(self) -> World {
+  var world = World { listed: @listed, dates: @dates }
+  for path, file in @recovered {
+    (first, below) = path.cut('/')
+    outer = if below is not none and first.has('#') { "{first}/" } else { "" }
+    if not outer.is_empty() { world.recovered[outer] = none }
+    world.recovered[outer + path] = file
+    if @truth.get(path) is some(original) { world.truth[outer + path] = original }
+  }
+
+  world
+}
+
 // Four days have the same two jingles, though only some of the entries have their checksums, and
 // other recordings that all differ. One day's folder came back intact, with most of its dates
 // reset. Another's may have kept its name, and nothing in it.
