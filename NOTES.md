@@ -72,6 +72,9 @@
   weighed by itself, so a numbered folder of unrelated files with odd dates needs `--container`.
 - A folder whose kept name isn't in the inventory, such as one that was renamed, says nothing about
   its contents. A file that fits no entry says nothing about its folder.
+- A folder that may be the archive's top says nothing about a numbered folder around it, even by an
+  `is`. The outer folder's other contents can still identify it, and it then narrows the inner one.
+  If no candidate fits there, the inner one is judged by itself.
 - A container says nothing about its contents and is never identified, even if its name is listed.
 - An item that was refused its last candidate, or left with none, says nothing about its folder
   from then on, unless it's firmly matched after all.

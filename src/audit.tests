@@ -141,6 +141,7 @@ pub fn Audit.may_be_emptied(self, item: Str, among: Entries) -> Bool {
 }
 
 fn Audit.may_mislead(self, item: Str, among: Entries) -> Bool {
+  if among.has(top) and name_of(folder_of(item)).has('#') { return true }
   not @world.is_decided(item) and (@may_be_newer(item, among) or @may_be_emptied(item, among))
 }
 

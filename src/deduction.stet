@@ -137,7 +137,6 @@ fn Deduction.run(edit self) {
   altered = @altered_files()
   @originals = @find_originals(altered, has_heard_folders: false)
   loop {
-    @reopen_folders()
     @narrow_by_structure()
     if @review_copies(altered) { continue }
     if @match_certain() { @strike_taken() } else if not @prefer_checksums() { return }
@@ -306,14 +305,20 @@ fn Deduction.note_doubts(edit self) {
 
 fn Deduction.strike_taken(edit self) {
   var sieve = Sieve()
-  for id in @open_items() {
-    (free, some(taken)) = @pools.sift(
-      @lists[id].choices,
-      edit sieve,
-      entry => not @matches.by_entry.has(entry),
-    ) else continue
-    @narrow(id, free, :taken(taken))
-  }
+  for id in @open_items() { @strike_taken_from(id, edit sieve) }
+}
+
+// The sieve is only good until the next match.
+fn Deduction.strike_taken_from(edit self, id: ItemId, edit sieve: Sieve) {
+  proved require sieve.is_for(@pools)
+  claim sieve.is_for(@pools)
+
+  (free, some(taken)) = @pools.sift(
+    @lists[id].choices,
+    edit sieve,
+    entry => not @matches.by_entry.has(entry),
+  ) else return
+  @narrow(id, free, :taken(taken))
 }
 
 // An entry with no checksum may be a copy of one that has a file's checksum, so it stays a

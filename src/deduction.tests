@@ -93,6 +93,23 @@ test "a nameless folder isn't identified with nothing to go by" {
   expect outcome("x/a 1, x/y/b 5", "1/2 1, 1/3/") == "1=x 1/2=x/a 1/3?"
 }
 
+test "a folder that may be the top says nothing about a numbered one around it" {
+  listed = "a 5, x/a 5, x/y/a 5"
+  expect outcome(listed, "1/2/a 5") == "1? 1/2?|x|x/y 1/2/a?a|x/a|x/y/a"
+  expect outcome(listed, "x/2/a 5") == "x=x x/2=x/y x/2/a=x/y/a"
+  expect outcome(listed, "1/2/a 5", heard: "1/ is ./") == "1= 1/2=x 1/2/a=x/a"
+}
+
+test "a folder that turns out not to be the top speaks for all of those around it" {
+  expect outcome("a 5, x/y/z/b 5", "1/2/3/4 5, a 5")
+    == "1=x 1/2=x/y 1/2/3=x/y/z 1/2/3/4=x/y/z/b a=a"
+}
+
+test "the top is judged by itself if it doesn't fit in the folder around it" {
+  expect outcome("a 1, b 5, x/c 2, y/b 5", "1/2/3 1, 1/2/4 5, 1/c 2")
+    == "1=x 1/2= 1/2/3=a 1/2/4=b 1/c=x/c"
+}
+
 test "a file that was moved is outvoted, and then needs more than its size" {
   listed = "x/a 1, x/b 2, x/c 5, y/c 5, y/moved 7"
   rest = "1=x 1/2=x/a 1/3=x/b 1/4=x/c"

@@ -6,7 +6,8 @@ test "each step of the evidence is true, and together they leave just what's rep
   emptied = worlds.messy(seed).map(world => world.with_empty_files())
   usual = worlds.intact(seed) + worlds.messy(seed) + worlds.crowded(seed)
   decided = worlds.rightly_decided(seed) + worlds.decided(seed)
-  for world in usual + copied + emptied + decided {
+  wrapped = worlds.messy(seed).map(world => world.with_outer_folders())
+  for world in usual + copied + emptied + decided + wrapped {
     var audit = Audit(world)
     audit.confirm_evidence()
     for found in audit.printed.findings.identified {

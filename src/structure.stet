@@ -4,11 +4,13 @@ part of deduction
 // Children narrow their folders, from the bottom up, and then folders narrow their children. That
 // carries what's known about any item to its siblings, cousins and so on.
 fn Deduction.narrow_by_structure(edit self) {
+  var sieve = Sieve()
   loop {
     for id: ItemId, item in reverse @recovery.items {
       // A folder whose kept name isn't in the inventory says nothing about its contents, and a
       // decided one keeps its entry whatever they say.
       if item.file is none and @lists[id].own.size > 0 and not item.is_decided() {
+        if @reopen(id) { @strike_taken_from(id, edit sieve) }
         @narrow_folder(id)
       }
     }
@@ -30,18 +32,14 @@ fn Deduction.is_given_up(self, folder: ItemId) -> Bool {
 }
 
 // An item that had no say can become a witness after its folder was given up for lack of one.
-fn Deduction.reopen_folders(edit self) {
-  var has_reopened = false
-  for id: ItemId, _ in reverse @recovery.items {
-    if @is_given_up(id) and @recovery.children[id].any(child => @is_witness(child)) {
-      edit list = @lists[id]
-      list.choices = list.own
-      list.steps.retain(step => step.reason is :limited)
-      has_reopened = true
-    }
-  }
-
-  if has_reopened { @strike_taken() }
+// Returns whether that has happened.
+fn Deduction.reopen(edit self, folder: ItemId) -> Bool {
+  if not @is_given_up(folder) { return false }
+  if not @recovery.children[folder].any(child => @is_witness(child)) { return false }
+  edit list = @lists[folder]
+  list.choices = list.own
+  list.steps.retain(step => step.reason is :limited)
+  true
 }
 
 // A child that has candidates, and the inventory's folders that hold them.
@@ -50,6 +48,7 @@ data Witness { child: ItemId, folders: Choices }
 // A file that fits no entry, or that fits one but for its date, may just be newer than the
 // inventory. So it says nothing, and nor does one that may be a later copy or have been emptied.
 fn Deduction.is_witness(self, child: ItemId) -> Bool {
+  if @may_be_wrapped_top(child) { return false }
   if @recovery.items[child].is_decided() { return not @distrust.detached.has(child) }
   @lists[child].choices.size > 0
     and not @distrust.detached.has(child)
@@ -57,6 +56,15 @@ fn Deduction.is_witness(self, child: ItemId) -> Bool {
     and not @may_be_newer(child)
     and not @may_be_emptied(child)
     and not @originals.has(child)
+}
+
+// Whether the item may be the archive's top, inside a numbered folder that wasn't in the archive.
+fn Deduction.may_be_wrapped_top(self, id: ItemId) -> Bool {
+  item = @recovery.items[id]
+  item.file is none
+    and item.parent is some(outer)
+    and not @recovery.items[outer].has_kept_name
+    and @pools.includes(@lists[id].choices, EntryId(0))
 }
 
 fn Deduction.witnesses(edit self, folder: ItemId) -> List<Witness> {
@@ -113,10 +121,11 @@ fn Deduction.narrow_child(edit self, child: ItemId, folder: ItemId) {
 }
 
 // Whether the child is known to be in the inventory, though it had no say in its folder. A muted
-// child may be matched before its folder is, and a copy or a file with an odd date may be known by
-// its checksum.
+// child may be matched before its folder is, the archive's top is known by its contents, and a copy
+// or a file with an odd date may be known by its checksum.
 fn Deduction.is_known_unheard(self, child: ItemId) -> Bool {
   @matches.by_item.has(child)
+    or @may_be_wrapped_top(child)
     or @originals.has(child)
     or (@may_be_newer(child) and @fits(child, @lists[child].choices).any(fit => fit.1.checksum))
 }
