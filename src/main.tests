@@ -572,6 +572,82 @@ test "a renamed file is identified if no other has its checksum" with scenarios 
   })
 }
 
+// 101/ is Monday's folder, and `talk` is its intact talk.
+fn expect_mondays_talk(talk: Str) {
+  printed = json.decode<worlds.Printed>(run_command("list.csv heap --json --candidates 1").stdout)
+  expect printed.entries()["101/{talk}"] == Set.of([Text("mon/talk.wav")])
+  expect printed.findings.lost.all(lost => lost.entry != "mon/talk.wav")
+}
+
+test "a damaged neighbor doesn't cost a file the entry with its checksum" with scenarios {
+  (news, talk) = each(("news.wav", "talk.wav"), ("102", "103"))
+  archive = """
+    path,size,checksum
+    mon/news.wav,4,1dd39950
+    mon/talk.wav,5,c247b102
+    tue/news.wav,4,
+    tue/talk.wav,5,
+    """
+  wednesday = each("", "\nwed/news.wav,4,\nwed/talk.wav,5,")
+  scenarios.run(main, autostart: false, () => {
+    write_file("list.csv", archive + wednesday)
+    write_file("heap/101/{news}", "neXX")
+    write_file("heap/101/{talk}", "talk!")
+    expect_mondays_talk(talk)
+  })
+}
+
+test "a newer neighbor doesn't cost a file the entry with its checksum" with scenarios {
+  archive = """
+    path,size,checksum
+    mon/talk.wav,5,c247b102
+    tue/talk.wav,5,
+    tue/intro.wav,3,
+    """
+  scenarios.run(main, autostart: false, () => {
+    write_file("list.csv", archive)
+    write_file("heap/101/talk.wav", "talk!")
+    write_file("heap/101/102", "new")
+    expect_mondays_talk("talk.wav")
+  })
+}
+
+test "a folder's kept name can cost a file the entry with its checksum" with scenarios {
+  archive = """
+    path,size,checksum
+    mon/news.wav,4,1dd39950
+    mon/talk.wav,5,c247b102
+    tue/news.wav,4,
+    tue/talk.wav,5,
+    """
+  expected = """
+    Recovered files: 2 identified, 0 doubtful, 0 unmatched
+    Inventory files: 2 found, 0 in doubt, 2 seemingly lost
+    Dates: taken as lost, so no date was used
+
+    IDENTIFIED
+    tue/ = tue/  (same name)
+        - its name leaves 1
+    tue/news.wav = tue/news.wav  (same size, name)
+        - its size, 4 bytes, fits 2 entries
+        - ruling out conflicting checksums leaves 1
+    tue/talk.wav = tue/talk.wav  (same size, name)
+        - its size, 5 bytes, fits 2 entries
+        - being in tue/ leaves 1
+
+    SEEMS LOST
+    mon/news.wav  (4 bytes)
+    mon/talk.wav  (5 bytes)
+
+    """
+  scenarios.run(main, autostart: false, () => {
+    write_file("list.csv", archive)
+    write_file("heap/tue/news.wav", "tues")
+    write_file("heap/tue/talk.wav", "talk!")
+    expect run_command("list.csv heap") == CommandResult { stdout: expected }
+  })
+}
+
 fn write_dated(path: Str, contents: Str, modified: Str) {
   moment = time.parse(modified) else panic("that's a time")
   main_host().edit_disk(fake => fake.time = moment.micros() * 1000)
