@@ -2,7 +2,9 @@
 import json
 import random
 import ./audit { Audit }
-import ./worlds { Printed, Tree, World, cksum_of_nothing, folder_of, is_within, path_in, pick }
+import ./worlds {
+  Printed, Tree, World, cksum_of_nothing, folder_of, is_within, name_of, path_in, pick,
+}
 
 fn World.confirm_truth(self) {
   printed = @survey()
@@ -66,6 +68,53 @@ test "whichever jingles have checksums, a neighbor with an odd date keeps a cand
       is_stranded = audit.has_odd_date(file) and audit.entries_of(file).is_empty()
       world.confirm(not is_stranded, "{file} has a candidate")
     }
+  }
+}
+
+// Whether something other than its neighbors can have cost the file that entry.
+fn may_have_lost(world: World, audit: Audit, file: Str, entry: Str) -> Bool {
+  left = audit.entries_of(file)
+  is_dated_elsewhere = not left.is_empty()
+    and left.all(other => audit.agrees(file, other, "date"))
+    and not audit.agrees(file, entry, "date")
+  is_dated_elsewhere
+    or left.any(other => audit.agrees(file, other, "checksum"))
+    or audit.printed.findings.identified.any(found => found.original.entry == entry)
+    or not world.allows(file, entry)
+    or is_known_to_differ(world, folder_of(file), folder_of(entry))
+}
+
+// Whether a kept name or a decision can have told the recovered folder from the listed one.
+fn is_known_to_differ(world: World, folder: Str, listed: Str) -> Bool {
+  if folder == worlds.top { return false }
+  (not name_of(folder).has('#') and name_of(folder) != name_of(listed))
+    or world.heard.any(said => said.item == folder)
+    or world.heard.any(said => said.verdict == "is" and is_within(said.item, folder))
+    or is_known_to_differ(world, folder_of(folder), folder_of(listed))
+}
+
+test "neighbors alone cost no file an entry that has its checksum, and fits it" (seed: u64) {
+  days = worlds.with_like_days(seed) + worlds.messy_days(seed)
+  for world in days + worlds.messy(seed) + worlds.crowded(seed) + worlds.decided(seed) {
+    audit = Audit(world)
+    for file, _ in world.recovered {
+      for entry, _ in world.listed {
+        if not audit.agrees(file, entry, "checksum") { continue }
+        if not audit.clues(file, entry, agree: false).is_empty() { continue }
+        is_kept = audit.entries_of(file).has(entry)
+        world.confirm(is_kept or may_have_lost(world, audit, file, entry), "{file} keeps {entry}")
+      }
+    }
+  }
+}
+
+test "a repeated jingle costs no intact item its entry, unless a checksum is preferred" (
+  seed: u64,
+) {
+  days = worlds.with_like_days(seed)
+  for world in days + worlds.with_true_decisions(days, seed) {
+    steps = world.survey().evidence().flat_map(((_, evidence)) => evidence)
+    if not steps.any(step => step.starts_with("preferring")) { world.confirm_truth() }
   }
 }
 

@@ -74,8 +74,12 @@ pub fn intact(seed: u64) -> List<World> {
 pub fn World.is_intact(self) -> Bool { @truth.size == @recovered.size }
 
 // Files were also copied, damaged, moved, renamed and added.
-pub fn messy(seed: u64) -> List<World> {
-  var rng = random.new(~seed), worlds = intact(seed)
+pub fn messy(seed: u64) -> List<World> { with_mishaps(intact(seed), seed) }
+
+pub fn messy_days(seed: u64) -> List<World> { with_mishaps(with_like_days(seed), seed) }
+
+fn with_mishaps(take worlds: List<World>, seed: u64) -> List<World> {
+  var rng = random.new(~seed)
   for edit world in worlds {
     world.truth.clear()
     world.dates = pick(edit rng, [none, none, some(Dating.kept), some(:mixed), some(:lost)])
@@ -174,6 +178,36 @@ pub fn with_jingles(seed: u64) -> List<World> {
   })
 }
 
+// The days of two weeks have recordings of much the same names and sizes, and only some days have
+// checksums. Each day's "a" is the same jingle. What came back is intact.
+pub fn with_like_days(seed: u64) -> List<World> {
+  var rng = random.new(seed)
+  List.filled_by(worlds_per_seed, at => {
+    var world = World {}, archive: Tree = Map()
+    for day, folder in ["v/x/", "w/x/", "v/y/", "w/y/"].first_items(2 + at / 7) {
+      for path in [folder_of(folder), Text(folder)] {
+        archive[path] = none
+        world.listed[path] = none
+      }
+
+      (is_dated, is_summed) = (rng.chance(0.3), rng.chance(0.5))
+      for hour, name in ["a", "b", "c"] {
+        if rng.chance(0.2) { continue }
+        facts = Facts { size: min(hour + 1, 2), day, sum: 1 + hour * (10 + day) }
+        archive[folder + name] = facts
+        world.listed[folder + name] = Facts {
+          size: facts.size,
+          day: if is_dated { facts.day } else { none },
+          sum: if is_summed { facts.sum } else { none },
+        }
+      }
+    }
+
+    world.recover(edit rng, archive)
+    world
+  })
+}
+
 // All the files have one size, and the two sides are drawn apart. So files compete for entries, and
 // their folders mislead, far more often than after a few mishaps.
 pub fn crowded(seed: u64) -> List<World> {
@@ -229,6 +263,7 @@ pub fn decided(seed: u64) -> List<World> {
   kinds = [
     rightly_decided(seed),
     messy(seed),
+    messy_days(seed),
     crowded(seed),
     with_renamed_copy(seed),
     with_jingles(seed),
