@@ -1,9 +1,9 @@
 # Notes
 
 ## Open questions
-- May `--restore` put a copy inside the recovered folder, at a path that's free? I took rule 7 to
-  forbid it, since the next round would survey the copy as a recovered file that kept its name, and
-  no decision could then replace it.
+- Should rule 16 also cover a file whose date was reset, while the Dates line says `unsure`? I took
+  that as a date that differs. So a damaged neighbor can still cost it a dated entry with its
+  checksum. `--dates mixed` protects it.
 
 ## Rules that must always hold
 1. No inventory entry is given to two recovered files.
@@ -31,6 +31,8 @@
 14. A restored file is the whole of the recovered file that the report gives that name. A failed or
     interrupted copy leaves that path as it was.
 15. Without `--restore`, the survey writes no file.
+16. Neighbors alone never make a recording seem lost when an otherwise fitting file has its
+    checksum, and no other entry does.
 
 ## Other rules
 - A size that no other entry has is enough for a firm match, unless the file is empty.
@@ -64,8 +66,21 @@
   neighbors that fit), and one more. Neighbors never choose between two files in one folder, and a
   possible original doesn't count as its copy's neighbor.
 - An entry that has a file's checksum is preferred to one with no checksum, once structure has had
-  its say. For the file to be the other one, it needs neighbors that fit, and its name or date.
-  Entries that both have the checksum both stay candidates, even if only one of them has a date.
+  its say. For the file to be the other one, it needs neighbors that fit, and its name or date, and
+  mustn't be overruled. Entries that both have the checksum both stay candidates, even if only one
+  of them has a date.
+- A file with an entry's size and checksum, and no name or date that differs, keeps that entry as its
+  match or a candidate. It can only lose it to:
+  - another file that's firmly matched to it
+  - another candidate whose checksum it has, of any algorithm
+  - its own date, if the entry is undated, and every candidate that's left has that date
+  - a decision on the file or on a folder around it, or an `is` that identifies such a folder from
+    inside
+  - the kept name of a folder around it
+- If only its neighbors rule that entry out, the file is *overruled*. Its folder still goes by them,
+  and the file keeps its say there. But it stays doubtful, with that entry listed first, by the step
+  `its checksum outweighs being in 101/`. That candidate narrows nothing, and no later copy waits
+  for it. No checksum is preferred to settle what a match for the file would have settled.
 - A checksum isn't preferred if that would leave no candidate to a neighbor with an odd date that
   fits beside another of the file's candidates. That covers a neighbor in a folder above or below,
   and one that's only left with none by what follows from the preference. Each preference is also

@@ -42,6 +42,22 @@ pub fn Audit.entries_of(self, item: Str) -> read Entries {
   @entries.get(item) else panic("every item is reported")
 }
 
+fn reinstatement(item: Str) -> Text { "its checksum outweighs being in {folder_of(item)}" }
+
+pub fn Audit.is_reinstated(self, item: Str) -> Bool {
+  @trail(item).steps.any(step => step.starts_with(reinstatement(item)))
+}
+
+// The item's entries, but for those that its checksum keeps in spite of its folder.
+pub fn Audit.entries_in_place(self, item: Str) -> Entries {
+  var entries = copy @entries_of(item)
+  if @is_reinstated(item) {
+    entries.retain(entry => not @agrees(item, entry, "checksum"))
+  }
+
+  entries
+}
+
 fn Audit.trail(self, item: Str) -> edit Trail {
   @trails.get(item) else panic("every item is reported")
 }
@@ -292,6 +308,19 @@ fn Audit.true_steps(self, item: Str) -> List<(Text, Entries)> {
     }
   }
 
+  // A folder's kept name or a decision may rule out some of those that could come back.
+  regained = @entries_of(item).difference(@trail(item).left)
+  may_regain = not regained.is_empty() and regained.all(entry => {
+    @trail(item).stages[0].has(entry)
+      and @agrees(item, entry, "checksum")
+      and @clues(item, entry, agree: false).is_empty()
+  })
+
+  if may_regain and not @trail(item).left.any(entry => @agrees(item, entry, "checksum")) {
+    left = @trail(item).left.union(regained)
+    steps.push(("{reinstatement(item)}, which makes {count(left)}", left))
+  }
+
   preferred = @preferred(item, @trail(item).left)
   steps.push(("preferring entries that have its checksum leaves {count(preferred)}", preferred))
   if is_folder(item) and name_of(item).has('#') and not children.any(child => @speaks(child)) {
@@ -318,7 +347,7 @@ pub fn Audit.preferred(self, item: Str, among: Entries) -> Entries {
 
 // Whether the item has a say in which folder it's in.
 pub fn Audit.speaks(self, item: Str) -> Bool {
-  entries = @entries_of(item)
+  entries = @entries_in_place(item)
   if entries.is_empty() or @is_out_of_place(item) or @may_mislead(item, entries) { return false }
   @is_identified(item) or not (@history.suspects.has(item) or @history.copies.has(item))
 }
@@ -329,7 +358,7 @@ pub fn Audit.originals(self, item: Str, entry: Str) -> List<Text> {
   @doubtful_files().filter(other => {
     other != item
       and @agrees(other, entry, "checksum")
-      and @entries_of(other).has(entry)
+      and @entries_in_place(other).has(entry)
       and not @fits_better(item, other, entry)
   })
 }
@@ -392,11 +421,16 @@ fn Audit.true_notes(self, item: Str) -> List<Text> {
     return notes + beaten.map(rival => "it fits better than {rival}")
   }
 
+  if @is_reinstated(item) {
+    if @entries_of(folder_of(item)).has(folder_of(entry)) { return notes }
+    return notes + [Text("not firm: that entry doesn't fit the folder that it's in")]
+  }
+
   if @may_be_emptied(item, only) {
     return notes + [Text("not firm: it's empty, so it may be any recording that lost its contents")]
   }
 
-  rivals = others.filter(rival => @entries_of(rival) == only) + @originals(item, entry)
+  rivals = others.filter(rival => @entries_in_place(rival) == only) + @originals(item, entry)
   var doubts = rivals.map(rival => "{rival} fits that entry too")
   if not others.is_empty() {
     doubts.push("a file that would be left over fits that entry too")

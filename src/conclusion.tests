@@ -5,7 +5,7 @@ import ./worlds { World, folder_of, is_within, name_of, top }
 fn for_each_item(seed: u64, check: fn(World, Audit, Str)) {
   emptied = worlds.messy(seed).map(world => world.with_empty_files())
   undecided = worlds.intact(seed) + worlds.messy(seed) + worlds.with_jingles(seed) + emptied
-  for world in undecided + worlds.decided(seed) {
+  for world in undecided + worlds.messy_days(seed) + worlds.decided(seed) {
     audit = Audit(world)
     for item, _ in world.recovered { check(world, audit, item) }
   }
@@ -31,7 +31,7 @@ test "no folder can narrow its contents any further, nor they it" (seed: u64) {
     if not is_folder(folder) or candidates.is_empty() { return }
     for child in audit.children(folder) {
       if audit.is_out_of_place(child) { continue }
-      places = Set.of(audit.entries_of(child).map(entry => folder_of(entry)))
+      places = Set.of(audit.entries_in_place(child).map(entry => folder_of(entry)))
       is_inside = candidates.has_all(places) and not audit.entries_of(child).has(top)
       world.confirm(is_inside, "{folder} has narrowed {child}")
       world.confirm(
@@ -57,7 +57,7 @@ test "an item with one candidate says why it isn't firm, and doesn't beat all it
     world.confirm(not why.is_empty(), "{item} says why it isn't firm")
 
     rivals = world.recovered.keys()
-      .filter(other => other != item and audit.entries_of(other) == audit.entries_of(item))
+      .filter(other => other != item and audit.entries_in_place(other) == audit.entries_of(item))
     if rivals.any(rival => why == "not firm: {rival} fits that entry too") {
       is_held_back = rivals.any(rival => not audit.fits_better(item, rival, candidate.entry))
       world.confirm(is_held_back, "{item} has a rival that it doesn't beat")
@@ -112,8 +112,9 @@ test "a checksum is preferred, unless too many files have it or a neighbor needs
   seed: u64,
 ) {
   for_each_item(seed, (world, audit, item) => {
-    candidates = audit.entries_of(item)
+    candidates = audit.entries_in_place(item)
     if audit.preferred(item, candidates) == candidates { return }
+    if not audit.history.overruled.is_empty() and audit.history.unpreferred.has(item) { return }
     confirmed = candidates.keys().filter(entry => audit.agrees(item, entry, "checksum"))
     is_crowded = confirmed.any(entry => {
       confirmed.size < world.recovered.count((other, _) => {

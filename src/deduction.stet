@@ -6,7 +6,7 @@
 // The inventory is old, so evidence can conflict: files were moved, added or copied since. A pass
 // that meets a conflict notes what to distrust and is thrown away, with all that followed from it.
 // Distrust only grows, so some pass meets no conflict, and that one is the answer.
-part copies, stranding, structure, surplus
+part copies, overruling, stranding, structure, surplus
 
 import ./choices { Choices, PoolId, Pools, Sieve }
 import ./clues { Fit, Support }
@@ -70,7 +70,8 @@ pub data Distrust {
   // These may not be in the inventory, so they don't narrow their folders until they're matched.
   muted: Set<ItemId> = Set(),
   disputed: Set<EntryId> = Set(),    // Nothing is matched to these, since a surplus file fits too.
-  unpreferred: Set<ItemId> = Set(),  // Preferring their checksums stranded a neighbor.
+  unpreferred: Set<ItemId> = Set(),  // Preferring their checksums could cost a neighbor its entry.
+  overruled: Set<ItemId> = Set(),    // These are only matched to entries that have their checksums.
 }
 
 pub fn deduce(inventory: Inventory, recovery: Recovery) -> Deduction {
@@ -94,11 +95,13 @@ pub fn deduce(inventory: Inventory, recovery: Recovery) -> Deduction {
     if pass.distrust == distrust { pass.detach_from_rival_folders() }
     if pass.distrust == distrust { pass.distrust_surplus() }
     if pass.distrust == distrust { pass.dispute_odd_matches() }
+    if pass.distrust == distrust { pass.distrust_neighbors() }
     if pass.distrust == distrust {
       pass.note_doubts()
-      return pass
+      pass.reinstate_overruled()
     }
 
+    if pass.distrust == distrust { return pass }
     pools = take pass.pools
     distrust = take pass.distrust
   }
@@ -275,7 +278,9 @@ fn Deduction.possible_original(self, id: ItemId, support: Support) -> EntryId? {
   lookalike = try @lists[id].lookalike
   resemblance = @fit(id, lookalike).support()
   may_be_copy = if resemblance.checksum {
-    not support.checksum and not (support.folder and (support.name or support.date))
+    is_repeat =
+      support.folder and (support.name or support.date) and not @distrust.overruled.has(id)
+    not support.checksum and not is_repeat
   } else {
     resemblance.outweighs(support)
   }

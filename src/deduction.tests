@@ -212,15 +212,62 @@ test "a checksum doesn't choose between two entries that both have it" {
   expect outcome("a 5 c1, b 5 d1 c1, c 5", "1 5 d1 c1") == "1?a|b"
 }
 
-test "a jingle that was in two folders goes by its folder, whichever has the checksum" {
+test "a jingle that was in two folders may be either, and its folder goes by its neighbors" {
   expect outcome("x/jingle 5 c1, y/jingle 5, y/b 6", "1/jingle 5 c1, 1/3 6")
-    == "1=y 1/3=y/b 1/jingle=y/jingle"
+    == "1=y 1/3=y/b 1/jingle?x/jingle|y/jingle"
   expect outcome("x/jingle 5 c1, y/jingle 5", "1 5 c1, 2 5 c1")
     == "1?x/jingle|y/jingle 2?x/jingle|y/jingle"
 }
 
 test "a folder alone doesn't name a file that has another entry's checksum" {
-  expect outcome("x/moved 5 c1, y/lost 5, y/b 6", "1/2 5 c1, 1/3 6") == "1=y 1/2?y/lost 1/3=y/b"
+  expect outcome("x/moved 5 c1, y/lost 5, y/b 6", "1/2 5 c1, 1/3 6")
+    == "1=y 1/2?x/moved|y/lost 1/3=y/b"
+}
+
+test "an overruled file keeps its entry if nothing is left in its folder" {
+  expect outcome("x/moved 5 c1, y/a 5, y/b 6", "1/2 5 c1, 1/a 5, 1/b 6")
+    == "1=y 1/2?x/moved 1/a=y/a 1/b=y/b"
+}
+
+test "an overruled file still narrows its folder, and keeps a worse fit from the entry there" {
+  listed = "x/j 5 c1, y/j 5, y/b 6, z/b 6"
+  expect outcome(listed, "1/j 5 c1, 1/b 6, 2 5") == "1=y 1/b=y/b 1/j?x/j|y/j 2?y/j"
+}
+
+test "overruled files count among those that may be too many for an entry" {
+  // If 1/2 or 1/6 is b, the loose b is left over, and it fits y/b as well as 1/7 does.
+  listed = "b 1 c3, x/b 1 d3, y/b 1 d3 c3, y/c 1 c1, y/d 1 c2"
+  inside = "1/2 1 c3, 1/3 1 c2, 1/4 1 d3 c1, 1/6 1 c3, 1/7 1 d3 c3, 1/a 1 c1"
+  expect outcome(listed, "{inside}, 2/8 1 c3, a 1 d3 c1, b 1 c3", :mixed).contains(" 1/7?")
+}
+
+test "a match that's withheld doesn't let another jingle mislead its neighbor" {
+  listed = "p/j 5 c1, q/j 5, q/n 6, x/j 5, x/g 7 d1 c2, y/m 5, y/g 7"
+  recovered = "1/j 5 c1, 1/n 6, j 5, 2/3 5, 2/g 7 c2"
+  expect with_odd_dates(listed, "{recovered} {each("", "d1")}").contains(" 2/3?x/j|y/m ")
+}
+
+test "an entry with a file's checksum can be lost to another file, another entry or its date" {
+  recovered = "1/j 5 d2 c1, 1/b 6"
+  expected = "1=y 1/b=y/b 1/j=y/j"
+  expect outcome("x/j 5 c1, y/j 5, y/b 6", "{recovered}, 2 5 c1") == "{expected} 2=x/j"
+  expect outcome("x/j 5 c1, y/j 5 {each("c1", "d2")}, y/b 6", recovered) == expected
+  expect outcome("x/j 5 d2 c1, y/j 5 d2, y/b 6", recovered).ends_with(" 1/j?x/j|y/j")
+}
+
+test "an entry with a file's checksum can be lost to a kept name or a decision that rules it out" {
+  listed = "p/x/j 5 c1, q/x/j 5, q/x/b 6"
+  expect outcome(listed, "q/1/j 5 c1, q/1/b 6").ends_with("/j=q/x/j")
+  expect outcome(listed, "x/j 5 c1, x/b 6").ends_with("/j?p/x/j|q/x/j")
+
+  recovered = "1/2/j 5 c1, 1/2/b 6"
+  for heard in ["1/2/j not p/x/j", "1/2/ not p/x/", "1/2/ in q/", "1/ is q/", "1/2/b is q/x/b"] {
+    expect outcome(listed, recovered, heard: heard).ends_with("/j=q/x/j")
+  }
+
+  for heard in ["1/2/ in ./", "1/2/ not q/", "1/2/b not p/x/j"] {
+    expect outcome(listed, recovered, heard: heard).ends_with("/j?p/x/j|q/x/j")
+  }
 }
 
 test "a second copy or a damaged one doesn't take a lost recording's name" {
@@ -255,7 +302,7 @@ test "a renamed file speaks for its folder once the other has turned out to be e
   expect outcome("x/a 5 c1, y/a 5, y/n 1", "1/a 5 c1, 1/n 1, 2/best 5 c1")
     == "1=y 1/a=y/a 1/n=y/n 2=x 2/best=x/a"
   expect outcome("w/a 5 c1, x/a 5 c1, y/a 5, y/n 1", "1/a 5 c1, 1/n 1, 2/best 5 c1")
-    == "1=y 1/a=y/a 1/n=y/n 2?w|x 2/best?w/a|x/a"
+    == "1=y 1/a?w/a|x/a|y/a 1/n=y/n 2?w|x 2/best?w/a|x/a"
 }
 
 test "a copy takes back what it said of its folder, if the original gains a neighbor" {

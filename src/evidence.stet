@@ -14,6 +14,7 @@ pub type Reason =
   | checksum_preferred
   | holds(child: ItemId)
   | inside(folder: ItemId)
+  | reinstated(folder: ItemId)  // The checksum brought back an entry that the folder ruled out.
   | nothing_inside_fits
   | contents_conflict
   | taken(example: EntryId)
@@ -27,6 +28,7 @@ pub type Doubt =
   | different_date
   | empty
   | out_of_place
+  | elsewhere
   | surplus
   | resembles(EntryId)
   | rival(ItemId)

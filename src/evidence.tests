@@ -4,7 +4,7 @@ import ./worlds
 test "each step of the evidence is true, and together they leave just what's reported" (seed: u64) {
   copied = worlds.with_renamed_copy(seed)
   emptied = worlds.messy(seed).map(world => world.with_empty_files())
-  usual = worlds.intact(seed) + worlds.messy(seed) + worlds.crowded(seed)
+  usual = worlds.intact(seed) + worlds.messy(seed) + worlds.messy_days(seed) + worlds.crowded(seed)
   decided = worlds.rightly_decided(seed) + worlds.decided(seed)
   wrapped = worlds.messy(seed).map(world => world.with_outer_folders())
   for world in usual + copied + emptied + decided + wrapped {

@@ -210,6 +210,8 @@ fn describe(deduction: Deduction, id: ItemId, step: Step) -> Text {
     :checksum_preferred => "preferring entries that have its checksum leaves {left}"
     :holds(child) => "holding {item_path(deduction, child)} leaves {left}"
     :inside(folder) => "being in {item_path(deduction, folder)} leaves {left}"
+    :reinstated(folder) =>
+      "its checksum outweighs being in {item_path(deduction, folder)}, which makes {left}"
     :contents_conflict =>
       "its contents point to different folders, or to one that another folder claims"
     :nothing_inside_fits => "nothing in it shows which folder it was"
@@ -224,6 +226,7 @@ fn describe(deduction: Deduction, id: ItemId, step: Step) -> Text {
     :in_doubt(:different_date) => "not firm: its date differs, so it may be a newer recording"
     :in_doubt(:empty) => "not firm: it's empty, so it may be any recording that lost its contents"
     :in_doubt(:out_of_place) => "not firm: only its size speaks for it"
+    :in_doubt(:elsewhere) => "not firm: that entry doesn't fit the folder that it's in"
     :in_doubt(:surplus) => "not firm: a file that would be left over fits that entry too"
     :in_doubt(:resembles(entry)) =>
       "not firm: it may be a damaged or second copy of {entry_path(deduction, entry)}"

@@ -43,8 +43,16 @@ test "a folder whose contents conflict says so" {
 }
 
 test "a lost entry points to a doubtful file that has its checksum" {
-  expect findings_of("x/moved 5 c1, y/lost 5, y/b 6", "1/2 5 c1, 1/3 6").lost
-    == [Lost { entry: "x/moved", size: 5, resembled_by: "1/2" }]
+  expect findings_of("x/moved 5 c1, y/lost 5, y/b 6", "y/2 5 c1, y/3 6").lost
+    == [Lost { entry: "x/moved", size: 5, resembled_by: "y/2" }]
+}
+
+test "an entry that only neighbors rule out is the first candidate, and the evidence says why" {
+  findings = findings_of("y/lost 5, y/b 6, x/moved 5 c1", "1/2 5 c1, 1/3 6")
+  expect findings.lost.is_empty()
+  expect findings.doubtful[0].candidates.map(candidate => candidate.entry) == ["x/moved", "y/lost"]
+  expect findings.doubtful[0].evidence[1..]
+    == ["being in 1/ leaves 1", "its checksum outweighs being in 1/, which makes 2"]
 }
 
 test "a lost entry points to a doubtful file that has its checksum and an odd date" {

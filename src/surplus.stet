@@ -15,7 +15,8 @@ fn Deduction.crowded(self, files: [ItemId]) -> List<ItemId> {
     .flat_map(tangle => tangle.files)
 }
 
-fn Deduction.distrust_surplus(edit self) {
+// The files that could be left over, and those that have lost all of their candidates.
+fn Deduction.surplus_files(self) -> List<ItemId> {
   // A file that may be newer mustn't crowd the others, or link them to entries of other dates.
   files = @open_files()
   others = files.filter(id => not @may_be_newer(id))
@@ -24,15 +25,26 @@ fn Deduction.distrust_surplus(edit self) {
     surplus.append(@crowded(files).filter(id => @may_be_newer(id)))
   }
 
+  for id: ItemId, item in @recovery.items {
+    list = @lists[id]
+    if item.file is not none and list.own.size > 0 and list.choices.size == 0 { surplus.push(id) }
+  }
+
+  surplus
+}
+
+fn Deduction.distrust_surplus(edit self) {
   var suspects = List<ItemId>()
   for id: ItemId, item in @recovery.items {
     list = @lists[id]
     if list.own.size == 0 or list.choices.size > 1 or @matches.by_item.has(id) { continue }
-    if list.choices.size == 0 and item.file is not none { surplus.push(id) }
-    if item.parent is not none { suspects.push(id) }
+
+    // An overruled file is in the inventory either way, so what it says of its folder stands.
+    is_withheld = list.choices.size == 1 and @distrust.overruled.has(id)
+    if item.parent is not none and not is_withheld { suspects.push(id) }
   }
 
-  @dispute_matches(surplus)
+  @dispute_matches(@surplus_files())
   @distrust.muted.extend(suspects)
 }
 

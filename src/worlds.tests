@@ -484,10 +484,13 @@ pub fn World.report(self) -> Report {
 
 // What the report leaves out.
 pub data History {
-  matched: List<Text>,  // in the order of their matches
+  matched: List<Text>,   // in the order of their matches
   suspects: List<Text>,  // These were left with one candidate or none, and no match, in some pass.
-  copies: List<Text>,  // These wait for a possible original.
-  unpreferred: List<Text>,  // Preferring their checksums stranded a neighbor, in some pass.
+  copies: List<Text>,    // These wait for a possible original.
+  // Preferring their checksums could cost a neighbor, as some pass showed.
+  unpreferred: List<Text>,
+  // Neighbors kept these from the entries with their checksums, in some pass.
+  overruled: List<Text>,
 }
 
 pub fn World.history(self) -> History {
@@ -498,6 +501,7 @@ pub fn World.history(self) -> History {
       suspects: deduced.distrust.muted.map(id => paths[Int(id)]),
       copies: deduced.originals.map((id, _) => paths[Int(id)]),
       unpreferred: deduced.distrust.unpreferred.map(id => paths[Int(id)]),
+      overruled: deduced.distrust.overruled.map(id => paths[Int(id)]),
     }
   })
 }

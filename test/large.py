@@ -85,6 +85,29 @@ def check_restore(heap, days):
         assert os.stat(source).st_mtime_ns == os.stat(copy).st_mtime_ns, f"{copy} has another time"
 
 
+def check_damage(heap):
+    """All days look alike and have no dates. Half have checksums, and 1% of the files are damaged."""
+    rng, rows, intact = random.Random(4), ["path,size,checksum"], set()
+    for day in range(DAYS):
+        os.makedirs(f"{heap}/{day}")
+        for hour in range(24):
+            entry = f"day{day}/hour{hour}.wav"
+            contents = entry.encode().ljust(100)
+            rows.append(f"{entry},100,{'%08x' % zlib.crc32(contents) if day % 2 else ''}")
+            if rng.random() < 0.01:
+                contents = contents.upper()
+            else:
+                intact.add(entry)
+            with open(f"{heap}/{day}/hour{hour}.wav", "wb") as file:
+                file.write(contents)
+
+    with open(f"{heap}.csv", "w") as file:
+        file.write("\n".join(rows))
+    report = subprocess.check_output([os.environ["PROGRAM"], f"{heap}.csv", heap, "--json"])
+    lost = {lost["entry"] for lost in json.loads(report)["findings"]["lost"]}
+    assert not lost & intact, f"{len(lost & intact)} intact recordings seem lost"
+
+
 def check(heap, sizes, dates_kept, is_messy, least_share, is_heard=False):
     """`dates_kept` is the share of the files whose dates survive."""
     truth = wreck(heap, sizes, dates_kept, is_messy)
@@ -110,4 +133,5 @@ check("copies-and-newcomers", [100], dates_kept=1, is_messy=True, least_share=0.
 check("varied-half-reset", range(100, 3000), dates_kept=0.5, is_messy=False, least_share=0.5)
 check("one-size-half-reset", [100], dates_kept=0.5, is_messy=True, least_share=0.5)
 check("one-size-heard", [100], dates_kept=0, is_messy=False, least_share=0.4, is_heard=True)
+check_damage("damaged")
 check_restore("restored", DAYS // 5)  # It's smaller, since each copy waits for the disk.

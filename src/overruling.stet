@@ -1,0 +1,108 @@
+// A file is overruled if only its neighbors keep it from an entry that has its checksum. They may
+// be damaged or newer, or it may be a repeat, so neither side wins. Its folder goes by them, and
+// narrows it as usual. But it gets no other name, and has that entry back when all else is settled.
+part of deduction
+
+fn Deduction.distrust_neighbors(edit self) {
+  newcomers = @find_overruled().keys().filter(id => not @distrust.overruled.has(id))
+  if newcomers.is_empty() { return }
+  @distrust.overruled.extend(newcomers)
+
+  // What their matches had settled is open again, and a preference mustn't settle it another way.
+  for id in @summed_files() {
+    left = @fits(id, @lists[id].choices)
+    went_by_checksum = @lists[id].steps.any(step => step.reason is :checksum_preferred)
+      or (not left.is_empty() and left.all(((_, support)) => support.checksum))
+    if not went_by_checksum { @distrust.unpreferred.add(id) }
+  }
+}
+
+// These candidates narrow nothing, so a jingle's can't mislead its neighbors.
+fn Deduction.reinstate_overruled(edit self) {
+  overruled = @find_overruled()
+  for id, entries in overruled {
+    folder = @recovery.items[id].parent else panic("only what's in a folder has neighbors")
+    choices = @pools.union(entries.parts + @lists[id].choices.parts)
+    edit list = @lists[id]
+    list.choices = choices
+    list.steps.retain(step => step.reason is not :in_doubt(_))
+    list.note(:reinstated(folder))
+    if list.choices.size == 1 { list.note(:in_doubt(:elsewhere)) }
+  }
+
+  // There may now be too many files for those entries.
+  if not overruled.is_empty() { @dispute_matches(@surplus_files()) }
+}
+
+fn Deduction.summed_files(self) -> List<ItemId> {
+  var files = List<ItemId>()
+  for id: ItemId, item in @recovery.items {
+    if not item.checksums().is_empty() { files.push(id) }
+  }
+
+  files
+}
+
+// Maps each overruled file to the entries that it's kept from.
+fn Deduction.find_overruled(edit self) -> Map<ItemId, Choices> {
+  var overruled = Map<ItemId, Choices>(), sieve = Sieve()
+  for id in @summed_files() {
+    (free, _) =
+      @pools.sift(@dropped_entries(id), edit sieve, entry => not @matches.by_entry.has(entry))
+    if free.size > 0 { overruled[id] = free }
+  }
+
+  if overruled.is_empty() { return overruled }
+  known = @known_places()
+  for id, edit entries in overruled {
+    if @recovery.items[id].parent is some(folder) and known.get(folder) is some(places) {
+      entries = @pools.within(entries, places)
+    }
+  }
+
+  overruled.retain((_, entries) => entries.size > 0)
+  overruled
+}
+
+// The entries that have the file's checksum, and no other name or date, if it has none of them
+// left. It may have lost an undated one to its own date.
+fn Deduction.dropped_entries(self, id: ItemId) -> Choices {
+  left = @lists[id].choices.parts.map(pool => @fit(id, @pools.members(pool)[0]))
+  if left.any(fit => fit.checksum is :agrees) { return Choices() }
+
+  needs_date = not left.is_empty() and left.all(fit => fit.date is :agrees)
+  @pools.union(@lists[id].own.parts.filter(pool => {
+    fit = @fit(id, @pools.members(pool)[0])
+    fit.checksum is :agrees
+      and fit.name is not :differs
+      and if needs_date { fit.date is :agrees } else { fit.date is not :differs }
+  }))
+}
+
+// What each folder can be, going only by the kept names and the decisions of the folder and those
+// around it, and by an `is` inside it. A folder that they say nothing about is left out.
+fn Deduction.known_places(edit self) -> Map<ItemId, Choices> {
+  var decided = Set<ItemId>()
+  for id: ItemId, item in reverse @recovery.items {
+    if (item.is_decided() or decided.has(id)) and @is_witness(id) and item.parent is some(folder) {
+      decided.add(folder)
+    }
+  }
+
+  var known = Map<ItemId, Choices>()
+  for id: ItemId, item in @recovery.items {
+    list = @lists[id]
+    if item.file is not none or list.choices.size == 0 { continue }
+    if item.is_decided() or decided.has(id) {
+      known[id] = list.choices
+    } else if item.parent is some(folder)
+        and known.get(folder) is some(places)
+        and not @distrust.detached.has(id) {
+      known[id] = @pools.within(list.own, places)
+    } else if item.has_kept_name or list.steps.any(step => step.reason is :limited) {
+      known[id] = list.own
+    }
+  }
+
+  known
+}
