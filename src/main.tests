@@ -1233,6 +1233,52 @@ test "a folder in one copy's way doesn't stop the others" with scenarios {
   })
 }
 
+test "the inventory and the decisions aren't replaced, and the others are copied" with scenarios {
+  archive = """
+    path,size
+    inventory.csv,3
+    decisions.csv,5
+    a.wav,6
+    b.wav,6
+    """
+  stdout = """
+    Recovered files: 3 identified, 0 doubtful, 0 unmatched
+    Inventory files: 3 found, 0 in doubt, 1 seemingly lost
+    Dates: taken as lost, so no date was used
+
+    IDENTIFIED
+    101 = inventory.csv  (same size)
+        - its size, 3 bytes, fits 1 entry
+    102 = decisions.csv  (same size)
+        - its size, 5 bytes, fits 1 entry
+    103 = b.wav  (same size)
+        - line 2 of your decisions says so
+
+    SEEMS LOST
+    a.wav  (6 bytes)
+
+    """
+  stderr = """
+    survey: not restored: inventory.csv: it would replace the inventory
+    survey: not restored: decisions.csv: it would replace your decisions
+    survey: files restored: 1 of 3
+
+    """
+  heard = "recovered,verdict,entry\n103,is,b.wav\n"
+  command = "inventory.csv heap --decisions decisions.csv"
+  scenarios.run(main, autostart: false, () => {
+    write_file("inventory.csv", archive)
+    write_file("decisions.csv", heard)
+    write_file("heap/101", "abc")
+    write_file("heap/102", "abcde")
+    write_file("heap/103", "abcdef")
+    expect run_command("{command} --restore .") == CommandResult { exit_code: 4, stdout, stderr }
+    expect read_file("inventory.csv") == archive and read_file("decisions.csv") == heard
+    expect read_file("b.wav") == "abcdef"
+    expect run_command(command) == CommandResult { stdout }
+  })
+}
+
 test "with nothing identified, no folder is made" with scenarios {
   stdout = """
     Recovered files: 0 identified, 1 doubtful, 0 unmatched
