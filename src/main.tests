@@ -1,5 +1,6 @@
 // These tests run the real main on a simulated machine.
 import crc
+import file_details
 import io
 import json
 import sim
@@ -1276,6 +1277,43 @@ test "the inventory and the decisions aren't replaced, and the others are copied
     expect read_file("inventory.csv") == archive and read_file("decisions.csv") == heard
     expect read_file("b.wav") == "abcdef"
     expect run_command(command) == CommandResult { stdout }
+  })
+}
+
+test "a run leaves its inputs as they were, by whatever paths it meets them" with scenarios {
+  is_inventory = each(true, false)
+  input =
+    each("notes/mine", "./heap/../notes/mine", "/here/notes/mine", "shelf/mine", "soft", "hard")
+  (destination, entry) =
+    each((".", "notes/mine"), ("/here", "NOTES/Mine"), ("notes", "mine"), ("shelf", "mine"))
+  archive = "path,size\n{entry},1\nother,2\n"
+  heard = "recovered,verdict,entry\n"
+  (mine, operands) = if is_inventory {
+    (archive, "{input} heap --decisions heard.csv")
+  } else {
+    (Text(heard), "list.csv heap --decisions {input}")
+  }
+
+  with_archive(() => {
+    main_host().edit_disk(fake => fake.ignores_case = true)
+    write_file("list.csv", archive)
+    write_file("heard.csv", heard)
+    write_file("notes/mine", mine)
+    main_host()
+      .run_function(
+        () => {
+          file_details.make_symlink("notes", "shelf")
+          file_details.make_symlink("shelf/mine", "soft")
+          file_details.make_hard_link("notes/mine", "hard")
+        } catch e {
+          panic("{e}")
+        }
+      )
+
+    outcome = run_command("{operands} --restore {destination}")
+    expect read_file("notes/mine") == mine
+    expect outcome.exit_code == 4 and outcome.stderr.starts_with("survey: not restored: {entry}: ")
+    expect outcome.stderr.ends_with("survey: files restored: 1 of 2\n")
   })
 }
 
