@@ -33,6 +33,7 @@
 15. Without `--restore`, the survey writes no file.
 16. Neighbors alone never make a recording seem lost when an otherwise fitting file has its
     checksum, and no other entry does.
+17. A run never changes its own inventory or decisions.
 
 ## Other rules
 - A size that no other entry has is enough for a firm match, unless the file is empty.
@@ -127,9 +128,10 @@
 - A file isn't restored if its size or modified time has changed since the survey listed it.
 - The folder of `--restore` may be a link, but no link below it is followed. A link, a pipe or a
   device in a copy's way stays, and that file isn't restored.
-- Any other file at a copy's path is replaced, even a read-only one, or the inventory or decisions.
-  Its permissions go to the copy, and its other hard links keep their contents. A copy at a free
-  path gets the usual permissions of a new file.
+- So do the inventory, the decisions, and any hard link to either.
+- Any other file at a copy's path is replaced, even a read-only one. Its permissions go to the copy,
+  and its other hard links keep their contents. A copy at a free path gets the usual permissions of
+  a new file.
 - If the disk takes two entries' paths for one, as it may `A.wav` and `a.wav`, only the first in the
   report is restored.
 - A folder for `--restore` that can't be made or written isn't bad input. Each copy fails instead.

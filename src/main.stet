@@ -9,7 +9,7 @@ import ./disk
 import ./inventory { Inventory }
 import ./recovery { Naming }
 import ./report { IdentifiedFile, Report, add_printable }
-import ./restorer { Refusal, Restorer }
+import ./restorer { Inputs, Refusal, Restorer }
 
 type CandidateLimit = u32 where it >= 1
 
@@ -42,8 +42,8 @@ data BadInventory { message: Text }
 // Decoding it as file names are decoded lets paths that aren't UTF-8 match byte for byte.
 fn read_text(path: Path) -> Text { system.decode_file_name(io.reader(path).read_all()) }
 
-fn read_inventory(file: cli.File) -> Inventory {
-  text = read_text(file.path())
+fn read_inventory(path: Path) -> Inventory {
+  text = read_text(path)
   (listed, unused_columns) = inventory.parse(text) catch e {
     fail BadInventory { message: "inventory line {e.line}: {e.message}" }
   }
@@ -53,8 +53,8 @@ fn read_inventory(file: cli.File) -> Inventory {
   listed
 }
 
-fn read_decisions(file: cli.File?) -> List<Decision> {
-  path = file?.path() else return []
+fn read_decisions(file: Path?) -> List<Decision> {
+  path = file else return []
   (decided, unused_columns) = decisions.parse(read_text(path))
   for column in unused_columns { Log.line("survey: ignoring the decisions' column {column}") }
   decided
@@ -97,8 +97,9 @@ fn survey(options: Options) -> (Report, Restorer?) {
   }
 
   archive_zone = zone.local(system.time_zone())
-  listed = read_inventory(options.inventory)
-  decided = read_decisions(options.decisions)
+  inputs = Inputs { inventory: options.inventory.path(), decisions: options.decisions?.path() }
+  listed = read_inventory(inputs.inventory)
+  decided = read_decisions(inputs.decisions)
   top = io.Folder.open_to_read(options.folder.path())
   naming = Naming {
     nameless_patterns: options.nameless,
@@ -109,7 +110,7 @@ fn survey(options: Options) -> (Report, Restorer?) {
   scan =
     disk.scan(top, listed, naming, archive_zone, decided, keeps_tree: options.restore is not none)
   restorer = if options.restore is some(destination) {
-    Restorer(top, options.folder.path(), scan.tree, destination.path())
+    Restorer(top, options.folder.path(), scan.tree, destination.path(), inputs)
   } else {
     none
   }
@@ -125,6 +126,8 @@ fn restore_files(take restorer: Restorer, files: [IdentifiedFile]) -> Int {
       warn("not restored", file.entry, match e {
         io.Error(error) => error.unquoted()
         Refusal(:among_recovered) => "it would be among the recovered files"
+        Refusal(:is_inventory) => "it would replace the inventory"
+        Refusal(:is_decisions) => "it would replace your decisions"
         Refusal(:same_name_as(other)) => "this disk takes it for the same path as {other}"
       })
 

@@ -13,8 +13,11 @@ data Version { size: Int, modified: FileTime }
 
 data Identity { device: Int, inode: Int }
 
+// The files that the run was given to read.
+pub data Inputs { inventory: Path, decisions: Path? }
+
 // Why a copy that the disk would allow isn't made.
-pub type Refusal = among_recovered | same_name_as(entry: Text)
+pub type Refusal = among_recovered | is_inventory | is_decisions | same_name_as(entry: Text)
 
 // An unconfirmed copy is whole and has its name, but a power cut may put the path back as it was.
 pub type Restored = confirmed | unconfirmed(io.Error)
@@ -23,6 +26,7 @@ pub type Restorer {
   top: io.Folder,
   top_path: Path,
   destination: Path,
+  inputs: Inputs,
   surveyed: Map<Text, Version> = Map(),
   recovered_folders: Set<Identity> = Set(),
   copies: Map<Identity, Text> = Map(),  // the entry that each copy was made for
@@ -34,8 +38,9 @@ pub fn Restorer.new(
   take top_path: Path,
   tree: [(Text, Metadata)],
   take destination: Path,
+  take inputs: Inputs,
 ) -> Restorer {
-  var restorer = Restorer { top, top_path, destination }
+  var restorer = Restorer { top, top_path, destination, inputs }
   restorer.recovered_folders.add(identity_of(restorer.top.handle))
   for (path, stat) in tree {
     match stat.kind {
@@ -70,6 +75,7 @@ pub fn Restorer.restore(edit self, recovered: Str, entry: Str) -> Restored {
   if folder.stat(name) is some(existing) {
     // The save would refuse a link too, but with a reason that says only that access is denied.
     if existing.kind is :link { fail folder.error(name, :link) }
+    @inputs.protect(existing)
     if @restored_as(existing) is some(other) { fail Refusal.same_name_as(other) }
   }
 
@@ -94,6 +100,16 @@ pub fn Restorer.restore(edit self, recovered: Str, entry: Str) -> Restored {
   }
 
   :confirmed
+}
+
+// They're looked up each time, since an editor may have saved a new file there during the run.
+fn Inputs.protect(self, doomed: io.Stat) {
+  if leads_to(@inventory, doomed) { fail Refusal.is_inventory }
+  if @decisions is some(path) and leads_to(path, doomed) { fail Refusal.is_decisions }
+}
+
+fn leads_to(path: Path, file: io.Stat) -> Bool {
+  io.stat(path) is some(found) and found.is_same_file(file)
 }
 
 // The entry that this file is our copy of. On a disk that ignores case, two entries can have one

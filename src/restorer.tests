@@ -9,7 +9,7 @@ with Fs, Disk, FileInfo, FileControl = FakeDisk.new()
 fn restorer_to(destination: Path) -> Restorer {
   top = io.Folder.open_to_read("heap")
   scan = disk.scan(top, inventory_of(""), Naming {}, zone.Zone.new_utc(), [], keeps_tree: true)
-  Restorer(top, "heap", scan.tree, destination)
+  Restorer(top, "heap", scan.tree, destination, Inputs { inventory: "list", decisions: "heard" })
 }
 
 test "a copy has the file's bytes and its modified time" {
@@ -127,4 +127,13 @@ test "replacing a hard link to a recovered file leaves that file's contents" {
   var restorer = restorer_to("out")
   expect restorer.restore("1", "a") == :confirmed
   expect io.read_text("out/a") == "abc" and io.read_text("heap/2") == "other"
+}
+
+test "decisions that were saved again during the run aren't replaced" {
+  Fs.write_file("heap/1", "abc")
+  io.save("heard", "first round")
+  var restorer = restorer_to(".")
+  io.save("heard", "second round")
+  expect restorer.restore("1", "heard") fails Refusal.is_decisions
+  expect io.read_text("heard") == "second round"
 }

@@ -58,3 +58,11 @@ for destination in heap heap/out link-to-heap/out missing/../heap/out; do
   expect_exit 4 --restore $destination > report
 done
 [ "$(snapshot heap)" = "$recovered" ] || { echo "the recovered files changed"; exit 1; }
+
+# An input is known even as standard input, and one from a pipe is in no copy's way.
+echo recovered,verdict,entry > new/out/news/long.wav
+expect_exit 4 --decisions /dev/stdin --restore new/out < new/out/news/long.wav > report
+grep -qx 'survey: not restored: news/long.wav: it would replace your decisions' errors
+echo recovered,verdict,entry | cmp - new/out/news/long.wav
+echo recovered,verdict,entry | expect_exit 0 --decisions /dev/stdin --restore new/out > report
+expect_copy heap/1 new/out/news/long.wav
