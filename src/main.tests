@@ -137,6 +137,40 @@ test "a file that can't be looked up is reported, and the rest are surveyed" wit
   })
 }
 
+// Makes the change just before the survey's file operation with that number, if it has so many.
+fn survey_changing(operation: Int, path: Path, new_path: Path?) -> CommandResult? {
+  (surveyed, change) = sim.pause_at_file_operation(
+    operation,
+    1m,
+    () => run_command("list.csv heap"),
+    _ => main_host().run_function(() => {
+      {
+        if new_path is some(to) { io.rename(path, to) } else { io.remove_tree(path) }
+      } catch e {
+        panic("{e}")
+      }
+    }),
+  )
+
+  if change is none { none } else { surveyed }
+}
+
+test "a name that goes during the listing is reported, and the rest are surveyed" with scenarios {
+  is_renamed = each(false, true)
+  name = if is_renamed { "900" } else { "notes.tmp" }
+  scenarios.run(main, autostart: false, () => {
+    write_file("list.csv", "path,size,checksum\nmon/news.wav,4,\n")
+    for number in 0..100 { write_file("heap/100/{number}", "") }
+    write_file("heap/900/901", "news")
+    write_file("heap/notes.tmp", "")
+    surveyed = survey_changing(60, "heap/{name}", if is_renamed { "heap/mon" } else { none })
+      else panic("that is among the files of 100/")
+    expect surveyed.exit_code == 1
+    expect surveyed.stdout.ends_with("\nNOT READ\n{name}: no such file or folder\n")
+    expect surveyed.stdout.contains(if is_renamed { "\nnotes.tmp\n" } else { "\n900/901 = mon/" })
+  })
+}
+
 test "bad input stops the survey with 2" with scenarios {
   with_archive(() => {
     expect run_command("list.csv nowhere")
