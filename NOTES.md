@@ -34,6 +34,7 @@
 16. Neighbors alone never make a recording seem lost when an otherwise fitting file has its
     checksum, and no other entry does.
 17. A run never changes its own inventory or decisions.
+18. Every name that was listed is in the report.
 
 ## Other rules
 - A size that no other entry has is enough for a firm match, unless the file is empty.
@@ -103,6 +104,8 @@
 - A file that can't be read is never firmly matched to an entry that has a checksum.
 - Links, pipes and devices are listed and never opened. Each hard link counts as a file. Disks
   mounted inside the folder are surveyed too.
+- A name that was listed, but is gone when it's looked up or opened, goes under NOT READ. If it had
+  been looked up, it's also surveyed, as a file that can't be read or a folder with nothing in it.
 - A bad row or a repeated path stops the survey. An unknown column gets a warning.
 - A byte of a name that isn't printable text appears as \xNN. In JSON, a byte that isn't UTF-8 is
   the character U+10FE00 plus that byte.

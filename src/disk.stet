@@ -1,9 +1,8 @@
 // Reads the recovered files. It works through one read-only handle on their top folder, follows no
 // link, and opens nothing but folders and regular files.
 import cores
-import file_trees
+import file_details
 import io
-import system
 import unix { Metadata }
 import zone
 import ./checksum { Algorithm, Checksum, Summer }
@@ -138,29 +137,36 @@ spec fn was_summed(item: Item) -> Bool {
   }
 }
 
-// Looks each entry up by itself, so that one damaged inode doesn't hide the rest of its folder.
+// std's walks won't do, since they leave out a folder that goes after its name was listed.
 fn list_tree(top: io.Folder, edit skipped: List<Skipped>) -> List<(Text, Metadata)> {
   var found = List<(Text, Metadata)>()
-  file_trees.walk_in(top, entry => {
-    path = system.decode_file_name(entry.relative_path)
-    if entry.event is :failed(reason) {
-      skipped.push(failure(path, file_trees.error_at(entry, reason)))
-    }
-
-    if entry.event is :found(_) {
-      stat = (file_trees.metadata_of(entry)
-          else fail file_trees.error_at(entry, :missing)) catch e {
-        skipped.push(failure(path, e))
-        return :skip
-      }
-
-      found.push((path, stat))
-    }
-
-    :enter
-  })
-
+  list_folder(top, "", edit found, edit skipped)
   found
+}
+
+// Looks each name up by itself, so that one damaged inode doesn't hide the rest of its folder.
+fn list_folder(
+  folder: io.Folder,
+  prefix: Str,
+  edit found: List<(Text, Metadata)>,
+  edit skipped: List<Skipped>,
+) {
+  for name in folder.list_names() {
+    path = prefix + name
+    {
+      stat = look_up(folder, name)
+      found.push((path, stat))
+      if stat.kind is :folder {
+        list_folder(folder.subfolder(name), "{path}/", edit found, edit skipped)
+      }
+    } catch e {
+      skipped.push(failure(path, e))
+    }
+  }
+}
+
+fn look_up(folder: io.Folder, name: Str) -> Metadata {
+  file_details.metadata_in(folder, name) else fail folder.error(name, :missing)
 }
 
 // Unless it's decided, a file is only worth reading if an entry of its size has a checksum.
