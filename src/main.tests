@@ -1176,6 +1176,100 @@ test "an `in` and a `not` are one step" with scenarios {
   })
 }
 
+test "a lost entry points to a moved file that has its checksum" with scenarios {
+  archive = """
+    path,size,checksum
+    mon/news.wav,4,1dd39950
+    tue/a.wav,4,
+    tue/b.wav,4,
+    """
+  expected = """
+    Recovered files: 0 identified, 1 doubtful, 0 unmatched
+    Inventory files: 0 found, 2 in doubt, 1 seemingly lost
+    Dates: taken as lost, so no date was used
+
+    IDENTIFIED
+    tue/ = tue/  (same name)
+        - its name leaves 1
+
+    DOUBTFUL
+    tue/101 may be
+        ? tue/a.wav  (same size)
+        ? tue/b.wav  (same size)
+        - its size, 4 bytes, fits 3 entries
+        - being in tue/ leaves 2
+
+    PARTLY LOST
+    At least 1 of these 2:
+        tue/a.wav
+        tue/b.wav
+
+    SEEMS LOST
+    mon/news.wav  (4 bytes; but see tue/101 above)
+
+    """
+  scenarios.run(main, autostart: false, () => {
+    write_file("list.csv", archive)
+    write_file("heap/tue/101", "news")
+    expect run_command("list.csv heap") == CommandResult { stdout: expected }
+  })
+}
+
+test "a lost entry points to the first such file with no decision against it" with scenarios {
+  archive = """
+    path,size,checksum
+    mon/news.wav,4,1dd39950
+    tue/a.wav,4,
+    tue/b.wav,4,
+    tue/c.wav,4,
+    """
+  expected = """
+    Recovered files: 0 identified, 3 doubtful, 0 unmatched
+    Inventory files: 0 found, 3 in doubt, 1 seemingly lost
+    Dates: taken as lost, so no date was used
+
+    IDENTIFIED
+    tue/ = tue/  (same name)
+        - its name leaves 1
+
+    DOUBTFUL
+    tue/101 may be
+        ? tue/a.wav  (same size)
+        ? tue/b.wav  (same size)
+        ? tue/c.wav  (same size)
+        - its size, 4 bytes, fits 4 entries
+        - your decisions leave 3
+    tue/102 may be
+        ? tue/a.wav  (same size)
+        ? tue/b.wav  (same size)
+        ? tue/c.wav  (same size)
+        - its size, 4 bytes, fits 4 entries
+        - being in tue/ leaves 3
+    tue/103 may be
+        ? tue/a.wav  (same size)
+        ? tue/b.wav  (same size)
+        ? tue/c.wav  (same size)
+        - its size, 4 bytes, fits 4 entries
+        - being in tue/ leaves 3
+
+    PROBABLY AMONG THE DOUBTFUL FILES
+    tue/a.wav
+    tue/b.wav
+    tue/c.wav
+
+    SEEMS LOST
+    mon/news.wav  (4 bytes; but see tue/102 above)
+
+    """
+  scenarios.run(main, autostart: false, () => {
+    write_file("list.csv", archive)
+    write_file("heap/tue/101", "news")
+    write_file("heap/tue/102", "news")
+    write_file("heap/tue/103", "news")
+    expect run_with_decisions("tue/101,not,mon/news.wav\n") == CommandResult { stdout: expected }
+  })
+}
+
 // Each file below out/, hidden ones too, as "path=contents".
 fn restored() -> List<Text> {
   main_host()
