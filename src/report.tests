@@ -118,6 +118,25 @@ test "a repeated jingle costs no intact item its entry, unless a checksum is pre
   }
 }
 
+test "a lost entry leads to the first unidentified file that may be it by its checksum" (
+  seed: u64,
+) {
+  for world in worlds.messy_days(seed) + worlds.crowded(seed) + worlds.decided(seed) {
+    audit = Audit(world)
+    findings = audit.printed.findings
+    unidentified = findings.doubtful.map(found => found.recovered)
+      + findings.unmatched.map(found => found.recovered)
+    for lost in findings.lost {
+      lead = unidentified.first_where(file => {
+        ["size", "checksum"].all(clue => audit.agrees(file, lost.entry, clue))
+          and world.allows(file, lost.entry)
+      }) else continue
+
+      world.confirm(lost.resembled_by == lead, "{lost.entry} leads to {lead}")
+    }
+  }
+}
+
 test "no match or candidate has another size, or a conflicting checksum" (seed: u64) {
   for world in worlds.messy(seed) {
     for path, entries in world.survey().entries() {
