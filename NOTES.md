@@ -101,6 +101,9 @@
   Otherwise the contents of both are judged by themselves.
 - If any group of files has too few entries for them, a match stands only if it fits better than the
   files that could be left over. Those files make up for no entry under PARTLY LOST.
+- A lost entry's lead is the report's first doubtful or unmatched file that has its size and checksum,
+  and no decision of its own against it. So a doubtful file comes before an unmatched one. If there's
+  none, it's the last file that has it as its only near miss, or is said to be perhaps a copy of it.
 - A file that can't be read is never firmly matched to an entry that has a checksum.
 - Links, pipes and devices are listed and never opened. Each hard link counts as a file. Disks
   mounted inside the folder are surveyed too.

@@ -126,6 +126,7 @@ pub fn Findings.new(deduction: Deduction, max_candidates: Size) -> Findings {
     }
   }
 
+  lead_by_checksums(edit lost, lost_index, deduction)
   findings.lost = lost.values()
   findings
 }
@@ -163,6 +164,21 @@ fn lost_entries(deduction: Deduction) -> Map<EntryId, Lost> {
   }
 
   lost
+}
+
+// The first file with a lost entry's size and checksum is a better lead than any other. The report
+// has the doubtful files before the unmatched ones.
+fn lead_by_checksums(edit lost: Map<EntryId, Lost>, take index: LostIndex, deduction: Deduction) {
+  var unidentified = deduction.open_items()
+  for id: ItemId, _ in deduction.recovery.items {
+    if deduction.lists[id].choices.size == 0 { unidentified.push(id) }
+  }
+
+  for id in unidentified {
+    for entry in index.take_same_contents(deduction.recovery.items[id]) {
+      lost[entry].resembled_by = item_path(deduction, id)
+    }
+  }
 }
 
 fn item_path(deduction: Deduction, id: ItemId) -> Text {

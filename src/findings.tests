@@ -65,6 +65,12 @@ test "a lost entry points to a doubtful file that has its checksum and an odd da
   ]
 }
 
+test "a lead by checksum outranks a near miss, and a doubtful file an unmatched one" {
+  listed = "x/a 5 c1, y/b 5, z/c 5, z/d 5"
+  expect findings_of(listed, "y/1 5 c1, y/b 5, z/a 4").lost[0].resembled_by == "y/1"
+  expect findings_of(listed, "y/1 5 c1, y/b 5, z/2 5 c1").lost[0].resembled_by == "z/2"
+}
+
 test "copies of one recording don't make up for the loss of others" {
   listed = "a 5 d1, b 5 d2, c 5 d3, d 5 d4"
   findings = findings_of(listed, "1 5 d1, 2 5 d1, 3 5 d1, 4 5", dates: none)

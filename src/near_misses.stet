@@ -1,10 +1,12 @@
-// Finds the lost entries that an unmatched file resembles, since it may be one of them, damaged,
-// cut short or renamed. That's a lead for the archivist, and plays no part in the deduction.
+// Finds the lost entries that an unidentified file resembles, since it may be one of them, damaged,
+// cut short, moved or renamed. That's a lead for the archivist, and plays no part in the deduction.
+import ./checksum { Checksum }
 import ./dates { Stamp }
 import ./inventory { EntryId, Inventory }
 import ./recovery { Item }
 
 type Likeness =
+  | contents(size: Int, Checksum)
   | place(folder: EntryId, name: Text)
   | size_and_date(Int, Stamp)
   | size_and_name(Int, Text)
@@ -14,7 +16,11 @@ type Likeness =
 
 // Has the lost entries below the archive's top, and below each folder that an `in` names. Each list
 // is in ascending order.
-pub type LostIndex { inventory: read Inventory, below: Map<EntryId, Map<Likeness, List<EntryId>>> }
+pub type LostIndex {
+  inventory: read Inventory,
+  below: Map<EntryId, Map<Likeness, List<EntryId>>>,
+  taken: Set<EntryId> = Set(),
+}
 
 pub fn LostIndex.new(inventory: Inventory, lost: [EntryId], items: [Item]) -> LostIndex {
   from inventory
@@ -34,6 +40,8 @@ pub fn LostIndex.new(inventory: Inventory, lost: [EntryId], items: [Item]) -> Lo
       for likeness in likenesses(entry.parent, entry.name(), file.size, stamps) {
         alike.get_or_insert(likeness, []).push(id)
       }
+
+      if file.checksum is some(sum) { alike.get_or_insert(:contents(file.size, sum), []).push(id) }
     }
   }
 
@@ -59,6 +67,22 @@ pub fn LostIndex.closest(self, item: Item, folder: EntryId?, limit: Size) -> Nea
   }
 
   NearMisses {}
+}
+
+// Returns the entries that have the item's size and checksum, and that its decisions allow. Each is
+// only returned for the first such item.
+pub fn LostIndex.take_same_contents(edit self, item: Item) -> List<EntryId> {
+  (some(file), some(scope)) = (item.file, @scope(item)) else return []
+  ruled_out = Set.of(item.named_entries(:other_than, @inventory))
+  var same = List<EntryId>()
+  for sum in file.checksums {
+    edit alike = @below[scope].get(:contents(file.size, sum)) else continue
+    same.append(alike.filter(id => not ruled_out.has(id) and not @taken.has(id)))
+    alike.retain(id => ruled_out.has(id))  // So the next copy of a jingle needn't go through them.
+  }
+
+  @taken.extend(same)
+  same
 }
 
 // The deepest folder that the item is known to have been in, unless its decisions leave it nowhere.
