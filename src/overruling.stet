@@ -21,6 +21,8 @@ fn Deduction.distrust_neighbors(edit self) {
 fn Deduction.reinstate_overruled(edit self) {
   overruled = @find_overruled()
   for id, entries in overruled {
+    invariant every file, regained in overruled { @may_offer(file, regained) }
+
     folder = @recovery.items[id].parent else panic("only what's in a folder has neighbors")
     choices = @pools.union(entries.parts + @lists[id].choices.parts)
     edit list = @lists[id]
@@ -45,28 +47,28 @@ fn Deduction.summed_files(self) -> List<ItemId> {
 
 // Maps each overruled file to the entries that it's kept from.
 fn Deduction.find_overruled(edit self) -> Map<ItemId, Choices> {
+  claim every id, entries in result { @may_offer(id, entries) }
+
+  known = @known_places()
   var overruled = Map<ItemId, Choices>(), sieve = Sieve()
   for id in @summed_files() {
+    invariant every file, entries in overruled { @may_offer(file, entries) }
+
+    folder = @recovery.items[id].parent else continue
     (free, _) =
       @pools.sift(@dropped_entries(id), edit sieve, entry => not @matches.by_entry.has(entry))
-    if free.size > 0 { overruled[id] = free }
+    entries = if known.get(folder) is some(places) { @pools.within(free, places) } else { free }
+    if entries.size > 0 { overruled[id] = entries }
   }
 
-  if overruled.is_empty() { return overruled }
-  known = @known_places()
-  for id, edit entries in overruled {
-    if @recovery.items[id].parent is some(folder) and known.get(folder) is some(places) {
-      entries = @pools.within(entries, places)
-    }
-  }
-
-  overruled.retain((_, entries) => entries.size > 0)
   overruled
 }
 
 // The entries that have the file's checksum, and no other name or date, if it has none of them
 // left. It may have lost an undated one to its own date.
 fn Deduction.dropped_entries(self, id: ItemId) -> Choices {
+  claim @may_offer(id, result)
+
   left = @lists[id].choices.parts.map(pool => @fit(id, @pools.members(pool)[0]))
   if left.any(fit => fit.checksum is :agrees) { return Choices() }
 
