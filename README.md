@@ -49,6 +49,8 @@ After a summary, that prints:
     jazz/live.wav  (9 bytes; but see 105 above)
 
 `-` marks a step of the evidence, `?` a candidate, and `~` a lost entry that the file nearly fits.
+`but see` names a file that may be the lost one after all. That's the first doubtful or unmatched
+file with its size and checksum and no decision against it, or else one that nearly fits.
 
 | Option | Use it |
 |-|-|
@@ -61,9 +63,10 @@ After a summary, that prints:
 | `--candidates N` | to list more or fewer than 5 candidates for each file |
 | `--json` | to get the same report for a script |
 
-It exits with 0 after a full survey, with 1 if some of the folder couldn't be read (the report says
-what), with 2 for bad input, with 3 if the report couldn't be written, and with 4 if a file couldn't
-be restored, even after an incomplete survey. With 2 or 3, nothing is copied.
+It exits with 0 after a full survey, with 1 if some of the folder couldn't be read or went during the
+survey (the report says what, under NOT READ), with 2 for bad input, with 3 if the report couldn't be
+written, and with 4 if a file couldn't be restored, even after an incomplete survey. With 2 or 3,
+nothing is copied.
 
 ## A round of listening
 
@@ -124,11 +127,16 @@ line such as:
 
     survey: not restored: news/mon.wav: tmp/out/news/mon.wav: it's a folder
 
-Choose a folder outside the recovered one, since no copy is put among the recovered files.
+**Restore to a folder of its own,** since a wrong name, or a recording that was cut short, can replace
+a good file. No copy is put among the recovered files. None replaces the inventory or the decisions,
+however their paths are spelled or linked, but a saved report can be replaced. An input that's named
+by a link in that folder, and lies outside it, is refused as bad input.
 
 An interrupted copy leaves its path as it was too. It can leave a hidden file beside it, whose name
-ends in `.saving~`, and the next copy to that path removes it. On a disk with no journal, such as FAT
-or exFAT, a power cut can lose both the old file and the new one, so restore again after one.
+ends in `.saving~`. The next copy to that path removes whatever has that name, though one can stay if
+two runs overlapped. On a disk with no journal, such as FAT or exFAT, a power cut can lose both the
+old file and the new one, so restore again after one. A recovered file that's swapped during the run
+for one of the same size and time is copied with no warning.
 
 ## Dates
 
@@ -168,6 +176,11 @@ A match by elimination supposes that the file is somewhere in the inventory. A n
 recording that fits a lost entry in every known way gets that entry's name. So listen to a match
 that says only `(same size)` before you rely on it.
 
+A file that has an entry's size and checksum, and no name or date that differs, keeps that entry
+whatever its neighbors say. If they point to another folder, it's doubtful, with that entry first,
+since it may be a repeat. It can still lose the entry to another file, another entry with its
+checksum, a decision, the kept name of a folder around it, or its own date.
+
 The survey takes your decisions on trust, so a wrong one can misname its neighbors too.
 
 Dates that are all a little out, as in the wrong time zone, give each hourly recording its
@@ -177,6 +190,11 @@ shifts can go unnoticed, such as a longer one, or one in an archive whose sizes 
 suspect one, use `--dates lost`.
 
 An intact recording can also get a wrong name, or seem lost, in these cases.
+- **A second copy** of a file or a folder can take another's name.
+- **A damaged or newer file** can misname neighbors whose entries have no checksum, or whose names
+  or dates have changed.
+- **A repeated jingle** can make right dates seem lost, if only some of its entries have its
+  checksum. Use `--dates kept`.
 - **Summer time.** If only some dates are out, and no more of those files show it than agree, the
   dates are still used. You get the warning above if any file shows it. Use `--dates lost`.
 - **A date that was reset to another entry's** looks kept. If the inventory has entries from the day
@@ -187,6 +205,9 @@ An intact recording can also get a wrong name, or seem lost, in these cases.
   size, and which fits beside another of the file's candidates.
 - **A recording that came back empty** can still pass for an empty entry of its own name or date,
   and so misname its folder and its neighbors.
+
+A name such as 0900.wav is taken for a made-up one, so that file can be doubtful at its own path.
+`--inner-names` only helps inside a numbered folder.
 
 **Proved of the report,** taking the inventory, the files and the decisions as they were read. Most
 of the claims are on `Report.new`, in src/report.stet.
@@ -219,13 +240,15 @@ of the claims are on `Report.new`, in src/report.stet.
   nothing changes that file meanwhile. That the finished copy holds just those bytes is only tested.
 
 The rest of restoring is only tested too: that every identified file is copied, to the right path and
-with its time, that one which has changed is refused, that the recovered files are left alone, and
-that a kill, a power cut or a failing disk leaves a path either as it was or with the whole copy.
+with its time, that one which has changed is refused, that the recovered files, the inventory and the
+decisions are left alone, and that a kill, a power cut or a failing disk leaves a path either as it
+was or with the whole copy.
 
 **Where the proofs stop.** No proof says that a match is the right one, that a file's true entry
 stays a candidate, or that anything without an `is` is identified. These jobs are only tested:
 - reading the inventory and the decisions, and refusing bad ones
-- listing the folder, reading dates, and telling which names were kept
+- listing the folder, and reporting a name that goes meanwhile
+- reading dates, and telling which names were kept
 - choosing which files to read, and computing their checksums
 - writing the report out as text or JSON
 
@@ -246,7 +269,12 @@ files copied, damaged, moved, renamed or added:
   left over, that another file fits the entry.
 - Nothing more follows: no match, clue, folder or checksum could narrow the report any further. A
   match that's withheld because of a left-over file isn't weighed again. A checksum that isn't
-  preferred for a neighbor's sake is only checked to have such a neighbor.
+  preferred for a neighbor's sake is only checked to have such a neighbor, or, once neighbors have
+  pointed a file away from its checksum, to be one that the deduction held back.
+- Neighbors alone cost no file an entry that it fits, checksum and all. A repeated jingle costs no
+  intact item its entry, unless a checksum is preferred.
+- Numbered folders that hold only the archive's top change nothing that's said of it.
+- A lost entry leads to the first unidentified file that may be it by its size and checksum.
 - Every file of the inventory is in the report once. PARTLY LOST counts as many as are missing in the
   best way to share the candidates out.
 - When the inventory is up to date and its recordings all differ, an intact file keeps its true
@@ -269,6 +297,7 @@ With half of their dates reset, they took 25 s and 1.8 GB. A decision on every f
 and 0.3 GB.
 Files of one size with no dates cost far more: 100,000 took up to 15 s and 1.5 GB, and that grows
 faster than their number. So does a long chain of matches that each depend on the last: 4,000 took
-4 s, and twice as many take four times as long.
+4 s, and twice as many take four times as long. So do loose copies of one jingle, if a few of its
+entries lack a checksum: 75,000 took 42 s.
 Restoring 100,000 small files took 42 s, mostly waiting for the disk, and one of 5 GB took 7 s and
 13 MB. Restoring a million adds about 0.3 GB.
