@@ -4,6 +4,9 @@
 - Should rule 16 also cover a file whose date was reset, while the Dates line says `unsure`? I took
   that as a date that differs. So a damaged neighbor can still cost it a dated entry with its
   checksum. `--dates mixed` protects it.
+- Should an identified folder further out show that an inner one isn't the top? I took it not to. So
+  x/100/101/, with nothing else in 100/, may be the top even though x/ is identified, just as with
+  `--container 100`. A repeat there of a jingle from the top can then misname its neighbors.
 
 ## Rules that must always hold
 1. No inventory entry is given to two recovered files.
