@@ -49,8 +49,9 @@ After a summary, that prints:
     jazz/live.wav  (9 bytes; but see 105 above)
 
 `-` marks a step of the evidence, `?` a candidate, and `~` a lost entry that the file nearly fits.
-`but see` names a file that may be the lost one after all. That's the first doubtful or unmatched
-file with its size and checksum and no decision against it, or else one that nearly fits.
+`but see` names a file that may be the lost one after all. That's the first file in the report
+that isn't identified, has its size and checksum, and has no decision against it. If there's none,
+it's a file that nearly fits.
 
 | Option | Use it |
 |-|-|
@@ -105,7 +106,8 @@ and the usual rules say whether what they leave is firm.
 
 A bad decision stops the survey with 2, and names its line. That's a bad row, a path that isn't
 there or is of the wrong kind, rows that clash, an `is` for a container, or an `is` whose entry has a
-checksum that the file lacks or can't be read to check.
+checksum that the file lacks or can't be read to check. So if a file has gone from the recovery, take
+out its rows too.
 
 ## Putting the recordings back
 
@@ -129,8 +131,10 @@ line such as:
 
 **Restore to a folder of its own,** since a wrong name, or a recording that was cut short, can replace
 a good file. No copy is put among the recovered files. None replaces the inventory or the decisions,
-however their paths are spelled or linked, but a saved report can be replaced. An input that's named
-by a link in that folder, and lies outside it, is refused as bad input.
+however their paths are spelled or linked, but a saved report can be replaced. The one exception is an
+input with the very name of a copy's hidden `.saving~` file (see below), which is removed. An input
+that's named by a link in that folder, and lies outside it, is refused as bad input. Name the place
+that it leads to instead.
 
 An interrupted copy leaves its path as it was too. It can leave a hidden file beside it, whose name
 ends in `.saving~`. The next copy to that path removes whatever has that name, though one can stay if
@@ -170,6 +174,9 @@ It's a CSV file, separated by commas, semicolons or tabs, whose first row names 
 | `modified` or `date` (optional) | `2019-03-04`, `2019-03-04 10:30` or `2019-03-04T10:30:15+01:00`. With no offset it's local time, so set `TZ` to the archive's zone |
 | `checksum` (optional) | CRC-32, MD5, SHA-1 or SHA-256 in hex, bare or as `md5:…`, or POSIX's `cksum:930766865` |
 
+A backslash doesn't separate folders. A time with ten decimals is refused, and so is a spreadsheet's
+empty row of commas.
+
 ## How far to trust it
 
 A match by elimination supposes that the file is somewhere in the inventory. A newer or damaged
@@ -192,7 +199,11 @@ suspect one, use `--dates lost`.
 An intact recording can also get a wrong name, or seem lost, in these cases.
 - **A second copy** of a file or a folder can take another's name.
 - **A damaged or newer file** can misname neighbors whose entries have no checksum, or whose names
-  or dates have changed.
+  or dates have changed. While the dates are `unsure`, it can even cost a neighbor whose date was
+  reset the entry with its checksum. Use `--dates mixed` for that.
+- **A folder that may be the archive's top** is still taken for one when a folder further out is
+  identified. If x/100/ holds only 101/, then 101/ may be the top even though x/ is known. A jingle
+  from the top that's repeated in 101/ can then misname its neighbors.
 - **A repeated jingle** can make right dates seem lost, if only some of its entries have its
   checksum. Use `--dates kept`.
 - **Summer time.** If only some dates are out, and no more of those files show it than agree, the
@@ -207,7 +218,10 @@ An intact recording can also get a wrong name, or seem lost, in these cases.
   and so misname its folder and its neighbors.
 
 A name such as 0900.wav is taken for a made-up one, so that file can be doubtful at its own path.
-`--inner-names` only helps inside a numbered folder.
+`--inner-names` only helps inside a numbered folder. It takes #123 for a real name there, unless you
+give `--nameless '#*'` too.
+
+Folders that are nested deeper than the limit on open files (`ulimit -n`) go under NOT READ.
 
 **Proved of the report,** taking the inventory, the files and the decisions as they were read. Most
 of the claims are on `Report.new`, in src/report.stet.
