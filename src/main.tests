@@ -32,6 +32,15 @@ fn with_archive(scene: fn()) {
   scenarios.run(main, autostart: false, files: files, scene)
 }
 
+// Writes the inventory to list.csv, and each file, a path with its contents, below heap/.
+fn with_heap(inventory: Str, heap: [(Str, Str)], scene: fn()) {
+  scenarios.run(main, autostart: false, () => {
+    write_file("list.csv", inventory)
+    for (path, bytes) in heap { write_file("heap/{path}", bytes) }
+    scene()
+  })
+}
+
 test "the report has each kind of finding, with its evidence" with scenarios {
   expected = """
     Recovered files: 2 identified, 1 doubtful, 1 unmatched
@@ -1652,5 +1661,274 @@ test "a copy gets a warning, and isn't counted, if the disk fails after the rena
     )
     expect outcome.exit_code == 4 and outcome.stderr == expected
     expect read_file("out/news/tue.wav") == "987654321"
+  })
+}
+
+test "an overruled file has its entry back, and a checksum is still preferred elsewhere"
+    with scenarios {
+  archive = """
+    path,size,checksum
+    mon/news.wav,4,1dd39950
+    mon/talk.wav,5,c247b102
+    tue/news.wav,4,
+    tue/talk.wav,5,
+    jazz/live.wav,9,cbf43926
+    jazz/studio.wav,9,
+    """
+  expected = """
+    Recovered files: 2 identified, 1 doubtful, 0 unmatched
+    Inventory files: 2 found, 2 in doubt, 2 seemingly lost
+    Dates: taken as lost, so no date was used
+
+    IDENTIFIED
+    101/ = tue/
+        - holding 101/news.wav leaves 1
+    101/news.wav = tue/news.wav  (same size, name)
+        - its size, 4 bytes, fits 2 entries
+        - ruling out conflicting checksums leaves 1
+    104 = jazz/live.wav  (same size, checksum)
+        - its size, 9 bytes, fits 2 entries
+        - preferring entries that have its checksum leaves 1
+
+    DOUBTFUL
+    101/talk.wav may be
+        ? mon/talk.wav  (same size, name, checksum)
+        ? tue/talk.wav  (same size, name)
+        - its size, 5 bytes, fits 2 entries
+        - being in 101/ leaves 1
+        - its checksum outweighs being in 101/, which makes 2
+
+    PARTLY LOST
+    At least 1 of these 2:
+        mon/talk.wav
+        tue/talk.wav
+
+    SEEMS LOST
+    mon/news.wav  (4 bytes)
+    jazz/studio.wav  (9 bytes)
+
+    """
+  with_heap(
+    archive,
+    [("101/news.wav", "neXX"), ("101/talk.wav", "talk!"), ("104", "123456789")],
+    () => {
+      expect run_command("list.csv heap") == CommandResult { stdout: expected }
+    },
+  )
+}
+
+test "a file that's outvoted in its folder isn't firm by its size alone" with scenarios {
+  archive = """
+    path,size
+    news/a.wav,1
+    news/b.wav,2
+    jazz/moved.wav,7
+    """
+  expected = """
+    Recovered files: 2 identified, 1 doubtful, 0 unmatched
+    Inventory files: 2 found, 1 in doubt, 0 seemingly lost
+    Dates: taken as lost, so no date was used
+
+    IDENTIFIED
+    101/ = news/
+        - holding 101/102 leaves 1
+    101/102 = news/a.wav  (same size)
+        - its size, 1 byte, fits 1 entry
+    101/103 = news/b.wav  (same size)
+        - its size, 2 bytes, fits 1 entry
+
+    DOUBTFUL
+    101/104 may be
+        ? jazz/moved.wav  (same size)
+        - its size, 7 bytes, fits 1 entry
+        - its place in 101/ conflicts with other evidence, and wasn't used
+        - not firm: only its size speaks for it
+
+    PROBABLY AMONG THE DOUBTFUL FILES
+    jazz/moved.wav
+
+    """
+  with_heap(archive, [("101/102", "a"), ("101/103", "bb"), ("101/104", "1234567")], () => {
+    expect run_command("list.csv heap") == CommandResult { stdout: expected }
+  })
+}
+
+test "files whose folder is split evenly are judged by themselves" with scenarios {
+  archive = """
+    path,size
+    news/a.wav,1
+    jazz/b.wav,2
+    """
+  expected = """
+    Recovered files: 2 identified, 0 doubtful, 0 unmatched
+    Inventory files: 2 found, 0 in doubt, 0 seemingly lost
+    Dates: taken as lost, so no date was used
+
+    IDENTIFIED
+    101/a.wav = news/a.wav  (same size, name)
+        - its size, 1 byte, fits 1 entry
+        - its place in 101/ conflicts with other evidence, and wasn't used
+    101/b.wav = jazz/b.wav  (same size, name)
+        - its size, 2 bytes, fits 1 entry
+        - its place in 101/ conflicts with other evidence, and wasn't used
+
+    UNMATCHED
+    101/
+        - its contents point to different folders, or to one that another folder claims
+
+    """
+  with_heap(archive, [("101/a.wav", "a"), ("101/b.wav", "bb")], () => {
+    expect run_command("list.csv heap") == CommandResult { stdout: expected }
+  })
+}
+
+test "a file with the entry's name beats a rival that has only its size" with scenarios {
+  archive = """
+    path,size
+    a.wav,4
+    """
+  expected = """
+    Recovered files: 1 identified, 0 doubtful, 1 unmatched
+    Inventory files: 1 found, 0 in doubt, 0 seemingly lost
+    Dates: taken as lost, so no date was used
+
+    IDENTIFIED
+    a.wav = a.wav  (same size, name)
+        - its size, 4 bytes, fits 1 entry
+        - it fits better than 101
+
+    UNMATCHED
+    101
+        - its size, 4 bytes, fits 1 entry
+        - other matches, such as a.wav = a.wav, leave none
+
+    """
+  with_heap(archive, [("101", "efgh"), ("a.wav", "abcd")], () => {
+    expect run_command("list.csv heap") == CommandResult { stdout: expected }
+  })
+}
+
+test "a second copy doesn't take a lost recording's name" with scenarios {
+  archive = """
+    path,size,checksum
+    a.wav,4,md5:508c75c8507a2ae5223dfd2faeb98122
+    b.wav,4,
+    """
+  expected = """
+    Recovered files: 1 identified, 1 doubtful, 0 unmatched
+    Inventory files: 1 found, 1 in doubt, 0 seemingly lost
+    Dates: taken as lost, so no date was used
+
+    IDENTIFIED
+    a.wav = a.wav  (same size, name, checksum)
+        - its size, 4 bytes, fits 2 entries
+        - its name leaves 1
+
+    DOUBTFUL
+    101 may be
+        ? b.wav  (same size)
+        - its size, 4 bytes, fits 2 entries
+        - other matches, such as a.wav = a.wav, leave 1
+        - not firm: it may be a damaged or second copy of a.wav
+
+    PROBABLY AMONG THE DOUBTFUL FILES
+    b.wav
+
+    """
+  with_heap(archive, [("101", "news"), ("a.wav", "news")], () => {
+    expect run_command("list.csv heap") == CommandResult { stdout: expected }
+  })
+}
+
+test "a lost entry points to the last file that has it as its only near miss" with scenarios {
+  archive = """
+    path,size,checksum
+    jazz/live.wav,9,cbf43926
+    """
+  expected = """
+    Recovered files: 0 identified, 0 doubtful, 2 unmatched
+    Inventory files: 0 found, 0 in doubt, 1 seemingly lost
+    Dates: taken as lost, so no date was used
+
+    UNMATCHED
+    101
+        - its size, 9 bytes, fits 1 entry
+        - ruling out conflicting checksums leaves none
+        ~ jazz/live.wav  (same size; different checksum)
+    102
+        - its size, 9 bytes, fits 1 entry
+        - ruling out conflicting checksums leaves none
+        ~ jazz/live.wav  (same size; different checksum)
+
+    SEEMS LOST
+    jazz/live.wav  (9 bytes; but see 102 above)
+
+    """
+  with_heap(archive, [("101", "12345678X"), ("102", "12345678Y")], () => {
+    expect run_command("list.csv heap") == CommandResult { stdout: expected }
+  })
+}
+
+test "what's in lost+found is loose, and a short list counts the other candidates" with scenarios {
+  archive = """
+    path,size
+    news/intro.wav,3
+    news/mon.wav,4
+    jazz/a.wav,4
+    jazz/b.wav,4
+    """
+  expected = """
+    Recovered files: 1 identified, 1 doubtful, 0 unmatched
+    Inventory files: 1 found, 3 in doubt, 0 seemingly lost
+    Dates: taken as lost, so no date was used
+
+    IDENTIFIED
+    lost+found/#11 = news/intro.wav  (same size)
+        - its size, 3 bytes, fits 1 entry
+
+    DOUBTFUL
+    lost+found/#12 may be
+        ? news/mon.wav  (same size)
+        ? and 2 more
+        - its size, 4 bytes, fits 3 entries
+
+    UNMATCHED
+    lost+found/
+        - its name leaves none
+
+    PARTLY LOST
+    At least 2 of these 3:
+        news/mon.wav
+        jazz/a.wav
+        jazz/b.wav
+
+    """
+  with_heap(archive, [("lost+found/#11", "abc"), ("lost+found/#12", "abcd")], () => {
+    expect run_command("list.csv heap --candidates 1") == CommandResult { stdout: expected }
+  })
+}
+
+test "the JSON has the candidates, the near misses and the leads" with scenarios {
+  archive = """
+    path,size
+    a.wav,4
+    b.wav,4
+    talk.wav,9
+    """
+  expected = [
+    `{"dates":"lost","findings":{"identified":[],`,
+    `"doubtful":[{"recovered":"101","candidate_count":2,"candidates":[`,
+    `{"entry":"a.wav","agrees":["size"],"differs":[]},`,
+    `{"entry":"b.wav","agrees":["size"],"differs":[]}],`,
+    `"evidence":["its size, 4 bytes, fits 2 entries"]}],`,
+    `"unmatched":[{"recovered":"talk.wav","near_miss_count":1,`,
+    `"near_misses":[{"entry":"talk.wav","agrees":["name"],"differs":["size"]}],`,
+    `"evidence":["its size, 5 bytes, fits 0 entries"]}],`,
+    `"among_doubtful":[],"partly_lost":[{"entries":["a.wav","b.wav"],"doubtful_files":1}],`,
+    `"lost":[{"entry":"talk.wav","size":9,"resembled_by":"talk.wav"}]},"skipped":[]}`,
+    "\n",
+  ].join("")
+  with_heap(archive, [("101", "abcd"), ("talk.wav", "12345")], () => {
+    expect run_command("list.csv heap --json") == CommandResult { stdout: expected }
   })
 }
