@@ -41,7 +41,7 @@ fn Deduction.find_originals(
   Map.of_pairs(open.filter_map(id => {
     is_backed = has_heard_folders and @footing(id) is :backed
     for pool in @lists[id].choices.parts {
-      fit = @fit(id, @pools.members(pool)[0])
+      fit = @pool_fit(id, pool)
       is_altered =
         fit.name is :differs or (fit.date is :differs and not @recovery.items[id].has_odd_date())
       if not is_altered { continue }
@@ -71,7 +71,7 @@ fn Deduction.checksum_rivals(
 
     is_backed = if has_heard_folders { @footing(id) is :backed } else { item.parent is not none }
     for pool in @lists[id].choices.parts {
-      support = @fit(id, @pools.members(pool)[0]).support(folder: is_backed)
+      support = @pool_fit(id, pool).support(folder: is_backed)
       if not support.checksum { continue }
       challenge = Challenge { pool, support, has_odd_date: item.has_odd_date() }
       edit by_folder = rivals.get_or_insert(challenge, Map())

@@ -6,7 +6,7 @@
 // The inventory is old, so evidence can conflict: files were moved, added or copied since. A pass
 // that meets a conflict notes what to distrust and is thrown away, with all that followed from it.
 // Distrust only grows, so some pass meets no conflict, and that one is the answer.
-part copies, overruling, stranding, structure, surplus
+part copies, fitting, overruling, stranding, structure, surplus
 
 import ./choices { Choices, PoolId, Pools, Sieve }
 import ./clues { Fit, Support }
@@ -173,28 +173,6 @@ fn Deduction.narrow(edit self, id: ItemId, take choices: Choices, reason: Reason
   if reason is :taken(_) and list.steps.last()?.reason is some(:taken(_)) { _ = list.steps.pop() }
   list.choices = choices
   list.note(reason)
-}
-
-fn Deduction.fit(self, id: ItemId, entry: EntryId) -> Fit {
-  clues.fit(@recovery.items[id], @inventory.entries[entry])
-}
-
-fn Deduction.support(self, id: ItemId, entry: EntryId) -> Support {
-  @fit(id, entry).support(folder: @footing(id) is :backed)
-}
-
-// Whether the item has a candidate that it can only be if the recovery reset its date.
-fn Deduction.may_be_newer(self, id: ItemId) -> Bool {
-  @recovery.items[id].has_odd_date()
-    and @lists[id].choices.parts.any(pool => @fit(id, @pools.members(pool)[0]).may_be_newer())
-}
-
-// Whether the item is an empty file, with a candidate whose name and date it both lacks.
-fn Deduction.may_be_emptied(self, id: ItemId) -> Bool {
-  @recovery.items[id].is_empty_file() and @lists[id].choices.parts.any(pool => {
-    support = @fit(id, @pools.members(pool)[0]).support()
-    not support.name and not support.date
-  })
 }
 
 // For each entry, the open items that have no other candidate.
@@ -365,11 +343,4 @@ fn Deduction.prefer_checksums(edit self) -> Bool {
 
   for (id, _, kept) in proposals { @narrow(id, copy kept, :checksum_preferred) }
   not proposals.is_empty()
-}
-
-// How well the item fits each pool of `choices`.
-fn Deduction.fits(self, id: ItemId, choices: Choices) -> List<(PoolId, Support)> {
-  claim every fit in result { choices.parts.has(fit.0) }
-
-  choices.parts.map(pool => (pool, @support(id, @pools.members(pool)[0])))
 }

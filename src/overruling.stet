@@ -69,12 +69,12 @@ fn Deduction.find_overruled(edit self) -> Map<ItemId, Choices> {
 fn Deduction.dropped_entries(self, id: ItemId) -> Choices {
   claim @may_offer(id, result)
 
-  left = @lists[id].choices.parts.map(pool => @fit(id, @pools.members(pool)[0]))
+  left = @lists[id].choices.parts.map(pool => @pool_fit(id, pool))
   if left.any(fit => fit.checksum is :agrees) { return Choices() }
 
   needs_date = not left.is_empty() and left.all(fit => fit.date is :agrees)
   @pools.union(@lists[id].own.parts.filter(pool => {
-    fit = @fit(id, @pools.members(pool)[0])
+    fit = @pool_fit(id, pool)
     fit.checksum is :agrees
       and fit.name is not :differs
       and if needs_date { fit.date is :agrees } else { fit.date is not :differs }
