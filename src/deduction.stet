@@ -6,7 +6,7 @@
 // The inventory is old, so evidence can conflict: files were moved, added or copied since. A pass
 // that meets a conflict notes what to distrust and is thrown away, with all that followed from it.
 // Distrust only grows, so some pass meets no conflict, and that one is the answer.
-part copies, doubts, fitting, matching, overruling, stranding, structure, surplus
+part copies, doubts, fitting, matching, overruling, preferring, structure, surplus
 
 import ./choices { Choices, PoolId, Pools, Sieve }
 import ./clues { Fit, Support }
@@ -145,45 +145,4 @@ fn Deduction.narrow(edit self, id: ItemId, take choices: Choices, reason: Reason
   if reason is :taken(_) and list.steps.last()?.reason is some(:taken(_)) { _ = list.steps.pop() }
   list.choices = choices
   list.note(reason)
-}
-
-// An entry with no checksum may be a copy of one that has a file's checksum, so it stays a
-// candidate for as long as the structure could still choose it. This then drops it, unless there
-// are more such files than entries with their checksum, or that would strand a neighbor. Returns
-// whether it dropped any.
-fn Deduction.prefer_checksums(edit self) -> Bool {
-  var demand = Map<PoolId, Int>(), proposals = List<(ItemId, Choices, Choices)>()
-  for id in @open_items() {
-    invariant every proposal in proposals { @may_offer(proposal.0, proposal.2) }
-
-    fits = @fits(id, @lists[id].choices)
-    confirmed = fits.filter(((_, support)) => support.checksum)
-    for (pool, _) in confirmed { demand.increment(pool) }
-    kept = fits.filter(((_, support)) => {
-      support.checksum or not confirmed.any(((_, better)) => better.outweighs(support))
-    })
-
-    if kept.size < fits.size {
-      proposals.push(
-        (id, @pools.union(confirmed.map(fit => fit.0)), @pools.union(kept.map(fit => fit.0)))
-      )
-    }
-  }
-
-  var wanted_by = Map<EntryId, Int>()
-  for pool, files in demand {
-    for entry in @pools.members(pool) { wanted_by.get_or_insert(entry, 0) += files }
-  }
-
-  proposals.retain(((_, confirmed, _)) => {
-    @pools.entries(confirmed)
-      .all(entry => wanted_by.get(entry) is some(files) and files <= confirmed.size)
-  })
-
-  proposals.retain(((id, _, _)) => not @distrust.unpreferred.has(id))
-  stranders = @find_stranders(proposals.map(((id, _, kept)) => (id, kept)))
-  proposals.retain(((id, _, _)) => not stranders.has(id))
-
-  for (id, _, kept) in proposals { @narrow(id, copy kept, :checksum_preferred) }
-  not proposals.is_empty()
 }
