@@ -65,13 +65,17 @@ spec fn may_pair(matches: Matches, id: ItemId, entry: EntryId) -> Bool {
   }
 }
 
+// All that one pass hands on to the next.
 pub data Distrust {
   detached: Set<ItemId> = Set(),  // These neither narrow their folders nor are narrowed by them.
   // These may not be in the inventory, so they don't narrow their folders until they're matched.
   muted: Set<ItemId> = Set(),
-  disputed: Set<EntryId> = Set(),    // Nothing is matched to these, since a surplus file fits too.
-  unpreferred: Set<ItemId> = Set(),  // Preferring their checksums could cost a neighbor its entry.
-  overruled: Set<ItemId> = Set(),    // These are only matched to entries that have their checksums.
+  disputed: Set<EntryId> = Set(),  // Nothing is matched to these, since a surplus file fits too.
+  stranders: Set<ItemId> = Set(),  // Preferring their checksums left a neighbor with no candidate.
+  overruled: Set<ItemId> = Set(),  // These are only matched to entries that have their checksums.
+  // These didn't go by their checksums while an overruled file was trusted. Preferring them now
+  // could give another answer to what that file's match had settled.
+  unsettled: Set<ItemId> = Set(),
 }
 
 pub fn deduce(inventory: Inventory, recovery: Recovery) -> Deduction {

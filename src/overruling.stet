@@ -13,7 +13,7 @@ fn Deduction.distrust_neighbors(edit self) {
     left = @fits(id, @lists[id].choices)
     went_by_checksum = @lists[id].steps.any(step => step.reason is :checksum_preferred)
       or (not left.is_empty() and left.all(((_, support)) => support.checksum))
-    if not went_by_checksum { @distrust.unpreferred.add(id) }
+    if not went_by_checksum { @distrust.unsettled.add(id) }
   }
 }
 

@@ -37,7 +37,10 @@ fn Deduction.prefer_checksums(edit self) -> Bool {
       .all(entry => wanted_by.get(entry) is some(files) and files <= confirmed.size)
   })
 
-  proposals.retain(((id, _, _)) => not @distrust.unpreferred.has(id))
+  proposals.retain(((id, _, _)) => {
+    not @distrust.stranders.has(id) and not @distrust.unsettled.has(id)
+  })
+
   stranders = @find_stranders(proposals.map(((id, _, kept)) => (id, kept)))
   proposals.retain(((id, _, _)) => not stranders.has(id))
 
@@ -98,7 +101,7 @@ fn Deduction.withdraw_preferences(edit self) {
         )
       })
 
-      if has_stranded { @distrust.unpreferred.add(move.file) }
+      if has_stranded { @distrust.stranders.add(move.file) }
     }
   }
 }

@@ -500,7 +500,8 @@ pub fn World.history(self) -> History {
       matched: deduced.matches.by_item.map((id, _) => paths[Int(id)]),
       suspects: deduced.distrust.muted.map(id => paths[Int(id)]),
       copies: deduced.originals.map((id, _) => paths[Int(id)]),
-      unpreferred: deduced.distrust.unpreferred.map(id => paths[Int(id)]),
+      unpreferred: deduced.distrust.stranders.union(deduced.distrust.unsettled)
+        .map(id => paths[Int(id)]),
       overruled: deduced.distrust.overruled.map(id => paths[Int(id)]),
     }
   })
