@@ -99,13 +99,12 @@ pub fn deduce(inventory: Inventory, recovery: Recovery) -> Deduction {
     if pass.distrust == distrust { pass.detach_from_rival_folders() }
     if pass.distrust == distrust { pass.distrust_surplus() }
     if pass.distrust == distrust { pass.dispute_odd_matches() }
-    if pass.distrust == distrust { pass.distrust_neighbors() }
+    if pass.distrust == distrust { pass.review_overruled() }
     if pass.distrust == distrust {
-      pass.note_doubts()
-      pass.reinstate_overruled()
+      pass.conclude()
+      return pass
     }
 
-    if pass.distrust == distrust { return pass }
     pools = take pass.pools
     distrust = take pass.distrust
   }
@@ -120,6 +119,19 @@ fn Deduction.run(edit self) {
     if @review_copies(altered) { continue }
     if @match_certain() { @strike_taken() } else if not @prefer_checksums() { return }
   }
+}
+
+// Says what kept each item from a match. This changes no match, and distrusts nothing more.
+fn Deduction.conclude(edit self) {
+  for id in @distrust.detached {
+    folder = @recovery.items[id].parent else panic("only what's in a folder is detached")
+    @lists[id].note(:detached(folder))
+  }
+
+  // The entries that come back narrow nothing and are nobody's doubt, so they come last.
+  overruled = @find_overruled()
+  @note_doubts(except: Set.of(overruled.keys()))
+  @reinstate(overruled)
 }
 
 // The items that have candidates, but no match yet.

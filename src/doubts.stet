@@ -33,15 +33,11 @@ fn Deduction.possible_original(self, id: ItemId, support: Support) -> EntryId? {
   if may_be_copy { lookalike } else { none }
 }
 
-fn Deduction.note_doubts(edit self) {
-  for id in @distrust.detached {
-    folder = @recovery.items[id].parent else panic("only what's in a folder is detached")
-    @lists[id].note(:detached(folder))
-  }
-
+fn Deduction.note_doubts(edit self, except: Set<ItemId>) {
   for entry, rivals in @claims() {
     contenders = @contenders(entry, rivals)
     for id in rivals {
+      if except.has(id) { continue }
       doubt = @doubt(id, entry) else Doubt.rival(
         contenders.first_where(rival => rival != id) else panic("a sole claim wins")
       )

@@ -3,9 +3,19 @@
 // narrows it as usual. But it gets no other name, and has that entry back when all else is settled.
 part of deduction
 
-fn Deduction.distrust_neighbors(edit self) {
-  newcomers = @find_overruled().keys().filter(id => not @distrust.overruled.has(id))
-  if newcomers.is_empty() { return }
+// Distrusts the neighbors of each file that's newly overruled. Once there are none, it's known
+// which entries will come back, and the matches have to stand with those too.
+fn Deduction.review_overruled(edit self) {
+  overruled = @find_overruled()
+  newcomers = overruled.keys().filter(id => not @distrust.overruled.has(id))
+  if not newcomers.is_empty() {
+    @distrust_neighbors(newcomers)
+  } else if not overruled.is_empty() {
+    @dispute_as_if_reinstated(overruled)
+  }
+}
+
+fn Deduction.distrust_neighbors(edit self, newcomers: [ItemId]) {
   @distrust.overruled.extend(newcomers)
 
   // What their matches had settled is open again, and a preference mustn't settle it another way.
@@ -17,23 +27,36 @@ fn Deduction.distrust_neighbors(edit self) {
   }
 }
 
+// With their entries back, there may be too many files for those entries.
+fn Deduction.dispute_as_if_reinstated(edit self, overruled: Map<ItemId, Choices>) {
+  proved require every id, entries in overruled { @may_offer(id, entries) }
+
+  in_place = overruled.map((id, _) => (id, @lists[id].choices))
+  for id, entries in overruled { @add_candidates(id, entries) }
+  @dispute_matches(@surplus_files())
+  for (id, choices) in in_place { @lists[id].choices = choices }
+}
+
 // These candidates narrow nothing, so a jingle's can't mislead its neighbors.
-fn Deduction.reinstate_overruled(edit self) {
-  overruled = @find_overruled()
+fn Deduction.reinstate(edit self, overruled: Map<ItemId, Choices>) {
+  proved require every id, entries in overruled { @may_offer(id, entries) }
+
   for id, entries in overruled {
     invariant every file, regained in overruled { @may_offer(file, regained) }
 
     folder = @recovery.items[id].parent else panic("only what's in a folder has neighbors")
-    choices = @pools.union(entries.parts + @lists[id].choices.parts)
+    @add_candidates(id, entries)
     edit list = @lists[id]
-    list.choices = choices
-    list.steps.retain(step => step.reason is not :in_doubt(_))
     list.note(:reinstated(folder))
     if list.choices.size == 1 { list.note(:in_doubt(:elsewhere)) }
   }
+}
 
-  // There may now be too many files for those entries.
-  if not overruled.is_empty() { @dispute_matches(@surplus_files()) }
+// They're listed before those that the file has.
+fn Deduction.add_candidates(edit self, id: ItemId, entries: Choices) {
+  proved require @may_offer(id, entries)
+
+  @lists[id].choices = @pools.union(entries.parts + @lists[id].choices.parts)
 }
 
 fn Deduction.summed_files(self) -> List<ItemId> {
