@@ -6,6 +6,16 @@
 // The inventory is old, so evidence can conflict: files were moved, added or copied since. A pass
 // that meets a conflict notes what to distrust and is thrown away, with all that followed from it.
 // Distrust only grows, so some pass meets no conflict, and that one is the answer.
+//
+// This file has that plan, and the parts have the rules.
+//   fitting     how well an item fits its candidates
+//   structure   how a folder and its contents narrow each other
+//   copies      which files wait, since another may be their original
+//   matching    which matches are certain
+//   doubts      why a last candidate isn't a match
+//   preferring  when a checksum drops the entries that have none
+//   surplus     what follows if there are more files than entries
+//   overruling  what follows if a file's neighbors contradict its checksum
 part copies, doubts, fitting, matching, overruling, preferring, structure, surplus
 
 import ./choices { Choices, PoolId, Pools, Sieve }
@@ -95,12 +105,7 @@ pub fn deduce(inventory: Inventory, recovery: Recovery) -> Deduction {
     }
 
     pass.run()
-    if pass.distrust == distrust { pass.withdraw_preferences() }
-    if pass.distrust == distrust { pass.detach_from_rival_folders() }
-    if pass.distrust == distrust { pass.distrust_surplus() }
-    if pass.distrust == distrust { pass.dispute_odd_matches() }
-    if pass.distrust == distrust { pass.review_overruled() }
-    if pass.distrust == distrust {
+    if not pass.meets_conflict(distrust) {
       pass.conclude()
       return pass
     }
@@ -110,6 +115,8 @@ pub fn deduce(inventory: Inventory, recovery: Recovery) -> Deduction {
   }
 }
 
+// Each round narrows by structure, and then matches what's certain. A checksum is only preferred
+// when nothing else follows, since the structure may still choose an entry that has none.
 fn Deduction.run(edit self) {
   if not @matches.by_item.is_empty() { @strike_taken() }
   altered = @altered_files()
@@ -121,6 +128,37 @@ fn Deduction.run(edit self) {
   }
 }
 
+// What a pass is checked for once it has run. Distrust is never taken back, and one conflict can
+// show up as several. So causes come before their effects, and the first check that distrusts
+// anything ends the pass. Another order can give other verdicts.
+type Check =
+  // A stranded neighbor has no candidate, so a later check would take it for a surplus file.
+  | stranded_neighbors
+  // The contents of rival folders compete for the same entries, so they'd seem a surplus too.
+  | rival_folders
+  // An item that may not be in the inventory can have misled its folder, which the next two trust.
+  | surplus
+  // This undoes a match for the sake of a doubtful file, so that file's doubt has to be real.
+  | odd_matches
+  // Neighbors only overrule a checksum if nothing else is wrong with what they say.
+  | overruled_files
+
+// Whether the pass distrusts more than it began with, after running or after some check.
+fn Deduction.meets_conflict(edit self, began_with: Distrust) -> Bool {
+  for check in Check.all {
+    if @distrust != began_with { break }
+    match check {
+      :stranded_neighbors => @withdraw_preferences()
+      :rival_folders => @detach_from_rival_folders()
+      :surplus => @distrust_surplus()
+      :odd_matches => @dispute_odd_matches()
+      :overruled_files => @review_overruled()
+    }
+  }
+
+  @distrust != began_with
+}
+
 // Says what kept each item from a match. This changes no match, and distrusts nothing more.
 fn Deduction.conclude(edit self) {
   for id in @distrust.detached {
@@ -128,7 +166,7 @@ fn Deduction.conclude(edit self) {
     @lists[id].note(:detached(folder))
   }
 
-  // The entries that come back narrow nothing and are nobody's doubt, so they come last.
+  // The others' doubts go by what the overruled files have in their folders, so those come last.
   overruled = @find_overruled()
   @note_doubts(except: Set.of(overruled.keys()))
   @reinstate(overruled)
