@@ -4,7 +4,7 @@ part of deduction
 
 // The files whose checksum outweighed a changed name or date.
 fn Deduction.altered_files(self) -> List<ItemId> {
-  @open_files().filter(id => @lists[id].steps.any(step => step.reason is :same_contents))
+  @open_files().filter(id => @lists[id].is_altered)
 }
 
 // Returns whether any file has begun or ceased to wait.

@@ -38,6 +38,8 @@ pub type Deduction {
   // For each file that may be a later copy, one that may be its original, as of this round.
   pub readonly originals: Map<ItemId, ItemId> = Map(),
   stakes: List<Stakes> = [],
+  // For each file that's doubted as a damaged or second copy, the entry that it resembles.
+  pub readonly resemblances: Map<ItemId, EntryId> = Map(),
   pub readonly distrust: Distrust,
 }
   // The record of matches judges the very items and entries that are reported.

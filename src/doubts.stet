@@ -41,10 +41,15 @@ fn Deduction.note_doubts(edit self, except: Set<ItemId>) {
       doubt = @doubt(id, entry) else Doubt.rival(
         contenders.first_where(rival => rival != id) else panic("a sole claim wins")
       )
-      @lists[id].note(:in_doubt(doubt))
+      @note_doubt(id, doubt)
       if doubt is :different_date and @possible_original(id, @support(id, entry)) is some(other) {
-        @lists[id].note(:in_doubt(:resembles(other)))
+        @note_doubt(id, :resembles(other))
       }
     }
   }
+}
+
+fn Deduction.note_doubt(edit self, id: ItemId, doubt: Doubt) {
+  if doubt is :resembles(entry) { @resemblances[id] = entry }
+  @lists[id].note(:in_doubt(doubt))
 }

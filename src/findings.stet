@@ -89,8 +89,7 @@ pub fn Findings.new(deduction: Deduction, max_candidates: Size) -> Findings {
     } else if list.choices.size > 0 {
       candidates = first_candidates(deduction, id, max_candidates)
       candidate_count = list.choices.size
-      if list.steps.last()?.reason is some(:in_doubt(:resembles(other)))
-          and edit lost.get(other) is some(entry) {
+      if deduction.resemblances.get(id) is some(other) and edit lost.get(other) is some(entry) {
         entry.resembled_by = recovered
       }
 

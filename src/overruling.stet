@@ -21,7 +21,7 @@ fn Deduction.distrust_neighbors(edit self, newcomers: [ItemId]) {
   // What their matches had settled is open again, and a preference mustn't settle it another way.
   for id in @summed_files() {
     left = @fits(id, @lists[id].choices)
-    went_by_checksum = @lists[id].steps.any(step => step.reason is :checksum_preferred)
+    went_by_checksum = @lists[id].has_preferred_checksum
       or (not left.is_empty() and left.all(((_, support)) => support.checksum))
     if not went_by_checksum { @distrust.unsettled.add(id) }
   }
@@ -46,9 +46,8 @@ fn Deduction.reinstate(edit self, overruled: Map<ItemId, Choices>) {
 
     folder = @recovery.items[id].parent else panic("only what's in a folder has neighbors")
     @add_candidates(id, entries)
-    edit list = @lists[id]
-    list.note(:reinstated(folder))
-    if list.choices.size == 1 { list.note(:in_doubt(:elsewhere)) }
+    @lists[id].note(:reinstated(folder))
+    if @lists[id].choices.size == 1 { @note_doubt(id, :elsewhere) }
   }
 }
 
@@ -124,7 +123,7 @@ fn Deduction.known_places(edit self) -> Map<ItemId, Choices> {
         and known.get(folder) is some(places)
         and not @distrust.detached.has(id) {
       known[id] = @pools.within(list.own, places)
-    } else if item.has_kept_name or list.steps.any(step => step.reason is :limited) {
+    } else if item.has_kept_name or list.is_limited {
       known[id] = list.own
     }
   }

@@ -44,7 +44,11 @@ fn Deduction.prefer_checksums(edit self) -> Bool {
   stranders = @find_stranders(proposals.map(((id, _, kept)) => (id, kept)))
   proposals.retain(((id, _, _)) => not stranders.has(id))
 
-  for (id, _, kept) in proposals { @narrow(id, copy kept, :checksum_preferred) }
+  for (id, _, kept) in proposals {
+    @narrow(id, copy kept, :checksum_preferred)
+    @lists[id].has_preferred_checksum = true
+  }
+
   not proposals.is_empty()
 }
 
@@ -117,7 +121,7 @@ fn Move.has_neighbor(self, needs: Needs, test: fn(Choices) -> Bool) -> Bool {
 // The item's folder, if the item can still narrow it or be narrowed by it.
 fn Deduction.unsettled_folder(self, id: ItemId) -> ItemId? {
   folder = try @recovery.items[id].parent
-  is_unsettled = @lists[folder].choices.size > 1 or @is_given_up(folder)
+  is_unsettled = @lists[folder].choices.size > 1 or @lists[folder].is_given_up
   if is_unsettled and not @distrust.detached.has(id) { folder } else { none }
 }
 
@@ -142,7 +146,7 @@ fn Deduction.needs(edit self, moved: Set<ItemId>) -> Needs {
     if not @recovery.items[file].has_odd_date() { continue }
     var child = file, places = @lists[file].choices
     while @unsettled_folder(child) is some(folder) {
-      if @is_given_up(folder) and not moved.has(folder) { break }
+      if @lists[folder].is_given_up and not moved.has(folder) { break }
       above = @pools.parents(places)
       places = same.get_or_insert_by(above, () => seen.get_or_insert(@pools.entries(above), above))
       if moved.has(folder) {

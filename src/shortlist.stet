@@ -17,6 +17,10 @@ pub data Shortlist {
   choices: Choices = Choices(),
   steps: List<Step> = [],
   lookalike: EntryId? = none,  // an entry of the same size with its checksum, or else with its date
+  is_altered: Bool = false,    // Its checksum brought back entries of another name or date.
+  is_limited: Bool = false,    // An `in` or a `not` removed a candidate.
+  is_given_up: Bool = false,   // This folder has no candidates, only for want of a witness.
+  has_preferred_checksum: Bool = false,
 }
 
 pub fn Shortlist.note(edit self, reason: Reason) {
@@ -220,7 +224,8 @@ fn Catalog.shortlist(edit self, item: Item, edit limiter: Limiter, edit pools: P
   unlimited = list.own.size
   list.own = limiter.allowed(item, list.own, edit pools)
   list.choices = list.own
-  if list.own.size < unlimited { list.note(:limited) }
+  list.is_limited = list.own.size < unlimited
+  if list.is_limited { list.note(:limited) }
   list
 }
 
@@ -276,11 +281,13 @@ fn Catalog.file_shortlist(
     steps.push(Step { reason: :checksum_conflict, left: choices.size })
   }
 
+  var is_altered = false
   if @find(name, dates, same_sums, edit pools).size == 0 {
     altered = @find_renamed_or_touched(name, dates, same_sums, edit pools)
     prove fits_clues(pools, altered.parts, item) and fits_clues(pools, choices.parts, item)
     choices = pools.union(altered.parts + choices.parts)
-    if altered.size > 0 {
+    is_altered = altered.size > 0
+    if is_altered {
       steps.push(Step { reason: :same_contents, left: choices.size })
     }
   }
@@ -297,7 +304,8 @@ fn Catalog.file_shortlist(
     alike = limiter.allowed(item, with_its_date, edit pools)
   }
 
-  Shortlist { own: choices, choices, steps, lookalike: pools.first_entries(alike, 1).first() }
+  lookalike = pools.first_entries(alike, 1).first()
+  Shortlist { own: choices, choices, steps, lookalike, is_altered }
 }
 
 // For a file whose checksum is on no entry that fits both its name and its date.

@@ -27,18 +27,18 @@ fn Deduction.narrow_by_structure(edit self) {
   }
 }
 
-fn Deduction.is_given_up(self, folder: ItemId) -> Bool {
-  @lists[folder].steps.last()?.reason is some(:nothing_inside_fits)
-}
-
 // An item that had no say can become a witness after its folder was given up for lack of one.
 // Returns whether that has happened.
 fn Deduction.reopen(edit self, folder: ItemId) -> Bool {
-  if not @is_given_up(folder) { return false }
+  if not @lists[folder].is_given_up { return false }
   if not @recovery.children[folder].any(child => @is_witness(child)) { return false }
   edit list = @lists[folder]
   list.choices = list.own
-  list.steps.retain(step => step.reason is :limited)
+  list.is_given_up = false
+
+  // Only a numbered folder is given up with anything in it, so its name was no step.
+  list.steps = []
+  if list.is_limited { list.note(:limited) }
   true
 }
 
@@ -93,6 +93,7 @@ fn Deduction.narrow_folder(edit self, folder: ItemId) {
   item = @recovery.items[folder]
   if witnesses.is_empty() and (item.is_container or not item.has_kept_name) {
     has_conflict = @recovery.children[folder].any(child => @distrust.detached.has(child))
+    if @lists[folder].choices.size > 0 { @lists[folder].is_given_up = not has_conflict }
     @narrow(folder, Choices(), if has_conflict { :contents_conflict } else { :nothing_inside_fits })
   }
 
