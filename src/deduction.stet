@@ -20,7 +20,7 @@ part copies, doubts, fitting, matching, overruling, preferring, structure, surpl
 
 import ./choices { Choices, PoolId, Pools, Sieve }
 import ./clues { Fit, Support }
-import ./evidence { Doubt, Reason }
+import ./evidence { Doubt, Evidence, Reason, Step }
 import ./inventory { EntryId, Inventory }
 import ./matches { Matches, is_verified }
 import ./promises { is_permitted, is_singled_out, was_recognized }
@@ -192,13 +192,11 @@ fn Deduction.narrow(edit self, id: ItemId, take choices: Choices, reason: Reason
   proved require @may_offer(id, choices)
 
   edit list = @lists[id]
-
-  // If the inventory has just one folder, no step narrows the list, but a match needs its evidence.
-  is_first_evidence = choices.size == 1 and list.steps.is_empty()
-  if choices.size == list.choices.size and not is_first_evidence { return }
-
-  // One step stands for all the entries that other items took in a row.
-  if reason is :taken(_) and list.steps.last()?.reason is some(:taken(_)) { _ = list.steps.pop() }
-  list.choices = choices
-  list.note(reason)
+  if choices.size != list.choices.size {
+    list.choices = choices
+    list.note(reason)
+  } else if choices.size == 1 {
+    // If the inventory has just one folder, no step narrows the list, but a match needs evidence.
+    list.evidence.add_if_first(Step { reason, left: 1 })
+  }
 }

@@ -663,7 +663,7 @@ test "whatever came back, a firm match is unique, verified and forced by its evi
   for id: ItemId, item in recovery.items {
     list = deduction.lists[id]
     candidates = deduction.pools.entries(list.choices)
-    expect list.steps.last()?.left == candidates.size
+    expect list.evidence.steps().last()?.left == candidates.size
     if deduction.matches.by_item.get(id) is some(entry) { expect candidates == [entry] }
     for entry in candidates {
       expect (deduction.matches.by_entry.get(entry) else id) == id
@@ -738,7 +738,7 @@ fn matches_by_date(listed: Str, recovered: Str) -> DatedMatches {
   deduction = deduce(inventory, recovery)
   var preferred = List<Text>()
   for id: ItemId, item in recovery.items {
-    if deduction.lists[id].steps.any(step => step.reason is :checksum_preferred) {
+    if deduction.lists[id].evidence.steps().any(step => step.reason is :checksum_preferred) {
       preferred.push(item.path)
     }
   }

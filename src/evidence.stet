@@ -1,4 +1,5 @@
-// The record of how an item's candidates were narrowed.
+// The record of how an item's candidates were narrowed. The deduction only writes it, so no verdict
+// depends on a step. package.stet lets only the findings read it.
 import ./inventory { EntryId }
 import ./recovery { ItemId }
 
@@ -35,3 +36,19 @@ pub type Doubt =
 
 // `left` is the number of candidates after the step.
 pub data Step { reason: Reason, left: Int }
+
+pub type Evidence { written: List<Step> }
+
+pub fn Evidence.new(take steps: List<Step> = []) -> Evidence { Evidence { written: steps } }
+
+pub fn Evidence.add(edit self, step: Step) {
+  // One step stands for all the entries that other items took in a row.
+  if step.reason is :taken(_) and @written.last()?.reason is some(:taken(_)) { _ = @written.pop() }
+  @written.push(step)
+}
+
+pub fn Evidence.add_if_first(edit self, step: Step) {
+  if @written.is_empty() { @written.push(step) }
+}
+
+pub fn Evidence.steps(self) -> [Step] { @written }

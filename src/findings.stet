@@ -82,7 +82,7 @@ pub fn Findings.new(deduction: Deduction, max_candidates: Size) -> Findings {
     prove deduction.recovery.items[..Int(id) + 1].map(other => item_label(other))
       == deduction.recovery.items[..Int(id)].map(other => item_label(other)) + [recovered.bytes]
     list = deduction.lists[id]
-    evidence = list.steps.map(step => describe(deduction, id, step))
+    evidence = list.evidence.steps().map(step => describe(deduction, id, step))
     if deduction.matches.by_item.get(id) is some(entry) {
       original = compare(deduction, id, entry)
       findings.identified.push(Identified { recovered, original, evidence })

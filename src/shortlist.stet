@@ -4,7 +4,7 @@ part proofs/shortlist
 import ./checksum { Checksum }
 import ./choices { Choices, PoolId, Pools, is_fair }
 import ./dates { Stamp }
-import ./evidence { Reason, Step }
+import ./evidence { Evidence, Reason, Step }
 import ./inventory { Entry, EntryId, Inventory }
 import ./limits { Limiter }
 import ./promises { is_kept, is_permitted, may_be, was_recognized }
@@ -15,7 +15,7 @@ import ./recovery { Found, Item, ItemId, Recovery, are_consistent }
 pub data Shortlist {
   own: Choices = Choices(),
   choices: Choices = Choices(),
-  steps: List<Step> = [],
+  evidence: Evidence = Evidence(),
   lookalike: EntryId? = none,  // an entry of the same size with its checksum, or else with its date
   is_altered: Bool = false,    // Its checksum brought back entries of another name or date.
   is_limited: Bool = false,    // An `in` or a `not` removed a candidate.
@@ -24,7 +24,7 @@ pub data Shortlist {
 }
 
 pub fn Shortlist.note(edit self, reason: Reason) {
-  @steps.push(Step { reason, left: @choices.size })
+  @evidence.add(Step { reason, left: @choices.size })
 }
 
 // Whether no entry in these pools conflicts with a decision on the item, or, unless it was
@@ -110,13 +110,14 @@ fn settled_shortlist(item: Item, edit pools: Pools) -> Shortlist? {
   }
 
   if item.decision(:unlisted) is some(unlisted) {
-    return Shortlist { steps: [Step { reason: :unlisted(unlisted.line), left: 0 }] }
+    return Shortlist { evidence: Evidence([Step { reason: :unlisted(unlisted.line), left: 0 }]) }
   }
 
   decision = try item.decision(:same_as)
   pool = pools.add([decision.entry_in(pools.inventory)])
   choices = pools.union([pool])
-  Shortlist { own: choices, choices, steps: [Step { reason: :decided(decision.line), left: 1 }] }
+  evidence = Evidence([Step { reason: :decided(decision.line), left: 1 }])
+  Shortlist { own: choices, choices, evidence }
 }
 
 type DateKey = any_date | undated | on(Stamp)
@@ -233,11 +234,8 @@ fn Catalog.folder_shortlist(edit self, name: Str?, edit pools: Pools) -> Shortli
   proved require @is_right(pools) and if name is some(kept) { is_kept(kept, pools.items) }
 
   choices = @find(name, [:any_date], [:unsummed], edit pools)
-  Shortlist {
-    own: choices,
-    choices,
-    steps: if name is none { [] } else { [Step { reason: :name, left: choices.size }] },
-  }
+  steps: List<Step> = if name is none { [] } else { [Step { reason: :name, left: choices.size }] }
+  Shortlist { own: choices, choices, evidence: Evidence(steps) }
 }
 
 const any_sum: List<SumKey> = [:summed, :unsummed]
@@ -305,7 +303,7 @@ fn Catalog.file_shortlist(
   }
 
   lookalike = pools.first_entries(alike, 1).first()
-  Shortlist { own: choices, choices, steps, lookalike, is_altered }
+  Shortlist { own: choices, choices, evidence: Evidence(steps), lookalike, is_altered }
 }
 
 // For a file whose checksum is on no entry that fits both its name and its date.

@@ -38,7 +38,7 @@ test "the catalog finds what a comparison with every entry finds" (
   var pools = Pools(inventory, [])
   list = shortlists(inventory, recovery, edit pools)[ItemId(0)]
   expect pools.entries(list.choices).map(id => Int(id)).sorted() == expected
-  expect list.steps.last()?.left == expected.size
+  expect list.evidence.steps().last()?.left == expected.size
   for pool in list.choices.parts {
     members = pools.members(pool)
     expect members.all(id => fits[Int(id)].support() == fits[Int(members[0])].support())
@@ -49,7 +49,7 @@ test "the catalog finds what a comparison with every entry finds" (
 test "each clue that narrows the list is a step" {
   inventory = inventory_of("v/a 5 d1, w/a 5 d1 c2, x/a 5 d2, y/b 5 d1, z/a 6 d1")
   var pools = Pools(inventory, [])
-  steps = shortlists(inventory, recovery_of("a 5 d1 c1"), edit pools)[ItemId(0)].steps
+  steps = shortlists(inventory, recovery_of("a 5 d1 c1"), edit pools)[ItemId(0)].evidence.steps()
   expect steps.map(step => (step.reason, step.left))
     == [(:size, 4), (:name, 3), (:date, 2), (:checksum_conflict, 1)]
 }

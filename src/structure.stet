@@ -37,7 +37,7 @@ fn Deduction.reopen(edit self, folder: ItemId) -> Bool {
   list.is_given_up = false
 
   // Only a numbered folder is given up with anything in it, so its name was no step.
-  list.steps = []
+  list.evidence = Evidence()
   if list.is_limited { list.note(:limited) }
   true
 }
