@@ -5,7 +5,8 @@ import ./clues { Agreement }
 import ./deduction { Deduction }
 import ./evidence { Step }
 import ./inventory { EntryId }
-import ./near_misses { LostIndex }
+import ./leads
+import ./near_misses { NearMisses }
 import ./promises { entry_label, item_label, keeps_twins_together, labels_differ, lists }
 import ./recovery { Item, ItemId }
 
@@ -63,8 +64,8 @@ pub fn Findings.new(deduction: Deduction, max_candidates: Size) -> Findings {
   claim result.accounts_for(deduction.recovery.items)
 
   var findings = Findings {}, lost = lost_entries(deduction)
-  lost_index = LostIndex(deduction.inventory, lost.keys(), deduction.recovery.items)
-  for id: ItemId, item in deduction.recovery.items {
+  near = near_misses.find(deduction, lost, max_candidates)
+  for id: ItemId, _ in deduction.recovery.items {
     spec done = matched(deduction, Int(id))
 
     invariant findings.identified.size == done.size
@@ -89,28 +90,13 @@ pub fn Findings.new(deduction: Deduction, max_candidates: Size) -> Findings {
     } else if list.choices.size > 0 {
       candidates = first_candidates(deduction, id, max_candidates)
       candidate_count = list.choices.size
-      if deduction.resemblances.get(id) is some(other) and edit lost.get(other) is some(entry) {
-        entry.resembled_by = recovered
-      }
-
       findings.doubtful.push(Doubtful { recovered, candidate_count, candidates, evidence })
     } else {
-      folder = if item.parent is some(parent) {
-        deduction.matches.by_item.get(parent)
-      } else {
-        none
-      }
-
-      near = lost_index.closest(item, folder, max_candidates)
-      if near.count == 1 and near.first is [only] and edit lost.get(only) is some(entry) {
-        entry.resembled_by = recovered
-      }
-
-      near_misses = near.first.map(entry => compare(deduction, id, entry))
+      misses = near.get(id) else NearMisses {}
       findings.unmatched.push(Unmatched {
         recovered,
-        near_miss_count: near.count,
-        near_misses,
+        near_miss_count: misses.count,
+        near_misses: misses.first.map(entry => compare(deduction, id, entry)),
         evidence,
       })
     }
@@ -125,8 +111,8 @@ pub fn Findings.new(deduction: Deduction, max_candidates: Size) -> Findings {
     }
   }
 
-  lead_by_checksums(edit lost, lost_index, deduction)
-  findings.lost = lost.values()
+  chosen_leads = leads.choose(deduction, lost, near)
+  findings.lost = lost.map(entry => describe_loss(deduction, entry, chosen_leads.get(entry)))
   findings
 }
 
@@ -150,33 +136,26 @@ fn first_candidates(deduction: Deduction, id: ItemId, limit: Size) -> List<Compa
 }
 
 // An entry seems lost if it's nobody's match and nobody's candidate.
-fn lost_entries(deduction: Deduction) -> Map<EntryId, Lost> {
-  var wanted = Set<EntryId>(), lost = Map<EntryId, Lost>()
+fn lost_entries(deduction: Deduction) -> List<EntryId> {
+  var wanted = Set<EntryId>(), lost = List<EntryId>()
   for pool in Set.of(deduction.lists.items.flat_map(list => list.choices.parts)) {
     wanted.extend(deduction.pools.members(pool))
   }
 
   for id: EntryId, entry in deduction.inventory.entries {
-    if entry.file is some(file) and not wanted.has(id) {
-      lost[id] = Lost { entry: entry.path, size: file.size }
-    }
+    if entry.file is not none and not wanted.has(id) { lost.push(id) }
   }
 
   lost
 }
 
-// The first file with a lost entry's size and checksum is a better lead than any other. The report
-// has the doubtful files before the unmatched ones.
-fn lead_by_checksums(edit lost: Map<EntryId, Lost>, take index: LostIndex, deduction: Deduction) {
-  var unidentified = deduction.open_items()
-  for id: ItemId, _ in deduction.recovery.items {
-    if deduction.lists[id].choices.size == 0 { unidentified.push(id) }
-  }
-
-  for id in unidentified {
-    for entry in index.take_same_contents(deduction.recovery.items[id]) {
-      lost[entry].resembled_by = item_path(deduction, id)
-    }
+fn describe_loss(deduction: Deduction, id: EntryId, lead: ItemId?) -> Lost {
+  entry = deduction.inventory.entries[id]
+  file = entry.file else panic("only files are lost")
+  Lost {
+    entry: entry.path,
+    size: file.size,
+    resembled_by: lead.map(item => item_path(deduction, item)),
   }
 }
 

@@ -71,6 +71,25 @@ test "a lead by checksum outranks a near miss, and a doubtful file an unmatched 
   expect findings_of(listed, "y/1 5 c1, y/b 5, z/2 5 c1").lost[0].resembled_by == "z/2"
 }
 
+test "the first file with the checksum is the lead, if its decisions allow that" {
+  (heard, lead) = each(
+    ("y/1 in p/", "y/1"),
+    ("y/2 in p/", "y/1"),
+    ("y/1 in p/y/, y/2 in p/", "y/2"),
+    ("y/1 unlisted, y/2 not p/x/a", "y/3"),
+  )
+  listed = "p/x/a 5 c1, p/y/b 5, p/y/c 5, p/y/d 5"
+  findings = findings_of(listed, "y/1 5 c1, y/2 5 c1, y/3 5 c1", heard: heard)
+  expect findings.lost == [Lost { entry: "p/x/a", size: 5, resembled_by: lead }]
+}
+
+test "with no checksum to go by, the lead is the last file that resembles just that entry" {
+  // 2 may be a damaged copy of a, and it's the only near miss of 1 and 3.
+  listed = "a 5 d1 c1, b 5"
+  expect findings_of(listed, "1 4 d1, 2 5 d1 c2").lost[0].resembled_by == "2"
+  expect findings_of(listed, "2 5 d1 c2, 3 4 d1").lost[0].resembled_by == "3"
+}
+
 test "copies of one recording don't make up for the loss of others" {
   listed = "a 5 d1, b 5 d2, c 5 d3, d 5 d4"
   findings = findings_of(listed, "1 5 d1, 2 5 d1, 3 5 d1, 4 5", dates: none)

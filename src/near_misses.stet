@@ -1,12 +1,31 @@
-// Finds the lost entries that an unidentified file resembles, since it may be one of them, damaged,
-// cut short, moved or renamed. That's a lead for the archivist, and plays no part in the deduction.
-import ./checksum { Checksum }
+// Finds the lost entries that an unmatched file resembles, since it may be one of them, damaged,
+// cut short, moved or renamed. That's a hint for the archivist, and plays no part in the deduction.
 import ./dates { Stamp }
+import ./deduction { Deduction }
 import ./inventory { EntryId, Inventory }
-import ./recovery { Item }
+import ./recovery { Item, ItemId }
+
+// `first` has the first few of `count`.
+pub data NearMisses { count: Int = 0, first: List<EntryId> = [] }
+
+pub fn NearMisses.only(self) -> EntryId? {
+  if @count == 1 { @first.first() } else { none }
+}
+
+// An item that has no near miss is left out.
+pub fn find(deduction: Deduction, lost: [EntryId], limit: Size) -> Map<ItemId, NearMisses> {
+  index = LostIndex(deduction.inventory, lost, deduction.recovery.items)
+  var found = Map<ItemId, NearMisses>()
+  for id: ItemId, item in deduction.recovery.items {
+    if deduction.lists[id].choices.size > 0 { continue }
+    folder = if item.parent is some(parent) { deduction.matches.by_item.get(parent) } else { none }
+    if index.closest(item, folder, limit) is some(near) { found[id] = near }
+  }
+
+  found
+}
 
 type Likeness =
-  | contents(size: Int, Checksum)
   | place(folder: EntryId, name: Text)
   | size_and_date(Int, Stamp)
   | size_and_name(Int, Text)
@@ -16,13 +35,9 @@ type Likeness =
 
 // Has the lost entries below the archive's top, and below each folder that an `in` names. Each list
 // is in ascending order.
-pub type LostIndex {
-  inventory: read Inventory,
-  below: Map<EntryId, Map<Likeness, List<EntryId>>>,
-  taken: Set<EntryId> = Set(),
-}
+type LostIndex { inventory: read Inventory, below: Map<EntryId, Map<Likeness, List<EntryId>>> }
 
-pub fn LostIndex.new(inventory: Inventory, lost: [EntryId], items: [Item]) -> LostIndex {
+fn LostIndex.new(inventory: Inventory, lost: [EntryId], items: [Item]) -> LostIndex {
   from inventory
 
   var below = Map<EntryId, Map<Likeness, List<EntryId>>>()
@@ -40,20 +55,16 @@ pub fn LostIndex.new(inventory: Inventory, lost: [EntryId], items: [Item]) -> Lo
       for likeness in likenesses(entry.parent, entry.name(), file.size, stamps) {
         alike.get_or_insert(likeness, []).push(id)
       }
-
-      if file.checksum is some(sum) { alike.get_or_insert(:contents(file.size, sum), []).push(id) }
     }
   }
 
   LostIndex { inventory, below }
 }
 
-// `first` has the first few of `count`.
-pub data NearMisses { count: Int = 0, first: List<EntryId> = [] }
-
 // `folder` is the match of the folder that the item is in.
-pub fn LostIndex.closest(self, item: Item, folder: EntryId?, limit: Size) -> NearMisses {
-  (some(file), some(scope)) = (item.file, @scope(item)) else return NearMisses {}
+fn LostIndex.closest(self, item: Item, folder: EntryId?, limit: Size) -> NearMisses? {
+  file = try item.file
+  scope = try item.known_folder(@inventory)
   ruled_out = Set.of(item.named_entries(:other_than, @inventory))
   for likeness in likenesses(folder, item.kept_name(), file.size, file.modified?.stamps() else []) {
     // Every lost entry may be alike, so this mustn't go through them all for each file.
@@ -66,32 +77,7 @@ pub fn LostIndex.closest(self, item: Item, folder: EntryId?, limit: Size) -> Nea
     return NearMisses { count, first }
   }
 
-  NearMisses {}
-}
-
-// Returns the entries that have the item's size and checksum, and that its decisions allow. Each is
-// only returned for the first such item.
-pub fn LostIndex.take_same_contents(edit self, item: Item) -> List<EntryId> {
-  (some(file), some(scope)) = (item.file, @scope(item)) else return []
-  ruled_out = Set.of(item.named_entries(:other_than, @inventory))
-  var same = List<EntryId>()
-  for sum in file.checksums {
-    edit alike = @below[scope].get(:contents(file.size, sum)) else continue
-    same.append(alike.filter(id => not ruled_out.has(id) and not @taken.has(id)))
-    alike.retain(id => ruled_out.has(id))  // So the next copy of a jingle needn't go through them.
-  }
-
-  @taken.extend(same)
-  same
-}
-
-// The deepest folder that the item is known to have been in, unless its decisions leave it nowhere.
-fn LostIndex.scope(self, item: Item) -> EntryId? {
-  if item.decision(:unlisted) is not none { return none }
-  folders = item.named_entries(:below, @inventory)
-  deepest = folders.max() else return EntryId(0)
-  above = @inventory.folders_above(deepest)
-  if folders.all(folder => folder == deepest or above.has(folder)) { deepest } else { none }
+  none
 }
 
 // The most telling come first.

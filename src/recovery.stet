@@ -62,6 +62,16 @@ pub fn Item.named_entries(self, verdict: Verdict, inventory: Inventory) -> List<
     .map(decision => decision.entry_in(inventory))
 }
 
+// The deepest folder that the item is known to have been below, unless its decisions leave it
+// nowhere.
+pub fn Item.known_folder(self, inventory: Inventory) -> EntryId? {
+  if @decision(:unlisted) is not none { return none }
+  folders = @named_entries(:below, inventory)
+  deepest = folders.max() else return EntryId(0)
+  above = inventory.folders_above(deepest)
+  if folders.all(folder => folder == deepest or above.has(folder)) { deepest } else { none }
+}
+
 // Whether the archivist has said which entry it is.
 pub fn Item.is_decided(self) -> Bool {
   claim result == was_recognized(self)
