@@ -158,7 +158,7 @@ pub fn Audit.may_be_emptied(self, item: Str, among: Entries) -> Bool {
 
 fn Audit.may_mislead(self, item: Str, among: Entries) -> Bool {
   if among.has(top) and name_of(folder_of(item)).has('#') { return true }
-  not @world.is_decided(item) and (@may_be_newer(item, among) or @may_be_emptied(item, among))
+  not @world.was_recognized(item) and (@may_be_newer(item, among) or @may_be_emptied(item, among))
 }
 
 fn place_note(item: Str) -> Text {
@@ -369,7 +369,7 @@ fn Audit.has_neighbors(self, item: Str) -> Bool {
   folder = folder_of(item)
   if folder == top or @is_out_of_place(item) or @entries_of(folder).is_empty() { return false }
   not name_of(folder).has('#')
-    or @world.is_decided(folder)
+    or @world.was_recognized(folder)
     or @children(folder).any(other => other != item and @speaks(other))
     or @has_neighbors(folder)
 }

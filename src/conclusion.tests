@@ -19,7 +19,7 @@ test "no candidate is left that another match or the item's own clues rule out" 
       )
       is_possible = audit.changes(item, entry) == 0
         or audit.agrees(item, entry, "checksum")
-        or world.is_decided(item)
+        or world.was_recognized(item)
       world.confirm(is_possible and not is_taken, "{item} can still be {entry}")
     }
   })
@@ -41,7 +41,7 @@ test "no folder can narrow its contents any further, nor they it" (seed: u64) {
     }
 
     has_grounds =
-      world.is_decided(folder) or audit.children(folder).any(child => audit.speaks(child))
+      world.was_recognized(folder) or audit.children(folder).any(child => audit.speaks(child))
     world.confirm(has_grounds or not name_of(folder).has('#'), "something speaks for {folder}")
   })
 }

@@ -11,9 +11,9 @@ pub table Dating | description: Str {
 }
 
 // What the survey made of the dates.
-pub type Verdict = taken_as(Dating) | shifted | unsure(odd_files: Int, shifted_files: Int)
+pub type DateJudgment = taken_as(Dating) | shifted | unsure(odd_files: Int, shifted_files: Int)
 
-pub fn Verdict.name(self) -> Str {
+pub fn DateJudgment.name(self) -> Str {
   match self {
     :taken_as(dating) => dating.name
     :shifted => Dating.lost.name
@@ -22,7 +22,7 @@ pub fn Verdict.name(self) -> Str {
 }
 
 // Removes the dates that are no evidence, and marks those that may be none.
-pub fn judge_dates(edit recovery: Recovery, inventory: Inventory, chosen: Dating?) -> Verdict {
+pub fn judge_dates(edit recovery: Recovery, inventory: Inventory, chosen: Dating?) -> DateJudgment {
   // A date can only be overlooked if the archivist or the report says so.
   claim if result is :taken_as(:kept) | :unsure(_, _) {
     recovery.items.size == (old recovery).items.size and every at, item in recovery.items {
@@ -45,15 +45,20 @@ pub fn judge_dates(edit recovery: Recovery, inventory: Inventory, chosen: Dating
   }
 
   listed = ListedDates(inventory)
-  verdict = if chosen is some(dating) { Verdict.taken_as(dating) } else { listed.guess(recovery) }
-  match verdict {
+  judgment = if chosen is some(dating) {
+    DateJudgment.taken_as(dating)
+  } else {
+    listed.guess(recovery)
+  }
+
+  match judgment {
     :taken_as(:kept) => {}
     :unsure(_, _) => recovery.mark_odd_dates(file => listed.is_odd(file))
     :taken_as(:mixed) => recovery.forget_dates(file => not listed.has_date_of(file))
     :taken_as(:lost) | :shifted => recovery.forget_dates(_ => true)
   }
 
-  verdict
+  judgment
 }
 
 type ListedDates {
@@ -90,7 +95,7 @@ fn ListedDates.is_odd(self, file: Found) -> Bool {
 
 // A reset date fits no entry. But in the wrong time zone, each hourly recording has the date of its
 // neighbor, which only the files that are known by their size or their checksum can reveal.
-fn ListedDates.guess(self, recovery: Recovery) -> Verdict {
+fn ListedDates.guess(self, recovery: Recovery) -> DateJudgment {
   (agreeing, shifted) = @count_shifts(recovery)
   if shifted > agreeing { return :shifted }
 

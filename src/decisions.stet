@@ -165,7 +165,7 @@ pub fn check_checksums(recovery: Recovery, inventory: Inventory) {
 
 fn checksum_refusal(item: Item, inventory: Inventory) -> BadDecision? {
   decision = try item.decision(:same_as)
-  sum = try item.decided_checksum(inventory)
+  sum = try item.recognized_checksum(inventory)
   if item.checksums().has(sum) { return none }
   fault = if item.checksums().is_empty() { "couldn't be read to check" } else { "doesn't have" }
   decision.refusal("\"{decision.recovered}\" {fault} the checksum of \"{decision.entry}\"")

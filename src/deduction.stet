@@ -46,7 +46,7 @@ pub type Deduction {
   claim @matches.items == @recovery.items and @matches.entries == @inventory.entries
   claim follows_decisions(@matches)
   // No item has a candidate that its decisions rule out, or that conflicts with its size or
-  // checksum without having been decided.
+  // checksum without having been recognized.
   claim identical(@pools.inventory, @inventory) and are_sound(@lists.items, @recovery.items, @pools)
   // Neither of two entries that nothing tells apart is matched.
   claim @pools.items == @recovery.items
@@ -96,7 +96,7 @@ pub fn deduce(inventory: Inventory, recovery: Recovery) -> Deduction {
   var pools = Pools(inventory, recovery.items), distrust = Distrust {}
   lists = shortlist.shortlists(inventory, recovery, edit pools)
   loop {
-    matches = decided_matches(inventory, recovery)
+    matches = recognized_matches(inventory, recovery)
     var pass = Deduction {
       inventory,
       recovery,

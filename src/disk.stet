@@ -91,7 +91,7 @@ pub fn scan(
 
     stat = stats.get(item.path) else continue
     var algorithms: List<Algorithm> = needed.get(stat.size) else []
-    if item.decided_checksum(inventory) is some(sum) { algorithms.push_unique(sum.algorithm) }
+    if item.recognized_checksum(inventory) is some(sum) { algorithms.push_unique(sum.algorithm) }
     if not algorithms.is_empty() {
       jobs.push(Job { item: id, path: item.path, stat, algorithms })
     }
@@ -169,7 +169,7 @@ fn look_up(folder: io.Folder, name: Str) -> Metadata {
   file_details.metadata_in(folder, name) else fail folder.error(name, :missing)
 }
 
-// Unless it's decided, a file is only worth reading if an entry of its size has a checksum.
+// Unless it was recognized, a file is only worth reading if an entry of its size has a checksum.
 fn algorithms_by_size(inventory: Inventory) -> Map<Int, List<Algorithm>> {
   var needed = Map<Int, List<Algorithm>>()
   for entry in inventory.entries {

@@ -51,7 +51,7 @@ test "the scan goes on past what it can't read, and says so" {
 test "a file that can't be read can only be decided to be an entry with no checksum" {
   Fs.write_file("heap/1", each("123456789", "12"))
   file_details.chmod("heap/1", 0)
-  expect scan_heap("1 is c").recovery.items[0].is_decided()
+  expect scan_heap("1 is c").recovery.items[0].was_recognized()
   expect scan_heap("1 is a") fails decisions.BadDecision {
     line: 2,
     message: `"1" couldn't be read to check the checksum of "a"`,

@@ -4,7 +4,7 @@ import ./inventory { EntryId }
 import ./recovery { ItemId }
 
 pub type Reason =
-  | decided(line: Int)
+  | recognized(line: Int)
   | unlisted(line: Int)
   | size
   | name

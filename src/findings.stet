@@ -190,7 +190,7 @@ fn clue_names(fit: clues.Fit, wanted: Agreement) -> List<Text> {
 fn describe(deduction: Deduction, id: ItemId, step: Step) -> Text {
   left = if step.left == 0 { "none" } else { step.left.with_commas() }
   match step.reason {
-    :decided(line) => "line {line} of your decisions says so"
+    :recognized(line) => "line {line} of your decisions says so"
     :unlisted(line) => "line {line} of your decisions says that it isn't in the inventory"
     :size => {
       file = deduction.recovery.items[id].file else panic("only a file has a size")

@@ -37,7 +37,7 @@ test "an `is` or an `unlisted` is its item's whole evidence, and nothing else is
   for world in worlds.decided(seed) {
     for (item, evidence) in world.survey().evidence() {
       is_right = if world.citation(item) is some(citation) {
-        evidence.filter(step => not (world.is_decided(item) and step.starts_with("its place")))
+        evidence.filter(step => not (world.was_recognized(item) and step.starts_with("its place")))
           == [citation]
       } else {
         not evidence.any(step => step.starts_with("line "))
@@ -90,7 +90,7 @@ test "a decided folder sets apart just the files that have no candidate in it" (
     audit = Audit(world)
     for (item, evidence) in audit.printed.evidence() {
       folder = folder_of(item)
-      if not world.is_decided(folder) { continue }
+      if not world.was_recognized(folder) { continue }
       world.confirm(not evidence.has("being in {folder} leaves none"), "{item} isn't stranded")
       if item.ends_with("/") or not audit.is_out_of_place(item) { continue }
       world.confirm(

@@ -38,12 +38,12 @@ pub fn Matches.add(edit self, item: ItemId, entry: EntryId) -> Bool {
 
 // Whether both are folders, or both are files of one size and any recorded checksum was seen.
 // Without a checksum, their dates mustn't differ. An empty file needs the entry's name or date.
-// A decided file needs only the checksum.
+// A recognized file needs only the checksum.
 pub fn is_verified(item: Item, entry: Entry) -> Bool {
   listed = entry.file else return item.file is none
   found = item.file else return false
   if listed.checksum is some(sum) and not found.checksums.has(sum) { return false }
-  if item.is_decided() { return true }
+  if item.was_recognized() { return true }
   if found.size != listed.size { return false }
   has_date =
     listed.modified is some(stamp) and found.modified is some(date) and date.stamps().has(stamp)
@@ -64,7 +64,7 @@ pub proof fn a_match_has_its_entrys_size_and_checksum(
   require matches.by_item.get(item) == entry
   claim if matches.entries[Int(entry)].file is some(listed) {
     matches.items[Int(item)].file is some(found)
-      and (found.size == listed.size or matches.items[Int(item)].is_decided())
+      and (found.size == listed.size or matches.items[Int(item)].was_recognized())
       and (if listed.checksum is some(sum) { found.checksums.has(sum) })
   }
 }
@@ -79,7 +79,7 @@ pub proof fn a_match_with_another_date_has_its_entrys_checksum(
       and matches.items[Int(item)].file is some(found)
       and listed.modified is some(stamp)
       and found.modified is some(date)
-      and not matches.items[Int(item)].is_decided() {
+      and not matches.items[Int(item)].was_recognized() {
     date.stamps().has(stamp) or (listed.checksum is some(sum) and found.checksums.has(sum))
   }
 }

@@ -2,7 +2,7 @@
 part of deduction
 
 // Every pass begins with these, so no distrust can undo them.
-fn decided_matches(inventory: Inventory, recovery: Recovery) -> Matches {
+fn recognized_matches(inventory: Inventory, recovery: Recovery) -> Matches {
   claim result.items == recovery.items and result.entries == inventory.entries
   claim follows_decisions(result)
   claim every entry, _ in result.by_entry {

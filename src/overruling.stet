@@ -106,10 +106,12 @@ fn Deduction.dropped_entries(self, id: ItemId) -> Choices {
 // What each folder can be, going only by the kept names and the decisions of the folder and those
 // around it, and by an `is` inside it. A folder that they say nothing about is left out.
 fn Deduction.known_places(edit self) -> Map<ItemId, Choices> {
-  var decided = Set<ItemId>()
+  var above_recognized = Set<ItemId>()
   for id: ItemId, item in reverse @recovery.items {
-    if (item.is_decided() or decided.has(id)) and @is_witness(id) and item.parent is some(folder) {
-      decided.add(folder)
+    if (item.was_recognized() or above_recognized.has(id))
+        and @is_witness(id)
+        and item.parent is some(folder) {
+      above_recognized.add(folder)
     }
   }
 
@@ -117,7 +119,7 @@ fn Deduction.known_places(edit self) -> Map<ItemId, Choices> {
   for id: ItemId, item in @recovery.items {
     list = @lists[id]
     if item.file is not none or list.choices.size == 0 { continue }
-    if item.is_decided() or decided.has(id) {
+    if item.was_recognized() or above_recognized.has(id) {
       known[id] = list.choices
     } else if item.parent is some(folder)
         and known.get(folder) is some(places)

@@ -72,15 +72,15 @@ pub fn Item.known_folder(self, inventory: Inventory) -> EntryId? {
   if folders.all(folder => folder == deepest or above.has(folder)) { deepest } else { none }
 }
 
-// Whether the archivist has said which entry it is.
-pub fn Item.is_decided(self) -> Bool {
+// Whether the archivist has said which entry it is, by an `is`. No other decision counts.
+pub fn Item.was_recognized(self) -> Bool {
   claim result == was_recognized(self)
 
   @decision(:same_as) is not none
 }
 
 // The checksum of the entry that the archivist says it is.
-pub fn Item.decided_checksum(self, inventory: Inventory) -> Checksum? {
+pub fn Item.recognized_checksum(self, inventory: Inventory) -> Checksum? {
   inventory.entries[(try @decision(:same_as)).entry_in(inventory)].file?.checksum
 }
 

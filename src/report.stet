@@ -5,7 +5,7 @@ import codec
 import json { Json }
 import system
 import ./choices { are_tied }
-import ./dating { Dating, Verdict }
+import ./dating { Dating, DateJudgment }
 import ./deduction { Deduction }
 import ./disk { Scan, Skipped }
 import ./findings { Comparison, Doubtful, Findings, Identified, matched }
@@ -16,7 +16,7 @@ import ./promises {
 }
 import ./recovery { Item, ItemId }
 
-pub data Report { dates: Verdict, findings: Findings, skipped: List<Skipped> }
+pub data Report { dates: DateJudgment, findings: Findings, skipped: List<Skipped> }
 
 pub data IdentifiedFile { recovered: Text, entry: Text }
 
@@ -117,7 +117,7 @@ pub spec fn is_sound_match(
   found: Identified,
   scanned: [Item],
   entries: [Entry],
-  dates: Verdict,
+  dates: DateJudgment,
 ) -> Bool {
   any item in scanned {
     any entry in entries {
@@ -206,8 +206,8 @@ fn describe(comparison: Comparison) -> Text {
   if notes.is_empty() { comparison.entry } else { "{comparison.entry}  ({notes.join("; ")})" }
 }
 
-fn describe_dates(verdict: Verdict) -> Text {
-  match verdict {
+fn describe_dates(judgment: DateJudgment) -> Text {
+  match judgment {
     :taken_as(dating) => "taken as {dating.name}, so {dating.description}"
     :shifted => "they seem shifted, so no date was used"
     :unsure(odd_files, _) => {

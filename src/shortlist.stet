@@ -116,7 +116,7 @@ fn settled_shortlist(item: Item, edit pools: Pools) -> Shortlist? {
   decision = try item.decision(:same_as)
   pool = pools.add([decision.entry_in(pools.inventory)])
   choices = pools.union([pool])
-  evidence = Evidence([Step { reason: :decided(decision.line), left: 1 }])
+  evidence = Evidence([Step { reason: :recognized(decision.line), left: 1 }])
   Shortlist { own: choices, choices, evidence }
 }
 

@@ -8,8 +8,8 @@ fn Deduction.narrow_by_structure(edit self) {
   loop {
     for id: ItemId, item in reverse @recovery.items {
       // A folder whose kept name isn't in the inventory says nothing about its contents, and a
-      // decided one keeps its entry whatever they say.
-      if item.file is none and @lists[id].own.size > 0 and not item.is_decided() {
+      // recognized one keeps its entry whatever they say.
+      if item.file is none and @lists[id].own.size > 0 and not item.was_recognized() {
         if @reopen(id) { @strike_taken_from(id, edit sieve) }
         @narrow_folder(id)
       }
@@ -49,7 +49,7 @@ data Witness { child: ItemId, folders: Choices }
 // inventory. So it says nothing, and nor does one that may be a later copy or have been emptied.
 fn Deduction.is_witness(self, child: ItemId) -> Bool {
   if @may_be_wrapped_top(child) { return false }
-  if @recovery.items[child].is_decided() { return not @distrust.detached.has(child) }
+  if @recovery.items[child].was_recognized() { return not @distrust.detached.has(child) }
   @lists[child].choices.size > 0
     and not @distrust.detached.has(child)
     and (not @distrust.muted.has(child) or @matches.by_item.has(child))
@@ -110,10 +110,10 @@ fn Deduction.within_folder(edit self, id: ItemId, choices: Choices) -> Choices {
   @pools.within(choices, @lists[folder].choices)
 }
 
-// Whatever doesn't fit in a decided folder is judged by itself.
+// Whatever doesn't fit in a recognized folder is judged by itself.
 fn Deduction.narrow_child(edit self, child: ItemId, folder: ItemId) {
   inside = @within_folder(child, @lists[child].choices)
-  may_stand_apart = @recovery.items[folder].is_decided() and @lists[child].choices.size > 0
+  may_stand_apart = @recovery.items[folder].was_recognized() and @lists[child].choices.size > 0
   if inside.size == 0 and (may_stand_apart or @is_known_unheard(child)) {
     @distrust.detached.add(child)
   } else {
@@ -190,7 +190,7 @@ fn Deduction.footing(self, id: ItemId) -> Footing {
   while @recovery.items[child].parent is some(folder) {
     if @distrust.detached.has(child) { return :contradicted }
     if @lists[folder].choices.size == 0 { break }
-    if @recovery.items[folder].is_decided() { return :backed }
+    if @recovery.items[folder].was_recognized() { return :backed }
 
     // A folder that's known only through this child can't vouch for it.
     other_witnesses = @witness_count(folder) - if @is_witness(child) { 1 } else { 0 }

@@ -57,10 +57,10 @@ fn Challenge.loses_to(self, held: Support, is_beside: Bool) -> Bool {
   held.outweighs(support) or (held.date and @has_odd_date)
 }
 
-// The entry's match, unless it was decided, and so is beyond dispute.
+// The entry's match, unless it was recognized, and so is beyond dispute.
 fn Deduction.deduced_holder(self, entry: EntryId) -> ItemId? {
   holder = try @matches.by_entry.get(entry)
-  if @recovery.items[holder].is_decided() { none } else { holder }
+  if @recovery.items[holder].was_recognized() { none } else { holder }
 }
 
 // Reopens each match that doesn't outweigh a surplus file's fit to the same entry.

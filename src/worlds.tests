@@ -3,7 +3,7 @@
 // report without asking the program whether two things fit.
 import json { Json }
 import random { Rng }
-import ./dating { Dating, Verdict }
+import ./dating { Dating, DateJudgment }
 import ./deduction { Deduction }
 import ./findings { Findings }
 import ./helpers { decide, inventory_of, recovery_of }
@@ -313,14 +313,14 @@ pub fn World.allows(self, item: Str, entry: Str) -> Bool {
   @heard.all(said => said.item != item or said.allows(entry))
 }
 
-pub fn World.is_decided(self, item: Str) -> Bool {
+pub fn World.was_recognized(self, item: Str) -> Bool {
   @heard.any(said => said.item == item and said.verdict == "is")
 }
 
 // The evidence of an item that one decision settles.
 pub fn World.citation(self, item: Str) -> Text? {
   at = try @heard.find_where(said => said.item == item and said.verdict is "is" | "unlisted")
-  words = if @is_decided(item) { "so" } else { "that it isn't in the inventory" }
+  words = if @was_recognized(item) { "so" } else { "that it isn't in the inventory" }
   "line {at + 2} of your decisions says {words}"
 }
 
@@ -470,7 +470,7 @@ pub fn World.recovery(self) -> Recovery {
   recovery_of(notation(found, is_recovered: true))
 }
 
-fn World.deduce<T: Owned>(self, use: fn(Verdict, Deduction) -> T) -> T {
+fn World.deduce<T: Owned>(self, use: fn(DateJudgment, Deduction) -> T) -> T {
   inventory = inventory_of(notation(@listed))
   var recovery = @recovery()
   decide(heard_notation(@heard), inventory, edit recovery)

@@ -102,7 +102,7 @@ proof fn matches_are_sound(
   deduced: Deduction,
   entries: [Entry],
   scanned: [Item],
-  dates: Verdict,
+  dates: DateJudgment,
 ) {
   require every found in identified {
     any id: ItemId { found.shows_match(deduced, id) }
