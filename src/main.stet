@@ -10,6 +10,7 @@ import ./inventory { Inventory }
 import ./recovery { Naming }
 import ./report { IdentifiedFile, Report, add_printable }
 import ./restorer { Inputs, Refusal, Restorer }
+import ./scan { Scan }
 
 type CandidateLimit = u32 where it >= 1
 
@@ -63,11 +64,12 @@ fn read_decisions(file: Path?) -> List<Decision> {
 // The report is made from what was read, and no other is printed.
 claim before Report.new(listed, scanned, _, _) {
   (last read_inventory returned parsed and identical(parsed, listed))
-    and (last disk.scan returned scan and identical(scan, scanned))
+    and (last Scan.new returned scan and identical(scan, scanned))
 }
 
-claim before disk.scan(_, _, _, _, decided) {
-  last read_decisions returned parsed and parsed == decided
+claim before Scan.new(_, listing, _, _, _, decided) {
+  (last disk.list returned seen and identical(seen, listing))
+    and (last read_decisions returned parsed and parsed == decided)
 }
 
 claim before Report.as_text(shown) { last Report.new returned made and identical(made, shown) }
@@ -107,14 +109,15 @@ fn survey(options: Options) -> (Report, Restorer?) {
     keeps_inner_names: options.inner_names,
   }
 
-  scan =
-    disk.scan(top, listed, naming, archive_zone, decided, keeps_tree: options.restore is not none)
+  listing = disk.list(top)
+  scan = Scan(top, listing, listed, naming, archive_zone, decided)
   restorer = if options.restore is some(destination) {
-    Restorer(top, options.folder.path(), scan.tree, destination.path(), inputs)
+    Restorer(top, options.folder.path(), listing.tree, destination.path(), inputs)
   } else {
     none
   }
 
+  _ = take listing  // It's large, and the report doesn't need it.
   (Report(listed, scan, options.dates, options.candidates), restorer)
 }
 

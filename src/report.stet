@@ -7,7 +7,7 @@ import system
 import ./choices { are_tied }
 import ./dating { Dating, DateJudgment }
 import ./deduction { Deduction }
-import ./disk { Scan, Skipped }
+import ./disk { Skipped }
 import ./findings { Comparison, Doubtful, Findings, Identified, matched }
 import ./inventory { Entry, EntryId, Inventory }
 import ./promises {
@@ -15,6 +15,7 @@ import ./promises {
   is_kept, is_permitted, is_singled_out, item_label, keeps_twins_together, may_be, was_recognized,
 }
 import ./recovery { Item, ItemId }
+import ./scan { Scan }
 
 pub data Report { dates: DateJudgment, findings: Findings, skipped: List<Skipped> }
 

@@ -1,15 +1,12 @@
 import system { FakeDisk }
-import zone
 import ./disk
-import ./helpers { inventory_of }
-import ./recovery { Naming }
 
 with Fs, Disk, FileInfo, FileControl = FakeDisk.new()
 
 fn restorer_to(destination: Path) -> Restorer {
   top = io.Folder.open_to_read("heap")
-  scan = disk.scan(top, inventory_of(""), Naming {}, zone.Zone.new_utc(), [], keeps_tree: true)
-  Restorer(top, "heap", scan.tree, destination, Inputs { inventory: "list", decisions: "heard" })
+  listing = disk.list(top)
+  Restorer(top, "heap", listing.tree, destination, Inputs { inventory: "list", decisions: "heard" })
 }
 
 test "a copy has the file's bytes and its modified time" {

@@ -9,7 +9,8 @@ with Fs, Disk, FileInfo, FileControl = FakeDisk.new()
 fn scan_heap(heard: Str = "") -> Scan {
   (listed, _) = inventory.parse("path,size,checksum\na,9,cbf43926\nb,9,cksum:1\nc,3,\n")
   (decided, _) = decisions.parse(decisions_csv(heard))
-  scan(io.Folder.open_to_read("heap"), listed, Naming {}, zone.Zone.new_utc(), decided)
+  top = io.Folder.open_to_read("heap")
+  Scan(top, disk.list(top), listed, Naming {}, zone.Zone.new_utc(), decided)
 }
 
 test "only files whose size has a checksum are summed, by each algorithm that it has" {
