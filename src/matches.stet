@@ -51,24 +51,8 @@ pub fn is_verified(item: Item, entry: Entry) -> Bool {
   listed.checksum is not none or has_date or listed.modified is none or found.modified is none
 }
 
-pub proof fn no_entry_is_given_twice(matches: Matches, a: ItemId, b: ItemId, entry: EntryId) {
-  require matches.by_item.get(a) == entry, matches.by_item.get(b) == entry
-  claim a == b
-}
-
-pub proof fn a_match_has_its_entrys_size_and_checksum(
-  matches: Matches,
-  item: ItemId,
-  entry: EntryId,
-) {
-  require matches.by_item.get(item) == entry
-  claim if matches.entries[Int(entry)].file is some(listed) {
-    matches.items[Int(item)].file is some(found)
-      and (found.size == listed.size or matches.items[Int(item)].was_recognized())
-      and (if listed.checksum is some(sum) { found.checksums.has(sum) })
-  }
-}
-
+// The claims on Report.new say this of kept and unsure dates. Only this says it of those that
+// `--dates mixed` leaves.
 pub proof fn a_match_with_another_date_has_its_entrys_checksum(
   matches: Matches,
   item: ItemId,

@@ -50,10 +50,10 @@ pub fn Report.new(
     }
   }
 
-  // No match contradicts a decision, and a file was read with its entry's checksum if it has one.
-  // The rest holds unless the archivist recognized it. It has its entry's size. Unless the report
-  // says that dates were set aside, only a checksum excuses a date that differs. An empty file has
-  // its entry's name or date.
+  // No match pairs a file with a folder, or contradicts a decision, and a file was read with its
+  // entry's checksum if it has one. The rest holds unless the archivist recognized it. It has its
+  // entry's size. Unless the report says that dates were set aside, only a checksum excuses a date
+  // that differs. An empty file has its entry's name or date.
   claim every found in result.findings.identified {
     is_sound_match(found, (old scan).recovery.items, inventory.entries, result.dates)
   }
@@ -124,6 +124,7 @@ pub spec fn is_sound_match(
     any entry in entries {
       found.recovered.bytes == item_label(item)
         and found.original.entry.bytes == entry_label(entry)
+        and (item.file is none) == (entry.file is none)
         and is_permitted(item, entry)
         and (entry.file?.checksum is none or has_checksum_of(item, entry))
         and if not was_recognized(item) {
