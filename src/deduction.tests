@@ -1,22 +1,19 @@
 import ./dating { Dating }
-import ./helpers { decide, inventory_of, recovery_of }
+import ./helpers { inventory_of, recovery_of, with_deduction }
 
 // Writes "1=a" for a firm match, "1?a|b" for candidates, and "1?" for an item that has none.
 fn outcome(listed: Str, recovered: Str, dates: Dating? = none, heard: Str = "") -> Text {
-  inventory = inventory_of(listed)
-  var recovery = recovery_of(recovered)
-  decide(heard, inventory, edit recovery)
-  _ = dating.judge_dates(edit recovery, inventory, dates)
-  deduction = deduce(inventory, recovery)
-  var words = List<Text>()
-  for id: ItemId, item in recovery.items {
-    paths = deduction.pools.entries(deduction.lists[id].choices)
-      .map(entry => inventory.entries[entry].path)
-    sign = if deduction.matches.by_item.has(id) { "=" } else { "?" }
-    words.push("{item.path}{sign}{paths.sorted().join("|")}")
-  }
+  with_deduction(listed, recovered, dates, heard, (_, deduced) => {
+    var words = List<Text>()
+    for id: ItemId, item in deduced.recovery.items {
+      paths = deduced.pools.entries(deduced.lists[id].choices)
+        .map(entry => deduced.inventory.entries[entry].path)
+      sign = if deduced.matches.by_item.has(id) { "=" } else { "?" }
+      words.push("{item.path}{sign}{paths.sorted().join("|")}")
+    }
 
-  words.join(" ")
+    words.join(" ")
+  })
 }
 
 test "any one clue can single out an entry" {

@@ -1,13 +1,8 @@
 import ./dating { Dating }
-import ./deduction
-import ./helpers { decide, inventory_of, recovery_of }
+import ./helpers { with_deduction }
 
 fn findings_of(listed: Str, recovered: Str, dates: Dating? = :kept, heard: Str = "") -> Findings {
-  inventory = inventory_of(listed)
-  var recovery = recovery_of(recovered)
-  decide(heard, inventory, edit recovery)
-  _ = dating.judge_dates(edit recovery, inventory, dates)
-  Findings(deduction.deduce(inventory, recovery), 5)
+  with_deduction(listed, recovered, dates, heard, (_, deduced) => Findings(deduced, 5))
 }
 
 test "the evidence can be followed from a match to the one that forced it" {

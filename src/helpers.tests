@@ -5,7 +5,9 @@ import time
 import zone
 import ./checksum
 import ./dates { FileDate }
+import ./dating { DateJudgment, Dating }
 import ./decisions
+import ./deduction { Deduction }
 import ./inventory { Inventory }
 import ./recovery { Found, Naming, Recovery }
 
@@ -92,4 +94,19 @@ pub fn decisions_csv(notation: Str) -> Text {
 pub fn decide(notation: Str, listed: Inventory, edit recovery: Recovery) {
   decisions.attach(decisions.parse(decisions_csv(notation)).0, listed, edit recovery)
   decisions.check_checksums(recovery, listed)
+}
+
+// Takes the notation of an inventory, a recovery and decisions through the survey's own steps.
+pub fn with_deduction<T: Owned>(
+  listed: Str,
+  recovered: Str,
+  dates: Dating?,
+  heard: Str,
+  use: fn(DateJudgment, Deduction) -> T,
+) -> T {
+  inventory = inventory_of(listed)
+  var recovery = recovery_of(recovered)
+  decide(heard, inventory, edit recovery)
+  judgment = dating.judge_dates(edit recovery, inventory, dates)
+  use(judgment, deduction.deduce(inventory, recovery))
 }

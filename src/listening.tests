@@ -2,7 +2,7 @@
 import random
 import ./audit { Audit }
 import ./dating { Dating }
-import ./helpers { decide, inventory_of }
+import ./helpers { decide, inventory_of, recovery_of }
 import ./worlds { World, folder_of, heard_notation, notation }
 
 test "a report contradicts no decision, right or wrong" (seed: u64) {
@@ -105,7 +105,7 @@ test "one more decision is refused just if it can't be right, and at its own lin
   var rng = random.new(seed)
   for world in worlds.decided(seed) {
     said = world.draw_decision(edit rng) else continue
-    var recovery = world.recovery(), line: Int? = none
+    var recovery = recovery_of(world.found_notation()), line: Int? = none
     inventory = inventory_of(notation(world.listed))
     decide(heard_notation(world.heard + [said]), inventory, edit recovery) catch e { line = e.line }
     expected: Int? = if world.accepts(said) { none } else { world.heard.size + 2 }

@@ -6,8 +6,7 @@ import random { Rng }
 import ./dating { Dating, DateJudgment }
 import ./deduction { Deduction }
 import ./findings { Findings }
-import ./helpers { decide, inventory_of, recovery_of }
-import ./recovery { Recovery }
+import ./helpers { with_deduction }
 import ./report { Report }
 
 // `sum` stands for a file's contents. It's none if no checksum was recorded, or could be read.
@@ -465,17 +464,15 @@ pub fn World.found(self, item: Str) -> Facts? {
   Facts { ..file, sum: if is_read { file.sum } else { none } }
 }
 
-pub fn World.recovery(self) -> Recovery {
-  found = Map.of_pairs(@recovered.map((item, _) => (Text(item), @found(item))))
-  recovery_of(notation(found, is_recovered: true))
+pub fn World.found_notation(self) -> Text {
+  notation(
+    Map.of_pairs(@recovered.map((item, _) => (Text(item), @found(item)))),
+    is_recovered: true,
+  )
 }
 
-fn World.deduce<T: Owned>(self, use: fn(DateJudgment, Deduction) -> T) -> T {
-  inventory = inventory_of(notation(@listed))
-  var recovery = @recovery()
-  decide(heard_notation(@heard), inventory, edit recovery)
-  dates = dating.judge_dates(edit recovery, inventory, @dates)
-  use(dates, deduction.deduce(inventory, recovery))
+pub fn World.deduce<T: Owned>(self, use: fn(DateJudgment, Deduction) -> T) -> T {
+  with_deduction(notation(@listed), @found_notation(), @dates, heard_notation(@heard), use)
 }
 
 pub fn World.report(self) -> Report {
