@@ -576,58 +576,6 @@ fn World.new(recordings: [Recording], accident: Accident) -> World {
   world
 }
 
-fn World.expect_true_entries(self) {
-  inventory = inventory_of(@listed.join(","))
-  var recovery = recovery_of(@recovered.join(","))
-  _ = dating.judge_dates(edit recovery, inventory, none)
-  deduction = deduce(inventory, recovery)
-  for id: ItemId, item in recovery.items {
-    original = @truth.get(item.path) else continue
-    var entry = inventory.find(original) else panic("the inventory is up to date"), at = id
-    is_silent = deduction.pools.entries(deduction.lists[id].choices).any(candidate => {
-      fit = clues.fit(item, inventory.entries[candidate])
-      (fit.date is :differs and fit.checksum is not :agrees)
-        or (item.file?.size == 0 and fit.name is not :agrees and fit.date is not :agrees)
-    })
-
-    loop {
-      expect deduction.pools.entries(deduction.lists[at].choices).has(entry)
-      expect (deduction.matches.by_item.get(at) else entry) == entry
-      at = recovery.items[at].parent else break
-      entry = inventory.entries[entry].parent else panic("the recovery added no folder")
-
-      // A file that may be newer or emptied says nothing about its folder, which may then have no
-      // candidates.
-      if is_silent and deduction.lists[at].choices.size == 0 { break }
-    }
-  }
-
-  expect deduction.distrust.detached.is_empty() and deduction.distrust.disputed.is_empty()
-}
-
-test "an intact item always keeps its true entry, so no firm match is wrong" (
-  recordings: [Recording; 12],
-  accident: Accident,
-) {
-  World(recordings, accident).expect_true_entries()
-}
-
-type HalfHours = Int where -48 <= it <= 48
-
-test "a shift of up to a day costs no recording its true entry, if one has a size of its own" (
-  sizes: [Few; 30],
-  shift: HalfHours,
-) {
-  var world = World {}
-  for hour, size in sizes.map(few => Int(few)) + [9] {
-    world.listed.push("hour{hour} {size} d5 t{60 * hour}")
-    world.recovered.push("#{hour} {size} d5 t{60 * hour + 30 * shift}")
-    world.truth["#{hour}"] = "hour{hour}"
-  }
-
-  world.expect_true_entries()
-}
-
 // A file that need have nothing to do with the inventory.
 data Stray { folder: Few, subfolder: Few, name: Few, size: Few, day: Few, sum: Few }
 
@@ -683,20 +631,6 @@ test "neither the numbering nor the inventory's order changes a verdict" (
   }
 
   expect forward.words().list().sorted() == backward.words().list().sorted()
-}
-
-test "of two files that nothing tells apart, neither is identified" (
-  recordings: [Recording; 12],
-  accident: Accident,
-) {
-  world = World(recordings, accident)
-  original = world.recovered.first_where(row => row.contains("#")) else return
-  twin = original.replace("#", "#77")
-  words = outcome(world.listed.join(","), "{world.recovered.join(",")},{twin}")
-    .words()
-    .map(word => Text(word))
-  verdict = try words.first_where(word => word.contains("#77"))
-  expect not verdict.contains("=") and words.has(verdict.replace("#77", "#"))
 }
 
 test "a newer recording changes no match of a file whose date fits" (

@@ -1,7 +1,7 @@
 // These tests judge the printed report, on made-up archives of any shape.
 import json
 import random
-import ./audit { Audit }
+import ./audit { Audit, is_folder }
 import ./worlds {
   Printed, Tree, World, cksum_of_nothing, folder_of, is_within, name_of, path_in, pick,
 }
@@ -23,7 +23,40 @@ fn World.confirm_truth(self) {
 }
 
 test "an intact item is given no other name, and its entry isn't called lost" (seed: u64) {
-  for world in worlds.intact(seed) { world.confirm_truth() }
+  for world in worlds.intact(seed) + worlds.with_seasons(seed) {
+    world.confirm_truth()
+    world.confirm(not world.history().has_conflict, "no evidence conflicts")
+  }
+}
+
+test "an intact file that has a say keeps the true entry of each folder around it" (seed: u64) {
+  for world in worlds.with_seasons(seed) {
+    audit = Audit(world)
+    for file, _ in world.truth {
+      entries = audit.entries_of(file)
+      if is_folder(file)
+          or audit.may_be_newer(file, entries)
+          or audit.may_be_emptied(file, entries) {
+        continue
+      }
+
+      for item, original in world.truth {
+        if not is_within(file, item) { continue }
+        world.confirm(audit.entries_of(item).has(original), "{file} speaks for {item}")
+      }
+    }
+  }
+}
+
+type HalfHours = Int where -48 <= it <= 48
+
+test "a shift of up to a day costs no recording its true entry, if one has a size of its own" (
+  seed: u64,
+  shift: HalfHours,
+) {
+  world = worlds.shifted(seed, 30 * shift)
+  world.confirm_truth()
+  world.confirm(not world.history().has_conflict, "no evidence conflicts")
 }
 
 test "decisions that are right cost no intact item its entry" (seed: u64) {
@@ -241,7 +274,7 @@ test "twin files or folders in the inventory stay candidates together" (seed: u6
 
 test "twin files or folders in the recovery keep the same candidates" (seed: u64) {
   var rng = random.new(seed)
-  for world in worlds.intact(seed) + worlds.messy(seed) {
+  for world in worlds.intact(seed) + worlds.with_seasons(seed) + worlds.messy(seed) {
     original = rng.choice(world.recovered.keys()) else continue
     World { ..world, recovered: with_twins(world.recovered, original) }.confirm_tie()
   }

@@ -10,7 +10,8 @@ import ./helpers { with_deduction }
 import ./report { Report }
 
 // `sum` stands for a file's contents. It's none if no checksum was recorded, or could be read.
-pub data Facts { size: Int, day: Int?, sum: Int? }
+// `minute` is counted from the start of `day`. Only a shifted world has one, and no Audit knows it.
+pub data Facts { size: Int, day: Int?, minute: Int? = none, sum: Int? }
 
 // Paths are written as in the report, so a folder's ends in a slash. It has no facts.
 pub type Tree = Map<Text, Facts?>
@@ -71,6 +72,29 @@ pub fn intact(seed: u64) -> List<World> {
 }
 
 pub fn World.is_intact(self) -> Bool { @truth.size == @recovered.size }
+
+// An intact world in which every recording is two folders deep, in a season of a show, and some
+// were always empty. A season that's cut off from its show comes back at the top.
+pub fn with_seasons(seed: u64) -> List<World> {
+  var rng = random.new(seed)
+  List.filled_by(worlds_per_seed, at => draw_seasons(edit rng, 3 + at / 2))
+}
+
+// An intact world of hourly recordings, whose times are all out by the same number of minutes. The
+// last one has a size of its own.
+pub fn shifted(seed: u64, minutes: Int) -> World {
+  var rng = random.new(seed), world = World {}
+  largest = rng.between(0, 2)
+  for hour in 0..=30 {
+    size = if hour == 30 { 9 } else { rng.between(0, largest) }
+    facts = Facts { size, day: 5, minute: 60 * hour, sum: none }
+    world.listed["hour{hour}"] = facts
+    world.recovered["#{hour}"] = Facts { ..facts, minute: 60 * hour + minutes, sum: hour }
+    world.truth["#{hour}"] = "hour{hour}"
+  }
+
+  world
+}
 
 // Files were also copied, damaged, moved, renamed and added.
 pub fn messy(seed: u64) -> List<World> { with_mishaps(intact(seed), seed) }
@@ -344,8 +368,14 @@ fn emptied(take tree: Tree, sum: Int?) -> Tree {
 }
 
 fn add_file(edit tree: Tree, folder: Str, name: Str, facts: Facts) {
-  if folder != top { tree[folder] = none }
+  add_folder(edit tree, folder)
   tree[path_in(folder, name)] = facts
+}
+
+fn add_folder(edit tree: Tree, folder: Str) {
+  if folder == top { return }
+  add_folder(edit tree, folder_of(folder))
+  tree[folder] = none
 }
 
 fn draw(edit rng: Rng, size: Int) -> World {
@@ -372,6 +402,52 @@ fn draw(edit rng: Rng, size: Int) -> World {
   }
 
   world.recover(edit rng, archive)
+  world
+}
+
+const shows: List<Text> = ["p/", "q/", "r/"]
+const seasons: List<Text> = ["x/", "y/", "z/"]
+const takes: List<Text> = ["a", "b", "c"]
+
+type Fate = in_folder | named_in_folder | loose | lost
+
+fn draw_seasons(edit rng: Rng, size: Int) -> World {
+  var world = World {}
+  (show_count, season_count) = (rng.between(1, 3), rng.between(1, 3))
+  (dated_share, summed_share) = (draw_share(edit rng), draw_share(edit rng))
+  reset_share = draw_share(edit rng)
+  is_cut_off = seasons.map(_ => rng.chance(0.4))
+  keeps_names = shows.map(_ => rng.chance(0.5))
+  for sum in 1..=size {
+    (show, season) = (rng.below(show_count), rng.below(season_count))
+    (folder, name) = (shows[show] + seasons[season], pick(edit rng, takes))
+    if world.listed.has(folder + name) { continue }
+    day: Int? = if rng.chance(dated_share) { rng.between(1, 2) } else { none }
+    listed = Facts {
+      size: rng.between(0, 2),
+      day,
+      sum: if rng.chance(summed_share) { sum } else { none },
+    }
+
+    add_file(edit world.listed, folder, name, listed)
+
+    fate = pick(edit rng, Fate.all)
+    if fate is :lost { continue }
+    var place = Text(top)
+    if fate is not :loose {
+      above = if is_cut_off[season] { Text(top) } else { "#1{show}/" }
+      is_named = keeps_names[show] and above != top
+      place = path_in(above, if is_named { seasons[season] } else { "#2{show}{season}/" })
+      if above != top { world.truth[above] = shows[show] }
+      world.truth[place] = folder
+    }
+
+    found_name = if fate is :named_in_folder { name } else { "#3{sum}" }
+    found_day = if rng.chance(reset_share) { recovery_day } else { day else recovery_day }
+    add_file(edit world.recovered, place, found_name, Facts { ..listed, day: found_day, sum })
+    world.truth[path_in(place, found_name)] = folder + name
+  }
+
   world
 }
 
@@ -443,8 +519,9 @@ pub fn notation(tree: Tree, is_recovered: Bool = false) -> Text {
   rows = tree.map((path, file) => {
     facts = file else return Text(path)
     day = facts.day.map(number => " d{number}") else ""
+    minute = facts.minute.map(number => " t{number}") else ""
     sum = facts.sum.map(number => " c{number}") else if is_recovered { " unread" } else { "" }
-    "{path} {facts.size}{day}{sum}"
+    "{path} {facts.size}{day}{minute}{sum}"
   })
 
   rows.join(", ")
@@ -488,6 +565,7 @@ pub data History {
   unpreferred: List<Text>,
   // Neighbors kept these from the entries with their checksums, in some pass.
   overruled: List<Text>,
+  has_conflict: Bool,  // Some pass detached an item or disputed a match.
 }
 
 pub fn World.history(self) -> History {
@@ -500,6 +578,8 @@ pub fn World.history(self) -> History {
       unpreferred: deduced.distrust.stranders.union(deduced.distrust.unsettled)
         .map(id => paths[Int(id)]),
       overruled: deduced.distrust.overruled.map(id => paths[Int(id)]),
+      has_conflict: not (deduced.distrust.detached.is_empty()
+        and deduced.distrust.disputed.is_empty()),
     }
   })
 }
