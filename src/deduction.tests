@@ -1,5 +1,6 @@
 import ./dating { Dating }
-import ./helpers { inventory_of, recovery_of, with_deduction }
+import ./helpers { with_deduction }
+import ./worlds
 
 // Writes "1=a" for a firm match, "1?a|b" for candidates, and "1?" for an item that has none.
 fn outcome(listed: Str, recovered: Str, dates: Dating? = none, heard: Str = "") -> Text {
@@ -526,159 +527,24 @@ test "a file is no copy of an entry that's ruled out, but may be one of the next
   expect outcome("a 5 d1 c1, b 5, c 5 d1 c3", "1 5 d1 c{each(1, 2)}", heard: "1 not a") == "1?b"
 }
 
-// Generated archives. They have few sizes, dates, names and folders, so that much is ambiguous.
-type Few = Int where 0 <= it <= 2
-type Fate = in_folder | named_in_folder | loose | lost
+test "whatever came back, a firm match is unique, verified and forced by its evidence" (seed: u64) {
+  for world in worlds.with_strays(seed) {
+    world.deduce((_, deduced) => {
+      for id: ItemId, item in deduced.recovery.items {
+        list = deduced.lists[id]
+        candidates = deduced.pools.entries(list.choices)
+        is_shown = list.evidence.steps().last()?.left == candidates.size
+        world.confirm(is_shown, "the evidence of {item.path} leaves its candidates")
+        if deduced.matches.by_item.get(id) is some(entry) {
+          world.confirm(candidates == [entry], "{item.path} has no candidate but its match")
+        }
 
-data Recording {
-  show: Few,
-  season: Few,
-  name: Few,
-  size: Few,
-  day: Few,
-  has_checksum: Bool,
-  loses_date: Bool,
-  fate: Fate,
-}
-
-// A season that's cut off from its show's folder comes back at the top.
-data Accident { resets_dates: Bool, cuts_off: [Bool; 3], keeps_folder_name: [Bool; 3] }
-
-// `truth` has the original path of each recovered file.
-data World { listed: List<Text> = [], recovered: List<Text> = [], truth: Map<Text, Text> = Map() }
-
-fn World.new(recordings: [Recording], accident: Accident) -> World {
-  var world = World {}, paths = Set<Text>()
-  for number, recording in recordings {
-    Recording { show, season, name, size, day, has_checksum, loses_date, fate } = recording
-    path = "show{show}/season{season}/take{name}"
-    if paths.has(path) { continue }
-    paths.add(path)
-    date = if day > 0 { "d{day}" } else { "" }
-    sum = "c{number + 1}"
-    world.listed.push("{path} {size} {date} {if has_checksum { sum[..] } else { "" }}")
-
-    above = if accident.cuts_off[season] { "" } else { "1{show}/" }
-    is_named = accident.keeps_folder_name[show] and not accident.cuts_off[season]
-    folder = if is_named { "{above}season{season}" } else { "{above}2{show}{season}" }
-    recovered = match fate {
-      :in_folder => "{folder}/#{number}"
-      :named_in_folder => "{folder}/take{name}"
-      :loose => "#{number}"
-      :lost => continue
-    }
-
-    is_reset = accident.resets_dates or loses_date
-    world.recovered.push("{recovered} {size} {if is_reset { "" } else { date[..] }} {sum}")
-    world.truth[recovered] = path
-  }
-
-  world
-}
-
-// A file that need have nothing to do with the inventory.
-data Stray { folder: Few, subfolder: Few, name: Few, size: Few, day: Few, sum: Few }
-
-// `renumber` changes the recovery's numbers, and with them the order of the items.
-fn stray_notation(strays: [Stray], renumber: fn(Int) -> Int) -> Text {
-  var rows = List<Text>()
-  for at, stray in strays {
-    var path = if stray.folder > 0 { "#{renumber(stray.folder)}/" } else { "" }
-    if stray.subfolder == 1 { path.add("season1/") }
-    if stray.subfolder == 2 { path.add("#{renumber(3)}/") }
-    path.add(if stray.name == 2 { "take{stray.size}" } else { "#{renumber(at + 4)}" })
-    rows.push(
-      "{path} {stray.size} d{stray.day} {if stray.sum == 2 and at == 0 { "unread" } else { "c{stray.sum}" }}"
-    )
-  }
-
-  rows.join(",")
-}
-
-test "whatever came back, a firm match is unique, verified and forced by its evidence" (
-  recordings: [Recording; 10],
-  strays: [Stray; 8],
-  accident: Accident,
-) {
-  inventory = inventory_of(World(recordings, accident).listed.join(","))
-  var recovery = recovery_of(stray_notation(strays, number => number))
-  recovery.forget_dates(_ => accident.resets_dates)
-  _ = dating.judge_dates(edit recovery, inventory, each(some(Dating.kept), none))
-  deduction = deduce(inventory, recovery)
-  for id: ItemId, item in recovery.items {
-    list = deduction.lists[id]
-    candidates = deduction.pools.entries(list.choices)
-    expect list.evidence.steps().last()?.left == candidates.size
-    if deduction.matches.by_item.get(id) is some(entry) { expect candidates == [entry] }
-    for entry in candidates {
-      expect (deduction.matches.by_entry.get(entry) else id) == id
-      expect clues.fit(item, inventory.entries[entry]).checksum is not :differs
-    }
-  }
-}
-
-test "neither the numbering nor the inventory's order changes a verdict" (
-  recordings: [Recording; 10],
-  strays: [Stray; 8],
-  accident: Accident,
-) {
-  listed = World(recordings, accident).listed
-  forward = outcome(listed.join(","), stray_notation(strays, number => 100 + number))
-  var backward =
-    outcome(listed.reversed().join(","), stray_notation(strays, number => 999 - number))
-  for number in 0..20 {
-    backward = backward.replace("#{999 - number}", "#{100 + number}")
-  }
-
-  expect forward.words().list().sorted() == backward.words().list().sorted()
-}
-
-test "a newer recording changes no match of a file whose date fits" (
-  recordings: [Recording; 10],
-  strays: [Stray; 8],
-  accident: Accident,
-  name: Few,
-  size: Few,
-) {
-  dated = recordings.map(recording => Recording { ..recording, day: max(recording.day, 1) })
-  listed = World(dated, accident).listed.join(",")
-  recovered = stray_notation(strays, number => number)
-  (folder, neighbor) = recovered.cut(' ').0.cut_last('/')
-  path = "{if neighbor is none { "" } else { "{folder}/" }}{["#77", "take0", "take1"][name]}"
-  if recovered.split(',').any(row => row.cut(' ').0 == path) { return }
-
-  before = matches_by_date(listed, recovered)
-  after = matches_by_date(listed, "{recovered},{path} {size} c77")
-
-  // It can't be told from an intact neighbor, so it may keep a checksum from being preferred.
-  around = "{path.cut('/').0}/"
-  if before.preferred.any(file => file.starts_with(around) and not after.preferred.has(file)) {
-    expect after.matches.all(found => before.matches.has(found))
-  } else {
-    expect after.matches == before.matches
-  }
-}
-
-// `preferred` has the files whose checksums were preferred.
-data DatedMatches { matches: List<(Text, Text)>, preferred: List<Text> }
-
-fn matches_by_date(listed: Str, recovered: Str) -> DatedMatches {
-  inventory = inventory_of(listed)
-  var recovery = recovery_of(recovered)
-  _ = dating.judge_dates(edit recovery, inventory, none)
-  deduction = deduce(inventory, recovery)
-  var preferred = List<Text>()
-  for id: ItemId, item in recovery.items {
-    if deduction.lists[id].evidence.steps().any(step => step.reason is :checksum_preferred) {
-      preferred.push(item.path)
-    }
-  }
-
-  matches = deduction.matches.by_item
-    .filter_map((id, entry) => {
-      if deduction.fit(id, entry).date is not :agrees { return none }
-      (recovery.items[id].path, inventory.entries[entry].path)
+        for entry in candidates {
+          is_free = (deduced.matches.by_entry.get(entry) else id) == id
+          is_possible = deduced.fit(id, entry).checksum is not :differs
+          world.confirm(is_free and is_possible, "{item.path} can still be each candidate")
+        }
+      }
     })
-    .sorted()
-  DatedMatches { matches, preferred }
+  }
 }

@@ -3,7 +3,8 @@ import json
 import random
 import ./audit { Audit, is_folder }
 import ./worlds {
-  Printed, Tree, World, cksum_of_nothing, folder_of, is_within, name_of, path_in, pick,
+  Facts, Printed, Tree, World, cksum_of_nothing, folder_of, is_within, name_of, path_in, pick,
+  recovery_day,
 }
 
 fn World.confirm_truth(self) {
@@ -101,6 +102,38 @@ test "whichever jingles have checksums, a neighbor with an odd date keeps a cand
       is_stranded = audit.has_odd_date(file) and audit.entries_of(file).is_empty()
       world.confirm(not is_stranded, "{file} has a candidate")
     }
+  }
+}
+
+fn matches_by_date(printed: Printed) -> Set<Text> {
+  dated = printed.findings.identified.filter(found => found.original.agrees.has("date"))
+  Set.of(dated.map(found => "{found.recovered} = {found.original.entry}"))
+}
+
+fn files_that_preferred(printed: Printed) -> List<Text> {
+  printed.evidence().filter_map(((file, evidence)) => {
+    if evidence.any(step => step.starts_with("preferring")) { file } else { none }
+  })
+}
+
+test "a newer recording changes no match of a file whose date fits" (seed: u64) {
+  var rng = random.new(~seed)
+  for drawn in worlds.with_strays(seed, is_dated: true) {
+    var world = World { ..drawn, dates: none }
+    before = world.survey()
+    neighbor = pick(edit rng, world.recovered.keys().filter(item => not is_folder(item)))
+    newer = path_in(folder_of(neighbor), pick(edit rng, ["#77", "a", "b"]))
+    if world.recovered.has(newer) { continue }
+    world.recovered[newer] = Facts { size: rng.between(0, 2), day: recovery_day, sum: 77 }
+    after = world.survey()
+
+    // It can't be told from an intact neighbor, so it may keep a checksum from being preferred.
+    has_kept_one = files_that_preferred(before).any(file => {
+      is_within(file, "{newer.cut('/').0}/") and not files_that_preferred(after).has(file)
+    })
+
+    (had, has) = (matches_by_date(before), matches_by_date(after))
+    world.confirm(if has_kept_one { had.has_all(has) } else { has == had }, "{newer} changes none")
   }
 }
 
@@ -330,7 +363,7 @@ test "a report is the same whether or not the empty entries have checksums" (see
 
 test "no verdict depends on the numbering, or on the inventory's order" (seed: u64) {
   var rng = random.new(seed)
-  for world in worlds.messy(seed) + worlds.decided(seed) {
+  for world in worlds.messy(seed) + worlds.with_strays(seed) + worlds.decided(seed) {
     var rows = world.listed.map((path, file) => (Text(path), file))
     rng.shuffle(edit rows)
     shuffled = World {

@@ -39,7 +39,7 @@ pub data World {
 
 pub const top = "./"
 pub const cksum_of_nothing = 4_294_967_295
-const recovery_day = 9999
+pub const recovery_day = 9999
 const worlds_per_seed = 20
 
 pub fn folder_of(path: Str) -> Text {
@@ -256,6 +256,33 @@ pub fn crowded(seed: u64) -> List<World> {
       }
 
       add_file(edit world.recovered, pick(edit rng, [top, "#1/", "#2/"]), found_name, facts)
+    }
+
+    world
+  })
+}
+
+// The inventory has seasons, as above. The recovered files are drawn apart from it, and are up to
+// two folders deep. If `is_dated`, every entry has a date.
+pub fn with_strays(seed: u64, is_dated: Bool = false) -> List<World> {
+  var rng = random.new(seed)
+  List.filled_by(worlds_per_seed, at => {
+    var world = World {
+      listed: draw_seasons(edit rng, 3 + at / 2).listed,
+      dates: pick(edit rng, [none, none, some(Dating.kept), some(:lost)]),
+    }
+
+    for _, edit file in world.listed {
+      if is_dated and edit file is some(facts) { facts.day = facts.day else 1 }
+    }
+
+    for number in 0..2 + at / 3 {
+      outer = pick(edit rng, [top, "#1/", "#2/"])
+      folder = pick(edit rng, [Text(outer), path_in(outer, seasons[1]), path_in(outer, "#3/")])
+      size = rng.between(0, 2)
+      name = if rng.chance(0.3) { takes[size] } else { "#4{number}" }
+      sum: Int? = if number == 0 and rng.chance(0.3) { none } else { rng.between(0, 2) }
+      add_file(edit world.recovered, folder, name, Facts { size, day: rng.between(0, 2), sum })
     }
 
     world
