@@ -100,38 +100,6 @@ test "a near miss is the lost entry that's most like the file" {
   expect near.entry == entry and near.differs == [difference]
 }
 
-type Few = Int where 0 <= it <= 2
-data Sketch { folder: Few, size: Few, day: Few, sum: Few }
-
-fn Sketch.notation(self, number: Int) -> Text {
-  var text = "{@folder}/{number} {@size}"
-  if @day > 0 { text.add(" d{@day}") }
-  if @sum > 0 { text.add(" c{@sum}") }
-  text
-}
-
-test "every file on either side is accounted for, once" (
-  listed: List<Sketch>,
-  recovered: List<Sketch>,
-) {
-  entries = List.filled_by(listed.size, at => listed[at].notation(at))
-  files = List.filled_by(recovered.size, at => recovered[at].notation(at))
-  findings = findings_of(entries.join(","), files.join(","), each(some(Dating.kept), none))
-  reported_files = findings.identified.map(found => found.recovered)
-    + findings.doubtful.map(found => found.recovered)
-    + findings.unmatched.map(found => found.recovered)
-  reported_entries = findings.identified.map(found => found.original.entry)
-    + findings.among_doubtful
-    + findings.partly_lost.flat_map(group => group.entries)
-    + findings.lost.map(lost => lost.entry)
-  for (reported, rows) in [(reported_files, files), (reported_entries, entries)] {
-    expect reported.filter(path => not path.ends_with("/")).sorted()
-      == rows.map(row => Text(row.cut(' ').0)).sorted()
-  }
-
-  expect findings.identified.all(found => not found.evidence.is_empty())
-}
-
 type Place = top | in_folder | in_subfolder | in_named_folder | absent
 
 fn Place.notation(self, name: Str, size: Int) -> Text {

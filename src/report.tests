@@ -219,7 +219,7 @@ test "no match or candidate has another size, or a conflicting checksum" (seed: 
 }
 
 test "every item and every file of the inventory is reported just once" (seed: u64) {
-  for world in worlds.messy(seed) + worlds.decided(seed) {
+  for world in worlds.messy(seed) + worlds.nameless(seed) + worlds.decided(seed) {
     findings = world.survey().findings
     items = findings.identified.map(found => found.recovered)
       + findings.doubtful.map(found => found.recovered)
@@ -228,6 +228,8 @@ test "every item and every file of the inventory is reported just once" (seed: u
 
     matched = findings.identified.map(found => found.original.entry)
     world.confirm(Set.of(matched).size == matched.size, "no entry is given twice")
+    is_shown = findings.identified.all(found => not found.evidence.is_empty())
+    world.confirm(is_shown, "each match shows its evidence")
 
     in_doubt = findings.among_doubtful + findings.partly_lost.flat_map(group => group.entries)
     candidates = findings.doubtful.flat_map(found => found.candidates.map(other => other.entry))

@@ -289,6 +289,17 @@ pub fn with_strays(seed: u64, is_dated: Bool = false) -> List<World> {
   })
 }
 
+// Both sides have the same three numbered folders, and no names. Either may have no files, or
+// dozens, which share a few sizes, days and checksums.
+pub fn nameless(seed: u64) -> List<World> {
+  var rng = random.new(seed)
+  List.filled_by(worlds_per_seed, at => World {
+    listed: draw_nameless(edit rng, 3 * at, usual_day: none, usual_sum: none),
+    recovered: draw_nameless(edit rng, 3 * at, usual_day: recovery_day, usual_sum: 0),
+    dates: pick(edit rng, [none, some(Dating.kept)]),
+  })
+}
+
 // An intact world, with decisions that are all true.
 pub fn rightly_decided(seed: u64) -> List<World> { with_true_decisions(intact(seed), seed) }
 
@@ -476,6 +487,19 @@ fn draw_seasons(edit rng: Rng, size: Int) -> World {
   }
 
   world
+}
+
+fn draw_nameless(edit rng: Rng, most: Int, usual_day: Int?, usual_sum: Int?) -> Tree {
+  var tree: Tree = Map()
+  for number in 0..rng.between(0, most) {
+    add_file(edit tree, pick(edit rng, ["#0/", "#1/", "#2/"]), "#{number}", Facts {
+      size: rng.between(0, 2),
+      day: pick(edit rng, [usual_day, some(1), some(2)]),
+      sum: pick(edit rng, [usual_sum, some(1), some(2)]),
+    })
+  }
+
+  tree
 }
 
 fn draw_share(edit rng: Rng) -> F64 { pick(edit rng, [0.0, 0.3, 0.7, 1.0]) }
