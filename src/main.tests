@@ -1,4 +1,8 @@
-// These tests run the real main on a simulated machine.
+// Helpers that run the real main on a simulated machine. The tests that use them are in
+// scenarios/, in a file for each subject:
+//   printing     the report, as text and as JSON
+//   inputs       bad inputs, and the options on made-up names
+//   listing      names that can't be read, or that go during the survey
 import crc
 import file_details
 import io
@@ -12,7 +16,37 @@ import server/scenarios {
 import ./worlds { World }
 import ./helpers
 
-const listed = """
+pub fn on_machine(scene: fn()) { scenarios.run(main, autostart: false, scene) }
+
+// Writes the inventory to list.csv, and each file, a path with its contents, below heap/.
+pub fn with_heap(inventory: Str, heap: [(Str, Str)], scene: fn()) {
+  on_machine(() => {
+    write_file("list.csv", inventory)
+    for (path, bytes) in heap { write_file("heap/{path}", bytes) }
+    scene()
+  })
+}
+
+// Surveys such a heap once. `heard` has the rows of the decisions.
+pub fn survey_heap(
+  inventory: Str,
+  heap: [(Str, Str)],
+  options: Str = "",
+  heard: Str? = none,
+) -> CommandResult {
+  var surveyed = CommandResult {}
+  with_heap(inventory, heap, () => {
+    surveyed = if heard is some(rows) {
+      run_with_decisions(rows, options)
+    } else {
+      run_command("list.csv heap {options}")
+    }
+  })
+
+  surveyed
+}
+
+pub const sample_inventory = """
   path,size,checksum
   news/mon.wav,9,cbf43926
   news/tue.wav,9,
@@ -21,206 +55,41 @@ const listed = """
   jazz/c.wav,3,
   """
 
-fn with_archive(scene: fn()) {
-  files: [(Str, [u8]); 5] = [
-    ("list.csv", listed),
-    ("heap/1", "123456789"),
-    ("heap/2", "987654321"),
-    ("heap/3", "ab"),
-    ("heap/4", "x"),
-  ]
-  scenarios.run(main, autostart: false, files: files, scene)
+// In this heap 1 and 2 are identified, 3 is doubtful and 4 is unmatched.
+pub fn with_sample(scene: fn()) {
+  with_heap(
+    sample_inventory,
+    [("1", "123456789"), ("2", "987654321"), ("3", "ab"), ("4", "x")],
+    scene,
+  )
 }
 
-// Writes the inventory to list.csv, and each file, a path with its contents, below heap/.
-fn with_heap(inventory: Str, heap: [(Str, Str)], scene: fn()) {
-  scenarios.run(main, autostart: false, () => {
-    write_file("list.csv", inventory)
-    for (path, bytes) in heap { write_file("heap/{path}", bytes) }
-    scene()
-  })
+pub fn write_dated(path: Str, contents: Str, modified: Str) {
+  moment = time.parse(modified) else panic("that's a time")
+  main_host().edit_disk(fake => fake.time = moment.micros() * 1000)
+  write_file(path, contents)
 }
 
-test "the report has each kind of finding, with its evidence" with scenarios {
-  expected = """
-    Recovered files: 2 identified, 1 doubtful, 1 unmatched
-    Inventory files: 2 found, 2 in doubt, 1 seemingly lost
-    Dates: taken as lost, so no date was used
+pub fn run_with_decisions(rows: Str, options: Str = "") -> CommandResult {
+  write_file("heard.csv", "recovered,verdict,entry\n{rows}")
+  run_command("list.csv heap --decisions heard.csv {options}")
+}
 
-    IDENTIFIED
-    1 = news/mon.wav  (same size, checksum)
-        - its size, 9 bytes, fits 2 entries
-        - other matches, such as 2 = news/tue.wav, leave 1
-    2 = news/tue.wav  (same size)
-        - its size, 9 bytes, fits 2 entries
-        - ruling out conflicting checksums leaves 1
-
-    DOUBTFUL
-    3 may be
-        ? jazz/a.wav  (same size)
-        ? jazz/b.wav  (same size)
-        - its size, 2 bytes, fits 2 entries
-
-    UNMATCHED
-    4
-        - its size, 1 byte, fits 0 entries
-
-    PARTLY LOST
-    At least 1 of these 2:
-        jazz/a.wav
-        jazz/b.wav
-
-    SEEMS LOST
-    jazz/c.wav  (3 bytes)
-
-    """
-  with_archive(() => {
-    expect run_command("list.csv heap") == CommandResult { stdout: expected }
-  })
+// Each file below out/, hidden ones too, as "path=contents".
+pub fn restored() -> List<Text> {
+  main_host()
+    .edit_disk(fake => {
+      fake.files.filter_map((path, bytes) => "{try path.strip_prefix("out/")}={bytes.utf8_lossy()}")
+    })
+    .sorted()
 }
 
 test "a damaged file and the entry that it resembles point to each other" with scenarios {
-  with_archive(() => {
+  with_sample(() => {
     write_file("heap/c.wav", "x")
     printed = run_command("list.csv heap").stdout
     expect printed.contains("    ~ jazz/c.wav  (same name; different size)\n")
     expect printed.ends_with("jazz/c.wav  (3 bytes; but see c.wav above)\n")
-  })
-}
-
-test "the report can be JSON" with scenarios {
-  with_archive(() => {
-    printed = json.parse(run_command("list.csv heap --json --dates mixed").stdout)
-    expect printed.at("dates").text() == "mixed"
-    first = printed.at("findings").at("identified").item(0)
-    expect first.at("recovered").text() == "1"
-      and first.at("original").at("entry").text() == "news/mon.wav"
-    expect printed.at("findings").at("lost").item(0).at("size").int() == 3
-  })
-}
-
-test "the archivist can say which names and folders the recovery made" with scenarios {
-  with_archive(() => {
-    write_file("list.csv", "path,size\nx/0900,1\nx/1000,1\ny/a,2\nz/b,3\n")
-    write_file("odd/7/1000", "a")
-    write_file("odd/dir1/carved_a", "ab")
-    write_file("odd/dir1/8", "abc")
-    expect run_command("list.csv odd").stdout.starts_with("Recovered files: 1 identified")
-    expect run_command("list.csv odd --inner-names --nameless 'carved_*' --container 'dir*'").stdout
-      .starts_with("Recovered files: 3 identified")
-  })
-}
-
-test "a container doesn't take the entry of a folder with its name" with scenarios {
-  scenarios.run(main, autostart: false, () => {
-    write_file("list.csv", "path,size\nmisc/a,3\nother/a,3\nz,4\n")
-    write_file("heap/misc/1", "zzzz")
-    write_file("heap/2/3", "aaa")
-    expect run_command("list.csv heap --container misc").stdout
-      .contains("\n2/3 may be\n    ? misc/a  (same size)\n    ? other/a  (same size)\n")
-  })
-}
-
-test "a long list of candidates is cut short" with scenarios {
-  with_archive(() => {
-    expect run_command("list.csv heap --candidates 1").stdout
-      .contains("(same size)\n    ? and 1 more\n")
-    expect run_command("list.csv heap --candidates 0").exit_code == 2
-  })
-}
-
-test "a name can't forge a line or control the terminal" with scenarios {
-  with_archive(() => {
-    write_file("heap/é\nSEEMS LOST\u{1b}", "x")
-    expect run_command("list.csv heap").stdout.contains("\né\\x0aSEEMS LOST\\x1b\n")
-  })
-}
-
-test "a file that can't be looked up is reported, and the rest are surveyed" with scenarios {
-  with_archive(() => {
-    main_host().edit_disk(fake => fake.denied = ["heap/1"])
-    surveyed = run_command("list.csv heap")
-    expect surveyed.exit_code == 1 and surveyed.stdout.contains("This survey is incomplete")
-    expect surveyed.stdout.ends_with("NOT READ\n1: access is denied\n")
-    expect surveyed.stdout.contains("2 = news/tue.wav")
-  })
-}
-
-fn rename_or_remove(path: Str, new_path: Str?) {
-  heap = io.Folder.open_to_edit("heap")
-  if new_path is some(to) { heap.rename(path, to) } else { heap.remove(path) }
-}
-
-// Makes the change just before the survey's file operation with that number, if it has so many.
-fn survey_changing(operation: Int, path: Str, new_path: Str?) -> CommandResult? {
-  (surveyed, change) = sim.pause_at_file_operation(
-    operation,
-    1m,
-    () => run_command("list.csv heap"),
-    _ => main_host().run_function(() => rename_or_remove(path, new_path) catch e { panic("{e}") }),
-  )
-
-  if change is none { none } else { surveyed }
-}
-
-test "a name that goes during the listing is reported, and the rest are surveyed" with scenarios {
-  is_renamed = each(false, true)
-  name = if is_renamed { "900" } else { "notes.tmp" }
-  scenarios.run(main, autostart: false, () => {
-    write_file("list.csv", "path,size,checksum\nmon/news.wav,4,\n")
-    for number in 0..100 { write_file("heap/100/{number}", "") }
-    write_file("heap/900/901", "news")
-    write_file("heap/notes.tmp", "")
-    surveyed = survey_changing(60, name, if is_renamed { "mon" } else { none })
-      else panic("that is among the files of 100/")
-    expect surveyed.exit_code == 1
-    expect surveyed.stdout.ends_with("\nNOT READ\n{name}: no such file or folder\n")
-    expect surveyed.stdout.contains(if is_renamed { "\nnotes.tmp\n" } else { "\n900/901 = mon/" })
-  })
-}
-
-test "whichever name goes, and whenever, the report accounts for every file" with scenarios {
-  operation = each(1..=60)
-  gone = each("b", "b/d", "b/d/e", "b/f", "g")
-  files = ["a", "b/c", "b/d/e", "b/f", "g"]
-  scenarios.run(main, autostart: false, () => {
-    write_file("list.csv", listed)
-    for file in files {
-      write_file("heap/{file}", if file == "b/f" { "987654321" } else { "" })
-    }
-
-    outcome = survey_changing(operation, gone, "{gone}x")
-    if operation == 60 { expect outcome is none }  // So no operation was left out.
-    surveyed = outcome else return
-
-    (findings, not_read) = surveyed.stdout.cut_text("\nNOT READ\n")
-    unread = (not_read else "").lines().map(line => line.trim_suffix(": no such file or folder"))
-    expect surveyed.exit_code == if unread.is_empty() { 0 } else { 1 }
-    expect unread.all(path => path.starts_with(gone))
-    for file in files {
-      expect findings.lines().has(file)
-        or findings.lines().has(file.replace(gone, "{gone}x"))
-        or unread.any(path => file.starts_with(path))
-    }
-  })
-}
-
-test "bad input stops the survey with 2" with scenarios {
-  with_archive(() => {
-    expect run_command("list.csv nowhere")
-      == CommandResult { exit_code: 2, stderr: "survey: \"nowhere\": no such file or folder\n" }
-    write_file("list.csv", "path,size\na,1\na,2\n")
-    expect run_command("list.csv heap") == CommandResult {
-      exit_code: 2,
-      stderr: "survey: inventory line 3: the path is already in the inventory\n",
-    }
-  })
-}
-
-test "an unknown column gets a warning" with scenarios {
-  with_archive(() => {
-    write_file("list.csv", "path,size,chksum\n")
-    expect run_command("list.csv heap").stderr == "survey: ignoring the inventory's column chksum\n"
   })
 }
 
@@ -717,12 +586,6 @@ test "a folder's kept name can cost a file the entry with its checksum" with sce
   })
 }
 
-fn write_dated(path: Str, contents: Str, modified: Str) {
-  moment = time.parse(modified) else panic("that's a time")
-  main_host().edit_disk(fake => fake.time = moment.micros() * 1000)
-  write_file(path, contents)
-}
-
 test "dates that are an hour out aren't used" with scenarios {
   shifted = """
     path,size,modified
@@ -941,20 +804,15 @@ test "a made-up archive on the disk gets the report that the other tests judge" 
   })
 }
 
-fn run_with_decisions(rows: Str, options: Str = "") -> CommandResult {
-  write_file("heard.csv", "recovered,verdict,entry\n{rows}")
-  run_command("list.csv heap --decisions heard.csv {options}")
-}
-
 test "a file with no decisions changes no report" with scenarios {
-  with_archive(() => {
+  with_sample(() => {
     options = each("", "--json")
     expect run_with_decisions("", options) == run_command("list.csv heap {options}")
   })
 }
 
 test "bad or missing decisions stop the survey with 2" with scenarios {
-  with_archive(() => {
+  with_sample(() => {
     expect run_with_decisions("4,unlisted,\n5,unlisted,\n") == CommandResult {
       exit_code: 2,
       stderr: "survey: decisions line 3: the surveyed folder has no file \"5\"\n",
@@ -966,7 +824,7 @@ test "bad or missing decisions stop the survey with 2" with scenarios {
 }
 
 test "an unknown column of the decisions gets a warning" with scenarios {
-  with_archive(() => {
+  with_sample(() => {
     write_file("heard.csv", "recovered,verdict,entry,note\n")
     expect run_command("list.csv heap --decisions heard.csv").stderr
       == "survey: ignoring the decisions' column note\n"
@@ -1279,15 +1137,6 @@ test "a lost entry points to the first such file with no decision against it" wi
   })
 }
 
-// Each file below out/, hidden ones too, as "path=contents".
-fn restored() -> List<Text> {
-  main_host()
-    .edit_disk(fake => {
-      fake.files.filter_map((path, bytes) => "{try path.strip_prefix("out/")}={bytes.utf8_lossy()}")
-    })
-    .sorted()
-}
-
 fn has_folder(path: Str) -> Bool { main_host().edit_disk(fake => fake.is_folder(path)) }
 
 test "the identified files are restored, and the next round corrects a name" with scenarios {
@@ -1456,7 +1305,7 @@ test "a run leaves its inputs as they were, by whatever paths it meets them" wit
     (Text(heard), "list.csv heap --decisions {input}")
   }
 
-  with_archive(() => {
+  with_sample(() => {
     main_host().edit_disk(fake => fake.ignores_case = true)
     write_file("list.csv", archive)
     write_file("heard.csv", heard)
@@ -1507,7 +1356,7 @@ test "with nothing identified, no folder is made" with scenarios {
 }
 
 test "nothing is restored after bad input, or a report that was lost" with scenarios {
-  with_archive(() => {
+  with_sample(() => {
     refused = run_with_decisions("9,is,jazz/a.wav\n", "--restore out")
     expect refused.exit_code == 2 and refused.stdout == ""
     expect refused.stderr.contains("decisions line 2") and not refused.stderr.contains("restored")
@@ -1520,7 +1369,7 @@ test "nothing is restored after bad input, or a report that was lost" with scena
 }
 
 test "a copy stays when its file is no longer identified" with scenarios {
-  with_archive(() => {
+  with_sample(() => {
     expect run_with_decisions("3,is,jazz/a.wav\n", "--restore out").exit_code == 0
     expect run_command("list.csv heap --restore out").stderr == "survey: files restored: 2 of 2\n"
     expect restored() == ["jazz/a.wav=ab", "news/mon.wav=123456789", "news/tue.wav=987654321"]
@@ -1528,7 +1377,7 @@ test "a copy stays when its file is no longer identified" with scenarios {
 }
 
 test "an incomplete survey is restored too, and 4 outranks its 1" with scenarios {
-  with_archive(() => {
+  with_sample(() => {
     main_host().edit_disk(fake => fake.denied = ["heap/4"])
     incomplete = run_command("list.csv heap")
     expect incomplete.exit_code == 1
@@ -1551,7 +1400,7 @@ test "an incomplete survey is restored too, and 4 outranks its 1" with scenarios
 }
 
 test "a path that isn't restored is spelled as in the report" with scenarios {
-  with_archive(() => {
+  with_sample(() => {
     write_file("list.csv", "path,size\n\"late é\nshow\u{1b}[1m\",1\n")
     expect run_command("list.csv heap --restore heap").stderr
       .starts_with("survey: not restored: late é\\x0ashow\\x1b[1m: ")
@@ -1564,7 +1413,7 @@ test "on a disk that ignores case, one copy doesn't replace another" with scenar
     survey: files restored: 1 of 2
 
     """
-  with_archive(() => {
+  with_sample(() => {
     write_file("list.csv", "path,size\nNews/A.wav,2\nnews/a.wav,1\n")
     main_host().edit_disk(fake => fake.ignores_case = true)
     for _round in 0..2 {
@@ -1605,7 +1454,7 @@ fn modified(path: Path) -> Moment? {
 test "whatever fails, a path is as it was or has the whole copy, and the next run finishes"
     with scenarios {
   finished: List<Text> = ["news/mon.wav=123456789", "news/tue.wav=987654321"]
-  with_archive(() => {
+  with_sample(() => {
     write_dated("heap/1", "123456789", "2019-03-04T10:30:00Z")
     write_dated("out/news/mon.wav", "old", "2026-01-01T00:00:00Z")
     outcome = simulate(() => run_command("list.csv heap --restore out"))
@@ -1627,11 +1476,11 @@ test "whatever fails, a path is as it was or has the whole copy, and the next ru
 }
 
 test "two runs can restore to one folder at once" with scenarios {
-  with_archive(() => check_concurrent("list.csv heap --restore out", "list.csv heap --restore out"))
+  with_sample(() => check_concurrent("list.csv heap --restore out", "list.csv heap --restore out"))
 }
 
 test "a recording that's rewritten at any point isn't restored under its old name" with scenarios {
-  with_archive(() => {
+  with_sample(() => {
     write_file("list.csv", "path,size,checksum\na,9,cbf43926\n")
     operation = each(1..=80)
     rewritten = each("1234", "abcdefghi")
@@ -1653,7 +1502,7 @@ test "a copy gets a warning, and isn't counted, if the disk fails after the rena
     survey: files restored: 1 of 2
 
     """
-  with_archive(() => {
+  with_sample(() => {
     write_file("out/news/mon.wav", "old")
     outcome = simulate(
       replay: "error(Disk.close, 6, failed(other))",
@@ -1866,69 +1715,5 @@ test "a lost entry points to the last file that has it as its only near miss" wi
     """
   with_heap(archive, [("101", "12345678X"), ("102", "12345678Y")], () => {
     expect run_command("list.csv heap") == CommandResult { stdout: expected }
-  })
-}
-
-test "what's in lost+found is loose, and a short list counts the other candidates" with scenarios {
-  archive = """
-    path,size
-    news/intro.wav,3
-    news/mon.wav,4
-    jazz/a.wav,4
-    jazz/b.wav,4
-    """
-  expected = """
-    Recovered files: 1 identified, 1 doubtful, 0 unmatched
-    Inventory files: 1 found, 3 in doubt, 0 seemingly lost
-    Dates: taken as lost, so no date was used
-
-    IDENTIFIED
-    lost+found/#11 = news/intro.wav  (same size)
-        - its size, 3 bytes, fits 1 entry
-
-    DOUBTFUL
-    lost+found/#12 may be
-        ? news/mon.wav  (same size)
-        ? and 2 more
-        - its size, 4 bytes, fits 3 entries
-
-    UNMATCHED
-    lost+found/
-        - its name leaves none
-
-    PARTLY LOST
-    At least 2 of these 3:
-        news/mon.wav
-        jazz/a.wav
-        jazz/b.wav
-
-    """
-  with_heap(archive, [("lost+found/#11", "abc"), ("lost+found/#12", "abcd")], () => {
-    expect run_command("list.csv heap --candidates 1") == CommandResult { stdout: expected }
-  })
-}
-
-test "the JSON has the candidates, the near misses and the leads" with scenarios {
-  archive = """
-    path,size
-    a.wav,4
-    b.wav,4
-    talk.wav,9
-    """
-  expected = [
-    `{"dates":"lost","findings":{"identified":[],`,
-    `"doubtful":[{"recovered":"101","candidate_count":2,"candidates":[`,
-    `{"entry":"a.wav","agrees":["size"],"differs":[]},`,
-    `{"entry":"b.wav","agrees":["size"],"differs":[]}],`,
-    `"evidence":["its size, 4 bytes, fits 2 entries"]}],`,
-    `"unmatched":[{"recovered":"talk.wav","near_miss_count":1,`,
-    `"near_misses":[{"entry":"talk.wav","agrees":["name"],"differs":["size"]}],`,
-    `"evidence":["its size, 5 bytes, fits 0 entries"]}],`,
-    `"among_doubtful":[],"partly_lost":[{"entries":["a.wav","b.wav"],"doubtful_files":1}],`,
-    `"lost":[{"entry":"talk.wav","size":9,"resembled_by":"talk.wav"}]},"skipped":[]}`,
-    "\n",
-  ].join("")
-  with_heap(archive, [("101", "abcd"), ("talk.wav", "12345")], () => {
-    expect run_command("list.csv heap --json") == CommandResult { stdout: expected }
   })
 }
