@@ -3,6 +3,8 @@
 //   printing     the report, as text and as JSON
 //   inputs       bad inputs, and the options on made-up names
 //   listing      names that can't be read, or that go during the survey
+//   folders      the archive's top, and folders whose contents disagree
+//   empty_files  files that came back empty
 import crc
 import file_details
 import io
@@ -90,330 +92,6 @@ test "a damaged file and the entry that it resembles point to each other" with s
     printed = run_command("list.csv heap").stdout
     expect printed.contains("    ~ jazz/c.wav  (same name; different size)\n")
     expect printed.ends_with("jazz/c.wav  (3 bytes; but see c.wav above)\n")
-  })
-}
-
-test "the archive's top folder shows its evidence, though it's the only folder" with scenarios {
-  expected = """
-    Recovered files: 1 identified, 0 doubtful, 0 unmatched
-    Inventory files: 1 found, 0 in doubt, 0 seemingly lost
-    Dates: taken as lost, so no date was used
-
-    IDENTIFIED
-    101/ = ./
-        - holding 101/102 leaves 1
-    101/102 = a.wav  (same size)
-        - its size, 3 bytes, fits 1 entry
-
-    """
-  expected_json = concat([
-    `{"dates":"lost","findings":{"identified":[`,
-    `{"recovered":"101/","original":{"entry":"./","agrees":[],"differs":[]},`,
-    `"evidence":["holding 101/102 leaves 1"]},`,
-    `{"recovered":"101/102","original":{"entry":"a.wav","agrees":["size"],"differs":[]},`,
-    `"evidence":["its size, 3 bytes, fits 1 entry"]}],`,
-    `"doubtful":[],"unmatched":[],"among_doubtful":[],"partly_lost":[],"lost":[]},"skipped":[]}`,
-    "\n",
-  ])
-  scenarios.run(main, autostart: false, () => {
-    write_file("list.csv", "path,size\na.wav,3\n")
-    write_file("heap/101/102", "abc")
-    expect run_command("list.csv heap") == CommandResult { stdout: expected }
-    expect run_command("list.csv heap --json").stdout.bytes == expected_json
-
-    write_file("heap/101/100", "newer")
-    expect run_command("list.csv heap").stdout
-      == expected.replace("0 unmatched", "1 unmatched")
-        + "\nUNMATCHED\n101/100\n    - its size, 5 bytes, fits 0 entries\n"
-  })
-}
-
-test "the top folder's evidence can be a doubtful file" with scenarios {
-  expected = """
-    Recovered files: 0 identified, 1 doubtful, 0 unmatched
-    Inventory files: 0 found, 2 in doubt, 0 seemingly lost
-    Dates: taken as lost, so no date was used
-
-    IDENTIFIED
-    101/ = ./
-        - holding 101/102 leaves 1
-
-    DOUBTFUL
-    101/102 may be
-        ? a.wav  (same size)
-        ? b.wav  (same size)
-        - its size, 3 bytes, fits 2 entries
-
-    PARTLY LOST
-    At least 1 of these 2:
-        a.wav
-        b.wav
-
-    """
-  scenarios.run(main, autostart: false, () => {
-    write_file("list.csv", "path,size\na.wav,3\nb.wav,3\n")
-    write_file("heap/101/102", "abc")
-    expect run_command("list.csv heap") == CommandResult { stdout: expected }
-  })
-}
-
-test "a numbered folder around the archive's top doesn't outweigh its checksums" with scenarios {
-  archive = """
-    path,size,checksum
-    news.wav,4,1dd39950
-    talk.wav,5,c247b102
-    old/news.wav,4,
-    old/talk.wav,5,
-    """
-  expected = """
-    Recovered files: 2 identified, 0 doubtful, 0 unmatched
-    Inventory files: 2 found, 0 in doubt, 2 seemingly lost
-    Dates: taken as lost, so no date was used
-
-    IDENTIFIED
-    100/101/ = ./
-        - holding 100/101/news.wav leaves 1
-    100/101/news.wav = news.wav  (same size, name, checksum)
-        - its size, 4 bytes, fits 2 entries
-        - preferring entries that have its checksum leaves 1
-    100/101/talk.wav = talk.wav  (same size, name, checksum)
-        - its size, 5 bytes, fits 2 entries
-        - preferring entries that have its checksum leaves 1
-
-    UNMATCHED
-    100/
-        - nothing in it shows which folder it was
-
-    SEEMS LOST
-    old/news.wav  (4 bytes)
-    old/talk.wav  (5 bytes)
-
-    """
-  scenarios.run(main, autostart: false, () => {
-    write_file("list.csv", archive)
-    write_file("heap/100/101/news.wav", "news")
-    write_file("heap/100/101/talk.wav", "talk!")
-    expect run_command("list.csv heap") == CommandResult { stdout: expected }
-  })
-}
-
-test "a folder inside a numbered one may still be the archive's top" with scenarios {
-  archive = """
-    path,size
-    news.wav,4
-    talk.wav,5
-    old/news.wav,4
-    old/talk.wav,5
-    """
-  expected = """
-    Recovered files: 0 identified, 2 doubtful, 0 unmatched
-    Inventory files: 0 found, 4 in doubt, 0 seemingly lost
-    Dates: taken as lost, so no date was used
-
-    DOUBTFUL
-    100/101/ may be
-        ? ./
-        ? old/
-    100/101/news.wav may be
-        ? news.wav  (same size, name)
-        ? old/news.wav  (same size, name)
-        - its size, 4 bytes, fits 2 entries
-    100/101/talk.wav may be
-        ? talk.wav  (same size, name)
-        ? old/talk.wav  (same size, name)
-        - its size, 5 bytes, fits 2 entries
-
-    UNMATCHED
-    100/
-        - nothing in it shows which folder it was
-
-    PARTLY LOST
-    At least 1 of these 2:
-        news.wav
-        old/news.wav
-    At least 1 of these 2:
-        talk.wav
-        old/talk.wav
-
-    """
-  scenarios.run(main, autostart: false, () => {
-    write_file("list.csv", archive)
-    write_file("heap/100/101/news.wav", "news")
-    write_file("heap/100/101/talk.wav", "talk!")
-    expect run_command("list.csv heap") == CommandResult { stdout: expected }
-  })
-}
-
-test "an outer folder that's known by its other contents narrows the inner one" with scenarios {
-  archive = """
-    path,size
-    news.wav,4
-    talk.wav,5
-    old/news.wav,4
-    old/talk.wav,5
-    intro.wav,3
-    """
-  expected = """
-    Recovered files: 3 identified, 0 doubtful, 0 unmatched
-    Inventory files: 3 found, 0 in doubt, 2 seemingly lost
-    Dates: taken as lost, so no date was used
-
-    IDENTIFIED
-    100/ = ./
-        - holding 100/101 leaves 1
-    100/101 = intro.wav  (same size)
-        - its size, 3 bytes, fits 1 entry
-    100/102/ = old/
-        - being in 100/ leaves 1
-    100/102/news.wav = old/news.wav  (same size, name)
-        - its size, 4 bytes, fits 2 entries
-        - being in 100/102/ leaves 1
-    100/102/talk.wav = old/talk.wav  (same size, name)
-        - its size, 5 bytes, fits 2 entries
-        - being in 100/102/ leaves 1
-
-    SEEMS LOST
-    news.wav  (4 bytes)
-    talk.wav  (5 bytes)
-
-    """
-  scenarios.run(main, autostart: false, () => {
-    write_file("list.csv", archive)
-    write_file("heap/100/101", "abc")
-    write_file("heap/100/102/news.wav", "olds")
-    write_file("heap/100/102/talk.wav", "older")
-    expect run_command("list.csv heap") == CommandResult { stdout: expected }
-  })
-}
-
-test "a recording that came back empty isn't known by the checksum of nothing" with scenarios {
-  scenarios.run(main, autostart: false, () => {
-    write_file("list.csv", "path,size,checksum\nx/.keep,0,00000000\nx/c,3,\ny/talk,9,\ny/b,3,\n")
-    write_file("heap/1/talk", "")
-    write_file("heap/1/2", "bbb")
-    printed = run_command("list.csv heap").stdout
-    expect printed.contains("\n1/2 may be\n    ? x/c  (same size)\n    ? y/b  (same size)\n")
-    expect printed.ends_with("\ny/talk  (9 bytes; but see 1/talk above)\n")
-  })
-}
-
-test "two empty entries fit equally, though only one has a checksum" with scenarios {
-  scenarios.run(main, autostart: false, () => {
-    write_file("list.csv", "path,size,checksum\na,0,00000000\nb,0,\nconflicting,0,cbf43926\n")
-    write_file("heap/1", "")
-    expect run_command("list.csv heap").stdout
-      .contains("\n1 may be\n    ? a  (same size)\n    ? b  (same size)\n    - ")
-  })
-}
-
-const two_shows = """
-  path,size
-  jazz/.keep,0
-  jazz/show.wav,4
-  news/talk.wav,9
-  news/show.wav,4
-  """
-
-test "a recording that came back empty names neither itself nor its neighbor" with scenarios {
-  expected = """
-    Recovered files: 0 identified, 2 doubtful, 0 unmatched
-    Inventory files: 0 found, 3 in doubt, 1 seemingly lost
-    Dates: taken as lost, so no date was used
-
-    DOUBTFUL
-    101/ may be
-        ? jazz/
-        ? news/
-        - holding 101/103 leaves 2
-    101/102 may be
-        ? jazz/.keep  (same size)
-        - its size, 0 bytes, fits 1 entry
-        - not firm: it's empty, so it may be any recording that lost its contents
-    101/103 may be
-        ? jazz/show.wav  (same size)
-        ? news/show.wav  (same size)
-        - its size, 4 bytes, fits 2 entries
-
-    PROBABLY AMONG THE DOUBTFUL FILES
-    jazz/.keep
-
-    PARTLY LOST
-    At least 1 of these 2:
-        jazz/show.wav
-        news/show.wav
-
-    SEEMS LOST
-    news/talk.wav  (9 bytes)
-
-    """
-  scenarios.run(main, autostart: false, () => {
-    write_file("list.csv", two_shows)
-    write_file("heap/101/102", "")
-    write_file("heap/101/103", "news")
-    expect run_command("list.csv heap") == CommandResult { stdout: expected }
-  })
-}
-
-test "an empty file is still narrowed by its folder" with scenarios {
-  expected = """
-    Recovered files: 2 identified, 0 doubtful, 1 unmatched
-    Inventory files: 2 found, 0 in doubt, 2 seemingly lost
-    Dates: taken as lost, so no date was used
-
-    IDENTIFIED
-    101/ = news/
-        - holding 101/104 leaves 1
-    101/103 = news/show.wav  (same size)
-        - its size, 4 bytes, fits 2 entries
-        - being in 101/ leaves 1
-    101/104 = news/talk.wav  (same size)
-        - its size, 9 bytes, fits 1 entry
-
-    UNMATCHED
-    101/102
-        - its size, 0 bytes, fits 1 entry
-        - being in 101/ leaves none
-        ~ jazz/.keep  (same size)
-
-    SEEMS LOST
-    jazz/.keep  (0 bytes; but see 101/102 above)
-    jazz/show.wav  (4 bytes)
-
-    """
-  scenarios.run(main, autostart: false, () => {
-    write_file("list.csv", two_shows)
-    write_file("heap/101/102", "")
-    write_file("heap/101/103", "news")
-    write_file("heap/101/104", "123456789")
-    expect run_command("list.csv heap") == CommandResult { stdout: expected }
-  })
-}
-
-test "an empty file with its name is identified, and so is its folder" with scenarios {
-  expected = """
-    Recovered files: 2 identified, 0 doubtful, 0 unmatched
-    Inventory files: 2 found, 0 in doubt, 2 seemingly lost
-    Dates: taken as lost, so no date was used
-
-    IDENTIFIED
-    101/ = jazz/
-        - holding 101/.keep leaves 1
-    101/.keep = jazz/.keep  (same size, name)
-        - its size, 0 bytes, fits 1 entry
-    101/103 = jazz/show.wav  (same size)
-        - its size, 4 bytes, fits 2 entries
-        - being in 101/ leaves 1
-
-    SEEMS LOST
-    news/talk.wav  (9 bytes)
-    news/show.wav  (4 bytes)
-
-    """
-  scenarios.run(main, autostart: false, () => {
-    write_file("list.csv", two_shows)
-    write_file("heap/101/.keep", "")
-    write_file("heap/101/103", "jazz")
-    expect run_command("list.csv heap") == CommandResult { stdout: expected }
   })
 }
 
@@ -1564,71 +1242,6 @@ test "an overruled file has its entry back, and a checksum is still preferred el
       expect run_command("list.csv heap") == CommandResult { stdout: expected }
     },
   )
-}
-
-test "a file that's outvoted in its folder isn't firm by its size alone" with scenarios {
-  archive = """
-    path,size
-    news/a.wav,1
-    news/b.wav,2
-    jazz/moved.wav,7
-    """
-  expected = """
-    Recovered files: 2 identified, 1 doubtful, 0 unmatched
-    Inventory files: 2 found, 1 in doubt, 0 seemingly lost
-    Dates: taken as lost, so no date was used
-
-    IDENTIFIED
-    101/ = news/
-        - holding 101/102 leaves 1
-    101/102 = news/a.wav  (same size)
-        - its size, 1 byte, fits 1 entry
-    101/103 = news/b.wav  (same size)
-        - its size, 2 bytes, fits 1 entry
-
-    DOUBTFUL
-    101/104 may be
-        ? jazz/moved.wav  (same size)
-        - its size, 7 bytes, fits 1 entry
-        - its place in 101/ conflicts with other evidence, and wasn't used
-        - not firm: only its size speaks for it
-
-    PROBABLY AMONG THE DOUBTFUL FILES
-    jazz/moved.wav
-
-    """
-  with_heap(archive, [("101/102", "a"), ("101/103", "bb"), ("101/104", "1234567")], () => {
-    expect run_command("list.csv heap") == CommandResult { stdout: expected }
-  })
-}
-
-test "files whose folder is split evenly are judged by themselves" with scenarios {
-  archive = """
-    path,size
-    news/a.wav,1
-    jazz/b.wav,2
-    """
-  expected = """
-    Recovered files: 2 identified, 0 doubtful, 0 unmatched
-    Inventory files: 2 found, 0 in doubt, 0 seemingly lost
-    Dates: taken as lost, so no date was used
-
-    IDENTIFIED
-    101/a.wav = news/a.wav  (same size, name)
-        - its size, 1 byte, fits 1 entry
-        - its place in 101/ conflicts with other evidence, and wasn't used
-    101/b.wav = jazz/b.wav  (same size, name)
-        - its size, 2 bytes, fits 1 entry
-        - its place in 101/ conflicts with other evidence, and wasn't used
-
-    UNMATCHED
-    101/
-        - its contents point to different folders, or to one that another folder claims
-
-    """
-  with_heap(archive, [("101/a.wav", "a"), ("101/b.wav", "bb")], () => {
-    expect run_command("list.csv heap") == CommandResult { stdout: expected }
-  })
 }
 
 test "a file with the entry's name beats a rival that has only its size" with scenarios {
