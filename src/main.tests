@@ -5,6 +5,9 @@
 //   listing      names that can't be read, or that go during the survey
 //   folders      the archive's top, and folders whose contents disagree
 //   empty_files  files that came back empty
+//   copies       files that compete for one entry
+//   neighbors    neighbors that contradict a file's checksum
+//   leads        the file that a lost entry points to
 import crc
 import file_details
 import io
@@ -84,184 +87,6 @@ pub fn restored() -> List<Text> {
       fake.files.filter_map((path, bytes) => "{try path.strip_prefix("out/")}={bytes.utf8_lossy()}")
     })
     .sorted()
-}
-
-test "a damaged file and the entry that it resembles point to each other" with scenarios {
-  with_sample(() => {
-    write_file("heap/c.wav", "x")
-    printed = run_command("list.csv heap").stdout
-    expect printed.contains("    ~ jazz/c.wav  (same name; different size)\n")
-    expect printed.ends_with("jazz/c.wav  (3 bytes; but see c.wav above)\n")
-  })
-}
-
-const two_days = """
-  path,size,checksum
-  mon/talk.wav,6,dfd22d09
-  mon/news.wav,4,
-  tue/talk.wav,6,
-  tue/news.wav,4,
-  """
-
-test "a renamed copy doesn't take the original's entry, or name its own folder" with scenarios {
-  loose = """
-    Recovered files: 0 identified, 3 doubtful, 0 unmatched
-    Inventory files: 0 found, 4 in doubt, 0 seemingly lost
-    Dates: taken as lost, so no date was used
-
-    DOUBTFUL
-    101/ may be
-        ? mon/
-        ? tue/
-        - holding 101/news.wav leaves 2
-    101/news.wav may be
-        ? mon/news.wav  (same size, name)
-        ? tue/news.wav  (same size, name)
-        - its size, 4 bytes, fits 2 entries
-    101/talk.wav may be
-        ? mon/talk.wav  (same size, name, checksum)
-        ? tue/talk.wav  (same size, name)
-        - its size, 6 bytes, fits 2 entries
-    best.wav may be
-        ? mon/talk.wav  (same size, checksum; different name)
-        - its size, 6 bytes, fits 2 entries
-        - its name leaves none
-        - its checksum outweighs a changed name or date, which makes 1
-        - not firm: 101/talk.wav fits that entry too
-
-    PROBABLY AMONG THE DOUBTFUL FILES
-    mon/talk.wav
-    tue/talk.wav
-
-    PARTLY LOST
-    At least 1 of these 2:
-        mon/news.wav
-        tue/news.wav
-
-    """
-  boxed = loose
-    .replace("best.wav", "105/best.wav")
-    .replace(
-      "\nPROBABLY",
-      "\nUNMATCHED\n105/\n    - nothing in it shows which folder it was\n\nPROBABLY",
-    )
-  (path, expected) = each(("best.wav", loose), ("105/best.wav", boxed))
-  scenarios.run(main, autostart: false, () => {
-    write_file("list.csv", two_days)
-    write_file("heap/101/talk.wav", "monday")
-    write_file("heap/101/news.wav", "mons")
-    write_file("heap/{path}", "monday")
-    expect run_command("list.csv heap") == CommandResult { stdout: expected }
-  })
-}
-
-test "a renamed file is identified if no other has its checksum" with scenarios {
-  expected = """
-    Recovered files: 3 identified, 0 doubtful, 0 unmatched
-    Inventory files: 3 found, 0 in doubt, 1 seemingly lost
-    Dates: taken as lost, so no date was used
-
-    IDENTIFIED
-    101/ = tue/
-        - holding 101/talk.wav leaves 1
-    101/news.wav = tue/news.wav  (same size, name)
-        - its size, 4 bytes, fits 2 entries
-        - being in 101/ leaves 1
-    101/talk.wav = tue/talk.wav  (same size, name)
-        - its size, 6 bytes, fits 2 entries
-        - ruling out conflicting checksums leaves 1
-    best.wav = mon/talk.wav  (same size, checksum; different name)
-        - its size, 6 bytes, fits 2 entries
-        - its name leaves none
-        - its checksum outweighs a changed name or date, which makes 1
-
-    SEEMS LOST
-    mon/news.wav  (4 bytes)
-
-    """
-  scenarios.run(main, autostart: false, () => {
-    write_file("list.csv", two_days)
-    write_file("heap/101/talk.wav", "second")
-    write_file("heap/101/news.wav", "tues")
-    write_file("heap/best.wav", "monday")
-    expect run_command("list.csv heap") == CommandResult { stdout: expected }
-  })
-}
-
-// 101/ is Monday's folder, and `talk` is its intact talk.
-fn expect_mondays_talk(talk: Str) {
-  printed = json.decode<worlds.Printed>(run_command("list.csv heap --json --candidates 1").stdout)
-  expect printed.entries()["101/{talk}"] == Set.of([Text("mon/talk.wav")])
-  expect printed.findings.lost.all(lost => lost.entry != "mon/talk.wav")
-}
-
-test "a damaged neighbor doesn't cost a file the entry with its checksum" with scenarios {
-  (news, talk) = each(("news.wav", "talk.wav"), ("102", "103"))
-  archive = """
-    path,size,checksum
-    mon/news.wav,4,1dd39950
-    mon/talk.wav,5,c247b102
-    tue/news.wav,4,
-    tue/talk.wav,5,
-    """
-  wednesday = each("", "\nwed/news.wav,4,\nwed/talk.wav,5,")
-  scenarios.run(main, autostart: false, () => {
-    write_file("list.csv", archive + wednesday)
-    write_file("heap/101/{news}", "neXX")
-    write_file("heap/101/{talk}", "talk!")
-    expect_mondays_talk(talk)
-  })
-}
-
-test "a newer neighbor doesn't cost a file the entry with its checksum" with scenarios {
-  archive = """
-    path,size,checksum
-    mon/talk.wav,5,c247b102
-    tue/talk.wav,5,
-    tue/intro.wav,3,
-    """
-  scenarios.run(main, autostart: false, () => {
-    write_file("list.csv", archive)
-    write_file("heap/101/talk.wav", "talk!")
-    write_file("heap/101/102", "new")
-    expect_mondays_talk("talk.wav")
-  })
-}
-
-test "a folder's kept name can cost a file the entry with its checksum" with scenarios {
-  archive = """
-    path,size,checksum
-    mon/news.wav,4,1dd39950
-    mon/talk.wav,5,c247b102
-    tue/news.wav,4,
-    tue/talk.wav,5,
-    """
-  expected = """
-    Recovered files: 2 identified, 0 doubtful, 0 unmatched
-    Inventory files: 2 found, 0 in doubt, 2 seemingly lost
-    Dates: taken as lost, so no date was used
-
-    IDENTIFIED
-    tue/ = tue/  (same name)
-        - its name leaves 1
-    tue/news.wav = tue/news.wav  (same size, name)
-        - its size, 4 bytes, fits 2 entries
-        - ruling out conflicting checksums leaves 1
-    tue/talk.wav = tue/talk.wav  (same size, name)
-        - its size, 5 bytes, fits 2 entries
-        - being in tue/ leaves 1
-
-    SEEMS LOST
-    mon/news.wav  (4 bytes)
-    mon/talk.wav  (5 bytes)
-
-    """
-  scenarios.run(main, autostart: false, () => {
-    write_file("list.csv", archive)
-    write_file("heap/tue/news.wav", "tues")
-    write_file("heap/tue/talk.wav", "talk!")
-    expect run_command("list.csv heap") == CommandResult { stdout: expected }
-  })
 }
 
 test "dates that are an hour out aren't used" with scenarios {
@@ -721,100 +546,6 @@ test "an `in` and a `not` are one step" with scenarios {
   })
 }
 
-test "a lost entry points to a moved file that has its checksum" with scenarios {
-  archive = """
-    path,size,checksum
-    mon/news.wav,4,1dd39950
-    tue/a.wav,4,
-    tue/b.wav,4,
-    """
-  expected = """
-    Recovered files: 0 identified, 1 doubtful, 0 unmatched
-    Inventory files: 0 found, 2 in doubt, 1 seemingly lost
-    Dates: taken as lost, so no date was used
-
-    IDENTIFIED
-    tue/ = tue/  (same name)
-        - its name leaves 1
-
-    DOUBTFUL
-    tue/101 may be
-        ? tue/a.wav  (same size)
-        ? tue/b.wav  (same size)
-        - its size, 4 bytes, fits 3 entries
-        - being in tue/ leaves 2
-
-    PARTLY LOST
-    At least 1 of these 2:
-        tue/a.wav
-        tue/b.wav
-
-    SEEMS LOST
-    mon/news.wav  (4 bytes; but see tue/101 above)
-
-    """
-  scenarios.run(main, autostart: false, () => {
-    write_file("list.csv", archive)
-    write_file("heap/tue/101", "news")
-    expect run_command("list.csv heap") == CommandResult { stdout: expected }
-  })
-}
-
-test "a lost entry points to the first such file with no decision against it" with scenarios {
-  archive = """
-    path,size,checksum
-    mon/news.wav,4,1dd39950
-    tue/a.wav,4,
-    tue/b.wav,4,
-    tue/c.wav,4,
-    """
-  expected = """
-    Recovered files: 0 identified, 3 doubtful, 0 unmatched
-    Inventory files: 0 found, 3 in doubt, 1 seemingly lost
-    Dates: taken as lost, so no date was used
-
-    IDENTIFIED
-    tue/ = tue/  (same name)
-        - its name leaves 1
-
-    DOUBTFUL
-    tue/101 may be
-        ? tue/a.wav  (same size)
-        ? tue/b.wav  (same size)
-        ? tue/c.wav  (same size)
-        - its size, 4 bytes, fits 4 entries
-        - your decisions leave 3
-    tue/102 may be
-        ? tue/a.wav  (same size)
-        ? tue/b.wav  (same size)
-        ? tue/c.wav  (same size)
-        - its size, 4 bytes, fits 4 entries
-        - being in tue/ leaves 3
-    tue/103 may be
-        ? tue/a.wav  (same size)
-        ? tue/b.wav  (same size)
-        ? tue/c.wav  (same size)
-        - its size, 4 bytes, fits 4 entries
-        - being in tue/ leaves 3
-
-    PROBABLY AMONG THE DOUBTFUL FILES
-    tue/a.wav
-    tue/b.wav
-    tue/c.wav
-
-    SEEMS LOST
-    mon/news.wav  (4 bytes; but see tue/102 above)
-
-    """
-  scenarios.run(main, autostart: false, () => {
-    write_file("list.csv", archive)
-    write_file("heap/tue/101", "news")
-    write_file("heap/tue/102", "news")
-    write_file("heap/tue/103", "news")
-    expect run_with_decisions("tue/101,not,mon/news.wav\n") == CommandResult { stdout: expected }
-  })
-}
-
 fn has_folder(path: Str) -> Bool { main_host().edit_disk(fake => fake.is_folder(path)) }
 
 test "the identified files are restored, and the next round corrects a name" with scenarios {
@@ -1188,145 +919,5 @@ test "a copy gets a warning, and isn't counted, if the disk fails after the rena
     )
     expect outcome.exit_code == 4 and outcome.stderr == expected
     expect read_file("out/news/tue.wav") == "987654321"
-  })
-}
-
-test "an overruled file has its entry back, and a checksum is still preferred elsewhere"
-    with scenarios {
-  archive = """
-    path,size,checksum
-    mon/news.wav,4,1dd39950
-    mon/talk.wav,5,c247b102
-    tue/news.wav,4,
-    tue/talk.wav,5,
-    jazz/live.wav,9,cbf43926
-    jazz/studio.wav,9,
-    """
-  expected = """
-    Recovered files: 2 identified, 1 doubtful, 0 unmatched
-    Inventory files: 2 found, 2 in doubt, 2 seemingly lost
-    Dates: taken as lost, so no date was used
-
-    IDENTIFIED
-    101/ = tue/
-        - holding 101/news.wav leaves 1
-    101/news.wav = tue/news.wav  (same size, name)
-        - its size, 4 bytes, fits 2 entries
-        - ruling out conflicting checksums leaves 1
-    104 = jazz/live.wav  (same size, checksum)
-        - its size, 9 bytes, fits 2 entries
-        - preferring entries that have its checksum leaves 1
-
-    DOUBTFUL
-    101/talk.wav may be
-        ? mon/talk.wav  (same size, name, checksum)
-        ? tue/talk.wav  (same size, name)
-        - its size, 5 bytes, fits 2 entries
-        - being in 101/ leaves 1
-        - its checksum outweighs being in 101/, which makes 2
-
-    PARTLY LOST
-    At least 1 of these 2:
-        mon/talk.wav
-        tue/talk.wav
-
-    SEEMS LOST
-    mon/news.wav  (4 bytes)
-    jazz/studio.wav  (9 bytes)
-
-    """
-  with_heap(
-    archive,
-    [("101/news.wav", "neXX"), ("101/talk.wav", "talk!"), ("104", "123456789")],
-    () => {
-      expect run_command("list.csv heap") == CommandResult { stdout: expected }
-    },
-  )
-}
-
-test "a file with the entry's name beats a rival that has only its size" with scenarios {
-  archive = """
-    path,size
-    a.wav,4
-    """
-  expected = """
-    Recovered files: 1 identified, 0 doubtful, 1 unmatched
-    Inventory files: 1 found, 0 in doubt, 0 seemingly lost
-    Dates: taken as lost, so no date was used
-
-    IDENTIFIED
-    a.wav = a.wav  (same size, name)
-        - its size, 4 bytes, fits 1 entry
-        - it fits better than 101
-
-    UNMATCHED
-    101
-        - its size, 4 bytes, fits 1 entry
-        - other matches, such as a.wav = a.wav, leave none
-
-    """
-  with_heap(archive, [("101", "efgh"), ("a.wav", "abcd")], () => {
-    expect run_command("list.csv heap") == CommandResult { stdout: expected }
-  })
-}
-
-test "a second copy doesn't take a lost recording's name" with scenarios {
-  archive = """
-    path,size,checksum
-    a.wav,4,md5:508c75c8507a2ae5223dfd2faeb98122
-    b.wav,4,
-    """
-  expected = """
-    Recovered files: 1 identified, 1 doubtful, 0 unmatched
-    Inventory files: 1 found, 1 in doubt, 0 seemingly lost
-    Dates: taken as lost, so no date was used
-
-    IDENTIFIED
-    a.wav = a.wav  (same size, name, checksum)
-        - its size, 4 bytes, fits 2 entries
-        - its name leaves 1
-
-    DOUBTFUL
-    101 may be
-        ? b.wav  (same size)
-        - its size, 4 bytes, fits 2 entries
-        - other matches, such as a.wav = a.wav, leave 1
-        - not firm: it may be a damaged or second copy of a.wav
-
-    PROBABLY AMONG THE DOUBTFUL FILES
-    b.wav
-
-    """
-  with_heap(archive, [("101", "news"), ("a.wav", "news")], () => {
-    expect run_command("list.csv heap") == CommandResult { stdout: expected }
-  })
-}
-
-test "a lost entry points to the last file that has it as its only near miss" with scenarios {
-  archive = """
-    path,size,checksum
-    jazz/live.wav,9,cbf43926
-    """
-  expected = """
-    Recovered files: 0 identified, 0 doubtful, 2 unmatched
-    Inventory files: 0 found, 0 in doubt, 1 seemingly lost
-    Dates: taken as lost, so no date was used
-
-    UNMATCHED
-    101
-        - its size, 9 bytes, fits 1 entry
-        - ruling out conflicting checksums leaves none
-        ~ jazz/live.wav  (same size; different checksum)
-    102
-        - its size, 9 bytes, fits 1 entry
-        - ruling out conflicting checksums leaves none
-        ~ jazz/live.wav  (same size; different checksum)
-
-    SEEMS LOST
-    jazz/live.wav  (9 bytes; but see 102 above)
-
-    """
-  with_heap(archive, [("101", "12345678X"), ("102", "12345678Y")], () => {
-    expect run_command("list.csv heap") == CommandResult { stdout: expected }
   })
 }
