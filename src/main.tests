@@ -8,6 +8,8 @@
 //   copies       files that compete for one entry
 //   neighbors    neighbors that contradict a file's checksum
 //   leads        the file that a lost entry points to
+//   dates        dates that were kept, reset or shifted
+//   decisions    the archivist's `is`, `unlisted`, `not` and `in`
 import crc
 import file_details
 import io
@@ -89,176 +91,6 @@ pub fn restored() -> List<Text> {
     .sorted()
 }
 
-test "dates that are an hour out aren't used" with scenarios {
-  shifted = """
-    path,size,modified
-    nine.wav,4,2019-03-04 09:00
-    ten.wav,4,2019-03-04 10:00
-    talk.wav,6,2019-03-04 12:30
-    """
-  scenarios.run(main, autostart: false, () => {
-    write_file("list.csv", shifted)
-    write_dated("heap/1", "nine", "2019-03-04T10:00:00Z")
-    write_dated("heap/2", "ten.", "2019-03-04T11:00:00Z")
-    write_dated("heap/3", "a talk", "2019-03-04T13:30:00Z")
-    undated = run_command("list.csv heap --dates lost").stdout
-    expect undated.contains("\n3 = talk.wav  (same size)\n")
-    for file in ["1", "2"] {
-      expect undated.contains("\n{file} may be\n    ? nine.wav  (same size)\n    ? ten.wav  ")
-    }
-
-    expect run_command("list.csv heap --dates kept").stdout.contains("\n1 = ten.wav  ")
-    expect run_command("list.csv heap").stdout
-      == undated.replace("Dates: taken as lost, so", "Dates: they seem shifted, so")
-    expect run_command("list.csv heap --json") == run_command("list.csv heap --json --dates lost")
-  })
-}
-
-test "a shift in only some dates gets a warning" with scenarios {
-  warning = "survey: files that seem shifted in time: 1. "
-    + "If a clock was out, as in summer time, use --dates lost\n"
-  seasons = """
-    path,size,modified
-    talk.wav,6,2019-07-04 12:30
-    winter.wav,7,2019-01-04 12:30
-    """
-  scenarios.run(main, autostart: false, () => {
-    write_file("list.csv", seasons)
-    write_dated("heap/1", "a talk", "2019-07-04T13:30:00Z")
-    write_dated("heap/2", "in snow", "2019-01-04T12:30:00Z")
-    surveyed = run_command("list.csv heap {each("", "--json")}")
-    expect surveyed.stderr == warning and surveyed.exit_code == 0
-    expect surveyed.stdout.contains("unsure") and not surveyed.stdout.contains("shifted")
-    expect run_command("list.csv heap --dates {each("kept", "mixed", "lost")}").stderr == ""
-  })
-}
-
-table Clockwork | modified: Str {
-  on_time       | "2019-07-04T12:30:20Z"
-  hour_late     | "2019-07-04T13:30:00Z"
-  day_early     | "2019-07-03T12:30:00Z"
-  over_a_day    | "2019-07-05T12:31:00Z"
-}
-
-test "a shift is either acted on or warned of, with its count" (files: [Clockwork; 5])
-    with scenarios {
-  shifted = files.count(file => file is :hour_late | :day_early)
-  is_outvoted = 0 < shifted <= files.count(file => file is :on_time)
-  scenarios.run(main, autostart: false, () => {
-    var rows = "path,size,modified\n"
-    for size, file in files {
-      rows.add("take{size},{size},2019-07-04 12:30\n")
-      write_dated("heap/{size}", "x".repeat(size), file.modified)
-    }
-
-    write_file("list.csv", rows)
-    surveyed = run_command("list.csv heap")
-    expect surveyed.exit_code == 0
-    expect surveyed.stdout.contains("they seem shifted") == (shifted > 0 and not is_outvoted)
-    warning = if is_outvoted { "survey: files that seem shifted in time: {shifted}" } else { "" }
-    expect surveyed.stderr.cut('.').0 == warning
-  })
-}
-
-test "a recording whose date was reset is doubtful, and isn't called lost" with scenarios {
-  expected = """
-    Recovered files: 1 identified, 1 doubtful, 0 unmatched
-    Inventory files: 1 found, 1 in doubt, 0 seemingly lost
-    Dates: unsure, with 1 file whose date fits no entry of its size. --dates mixed (they were reset) or --dates kept (they're newer) would settle them
-
-    IDENTIFIED
-    1 = a.wav  (same size, date)
-        - its size, 3 bytes, fits 1 entry
-
-    DOUBTFUL
-    2 may be
-        ? b.wav  (same size; different date)
-        - its size, 4 bytes, fits 1 entry
-        - not firm: its date differs, so it may be a newer recording
-
-    PROBABLY AMONG THE DOUBTFUL FILES
-    b.wav
-
-    """
-  scenarios.run(main, autostart: false, () => {
-    write_file("list.csv", "path,size,modified\na.wav,3,2019-03-04\nb.wav,4,2019-03-05\n")
-    write_dated("heap/1", "aaa", "2019-03-04T12:00:00Z")
-    write_dated("heap/2", "bbbb", "2027-01-07T12:00:00Z")
-    expect run_command("list.csv heap") == CommandResult { stdout: expected }
-    expect run_command("list.csv heap --json").stdout.starts_with(`{"dates":"unsure","findings":`)
-    expect run_command("list.csv heap --dates mixed").stdout.contains("\n2 = b.wav  (same size)\n")
-    expect run_command("list.csv heap --dates {each("unsure", "shifted")}").exit_code == 2
-
-    write_dated("heap/3", "ccc", "2027-01-07T12:00:00Z")
-    printed = run_command("list.csv heap").stdout
-    expect printed.contains("\nDates: unsure, with 2 files whose dates fit no entry of their size.")
-    expect printed.contains("\n1 = a.wav  ") and printed.contains("\nUNMATCHED\n3\n")
-  })
-}
-
-test "preferring a checksum doesn't call an intact neighbor lost" with scenarios {
-  jingles = """
-    path,size,modified,checksum
-    mon/jingle.wav,6,2019-03-04,ee7e744a
-    tue/jingle.wav,6,2019-03-05,
-    tue/news.wav,7,2019-03-05,
-    x.wav,3,2019-03-06,
-    """
-  scenarios.run(main, autostart: false, () => {
-    write_file("list.csv", jingles)
-    write_dated("heap/101/102", "jingle", "2027-01-07T12:00:00Z")
-    write_dated("heap/101/103", "tuesday", "2027-01-07T12:00:00Z")
-    write_dated("heap/104", "xxx", "2019-03-06T12:00:00Z")
-    printed = run_command("list.csv heap").stdout
-    expect not printed.contains("SEEMS LOST") and not printed.contains("101/ = ")
-    expect printed.contains("\n104 = x.wav  ")
-    expect printed.contains(
-      "\n101/102 may be\n    ? mon/jingle.wav  (same size, checksum; different date)\n"
-        + "    ? tue/jingle.wav  (same size; different date)\n"
-    )
-    expect printed.contains("\n101/103 may be\n    ? tue/news.wav  (same size; different date)\n")
-  })
-}
-
-test "dates that are all taken as lost, or as kept, leave no doubt" with scenarios {
-  as_lost = """
-    Recovered files: 2 identified, 0 doubtful, 0 unmatched
-    Inventory files: 2 found, 0 in doubt, 0 seemingly lost
-    Dates: taken as lost, so no date was used
-
-    IDENTIFIED
-    1 = a.wav  (same size)
-        - its size, 3 bytes, fits 1 entry
-    2 = b.wav  (same size)
-        - its size, 4 bytes, fits 1 entry
-
-    """
-  as_kept = """
-    Recovered files: 0 identified, 0 doubtful, 1 unmatched
-    Inventory files: 0 found, 0 in doubt, 1 seemingly lost
-    Dates: taken as kept, so a date that differs rules an entry out
-
-    UNMATCHED
-    2
-        - its size, 4 bytes, fits 1 entry
-        - its date leaves none
-        ~ b.wav  (same size; different date)
-
-    SEEMS LOST
-    b.wav  (4 bytes; but see 2 above)
-
-    """
-  scenarios.run(main, autostart: false, () => {
-    write_file("list.csv", "path,size,modified\nb.wav,4,2019-03-05\n")
-    write_file("heap/2", "bbbb")
-    expect run_command("list.csv heap --dates kept") == CommandResult { stdout: as_kept }
-
-    write_file("list.csv", "path,size,modified\na.wav,3,2019-03-04 09:00\nb.wav,4,2019-03-05 09:00")
-    write_file("heap/1", "aaa")
-    expect run_command("list.csv heap") == CommandResult { stdout: as_lost }
-  })
-}
-
 fn contents(size: Int, sum: Int) -> Text { "{Char(u8(sum))}".repeat(size) }
 
 fn write_world(world: World) {
@@ -304,245 +136,6 @@ test "a made-up archive on the disk gets the report that the other tests judge" 
     write_world(world)
     expect run_command(command) == CommandResult { stdout: world.report().as_text() }
     expect run_command("{command} --json") == CommandResult { stdout: world.report().as_json() }
-  })
-}
-
-test "a file with no decisions changes no report" with scenarios {
-  with_sample(() => {
-    options = each("", "--json")
-    expect run_with_decisions("", options) == run_command("list.csv heap {options}")
-  })
-}
-
-test "bad or missing decisions stop the survey with 2" with scenarios {
-  with_sample(() => {
-    expect run_with_decisions("4,unlisted,\n5,unlisted,\n") == CommandResult {
-      exit_code: 2,
-      stderr: "survey: decisions line 3: the surveyed folder has no file \"5\"\n",
-    }
-
-    expect run_command("list.csv heap --decisions nowhere")
-      == CommandResult { exit_code: 2, stderr: "survey: \"nowhere\": no such file or folder\n" }
-  })
-}
-
-test "an unknown column of the decisions gets a warning" with scenarios {
-  with_sample(() => {
-    write_file("heard.csv", "recovered,verdict,entry,note\n")
-    expect run_command("list.csv heap --decisions heard.csv").stderr
-      == "survey: ignoring the decisions' column note\n"
-  })
-}
-
-test "an unlisted file is nobody's rival" with scenarios {
-  expected = """
-    Recovered files: 1 identified, 0 doubtful, 1 unmatched
-    Inventory files: 1 found, 0 in doubt, 0 seemingly lost
-    Dates: taken as lost, so no date was used
-
-    IDENTIFIED
-    104 = jazz/a.wav  (same size)
-        - its size, 4 bytes, fits 1 entry
-
-    UNMATCHED
-    105
-        - line 2 of your decisions says that it isn't in the inventory
-
-    """
-  scenarios.run(main, autostart: false, () => {
-    write_file("list.csv", "path,size\njazz/a.wav,4\n")
-    write_file("heap/104", "abcd")
-    write_file("heap/105", "efgh")
-    expect run_with_decisions("105,unlisted,\n") == CommandResult { stdout: expected }
-  })
-}
-
-test "one decided file settles its folder, and the survey goes on from there" with scenarios {
-  archive = """
-    path,size
-    mon/news.wav,4
-    mon/talk.wav,5
-    tue/news.wav,4
-    tue/talk.wav,5
-    """
-  expected = """
-    Recovered files: 3 identified, 0 doubtful, 0 unmatched
-    Inventory files: 3 found, 0 in doubt, 1 seemingly lost
-    Dates: taken as lost, so no date was used
-
-    IDENTIFIED
-    101/ = tue/
-        - holding 101/102 leaves 1
-    101/102 = tue/news.wav  (same size)
-        - line 2 of your decisions says so
-    101/103 = tue/talk.wav  (same size)
-        - its size, 5 bytes, fits 2 entries
-        - being in 101/ leaves 1
-    104 = mon/talk.wav  (same size)
-        - its size, 5 bytes, fits 2 entries
-        - other matches, such as 101/103 = tue/talk.wav, leave 1
-
-    SEEMS LOST
-    mon/news.wav  (4 bytes)
-
-    """
-  scenarios.run(main, autostart: false, () => {
-    write_file("list.csv", archive)
-    write_file("heap/101/102", "news")
-    write_file("heap/101/103", "talk1")
-    write_file("heap/104", "talk2")
-    expect run_with_decisions("101/102,is,tue/news.wav\n") == CommandResult { stdout: expected }
-  })
-}
-
-test "a decided folder settles its contents, and the first of its rows is cited" with scenarios {
-  archive = """
-    path,size
-    mon/news.wav,4
-    mon/talk.wav,5
-    tue/news.wav,4
-    tue/talk.wav,5
-    """
-  expected = """
-    Recovered files: 3 identified, 0 doubtful, 0 unmatched
-    Inventory files: 3 found, 0 in doubt, 1 seemingly lost
-    Dates: taken as lost, so no date was used
-
-    IDENTIFIED
-    101/ = mon/
-        - line 2 of your decisions says so
-    101/102 = mon/news.wav  (same size)
-        - its size, 4 bytes, fits 2 entries
-        - being in 101/ leaves 1
-    101/103 = mon/talk.wav  (same size)
-        - its size, 5 bytes, fits 2 entries
-        - being in 101/ leaves 1
-    104 = tue/talk.wav  (same size)
-        - its size, 5 bytes, fits 2 entries
-        - other matches, such as 101/103 = mon/talk.wav, leave 1
-
-    SEEMS LOST
-    tue/news.wav  (4 bytes)
-
-    """
-  scenarios.run(main, autostart: false, () => {
-    write_file("list.csv", archive)
-    write_file("heap/101/102", "news")
-    write_file("heap/101/103", "talk1")
-    write_file("heap/104", "talk2")
-    expect run_with_decisions("101/,is,mon/\n101/,is,mon/\n") == CommandResult { stdout: expected }
-  })
-}
-
-test "a recording that was cut short can be decided" with scenarios {
-  expected = """
-    Recovered files: 2 identified, 0 doubtful, 0 unmatched
-    Inventory files: 2 found, 0 in doubt, 0 seemingly lost
-    Dates: taken as lost, so no date was used
-
-    IDENTIFIED
-    104 = talk.wav  (different size)
-        - line 2 of your decisions says so
-    105 = ident.wav  (same size)
-        - its size, 4 bytes, fits 1 entry
-
-    """
-  scenarios.run(main, autostart: false, () => {
-    write_file("list.csv", "path,size\ntalk.wav,9\nident.wav,4\n")
-    write_file("heap/104", "abcd")
-    write_file("heap/105", "efgh")
-    expect run_with_decisions("104,is,talk.wav\n") == CommandResult { stdout: expected }
-  })
-}
-
-test "a decision can't overrule a checksum, or give an entry twice" with scenarios {
-  scenarios.run(main, autostart: false, () => {
-    write_file("list.csv", "path,size,checksum\njazz/live.wav,9,cbf43926\n")
-    write_file("heap/105", each("12345678X", "1234", ""))
-    expect run_with_decisions("105,is,jazz/live.wav\n") == CommandResult {
-      exit_code: 2,
-      stderr: "survey: decisions line 2: \"105\" doesn't have the checksum of \"jazz/live.wav\"\n",
-    }
-
-    write_file("list.csv", "path,size\njazz/a.wav,4\njazz/b.wav,4\n")
-    write_file("heap/104", "abcd")
-    write_file("heap/105", "efgh")
-    expect run_with_decisions("104,is,jazz/a.wav\n105,is,jazz/a.wav\n") == CommandResult {
-      exit_code: 2,
-      stderr: "survey: decisions line 3: "
-        + "this clashes with line 2, which says that \"104\" is \"jazz/a.wav\"\n",
-    }
-  })
-}
-
-test "a decided file of another size is read, which doesn't sway the dates" with scenarios {
-  scenarios.run(main, autostart: false, () => {
-    write_file("list.csv", "path,size,date,checksum\na,8,2019-03-04,cbf43926\nb,9,2019-03-05,\n")
-    write_dated("heap/1", "123456789", "2019-03-05T12:00:00Z")
-    printed = run_with_decisions("1,is,a\n").stdout
-    expect printed.contains("\n1 = a  (same checksum; different size, date)\n")
-    expect printed.lines()[2] == run_command("list.csv heap").stdout.lines()[2]
-  })
-}
-
-test "ruling out one twin settles both" with scenarios {
-  expected = """
-    Recovered files: 2 identified, 0 doubtful, 0 unmatched
-    Inventory files: 2 found, 0 in doubt, 0 seemingly lost
-    Dates: taken as lost, so no date was used
-
-    IDENTIFIED
-    104 = jazz/b.wav  (same size)
-        - its size, 4 bytes, fits 2 entries
-        - your decisions leave 1
-    105 = jazz/a.wav  (same size)
-        - its size, 4 bytes, fits 2 entries
-        - other matches, such as 104 = jazz/b.wav, leave 1
-
-    """
-  scenarios.run(main, autostart: false, () => {
-    write_file("list.csv", "path,size\njazz/a.wav,4\njazz/b.wav,4\n")
-    write_file("heap/104", "abcd")
-    write_file("heap/105", "efgh")
-    expect run_with_decisions("104,not,jazz/a.wav\n") == CommandResult { stdout: expected }
-  })
-}
-
-test "an `in` and a `not` are one step" with scenarios {
-  archive = """
-    path,size
-    2019/mon/news.wav,4
-    2019/tue/news.wav,4
-    2019/wed/news.wav,4
-    2019-extra/news.wav,4
-    """
-  expected = """
-    Recovered files: 0 identified, 1 doubtful, 0 unmatched
-    Inventory files: 0 found, 2 in doubt, 2 seemingly lost
-    Dates: taken as lost, so no date was used
-
-    DOUBTFUL
-    104 may be
-        ? 2019/mon/news.wav  (same size)
-        ? 2019/tue/news.wav  (same size)
-        - its size, 4 bytes, fits 4 entries
-        - your decisions leave 2
-
-    PARTLY LOST
-    At least 1 of these 2:
-        2019/mon/news.wav
-        2019/tue/news.wav
-
-    SEEMS LOST
-    2019/wed/news.wav  (4 bytes)
-    2019-extra/news.wav  (4 bytes)
-
-    """
-  scenarios.run(main, autostart: false, () => {
-    write_file("list.csv", archive)
-    write_file("heap/104", "news")
-    expect run_with_decisions("104,in,2019/\n104,not,2019/wed/news.wav\n")
-      == CommandResult { stdout: expected }
   })
 }
 
