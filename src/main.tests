@@ -56,11 +56,8 @@ pub const sample_inventory = """
 
 // In this heap 1 and 2 are identified, 3 is doubtful and 4 is unmatched.
 pub fn with_sample(scene: fn()) {
-  with_heap(
-    sample_inventory,
-    [("1", "123456789"), ("2", "987654321"), ("3", "ab"), ("4", "x")],
-    scene,
-  )
+  heap = [("1", "123456789"), ("2", "987654321"), ("3", "ab"), ("4", "x")]
+  with_heap(sample_inventory, heap, scene)
 }
 
 pub fn write_dated(path: Str, contents: Str, modified: Str) {

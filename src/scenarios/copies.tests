@@ -54,13 +54,10 @@ test "a renamed copy doesn't take the original's entry, or name its own folder" 
       "\nUNMATCHED\n105/\n    - nothing in it shows which folder it was\n\nPROBABLY",
     )
   (path, expected) = each(("best.wav", loose), ("105/best.wav", boxed))
-  with_heap(
-    summed_talk,
-    [("101/talk.wav", "monday"), ("101/news.wav", "mons"), ("{path}", "monday")],
-    () => {
-      expect run_command("list.csv heap") == CommandResult { stdout: expected }
-    },
-  )
+  heap = [("101/talk.wav", "monday"), ("101/news.wav", "mons"), (path, "monday")]
+  with_heap(summed_talk, heap, () => {
+    expect run_command("list.csv heap") == CommandResult { stdout: expected }
+  })
 }
 
 test "a renamed file is identified if no other has its checksum" with scenarios {

@@ -121,25 +121,23 @@ test "a recording that was cut short can be decided" with scenarios {
 }
 
 test "a decision can't overrule a checksum, or give an entry twice" with scenarios {
-  with_heap(
-    "path,size,checksum\njazz/live.wav,9,cbf43926\n",
-    [("105", each("12345678X", "1234", ""))],
-    () => {
-      expect run_with_decisions("105,is,jazz/live.wav\n") == CommandResult {
-        exit_code: 2,
-        stderr: "survey: decisions line 2: \"105\" doesn't have the checksum of \"jazz/live.wav\"\n",
-      }
+  archive = "path,size,checksum\njazz/live.wav,9,cbf43926\n"
+  heap = [("105", each("12345678X", "1234", ""))]
+  with_heap(archive, heap, () => {
+    expect run_with_decisions("105,is,jazz/live.wav\n") == CommandResult {
+      exit_code: 2,
+      stderr: "survey: decisions line 2: \"105\" doesn't have the checksum of \"jazz/live.wav\"\n",
+    }
 
-      write_file("list.csv", "path,size\njazz/a.wav,4\njazz/b.wav,4\n")
-      write_file("heap/104", "abcd")
-      write_file("heap/105", "efgh")
-      expect run_with_decisions("104,is,jazz/a.wav\n105,is,jazz/a.wav\n") == CommandResult {
-        exit_code: 2,
-        stderr: "survey: decisions line 3: "
-          + "this clashes with line 2, which says that \"104\" is \"jazz/a.wav\"\n",
-      }
-    },
-  )
+    write_file("list.csv", "path,size\njazz/a.wav,4\njazz/b.wav,4\n")
+    write_file("heap/104", "abcd")
+    write_file("heap/105", "efgh")
+    expect run_with_decisions("104,is,jazz/a.wav\n105,is,jazz/a.wav\n") == CommandResult {
+      exit_code: 2,
+      stderr: "survey: decisions line 3: "
+        + "this clashes with line 2, which says that \"104\" is \"jazz/a.wav\"\n",
+    }
+  })
 }
 
 test "a decided file of another size is read, which doesn't sway the dates" with scenarios {

@@ -11,15 +11,13 @@ const two_shows = """
   """
 
 test "a recording that came back empty isn't known by the checksum of nothing" with scenarios {
-  with_heap(
-    "path,size,checksum\nx/.keep,0,00000000\nx/c,3,\ny/talk,9,\ny/b,3,\n",
-    [("1/talk", ""), ("1/2", "bbb")],
-    () => {
-      printed = run_command("list.csv heap").stdout
-      expect printed.contains("\n1/2 may be\n    ? x/c  (same size)\n    ? y/b  (same size)\n")
-      expect printed.ends_with("\ny/talk  (9 bytes; but see 1/talk above)\n")
-    },
-  )
+  archive = "path,size,checksum\nx/.keep,0,00000000\nx/c,3,\ny/talk,9,\ny/b,3,\n"
+  heap = [("1/talk", ""), ("1/2", "bbb")]
+  with_heap(archive, heap, () => {
+    printed = run_command("list.csv heap").stdout
+    expect printed.contains("\n1/2 may be\n    ? x/c  (same size)\n    ? y/b  (same size)\n")
+    expect printed.ends_with("\ny/talk  (9 bytes; but see 1/talk above)\n")
+  })
 }
 
 test "two empty entries fit equally, though only one has a checksum" with scenarios {

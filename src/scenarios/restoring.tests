@@ -72,20 +72,18 @@ test "the identified files are restored, and the next round corrects a name" wit
 
     """
   stderr = "survey: files restored: 2 of 2\n"
-  with_heap(
-    "path,size\nnews/intro.wav,3\nnews/mon.wav,4\njazz/a.wav,4\njazz/b.wav,4\n",
-    [("101/102", "abc"), ("101/103", "abcd"), ("104", "efgh"), ("105", "xy")],
-    () => {
-      write_file("out/notes.txt", "my notes")
-      expect run_command("list.csv heap --restore out") == CommandResult { stdout: first, stderr }
-      expect restored() == ["news/intro.wav=abc", "news/mon.wav=abcd", "notes.txt=my notes"]
-      expect not has_folder("out/jazz")
+  archive = "path,size\nnews/intro.wav,3\nnews/mon.wav,4\njazz/a.wav,4\njazz/b.wav,4\n"
+  heap = [("101/102", "abc"), ("101/103", "abcd"), ("104", "efgh"), ("105", "xy")]
+  with_heap(archive, heap, () => {
+    write_file("out/notes.txt", "my notes")
+    expect run_command("list.csv heap --restore out") == CommandResult { stdout: first, stderr }
+    expect restored() == ["news/intro.wav=abc", "news/mon.wav=abcd", "notes.txt=my notes"]
+    expect not has_folder("out/jazz")
 
-      heard = "105,is,news/mon.wav\n101/103,unlisted,\n104,unlisted,\n"
-      expect run_with_decisions(heard, "--restore out") == CommandResult { stdout: second, stderr }
-      expect restored() == ["news/intro.wav=abc", "news/mon.wav=xy", "notes.txt=my notes"]
-    },
-  )
+    heard = "105,is,news/mon.wav\n101/103,unlisted,\n104,unlisted,\n"
+    expect run_with_decisions(heard, "--restore out") == CommandResult { stdout: second, stderr }
+    expect restored() == ["news/intro.wav=abc", "news/mon.wav=xy", "notes.txt=my notes"]
+  })
 }
 
 test "a copy stays when its file is no longer identified" with scenarios {
