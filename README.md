@@ -1,14 +1,19 @@
 # survey
 
-Matches the nameless files and folders from a disk recovery to an archive's old inventory. It goes
-by size, surviving names, dates, checksums and structure: each certain match narrows the choices for
-its folder and its siblings, until nothing more follows. It prints a report, and can copy the
-recordings that it identified to their old names. It never changes the recovered files.
+A disk recovery often gives an archive its recordings back under meaningless numbers. This program
+works out which is which, by comparing them with an old inventory of the archive. It goes by sizes,
+surviving names, dates, checksums and which files came back together. Each certain match narrows the
+choices for its folder and the other files there, until nothing more follows.
+
+It prints a report of what it identified, what is still doubtful and what seems lost. It can also copy
+the identified recordings to their old names. It never changes the recovered files.
 
 ## Running it
 
-Build it with `stet build`, which writes tmp/main. Then:
+Give it the inventory and the folder of recovered files. From the top of this project, these commands
+build it, make up a small recovery with its inventory, and survey that:
 
+    stet build
     mkdir -p tmp/heap/101
     printf abc > tmp/heap/101/102; printf abcd > tmp/heap/101/103
     printf efgh > tmp/heap/104; printf 12345678X > tmp/heap/105
@@ -16,7 +21,11 @@ Build it with `stet build`, which writes tmp/main. Then:
       jazz/a.wav,4, jazz/b.wav,4, jazz/live.wav,9,cbf43926 > tmp/inventory.csv
     tmp/main tmp/inventory.csv tmp/heap
 
-After a summary, that prints:
+The survey prints:
+
+    Recovered files: 2 identified, 1 doubtful, 1 unmatched
+    Inventory files: 2 found, 2 in doubt, 1 seemingly lost
+    Dates: taken as lost, so no date was used
 
     IDENTIFIED
     101/ = news/
@@ -47,6 +56,10 @@ After a summary, that prints:
 
     SEEMS LOST
     jazz/live.wav  (9 bytes; but see 105 above)
+
+An *entry* is a file or a folder of the inventory, and an *item* is one that was recovered. A
+*candidate* is an entry that an item may be, and a match is *firm* when the item is identified. A
+file's *neighbors* are the other items in the folders around it.
 
 `-` marks a step of the evidence, `?` a candidate, and `~` a lost entry that the file nearly fits.
 `but see` names a file that may be the lost one after all. That's the first file in the report
@@ -223,29 +236,34 @@ give `--nameless '#*'` too.
 
 Folders that are nested deeper than the limit on open files (`ulimit -n`) go under NOT READ.
 
-**Proved of the report,** taking the inventory, the files and the decisions as they were read. Most
-of the claims are on `Report.new`, in src/report.stet.
-- Each file and folder that was found is identified, doubtful or unmatched, and is there just once.
-- No inventory entry is given to two recovered files or folders.
+## What is proved
+
+The compiler proves these rules for every input. They take the inventory, the files and the decisions
+as the program read them. Most of the claims are on `Report.new`, in src/report.stet.
+- Each file and folder that was found is in the report just once, as identified, doubtful or
+  unmatched.
+- No entry is given to two recovered files or folders.
 - An item with an `is` is identified as that entry. No match or candidate goes against a `not`, an
   `in` or an `unlisted`. Each decision applies to the item that it names.
 - A file is judged by the size and the checksums that were read at its own path.
 - An identified file has its entry's checksum, if the entry has one.
-- Unless it has an `is`, an identified file also has:
-  - its entry's size
-  - its entry's name or date, if the file is empty
-  - its entry's checksum, if their dates differ and the Dates line says `kept` or `unsure`
+- Unless it has an `is`, an identified file also has its entry's size. If it's empty, it has the
+  entry's name or date. If their dates differ, and the Dates line says `kept` or `unsure`, it has the
+  entry's checksum.
 - Each candidate has the file's size. If the file's checksums were computed, none conflicts.
-- When two recovered files fit one entry equally, neither should get it. The rule that compares their
-  clues is proved to pick no winner in a tie. That the survey gives it the right clues, and follows
-  its answer, is only tested.
+- When two recovered files fit one entry equally, the rule that compares their clues picks no winner.
+  That the survey gives it the right clues, and follows its answer, is only tested.
 - When two entries in one folder have the same size, date and checksum, neither is identified, unless
-  a kept name or a decision names one of them. A list of candidates has both or neither, unless it
-  has reached the limit of `--candidates`.
+  a surviving name or a decision names one of them. A list of candidates has both or neither, unless
+  it has reached the limit of `--candidates`.
 - The Dates line gives your choice of `--dates`, and says `mixed` only if you chose it. That `lost`
   and `mixed` really set dates aside is only tested.
 
-**Proved of restoring,** in src/main.stet and src/restorer.stet:
+The rules on an entry's single match, and on a match's checksum, size and date, hold because the
+program checks each match as it records it, and stops if one fails. It also checks on every run that
+an item with one candidate is either identified or given a reason.
+
+These rules of restoring are proved too, in src/main.stet and src/restorer.stet.
 - The program makes no call that changes a file without `--restore`, or before the report has been
   written. Reading a file can still update its access time, so mount the recovery read-only if that
   matters.
@@ -253,65 +271,89 @@ of the claims are on `Report.new`, in src/report.stet.
 - No copy gets its name until every byte of the recovered file has been written out, supposing that
   nothing changes that file meanwhile. That the finished copy holds just those bytes is only tested.
 
-The rest of restoring is only tested too: that every identified file is copied, to the right path and
-with its time, that one which has changed is refused, that the recovered files, the inventory and the
-decisions are left alone, and that a kill, a power cut or a failing disk leaves a path either as it
-was or with the whole copy.
+## What is only tested
 
-**Where the proofs stop.** No proof says that a match is the right one, that a file's true entry
-stays a candidate, or that anything without an `is` is identified. These jobs are only tested:
-- reading the inventory and the decisions, and refusing bad ones
-- listing the folder, and reporting a name that goes meanwhile
-- reading dates, and telling which names were kept
-- choosing which files to read, and computing their checksums
-- writing the report out as text or JSON
+No proof says that a match is the right one, that a file's true entry stays a candidate, or that
+anything without an `is` is identified.
 
-**Checked on every run:** that an item with one candidate is either identified or given a reason.
-The rules on an entry's single match, and on a match's checksum, size and date, are proved by way of a
-check as each match is recorded.
+**Reading and printing** are only tested. That covers reading the inventory and the decisions, refusing
+bad ones, listing the folder, and reporting a name that goes meanwhile. It also covers reading dates,
+warning of a shift, telling real names from made-up ones, choosing which files to read, computing their
+checksums, and writing the report as text or JSON.
 
-**Only tested,** in the printed report, on generated archives of any shape, both intact and with
-files copied, damaged, moved, renamed or added:
-- With no decisions, twin recovered files, and twin folders on either side, stay candidates, and no
-  file that could be left over fits as well as a match, if it's loose, or beside a match that's in
-  its place. No verdict depends on the order or the numbering, on being in lost+found, or on the
-  checksum of an empty file.
-- Each match shows its evidence, and each step of it is true. A separate checker follows the steps
-  down to what's reported. It asks the deduction for the order of the matches, and for the items
-  that lost their say in their folders. It can't follow what an abandoned pass saw. So for a
-  conflict of place, it only checks that no intact archive has one, and for a file that would be
-  left over, that another file fits the entry.
-- Nothing more follows: no match, clue, folder or checksum could narrow the report any further. A
-  match that's withheld because of a left-over file isn't weighed again. A checksum that isn't
-  preferred for a neighbor's sake is only checked to have such a neighbor, or, once neighbors have
-  pointed a file away from its checksum, to be one that the deduction held back.
-- Neighbors alone cost no file an entry that it fits, checksum and all. A repeated jingle costs no
-  intact item its entry, unless a checksum is preferred.
-- Numbered folders that hold only the archive's top change nothing that's said of it.
-- A lost entry leads to the first unidentified file that may be it by its size and checksum.
-- Every file of the inventory is in the report once. PARTLY LOST counts as many as are missing in the
-  best way to share the candidates out.
-- When the inventory is up to date and its recordings all differ, an intact file keeps its true
-  entry, whichever dates were reset, apart from the cases above. It also does if another file came
-  back empty, or if there's a later copy under another name, with no neighbors of its own.
-- Such a copy says nothing about its folder while another file may be its original. Nor does an empty
-  file, while it has a candidate whose name and date it both lacks.
-- Where days share their jingles, and one day came back, preferring a jingle's checksum leaves a
-  candidate to each neighbor whose date fits no entry of its size.
-- With decisions, right or wrong: no near miss or hint of a copy contradicts one, and only an item's
-  own line is cited. The order of the rows changes only line numbers, the Dates line stays as it
-  was, and an unlisted file affects the others no more than a missing one. Right decisions cost no
-  intact item its entry.
+**The rest of restoring** is only tested. The tests check that every identified file is copied to the
+right path with its time, that one which has changed is refused, and that the recovered files, the
+inventory and the decisions are left alone. They also check that a kill, a power cut or a failing disk
+leaves a path either as it was or with the whole copy.
 
-That a newer file takes no dated entry from one whose date fits is tested on the deduction. The
-warning of a shift is only tested too, as is that a file with no decisions changes no report.
+**The reasoning** is tested on thousands of made-up archives. Some are intact, and in others files were
+copied, damaged, moved, renamed or added. The tests read each report, and check these things.
+
+*Intact recordings keep their entries,* apart from the cases under "How far to trust it".
+- If the inventory is up to date and its recordings all differ, an intact file keeps its true entry,
+  whichever dates were reset. It still does if another file came back empty, or if there's a later
+  copy under another name that has no neighbors of its own.
+- Such a copy isn't used to identify its folder while another file may be its original. Nor is an
+  empty file, while it has a candidate whose name and date it both lacks.
+- Neighbors alone never cost a file an entry that it fits, checksum and all.
+- A repeated jingle costs no intact item its entry, unless the evidence shows that an entry was
+  preferred for having a file's checksum.
+- Say that several days share their jingles, and one day came back. Preferring the entry with a
+  jingle's checksum then still leaves a candidate to each neighbor whose date was reset.
+- A newer recording takes no dated entry from a file that has that date.
+
+*Ties stay ties,* as long as no decision settles them.
+- Two recovered files or folders that nothing tells apart have the same candidates, and neither is
+  identified. Two such folders of the inventory stay candidates together.
+- When there are more files than entries, a match has to fit better than a file that could be left
+  over. The tests check that for a left-over file that's in no folder, or in the same folder as the
+  match, unless the report says that the match's place there wasn't used.
+- No verdict depends on the inventory's order, on the recovery's numbers, on being in lost+found, or on
+  the checksum of an empty file. Numbered folders that hold only the archive's top change nothing
+  that's said of it.
+
+*The evidence is true.* Each match shows its evidence, and a separate checker follows the steps from
+the whole inventory down to what's reported. That checker has two limits.
+- It takes the survey's word for the order of the matches, and for which items were too uncertain to
+  help identify their folders.
+- When evidence conflicts, the survey sets some of it aside and starts again, and the checker only
+  sees the last attempt. So where a step says that an item's place conflicts with other evidence, it
+  only checks that the archive isn't intact. Where a step says that a file would be left over, it only
+  checks that another file fits the entry.
+
+*Nothing more follows.* No match, clue, folder or checksum could narrow the report any further. That
+check has three limits.
+- If a match was withheld because a left-over file fits too, the tests don't ask whether it had to be.
+- If an entry with a file's checksum wasn't preferred for a neighbor's sake, they only check that
+  there is such a neighbor.
+- Once any file's neighbors have contradicted its checksum, the survey stops preferring some other
+  files' checksums. The tests take its word for which files those are.
+
+*Everything is accounted for.*
+- Every file of the inventory is in the report once. PARTLY LOST counts as many as would be missing if
+  the candidates were shared out in the best way.
+- A lost entry's `but see` names the first unidentified file that has its size and checksum, and no
+  decision against it.
+
+*Decisions are respected,* whether they're right or wrong.
+- No `~` line, and no remark that a file may be a copy, contradicts a decision. An item's evidence
+  cites only its own line.
+- The order of the rows changes only line numbers, and the Dates line stays as it was. An unlisted
+  file affects the others no more than a missing one. A file with no decisions in it changes no report.
+- Right decisions cost no intact item its entry.
+
+## Time and memory
 
 A million files with dates took 20 s and 1.4 GB, apart from reading large files for their checksums.
 With half of their dates reset, they took 25 s and 1.8 GB. A decision on every file added about 12 s
 and 0.3 GB.
-Files of one size with no dates cost far more: 100,000 took up to 15 s and 1.5 GB, and that grows
-faster than their number. So does a long chain of matches that each depend on the last: 4,000 took
-4 s, and twice as many take four times as long. So do loose copies of one jingle, if a few of its
-entries lack a checksum: 75,000 took 42 s.
+
+Three kinds of archive cost far more, and their cost grows faster than their size.
+- 100,000 files of one size with no dates took up to 15 s and 1.5 GB.
+- A chain of 4,000 matches that each depend on the last took 4 s, and twice as many take four times as
+  long.
+- 75,000 copies of one jingle that came back in no folder took 42 s, when a few of its entries lacked
+  a checksum.
+
 Restoring 100,000 small files took 42 s, mostly waiting for the disk, and one of 5 GB took 7 s and
 13 MB. Restoring a million adds about 0.3 GB.
