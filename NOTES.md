@@ -1,5 +1,12 @@
 # Notes
 
+## Open question
+- What should a run say of a copy when it can't tell whether the copy got its name? That takes two
+  disk errors in a row: one just after the rename, and one when the path is looked up to see. Today it
+  says `not restored` and exits with 4, though the path may have the whole copy, while README.md says
+  that such a path stays as it was. I left it, since the answers weren't to change. The test "whatever
+  fails, a path is as it was…" can find it in a long search with `--for`.
+
 ## Rules that must always hold
 1. No inventory entry is given to two recovered files.
 2. A file is never matched to an entry whose checksum it contradicts, however well the rest fits.
