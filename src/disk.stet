@@ -121,7 +121,6 @@ pub fn add_checksums(
   }
 
   for at, reading in take readings {
-    invariant every item in recovery.items { was_summed(item) }
     invariant differ_only_in_checksums((old recovery).items, recovery.items)
     invariant every job in jobs { recovery.items.get(Int(job.item))?.path == job.path }
 

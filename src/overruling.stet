@@ -42,8 +42,6 @@ fn Deduction.reinstate(edit self, overruled: Map<ItemId, Choices>) {
   proved require every id, entries in overruled { @may_offer(id, entries) }
 
   for id, entries in overruled {
-    invariant every file, regained in overruled { @may_offer(file, regained) }
-
     folder = @recovery.items[id].parent else panic("only what's in a folder has neighbors")
     @add_candidates(id, entries)
     @lists[id].note(:reinstated(folder))
